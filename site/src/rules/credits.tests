@@ -1,0 +1,28 @@
+fn mark(outcome: Outcome, points: Int) -> Mark { Mark { outcome, half_points: 2 * points } }
+
+fn credited(marks: [Mark]) -> List<F64> {
+  points = with_credits(marks)
+  points.numerators.map(numerator => F64(numerator) / F64(points.divisor))
+}
+
+test "a duty gets the average of the sailed races, without absences or other duties" {
+  marks = [
+    mark(:on_duty, 9), mark(:finished(60), 1), mark(:absent, 9), mark(:on_duty, 9),
+    mark(:finished(60), 4),
+  ]
+  expect credited(marks) == [2.5, 1.0, 9.0, 2.5, 4.0]
+}
+
+test "a retirement is a sailed result" {
+  expect credited([mark(:finished(60), 1), mark(:retired, 7), mark(:on_duty, 9)]) == [1.0, 7.0, 4.0]
+}
+
+test "a sailor who only ran races is scored as absent" {
+  expect credited([mark(:on_duty, 9), mark(:absent, 9)]) == [9.0, 9.0]
+}
+
+test "an average of a third is exact" {
+  first = mark(:finished(60), 1)
+  points = with_credits([first, first, mark(:finished(60), 2), mark(:on_duty, 9)])
+  expect 3 * points.numerators[3] == 4 * points.divisor
+}
