@@ -1,0 +1,54 @@
+// Chooses which of a boat's results to throw out.
+
+// One of a boat's results. Its cost is its points times the weight of its race.
+pub data Result { cost: Int, is_compulsory: Bool }
+
+// Returns whether each result is discarded. Of two that cost the same, the earlier one goes.
+pub fn choose(results: [Result], allowed: Size) -> List<Bool> {
+  claim result.size == results.size
+  claim every i, each in results { not (each.is_compulsory and result[i]) }
+  claim result.count(it => it) <= allowed
+
+  // A discard is only left unused if there's nothing left that may be discarded.
+  claim result.count(it => it) == allowed
+    or every i, each in results { each.is_compulsory or result[i] }
+  claim takes_the_worst(results, result)
+
+  var discarded = List.filled(results.size, false)
+  for _ in 0..allowed {
+    invariant takes_the_worst(results, discarded)
+
+    worst = worst_left(results, discarded) else break
+    discarded[worst] = true
+  }
+
+  discarded
+}
+
+fn worst_left(results: [Result], discarded: [Bool]) -> Size? {
+  claim if result is some(at) {
+    at < results.size and not (results[at].is_compulsory or discarded[at])
+  }
+
+  claim every i, each in results {
+    each.is_compulsory or discarded[i] or (result is some(at) and results[at].cost >= each.cost)
+  }
+
+  var worst: Size? = none
+  for i, candidate in results {
+    if candidate.is_compulsory or discarded[i] { continue }
+    if worst is some(so_far) and results[so_far].cost >= candidate.cost { continue }
+    worst = i
+  }
+
+  worst
+}
+
+// No result is kept that could have been discarded in place of a cheaper one.
+pub spec fn takes_the_worst(results: [Result], discarded: [Bool]) -> Bool {
+  every i, gone in results {
+    every j, kept in results {
+      if discarded[i] and not discarded[j] and not kept.is_compulsory { gone.cost >= kept.cost }
+    }
+  }
+}

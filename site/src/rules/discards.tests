@@ -1,0 +1,28 @@
+fn optional(cost: Int) -> Result { Result { cost, is_compulsory: false } }
+fn compulsory(cost: Int) -> Result { Result { cost, is_compulsory: true } }
+
+test "the costliest results go, and the earlier of two equals" {
+  expect choose([optional(4), optional(9), optional(4), optional(1)], 2)
+    == [true, true, false, false]
+}
+
+test "a compulsory race stays, even if it's the worst and there are discards to spare" {
+  expect choose([optional(1), compulsory(9), optional(2)], 1) == [false, false, true]
+  expect choose([optional(1), compulsory(9), optional(2)], 5) == [true, false, true]
+}
+
+test "there may be no discards, or no results" {
+  expect choose([optional(3)], 0) == [false]
+  expect choose([], 2).is_empty()
+}
+
+test "no other choice of discards saves more" (drawn: List<(u8, Bool, Bool)>) {
+  results = drawn.map(((cost, is_compulsory, _)) => Result { cost, is_compulsory })
+  others = drawn.filter(((_, is_compulsory, is_picked)) => is_picked and not is_compulsory)
+  var saved = 0
+  for i, is_discarded in choose(results, others.size) {
+    if is_discarded { saved += results[i].cost }
+  }
+
+  expect saved >= others.sum(other => Int(other.0))
+}
