@@ -1,0 +1,42 @@
+// Small seasons for other tests to use.
+import time
+import ./race { Boat, Entry, Race }
+import ./season { Rules, Season }
+import ./shares { Kind, Percent, Shares }
+
+pub fn june(day: Int) -> time.Date { time.Date.of(2026, 6, day) else panic("June has 30 days") }
+
+pub fn rules(evening: Percent, weekend: Percent, regatta: Percent, discards: Size = 0) -> Rules {
+  Rules { shares: Shares { evening, weekend, regatta }, discards }
+}
+
+// Auk, Brant and Coot have the ids 0, 1 and 2. Coot is twice as fast a design as the others.
+pub fn three_boats() -> Season {
+  var season = Season("Test season")
+  season.put_boat(Boat { id: 0, name: "Auk", sailor: "Ann", handicap: 1, color: 0 })
+  season.put_boat(Boat { id: 1, name: "Brant", sailor: "Bo", handicap: 1, color: 1 })
+  season.put_boat(Boat { id: 2, name: "Coot", sailor: "Cy", handicap: 2, color: 2 })
+  season
+}
+
+// Adds a race on the next day, with an entry for each boat in turn.
+pub fn add_race(edit season: Season, kind: Kind, entries: [Entry], is_compulsory: Bool = false) {
+  (id, number) = (season.unused_id(), season.races.size + 1)
+  season.put_race(Race { id, name: "Race {number}", date: june(number), kind, is_compulsory })
+  for boat_id, entry in entries { season.record(id, boat_id, entry) }
+}
+
+// The points, worked out by hand:
+//
+//            evening  evening  weekend  regatta (compulsory)
+//   Auk      1        1.5      2        4 (absent)
+//   Brant    2        1.5      3        2
+//   Coot     4 (abs.) 1 (duty) 1        1
+pub fn four_races() -> Season {
+  var season = three_boats()
+  add_race(edit season, :evening, [:finished(3000), :finished(3100), :absent])
+  add_race(edit season, :evening, [:finished(3200), :finished(3200), :on_duty])
+  add_race(edit season, :weekend, [:finished(9000), :finished(9100), :finished(4400)])
+  add_race(edit season, :regatta, [:absent, :finished(5000), :finished(2400)], is_compulsory: true)
+  season
+}

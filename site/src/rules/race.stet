@@ -1,0 +1,58 @@
+// A race, as the secretary records it.
+import time
+import ./handicap { Handicap, corrected_seconds }
+import ./places { Outcome }
+import ./shares { Kind }
+
+// `color` picks the boat's color on the page, and stays with the boat when others come and go.
+pub data Boat { key id: Int, name: Text, sailor: Text = "", handicap: Handicap, color: Size = 0 }
+
+// A boat's time on the course, in seconds. A thousand hours is ample, and keeps sums in range.
+pub type Elapsed = Int where 1 <= it < 1000 * 3600
+
+// The time of the starting gun, in seconds after midnight.
+pub type Start = Int where 0 <= it < 24 * 3600
+
+pub type Entry = finished(Elapsed) | retired | absent | on_duty
+
+pub data Race {
+  key id: Int,
+  name: Text,
+  date: time.Date,
+  kind: Kind,
+  is_compulsory: Bool = false,
+  start: Start? = none,              // A race with no start was timed by stopwatch.
+  entries: Map<Int, Entry> = Map(),  // The keys are boats' ids.
+}
+
+pub data FinishBeforeStart {}
+
+pub fn Race.entry(self, boat_id: Int) -> Entry { @entries.get(boat_id) else :absent }
+
+pub fn Race.outcome(self, boat: Boat) -> Outcome {
+  match @entry(boat.id) {
+    :finished(elapsed) => :finished(corrected_seconds(elapsed, boat.handicap))
+    :retired => :retired
+    :absent => :absent
+    :on_duty => :on_duty
+  }
+}
+
+// A race that nobody finished was abandoned or is still to come, so it isn't scored.
+pub fn Race.is_scored(self, fleet: [Boat]) -> Bool {
+  fleet.any(boat => @entry(boat.id) is :finished(_))
+}
+
+// Correcting a start leaves each finish where it was on the clock, so the elapsed times change.
+// Going to or from a stopwatch leaves the elapsed times alone.
+pub fn Race.with_start(self, start: Start?) -> Race {
+  var race = Race { ..self, start }
+  (some(before), some(after)) = (@start, start) else return race
+  for boat_id, entry in @entries {
+    :finished(elapsed) = entry else continue
+    shifted = Elapsed.of(elapsed + before - after) else fail FinishBeforeStart {}
+    race.entries[boat_id] = :finished(shifted)
+  }
+
+  race
+}

@@ -1,0 +1,31 @@
+import ./examples { june }
+
+const boat = Boat { id: 7, name: "Auk", handicap: 0.9 }
+
+fn race_with(entry: Entry, start: Start? = none) -> Race {
+  var race = Race { id: 0, name: "Race", date: june(1), kind: :evening, start }
+  race.entries[boat.id] = entry
+  race
+}
+
+test "a finish is corrected by the boat's handicap, and a boat with no entry is absent" {
+  race = race_with(:finished(1000))
+  expect race.outcome(boat) == :finished(900)
+  expect race.outcome(Boat { ..boat, id: 8 }) == :absent
+}
+
+test "a race is only scored once somebody has finished" {
+  expect race_with(:finished(1000)).is_scored([boat])
+  expect not race_with(each(:retired, :on_duty, :absent)).is_scored([boat])
+}
+
+test "a corrected start moves the elapsed times, and can't pass a finish" {
+  race = race_with(:finished(1000), start: 36000)
+  expect race.with_start(36300).entry(boat.id) == :finished(700)
+  expect race.with_start(37000) fails FinishBeforeStart {}
+}
+
+test "going to or from a stopwatch keeps the elapsed times" {
+  expect race_with(:finished(1000), start: 36000).with_start(none) == race_with(:finished(1000))
+  expect race_with(:finished(1000)).with_start(36000) == race_with(:finished(1000), start: 36000)
+}

@@ -1,0 +1,97 @@
+// All that's kept about a season: its boats, its races and the committee's proposals.
+import json { Json }
+import ./race { Boat, Entry, Race }
+import ./shares { Shares }
+
+// One way of scoring a season.
+pub data Rules { shares: Shares, discards: Size }
+pub Rules is Json
+
+// A proposal holds no standings, so it's rescored whenever a time or a handicap is corrected.
+pub data Proposal { key id: Int, name: Text, rules: Rules }
+
+pub type Season {
+  pub name: Text,
+  pub readonly boats: List<Boat> = [],
+  pub readonly races: List<Race> = [],
+  pub readonly proposals: List<Proposal> = [],
+}
+  claim every j in 0..@boats.size {
+    every i in 0..j { @boats[i].id != @boats[j].id }
+  }
+  claim every j in 0..@races.size {
+    every i in 0..j { @races[i].id != @races[j].id }
+  }
+  claim every j in 0..@proposals.size {
+    every i in 0..j { @proposals[i].id != @proposals[j].id }
+  }
+
+pub Season is Json
+
+pub fn Season.new(name: Str) -> Season { Season { name } }
+
+// An id that no boat, race or proposal has.
+pub fn Season.unused_id(self) -> Int {
+  least_unused(@boats.map(it => it.id) + @races.map(it => it.id) + @proposals.map(it => it.id))
+}
+
+pub fn Season.unused_color(self) -> Size { least_unused(@boats.map(boat => Int(boat.color))) }
+
+fn least_unused(used: [Int]) -> Size {
+  var number: Size = 0
+  while used.has(number) { number += 1 }
+  number
+}
+
+// The races by date. Those on one day are in the order that they were added.
+pub fn Season.calendar(self) -> List<Race> { @races.sorted_by(race => race.date) }
+
+// Each `put` replaces the record that has the same id, or else adds one.
+pub fn Season.put_boat(edit self, boat: Boat) {
+  if @boats.find_where(it => it.id == boat.id) is some(at) {
+    @boats[at] = boat
+  } else {
+    @boats.push(boat)
+  }
+}
+
+pub fn Season.put_race(edit self, race: Race) {
+  if @races.find_where(it => it.id == race.id) is some(at) {
+    @races[at] = race
+  } else {
+    @races.push(race)
+  }
+}
+
+pub fn Season.put_proposal(edit self, proposal: Proposal) {
+  if @proposals.find_where(it => it.id == proposal.id) is some(at) {
+    @proposals[at] = proposal
+  } else {
+    @proposals.push(proposal)
+  }
+}
+
+// The boat's results go too, so that a later boat with its id doesn't inherit them.
+pub fn Season.remove_boat(edit self, id: Int) {
+  @boats.remove(@boats.find_where(boat => boat.id == id) else return)
+  for edit race in @races { race.entries.swap_remove(id) }
+}
+
+pub fn Season.remove_race(edit self, id: Int) {
+  @races.remove(@races.find_where(race => race.id == id) else return)
+}
+
+pub fn Season.remove_proposal(edit self, id: Int) {
+  @proposals.remove(@proposals.find_where(proposal => proposal.id == id) else return)
+}
+
+// Does nothing if the race or the boat has gone, as it may have in another tab.
+pub fn Season.record(edit self, race_id: Int, boat_id: Int, entry: Entry) {
+  at = @races.find_where(race => race.id == race_id) else return
+  if not @boats.any(boat => boat.id == boat_id) { return }
+  if entry is :absent {
+    @races[at].entries.swap_remove(boat_id)
+  } else {
+    @races[at].entries[boat_id] = entry
+  }
+}
