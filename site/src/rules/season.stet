@@ -16,12 +16,15 @@ pub type Season {
   pub readonly races: List<Race> = [],
   pub readonly proposals: List<Proposal> = [],
 }
+  // allow(slow-guard): A club has dozens of boats at most.
   claim every j in 0..@boats.size {
     every i in 0..j { @boats[i].id != @boats[j].id }
   }
+  // allow(slow-guard): A club has dozens of races at most.
   claim every j in 0..@races.size {
     every i in 0..j { @races[i].id != @races[j].id }
   }
+  // allow(slow-guard): A club has dozens of proposals at most.
   claim every j in 0..@proposals.size {
     every i in 0..j { @proposals[i].id != @proposals[j].id }
   }

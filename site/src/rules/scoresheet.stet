@@ -1,0 +1,29 @@
+// Every boat's points in every race. None of this depends on the shares or the discards.
+import ./credits { Mark, Points }
+import ./places
+import ./race { Boat, Race }
+import ./season { Season }
+
+// One boat's season, with a mark and its points for each of the sheet's races.
+pub data Card { boat: Boat, marks: List<Mark>, points: Points }
+
+pub type Scoresheet { pub readonly races: List<Race>, pub readonly cards: List<Card> }
+  claim every card in @cards {
+    card.marks.size == @races.size and card.points.numerators.size == @races.size
+  }
+
+pub fn Scoresheet.new(season: Season) -> Scoresheet {
+  races = season.calendar().filter(race => race.is_scored(season.boats))
+  outcomes = races.map(race => season.boats.map(boat => race.outcome(boat)))
+  var cards = List<Card>()
+  for index, boat in season.boats {
+    marks = outcomes.map(fleet => Mark {
+      outcome: fleet[index],
+      half_points: places.half_points(fleet, fleet[index]),
+    })
+
+    cards.push(Card { boat, marks, points: credits.with_credits(marks) })
+  }
+
+  Scoresheet { races, cards }
+}

@@ -1,0 +1,42 @@
+import ./examples { add_race, four_races, rules, three_boats }
+import ./season { Season }
+
+fn ranks(season: Season, chosen: Rules) -> List<Int> {
+  all = totals(Scoresheet(season), chosen)
+  all.map(total => total.rank(all))
+}
+
+test "the shares decide who wins" {
+  expect ranks(four_races(), rules(100, 0, 0)) == [1, 2, 3]
+  expect ranks(four_races(), rules(0, 100, 0)) == [2, 3, 1]
+  expect ranks(four_races(), rules(0, 0, 100)) == [3, 2, 1]
+}
+
+test "equal totals share a rank" {
+  // Auk and Brant have 8.5 points each, and Coot has 7.
+  expect ranks(four_races(), rules(50, 25, 25)) == [2, 2, 1]
+}
+
+test "Auk has to keep the compulsory race that she missed" {
+  auk = totals(Scoresheet(four_races()), rules(50, 25, 25, discards: 1))[0]
+  expect auk.discarded == [false, false, true, false]
+}
+
+test "a discard goes to the result that costs most once it's weighted" {
+  coot = totals(Scoresheet(four_races()), rules(10, 80, 10, discards: 1))[2]
+  expect coot.discarded == [false, false, true, false]
+}
+
+test "no number of discards lets a boat that stayed at home share the trophy" {
+  var season = three_boats()
+  add_race(edit season, :evening, [:finished(10), :finished(20), :absent])
+  add_race(edit season, :evening, [:finished(10), :finished(20), :absent])
+  add_race(edit season, :regatta, [:finished(10), :finished(20), :absent], is_compulsory: true)
+  expect ranks(season, rules(100, 0, 0, discards: each(0..6))) == [1, 2, 3]
+}
+
+test "a race that nobody finished is left out" {
+  var season = four_races()
+  add_race(edit season, :weekend, [:retired, :on_duty, :absent], is_compulsory: true)
+  expect Scoresheet(season) == Scoresheet(four_races())
+}
