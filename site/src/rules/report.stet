@@ -1,0 +1,66 @@
+// The standings as people read them. Ranks come from the exact totals, and the floats here are only
+// for showing.
+import ./places { Outcome }
+import ./race { Boat }
+import ./scoresheet { Card, Scoresheet }
+import ./season { Rules }
+import ./shares { Kind }
+import ./standings { Total }
+
+// One boat's result in one race. `weight` is scaled so that the average race has a weight of one,
+// which makes a total the familiar sum of places when all races weigh the same.
+pub data Score { kind: Kind, outcome: Outcome, points: F64, weight: F64, is_discarded: Bool }
+
+pub data Standing { boat: Boat, rank: Int, points: F64, scores: List<Score> }
+
+// Who takes the trophy. `margin` is how many points behind the runners-up are, if there are any.
+pub data Verdict { winners: List<Boat>, runners_up: List<Boat>, margin: F64 }
+
+// The boats from first to last. It's empty if no race that was sailed has any weight.
+pub fn rank_fleet(sheet: Scoresheet, rules: Rules) -> List<Standing> {
+  weights = standings.weights(sheet, rules)
+  if weights.sum() == 0 { return [] }
+  average_weight = F64(weights.sum()) / F64(weights.size)
+  scaled = weights.map(weight => F64(weight) / average_weight)
+  totals = standings.totals(sheet, rules)
+  fleet = List.filled_by(totals.size, i => Standing {
+    boat: sheet.cards[i].boat,
+    rank: totals[i].rank(totals),
+    points: F64(totals[i].cost) / F64(totals[i].divisor) / average_weight,
+    scores: scores(sheet, sheet.cards[i], totals[i], scaled),
+  })
+
+  fleet.sorted_by(standing => standing.rank)
+}
+
+fn scores(sheet: Scoresheet, card: Card, total: Total, weights: [F64]) -> List<Score> {
+  List.filled_by(sheet.races.size, i => Score {
+    kind: sheet.races[i].kind,
+    outcome: card.marks[i].outcome,
+    points: F64(card.points.numerators[i]) / F64(card.points.divisor),
+    weight: weights[i],
+    is_discarded: total.discarded[i],
+  })
+}
+
+// What this result adds to the boat's total.
+pub fn Score.cost(self) -> F64 {
+  if @is_discarded { 0.0 } else { @points * @weight }
+}
+
+pub fn Standing.points_from(self, kind: Kind) -> F64 {
+  @scores.filter(score => score.kind == kind).sum(score => score.cost())
+}
+
+pub fn Standing.sailed(self) -> Size { @scores.count(score => score.outcome.is_sailed()) }
+pub fn Standing.duties(self) -> Size { @scores.count(score => score.outcome is :on_duty) }
+
+pub fn verdict(ranked: [Standing]) -> Verdict? {
+  leader = try ranked.first()
+  second = ranked.first_where(standing => standing.rank > 1)
+  Verdict {
+    winners: ranked.filter(it => it.rank == 1).map(it => it.boat),
+    runners_up: ranked.filter(it => it.rank == second?.rank).map(it => it.boat),
+    margin: (second?.points else leader.points) - leader.points,
+  }
+}
