@@ -1,0 +1,27 @@
+// The rules that the sliders are set to, and the standings that follow from them.
+import storage
+import ../rules/report
+import ../rules/season { Rules }
+import ../rules/shares { Kind, Percent }
+import ../sample
+import ./club
+
+live saved = storage.slot("rules", sample.usual_rules)
+
+// The shares from before the latest slider began to move. Working from these, and not from its last
+// step, means that sliding away and back leaves the other two as they were.
+var origin = sample.usual_rules.shares
+
+pub live rules = @saved.value
+pub live ranked = report.rank_fleet(club.sheet, @rules)
+pub live verdict = report.verdict(@ranked)
+
+pub fn set_rules(next: Rules) { @saved.set(next) }
+
+pub fn set_discards(discards: Size) { set_rules(Rules { ..@rules, discards }) }
+
+pub fn slide(kind: Kind, share: Percent) {
+  now = @rules.shares
+  if @origin.with_share(kind, now.share(kind)) != now { @origin = now }
+  set_rules(Rules { ..@rules, shares: @origin.with_share(kind, share) })
+}

@@ -1,0 +1,58 @@
+// The standings, as bars that slide past each other when the rules change.
+import ../rules/report { Standing }
+import ../rules/shares { Kind }
+import ../state/trial
+import ./sails { BoatName }
+
+pub view Ladder() {
+  <section class="panel" id="ladder">
+    <header>
+      <hgroup><h2>"Standings"</h2><p>"The fewest points wins."</p></hgroup>
+    </header>
+    if trial.ranked.last() is some(last) {
+      <ol>
+        for position, standing in trial.ranked key standing.boat.id {
+          <Rung standing={standing} position={position} most_points={last.points}/>
+        }
+      </ol>
+    } else {
+      <p class="empty">"There's nothing to rank yet."</p>
+    }
+  </section>
+}
+
+view Rung(standing: Standing, position: Int, most_points: F64) {
+  var drawn_at = position
+
+  // A row that's moved in the document doesn't get a transition. So `top` cancels that move, and
+  // the row slides to its new place once the browser has drawn it in the old one.
+  task follow_position {
+    restart on position
+
+    _ = await Window.next_frame()
+    _ = await Window.next_frame()
+    @drawn_at = position
+  }
+
+  <li class.leader={standing.rank == 1} style.--position={position} style.--drawn-at={@drawn_at}>
+    <span class="rank">"{standing.rank}"</span>
+    <div class="who">
+      <BoatName boat={standing.boat}/>
+      <small>{describe_turnout(standing)}</small>
+    </div>
+    <div class="bar" aria-hidden="true">
+      for kind in Kind.all {
+        <span
+          data-kind={kind.name}
+          style.width="{100.0 * standing.points_from(kind) / most_points}%"
+        ></span>
+      }
+    </div>
+    <span class="points">{standing.points.to_fixed(2)}</span>
+  </li>
+}
+
+fn describe_turnout(standing: Standing) -> Text {
+  sailed = "Sailed {standing.sailed()} of {standing.scores.size}"
+  if standing.duties() == 0 { sailed } else { "{sailed}, ran {standing.duties()}" }
+}

@@ -1,0 +1,20 @@
+import test_tabs { css }
+import ../helpers { open_season }
+
+with test_tabs
+
+test "each boat's line says how often it turned up" {
+  expect open_season().texts(css("#ladder small"))
+    == ["Sailed 2 of 4, ran 1", "Sailed 3 of 4", "Sailed 4 of 4"]
+}
+
+test "a bar shows where a boat's points came from, without its discards" {
+  tab = open_season()
+  tab.type("Discards", "2")
+
+  // Auk is last, with 1 point from the evenings and 4 from the regatta.
+  styles = Kind.all.map(
+    kind => tab.attribute(css("#ladder li:last-child [data-kind={kind.name}]"), "style") else ""
+  )
+  expect styles == ["width: 20%;", "width: 0%;", "width: 80%;"]
+}

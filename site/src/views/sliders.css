@@ -1,0 +1,5 @@
+.slider { display: grid; grid-template-columns: 1fr auto; align-items: baseline; gap: 0.15rem }
+.slider > :nth-child(n + 3) { grid-column: 1 / -1 }
+.slider input { width: 100%; accent-color: var(--kind, var(--primary)) }
+.reading { font: 700 1.35rem var(--font-heading); font-variant-numeric: lining-nums tabular-nums }
+.discards { padding-top: 0.9rem; border-top: 1px solid var(--border) }

@@ -1,0 +1,78 @@
+// The sliders that set the rules on trial.
+import ../rules/shares { Kind }
+import ../rules/standings
+import ../state/club
+import ../state/trial
+import ./words
+
+pub view Sliders() {
+  <section class="panel" id="sliders">
+    <hgroup>
+      <h2>"What should count?"</h2>
+      <p>"The three shares always add up to 100%."</p>
+    </hgroup>
+    for kind in Kind.all { <ShareSlider kind={kind}/> }
+    <DiscardSlider/>
+  </section>
+}
+
+view ShareSlider(kind: Kind) {
+  live share = trial.rules.shares.share(kind)
+
+  <div class="slider" data-kind={kind.name}>
+    <strong><span class="swatch"></span>{kind.plural}</strong>
+    <span class="reading">"{@share}%"</span>
+    <input
+      type="range"
+      aria-label={kind.plural}
+      min="0"
+      max="100"
+      value={@share}
+      on.input={trial.slide(kind, value)}
+    />
+    <p class="note">{describe_weight(kind)}</p>
+  </div>
+}
+
+fn describe_weight(kind: Kind) -> Text {
+  count = club.sheet.races.count(race => race.kind == kind)
+  if count == 0 { return "None sailed, so this share is left out" }
+  score = trial.ranked.first()?.scores.first_where(it => it.kind == kind)
+  "{count} sailed, each counting ×{words.short(score?.weight else 0.0)}"
+}
+
+view DiscardSlider() {
+  live discards = trial.rules.discards
+  live most = max(@discards, standings.most_discards(club.sheet, trial.rules))
+
+  <div class="slider discards">
+    <strong>"Discards"</strong>
+    <span class="reading">"{@discards}"</span>
+    <input
+      type="range"
+      aria-label="Discards"
+      min="0"
+      max={@most}
+      value={@discards}
+      on.input={trial.set_discards(value)}
+    />
+    <p class="note">{describe_discards()}</p>
+  </div>
+}
+
+fn describe_discards() -> Text {
+  used = standings.discards_used(club.sheet, trial.rules)
+  allowance = if used < trial.rules.discards {
+    "These races leave room for {used.with_noun("discard", "discards")}."
+  } else if used == 0 {
+    "No result is discarded."
+  } else if used == 1 {
+    "Each boat drops its costliest result."
+  } else {
+    "Each boat drops its {used} costliest results."
+  }
+
+  compulsory = club.sheet.races.count(race => race.is_compulsory)
+  if compulsory == 0 { return allowance }
+  "{allowance} {compulsory.with_noun("compulsory race always stays", "compulsory races always stay")}."
+}

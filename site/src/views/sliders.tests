@@ -1,0 +1,30 @@
+import test_tabs { css }
+import ../helpers { ladder, open_season }
+
+with test_tabs
+
+test "a share's slider moves the other two, and rescores the season" {
+  tab = open_season()
+  expect ladder(tab) == ["1 Coot 7.00", "2 Auk 8.50", "2 Brant 8.50"]
+  tab.type("Evening races", "80")
+  expect tab.texts(css(".reading")) == ["80%", "10%", "10%", "0"]
+  expect tab.texts(css(".slider .note"))[..2]
+    == ["2 sailed, each counting ×1.6", "1 sailed, each counting ×0.4"]
+  expect ladder(tab) == ["1 Auk 6.40", "2 Brant 7.60", "3 Coot 8.80"]
+}
+
+test "sliding to the end and back leaves the other shares as they were" {
+  tab = open_season()
+  for share in ["60", "99", "100", "25"] { tab.type("Regatta races", share) }
+  expect tab.texts(css(".reading")) == ["50%", "25%", "25%", "0"]
+}
+
+test "discards rescore the season, keep the compulsory race and outlast a reload" {
+  tab = open_season()
+  tab.type("Discards", "3")
+  tab.reload()
+  expect ladder(tab) == ["1 Coot 1.00", "2 Brant 2.00", "3 Auk 4.00"]
+  expect tab.is_visible("Each boat drops its 3 costliest results. 1 compulsory race always stays.")
+  tab.type("Evening races", "100")
+  expect tab.is_visible("These races leave room for 1 discard. 1 compulsory race always stays.")
+}

@@ -1,0 +1,30 @@
+// How the page writes points, places and names.
+import ../rules/race { Boat }
+
+// Leaves off the zeros after the point, as in 3, 2.5 and 2.33.
+pub fn short(number: F64) -> Text {
+  fixed = number.to_fixed(2)
+  fixed.strip_suffix(".00") else fixed.strip_suffix("0") else fixed
+}
+
+// A win is never shown as a margin of nothing.
+pub fn margin(points: F64) -> Text {
+  match short(points) {
+    "0" => "less than 0.01 points"
+    "1" => "1 point"
+    else => "{short(points)} points"
+  }
+}
+
+pub fn names(boats: [Boat]) -> Text {
+  match boats {
+    [] => "Nobody"
+    [only] => only.name
+    [first, second] => "{first.name} and {second.name}"
+    [first, second, third] => "{first.name}, {second.name} and {third.name}"
+    else => "{boats[0].name} and {boats.size - 1} others"
+  }
+}
+
+expect [10.0, 2.5, 7.0 / 3.0].map(short) == ["10", "2.5", "2.33"]
+expect [0.001, 1.0, 1.5].map(margin) == ["less than 0.01 points", "1 point", "1.5 points"]
