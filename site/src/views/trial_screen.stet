@@ -1,8 +1,10 @@
 // The first screen, where the committee tries rules against the season.
+import ./banner { Banner }
 import ./ladder { Ladder }
 import ./sliders { Sliders }
 
 pub view TrialScreen() {
+  <Banner/>
   <div class="bench">
     <Sliders/>
     <Ladder/>

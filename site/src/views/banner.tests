@@ -1,0 +1,36 @@
+import test_tabs { BrowserTab, css }
+import ../helpers { open_season }
+import ../rules/examples { add_race, three_boats }
+
+with test_tabs
+
+fn verdict(tab: BrowserTab) -> List<Text> { tab.texts(css("#verdict > *")) }
+
+test "the banner names the winner and the margin" {
+  tab = open_season()
+  expect verdict(tab) == ["Coot takes the trophy", "1.5 points ahead of Auk and Brant"]
+  tab.type("Evening races", "80")
+  expect verdict(tab) == ["Auk takes the trophy", "1.2 points ahead of Brant"]
+}
+
+test "each boat is drawn as far behind as its points put it" {
+  tab = open_season()
+  tab.type("Weekend races", "100")
+  for i, behind in ["0.5", "1", "0"] {
+    style = tab.attribute(css(".banner .boat:nth-of-type({i + 2})"), "style") else ""
+    expect style.contains("--behind: {behind};")
+  }
+}
+
+test "boats on equal points share the trophy, and nobody has it if no race counts" {
+  var season = three_boats()
+  add_race(edit season, :evening, [:finished(100), :finished(101), :finished(50)])
+  tab = open_season(season: season)
+  expect verdict(tab) == ["Auk and Coot share the trophy", "1.5 points ahead of Brant"]
+  tab.type("Evening races", "0")
+  expect verdict(tab)[0] == "Nothing counts yet"
+}
+
+test "a season with no races says what to do" {
+  expect verdict(open_season(season: three_boats()))[0] == "The trophy is still on the shelf"
+}
