@@ -13,7 +13,8 @@
   --highlight: light-dark(#fcf4dc, #2c2e28);
 }
 
-body { background: var(--paper) }
+html, body { background: var(--paper) }
+h2 { margin: 0; font-family: var(--font-heading); letter-spacing: 0 }
 
 /* Whatever stands for a kind of race takes its color from here. */
 [data-kind="evening"] { --kind: light-dark(#1d3f66, #b9d2ef) }
@@ -50,6 +51,7 @@ body { background: var(--paper) }
 }
 
 .panel > header > hgroup { flex: 1 1 11rem }
+.note { margin: 0 }
 .panel h2 { font-size: 1.35rem }
 .panel hgroup p, .note { color: var(--muted-foreground); font-size: 0.83rem }
 

@@ -57,7 +57,7 @@ pub fn Standing.duties(self) -> Size { @scores.count(score => score.outcome is :
 
 pub fn verdict(ranked: [Standing]) -> Verdict? {
   leader = try ranked.first()
-  second = ranked.first_where(standing => standing.rank > 1)
+  second: read Standing? = ranked.first_where(standing => standing.rank > 1)
   Verdict {
     winners: ranked.filter(it => it.rank == 1).map(it => it.boat),
     runners_up: ranked.filter(it => it.rank == second?.rank).map(it => it.boat),

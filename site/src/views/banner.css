@@ -14,6 +14,7 @@
 
 #verdict { align-self: center; padding: 0.9rem 0 2.5rem 1.5rem; overflow-wrap: anywhere }
 h2 { font-size: clamp(1.3rem, 2.7vw, 2.3rem); line-height: 1.1 }
+p { margin: 0.2rem 0 0 }
 svg { width: 100%; height: 120px }
 .land { fill: var(--sea); opacity: 0.4 }
 .trophy { fill: #d9a021 }

@@ -1,8 +1,10 @@
 // The sliders that set the rules on trial.
 import ../rules/shares { Kind }
 import ../rules/standings
+import ../rules/survey
 import ../state/club
 import ../state/trial
+import ./sails { Painted }
 import ./words
 
 pub view Sliders() {
@@ -43,7 +45,7 @@ fn describe_weight(kind: Kind) -> Text {
 
 view DiscardSlider() {
   live discards = trial.rules.discards
-  live most = max(@discards, standings.most_discards(club.sheet, trial.rules))
+  live most = max(1, club.sheet.races.count(race => not race.is_compulsory))
 
   <div class="slider discards">
     <strong>"Discards"</strong>
@@ -56,8 +58,31 @@ view DiscardSlider() {
       value={@discards}
       on.input={trial.set_discards(value)}
     />
+    <DiscardWinners most={@most}/>
+    <p class="note">"The colors show who wins at each stop."</p>
     <p class="note">{describe_discards()}</p>
   </div>
+}
+
+// A strip that lines up with the slider, and has the winner's color under each of its stops.
+view DiscardWinners(most: Size) {
+  <svg
+    class="winners"
+    viewBox="0 0 {most + 1} 1"
+    preserveAspectRatio="none"
+    role="img"
+    aria-label="The winner with each number of discards"
+  >
+    for discards, winner in survey.winners_by_discards(club.sheet, trial.rules.shares, most)
+        key discards {
+      boat = winner else continue
+      <Painted boat={boat}>
+        <rect x={F64(discards) + 0.06} width="0.88" height="1">
+          <title>"{boat.name} wins with {discards}"</title>
+        </rect>
+      </Painted>
+    }
+  </svg>
 }
 
 fn describe_discards() -> Text {

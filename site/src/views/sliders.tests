@@ -28,3 +28,12 @@ test "discards rescore the season, keep the compulsory race and outlast a reload
   tab.type("Evening races", "100")
   expect tab.is_visible("These races leave room for 1 discard. 1 compulsory race always stays.")
 }
+
+test "the strip under the discards has the winner at each stop" {
+  tab = open_season()
+  tab.type("Evening races", "80")
+
+  // Auk is red, and Coot is blue.
+  fills = [1, 2].map(n => tab.attribute(css(".winners g:nth-child({n})"), "fill") else "")
+  expect fills == ["hsl(6 74% 56%)", "hsl(218 70% 58%)"]
+}

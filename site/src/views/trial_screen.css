@@ -1,5 +1,10 @@
 .bench { display: grid; grid-template-columns: minmax(0, 1fr); gap: 1rem }
 
-@media (min-width: 48rem) {
+@media (48rem < width < 74rem) {
   .bench { grid-template-columns: 18rem minmax(0, 1fr) }
+  .bench :global(#map) { grid-column: 1 / -1 }
+}
+
+@media (width >= 74rem) {
+  .bench { grid-template-columns: 18rem minmax(0, 1fr) 27rem }
 }

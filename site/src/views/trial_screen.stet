@@ -2,11 +2,13 @@
 import ./banner { Banner }
 import ./ladder { Ladder }
 import ./sliders { Sliders }
+import ./trophy_map { TrophyMap }
 
 pub view TrialScreen() {
   <Banner/>
   <div class="bench">
     <Sliders/>
     <Ladder/>
+    <TrophyMap/>
   </div>
 }

@@ -1,0 +1,110 @@
+// A map of every way to divide the shares, colored by the boat that would win.
+import ../rules/season { Rules }
+import ../rules/shares { Shares }
+import ../rules/survey { Territory }
+import ../state/club
+import ../state/trial
+import ./sails { BoatName, Painted }
+import ./triangle { Point }
+
+// A territory with fewer divisions than this has no room for its name.
+const least_to_label = 90
+
+pub view TrophyMap() {
+  // The survey is slow, so it follows only the discards, and not the shares.
+  live discards = trial.rules.discards
+  live territories = survey.territories(club.sheet, @discards)
+
+  <section class="panel" id="map">
+    <hgroup>
+      <h2>"Trophy map"</h2>
+      <p>
+        "Who wins under each division of the shares, with {@discards.with_noun("discard", "discards")}. Drag the ring to try one."
+      </p>
+    </hgroup>
+    <Chart territories={@territories}/>
+    <Legend territories={@territories}/>
+  </section>
+}
+
+fn try_shares(shares: Shares) { trial.set_rules(Rules { ..trial.rules, shares }) }
+
+fn steer(event: PointerEvent) {
+  scale = triangle.width / event.width
+  try_shares(triangle.shares_at(Point { x: event.x * scale, y: event.y * scale }))
+}
+
+view Chart(territories: [Territory]) {
+  var is_dragging = false
+  live ring = triangle.point_of(trial.rules.shares)
+
+  <svg
+    class="chart"
+    viewBox="0 0 {triangle.width} {triangle.height}"
+    role="img"
+    aria-label="The winner under each division of the shares"
+    on.pointerdown={
+      @is_dragging = event.button == 0
+      if @is_dragging { steer(event) }
+    }
+    on.pointermove={if @is_dragging { steer(event) }}
+    on.pointerup={@is_dragging = false}
+    on.pointercancel={@is_dragging = false}
+  >
+    <clipPath id="triangle"><path d={triangle.outline}/></clipPath>
+    <g clip-path="url(#triangle)">
+      <path class="unclaimed" d={triangle.outline}/>
+      for i, territory in territories key i {
+        winner = territory.winner else continue
+        <Painted boat={winner}>
+          <path class="territory" d={triangle.tiles(territory.divisions)}/>
+        </Painted>
+      }
+      <path class="graticule" d={triangle.graticule()}/>
+    </g>
+    <Labels territories={territories}/>
+    <g class="ring" transform="translate({@ring.x} {@ring.y})">
+      <circle r="9"/>
+      <circle r="9"/>
+    </g>
+  </svg>
+}
+
+view Labels(territories: [Territory]) {
+  <text class="corner" x="200" y="18" text-anchor="middle">"All regatta"</text>
+  <text class="corner" x="4" y="384">"All evenings"</text>
+  <text class="corner" x="396" y="384" text-anchor="end">"All weekends"</text>
+  for i, territory in territories key i {
+    winner = territory.winner else continue
+    if territory.divisions.size < least_to_label { continue }
+    at = triangle.point_of(territory.heart())
+    <text class="owner" x={at.x} y={at.y + 4.0} text-anchor="middle">{winner.name}</text>
+  }
+}
+
+view Legend(territories: [Territory]) {
+  live surveyed = territories.sum(territory => territory.divisions.size)
+
+  <ul aria-label="Each boat's part of the map">
+    for i, territory in territories key i {
+      <li>
+        <button class="ghost small" on.click={try_shares(territory.heart())}>
+          if territory.winner is some(winner) {
+            <BoatName boat={winner}/>
+          } else {
+            <span><span class="swatch"></span>"No sole winner"</span>
+          }
+          <span class="muted">" {percent(territory.divisions.size, @surveyed)}"</span>
+        </button>
+      </li>
+    }
+  </ul>
+}
+
+fn percent(part: Int, whole: Int) -> Text {
+  if part * 100 < whole { return "<1%" }
+  if part < whole and part * 100 > whole * 99 { return ">99%" }
+  "{(part * 100 + whole / 2) / whole}%"
+}
+
+expect [1, 5, 199, 200].map(part => percent(part, 200)) == ["<1%", "3%", ">99%", "100%"]

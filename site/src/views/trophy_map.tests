@@ -1,0 +1,39 @@
+import test_tabs { css, open_tab }
+import ../helpers { ladder, open_season }
+import ../rules/examples { add_race, three_boats }
+
+with test_tabs
+
+test "dragging on the map sets the shares, until the pointer is let go" {
+  tab = open_season()
+  tab.resize(1400, 900)
+  tab.point_at(css(".chart"), 200.0, 360.0)
+  tab.pointer_down()
+  expect tab.texts(css(".reading")) == ["50%", "50%", "0%", "0"]
+  tab.point_at(css(".chart"), 3.0, 380.0)
+  tab.pointer_up()
+  tab.point_at(css(".chart"), 200.0, 100.0)
+  expect tab.texts(css(".reading")) == ["100%", "0%", "0%", "0"]
+  expect tab.attribute(css(".ring"), "transform") == "translate(12 360)"
+}
+
+test "two boats that each won one kind of race divide the map down the middle" {
+  var season = three_boats()
+  add_race(edit season, :evening, [:finished(10), :finished(20)])
+  add_race(edit season, :weekend, [:finished(20), :finished(10)])
+  tab = open_season(season: season)
+  expect tab.texts(css("#map li")) == ["Brant 49%", "Auk 49%", "No sole winner 2%"]
+
+  // Auk's color has the hue 6, and the evenings' corner is on the left.
+  auks = tab.attribute(css(`[fill^="hsl(6 "] .territory`), "d") else ""
+  expect auks.contains("M12.00 360.00") and not auks.contains("M388.00 360.00")
+}
+
+test "a boat in the legend leads to rules under which it wins, whatever the discards" {
+  tab = open_tab("/")
+  tab.type("Discards", each("0", "3"))
+  for i, name in tab.texts(css("#map li .boat-name"))[..3] {
+    tab.click(css("#map li:nth-child({i + 1}) button"))
+    expect ladder(tab)[0].starts_with("1 {name} ")
+  }
+}
