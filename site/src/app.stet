@@ -1,4 +1,5 @@
 // Rescores a sailing club's season under rules that its committee wants to try.
+import widgets/toasts
 import ./state/club
 import ./views/trial_screen { TrialScreen }
 
@@ -14,5 +15,6 @@ view Page() {
     <main>
       <TrialScreen/>
     </main>
+    <toasts.ToastList/>
   </div>
 }

@@ -19,3 +19,9 @@ pub fn ladder(tab: BrowserTab) -> List<Text> {
     .chunks(3)
     .map(row => row.join(" "))
 }
+
+pub fn save_proposal(tab: BrowserTab, name: Str) {
+  tab.click("Save as a proposal")
+  tab.type("Name", name)
+  tab.click("Save")
+}

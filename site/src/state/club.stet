@@ -1,9 +1,50 @@
-// The season that's on trial, which is saved in the browser.
+// The season that's on trial, which is saved in the browser, and the history of changes to it.
 import storage
+import extra/undo { History }
+import widgets/toasts
 import ../rules/scoresheet { Scoresheet }
+import ../rules/season { Season }
 import ../sample
 
-live saved = storage.slot("season", sample.gull_reach())
+var history = History<Season>.new(max_steps: 100)
+
+// Undoing past another tab's change would erase that tab's work.
+live saved = storage.slot("season", sample.gull_reach(), on.outside_change: forget_history())
 
 pub live season = @saved.value
 pub live sheet = Scoresheet(@season)
+pub live can_undo = @history.can_undo()
+pub live can_redo = @history.can_redo()
+
+// Makes one change that can be undone.
+pub fn change(make_change: pure fn(edit Season)) {
+  @saved.read_again()
+  before = copy @season
+  @saved.change(make_change)
+  if @season == before { return }
+  @history.record(before)
+  offer_undo.stop()
+}
+
+pub fn undo_change() {
+  var restored = copy @season
+  if @history.undo(edit restored) { @saved.set(restored) }
+  offer_undo.stop()
+}
+
+pub fn redo_change() {
+  var restored = copy @season
+  if @history.redo(edit restored) { @saved.set(restored) }
+}
+
+// Says what has just been done. The offer ends at the next change, which it would otherwise undo.
+pub action offer_undo(message: Text) {
+  restart if running
+
+  if await toasts.show_with_button(message, "Undo") { undo_change() }
+}
+
+fn forget_history() {
+  @history.clear()
+  offer_undo.stop()
+}

@@ -10,7 +10,7 @@ test "each boat's line says how often it turned up" {
 
 test "a bar shows where a boat's points came from, without its discards" {
   tab = open_season()
-  tab.type("Discards", "2")
+  tab.type("Discards per boat", "2")
 
   // Auk is last, with 1 point from the evenings and 4 from the regatta.
   styles = Kind.all.map(

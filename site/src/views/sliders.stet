@@ -4,6 +4,7 @@ import ../rules/standings
 import ../rules/survey
 import ../state/club
 import ../state/trial
+import ./proposal_form { SaveProposalButton }
 import ./sails { Painted }
 import ./words
 
@@ -15,6 +16,7 @@ pub view Sliders() {
     </hgroup>
     for kind in Kind.all { <ShareSlider kind={kind}/> }
     <DiscardSlider/>
+    <SaveProposalButton/>
   </section>
 }
 
@@ -48,11 +50,11 @@ view DiscardSlider() {
   live most = max(1, club.sheet.races.count(race => not race.is_compulsory))
 
   <div class="slider discards">
-    <strong>"Discards"</strong>
+    <strong>"Discards per boat"</strong>
     <span class="reading">"{@discards}"</span>
     <input
       type="range"
-      aria-label="Discards"
+      aria-label="Discards per boat"
       min="0"
       max={@most}
       value={@discards}

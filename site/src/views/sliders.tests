@@ -21,7 +21,7 @@ test "sliding to the end and back leaves the other shares as they were" {
 
 test "discards rescore the season, keep the compulsory race and outlast a reload" {
   tab = open_season()
-  tab.type("Discards", "3")
+  tab.type("Discards per boat", "3")
   tab.reload()
   expect ladder(tab) == ["1 Coot 1.00", "2 Brant 2.00", "3 Auk 4.00"]
   expect tab.is_visible("Each boat drops its 3 costliest results. 1 compulsory race always stays.")

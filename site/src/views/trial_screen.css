@@ -2,9 +2,10 @@
 
 @media (48rem < width < 74rem) {
   .bench { grid-template-columns: 18rem minmax(0, 1fr) }
-  .bench :global(#map) { grid-column: 1 / -1 }
+  .bench :global(#map), .bench :global(#proposals) { grid-column: 1 / -1 }
 }
 
 @media (width >= 74rem) {
   .bench { grid-template-columns: 18rem minmax(0, 1fr) 27rem }
+  .bench :global(#proposals) { grid-column: span 2 }
 }

@@ -1,6 +1,7 @@
 // The first screen, where the committee tries rules against the season.
 import ./banner { Banner }
 import ./ladder { Ladder }
+import ./proposals { Proposals }
 import ./sliders { Sliders }
 import ./trophy_map { TrophyMap }
 
@@ -10,5 +11,6 @@ pub view TrialScreen() {
     <Sliders/>
     <Ladder/>
     <TrophyMap/>
+    <Proposals/>
   </div>
 }

@@ -31,7 +31,7 @@ test "two boats that each won one kind of race divide the map down the middle" {
 
 test "a boat in the legend leads to rules under which it wins, whatever the discards" {
   tab = open_tab("/")
-  tab.type("Discards", each("0", "3"))
+  tab.type("Discards per boat", each("0", "3"))
   for i, name in tab.texts(css("#map li .boat-name"))[..3] {
     tab.click(css("#map li:nth-child({i + 1}) button"))
     expect ladder(tab)[0].starts_with("1 {name} ")

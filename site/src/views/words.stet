@@ -1,5 +1,7 @@
 // How the page writes points, places and names.
+import unicode
 import ../rules/race { Boat }
+import ../rules/shares { Shares }
 
 // Leaves off the zeros after the point, as in 3, 2.5 and 2.33.
 pub fn short(number: F64) -> Text {
@@ -24,6 +26,17 @@ pub fn names(boats: [Boat]) -> Text {
     [first, second, third] => "{first.name}, {second.name} and {third.name}"
     else => "{boats[0].name} and {boats.size - 1} others"
   }
+}
+
+pub fn division(shares: Shares) -> Text {
+  "{shares.evening}% evenings, {shares.weekend}% weekends and {shares.regatta}% regatta"
+}
+
+// Says what's wrong with the name of a new boat, race or the like, if anything is.
+pub fn name_problem(name: Str, thing: Str, taken: [Text] = []) -> Text? {
+  if name.is_blank() { return "Give the {thing} a name." }
+  is_taken = taken.any(other => unicode.name_key(other) == unicode.name_key(name))
+  if is_taken { "Another {thing} has that name." } else { none }
 }
 
 expect [10.0, 2.5, 7.0 / 3.0].map(short) == ["10", "2.5", "2.33"]

@@ -1,0 +1,19 @@
+.shares {
+  display: inline-flex;
+  overflow: hidden;
+  width: 9rem;
+  border-radius: 4px;
+  font-size: 0.72rem;
+  font-weight: 600;
+  line-height: 1.25rem;
+  text-align: center;
+  vertical-align: middle;
+  print-color-adjust: exact;
+}
+
+.shares span { background: var(--kind); color: #04111d }
+.shares [data-kind="evening"] { color: var(--panel) }
+.margin { display: inline-grid; line-height: 1.25 }
+.actions { display: inline-flex; gap: 0.25rem }
+[aria-pressed] { width: 4.6rem }
+[aria-pressed="true"] { background: var(--highlight); color: var(--brass) }

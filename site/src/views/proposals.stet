@@ -1,0 +1,118 @@
+// The committee's saved proposals, each with the boat that it would crown.
+import fields
+import icons { Icon }
+import extra/data_table
+import ../rules/report
+import ../rules/season { Proposal, Rules }
+import ../rules/shares { Kind }
+import ../state/club
+import ../state/trial
+import ./sails { BoatName }
+import ./words
+
+data Row { proposal: Proposal, verdict: report.Verdict? }
+Row is fields.Fields
+
+const columns = [
+  data_table.column("proposal.name", "Proposal", cell_class: "wrap"),
+  data_table.column("shares", "Shares", has_data: false),
+  data_table.column("proposal.rules.discards", "Discards"),
+  data_table.column("trophy", "Trophy", has_data: false),
+  data_table.column("verdict.margin", "Margin"),
+  data_table.actions_column("Actions", width: 128),
+]
+
+fn row_for(proposal: Proposal) -> Row {
+  Row { proposal, verdict: report.verdict(report.rank_fleet(club.sheet, proposal.rules)) }
+}
+
+pub view Proposals() {
+  live rows = club.season.proposals.map(proposal => row_for(proposal))
+  live table = data_table.table(@rows, row => "{row.proposal.id}", columns, is_paged: false)
+
+  <section class="panel" id="proposals">
+    <hgroup>
+      <h2>"Proposals before the committee"</h2>
+      <p>"Each is rescored whenever a time or a handicap is corrected."</p>
+    </hgroup>
+    <data_table.Table
+      table={@table}
+      label="Proposals"
+      empty="None yet. Set the sliders, and save them as a proposal."
+    >
+      view cell(row, field) {
+        match field {
+          "shares" => <SharesBar rules={row.proposal.rules}/>
+          "trophy" => <Winners verdict={row.verdict}/>
+          "verdict.margin" => if row.verdict is some(verdict) { <Margin verdict={verdict}/> }
+          "actions" => <Actions proposal={row.proposal}/>
+          else => "{@table.cell_text(row, field)}"
+        }
+      }
+    </data_table.Table>
+  </section>
+}
+
+view SharesBar(rules: Rules) {
+  <span
+    class="shares"
+    role="img"
+    aria-label={words.division(rules.shares)}
+    title={words.division(rules.shares)}
+  >
+    for kind in Kind.all {
+      share = rules.shares.share(kind)
+      <span data-kind={kind.name} style.width="{share}%">
+        if share >= 12 { "{share}" }
+      </span>
+    }
+  </span>
+}
+
+view Winners(verdict: report.Verdict?) {
+  winners = verdict?.winners else []
+
+  <span class="winners">
+    if winners is [only] { <BoatName boat={only}/> } else { {words.names(winners)} }
+  </span>
+}
+
+view Margin(verdict: report.Verdict) {
+  if verdict.runners_up.is_empty() { return }
+  <span class="margin">
+    "{words.margin(verdict.margin)} "
+    <small class="muted">"over {words.names(verdict.runners_up)}"</small>
+  </span>
+}
+
+view Actions(proposal: Proposal) {
+  live is_on_trial = trial.rules == proposal.rules
+
+  <span class="actions">
+    <button
+      class="small"
+      aria-label="Try {proposal.name}"
+      aria-pressed={@is_on_trial}
+      on.click={try_out(proposal)}
+    >
+      if @is_on_trial { "On trial" } else { "Try" }
+    </button>
+    <button
+      class="small ghost icon"
+      aria-label="Delete {proposal.name}"
+      on.click={delete(proposal)}
+    >
+      <Icon name={icons.trash}/>
+    </button>
+  </span>
+}
+
+fn try_out(proposal: Proposal) {
+  trial.set_rules(proposal.rules)
+  Window.scroll_into_view("verdict")
+}
+
+fn delete(proposal: Proposal) {
+  club.change(season => season.remove_proposal(proposal.id))
+  club.offer_undo("Deleted “{proposal.name}”.")
+}
