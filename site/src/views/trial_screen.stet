@@ -1,5 +1,6 @@
 // The first screen, where the committee tries rules against the season.
 import ./banner { Banner }
+import ./debate_panel { DebatePanel }
 import ./ladder { Ladder }
 import ./proposals { Proposals }
 import ./sliders { Sliders }
@@ -12,5 +13,6 @@ pub view TrialScreen() {
     <Ladder/>
     <TrophyMap/>
     <Proposals/>
+    <DebatePanel/>
   </div>
 }

@@ -1,0 +1,45 @@
+// Measures whether the standings reward speed or turning up.
+import ./race { Boat }
+import ./report { Standing }
+
+// `pace` is the boat's average place in the races that it finished, so less is faster. `turnout`
+// counts the races that it sailed or ran.
+pub data Form { boat: Boat, rank: Int, pace: F64, turnout: Size }
+
+// A duel is a pair of boats in which one was faster, and the other turned up more often. These
+// count the duels by which of the two is ranked higher.
+pub data Duels { for_speed: Size = 0, for_turnout: Size = 0, level: Size = 0 }
+
+// A boat that never finished has no pace, and is left out.
+pub fn forms(ranked: [Standing]) -> List<Form> { ranked.filter_map(form_of) }
+
+fn form_of(standing: Standing) -> Form? {
+  finishes = standing.scores.filter(score => score.outcome is :finished(_))
+  if finishes.is_empty() { return none }
+  Form {
+    boat: standing.boat,
+    rank: standing.rank,
+    pace: finishes.sum(score => score.points) / F64(finishes.size),
+    turnout: standing.sailed() + standing.duties(),
+  }
+}
+
+pub fn count_duels(fleet: [Form]) -> Duels {
+  var duels = Duels {}
+  for faster in fleet {
+    for keener in fleet {
+      if faster.pace >= keener.pace or keener.turnout <= faster.turnout { continue }
+      if faster.rank < keener.rank {
+        duels.for_speed += 1
+      } else if keener.rank < faster.rank {
+        duels.for_turnout += 1
+      } else {
+        duels.level += 1
+      }
+    }
+  }
+
+  duels
+}
+
+pub fn Duels.total(self) -> Int { @for_speed + @for_turnout + @level }
