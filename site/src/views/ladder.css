@@ -1,10 +1,12 @@
+label { gap: 0.1rem; width: 11.5rem; color: var(--muted-foreground); font-size: 0.72rem }
+select { font-size: 0.83rem }
 ol { --row: 2.75rem; margin: 0 -0.5rem; padding: 0; list-style: none }
 
 li {
   position: relative;
   top: calc(var(--position) * var(--row) * -1);
   display: grid;
-  grid-template-columns: 1.4rem 9.75rem 1fr 3.4rem;
+  grid-template-columns: 1.4rem 1.4rem 9.25rem 1fr 3.4rem;
   align-items: center;
   gap: 0.5rem;
   height: var(--row);
@@ -19,6 +21,7 @@ li {
 .rank { font: 700 1.15rem var(--font-heading); font-variant-numeric: lining-nums; text-align: center }
 .who { display: grid; grid-template-columns: minmax(0, 1fr); line-height: 1.2 }
 .who small { padding-inline-start: 1.5rem; color: var(--muted-foreground); font-size: 0.72rem; white-space: nowrap }
+.movement { font-size: 0.72rem; font-weight: 600; white-space: nowrap }
 .points { font-variant-numeric: tabular-nums; font-weight: 600; text-align: end }
 .bar { display: flex; gap: 1px; height: 0.7rem; print-color-adjust: exact }
 .bar span { border-radius: 2px; background: var(--kind); transition: width 0.25s }

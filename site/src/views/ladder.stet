@@ -1,6 +1,7 @@
 // The standings, as bars that slide past each other when the rules change.
 import ../rules/report { Standing }
 import ../rules/shares { Kind }
+import ../state/club
 import ../state/trial
 import ./sails { BoatName }
 
@@ -8,6 +9,7 @@ pub view Ladder() {
   <section class="panel" id="ladder">
     <header>
       <hgroup><h2>"Standings"</h2><p>"The fewest points wins."</p></hgroup>
+      <BaselinePicker/>
     </header>
     if trial.ranked.last() is some(last) {
       <ol>
@@ -19,6 +21,17 @@ pub view Ladder() {
       <p class="empty">"There's nothing to rank yet."</p>
     }
   </section>
+}
+
+view BaselinePicker() {
+  baseline = trial.baseline else return
+
+  <label>
+    "Compared with"
+    <select value={baseline.id} on.change={trial.compare_with(value)}>
+      for proposal in club.season.proposals { <option value={proposal.id}>{proposal.name}</option> }
+    </select>
+  </label>
 }
 
 view Rung(standing: Standing, position: Int, most_points: F64) {
@@ -36,6 +49,7 @@ view Rung(standing: Standing, position: Int, most_points: F64) {
 
   <li class.leader={standing.rank == 1} style.--position={position} style.--drawn-at={@drawn_at}>
     <span class="rank">"{standing.rank}"</span>
+    <Movement gained={trial.places_gained(standing)}/>
     <div class="who">
       <BoatName boat={standing.boat}/>
       <small>{describe_turnout(standing)}</small>
@@ -50,6 +64,16 @@ view Rung(standing: Standing, position: Int, most_points: F64) {
     </div>
     <span class="points">{standing.points.to_fixed(2)}</span>
   </li>
+}
+
+view Movement(gained: Int) {
+  if gained > 0 {
+    <span class="movement success" role="img" aria-label="Up {gained}">"▲{gained}"</span>
+  } else if gained < 0 {
+    <span class="movement danger" role="img" aria-label="Down {-gained}">"▼{-gained}"</span>
+  } else {
+    <span class="movement"></span>
+  }
 }
 
 fn describe_turnout(standing: Standing) -> Text {

@@ -1,5 +1,5 @@
 import test_tabs { css }
-import ../helpers { open_season }
+import ../helpers { open_season, save_proposal }
 
 with test_tabs
 
@@ -17,4 +17,16 @@ test "a bar shows where a boat's points came from, without its discards" {
     kind => tab.attribute(css("#ladder li:last-child [data-kind={kind.name}]"), "style") else ""
   )
   expect styles == ["width: 20%;", "width: 0%;", "width: 80%;"]
+}
+
+test "arrows show the places gained and lost against a chosen proposal" {
+  tab = open_season()
+  save_proposal(tab, "Even")
+  tab.type("Evening races", "80")
+  save_proposal(tab, "Midweek")
+  expect tab.texts(css(".movement")) == ["▲1", "", "▼2"]
+  tab.type("Compared with", "Midweek")
+  expect tab.texts(css(".movement")) == ["", "", ""]
+  tab.click("Delete Midweek")
+  expect tab.texts(css(".movement")) == ["▲1", "", "▼2"]
 }
