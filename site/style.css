@@ -16,6 +16,9 @@
 html, body { background: var(--paper) }
 h2 { margin: 0; font-family: var(--font-heading); letter-spacing: 0 }
 
+.gutters { padding-inline: max(clamp(0.6rem, 2vw, 1.25rem), 50% - 44rem) }
+[role="tabpanel"] { margin: 0; padding-block: 1rem 3rem }
+
 /* Whatever stands for a kind of race takes its color from here. */
 [data-kind="evening"] { --kind: light-dark(#1d3f66, #b9d2ef) }
 [data-kind="weekend"] { --kind: light-dark(#4f9cc4, #3c86b0) }

@@ -1,20 +1,24 @@
 // Rescores a sailing club's season under rules that its committee wants to try.
+import widgets/tabs
 import widgets/toasts
-import ./state/club
+import widgets/tooltips
+import ./state/navigation
+import ./views/fleet_screen { FleetScreen }
+import ./views/masthead { Masthead }
 import ./views/trial_screen { TrialScreen }
 
 view Page() {
   <div>
-    <header class="masthead">
-      <img src="/icon.svg" alt="" width="36" height="36"/>
-      <hgroup>
-        <h1>"Club Championship Scoring Trial"</h1>
-        <p>{club.season.name}</p>
-      </hgroup>
-    </header>
-    <main>
-      <TrialScreen/>
+    <Masthead/>
+    <main class="gutters">
+      <tabs.Panel id="screens">
+        match navigation.screen {
+          :trial => <TrialScreen/>
+          :fleet => <FleetScreen/>
+        }
+      </tabs.Panel>
     </main>
     <toasts.ToastList/>
+    <tooltips.Tooltips/>
   </div>
 }

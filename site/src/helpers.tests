@@ -25,3 +25,10 @@ pub fn save_proposal(tab: BrowserTab, name: Str) {
   tab.type("Name", name)
   tab.click("Save")
 }
+
+pub fn add_boat(tab: BrowserTab, name: Str, handicap: Str) {
+  tab.click("Add a boat")
+  tab.type("Name", name)
+  tab.type("Handicap factor", handicap)
+  tab.click("Save")
+}

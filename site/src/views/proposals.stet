@@ -15,10 +15,10 @@ Row is fields.Fields
 
 const columns = [
   data_table.column("proposal.name", "Proposal", cell_class: "wrap"),
-  data_table.column("shares", "Shares", has_data: false),
-  data_table.column("proposal.rules.discards", "Discards"),
-  data_table.column("trophy", "Trophy", has_data: false),
-  data_table.column("verdict.margin", "Margin"),
+  data_table.column("shares", "Shares", width: 172, has_data: false),
+  data_table.column("proposal.rules.discards", "Discards", width: 104),
+  data_table.column("trophy", "Trophy", cell_class: "wrap", has_data: false),
+  data_table.column("verdict.margin", "Margin", width: 130, cell_class: "wrap"),
   data_table.actions_column("Actions", width: 128),
 ]
 

@@ -34,7 +34,7 @@ pub fn division(shares: Shares) -> Text {
 
 // Says what's wrong with the name of a new boat, race or the like, if anything is.
 pub fn name_problem(name: Str, thing: Str, taken: [Text] = []) -> Text? {
-  if name.is_blank() { return "Give the {thing} a name." }
+  if unicode.trim(name).is_empty() { return "Give the {thing} a name." }
   is_taken = taken.any(other => unicode.name_key(other) == unicode.name_key(name))
   if is_taken { "Another {thing} has that name." } else { none }
 }

@@ -1,0 +1,50 @@
+// Adds a boat, or changes one.
+import unicode
+import ../rules/handicap { Handicap }
+import ../rules/race { Boat }
+import ../state/club
+import ./form_dialog { FormDialog }
+import ./words
+
+pub view BoatForm(original: Boat?, on.close) {
+  var name: Text = original?.name else ""
+  var sailor: Text = original?.sailor else ""
+  var factor: Handicap? = original?.handicap else 1
+  var problem: Text? = none
+
+  fn save() {
+    others = club.season.boats.filter(boat => boat.id != original?.id)
+    @problem = words.name_problem(@name, "boat", taken: others.map(boat => boat.name))
+    if @problem is not none { return }
+    valid_factor = @factor else {
+      @problem = "Give the boat a handicap."
+      return
+    }
+
+    put_boat(original, unicode.trim(@name), unicode.trim(@sailor), valid_factor)
+    on.close()
+  }
+
+  <FormDialog
+    title={if original is none { "New boat" } else { "Edit boat" }}
+    problem={@problem}
+    on.save={save()}
+    on.close={on.close()}
+  >
+    <label>"Name" <input autofocus maxlength="40" value={edit @name}/></label>
+    <label>"Sailor" <input maxlength="60" value={edit @sailor}/></label>
+    <label>
+      "Handicap factor"
+      <input inputmode="decimal" aria-label="Handicap factor" value={edit @factor}/>
+      <small>"Such as 0.952. For a Portsmouth number, divide 1000 by it."</small>
+    </label>
+  </FormDialog>
+}
+
+fn put_boat(original: Boat?, name: Text, sailor: Text, factor: Handicap) {
+  club.change(season => {
+    id = original?.id else season.unused_id()
+    color = original?.color else season.unused_color()
+    season.put_boat(Boat { id, name, sailor, handicap: factor, color })
+  })
+}

@@ -1,0 +1,1 @@
+#fleet { max-width: 58rem; margin-inline: auto }
