@@ -5,6 +5,7 @@ import widgets/tooltips
 import ./state/navigation
 import ./views/fleet_screen { FleetScreen }
 import ./views/masthead { Masthead }
+import ./views/races_screen { RacesScreen }
 import ./views/trial_screen { TrialScreen }
 
 view Page() {
@@ -14,6 +15,7 @@ view Page() {
       <tabs.Panel id="screens">
         match navigation.screen {
           :trial => <TrialScreen/>
+          :races => <RacesScreen/>
           :fleet => <FleetScreen/>
         }
       </tabs.Panel>

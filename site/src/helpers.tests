@@ -32,3 +32,8 @@ pub fn add_boat(tab: BrowserTab, name: Str, handicap: Str) {
   tab.type("Handicap factor", handicap)
   tab.click("Save")
 }
+
+pub fn open_race(tab: BrowserTab, name: Str) {
+  tab.click("Races")
+  tab.click(css("#calendar .title", text: name))
+}

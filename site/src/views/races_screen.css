@@ -1,0 +1,24 @@
+.desk { display: grid; grid-template-columns: minmax(0, 1fr); align-items: start; gap: 1rem }
+nav { overflow-y: auto; max-height: 10rem; margin-inline: -0.5rem }
+
+nav button {
+  display: flex;
+  align-items: center;
+  gap: 0.3rem;
+  width: 100%;
+  padding: 0.3rem 0.5rem;
+  border-radius: var(--radius);
+  white-space: nowrap;
+}
+
+nav button:hover { background: var(--secondary) }
+nav button[aria-current] { background: var(--highlight); font-weight: 600 }
+nav [role="img"] { color: var(--muted-foreground); font-size: 0.75rem }
+nav small { margin-inline-start: auto; color: var(--muted-foreground); font-weight: 400 }
+.swatch { flex: none }
+.title { overflow: hidden; text-overflow: ellipsis }
+
+@media (min-width: 68rem) {
+  .desk { grid-template-columns: 18rem minmax(0, 1fr) }
+  nav { max-height: calc(100dvh - 12rem) }
+}

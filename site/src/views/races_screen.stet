@@ -1,0 +1,105 @@
+// The season's calendar, beside the race that's open.
+import icons { Icon }
+import locale
+import ../rules/race { Race }
+import ../rules/timing
+import ../state/club
+import ../state/navigation
+import ./race_form { RaceForm }
+
+pub view RacesScreen() {
+  var is_adding = false
+  live races = club.season.calendar()
+  live open_race = @races.first_where(it => it.id == navigation.race_id) else @races.first()
+
+  <div class="desk">
+    <section class="panel">
+      <header>
+        <h2>"Races"</h2>
+        <button class="primary" on.click={@is_adding = true}>
+          <Icon name={icons.plus}/>"Add a race"
+        </button>
+      </header>
+      <nav id="calendar" aria-label="Calendar">
+        for listed in @races {
+          <RaceLink race={listed} is_open={listed.id == @open_race?.id}/>
+        }
+      </nav>
+    </section>
+    if @open_race is some(shown) {
+      <RacePanel key={shown.id} race={shown}/>
+    } else {
+      <section class="panel">
+        <p class="empty">"No races yet. Add one to enter its times."</p>
+      </section>
+    }
+  </div>
+  if @is_adding {
+    <RaceForm key="new" original={none} on.close={@is_adding = false}/>
+  }
+}
+
+view RaceLink(race: Race, is_open: Bool) {
+  <button
+    class="plain"
+    data-kind={race.kind.name}
+    aria-current={if is_open { "true" }}
+    on.click={navigation.show_race(race.id)}
+  >
+    <span class="swatch"></span>
+    <span class="title">{race.name}</span>
+    if race.is_compulsory {
+      <span role="img" aria-label="Compulsory"><Icon name={icons.lock}/></span>
+    }
+    <small>{locale.date(race.date, style: :month_and_day)}</small>
+  </button>
+}
+
+view RacePanel(race: Race) {
+  var is_editing = false
+
+  <section class="panel" id="race">
+    <header>
+      <hgroup><h2>{race.name}</h2><p>{describe(race)}</p></hgroup>
+      <div class="row">
+        <label data-tip="A compulsory race is never discarded">
+          <input
+            type="checkbox"
+            role="switch"
+            checked={race.is_compulsory}
+            on.change={set_compulsory(race, checked)}
+          />
+          "Compulsory race"
+        </label>
+        <button class="ghost icon" aria-label="Edit this race" on.click={@is_editing = true}>
+          <Icon name={icons.pencil}/>
+        </button>
+        <button class="ghost icon" aria-label="Delete this race" on.click={delete(race)}>
+          <Icon name={icons.trash}/>
+        </button>
+      </div>
+    </header>
+  </section>
+  if @is_editing {
+    <RaceForm key={race.id} original={race} on.close={@is_editing = false}/>
+  }
+}
+
+fn describe(race: Race) -> Text {
+  start = if race.start is some(gun) {
+    "started at {timing.time_text(gun)}"
+  } else {
+    "timed by stopwatch"
+  }
+
+  "{race.kind.label} race on {locale.date(race.date)}, {start}"
+}
+
+fn set_compulsory(race: Race, is_compulsory: Bool) {
+  club.change(season => season.put_race(Race { ..race, is_compulsory }))
+}
+
+fn delete(race: Race) {
+  club.change(season => season.remove_race(race.id))
+  club.offer_undo("Deleted “{race.name}”.")
+}
