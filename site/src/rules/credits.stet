@@ -8,6 +8,8 @@ pub data Mark { outcome: Outcome, half_points: Int } where half_points >= 1
 // rounding can't decide a trophy.
 pub data Points { numerators: List<Int>, divisor: Int } where divisor >= 1
 
+pub fn Points.in_race(self, race: Size) -> F64 { F64(@numerators[race]) / F64(@divisor) }
+
 // Gives each duty the average of the races that the boat sailed. A boat that never sailed has no
 // average, and keeps the score for being absent.
 pub fn with_credits(marks: [Mark]) -> Points {

@@ -37,7 +37,7 @@ fn scores(sheet: Scoresheet, card: Card, total: Total, weights: [F64]) -> List<S
   List.filled_by(sheet.races.size, i => Score {
     kind: sheet.races[i].kind,
     outcome: card.marks[i].outcome,
-    points: F64(card.points.numerators[i]) / F64(card.points.divisor),
+    points: card.points.in_race(i),
     weight: weights[i],
     is_discarded: total.discarded[i],
   })

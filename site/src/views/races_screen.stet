@@ -5,6 +5,7 @@ import ../rules/race { Race }
 import ../rules/timing
 import ../state/club
 import ../state/navigation
+import ./finish_sheet { FinishSheet }
 import ./race_form { RaceForm }
 
 pub view RacesScreen() {
@@ -79,9 +80,10 @@ view RacePanel(race: Race) {
         </button>
       </div>
     </header>
+    <FinishSheet race={race}/>
   </section>
   if @is_editing {
-    <RaceForm key={race.id} original={race} on.close={@is_editing = false}/>
+    <RaceForm key={race.id} original={copy race} on.close={@is_editing = false}/>
   }
 }
 

@@ -1,0 +1,64 @@
+// The field for one boat's finish, with its buttons for a retirement and a duty.
+import ../rules/race { Boat, Entry, Race }
+import ../rules/timing { Misreading }
+import ../state/club
+
+pub view EntryField(race: Race, boat: Boat, on.done) {
+  // Text that can't be read stays in the field to be mended, and isn't saved.
+  var refused: (Text, Misreading)? = none
+  live entry = race.entry(boat.id)
+  live saved_text = timing.entry_text(@entry, race.start)
+
+  task drop_refused_text {
+    restart on @saved_text
+
+    @refused = none
+  }
+
+  fn record(next: Entry) {
+    @refused = none
+    (race_id, boat_id) = (race.id, boat.id)
+    club.change(season => season.record(race_id, boat_id, next))
+  }
+
+  fn enter(typed: Text) {
+    record(timing.read_entry(typed, race.start)) catch why { @refused = (typed, why) }
+  }
+
+  <div class="entry">
+    <input
+      id="finish-{boat.id}"
+      aria-label="Finish of {boat.name}"
+      aria-invalid={@refused is not none}
+      inputmode="decimal"
+      autocomplete="off"
+      value={@refused?.0 else @saved_text}
+      on.change={enter(value)}
+      on.keydown.enter={
+        enter(value)
+        if @refused is none { on.done() }
+      }
+    />
+    for (label, code) in [("Retired", Entry.retired), ("Duty", Entry.on_duty)] key label {
+      <button
+        class="ghost small"
+        aria-label="{label}: {boat.name}"
+        aria-pressed={@entry == code}
+        on.click={record(if @entry == code { :absent } else { code })}
+      >
+        {label}
+      </button>
+    }
+  </div>
+  if @refused is some((_, why)) {
+    <small class="danger" role="alert">"Not saved. {explain(why, race.start is not none)}"</small>
+  }
+}
+
+table explain(why: Misreading, is_clock: Bool) -> Str {
+  :not_a_time      | true  => "Write a time such as 19:42:07."
+  :not_a_time      | false => "Write a time such as 52:10."
+  :not_after_start | true  => "A finish has to follow the start. Use the 24-hour clock, and 25:10 for 1:10 the next day."
+  :not_after_start | false => "A time has to be more than zero."
+  :too_long        | _     => "That's too long for a race."
+}

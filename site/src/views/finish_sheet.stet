@@ -1,0 +1,87 @@
+// One race's sheet, where the secretary enters each boat's finish and sees it scored.
+import fields
+import extra/data_table
+import ../rules/race { Boat, Entry, Race }
+import ../rules/timing
+import ../state/club
+import ./entry_field { EntryField }
+import ./sails { BoatName }
+import ./words
+
+data Row { boat: Boat, elapsed: Text, corrected: Text, points: Text }
+Row is fields.Fields
+
+// Only the boats can be sorted, since sorting by a result would move rows while they're being
+// typed.
+const columns = [
+  data_table.column("boat.name", "Boat"),
+  data_table.column("finish", "Finish", width: 290, cell_class: "wrap", has_data: false),
+  data_table.column("elapsed", "Elapsed", sortable: false, width: 92, numeric: true),
+  data_table.column("boat.handicap", "Handicap", sortable: false, width: 100),
+  data_table.column("corrected", "Corrected", sortable: false, width: 100, numeric: true),
+  data_table.column("points", "Points", sortable: false, width: 140, numeric: true),
+]
+
+pub view FinishSheet(race: Race) {
+  live rows = club.season.boats.map(boat => row_for(race, boat))
+  live table = data_table.table(@rows, row => "{row.boat.id}", columns, is_paged: false)
+
+  fn focus_after(boat: Boat) {
+    listed = @table.matching_rows()
+    at = listed.find_where(row => row.boat.id == boat.id) else return
+    if listed.get(at + 1) is some(next) { Window.focus("finish-{next.boat.id}") }
+  }
+
+  <p class="note">{instructions(race)}</p>
+  <data_table.Table table={@table} label="Finishes" empty="Add some boats under Fleet first.">
+    view cell(row, field) {
+      match field {
+        "boat.name" => <BoatName boat={row.boat}/>
+        "finish" => <EntryField race={race} boat={row.boat} on.done={focus_after(row.boat)}/>
+        "points" => <strong>{row.points}</strong>
+        else => "{@table.cell_text(row, field)}"
+      }
+    }
+  </data_table.Table>
+  if not race.is_scored(club.season.boats) {
+    <p class="alert">"This race isn't scored until a boat has finished it."</p>
+  }
+}
+
+fn instructions(race: Race) -> Text {
+  example = if race.start is none {
+    "from the stopwatch, as 52:10, 1:02:10 or just 10210"
+  } else {
+    "by the clock, as 19:42:07 or just 194207"
+  }
+
+  "Type each finish {example}, and press Enter for the next boat. Leave it blank if the boat didn't start."
+}
+
+fn row_for(race: Race, boat: Boat) -> Row {
+  Row {
+    boat,
+    elapsed: if race.entry(boat.id) is :finished(seconds) { timing.time_text(seconds) } else { "" },
+    corrected: if race.outcome(boat) is :finished(seconds) {
+      timing.time_text(seconds)
+    } else {
+      ""
+    },
+    points: describe_points(race, boat) else "",
+  }
+}
+
+fn describe_points(race: Race, boat: Boat) -> Text? {
+  at = try club.sheet.races.find_where(it => it.id == race.id)
+  card = try club.sheet.cards.first_where(it => it.boat.id == boat.id)
+  points = words.short(card.points.in_race(at))
+  outcome = card.marks[at].outcome
+  match outcome {
+    :finished(_) if club.sheet.cards.count(it => it.marks[at].outcome == outcome) > 1 =>
+      "Tied, {points}"
+    :finished(_) => points
+    :retired => "Retired, {points}"
+    :absent => "Absent, {points}"
+    :on_duty => "Duty, {points}"
+  }
+}

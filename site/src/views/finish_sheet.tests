@@ -1,0 +1,71 @@
+import test_tabs { BrowserTab, css }
+import ../helpers { ladder, open_race, open_season }
+
+with test_tabs
+
+fn points(tab: BrowserTab) -> List<Text> { tab.texts(css("#race td strong")) }
+
+fn enter(tab: BrowserTab, boat: Str, finish: Str) {
+  tab.type("Finish of {boat}", finish)
+  tab.press("enter")
+}
+
+fn set_start(tab: BrowserTab, start: Str) {
+  tab.click("Edit this race")
+  tab.type("Start time", start)
+  tab.click("Save")
+}
+
+test "a finish is corrected and scored at once, and Enter goes on to the next boat" {
+  tab = open_season()
+  open_race(tab, "Race 3")
+  enter(tab, "Brant", "22640")
+  expect tab.value("Finish of Brant") == "2:26:40" and tab.is_focused("Finish of Coot")
+  expect points(tab) == ["3", "Tied, 1.5", "Tied, 1.5"]
+  expect tab.texts(css("#race td.numeric"))[8..11] == ["1:13:20", "2.000", "2:26:40"]
+  tab.click("Undo the last change")
+  expect tab.value("Finish of Brant") == "2:31:40" and points(tab) == ["2", "3", "1"]
+}
+
+test "a finish that's left by going to another screen is saved" {
+  tab = open_season()
+  open_race(tab, "Race 4")
+  tab.type("Finish of Auk", "1:00:00")
+  tab.click("Trial")
+  expect ladder(tab) == ["1 Auk 5.50", "2 Coot 8.50", "3 Brant 9.50"]
+}
+
+test "a slip is explained, and changes nothing" {
+  tab = open_season()
+  open_race(tab, "Race 1")
+  enter(tab, "Auk", "59:7")
+  expect tab.texts(css("#race [role=alert]")) == ["Not saved. Write a time such as 52:10."]
+  expect tab.value("Finish of Auk") == "59:7" and tab.is_focused("Finish of Auk")
+  expect points(tab) == ["1", "2", "Absent, 4"]
+  open_race(tab, "Race 2")
+  expect tab.count(css("#race [role=alert]")) == 0 and tab.value("Finish of Auk") == "0:53:20"
+}
+
+test "a duty earns the average of the sailed races, and a second press takes it back" {
+  tab = open_season()
+  open_race(tab, "Race 4")
+  tab.click("Duty: Auk")
+  tab.click("Retired: Coot")
+  expect points(tab) == ["Duty, 1.5", "1", "Retired, 3"]
+  tab.click("Duty: Auk")
+  expect points(tab)[0] == "Absent, 4"
+  enter(tab, "Brant", "")
+  expect tab.is_visible("This race isn't scored until a boat has finished it.")
+}
+
+test "a race with a start takes finishes by the clock, which stay put when the start is mended" {
+  tab = open_season()
+  open_race(tab, "Race 1")
+  set_start(tab, "18:00")
+  enter(tab, "Coot", "18:30:00")
+  expect points(tab) == ["1", "2", "3"]
+  set_start(tab, "18:20")
+  expect tab.value("Finish of Auk") == "18:50:00" and points(tab) == ["2", "3", "1"]
+  set_start(tab, "18:40")
+  expect tab.is_visible("That start doesn't fit the finishes that have been entered.")
+}
