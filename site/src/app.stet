@@ -6,6 +6,7 @@ import ./state/navigation
 import ./views/fleet_screen { FleetScreen }
 import ./views/masthead { Masthead }
 import ./views/races_screen { RacesScreen }
+import ./views/scorecard_screen { ScorecardScreen }
 import ./views/trial_screen { TrialScreen }
 
 view Page() {
@@ -15,6 +16,7 @@ view Page() {
       <tabs.Panel id="screens">
         match navigation.screen {
           :trial => <TrialScreen/>
+          :scorecard => <ScorecardScreen/>
           :races => <RacesScreen/>
           :fleet => <FleetScreen/>
         }

@@ -2,6 +2,7 @@
 
 pub table Screen | label: Str {
   trial          | "Trial"
+  scorecard      | "Scorecard"
   races          | "Races"
   fleet          | "Fleet"
 }

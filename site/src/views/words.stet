@@ -1,6 +1,7 @@
 // How the page writes points, places and names.
 import unicode
 import ../rules/race { Boat }
+import ../rules/season { Rules }
 import ../rules/shares { Shares }
 
 // Leaves off the zeros after the point, as in 3, 2.5 and 2.33.
@@ -30,6 +31,10 @@ pub fn names(boats: [Boat]) -> Text {
 
 pub fn division(shares: Shares) -> Text {
   "{shares.evening}% evenings, {shares.weekend}% weekends and {shares.regatta}% regatta"
+}
+
+pub fn rules_text(rules: Rules) -> Text {
+  "{division(rules.shares)}, with {rules.discards.with_noun("discard", "discards")}"
 }
 
 // Says what's wrong with the name of a new boat, race or the like, if anything is.

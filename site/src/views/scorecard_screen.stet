@@ -1,0 +1,110 @@
+// Every boat's points in every race, under the rules on trial.
+import browser
+import csv
+import fields
+import icons { Icon }
+import extra/data_table
+import ../rules/race { Race }
+import ../rules/report { Standing }
+import ../state/club
+import ../state/navigation
+import ../state/trial
+import ./sails { BoatName }
+import ./score_chip { ScoreChip, ScoreKey }
+import ./words
+
+data Row { standing: Standing }
+Row is fields.Fields
+
+// A race's column is named by the race's position on the scoresheet.
+fn columns(races: [Race]) -> List<data_table.Column> {
+  var all: List<data_table.Column> = [
+    data_table.column("standing.boat.name", "Boat", width: 180),
+    data_table.column("standing.points", "Total", width: 88),
+  ]
+
+  for at, each in races {
+    all.push(data_table.column("{at}", each.name, width: 48, cell_class: "tight", has_data: false))
+  }
+
+  all
+}
+
+pub view ScorecardScreen() {
+  live rows = trial.ranked.map(standing => Row { standing })
+  live table = data_table.table(
+    @rows,
+    row => "{row.standing.boat.id}",
+    columns(club.sheet.races),
+    is_paged: false,
+  )
+
+  <section class="panel" id="scorecard">
+    <header>
+      <hgroup>
+        <h2>"Scorecard"</h2>
+        <p>"Points before weighting. The totals use {words.rules_text(trial.rules)}."</p>
+      </hgroup>
+      <button disabled={@rows.is_empty()} on.click={download()}>
+        <Icon name={icons.download}/>"Download as CSV"
+      </button>
+    </header>
+    <data_table.Table
+      table={@table}
+      label="Points by race"
+      empty="There's nothing to rank yet."
+      cards={false}
+      class="pin-first"
+    >
+      view header(index, column) {
+        if column.field.to_int() is some(at) and club.sheet.races.get(at) is some(held) {
+          <RaceHeader race={held}/>
+        } else {
+          <data_table.Header table={@table} index={index} column={column}/>
+        }
+      }
+      view cell(row, field) { <Cell standing={row.standing} field={field}/> }
+    </data_table.Table>
+    <ScoreKey/>
+  </section>
+}
+
+view RaceHeader(race: Race) {
+  <th scope="col" data-kind={race.kind.name}>
+    <button
+      class="plain"
+      data-tip="Open this {race.kind.name} race"
+      on.click={navigation.show_race(race.id)}
+    >
+      if race.is_compulsory {
+        <span role="img" aria-label="Compulsory"><Icon name={icons.lock}/>" "</span>
+      }
+      {race.name}
+    </button>
+  </th>
+}
+
+view Cell(standing: Standing, field: Str) {
+  if field == "standing.boat.name" {
+    <span class="rank">"{standing.rank}"</span>
+    <BoatName boat={standing.boat}/>
+  } else if field == "standing.points" {
+    <strong>{standing.points.to_fixed(2)}</strong>
+  } else if field.to_int() is some(at) and standing.scores.get(at) is some(score) {
+    <ScoreChip score={score}/>
+  }
+}
+
+fn download() {
+  var sheet = csv.Writer.for_people(',')
+  for heading in ["Rank", "Boat", "Sailor", "Total"] { sheet.write_cell(heading) }
+  for held in club.sheet.races { sheet.write_cell(held.name) }
+  sheet.end_row()
+  for line in trial.ranked {
+    cells: List<Text> = ["{line.rank}", line.boat.name, line.boat.sailor, line.points.to_fixed(2)]
+    sheet.write_row(cells + line.scores.map(score_chip.written))
+  }
+
+  // Excel needs the mark at the start to read the file as UTF-8.
+  Files.download(File(["\u{feff}{sheet.take_text()}"], "scorecard.csv"))
+}
