@@ -3,12 +3,16 @@ import ../rules/report { Standing }
 import ../rules/shares { Kind }
 import ../state/club
 import ../state/trial
+import ./logbook { Logbook }
 import ./sails { BoatName }
+
+// The boat whose logbook is open.
+var open_boat_id: Int? = none
 
 pub view Ladder() {
   <section class="panel" id="ladder">
     <header>
-      <hgroup><h2>"Standings"</h2><p>"The fewest points wins."</p></hgroup>
+      <hgroup><h2>"Standings"</h2><p>"Fewest points wins. Pick a boat to see why."</p></hgroup>
       <BaselinePicker/>
     </header>
     if trial.ranked.last() is some(last) {
@@ -21,6 +25,9 @@ pub view Ladder() {
       <p class="empty">"There's nothing to rank yet."</p>
     }
   </section>
+  if trial.ranked.first_where(it => it.boat.id == @open_boat_id) is some(standing) {
+    <Logbook standing={standing} on.close={@open_boat_id = none}/>
+  }
 }
 
 view BaselinePicker() {
@@ -50,10 +57,14 @@ view Rung(standing: Standing, position: Int, most_points: F64) {
   <li class.leader={standing.rank == 1} style.--position={position} style.--drawn-at={@drawn_at}>
     <span class="rank">"{standing.rank}"</span>
     <Movement gained={trial.places_gained(standing)}/>
-    <div class="who">
+    <button
+      class="plain who"
+      aria-label="Open {standing.boat.name}'s season"
+      on.click={@open_boat_id = standing.boat.id}
+    >
       <BoatName boat={standing.boat}/>
       <small>{describe_turnout(standing)}</small>
-    </div>
+    </button>
     <div class="bar" aria-hidden="true">
       for kind in Kind.all {
         <span

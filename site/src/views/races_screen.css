@@ -13,7 +13,6 @@ nav button {
 
 nav button:hover { background: var(--secondary) }
 nav button[aria-current] { background: var(--highlight); font-weight: 600 }
-nav [role="img"] { color: var(--muted-foreground); font-size: 0.75rem }
 nav small { margin-inline-start: auto; color: var(--muted-foreground); font-weight: 400 }
 .swatch { flex: none }
 .title { overflow: hidden; text-overflow: ellipsis }

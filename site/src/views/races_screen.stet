@@ -7,6 +7,7 @@ import ../state/club
 import ../state/navigation
 import ./finish_sheet { FinishSheet }
 import ./race_form { RaceForm }
+import ./score_chip { CompulsoryMark }
 
 pub view RacesScreen() {
   var is_adding = false
@@ -49,9 +50,7 @@ view RaceLink(race: Race, is_open: Bool) {
   >
     <span class="swatch"></span>
     <span class="title">{race.name}</span>
-    if race.is_compulsory {
-      <span role="img" aria-label="Compulsory"><Icon name={icons.lock}/></span>
-    }
+    if race.is_compulsory { <CompulsoryMark/> }
     <small>{locale.date(race.date, style: :month_and_day)}</small>
   </button>
 }

@@ -1,4 +1,5 @@
 // One result in a small box, whose look says how the points came about.
+import icons { Icon }
 import ../rules/report { Score }
 import ./words
 
@@ -43,11 +44,16 @@ pub view ScoreChip(score: Score) {
   </span>
 }
 
+pub view CompulsoryMark() {
+  <span class="muted" role="img" aria-label="Compulsory"><Icon name={icons.lock}/></span>
+}
+
 pub view ScoreKey() {
   <ul class="note">
     for look in Look.all {
       <li><i class="score" data-look={look.name}></i>{look.meaning}</li>
     }
     <li><i class="score discarded" data-look="finished"></i>"Discarded"</li>
+    <li><Icon name={icons.lock}/>" Compulsory, so never discarded"</li>
   </ul>
 }

@@ -10,7 +10,7 @@ import ../state/club
 import ../state/navigation
 import ../state/trial
 import ./sails { BoatName }
-import ./score_chip { ScoreChip, ScoreKey }
+import ./score_chip { CompulsoryMark, ScoreChip, ScoreKey }
 import ./words
 
 data Row { standing: Standing }
@@ -76,10 +76,8 @@ view RaceHeader(race: Race) {
       data-tip="Open this {race.kind.name} race"
       on.click={navigation.show_race(race.id)}
     >
-      if race.is_compulsory {
-        <span role="img" aria-label="Compulsory"><Icon name={icons.lock}/>" "</span>
-      }
-      {race.name}
+      if race.is_compulsory { <CompulsoryMark/> }
+      " {race.name}"
     </button>
   </th>
 }
