@@ -2,17 +2,24 @@
 import widgets/tabs
 import widgets/toasts
 import widgets/tooltips
+import ./state/club
 import ./state/navigation
 import ./views/fleet_screen { FleetScreen }
 import ./views/masthead { Masthead }
 import ./views/races_screen { RacesScreen }
 import ./views/scorecard_screen { ScorecardScreen }
+import ./views/season_menu { SeasonDialogs }
 import ./views/trial_screen { TrialScreen }
 
 view Page() {
   <div>
     <Masthead/>
     <main class="gutters">
+      if club.is_unreadable {
+        <p class="alert danger" role="alert">
+          "The season that was saved in this browser can't be read, so this is the sample."
+        </p>
+      }
       <tabs.Panel id="screens">
         match navigation.screen {
           :trial => <TrialScreen/>
@@ -22,6 +29,7 @@ view Page() {
         }
       </tabs.Panel>
     </main>
+    <SeasonDialogs/>
     <toasts.ToastList/>
     <tooltips.Tooltips/>
   </div>

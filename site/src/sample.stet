@@ -42,7 +42,7 @@ const proposals: List<(Text, Rules)> = [
 ]
 
 pub fn gull_reach() -> Season {
-  var season = Season("Gull Reach Yacht Club, 2026")
+  var season = Season("Gull Reach Yacht Club, 2026 (a sample)")
   for id, (name, sailor, handicap) in fleet {
     season.put_boat(Boat { id, name, sailor, handicap, color: id })
   }

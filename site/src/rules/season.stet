@@ -10,11 +10,12 @@ pub Rules is Json
 // A proposal holds no standings, so it's rescored whenever a time or a handicap is corrected.
 pub data Proposal { key id: Int, name: Text, rules: Rules }
 
+// The lists have no defaults, or any JSON file with a name in it would open as an empty season.
 pub type Season {
   pub name: Text,
-  pub readonly boats: List<Boat> = [],
-  pub readonly races: List<Race> = [],
-  pub readonly proposals: List<Proposal> = [],
+  pub readonly boats: List<Boat>,
+  pub readonly races: List<Race>,
+  pub readonly proposals: List<Proposal>,
 }
   // allow(slow-guard): A club has dozens of boats at most.
   claim every j in 0..@boats.size {
@@ -31,7 +32,7 @@ pub type Season {
 
 pub Season is Json
 
-pub fn Season.new(name: Str) -> Season { Season { name } }
+pub fn Season.new(name: Str) -> Season { Season { name, boats: [], races: [], proposals: [] } }
 
 // An id that no boat, race or proposal has.
 pub fn Season.unused_id(self) -> Int {

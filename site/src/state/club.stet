@@ -13,6 +13,7 @@ live saved = storage.slot("season", sample.gull_reach(), on.outside_change: forg
 
 pub live season = @saved.value
 pub live sheet = Scoresheet(@season)
+pub live is_unreadable = @saved.is_unreadable
 pub live can_undo = @history.can_undo()
 pub live can_redo = @history.can_redo()
 

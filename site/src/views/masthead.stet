@@ -3,6 +3,7 @@ import icons { Icon }
 import widgets/tabs
 import ../state/club
 import ../state/navigation { Screen }
+import ./season_menu { SeasonMenu }
 
 pub view Masthead() {
   <header class="gutters dark">
@@ -40,6 +41,7 @@ pub view Masthead() {
       >
         <Icon name={icons.redo_2}/>
       </button>
+      <SeasonMenu/>
     </div>
   </header>
 }

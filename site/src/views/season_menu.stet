@@ -1,0 +1,126 @@
+// Starts, renames, downloads and opens whole seasons.
+import browser
+import icons { Icon }
+import json
+import unicode
+import uploads
+import widgets/dialog
+import widgets/menus { Menu, MenuItem }
+import ../rules/season { Season }
+import ../sample
+import ../state/club
+import ../state/navigation
+import ./form_dialog { FormDialog }
+import ./words
+
+type Errand = start | rename | open
+
+var errand: Errand? = none
+
+pub view SeasonMenu() {
+  <Menu class="ghost" aria-label="Season">
+    view label() {
+      <Icon name={icons.folder_open}/> <span class="wide-only">"Season"</span>
+    }
+    <MenuItem on.click={@errand = :start}>"Start a new season…"</MenuItem>
+    <MenuItem on.click={@errand = :rename}>"Rename this season…"</MenuItem>
+    <MenuItem on.click={download()}>"Download this season"</MenuItem>
+    <MenuItem on.click={@errand = :open}>"Open a season's file…"</MenuItem>
+    <MenuItem on.click={load_sample()}>"Load the sample…"</MenuItem>
+  </Menu>
+}
+
+pub view SeasonDialogs() {
+  match @errand {
+    some(:start) => <NameForm is_new={true}/>
+    some(:rename) => <NameForm is_new={false}/>
+    some(:open) => <OpenDialog/>
+    none => {}
+  }
+  <dialog.ConfirmDialog/>
+}
+
+fn warning() -> Text {
+  "This replaces “{club.season.name}”. To keep that, download it first."
+}
+
+fn replace_season(next: Season) {
+  club.change(current => current = copy next)
+  club.offer_undo("“{next.name}” is now on trial.")
+  navigation.show(if next.boats.is_empty() { :fleet } else { :trial })
+}
+
+fn download() {
+  Files.download(File([json.encode(club.season)], "{club.season.name}.json"))
+}
+
+action load_sample() {
+  skip if running
+
+  if await dialog.confirm("Load the sample?", detail: warning(), accept: "Load it") {
+    replace_season(sample.gull_reach())
+  }
+}
+
+view NameForm(is_new: Bool) {
+  var name: Text = if is_new { "" } else { club.season.name }
+  var problem: Text? = none
+
+  fn save() {
+    title: Text = unicode.trim(@name)
+    @problem = words.name_problem(title, "season")
+    if @problem is not none { return }
+    if is_new { replace_season(Season(title)) } else { club.change(it => it.name = copy title) }
+    @errand = none
+  }
+
+  <FormDialog
+    title={if is_new { "New season" } else { "Rename season" }}
+    problem={@problem}
+    on.save={save()}
+    on.close={@errand = none}
+  >
+    if is_new { <p>{warning()}</p> }
+    <label>"Name" <input autofocus maxlength="60" value={edit @name}/></label>
+  </FormDialog>
+}
+
+view OpenDialog() {
+  var is_refused = false
+
+  action open_file(file: File) {
+    restart if running
+
+    text = await Files.read_text(file)
+    opened = json.try_decode<Season>(text else "") else {
+      @is_refused = true
+      return
+    }
+
+    replace_season(opened)
+    @errand = none
+  }
+
+  <dialog.Dialog aria-label="Open a season" on.close={@errand = none}>
+    <div class="stack">
+      <h2>"Open a season"</h2>
+      <p>{warning()}</p>
+      <uploads.DropZone class="empty" on.files={for file in value { open_file(file) }}>
+        <p>"Drop a file here that was downloaded from this page."</p>
+        <uploads.FileButton
+          accept=".json"
+          multiple={false}
+          on.files={for file in value { open_file(file) }}
+        >
+          "Choose a file"
+        </uploads.FileButton>
+      </uploads.DropZone>
+      if @is_refused {
+        <p class="alert danger" role="alert">
+          "That isn't a season's file, so nothing has changed."
+        </p>
+      }
+      <button on.click={@errand = none}>"Cancel"</button>
+    </div>
+  </dialog.Dialog>
+}

@@ -1,0 +1,65 @@
+import test_tabs { BrowserTab, css }
+import ../helpers { add_boat, ladder, open_season, save_proposal }
+
+with test_tabs
+
+fn pick(tab: BrowserTab, item: Str) {
+  tab.click("Season")
+  tab.click(item)
+}
+
+fn drop_file(tab: BrowserTab, text: Str) {
+  tab.add_file("season.json", "application/json", text.bytes)
+  tab.drop_files(css(".drop-zone"), ["season.json"])
+}
+
+test "a secretary can go from an empty season to a winner" {
+  tab = open_season()
+  pick(tab, "Start a new season…")
+  tab.type("Name", "Frostbite")
+  tab.click("Save")
+  add_boat(tab, "Hare", "1.2")
+  add_boat(tab, "Tortoise", "0.8")
+  tab.click("Races")
+  tab.click("Add a race")
+  tab.click("Save")
+  tab.type("Finish of Hare", "50:00")
+  tab.type("Finish of Tortoise", "70:00")
+  tab.click("Trial")
+  tab.reload()
+  expect tab.is_visible("Frostbite") and ladder(tab) == ["1 Tortoise 1.00", "2 Hare 2.00"]
+}
+
+test "a downloaded season opens again, with its name and its proposals" {
+  tab = open_season()
+  save_proposal(tab, "Even")
+  pick(tab, "Rename this season…")
+  tab.type("Name", "Summer")
+  tab.click("Save")
+  pick(tab, "Download this season")
+  pick(tab, "Load the sample…")
+  tab.click("Load it")
+  expect ladder(tab).size == 10
+  pick(tab, "Open a season's file…")
+  drop_file(tab, tab.downloads()[0].text())
+  expect ladder(tab) == ["1 Coot 7.00", "2 Auk 8.50", "2 Brant 8.50"]
+  expect tab.is_visible("Summer") and tab.is_visible("Try Even")
+}
+
+test "some other file is refused" {
+  tab = open_season()
+  pick(tab, "Open a season's file…")
+  drop_file(tab, each("Rank,Boat", `{"name": "a package", "version": "1.0.0"}`))
+  expect tab.is_visible("That isn't a season's file, so nothing has changed.")
+  tab.click("Cancel")
+  expect ladder(tab).size == 3
+}
+
+test "the page says so if what was saved can't be read" {
+  tab = open_season()
+  tab.store(:local, "season", "\{")
+  tab.reload()
+  expect tab.is_visible(
+    "The season that was saved in this browser can't be read, so this is the sample."
+  )
+}
