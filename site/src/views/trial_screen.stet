@@ -4,6 +4,7 @@ import ./debate_panel { DebatePanel }
 import ./ladder { Ladder }
 import ./proposals { Proposals }
 import ./sliders { Sliders }
+import ./small_print { SmallPrint }
 import ./trophy_map { TrophyMap }
 
 pub view TrialScreen() {
@@ -15,4 +16,5 @@ pub view TrialScreen() {
     <Proposals/>
     <DebatePanel/>
   </div>
+  <SmallPrint/>
 }

@@ -1,0 +1,42 @@
+// The scoring rules that no slider changes.
+
+const clauses: List<(Text, Text)> = [
+  (
+    "Places",
+    "A boat's time is multiplied by its handicap, to the nearest second. First gets 1 point, second gets 2, and so on.",
+  ),
+  (
+    "Ties",
+    "Boats tied on corrected time share the points for their places equally. Boats with equal totals share a rank, or the trophy.",
+  ),
+  (
+    "Missed races",
+    "Retiring scores one more than the number of starters. Not starting scores one more than the size of the fleet.",
+  ),
+  (
+    "Duties",
+    "A sailor who ran a race gets the average of those that they sailed, even the discarded ones. Absences and other duties are left out.",
+  ),
+  (
+    "Shares",
+    "Each share is spread evenly over the races of its kind, and scaled so that the average race counts once.",
+  ),
+  (
+    "Discards",
+    "A boat drops the results that cost it most after weighting. A compulsory race is never dropped, and at least one race always counts.",
+  ),
+]
+
+pub view SmallPrint() {
+  <section>
+    <h2>"How it's scored"</h2>
+    <dl>
+      for (topic, clause) in clauses key topic {
+        <div><dt>{topic}</dt><dd class="note">{clause}</dd></div>
+      }
+    </dl>
+    <p class="note">
+      "To enter your own results, start a new season from the Season menu at the top. It's kept only in this browser, so download it to share it or keep it safe."
+    </p>
+  </section>
+}
