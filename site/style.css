@@ -10,6 +10,12 @@
   --brass: light-dark(#8f6508, #e6bd58);
   --paper: light-dark(#f4f1e9, #0b1520);
   --panel: light-dark(#ffffff, #132130);
+  --background: var(--panel);
+  --card: var(--panel);
+  --popover: var(--panel);
+  --muted: light-dark(#f5f7f9, #19293b);
+  --secondary: light-dark(#edf0f4, #1d2f42);
+  --border: light-dark(#dde1e6, #293c51);
   --highlight: light-dark(#fcf4dc, #2c2e28);
 }
 
@@ -44,6 +50,8 @@ h2 { margin: 0; font-family: var(--font-heading); letter-spacing: 0 }
   border-radius: 12px;
   background: var(--panel);
 }
+
+.actions { display: inline-flex; gap: 0.25rem }
 
 .panel > header {
   display: flex;

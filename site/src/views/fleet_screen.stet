@@ -68,12 +68,14 @@ pub view FleetScreen() {
 }
 
 view Actions(boat: Boat, on.open) {
-  <button class="small ghost icon" aria-label="Edit {boat.name}" on.click={on.open()}>
-    <Icon name={icons.pencil}/>
-  </button>
-  <button class="small ghost icon" aria-label="Remove {boat.name}" on.click={remove(boat)}>
-    <Icon name={icons.trash}/>
-  </button>
+  <span class="actions">
+    <button class="small ghost icon" aria-label="Edit {boat.name}" on.click={on.open()}>
+      <Icon name={icons.pencil}/>
+    </button>
+    <button class="small ghost icon" aria-label="Remove {boat.name}" on.click={remove(boat)}>
+      <Icon name={icons.trash}/>
+    </button>
+  </span>
 }
 
 fn remove(boat: Boat) {

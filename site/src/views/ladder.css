@@ -20,7 +20,7 @@ li:not(.leader):hover { background: var(--secondary) }
 .leader { background: var(--highlight) }
 .leader .rank { color: var(--brass) }
 .rank { font: 700 1.15rem var(--font-heading); font-variant-numeric: lining-nums; text-align: center }
-.who { display: grid; grid-template-columns: minmax(0, 1fr); line-height: 1.2 }
+.who { display: grid; grid-template-columns: minmax(0, 1fr); gap: 0; line-height: 1.2 }
 .who::after { position: absolute; inset: 0; content: "" }
 .who small { padding-inline-start: 1.5rem; color: var(--muted-foreground); font-size: 0.72rem; white-space: nowrap }
 .movement { font-size: 0.72rem; font-weight: 600; white-space: nowrap }

@@ -12,7 +12,7 @@ var open_boat_id: Int? = none
 pub view Ladder() {
   <section class="panel" id="ladder">
     <header>
-      <hgroup><h2>"Standings"</h2><p>"Fewest points wins. Pick a boat to see why."</p></hgroup>
+      <hgroup><h2>"Standings"</h2><p>"Lowest wins. Pick a boat for details."</p></hgroup>
       <BaselinePicker/>
     </header>
     if trial.ranked.last() is some(last) {

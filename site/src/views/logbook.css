@@ -1,7 +1,7 @@
-.logbook { width: min(38rem, 100vw); max-width: 100vw }
+.logbook { width: min(30rem, 100vw); max-width: 100vw; padding-inline: 1.1rem }
 header { display: flex; align-items: start; justify-content: space-between }
 hgroup { min-width: 0 }
 h2 { font-size: 1.6rem }
 .credit { padding: 0.6rem 0.8rem; border-radius: var(--radius); background: var(--success-soft) }
-.logbook :global(td.tight) { padding-block: 0.2rem }
-label { font-size: 0.83rem; white-space: nowrap }
+.stats { display: grid; grid-template-columns: repeat(3, 1fr) }
+.logbook :global(.numeric) { padding: 0.2rem 0.3rem 0.2rem 0 }

@@ -9,16 +9,20 @@ import ./sails { BoatName }
 import ./score_chip { CompulsoryMark, ScoreChip }
 import ./words
 
-data Row { race_id: Int, race_name: Text, is_compulsory: Bool, score: Score, cost: F64 }
+data Row { race_id: Int, race_name: Text, is_compulsory: Bool, score: Score }
 Row is fields.Fields
 
 const columns = [
   data_table.column("race_name", "Race", cell_class: "wrap"),
-  data_table.column("score.points", "Points", width: 84, cell_class: "tight"),
-  data_table.column("score.weight", "Weight", width: 84),
-  data_table.column("cost", "Counts", width: 84),
-  data_table.actions_column("Duty", width: 92),
+  narrow_column("points", "Points"),
+  narrow_column("weight", "Weight"),
+  narrow_column("cost", "Counts"),
+  narrow_column("duty", "Ran it"),
 ]
+
+fn narrow_column(field: Str, label: Str) -> data_table.Column {
+  data_table.column(field, label, width: 54, numeric: true, has_data: false)
+}
 
 fn rows_for(standing: Standing) -> List<Row> {
   var rows = List<Row>()
@@ -29,7 +33,6 @@ fn rows_for(standing: Standing) -> List<Row> {
       race_name: race.name,
       is_compulsory: race.is_compulsory,
       score,
-      cost: score.cost(),
     })
   }
 
@@ -81,10 +84,10 @@ view Results(standing: Standing) {
           "{row.race_name} "
           if row.is_compulsory { <CompulsoryMark/> }
         </span>
-        "score.points" => <ScoreChip score={row.score}/>
-        "score.weight" => <span class="weight">"×{words.short(row.score.weight)}"</span>
+        "points" => <ScoreChip score={row.score}/>
+        "weight" => <span class="weight">"×{words.short(row.score.weight)}"</span>
         "cost" => <strong>
-          if row.score.is_discarded { "–" } else { {row.cost.to_fixed(2)} }
+          if row.score.is_discarded { "–" } else { {row.score.cost().to_fixed(2)} }
         </strong>
         else => if not row.score.outcome.is_sailed() {
           <DutyBox row={row} boat_id={standing.boat.id}/>
@@ -95,15 +98,12 @@ view Results(standing: Standing) {
 }
 
 view DutyBox(row: Row, boat_id: Int) {
-  <label>
-    <input
-      type="checkbox"
-      aria-label="Ran {row.race_name}"
-      checked={row.score.outcome is :on_duty}
-      on.change={credit(row.race_id, boat_id, checked)}
-    />
-    "Ran it"
-  </label>
+  <input
+    type="checkbox"
+    aria-label="Ran {row.race_name}"
+    checked={row.score.outcome is :on_duty}
+    on.change={credit(row.race_id, boat_id, checked)}
+  />
 }
 
 fn credit(race_id: Int, boat_id: Int, ran_it: Bool) {

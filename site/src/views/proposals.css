@@ -1,7 +1,7 @@
 .shares {
   display: inline-flex;
   overflow: hidden;
-  width: 9rem;
+  width: 8rem;
   border-radius: 4px;
   font-size: 0.72rem;
   font-weight: 600;
@@ -14,6 +14,5 @@
 .shares span { background: var(--kind); color: #04111d }
 .shares [data-kind="evening"] { color: var(--panel) }
 .margin { display: inline-grid; line-height: 1.25 }
-.actions { display: inline-flex; gap: 0.25rem }
 [aria-pressed] { width: 4.6rem }
 [aria-pressed="true"] { background: var(--highlight); color: var(--brass) }

@@ -15,11 +15,11 @@ Row is fields.Fields
 
 const columns = [
   data_table.column("proposal.name", "Proposal", cell_class: "wrap"),
-  data_table.column("shares", "Shares", width: 172, has_data: false),
-  data_table.column("proposal.rules.discards", "Discards", width: 104),
-  data_table.column("trophy", "Trophy", cell_class: "wrap", has_data: false),
-  data_table.column("verdict.margin", "Margin", width: 130, cell_class: "wrap"),
-  data_table.actions_column("Actions", width: 128),
+  data_table.column("shares", "Shares", width: 152, has_data: false),
+  data_table.column("discards", "Discards", width: 84, has_data: false),
+  data_table.column("trophy", "Trophy", width: 140, cell_class: "wrap", has_data: false),
+  data_table.column("verdict.margin", "Margin", width: 124, cell_class: "wrap"),
+  data_table.actions_column("Actions", width: 120),
 ]
 
 fn row_for(proposal: Proposal) -> Row {
@@ -43,6 +43,7 @@ pub view Proposals() {
       view cell(row, field) {
         match field {
           "shares" => <SharesBar rules={row.proposal.rules}/>
+          "discards" => "{row.proposal.rules.discards}"
           "trophy" => <Winners verdict={row.verdict}/>
           "verdict.margin" => if row.verdict is some(verdict) { <Margin verdict={verdict}/> }
           "actions" => <Actions proposal={row.proposal}/>

@@ -99,7 +99,6 @@ fn describe_discards() -> Text {
     "Each boat drops its {used} costliest results."
   }
 
-  compulsory = club.sheet.races.count(race => race.is_compulsory)
-  if compulsory == 0 { return allowance }
-  "{allowance} {compulsory.with_noun("compulsory race always stays", "compulsory races always stay")}."
+  has_compulsory = club.sheet.races.any(race => race.is_compulsory)
+  if has_compulsory { "{allowance} Compulsory races always stay." } else { allowance }
 }

@@ -24,9 +24,9 @@ test "discards rescore the season, keep the compulsory race and outlast a reload
   tab.type("Discards per boat", "3")
   tab.reload()
   expect ladder(tab) == ["1 Coot 1.00", "2 Brant 2.00", "3 Auk 4.00"]
-  expect tab.is_visible("Each boat drops its 3 costliest results. 1 compulsory race always stays.")
+  expect tab.is_visible("Each boat drops its 3 costliest results. Compulsory races always stay.")
   tab.type("Evening races", "100")
-  expect tab.is_visible("These races leave room for 1 discard. 1 compulsory race always stays.")
+  expect tab.is_visible("These races leave room for 1 discard. Compulsory races always stay.")
 }
 
 test "the strip under the discards has the winner at each stop" {
