@@ -1,5 +1,6 @@
 import test_tabs { BrowserTab, css }
 import ../helpers { ladder, open_race, open_season }
+import ../rules/examples { four_races }
 
 with test_tabs
 
@@ -68,4 +69,18 @@ test "a race with a start takes finishes by the clock, which stay put when the s
   expect tab.value("Finish of Auk") == "18:50:00" and points(tab) == ["2", "3", "1"]
   set_start(tab, "18:40")
   expect tab.is_visible("That start doesn't fit the finishes that have been entered.")
+}
+
+test "Enter goes all the way down a fleet that's longer than the window" {
+  set_time_limit(3m)
+  var season = four_races()
+  for id in 10..50 {
+    season.put_boat(Boat { id, name: "Boat {id}", handicap: 1, color: id })
+  }
+
+  tab = open_season(season: season)
+  open_race(tab, "Race 1")
+  tab.focus("Finish of Auk")
+  for _ in 1..season.boats.size { tab.press("enter") }
+  expect tab.is_focused("Finish of Boat 49")
 }

@@ -60,8 +60,10 @@ view DiscardSlider() {
       value={@discards}
       on.input={trial.set_discards(value)}
     />
-    <DiscardWinners most={@most}/>
-    <p class="note">"The colors show who wins at each stop."</p>
+    if not club.sheet.races.is_empty() {
+      <DiscardWinners most={@most}/>
+      <p class="note">"The colors show who wins at each stop."</p>
+    }
     <p class="note">{describe_discards()}</p>
   </div>
 }

@@ -1,5 +1,7 @@
+import json
 import test_tabs { css }
 import ../helpers { ladder, open_season }
+import ../rules/examples { four_races, three_boats }
 
 with test_tabs
 
@@ -36,4 +38,14 @@ test "the strip under the discards has the winner at each stop" {
   // Auk is red, and Coot is blue.
   fills = [1, 2].map(n => tab.attribute(css(".winners g:nth-child({n})"), "fill") else "")
   expect fills == ["hsl(6 74% 56%)", "hsl(218 70% 58%)"]
+}
+
+test "the discards' slider comes back to its place after a shorter season" {
+  tab = open_season()
+  tab.type("Discards per boat", "3")
+  tab.store(:local, "season", json.encode(three_boats()))
+  expect not tab.is_visible("The colors show who wins at each stop.")
+  tab.store(:local, "season", json.encode(four_races()))
+  expect tab.is_visible("The colors show who wins at each stop.")
+  expect tab.value("Discards per boat") == "3"
 }
