@@ -38,6 +38,8 @@ pub fn Race.outcome(self, boat: Boat) -> Outcome {
   }
 }
 
+pub fn Race.outcomes(self, fleet: [Boat]) -> List<Outcome> { fleet.map(boat => @outcome(boat)) }
+
 // A race that nobody finished was abandoned or is still to come, so it isn't scored.
 pub fn Race.is_scored(self, fleet: [Boat]) -> Bool {
   fleet.any(boat => @entry(boat.id) is :finished(_))

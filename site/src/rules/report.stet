@@ -18,6 +18,10 @@ pub data Verdict { winners: List<Boat>, runners_up: List<Boat>, margin: F64 }
 
 // The boats from first to last. It's empty if no race that was sailed has any weight.
 pub fn rank_fleet(sheet: Scoresheet, rules: Rules) -> List<Standing> {
+  claim every standing in result {
+    every i, race in sheet.races { not (race.is_compulsory and standing.scores[i].is_discarded) }
+  }
+
   weights = standings.weights(sheet, rules)
   if weights.sum() == 0 { return [] }
   average_weight = F64(weights.sum()) / F64(weights.size)

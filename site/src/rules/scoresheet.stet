@@ -13,8 +13,15 @@ pub type Scoresheet { pub readonly races: List<Race>, pub readonly cards: List<C
   }
 
 pub fn Scoresheet.new(season: Season) -> Scoresheet {
+  claim result.cards.size == season.boats.size
+  claim every i, card in result.cards {
+    card.boat == season.boats[i] and is_marked_against(card, season.boats, result.races)
+  }
+
+  claim every card in result.cards { card.points == credits.with_credits(card.marks) }
+
   races = season.calendar().filter(race => race.is_scored(season.boats))
-  outcomes = races.map(race => season.boats.map(boat => race.outcome(boat)))
+  outcomes = races.map(race => race.outcomes(season.boats))
   var cards = List<Card>()
   for index, boat in season.boats {
     marks = outcomes.map(fleet => Mark {
@@ -26,4 +33,12 @@ pub fn Scoresheet.new(season: Season) -> Scoresheet {
   }
 
   Scoresheet { races, cards }
+}
+
+// The card has its own boat's outcome in each race, scored against the whole fleet.
+spec fn is_marked_against(card: Card, fleet: [Boat], races: [Race]) -> Bool {
+  card.marks.size == races.size and every i, mark in card.marks {
+    mark.outcome == races[i].outcome(card.boat)
+      and mark.half_points == places.half_points(races[i].outcomes(fleet), mark.outcome)
+  }
 }
