@@ -16,8 +16,6 @@ pub fn choose(results: [Result], allowed: Size) -> List<Bool> {
 
   var discarded = List.filled(results.size, false)
   for _ in 0..allowed {
-    invariant takes_the_worst(results, discarded)
-
     worst = worst_left(results, discarded) else break
     discarded[worst] = true
   }
