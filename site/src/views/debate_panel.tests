@@ -1,5 +1,5 @@
 import test_tabs { css }
-import ../helpers { open_season }
+import ../helpers { open_race, open_season }
 
 with test_tabs
 
@@ -20,4 +20,15 @@ test "each dot is placed by its boat's turnout and average place" {
   // Brant averages 2.125, Auk 1.5 and Coot 1.
   expect places == ["translate(372 174)", "translate(62 85)", "translate(62 14)"]
   expect tab.texts(css(".dot text")) == ["2", "2", "1"]
+}
+
+test "a retirement counts as turning up, and says nothing about speed" {
+  tab = open_season()
+  open_race(tab, "Race 1")
+  tab.click("Retired: Coot")
+  tab.click("Trial")
+
+  // Coot still leads and is still the fastest, and has now turned up to all four.
+  expect tab.attribute(css(".dot:last-of-type"), "transform") == "translate(372 14)"
+  expect tab.attribute(css(".dot:nth-of-type(2)"), "transform") == "translate(62 85)"
 }

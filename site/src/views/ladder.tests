@@ -1,4 +1,4 @@
-import test_tabs { css }
+import test_tabs { css, wait }
 import ../helpers { open_season, save_proposal }
 
 with test_tabs
@@ -29,4 +29,14 @@ test "arrows show the places gained and lost against a chosen proposal" {
   expect tab.texts(css(".movement")) == ["", "", ""]
   tab.click("Delete Midweek")
   expect tab.texts(css(".movement")) == ["▲1", "", "▼2"]
+}
+
+test "after a reshuffle, the rows come to rest in the order of their ranks" {
+  tab = open_season()
+  tab.type("Evening races", "80")
+  wait(1s)
+  rows = [1, 2, 3].map(n => tab.bounding_box(css("#ladder li:nth-child({n})")))
+  for i in 1..3 {
+    expect (rows[i].y - rows[i - 1].y - rows[i].height).abs() < 1.0
+  }
 }

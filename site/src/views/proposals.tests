@@ -41,3 +41,12 @@ test "a deleted proposal can be brought back, until something else has changed" 
   save_proposal(tab, "Other")
   expect not tab.is_visible(undo)
 }
+
+test "a proposal keeps its own discards when the slider moves on" {
+  tab = open_season()
+  tab.type("Discards per boat", "1")
+  save_proposal(tab, "One discard")
+  tab.type("Discards per boat", "3")
+  expect tab.texts(css("#proposals tr:has(.winners) td"))[2..5]
+    == ["1", "Coot", "2.5 points over Brant"]
+}

@@ -37,3 +37,11 @@ test "a boat in the legend leads to rules under which it wins, whatever the disc
     expect ladder(tab)[0].starts_with("1 {name} ")
   }
 }
+
+// The answers come from a separate scorer, which was written in Python.
+test "the legend has each boat's part of the sample's map, and follows the discards" {
+  tab = open_tab("/")
+  expect tab.texts(css("#map li"))[..3] == ["Patience 26%", "Marigold 25%", "Firecrest 21%"]
+  tab.type("Discards per boat", "6")
+  expect tab.texts(css("#map li"))[..3] == ["Firecrest 63%", "Black Swan 14%", "Jackdaw 11%"]
+}
