@@ -68,8 +68,8 @@ overflowed would stop with an error.
 ## What's only tested
 
 - Choosing which races are scored, keeping one race that counts, weighting and adding up the results
-  that are kept, and scaling the totals. These are compared with a slow, separate scorer on generated
-  seasons.
+  that are kept, scaling the totals, and listing each boat with its own total and rank. These are
+  compared with a slow, separate scorer on generated seasons.
 - Margins, the trophy map, the count of speed against turning up, and reading typed times.
 - All that the page draws and does, including saving, undo, files and two tabs at once. The page tests
   read its figures back, mostly from a season that's worked by hand in site/src/rules/examples.tests.
