@@ -1,8 +1,10 @@
 // What the page tests share.
 import json
-import test_tabs { BrowserTab, css, open_tab }
-import ./rules/examples { four_races, rules }
+import test_tabs { BoundingBox, BrowserTab, css, open_tab }
+import ./rules/examples { add_race, four_races, rules }
+import ./rules/race { Boat, Entry }
 import ./rules/season { Season }
+import ./sample
 
 // Opens the page on a small season, whose points are set out in rules/examples.tests. With these
 // shares, each of its four races counts once.
@@ -11,6 +13,36 @@ pub fn open_season(season: Season = four_races()) -> BrowserTab {
   tab.store(:local, "season", json.encode(season))
   tab.store(:local, "rules", json.encode(rules(50, 25, 25)))
   tab
+}
+
+// Opens the page on the sample and its usual rules, with these names for its first boats.
+pub fn open_sample(names: [Text]) -> BrowserTab {
+  var season = sample.gull_reach()
+  for at, name in names { season.put_boat(Boat { ..season.boats[at], name }) }
+  tab = open_tab("/")
+  tab.store(:local, "season", json.encode(season))
+  tab
+}
+
+// For Firecrest, Patience, Long Shot, Jackdaw and Marigold.
+pub const yacht_names: List<Text> = [
+  "Morning Cloud", "Spirit of Adventure", "Midnight Rambler", "Wandering Star", "Mistress Quickly",
+]
+
+// A season of one evening race, between boats that have the same handicap.
+pub fn one_race(entries: [(Text, Entry)]) -> Season {
+  var season = Season("One race")
+  for id, (name, _) in entries { season.put_boat(Boat { id, name, handicap: 1, color: id }) }
+  add_race(edit season, :evening, entries.map(((_, entry)) => entry))
+  season
+}
+
+// Half a pixel is allowed for the browser's rounding.
+pub fn is_inside(inner: BoundingBox, outer: BoundingBox) -> Bool {
+  inner.x >= outer.x - 0.5
+    and inner.y >= outer.y - 0.5
+    and inner.x + inner.width <= outer.x + outer.width + 0.5
+    and inner.y + inner.height <= outer.y + outer.height + 0.5
 }
 
 // Each line of the standings, as in "1 Coot 7.00".

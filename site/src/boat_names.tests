@@ -1,0 +1,87 @@
+// Wherever boats are listed, each one's whole name can be read. `texts` gives a name even if it's
+// cut off, so these tests measure where it's drawn.
+import test_tabs { BrowserTab, css }
+import ./helpers { is_inside, ladder, one_race, open_sample, open_season, yacht_names }
+
+with test_tabs
+
+// The names in a list of boats. Each has to show whole, with its sail, and clear of all else.
+fn readable_names(tab: BrowserTab, list: Str) -> List<Text> {
+  name = "{list} .boat-name"
+  cell = "{list} :is(td, button, hgroup):has(.boat-name)"
+  line = "{list} :is(tr, li, header):has(.boat-name)"
+  expect not tab.overflows_horizontally(css("html, {cell}, {name}, {name} span"))
+
+  (cells, lines) = (tab.bounding_boxes(css(cell)), tab.bounding_boxes(css(line)))
+  (parts, panel) = (tab.bounding_boxes(css("{name} > *")), tab.bounding_box(css(list)))
+  all_cells = tab.bounding_boxes(css("{line} > *"))
+  expect parts.size == 2 * lines.size
+  for i, sail_and_words in parts.chunks(2) {
+    for part in sail_and_words {
+      expect is_inside(part, cells[i]) and is_inside(part, lines[i]) and is_inside(part, panel)
+      expect all_cells.count(other => other.overlaps(part)) == 1
+    }
+  }
+
+  tab.texts(css(name))
+}
+
+fn scorecard(tab: BrowserTab) -> List<Text> {
+  tab.texts(css("#scorecard td:nth-child(-n + 2):has(*)")).chunks(2).map(row => row.join(" "))
+}
+
+test "the standings, the proposals and the scorecard give real yachts' names in full" {
+  set_time_limit(3m)
+  tab = open_sample(yacht_names)
+  tab.resize(each(1360, 820, 390), 900)
+  leaders: List<Text> = [
+    "1 Spirit of Adventure 64.42",
+    "2 Mistress Quickly 69.29",
+    "3 Morning Cloud 75.00",
+    "4 Midnight Rambler 76.24",
+  ]
+
+  tab.click("Scorecard")
+  expect readable_names(tab, "#scorecard").size == 10 and scorecard(tab)[..4] == leaders
+  tab.click("Trial")
+  expect readable_names(tab, "#ladder").size == 10 and ladder(tab)[..4] == leaders
+  expect readable_names(tab, "#proposals")
+    == ["Spirit of Adventure", "Morning Cloud", "Midnight Rambler", "Wandering Star"]
+  expect tab.texts(css(".margin")).map(margin => "{margin.cut(' ').0}")
+    == ["4.86", "12.29", "5.51", "3.17"]
+}
+
+test "names that begin alike can be told apart, and one with no space is whole too" {
+  set_time_limit(3m)
+  mark_2 = "Spirit of the Western Approaches Mark II"
+  mark_4 = "Spirit of the Western Approaches Mark IV"
+  third: Text = each("Midnight Rambler", "W".repeat(40))
+  tab = open_season(season: one_race([
+    (mark_2, :finished(3000)),
+    (mark_4, :finished(3000)),
+    (third, :finished(3300)),
+  ]))
+  tab.resize(each(1360, 360), 900)
+  names: List<Text> = [mark_2, mark_4, third]
+  ranked: List<Text> = ["1 {mark_2} 1.50", "1 {mark_4} 1.50", "3 {third} 3.00"]
+
+  expect readable_names(tab, "#ladder") == names and ladder(tab) == ranked
+  tab.click("Scorecard")
+  expect readable_names(tab, "#scorecard") == names and scorecard(tab) == ranked
+  tab.click("Races")
+  expect readable_names(tab, "#race") == names
+  tab.click("Fleet")
+  expect readable_names(tab, "#fleet") == names
+}
+
+test "the scorecard's names stay in view while its races scroll" {
+  tab = open_sample(yacht_names)
+  tab.resize(360, 900)
+  tab.click("Scorecard")
+  expect readable_names(tab, "#scorecard").size == 10
+  before = tab.bounding_boxes(css(".boat-name"))
+  tab.scroll_by(css("#scorecard :has(> table)"), 2000.0, 0.0)
+  last_race = tab.bounding_box(css("#scorecard th:last-child"))
+  expect is_inside(last_race, tab.bounding_box(css("#scorecard")))
+  expect tab.bounding_boxes(css(".boat-name")) == before
+}
