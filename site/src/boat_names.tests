@@ -1,7 +1,10 @@
 // Wherever boats are listed, each one's whole name can be read. `texts` gives a name even if it's
 // cut off, so these tests measure where it's drawn.
+import random
 import test_tabs { BrowserTab, css }
-import ./helpers { is_inside, ladder, one_race, open_sample, open_season, yacht_names }
+import ./helpers {
+  is_inside, ladder, layout_widths, one_race, open_sample, open_season, save_proposal, yacht_names,
+}
 
 with test_tabs
 
@@ -84,4 +87,63 @@ test "the scorecard's names stay in view while its races scroll" {
   last_race = tab.bounding_box(css("#scorecard th:last-child"))
   expect is_inside(last_race, tab.bounding_box(css("#scorecard")))
   expect tab.bounding_boxes(css(".boat-name")) == before
+}
+
+// Ten names of 40 characters, which is the most that the form allows. Each has one more space than
+// the one before.
+fn drawn_names(letters: Str) -> List<Text> {
+  var rng = random.new(1), names = List<Text>()
+  for spaces in 0..10 {
+    var bytes = List.filled_by(40, _ => letters[rng.below(letters.size)])
+    for gap in 1..=spaces { bytes[gap * 40 / (spaces + 1) - rng.below(3)] = ' ' }
+    names.push(bytes.utf8_lossy())
+  }
+
+  names
+}
+
+// Whether anything on the page holds more than it has room for, whichever view drew it.
+fn is_anything_cut(tab: BrowserTab) -> Bool {
+  tab.overflows_horizontally(
+    css("html, section, .toast, td, li, p, h2, button, small, span:not(.sr-only)")
+  )
+}
+
+test "no name is cut off or runs over anything, in any layout" {
+  set_time_limit(5m)
+  names = drawn_names(each("W", "abcdefghijklmnopqrstuvwxyzAMQ"))
+  tab = open_sample(names)
+  (screen, list) =
+    each(("Trial", "#ladder"), ("Scorecard", "#scorecard"), ("Races", "#race"), ("Fleet", "#fleet"))
+  tab.click(screen)
+  for width in layout_widths {
+    tab.resize(width, 3000)
+    expect not is_anything_cut(tab)
+    expect readable_names(tab, list).sorted() == names.sorted()
+    if screen == "Trial" {
+      expect readable_names(tab, "#proposals") == [names[1], names[0], names[2], names[3]]
+      expect readable_names(tab, "#map").size == 6
+    }
+  }
+}
+
+test "nor is one in a shared trophy, a margin, a logbook or a toast" {
+  set_time_limit(3m)
+  names = drawn_names("W")
+  tab = open_season(season: one_race([
+    (names[0], :finished(1)),
+    (names[1], :finished(1)),
+    (names[2], :retired),
+  ]))
+  save_proposal(tab, "Even")
+  tab.resize(each(360, 1184), 900)
+  expect tab.texts(css("#proposals .winners, .margin small"))
+    == ["{names[0]} and {names[1]}", "over {names[2]}"]
+  expect not is_anything_cut(tab)
+  tab.click("Open {names[0]}'s season")
+  expect readable_names(tab, ".logbook") == [names[0]]
+  tab.click("Close")
+  tab.click("Fleet")
+  tab.click("Remove {names[0]}")
+  expect tab.has_text(css(".toast"), names[0]) and not is_anything_cut(tab)
 }

@@ -37,6 +37,10 @@ pub fn one_race(entries: [(Text, Entry)]) -> Season {
   season
 }
 
+// The narrowest and the widest window of each of the page's layouts. Those change at 40, 48, 68 and
+// 74 rem.
+pub const layout_widths = [360, 640, 641, 768, 769, 1087, 1088, 1183, 1184, 1920]
+
 // Half a pixel is allowed for the browser's rounding.
 pub fn is_inside(inner: BoundingBox, outer: BoundingBox) -> Bool {
   inner.x >= outer.x - 0.5
