@@ -20,6 +20,9 @@ opens on a made-up season, and has no server. It's written in Stet, whose pages 
 - **The Season menu** starts your own season, and downloads or opens one as a file. The browser keeps
   one season. Its last 100 changes can be undone, until the page is reloaded or another tab changes it.
 
+At any width from 360 pixels up, a list of boats shows each one's whole name, on as many lines as it
+needs.
+
 ## The rules
 
 The brief gives three.

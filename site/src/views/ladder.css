@@ -2,15 +2,16 @@ label { gap: 0.1rem; width: 11.5rem; color: var(--muted-foreground); font-size: 
 select { font-size: 0.83rem }
 ol { --row: 2.75rem; margin: 0 -0.5rem; padding: 0; list-style: none }
 
+/* At rest, `top` and `transform` cancel out, so a row may be as tall as its name needs. */
 li {
   position: relative;
   top: calc(var(--position) * var(--row) * -1);
   display: grid;
-  grid-template-columns: 1.4rem 1.4rem 9.25rem 1fr 3.4rem;
+  grid-template-columns: 1.4rem 1.4rem max(9.25rem, 36%) 1fr 3.4rem;
   align-items: center;
   gap: 0.5rem;
-  height: var(--row);
-  padding-inline: 0.5rem;
+  min-height: var(--row);
+  padding: 0.25rem 0.5rem;
   border-radius: var(--radius);
   transform: translateY(calc(var(--drawn-at) * var(--row)));
   transition: transform 0.45s ease, background-color 0.45s;

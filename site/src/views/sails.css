@@ -8,4 +8,4 @@
 }
 
 .boat-name svg { flex: none; width: 1.2em; height: 1.2em }
-.boat-name span { overflow: hidden; text-overflow: ellipsis; white-space: nowrap }
+.boat-name span { overflow-wrap: anywhere; text-align: start; white-space: normal }

@@ -20,4 +20,5 @@ th button {
 th :global(svg) { rotate: 90deg }
 #scorecard :global(td.tight) { padding: 0.25rem 0; text-align: center }
 #scorecard :global(th) { vertical-align: bottom }
-.rank { display: inline-block; width: 1.5rem; color: var(--muted-foreground) }
+.ranked { display: flex; align-items: center }
+.rank { flex: none; width: 1.5rem; color: var(--muted-foreground) }

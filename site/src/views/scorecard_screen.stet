@@ -84,8 +84,10 @@ view RaceHeader(race: Race) {
 
 view Cell(standing: Standing, field: Str) {
   if field == "standing.boat.name" {
-    <span class="rank">"{standing.rank}"</span>
-    <BoatName boat={standing.boat}/>
+    <div class="ranked">
+      <span class="rank">"{standing.rank}"</span>
+      <BoatName boat={standing.boat}/>
+    </div>
   } else if field == "standing.points" {
     <strong>{standing.points.to_fixed(2)}</strong>
   } else if field.to_int() is some(at) and standing.scores.get(at) is some(score) {

@@ -25,4 +25,4 @@
 .ring circle + circle { stroke: white; stroke-width: 3 }
 ul { display: flex; flex-wrap: wrap; justify-content: center; margin: -0.4rem -0.6rem 0; padding: 0; list-style: none }
 li { max-width: 100%; margin: 0 }
-button { max-width: 100%; padding-inline: 0.45rem }
+button { max-width: 100%; height: auto; padding-inline: 0.45rem }
