@@ -1,5 +1,5 @@
 import test_tabs { BrowserTab, css }
-import ../helpers { ladder, open_race, open_season }
+import ../helpers { is_inside, ladder, open_race, open_sample, open_season, yacht_names }
 import ../rules/examples { four_races }
 
 with test_tabs
@@ -83,4 +83,15 @@ test "Enter goes all the way down a fleet that's longer than the window" {
   tab.focus("Finish of Auk")
   for _ in 1..season.boats.size { tab.press("enter") }
   expect tab.is_focused("Finish of Boat 49")
+}
+
+test "a tablet shows each boat's name and its points together" {
+  tab = open_sample(yacht_names)
+  tab.resize(820, 1180)
+  open_race(tab, "Wednesday 1")
+  expect tab.texts(css("#race .boat-name"))[..5] == yacht_names
+  expect points(tab)[..5] == ["1", "2", "5", "4", "Duty, 3.43"]
+  panel = tab.bounding_box(css("#race"))
+  expect tab.bounding_boxes(css("#race td :is(.boat-name, strong)"))
+    .all(box => is_inside(box, panel))
 }
