@@ -1,5 +1,5 @@
-import test_tabs { css, open_tab }
-import ./helpers { ladder, open_season }
+import test_tabs { css, open_blank_tab, open_tab }
+import ./helpers { ladder, layout_widths, open_season }
 
 with test_tabs
 
@@ -15,6 +15,26 @@ test "every screen fits a phone" {
   for screen in ["Scorecard", "Races", "Fleet", "Trial"] {
     tab.click(screen)
     expect not tab.overflows_horizontally(css("html"))
+  }
+}
+
+test "no table but the scorecard scrolls sideways, and no cell is cut off, in any layout" {
+  set_time_limit(3m)
+  tab = open_blank_tab()
+
+  // A touch screen gets larger text and buttons.
+  if each(false, true) { tab.add_touch_screen() }
+  tab.visit("/")
+  screen = each("Trial", "Races", "Fleet")
+  tab.click(screen)
+  if screen == "Races" {
+    tab.type("Finish of Black Swan", "999:59:59")
+    tab.click("Retired: Dabchick")
+  }
+
+  for width in layout_widths {
+    tab.resize(width, 3000)
+    expect not tab.overflows_horizontally(css("html, :has(> table), td"))
   }
 }
 
