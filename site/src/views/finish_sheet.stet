@@ -12,14 +12,21 @@ data Row { boat: Boat, elapsed: Text, corrected: Text, points: Text }
 Row is fields.Fields
 
 // Only the boats can be sorted, since sorting by a result would move rows while they're being
-// typed.
+// typed. The widths leave room for the names on the narrowest screen that doesn't get cards.
 const columns = [
   data_table.column("boat.name", "Boat"),
-  data_table.column("finish", "Finish", width: 290, cell_class: "wrap", has_data: false),
-  data_table.column("elapsed", "Elapsed", sortable: false, width: 92, numeric: true),
-  data_table.column("boat.handicap", "Handicap", sortable: false, width: 100),
-  data_table.column("corrected", "Corrected", sortable: false, width: 100, numeric: true),
-  data_table.column("points", "Points", sortable: false, width: 140, numeric: true),
+  data_table.column("finish", "Finish", width: 218, cell_class: "wrap", has_data: false),
+  data_table.column("elapsed", "Elapsed", sortable: false, width: 86, numeric: true),
+  data_table.column("boat.handicap", "Handicap", sortable: false, width: 76),
+  data_table.column("corrected", "Corrected", sortable: false, width: 94, numeric: true),
+  data_table.column(
+    "points",
+    "Points",
+    sortable: false,
+    width: 84,
+    numeric: true,
+    cell_class: "wrap",
+  ),
 ]
 
 pub view FinishSheet(race: Race) {
@@ -33,7 +40,12 @@ pub view FinishSheet(race: Race) {
   }
 
   <p class="note">{instructions(race)}</p>
-  <data_table.Table table={@table} label="Finishes" empty="Add some boats under Fleet first.">
+  <data_table.Table
+    table={@table}
+    class="sheet"
+    label="Finishes"
+    empty="Add some boats under Fleet first."
+  >
     view cell(row, field) {
       match field {
         "boat.name" => <BoatName boat={row.boat}/>

@@ -1,7 +1,7 @@
 .shares {
   display: inline-flex;
   overflow: hidden;
-  width: 8rem;
+  width: 7.5rem;
   border-radius: 4px;
   font-size: 0.72rem;
   font-weight: 600;
@@ -17,3 +17,7 @@
 .margin { display: inline-grid; line-height: 1.25 }
 [aria-pressed] { width: 4.6rem }
 [aria-pressed="true"] { background: var(--highlight); color: var(--brass) }
+
+/* The two columns of names share whatever room the others leave. */
+#proposals :global(table) { min-width: 0 }
+#proposals :global(:is(th, td)) { padding-inline-start: 0 }

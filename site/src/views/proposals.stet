@@ -15,10 +15,10 @@ Row is fields.Fields
 
 const columns = [
   data_table.column("proposal.name", "Proposal", cell_class: "wrap"),
-  data_table.column("shares", "Shares", width: 152, has_data: false),
-  data_table.column("discards", "Discards", width: 84, has_data: false),
-  data_table.column("trophy", "Trophy", width: 140, cell_class: "wrap", has_data: false),
-  data_table.column("verdict.margin", "Margin", width: 124, cell_class: "wrap"),
+  data_table.column("shares", "Shares", width: 132, has_data: false),
+  data_table.column("discards", "Discards", width: 72, has_data: false),
+  data_table.column("trophy", "Trophy", cell_class: "wrap", has_data: false),
+  data_table.column("verdict.margin", "Margin", width: 104, cell_class: "wrap"),
   data_table.actions_column("Actions", width: 120),
 ]
 
