@@ -1,7 +1,9 @@
 import json
-import test_tabs { css }
-import ../helpers { ladder, open_season }
+import test_tabs { BoundingBox, BrowserTab, css, open_tab }
+import ../helpers { is_inside, ladder, open_season }
 import ../rules/examples { four_races, three_boats }
+import ../rules/race { Boat }
+import ../sample
 
 with test_tabs
 
@@ -48,4 +50,26 @@ test "the discards' slider comes back to its place after a shorter season" {
   tab.store(:local, "season", json.encode(four_races()))
   expect tab.is_visible("The colors show who wins at each stop.")
   expect tab.value("Discards per boat") == "3"
+}
+
+// Opens the sample, with this many more boats that never sailed.
+fn open_larger_sample(idle_boats: Size) -> BrowserTab {
+  var season = sample.gull_reach()
+  for n in 0..idle_boats {
+    season.put_boat(Boat { id: season.unused_id(), name: "Idle {n}", handicap: 1, color: n })
+  }
+
+  tab = open_tab("/")
+  tab.store(:local, "season", json.encode(season))
+  tab
+}
+
+test "with 30 boats, the sliders and the button that saves them are in view together" {
+  tab = open_larger_sample(20)
+  tab.resize(1360, 900)
+  expect tab.texts(css("#verdict > *"))
+    == ["Patience takes the trophy", "11.81 points ahead of Long Shot"]
+  window = BoundingBox { x: 0.0, y: 0.0, width: 1360.0, height: 900.0 }
+  expect tab.bounding_boxes(css(".slider")).count(slider => is_inside(slider, window)) == 4
+  expect is_inside(tab.bounding_box("Save as a proposal"), window)
 }
