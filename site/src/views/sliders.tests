@@ -1,6 +1,6 @@
 import json
 import test_tabs { BoundingBox, BrowserTab, css, open_tab }
-import ../helpers { is_inside, ladder, open_season }
+import ../helpers { is_inside, ladder, layout_widths, open_season }
 import ../rules/examples { four_races, three_boats }
 import ../rules/race { Boat }
 import ../sample
@@ -72,4 +72,14 @@ test "with 30 boats, the sliders and the button that saves them are in view toge
   window = BoundingBox { x: 0.0, y: 0.0, width: 1360.0, height: 900.0 }
   expect tab.bounding_boxes(css(".slider")).count(slider => is_inside(slider, window)) == 4
   expect is_inside(tab.bounding_box("Save as a proposal"), window)
+}
+
+test "the button is just under the last slider, for any fleet and in any layout" {
+  set_time_limit(3m)
+  tab = open_larger_sample(each(0, 5, 50))
+  for width in layout_widths {
+    tab.resize(width, 900)
+    slider = tab.bounding_box(css(".slider.discards"))
+    expect 0.0 <= tab.bounding_box("Save as a proposal").y - (slider.y + slider.height) <= 20.0
+  }
 }
