@@ -3,5 +3,5 @@
 .slider input { width: 100% }
 .slider[data-kind] input { --primary: var(--kind); --primary-text: var(--kind); --ring: var(--kind) }
 .reading { font: 700 1.35rem var(--font-heading); font-variant-numeric: lining-nums tabular-nums }
-.discards { margin-bottom: auto; padding-top: 0.9rem; border-top: 1px solid var(--border) }
+.discards { padding-top: 0.9rem; border-top: 1px solid var(--border) }
 .winners { width: 100%; height: 0.6rem; margin-bottom: 0.3rem }
