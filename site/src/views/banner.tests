@@ -1,5 +1,5 @@
 import test_tabs { BrowserTab, css }
-import ../helpers { open_season }
+import ../helpers { one_race, open_season }
 import ../rules/examples { add_race, three_boats }
 
 with test_tabs
@@ -33,4 +33,15 @@ test "boats on equal points share the trophy, and nobody has it if no race count
 
 test "a season with no races says what to do" {
   expect verdict(open_season(season: three_boats()))[0] == "The trophy is still on the shelf"
+}
+
+test "two boats that share the trophy are drawn clear of each other" {
+  tab = open_season(season: one_race([
+    ("Spirit of the Western Approaches Mark II", :finished(3000)),
+    ("Spirit of the Western Approaches Mark IV", :finished(3000)),
+    ("Midnight Rambler", :finished(3300)),
+  ]))
+  tab.resize(each(1360, 360), 900)
+  winners = tab.bounding_boxes(css(".banner .leading"))
+  expect winners.size == 2 and not winners[0].overlaps(winners[1])
 }
