@@ -1,5 +1,5 @@
 import test_tabs { BrowserTab, css }
-import ../helpers { one_race, open_season }
+import ../helpers { is_inside, one_race, open_season }
 import ../rules/examples { add_race, three_boats }
 
 with test_tabs
@@ -44,4 +44,26 @@ test "two boats that share the trophy are drawn clear of each other" {
   tab.resize(each(1360, 360), 900)
   winners = tab.bounding_boxes(css(".banner .leading"))
   expect winners.size == 2 and not winners[0].overlaps(winners[1])
+}
+
+test "however many boats tie, each has its own place in the picture, behind those that beat it" {
+  set_time_limit(3m)
+  (winners, others) = each((1, 4), (2, 0), (2, 28), (3, 2), (12, 1))
+  tab = open_season(
+    season: one_race(
+      List.filled_by(
+        winners + others,
+        n => ("Boat {n}", if n < winners { :finished(60) } else { :absent }),
+      )
+    )
+  )
+  for width in [360, 769, 1360] {
+    tab.resize(width, 900)
+    (boats, picture) =
+      (tab.bounding_boxes(css(".banner .boat")), tab.bounding_box(css(".banner svg")))
+    expect boats.count(boat => is_inside(boat, picture)) == winners + others
+
+    // At least a fifth of each boat shows behind the one ahead of it.
+    for i in 1..boats.size { expect boats[i - 1].x - boats[i].x >= boats[i].width / 5.0 }
+  }
 }
