@@ -47,7 +47,7 @@ Where it's silent, these were chosen. A club should check them against its own i
 - A boat discards the results that cost it most *after* weighting. One race that has weight always
   stays, however many discards are allowed.
 - Totals are compared exactly, and only rounded to be shown. Boats with equal totals share a rank, or
-  the trophy. There's no countback.
+  the trophy. There's no countback. The banner draws such boats in line, so that each is seen.
 
 ## What's proved
 

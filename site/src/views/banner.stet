@@ -1,4 +1,5 @@
 // Announces the winner, beside a picture of the fleet sailing toward the trophy.
+import ../rules/race { Boat }
 import ../rules/report { Standing, Verdict }
 import ../state/club
 import ../state/trial
@@ -43,22 +44,46 @@ view Seascape() {
       <path class="buoy" d="M-13 43h26l7 25h-40Z"/>
     </g>
     // The boats are drawn in the fleet's order, since one that changed places here would jump.
-    for standing in trial.ranked.sorted_by(it => it.boat.id) key standing.boat.id {
+    for position in positions(trial.ranked).sorted_by(it => it.boat.id) key position.boat.id {
       <g
         class="boat"
-        class.leading={standing.rank == 1}
-        style.--behind={distance_behind(standing)}
-        style.--lane={standing.rank % 3}
+        class.leading={position.rank == 1}
+        style.--behind={position.behind}
+        style.--lane={position.rank % 3}
       >
-        <Sloop boat={standing.boat}/>
+        <Sloop boat={position.boat}/>
       </g>
     }
   </svg>
 }
 
-// From 0 for the leader to 1 for the last boat.
-fn distance_behind(standing: Standing) -> F64 {
-  [first, .., last] = trial.ranked else return 0.0
+// `behind` is from 0 for the leader to 1 for the last boat.
+data Position { boat: Boat, rank: Int, behind: F64 }
+
+// The most of the picture's length that goes on keeping tied boats apart.
+const room_for_ties = 0.7
+
+// Tied boats sail in line, so that none hides another. The points get the room that's left.
+fn positions(ranked: [Standing]) -> List<Position> {
+  gaps = List.filled_by(ranked.size, at => gap_for_tie(ranked, at))
+  squeeze = room_for_ties / max(gaps.sum(), room_for_ties)
+  room_for_points = 1.0 - squeeze * gaps.sum()
+  List.filled_by(ranked.size, at => Position {
+    boat: ranked[at].boat,
+    rank: ranked[at].rank,
+    behind: squeeze * gaps[..at + 1].sum() + room_for_points * points_behind(ranked, at),
+  })
+}
+
+// A winner is clear of the one ahead, and any other boat shows a quarter of its length.
+fn gap_for_tie(ranked: [Standing], at: Size) -> F64 {
+  if at == 0 or ranked[at].rank != ranked[at - 1].rank { return 0.0 }
+  if ranked[at].rank == 1 { 0.13 } else { 0.017 }
+}
+
+// From 0 for the lowest total to 1 for the highest.
+fn points_behind(ranked: [Standing], at: Size) -> F64 {
+  [first, .., last] = ranked else return 0.0
   if last.points <= first.points { return 0.0 }
-  (standing.points - first.points) / (last.points - first.points)
+  (ranked[at].points - first.points) / (last.points - first.points)
 }
