@@ -1,5 +1,5 @@
 import test_tabs { css, open_tab }
-import ../helpers { ladder, open_season }
+import ../helpers { ladder, open_sample, open_season, yacht_names }
 import ../rules/examples { add_race, three_boats }
 
 with test_tabs
@@ -44,4 +44,13 @@ test "the legend has each boat's part of the sample's map, and follows the disca
   expect tab.texts(css("#map li"))[..3] == ["Patience 26%", "Marigold 25%", "Firecrest 21%"]
   tab.type("Discards per boat", "6")
   expect tab.texts(css("#map li"))[..3] == ["Firecrest 63%", "Black Swan 14%", "Jackdaw 11%"]
+}
+
+test "a territory is named on the map, unless that would cover a larger one's name" {
+  var names = copy yacht_names
+  expect open_sample(names).texts(css(".owner")).sorted() == names.sorted()
+  names[0] = "Spirit of the Western Approaches"
+  tab = open_sample(names)
+  expect tab.texts(css(".owner")).sorted() == names[1..].sorted()
+  expect tab.texts(css("#map li"))[2] == "Spirit of the Western Approaches 21%"
 }
