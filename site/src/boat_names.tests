@@ -147,3 +147,16 @@ test "nor is one in a shared trophy, a margin, a logbook or a toast" {
   tab.click("Remove {names[0]}")
   expect tab.has_text(css(".toast"), names[0]) and not is_anything_cut(tab)
 }
+
+test "the names on the map are inside it and clear of each other, whatever their length" {
+  set_time_limit(3m)
+  names = drawn_names(each("W", "abcdefghijklmnopqrstuvwxyzAMQ"))
+  length = each(8, 16, 24, 40)
+
+  // Marigold keeps her name, so there's always one to measure.
+  tab = open_sample(names[..4].map(name => "{name.first_bytes(length)}"))
+  (labels, chart) = (tab.bounding_boxes(css(".owner")), tab.bounding_box(css(".chart")))
+  for label in labels {
+    expect is_inside(label, chart) and labels.count(other => other.overlaps(label)) == 1
+  }
+}
