@@ -21,7 +21,8 @@ opens on a made-up season, and has no server. It's written in Stet, whose pages 
   one season. Its last 100 changes can be undone, until the page is reloaded or another tab changes it.
 
 At any width from 360 pixels up, a list of boats shows each one's whole name, on as many lines as it
-needs. Only the scorecard's races scroll sideways, and its names stay in view.
+needs. Only the scorecard's races scroll sideways, and its names stay in view. A name that has no
+room on the trophy map is only in the map's legend.
 
 ## The rules
 

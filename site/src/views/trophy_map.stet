@@ -4,11 +4,9 @@ import ../rules/shares { Shares }
 import ../rules/survey { Territory }
 import ../state/club
 import ../state/trial
+import ./map_labels
 import ./sails { BoatName, Painted }
 import ./triangle { Point }
-
-// A territory with fewer divisions than this has no room for its name.
-const least_to_label = 90
 
 pub view TrophyMap() {
   // The survey is slow, so it follows only the discards, and not the shares.
@@ -74,11 +72,9 @@ view Labels(territories: [Territory]) {
   <text class="corner" x="200" y="18" text-anchor="middle">"All regatta"</text>
   <text class="corner" x="4" y="384">"All evenings"</text>
   <text class="corner" x="396" y="384" text-anchor="end">"All weekends"</text>
-  for i, territory in territories key i {
-    winner = territory.winner else continue
-    if territory.divisions.size < least_to_label { continue }
-    at = triangle.point_of(territory.heart())
-    <text class="owner" x={at.x} y={at.y + 4.0} text-anchor="middle">{winner.name}</text>
+  for i, label in map_labels.labels(territories) key i {
+    at = label.middle
+    <text class="owner" x={at.x} y={at.y + 4.0} text-anchor="middle">{label.name}</text>
   }
 }
 
