@@ -27,6 +27,7 @@ test "no table but the scorecard scrolls sideways, and no cell is cut off, in an
   tab.visit("/")
   screen = each("Trial", "Races", "Fleet")
   tab.click(screen)
+  if screen == "Trial" { tab.click("Open Patience's season") }
   if screen == "Races" {
     tab.type("Finish of Black Swan", "999:59:59")
     tab.click("Retired: Dabchick")
