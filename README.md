@@ -77,6 +77,8 @@ overflowed would stop with an error.
 - Margins, the trophy map, the count of speed against turning up, and reading typed times.
 - All that the page draws and does, including saving, undo, files and two tabs at once. The page tests
   read its figures back, mostly from a season that's worked by hand in site/src/rules/examples.tests.
+- That names are whole and tables fit. The tests measure them at both ends of each layout, from 360 to
+  1920 pixels, so add any new breakpoint to `layout_widths` in site/src/helpers.tests.
 
 The shares' type checks that they add up to 100.
 
@@ -85,6 +87,8 @@ The shares' type checks that they add up to 100.
 The map tries the shares in steps of 2%, and the sliders move by 1%. So on a border, believe the
 standings. The map is redrawn when the discards change, which took about 30 ms for the sample, and
 half a second for 60 boats in 60 races. The page has only been tried in Chromium.
+
+The room that a name needs on the map is an estimate, so in a wide font two names there may touch.
 
 ## The code
 
