@@ -26,7 +26,11 @@ pub fn open_sample(names: [Text]) -> BrowserTab {
 
 // For Firecrest, Patience, Long Shot, Jackdaw and Marigold.
 pub const yacht_names: List<Text> = [
-  "Morning Cloud", "Spirit of Adventure", "Midnight Rambler", "Wandering Star", "Mistress Quickly",
+  "Morning Cloud",
+  "Spirit of Adventure",
+  "Midnight Rambler",
+  "Wandering Star",
+  "Mistress Quickly",
 ]
 
 // A season of one evening race, between boats that have the same handicap.
