@@ -4,6 +4,7 @@ import extra/data_table
 import ../rules/race { Boat, Entry, Race }
 import ../rules/timing
 import ../state/club
+import ./cell_text { CellText }
 import ./entry_field { EntryField }
 import ./sails { BoatName }
 import ./words
@@ -51,7 +52,7 @@ pub view FinishSheet(race: Race) {
         "boat.name" => <BoatName boat={row.boat}/>
         "finish" => <EntryField race={race} boat={row.boat} on.done={focus_after(row.boat)}/>
         "points" => <strong>{row.points}</strong>
-        else => "{@table.cell_text(row, field)}"
+        else => <CellText text={@table.cell_text(row, field)}/>
       }
     }
   </data_table.Table>

@@ -1,0 +1,64 @@
+// Each figure in a table has its label in sight: at the head of its column, or beside or above it
+// once the rows have become cards.
+import test_tabs { BoundingBox, BrowserTab, css, open_tab }
+import ./helpers { is_inside }
+
+with test_tabs
+
+// A card's label is drawn by the data table's styles, in its cell's top left corner. It isn't an
+// element, so it can't be measured. This is a little more than it takes up.
+fn room_for_label(label: Str, cell: BoundingBox) -> BoundingBox {
+  BoundingBox { ..cell, width: min(8.0 * F64(label.size), cell.width), height: 16.0 }
+}
+
+// The label of a table's column, which has to be in sight for each figure in that column.
+fn label_in_sight(tab: BrowserTab, list: Str, column: Int) -> Text {
+  (heading, cell) = ("{list} th:nth-child({column})", "{list} td:nth-child({column})")
+  figures = tab.bounding_boxes(css("{cell} > :first-child"))
+  if tab.texts(css(heading)) is [label] {
+    head = tab.bounding_box(css(heading))
+    under_head = BoundingBox { ..head, y: head.y + head.height, height: F64.infinity() }
+    expect not tab.overflows_horizontally(css("{heading}, {heading} *"))
+    expect figures.all(figure => is_inside(figure, under_head))
+    return label
+  }
+
+  first_cell = css("{list} tr:nth-child(1 of :has([data-label])) td:nth-child({column})")
+  label = tab.attribute(first_cell, "data-label") else panic("a card's cell has no label")
+  for i, box in tab.bounding_boxes(css("{cell}:has(*)")) {
+    expect is_inside(figures[i], box) and not figures[i].overlaps(room_for_label(label, box))
+  }
+
+  label
+}
+
+// Some columns of the row that has `mark` in it, each as its label and its figure.
+fn read_row(tab: BrowserTab, list: Str, mark: Str, columns: [Int]) -> List<Text> {
+  columns.flat_map(column => {
+    label = label_in_sight(tab, list, column)
+    tab.texts(css("{list} tr:has({mark}) td:nth-child({column}) > *")).map(it => "{label} {it}")
+  })
+}
+
+fn result_of(tab: BrowserTab, boat: Str) -> List<Text> {
+  read_row(tab, "#race", "[aria-label='Finish of {boat}']", [3, 4, 5, 6])
+}
+
+test "a race's sheet labels a boat's times, handicap and points" {
+  set_time_limit(3m)
+  tab = open_tab("/")
+  tab.click("Races")
+  for width in [360, 390, 768, 769, 1360] {
+    tab.resize(width, 900)
+    expect result_of(tab, "Firecrest")
+      == ["Elapsed 0:52:45", "Handicap 1.042", "Corrected 0:54:58", "Points 1"]
+  }
+}
+
+test "a boat that has no time still has the right labels" {
+  tab = open_tab("/")
+  tab.resize(390, 900)
+  tab.click("Races")
+  expect result_of(tab, "Marigold") == ["Handicap 0.921", "Points Duty, 3.43"]
+  expect result_of(tab, "Black Swan") == ["Handicap 1.096", "Points Absent, 11"]
+}
