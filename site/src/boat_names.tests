@@ -3,31 +3,11 @@
 import random
 import test_tabs { BrowserTab, css }
 import ./helpers {
-  is_inside, ladder, layout_widths, one_race, open_sample, open_season, save_proposal, yacht_names,
+  is_inside, ladder, layout_widths, one_race, open_sample, open_season, readable_names,
+  save_proposal, yacht_names,
 }
 
 with test_tabs
-
-// The names in a list of boats. Each has to show whole, with its sail, and clear of all else.
-fn readable_names(tab: BrowserTab, list: Str) -> List<Text> {
-  name = "{list} .boat-name"
-  cell = "{list} :is(td, button, hgroup):has(.boat-name)"
-  line = "{list} :is(tr, li, header):has(.boat-name)"
-  expect not tab.overflows_horizontally(css("html, {cell}, {name}, {name} span"))
-
-  (cells, lines) = (tab.bounding_boxes(css(cell)), tab.bounding_boxes(css(line)))
-  (parts, panel) = (tab.bounding_boxes(css("{name} > *")), tab.bounding_box(css(list)))
-  all_cells = tab.bounding_boxes(css("{line} > *"))
-  expect parts.size == 2 * lines.size
-  for i, sail_and_words in parts.chunks(2) {
-    for part in sail_and_words {
-      expect is_inside(part, cells[i]) and is_inside(part, lines[i]) and is_inside(part, panel)
-      expect all_cells.count(other => other.overlaps(part)) == 1
-    }
-  }
-
-  tab.texts(css(name))
-}
 
 fn scorecard(tab: BrowserTab) -> List<Text> {
   tab.texts(css("#scorecard td:nth-child(-n + 2):has(*)")).chunks(2).map(row => row.join(" "))

@@ -1,7 +1,8 @@
 // Each figure in a table has its label in sight: at the head of its column, or beside or above it
 // once the rows have become cards.
 import test_tabs { BoundingBox, BrowserTab, css, open_tab }
-import ./helpers { is_inside }
+import ./helpers { is_inside, one_race, open_season, readable_names, save_proposal }
+import ./rules/race { Boat }
 
 with test_tabs
 
@@ -44,6 +45,10 @@ fn result_of(tab: BrowserTab, boat: Str) -> List<Text> {
   read_row(tab, "#race", "[aria-label='Finish of {boat}']", [3, 4, 5, 6])
 }
 
+fn proposal(tab: BrowserTab, name: Str) -> List<Text> {
+  read_row(tab, "#proposals", "[aria-label='Try {name}']", [2, 3, 4, 5])
+}
+
 test "a race's sheet labels a boat's times, handicap and points" {
   set_time_limit(3m)
   tab = open_tab("/")
@@ -61,4 +66,34 @@ test "a boat that has no time still has the right labels" {
   tab.click("Races")
   expect result_of(tab, "Marigold") == ["Handicap 0.921", "Points Duty, 3.43"]
   expect result_of(tab, "Black Swan") == ["Handicap 1.096", "Points Absent, 11"]
+}
+
+test "a proposal labels its shares, discards, trophy and margin" {
+  set_time_limit(3m)
+  tab = open_tab("/")
+  for width in [360, 390, 768, 769, 1360] {
+    tab.resize(width, 900)
+    expect proposal(tab, "Forgive the absences")
+      == ["Shares 50 30 20", "Discards 6", "Trophy Firecrest", "Margin 12.29 points over Marigold"]
+  }
+}
+
+test "long names are whole on a phone, and cover no label" {
+  set_time_limit(3m)
+  mark_2 = "Spirit of the Western Approaches Mark II"
+  mark_4 = "Spirit of the Western Approaches Mark IV"
+  var season = one_race([(mark_2, :finished(3600)), (mark_4, :finished(3000))])
+  season.put_boat(Boat { ..season.boats[0], handicap: 0.9 })
+  season.put_boat(Boat { ..season.boats[1], handicap: 1.1 })
+  tab = open_season(season: season)
+  tab.resize(360, 900)
+  tables = css("html, :has(> table), td, td *")
+
+  save_proposal(tab, "Even")
+  expect proposal(tab, "Even")[2..] == ["Trophy {mark_2}", "Margin 1 point over {mark_4}"]
+  expect readable_names(tab, "#proposals") == [mark_2] and not tab.overflows_horizontally(tables)
+  tab.click("Races")
+  expect result_of(tab, mark_2)[2..] == ["Corrected 0:54:00", "Points 1"]
+  expect result_of(tab, mark_4)[2..] == ["Corrected 0:55:00", "Points 2"]
+  expect readable_names(tab, "#race") == [mark_2, mark_4] and not tab.overflows_horizontally(tables)
 }

@@ -7,6 +7,7 @@ import ../rules/season { Proposal, Rules }
 import ../rules/shares { Kind }
 import ../state/club
 import ../state/trial
+import ./cell_text { CellText }
 import ./sails { BoatName }
 import ./words
 
@@ -43,11 +44,11 @@ pub view Proposals() {
       view cell(row, field) {
         match field {
           "shares" => <SharesBar rules={row.proposal.rules}/>
-          "discards" => "{row.proposal.rules.discards}"
+          "discards" => <CellText text="{row.proposal.rules.discards}"/>
           "trophy" => <Winners verdict={row.verdict}/>
           "verdict.margin" => if row.verdict is some(verdict) { <Margin verdict={verdict}/> }
           "actions" => <Actions proposal={row.proposal}/>
-          else => "{@table.cell_text(row, field)}"
+          else => <CellText text={@table.cell_text(row, field)}/>
         }
       }
     </data_table.Table>
