@@ -1,6 +1,6 @@
 // What the page tests share.
 import json
-import test_tabs { BoundingBox, BrowserTab, css, open_tab }
+import test_tabs { BoundingBox, BrowserTab, css, open_blank_tab, open_tab }
 import ./rules/examples { add_race, four_races, rules }
 import ./rules/race { Boat, Entry }
 import ./rules/season { Season }
@@ -16,10 +16,13 @@ pub fn open_season(season: Season = four_races()) -> BrowserTab {
 }
 
 // Opens the page on the sample and its usual rules, with these names for its first boats.
-pub fn open_sample(names: [Text]) -> BrowserTab {
+// A touch screen gets larger text and buttons.
+pub fn open_sample(names: [Text], has_touch_screen: Bool = false) -> BrowserTab {
   var season = sample.gull_reach()
   for at, name in names { season.put_boat(Boat { ..season.boats[at], name }) }
-  tab = open_tab("/")
+  tab = open_blank_tab()
+  if has_touch_screen { tab.add_touch_screen() }
+  tab.visit("/")
   tab.store(:local, "season", json.encode(season))
   tab
 }

@@ -1,7 +1,9 @@
 // Each figure in a table has its label in sight: at the head of its column, or beside or above it
 // once the rows have become cards.
 import test_tabs { BoundingBox, BrowserTab, css, open_tab }
-import ./helpers { is_inside, one_race, open_season, readable_names, save_proposal }
+import ./helpers {
+  is_inside, layout_widths, one_race, open_sample, open_season, readable_names, save_proposal,
+}
 import ./rules/race { Boat }
 
 with test_tabs
@@ -96,4 +98,28 @@ test "long names are whole on a phone, and cover no label" {
   expect result_of(tab, mark_2)[2..] == ["Corrected 0:54:00", "Points 1"]
   expect result_of(tab, mark_4)[2..] == ["Corrected 0:55:00", "Points 2"]
   expect readable_names(tab, "#race") == [mark_2, mark_4] and not tab.overflows_horizontally(tables)
+}
+
+test "every figure in every table has its label in sight, in any layout" {
+  set_time_limit(5m)
+  tab = open_sample(
+    ["W".repeat(40), "Spirit of the Western Approaches Mark II"],
+    has_touch_screen: each(false, true),
+  )
+  (button, list) = each(
+    ("Trial", "main"),
+    ("Scorecard", "main"),
+    ("Races", "main"),
+    ("Fleet", "main"),
+    ("Open Marigold's season", "dialog"),
+  )
+  tab.click(button)
+
+  // The first column names the row, and a row's buttons speak for themselves.
+  labels = tab.texts(css("{list} th"))[1..].filter(label => label != "Actions")
+  expect not labels.is_empty()
+  for width in layout_widths {
+    tab.resize(width, 3000)
+    for at, label in labels { expect label_in_sight(tab, list, at + 2) == label }
+  }
 }

@@ -7,6 +7,7 @@ import ../rules/race { Boat }
 import ../rules/timing
 import ../state/club
 import ./boat_form { BoatForm }
+import ./cell_text { CellText }
 import ./sails { BoatName }
 
 data Row { boat: Boat, corrected_hour: Text }
@@ -53,7 +54,7 @@ pub view FleetScreen() {
         match field {
           "boat.name" => <BoatName boat={row.boat}/>
           "actions" => <Actions boat={row.boat} on.open={@editing = row.boat}/>
-          else => "{@table.cell_text(row, field)}"
+          else => <CellText text={@table.cell_text(row, field)}/>
         }
       }
     </data_table.Table>
