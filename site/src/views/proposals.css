@@ -20,4 +20,8 @@
 
 /* The two columns of names share whatever room the others leave. */
 #proposals :global(table) { min-width: 0 }
-#proposals :global(:is(th, td)) { padding-inline-start: 0 }
+
+/* Only a column can spare this padding. On a card, it holds the cell's label. */
+@media print, (width > 48rem) {
+  #proposals :global(:is(th, td)) { padding-inline-start: 0 }
+}
