@@ -70,6 +70,15 @@ test "a boat that has no time still has the right labels" {
   expect result_of(tab, "Black Swan") == ["Handicap 1.096", "Points Absent, 11"]
 }
 
+test "a race that's opened from the scorecard shows its own figures" {
+  tab = open_tab("/")
+  tab.resize(each(390, 820), 900)
+  tab.click("Scorecard")
+  tab.click("Commodore's Cup")
+  expect result_of(tab, "Firecrest")
+    == ["Elapsed 4:10:13", "Handicap 1.042", "Corrected 4:20:44", "Points 1"]
+}
+
 test "a proposal labels its shares, discards, trophy and margin" {
   set_time_limit(3m)
   tab = open_tab("/")
@@ -95,6 +104,7 @@ test "long names are whole on a phone, and cover no label" {
   expect proposal(tab, "Even")[2..] == ["Trophy {mark_2}", "Margin 1 point over {mark_4}"]
   expect readable_names(tab, "#proposals") == [mark_2] and not tab.overflows_horizontally(tables)
   tab.click("Races")
+  expect tab.is_visible("1 race")
   expect result_of(tab, mark_2)[2..] == ["Corrected 0:54:00", "Points 1"]
   expect result_of(tab, mark_4)[2..] == ["Corrected 0:55:00", "Points 2"]
   expect readable_names(tab, "#race") == [mark_2, mark_4] and not tab.overflows_horizontally(tables)

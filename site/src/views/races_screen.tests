@@ -1,9 +1,21 @@
-import test_tabs { BrowserTab, css }
-import ../helpers { ladder, open_race, open_season }
+import test_tabs { BoundingBox, BrowserTab, css, open_tab }
+import ../helpers { is_inside, ladder, open_race, open_season }
 
 with test_tabs
 
 fn calendar(tab: BrowserTab) -> List<Text> { tab.texts(css("#calendar .title")) }
+
+const window_height = 600
+
+// The one race that's marked in the calendar. It has to be the one that's open, and be in sight.
+fn marked_race(tab: BrowserTab) -> Text {
+  marked = tab.bounding_box(css("#calendar [aria-current]"))
+  expect is_inside(marked, tab.bounding_box(css("#calendar")))
+  expect is_inside(marked, BoundingBox { ..marked, y: 0.0, height: F64(window_height) })
+  names = tab.texts(css("#calendar [aria-current] .title"))
+  expect names == tab.texts(css("#race h2"))
+  names[0]
+}
 
 test "a new race opens, takes its place by date, and costs nobody until it's sailed" {
   tab = open_season()
@@ -43,4 +55,25 @@ test "a race keeps its times when it's renamed, and can be deleted" {
   expect calendar(tab) == ["Race 1", "Long one", "Race 4"]
   tab.click("Trial")
   expect ladder(tab) == ["1 Auk 6.00", "2 Brant 6.75", "3 Coot 7.50"]
+}
+
+test "the season's last race is in sight in the calendar when it's opened from the scorecard" {
+  tab = open_tab("/")
+  tab.resize(each(390, 820), window_height)
+  tab.click("Scorecard")
+  tab.click("Commodore's Cup")
+  expect marked_race(tab) == "Commodore's Cup" and tab.is_visible("20 races")
+}
+
+test "a race that's added is counted and in sight, and the trophy stays where it was" {
+  tab = open_tab("/")
+  tab.resize(390, window_height)
+  tab.click("Races")
+  tab.click("Add a race")
+  tab.type("Name", "Frostbite")
+  tab.click("Save")
+  expect tab.is_visible("21 races") and marked_race(tab) == "Frostbite"
+  tab.click("Trial")
+  expect tab.is_visible("Patience takes the trophy")
+  expect tab.is_visible("4.86 points ahead of Marigold")
 }
