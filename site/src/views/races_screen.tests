@@ -1,5 +1,6 @@
-import test_tabs { BoundingBox, BrowserTab, css, open_tab }
-import ../helpers { is_inside, ladder, open_race, open_season }
+import test_tabs { BoundingBox, BrowserTab, css, open_tab, wait }
+import ../helpers { is_inside, ladder, layout_widths, open_race, open_season }
+import ../rules/examples { add_race, four_races }
 
 with test_tabs
 
@@ -76,4 +77,80 @@ test "a race that's added is counted and in sight, and the trophy stays where it
   tab.click("Trial")
   expect tab.is_visible("Patience takes the trophy")
   expect tab.is_visible("4.86 points ahead of Marigold")
+}
+
+// The calendar has to scroll in every layout to show these.
+fn open_thirty_races() -> BrowserTab {
+  var season = four_races()
+  while season.races.size < 30 { add_race(edit season, :evening, [:finished(3000)]) }
+  open_season(season: season)
+}
+
+fn move_open_race(tab: BrowserTab, date: Str) {
+  tab.click("Edit this race")
+  tab.type("Date", date)
+  tab.click("Save")
+}
+
+test "however a race comes to be open, it's marked and in sight" {
+  set_time_limit(5m)
+  tab = open_thirty_races()
+  tab.resize(each(360, 1087, 1088), window_height)
+
+  // The page is scrolled as far as it can be with the races' headings still in the window.
+  tab.click("Scorecard")
+  tab.scroll_by(css("#scorecard h2"), 0.0, tab.bounding_box("Race 1").y)
+  tab.click("Race 1")
+  expect marked_race(tab) == "Race 1"
+  open_race(tab, "Race 25")
+  expect marked_race(tab) == "Race 25" and tab.is_visible("30 races")
+  tab.click("Fleet")
+  tab.click("Races")
+  expect marked_race(tab) == "Race 25"
+  tab.click("Delete this race")
+  expect marked_race(tab) == "Race 1" and tab.is_visible("29 races")
+  tab.click("Undo the last change")
+  expect marked_race(tab) == "Race 25" and tab.is_visible("30 races")
+  for date in ["2020-01-01", "2099-01-01"] {
+    move_open_race(tab, date)
+    expect marked_race(tab) == "Race 25"
+  }
+
+  tab.click("Undo the last change")
+  expect marked_race(tab) == "Race 25" and calendar(tab)[0] == "Race 25"
+}
+
+test "the open race stays in sight when the layout changes" {
+  set_time_limit(3m)
+  tab = open_thirty_races()
+  tab.resize(1920, window_height)
+  open_race(tab, "Race 25")
+  for width in layout_widths.reversed() {
+    tab.resize(width, window_height)
+    wait(100ms)
+    expect marked_race(tab) == "Race 25"
+  }
+}
+
+test "the calendar can be scrolled away from the open race, and stays there while it's scored" {
+  tab = open_thirty_races()
+  tab.click("Races")
+  tab.scroll_by(css("#calendar"), 0.0, 2000.0)
+  tab.click("Retired: Auk")
+  last = tab.bounding_box(css("#calendar button:last-child"))
+  expect is_inside(last, tab.bounding_box(css("#calendar")))
+}
+
+test "a race that another tab moves is followed without scrolling the page from under a typist" {
+  set_time_limit(3m)
+  (tab, other) = (open_tab("/"), open_tab("/"))
+  tab.resize(390, window_height)
+  open_race(tab, "Spring Cup")
+  tab.click("Finish of Dabchick")
+  field = tab.bounding_box("Finish of Dabchick")
+  open_race(other, "Spring Cup")
+  move_open_race(other, "2099-01-01")
+  expect calendar(tab).last() == "Spring Cup" and tab.bounding_box("Finish of Dabchick") == field
+  marked = tab.bounding_box(css("#calendar [aria-current]"))
+  expect is_inside(marked, tab.bounding_box(css("#calendar")))
 }
