@@ -16,6 +16,8 @@ opens on a made-up season, and has no server. It's written in Stet, whose pages 
   others'. Pick a boat to see how its total was reached, or to credit a missed start as a duty.
 - **Scorecard** has every boat's points in every race, and downloads as CSV.
 - **Races** is where finishes are typed, by the clock or the stopwatch, and races are made compulsory.
+  Its list says how many races there are, and marks the open one. It scrolls to that race when it's
+  opened or moves, or the list changes size.
 - **Fleet** has the boats and their handicaps.
 - **The Season menu** starts your own season, and downloads or opens one as a file. The browser keeps
   one season. Its last 100 changes can be undone, until the page is reloaded or another tab changes it.
@@ -83,6 +85,7 @@ overflowed would stop with an error.
 - That each figure in a table has its label, at those same widths. A card's labels are drawn by the
   data table's styles and can't be measured, so there the tests check that a figure leaves its label
   room.
+- That the open race is in sight in the list of races.
 
 The shares' type checks that they add up to 100.
 

@@ -1,4 +1,5 @@
 .desk { display: grid; grid-template-columns: minmax(0, 1fr); align-items: start; gap: 1rem }
+.panel > header > .count { flex-basis: auto }
 nav { overflow-y: auto; max-height: 10rem; margin-inline: -0.5rem }
 
 nav button {

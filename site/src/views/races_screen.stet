@@ -1,4 +1,5 @@
 // The season's calendar, beside the race that's open.
+import browser
 import icons { Icon }
 import locale
 import ../rules/race { Race }
@@ -17,16 +18,14 @@ pub view RacesScreen() {
   <div class="desk">
     <section class="panel">
       <header>
-        <h2>"Races"</h2>
+        <hgroup class="count">
+          <h2>"Races"</h2><p>{@races.size.with_noun("race", "races")}</p>
+        </hgroup>
         <button class="primary" on.click={@is_adding = true}>
           <Icon name={icons.plus}/>"Add a race"
         </button>
       </header>
-      <nav id="calendar" aria-label="Calendar">
-        for listed in @races {
-          <RaceLink race={listed} is_open={listed.id == @open_race?.id}/>
-        }
-      </nav>
+      <Calendar races={@races} open_id={@open_race?.id}/>
     </section>
     if @open_race is some(shown) {
       <RacePanel key={shown.id} race={shown}/>
@@ -41,8 +40,42 @@ pub view RacesScreen() {
   }
 }
 
+view Calendar(races: [Race], open_id: Int?) {
+  live open_position = races.find_where(it => it.id == open_id)
+
+  task show_opened_race {
+    restart on open_id
+
+    if open_id is some(id) { Window.scroll_into_view("race-link-{id}") }
+  }
+
+  task follow_moved_race {
+    restart on @open_position
+
+    await next_draw()
+    scroll_calendar_to_open_race()
+  }
+
+  <nav
+    id="calendar"
+    aria-label="Calendar"
+    on.mount={ResizeObserver(_ => scroll_calendar_to_open_race()).observe(element)}
+  >
+    for listed in races { <RaceLink race={listed} is_open={listed.id == open_id}/> }
+  </nav>
+}
+
+// This leaves the page where it is, since someone may be typing further down it.
+fn scroll_calendar_to_open_race() {
+  list = document.query_selector("#calendar") else return
+  link = list.query_selector("[aria-current]") else return
+  (frame, row) = (list.get_bounding_client_rect(), link.get_bounding_client_rect())
+  list.scroll_by(0.0, min(row.top - frame.top, 0.0) + max(row.bottom - frame.bottom, 0.0))
+}
+
 view RaceLink(race: Race, is_open: Bool) {
   <button
+    id="race-link-{race.id}"
     class="plain"
     data-kind={race.kind.name}
     aria-current={if is_open { "true" }}
