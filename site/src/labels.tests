@@ -1,4 +1,4 @@
-// Each figure in a table has its label in sight: at the head of its column, or beside or above it
+// Each figure in a list has its label in sight: at the head of its column, or beside or above it
 // once the rows have become cards.
 import test_tabs { BoundingBox, BrowserTab, css, open_tab }
 import ./helpers {
@@ -14,13 +14,17 @@ fn room_for_label(label: Str, cell: BoundingBox) -> BoundingBox {
   BoundingBox { ..cell, width: min(8.0 * F64(label.size), cell.width), height: 16.0 }
 }
 
-// The label of a table's column, which has to be in sight for each figure in that column.
+fn below(box: BoundingBox) -> BoundingBox {
+  BoundingBox { ..box, y: box.y + box.height, height: F64.infinity() }
+}
+
+// The label of a table's column, which has to be in sight for each figure in that column. Only an
+// element can be measured, so a cell's plain text has to be drawn by CellText.
 fn label_in_sight(tab: BrowserTab, list: Str, column: Int) -> Text {
   (heading, cell) = ("{list} th:nth-child({column})", "{list} td:nth-child({column})")
   figures = tab.bounding_boxes(css("{cell} > :first-child"))
   if tab.texts(css(heading)) is [label] {
-    head = tab.bounding_box(css(heading))
-    under_head = BoundingBox { ..head, y: head.y + head.height, height: F64.infinity() }
+    under_head = below(tab.bounding_box(css(heading)))
     expect not tab.overflows_horizontally(css("{heading}, {heading} *"))
     expect figures.all(figure => is_inside(figure, under_head))
     return label
@@ -131,5 +135,19 @@ test "every figure in every table has its label in sight, in any layout" {
   for width in layout_widths {
     tab.resize(width, 3000)
     for at, label in labels { expect label_in_sight(tab, list, at + 2) == label }
+  }
+}
+
+test "the standings and the map's legend, which aren't tables, say what their figures are too" {
+  set_time_limit(3m)
+  tab = open_tab("/")
+  for width in layout_widths {
+    tab.resize(width, 3000)
+    expect tab.is_visible("Each boat's part of the map")
+    for (label, figure) in [("Rank", ".rank"), ("Total points", ".points")] {
+      column = below(tab.bounding_box(css("#ladder span", text: label)))
+      expect tab.bounding_boxes(css("#ladder {figure}"))
+        .all(box => box.overlaps(column) and box.y >= column.y)
+    }
   }
 }
