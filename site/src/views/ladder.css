@@ -1,5 +1,14 @@
 label { gap: 0.1rem; width: 11.5rem; color: var(--muted-foreground); font-size: 0.72rem }
 select { font-size: 0.83rem }
+
+.headings {
+  display: flex;
+  justify-content: space-between;
+  margin-bottom: -0.7rem;
+  color: var(--muted-foreground);
+  font-size: 0.83rem;
+}
+
 ol { --row: 2.75rem; margin: 0 -0.5rem; padding: 0; list-style: none }
 
 /* At rest, `top` and `transform` cancel out, so a row may be as tall as its name needs. */

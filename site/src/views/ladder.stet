@@ -16,6 +16,7 @@ pub view Ladder() {
       <BaselinePicker/>
     </header>
     if trial.ranked.last() is some(last) {
+      <div class="headings"><span>"Rank"</span>" "<span>"Total points"</span></div>
       <ol>
         for position, standing in trial.ranked key standing.boat.id {
           <Rung standing={standing} position={position} most_points={last.points}/>

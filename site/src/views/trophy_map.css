@@ -23,6 +23,7 @@
 
 .ring { fill: transparent; stroke: var(--navy); stroke-width: 6; cursor: grab }
 .ring circle + circle { stroke: white; stroke-width: 3 }
+#legend-title { margin-block: -0.4rem; text-align: center }
 ul { display: flex; flex-wrap: wrap; justify-content: center; margin: -0.4rem -0.6rem 0; padding: 0; list-style: none }
 li { max-width: 100%; margin: 0 }
 button { max-width: 100%; height: auto; padding-inline: 0.45rem }

@@ -81,7 +81,8 @@ view Labels(territories: [Territory]) {
 view Legend(territories: [Territory]) {
   live surveyed = territories.sum(territory => territory.divisions.size)
 
-  <ul aria-label="Each boat's part of the map">
+  <p class="note" id="legend-title">"Each boat's part of the map"</p>
+  <ul aria-labelledby="legend-title">
     for i, territory in territories key i {
       <li>
         <button class="ghost small" on.click={try_shares(territory.heart())}>
