@@ -140,3 +140,17 @@ test "the names on the map are inside it and clear of each other, whatever their
     expect is_inside(label, chart) and labels.count(other => other.overlaps(label)) == 1
   }
 }
+
+test "on paper, no table squeezes the sample's names onto more than two lines" {
+  set_time_limit(3m)
+  tab = open_sample([])
+  tab.click(each("Races", "Scorecard", "Trial", "Fleet"))
+  line = tab.bounding_boxes(css("td .boat-name"))[0].height
+  tab.set_printing(true)
+
+  // A4 has about this much room, upright and on its side.
+  for width in [700, 1000] {
+    tab.resize(width, 900)
+    expect tab.bounding_boxes(css("td .boat-name")).all(name => name.height < 2.5 * line)
+  }
+}
