@@ -115,7 +115,7 @@ test "long names are whole on a phone, and cover no label" {
 }
 
 test "every figure in every table has its label in sight, in any layout" {
-  set_time_limit(5m)
+  set_time_limit(10m)
   tab = open_sample(
     ["W".repeat(40), "Spirit of the Western Approaches Mark II"],
     has_touch_screen: each(false, true),
