@@ -24,8 +24,10 @@ opens on a made-up season, and has no server. It's written in Stet, whose pages 
 
 At any width from 360 pixels up, a list of boats shows each one's whole name, on as many lines as it
 needs. Only the scorecard's races scroll sideways, and its names stay in view. A name that has no
-room on the trophy map is only in the map's legend. Each figure in a list has its label at the head
-of its column, or beside or above it where the rows become cards.
+room on the trophy map is only in the map's legend.
+
+Each column of figures has its label at its head. Where rows become cards, each figure has that label
+beside or above it. In the scorecard, a boat's rank shares the column of its name.
 
 ## The rules
 
@@ -82,7 +84,7 @@ overflowed would stop with an error.
   read its figures back, mostly from a season that's worked by hand in site/src/rules/examples.tests.
 - That names are whole and tables fit. The tests measure them at both ends of each layout, from 360 to
   1920 pixels, so add any new breakpoint to `layout_widths` in site/src/helpers.tests.
-- That each figure in a list has its label, at those same widths. A card's labels are drawn by the
+- That the figures in lists have their labels, at those same widths. A card's labels are drawn by the
   data table's styles and can't be measured, so there the tests check that a figure leaves its label
   room.
 - That the open race is in sight in the list of races.
