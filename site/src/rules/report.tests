@@ -1,5 +1,8 @@
+import ./draw
 import ./examples { add_race, four_races, rules, three_boats }
-import ./race { Entry, Race }
+import ./handicap { Handicap }
+import ./pencil
+import ./race { Entry }
 import ./season { Season }
 import ./shares { Shares }
 
@@ -28,61 +31,31 @@ test "nobody wins when no race has any weight" {
   expect verdict(rank_fleet(Scoresheet(season), rules(0, 50, 50))) is none
 }
 
-// The rest of this file scores a season slowly, as someone with a pencil would. There are few
-// times to draw from, so that boats often tie.
+fn is_near(figure: F64, expected: F64) -> Bool { (figure - expected).abs() < pencil.tolerance }
+
+fn compare_with_pencil(season: Season, chosen: Rules) {
+  (ranked, lines) = (rank_fleet(Scoresheet(season), chosen), pencil.standings(season, chosen))
+  expect ranked.map(it => (it.boat, it.rank)) == lines.map(it => (it.boat, it.rank))
+  races = pencil.scored_races(season)
+  for at, standing in ranked {
+    expect is_near(standing.points, lines[at].total)
+    expect is_near(Kind.all.sum(kind => standing.points_from(kind)), lines[at].total)
+    expect standing.scores.map(it => it.kind) == races.map(it => it.kind)
+    for i, score in standing.scores {
+      expect is_near(score.points, pencil.points(season, races[i], standing.boat))
+      expect is_near(score.weight, pencil.weight(races, chosen.shares, races[i]))
+    }
+  }
+}
+
+// There are few times to draw from, so that boats often tie.
 type Few = Int where 0 <= it <= 5
 
 const entries: List<Entry> = [
   :finished(10), :finished(20), :finished(40), :retired, :absent, :on_duty,
 ]
 
-fn corrected(race: Race, boat: Boat) -> F64? {
-  :finished(elapsed) = race.entry(boat.id) else return none
-  (F64(elapsed) * F64(boat.handicap.units) / 1000.0).round()
-}
-
-fn sailed_points(season: Season, race: Race, boat: Boat) -> F64? {
-  order = season.boats.filter_map(other => corrected(race, other)).sorted()
-  retired = season.boats.count(other => race.entry(other.id) is :retired)
-  if race.entry(boat.id) is :retired { return F64(order.size + retired + 1) }
-  own = try corrected(race, boat)
-  var places = List<F64>()
-  for i, time in order {
-    if time == own { places.push(F64(i + 1)) }
-  }
-
-  places.sum() / F64(places.size)
-}
-
-fn pencil_total(season: Season, chosen: Rules, boat: Boat) -> F64 {
-  races = season.races.filter(race => season.boats.any(it => corrected(race, it) is not none))
-  sailed = races.filter_map(race => sailed_points(season, race, boat))
-  shared_out =
-    Kind.all.filter(kind => races.any(it => it.kind == kind)).sum(kind => chosen.shares.share(kind))
-  var fixed = List<F64>(), optional = List<F64>()
-  for race in races {
-    share = chosen.shares.share(race.kind)
-    if share == 0 { continue }
-    has_credit = race.entry(boat.id) is :on_duty and not sailed.is_empty()
-    points = if has_credit {
-      sailed.sum() / F64(sailed.size)
-    } else {
-      sailed_points(season, race, boat) else 4.0
-    }
-
-    weight = F64(share * races.size) / F64(shared_out * races.count(it => it.kind == race.kind))
-    if race.is_compulsory { fixed.push(points * weight) } else { optional.push(points * weight) }
-  }
-
-  optional.sort()
-  for _ in 0..chosen.discards {
-    if fixed.size + optional.size > 1 { optional.pop() }
-  }
-
-  fixed.sum() + optional.sum()
-}
-
-test "the standings match those worked out with a pencil" (
+test "three boats' standings match those worked out with a pencil" (
   races: List<(Kind, Bool, [Few; 3])>,
   shares: Shares,
   discards: Few,
@@ -92,13 +65,26 @@ test "the standings match those worked out with a pencil" (
     add_race(edit season, kind, picks.map(pick => entries[pick]), is_compulsory: is_compulsory)
   }
 
-  chosen = Rules { shares, discards }
-  expected = season.boats.map(boat => pencil_total(season, chosen, boat))
-  ranked = rank_fleet(Scoresheet(season), chosen)
-  expect ranked.size == expected.count(total => total > 0.0)
-  for standing in ranked {
-    own = expected[standing.boat.id]
-    expect (standing.points - own).abs() < 1e-9
-    expect standing.rank == 1 + expected.count(other => other < own - 1e-9)
-  }
+  compare_with_pencil(season, Rules { shares, discards })
+}
+
+test "the standings match the pencil's in every awkward case" {
+  for (season, chosen) in draw.usual_trials() { compare_with_pencil(season, chosen) }
+}
+
+test "any fleet's standings match those worked out with a pencil" (seed: Int) {
+  (season, chosen) = draw.trial(seed)
+  compare_with_pencil(season, chosen)
+}
+
+test "rounding can make two ties in one race, and part boats that are closer than those" {
+  var season = Season("Close")
+  handicaps: List<Handicap> = [1, 0.901, 0.901, 1.051, 0.5, 1, 1]
+  for id, handicap in handicaps { season.put_boat(Boat { id, name: "Boat {id}", handicap }) }
+
+  // These correct to 3154, 3153.5, 3152.599, 3153 and 3154.5 seconds.
+  finishes = [3154, 3500, 3499, 3000, 6309].map(elapsed => Entry.finished(elapsed))
+  add_race(edit season, :evening, finishes + [:retired, :absent])
+  expect rank_fleet(Scoresheet(season), rules(100, 0, 0)).map(it => (it.boat.id, it.points))
+    == [(2, 1.5), (3, 1.5), (0, 3.5), (1, 3.5), (4, 5.0), (5, 7.0), (6, 8.0)]
 }

@@ -1,0 +1,109 @@
+// Draws seasons and rules at random, for other tests to use.
+import random { Rng }
+import ./examples { june }
+import ./handicap { Handicap }
+import ./pencil
+import ./race { Boat, Entry, Race }
+import ./season { Rules, Season }
+import ./shares { Kind, Shares }
+
+// Ids and dates are in no order, so that neither can pass for a position in a list.
+pub fn trial(seed: Int, most_boats: Int = 9, most_races: Int = 12) -> (Season, Rules) {
+  var rng = random.new(seed), season = Season("Drawn"), ids = List.filled_by(100, id => id)
+  rng.shuffle(edit ids)
+  for id in ids[..rng.below(most_boats + 1)] {
+    season.put_boat(Boat { id, name: "Boat {id}", handicap: handicap(edit rng), color: id })
+  }
+
+  for id in ids[most_boats..][..rng.below(most_races + 1)] {
+    season.put_race(Race {
+      id,
+      name: "Race {id}",
+      date: june(1 + rng.below(9)),
+      kind: Kind.all[rng.below(3)],
+      is_compulsory: rng.chance(0.25),
+      entries: Map.of(season.boats, boat => (boat.id, entry(edit rng, boat))),
+    })
+  }
+
+  most_discards = if rng.chance(0.5) { 2 } else { season.races.size + 1 }
+  (season, Rules { shares: shares(edit rng), discards: rng.below(most_discards + 1) })
+}
+
+// The last test in this file sees that these have all the awkward cases.
+pub fn usual_trials() -> List<(Season, Rules)> { List.filled_by(500, seed => trial(seed)) }
+
+fn handicap(edit rng: Rng) -> Handicap {
+  Handicap.units(match rng.below(4) {
+    0 => 1000
+    1 => 100 * (1 + rng.below(50))
+    else => 800 + rng.below(400)
+  })
+}
+
+// Every finish corrects to within a few seconds of an hour, so that rounding often makes a tie.
+fn entry(edit rng: Rng, boat: Boat) -> Entry {
+  match rng.below(8) {
+    0 => :retired
+    1 => :absent
+    2 => :on_duty
+    else => :finished((3_600_000 + rng.below(3000)) / boat.handicap.units)
+  }
+}
+
+// Half of these are in quarters, which often leaves a kind with no share, or boats level.
+fn shares(edit rng: Rng) -> Shares {
+  step = if rng.chance(0.5) { 25 } else { 1 }
+  cuts = List.filled_by(2, _ => step * rng.below(100 / step + 1)).sorted()
+  Shares { evening: cuts[0], weekend: cuts[1] - cuts[0], regatta: 100 - cuts[1] }
+}
+
+// For each tie in the race, its boats' times before they were rounded.
+fn ties(season: Season, race: Race) -> List<List<F64>> {
+  var groups = Map<Text, List<F64>>()
+  for time in season.boats.filter_map(boat => pencil.exact_time(race, boat)) {
+    groups.get_or_insert("{time.round()}", []).push(time)
+  }
+
+  groups.values().filter(times => times.size > 1)
+}
+
+type Oddity =
+  | tie_from_rounding
+  | half_a_second
+  | two_ties_in_a_race
+  | three_way_tie
+  | abandoned_race
+  | two_duties
+  | duty_with_no_average
+  | shared_trophy
+  | level_runners_up
+  | nothing_counts
+
+fn has_oddity(season: Season, rules: Rules, oddity: Oddity) -> Bool {
+  races = pencil.scored_races(season)
+  all_ties = races.flat_map(race => ties(season, race))
+  logs = season.boats.map(boat => races.map(race => race.entry(boat.id)))
+  ranks = pencil.standings(season, rules).map(line => line.rank)
+  match oddity {
+    :tie_from_rounding => all_ties.any(times => times[0] != times[1])
+    :half_a_second => all_ties.any(times => times.any(time => time - time.floor() == 0.5))
+    :two_ties_in_a_race => races.any(race => ties(season, race).size > 1)
+    :three_way_tie => all_ties.any(times => times.size > 2)
+    :abandoned_race => 0 < races.size < season.races.size
+    :two_duties => logs.any(log => log.count(it => it is :on_duty) > 1 and log.has(:retired))
+    :duty_with_no_average =>
+      logs.any(log => log.has(:on_duty) and log.all(it => it is :on_duty | :absent))
+    :shared_trophy => ranks is [1, 1, ..]
+    :level_runners_up => ranks is [1, 2, 2, ..]
+    :nothing_counts => ranks.is_empty() and not races.is_empty()
+  }
+}
+
+test "the usual trials meet every awkward case, several times over" {
+  trials = usual_trials()
+  rare = Oddity.all.filter(
+    oddity => trials.count(((season, rules)) => has_oddity(season, rules, oddity)) < 5
+  )
+  expect rare == []
+}

@@ -1,0 +1,88 @@
+// Scores a season slowly, as someone with a pencil would. It's written from README.md, and calls
+// none of the scoring code, so that one slip can't change both.
+import ./race { Boat, Race }
+import ./season { Rules, Season }
+import ./shares { Kind, Shares }
+
+// Totals that are closer than this differ only by the floats' rounding.
+pub const tolerance = 1e-9
+
+// The corrected time before it's rounded.
+pub fn exact_time(race: Race, boat: Boat) -> F64? {
+  some(:finished(elapsed)) = race.entries.get(boat.id) else return none
+  F64(elapsed) * F64(boat.handicap.units) / 1000.0
+}
+
+pub fn corrected(race: Race, boat: Boat) -> F64? { exact_time(race, boat).map(it => it.round()) }
+
+pub fn scored_races(season: Season) -> List<Race> {
+  season.races
+    .filter(race => season.boats.any(boat => corrected(race, boat) is not none))
+    .sorted_by(race => race.date)
+}
+
+fn sailed_points(season: Season, race: Race, boat: Boat) -> F64? {
+  order = season.boats.filter_map(other => corrected(race, other)).sorted()
+  retired = season.boats.count(other => race.entries.get(other.id) is some(:retired))
+  if race.entries.get(boat.id) is some(:retired) { return F64(order.size + retired + 1) }
+  own = try corrected(race, boat)
+  var places = List<F64>()
+  for i, time in order {
+    if time == own { places.push(F64(i + 1)) }
+  }
+
+  places.sum() / F64(places.size)
+}
+
+pub fn points(season: Season, race: Race, boat: Boat) -> F64 {
+  if race.entries.get(boat.id) is some(:on_duty) {
+    sailed = scored_races(season).filter_map(other => sailed_points(season, other, boat))
+    if not sailed.is_empty() { return sailed.sum() / F64(sailed.size) }
+  }
+
+  sailed_points(season, race, boat) else F64(season.boats.size + 1)
+}
+
+fn share_of(shares: Shares, kind: Kind) -> Int {
+  [shares.evening, shares.weekend, shares.regatta][Int(kind)]
+}
+
+// `races` are the scored ones, and `race` is one of them.
+pub fn weight(races: [Race], shares: Shares, race: Race) -> F64 {
+  share = share_of(shares, race.kind)
+  if share == 0 { return 0.0 }
+  shared_out =
+    Kind.all.filter(kind => races.any(it => it.kind == kind)).sum(kind => share_of(shares, kind))
+  F64(share * races.size) / F64(shared_out * races.count(it => it.kind == race.kind))
+}
+
+fn total(season: Season, rules: Rules, boat: Boat) -> F64 {
+  races = scored_races(season)
+  var fixed = List<F64>(), optional = List<F64>()
+  for race in races {
+    if share_of(rules.shares, race.kind) == 0 { continue }
+    cost = points(season, race, boat) * weight(races, rules.shares, race)
+    if race.is_compulsory { fixed.push(cost) } else { optional.push(cost) }
+  }
+
+  optional.sort()
+  for _ in 0..rules.discards {
+    if fixed.size + optional.size > 1 { optional.pop() }
+  }
+
+  fixed.sum() + optional.sum()
+}
+
+pub data Line { boat: Boat, rank: Int, total: F64 }
+
+// The boats from first to last, or none of them if no race counts.
+pub fn standings(season: Season, rules: Rules) -> List<Line> {
+  totals = season.boats.map(boat => total(season, rules, boat))
+  var lines = List<Line>()
+  for i, own in totals {
+    rank = 1 + totals.count(other => other < own - tolerance)
+    if own > 0.0 { lines.push(Line { boat: season.boats[i], rank, total: own }) }
+  }
+
+  lines.sorted_by(line => line.rank)
+}
