@@ -86,3 +86,8 @@ pub fn standings(season: Season, rules: Rules) -> List<Line> {
 
   lines.sorted_by(line => line.rank)
 }
+
+pub fn sole_winner(season: Season, rules: Rules) -> Boat? {
+  [only] = standings(season, rules).filter(line => line.rank == 1) else return none
+  only.boat
+}

@@ -77,6 +77,19 @@ test "any fleet's standings match those worked out with a pencil" (seed: Int) {
   compare_with_pencil(season, chosen)
 }
 
+test "the winners, the runners-up and the margin match the pencil's" {
+  for (season, chosen) in draw.usual_trials() {
+    lines = pencil.standings(season, chosen)
+    found = verdict(rank_fleet(Scoresheet(season), chosen))
+    expect (found is none) == lines.is_empty()
+    Verdict { winners, runners_up, margin } = found else continue
+    expect winners == lines.filter(it => it.rank == 1).map(it => it.boat)
+    seconds = lines.filter(it => it.rank == winners.size + 1)
+    expect runners_up == seconds.map(it => it.boat)
+    expect is_near(margin, if seconds.is_empty() { 0.0 } else { seconds[0].total - lines[0].total })
+  }
+}
+
 test "rounding can make two ties in one race, and part boats that are closer than those" {
   var season = Season("Close")
   handicaps: List<Handicap> = [1, 0.901, 0.901, 1.051, 0.5, 1, 1]

@@ -1,4 +1,6 @@
+import ./draw
 import ./examples { four_races, rules }
+import ./pencil
 import ./report
 
 test "every division is surveyed once, and has the winner that the standings give" {
@@ -19,4 +21,34 @@ test "the winner is found for each number of discards" {
   // With a discard, Auk and Coot both keep one point from the evenings.
   winners = winners_by_discards(Scoresheet(four_races()), rules(100, 0, 0).shares, 1)
   expect winners.map(boat => boat?.id) == [some(0), none]
+}
+
+test "all over the maps of drawn seasons, the winner is the pencil's and the verdict's" {
+  (season, chosen) = draw.trial(each(0..30), most_boats: 5, most_races: 7)
+  sheet = Scoresheet(season)
+  found = territories(sheet, chosen.discards)
+  expect Set.of(found.map(territory => territory.winner?.id)).size == found.size
+  for i in 1..found.size {
+    expect found[i - 1].divisions.size >= found[i].divisions.size
+  }
+
+  for territory in found {
+    expect territory.divisions.has(territory.heart())
+    for shares in territory.divisions {
+      tried = Rules { ..chosen, shares }
+      expect territory.winner == pencil.sole_winner(season, tried)
+      winners = report.verdict(report.rank_fleet(sheet, tried))?.winners else []
+      expect territory.winner == if winners is [only] { some(only) } else { none }
+    }
+  }
+}
+
+test "the winner with each number of discards is the pencil's" {
+  for (season, chosen) in draw.usual_trials() {
+    expect winners_by_discards(Scoresheet(season), chosen.shares, chosen.discards)
+      == List.filled_by(chosen.discards + 1, discards => pencil.sole_winner(season, Rules {
+        ..chosen,
+        discards,
+      }))
+  }
 }
