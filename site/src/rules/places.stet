@@ -16,7 +16,10 @@ pub fn place(fleet: [Outcome], seconds: Int) -> Int {
 // `fleet` has the outcome of every boat in the championship. A boat on duty is scored here as if it
 // were absent, and gets its credit once the rest of its season is known.
 pub fn half_points(fleet: [Outcome], outcome: Outcome) -> Int {
+  spec starters = fleet.count(other => other is :finished(_) | :retired)
   claim result >= 1
+  claim if outcome is :retired { result == 2 * (starters + 1) }
+  claim if outcome is :absent | :on_duty { result == 2 * (fleet.size + 1) }
 
   match outcome {
     :finished(seconds) => {

@@ -30,6 +30,15 @@ pub data FinishBeforeStart {}
 pub fn Race.entry(self, boat_id: Int) -> Entry { @entries.get(boat_id) else :absent }
 
 pub fn Race.outcome(self, boat: Boat) -> Outcome {
+  spec entered = @entries.get(boat.id)
+  claim if entered is some(:finished(elapsed)) {
+    result is :finished(seconds) and -500 < seconds * 1000 - elapsed * boat.handicap.units <= 500
+  }
+
+  claim (result is :retired) == (entered is some(:retired))
+  claim (result is :on_duty) == (entered is some(:on_duty))
+  claim (result is :absent) == (entered is none | some(:absent))
+
   match @entry(boat.id) {
     :finished(elapsed) => :finished(corrected_seconds(elapsed, boat.handicap))
     :retired => :retired

@@ -13,6 +13,10 @@ pub type Scoresheet { pub readonly races: List<Race>, pub readonly cards: List<C
   }
 
 pub fn Scoresheet.new(season: Season) -> Scoresheet {
+  // Each race that one of the fleet finished is scored once, and no other is. They go by date.
+  claim is_permutation(result.races, season.races.filter(race => was_finished(race, season.boats)))
+  claim every i in 1..result.races.size { result.races[i - 1].date <= result.races[i].date }
+
   claim result.cards.size == season.boats.size
   claim every i, card in result.cards {
     card.boat == season.boats[i] and is_marked_against(card, season.boats, result.races)
@@ -33,6 +37,10 @@ pub fn Scoresheet.new(season: Season) -> Scoresheet {
   }
 
   Scoresheet { races, cards }
+}
+
+spec fn was_finished(race: Race, fleet: [Boat]) -> Bool {
+  any boat in fleet { race.entries.get(boat.id) is some(:finished(_)) }
 }
 
 // The card has its own boat's outcome in each race, scored against the whole fleet.
