@@ -8,6 +8,7 @@ pub fn choose(results: [Result], allowed: Size) -> List<Bool> {
   claim result.size == results.size
   claim every i, each in results { not (each.is_compulsory and result[i]) }
   claim result.count(it => it) <= allowed
+  claim result.count(it => it) == min(allowed, results.count(each => not each.is_compulsory))
 
   // A discard is only left unused if there's nothing left that may be discarded.
   claim result.count(it => it) == allowed

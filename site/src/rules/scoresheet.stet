@@ -11,6 +11,9 @@ pub type Scoresheet { pub readonly races: List<Race>, pub readonly cards: List<C
   claim every card in @cards {
     card.marks.size == @races.size and card.points.numerators.size == @races.size
   }
+  claim every card in @cards {
+    every numerator in card.points.numerators { numerator > 0 }
+  }
 
 pub fn Scoresheet.new(season: Season) -> Scoresheet {
   // Each race that one of the fleet finished is scored once, and no other is. They go by date.

@@ -64,12 +64,15 @@ pub fn Shares.race_weight(self, kind: Kind, races: [Kind]) -> Int {
 
 fn count_or_one(races: [Kind], kind: Kind) -> Int { max(1, races.count(it => it == kind)) }
 
+// The weight that a share of 1% comes to. It's the same for every kind.
+pub spec fn one_percent(races: [Kind]) -> Int {
+  count_or_one(races, :evening) * count_or_one(races, :weekend) * count_or_one(races, :regatta)
+}
+
 // Taken together, the races of each kind weigh in proportion to its share, however many they are.
 pub proof fn kinds_weigh_as_their_shares(shares: Shares, races: [Kind], kind: Kind) {
   require races.has(kind)
 
-  spec one_percent =
-    count_or_one(races, :evening) * count_or_one(races, :weekend) * count_or_one(races, :regatta)
   claim races.count(it => it == kind) * shares.race_weight(kind, races)
-    == shares.share(kind) * one_percent
+    == shares.share(kind) * one_percent(races)
 }

@@ -2,14 +2,34 @@
 import ./discards { Result }
 import ./scoresheet { Card, Scoresheet }
 import ./season { Rules }
+import ./shares { one_percent }
 
 // A boat's total is `cost / divisor`, and `discarded` says which races that leaves out.
 pub data Total { cost: Int, divisor: Int, discarded: List<Bool> } where divisor >= 1
 
 // The weight of each of the sheet's races.
 pub fn weights(sheet: Scoresheet, rules: Rules) -> List<Int> {
+  claim result.size == sheet.races.size
+  claim every i, race in sheet.races {
+    result[i] >= 0 and (result[i] == 0) == (rules.shares.share(race.kind) == 0)
+  }
+
+  // Each race has an even part of its own kind's share.
+  spec all_kinds = sheet.races.map(race => race.kind)
+  claim every i, race in sheet.races {
+    result[i] * all_kinds.count(it => it == race.kind)
+      == rules.shares.share(race.kind) * one_percent(all_kinds)
+  }
+
   kinds = sheet.races.map(race => race.kind)
-  kinds.map(kind => rules.shares.race_weight(kind, kinds))
+  found = kinds.map(kind => rules.shares.race_weight(kind, kinds))
+  prove every i, kind in kinds {
+    found[i] * kinds.count(it => it == kind) == rules.shares.share(kind) * one_percent(kinds)
+  } by {
+    shares.kinds_weigh_as_their_shares(rules.shares, kinds, kind)
+  }
+
+  found
 }
 
 // The most results that a boat can discard. One race that has weight always stays, since otherwise
@@ -21,6 +41,12 @@ pub fn most_discards(sheet: Scoresheet, rules: Rules) -> Size {
 }
 
 pub fn discards_used(sheet: Scoresheet, rules: Rules) -> Size {
+  // A boat gets all of its discards, unless that would take a compulsory race or its last that
+  // counts.
+  spec counting = sheet.races.filter(race => rules.shares.share(race.kind) > 0)
+  spec optional = counting.count(race => not race.is_compulsory)
+  claim result == min(rules.discards, min(optional, max(0, counting.size - 1)))
+
   min(rules.discards, most_discards(sheet, rules))
 }
 
@@ -33,6 +59,22 @@ pub fn totals(sheet: Scoresheet, rules: Rules) -> List<Total> {
   }
 
   claim every total in result { total.discarded.count(it => it) <= rules.discards }
+  claim every i, total in result {
+    is_sum_of_kept(total, sheet.cards[i], sheet, weights(sheet, rules))
+  }
+
+  claim every total in result {
+    total.discarded.count(it => it) == discards_used(sheet, rules)
+  }
+
+  claim every i, total in result {
+    drops_the_costliest(total, sheet.cards[i], sheet, weights(sheet, rules))
+  }
+
+  // No boat discards its way to no points at all, which would win it the trophy from its mooring.
+  claim if sheet.races.any(race => rules.shares.share(race.kind) > 0) {
+    every total in result { total.cost > 0 }
+  }
 
   race_weights = weights(sheet, rules)
   allowed = discards_used(sheet, rules)
@@ -40,6 +82,19 @@ pub fn totals(sheet: Scoresheet, rules: Rules) -> List<Total> {
 }
 
 fn add_up(card: Card, sheet: Scoresheet, race_weights: [Int], allowed: Size) -> Total {
+  proved require race_weights.size == card.points.numerators.size == sheet.races.size
+  proved require every i, weight in race_weights { weight >= 0 and card.points.numerators[i] > 0 }
+  claim is_sum_of_kept(result, card, sheet, race_weights)
+  claim every i, race in sheet.races { not (race.is_compulsory and result.discarded[i]) }
+  claim result.discarded.count(it => it)
+    == min(allowed, sheet.races.count(race => not race.is_compulsory))
+  claim drops_the_costliest(result, card, sheet, race_weights)
+  claim every i, weight in race_weights {
+    if weight > 0 and not result.discarded[i] { result.cost > 0 }
+  }
+
+  claim if allowed < race_weights.count(weight => weight > 0) { result.cost > 0 }
+
   results = List.filled_by(sheet.races.size, i => Result {
     cost: race_weights[i] * card.points.numerators[i],
     is_compulsory: sheet.races[i].is_compulsory,
@@ -52,6 +107,38 @@ fn add_up(card: Card, sheet: Scoresheet, race_weights: [Int], allowed: Size) -> 
   }
 
   Total { cost, divisor: card.points.divisor, discarded }
+}
+
+// The total has the boat's weighted points from every compulsory race, and from each other race
+// that isn't marked as discarded. It has nothing else.
+spec fn is_sum_of_kept(total: Total, card: Card, sheet: Scoresheet, race_weights: [Int]) -> Bool {
+  total.divisor == card.points.divisor
+    and total.discarded.size == race_weights.size == card.points.numerators.size == sheet.races.size
+    and total.cost
+      == range_list(0, sheet.races.size)
+        .sum(i => if sheet.races[i].is_compulsory or not total.discarded[i] {
+          race_weights[i] * card.points.numerators[i]
+        } else {
+          0
+        })
+}
+
+// No race is kept that could have gone in place of one that costs less, once both are weighted.
+spec fn drops_the_costliest(
+  total: Total,
+  card: Card,
+  sheet: Scoresheet,
+  race_weights: [Int],
+) -> Bool {
+  total.discarded.size == race_weights.size == card.points.numerators.size == sheet.races.size
+    and every gone in 0..sheet.races.size {
+      every kept, race in sheet.races {
+        if total.discarded[gone] and not total.discarded[kept] and not race.is_compulsory {
+          race_weights[gone] * card.points.numerators[gone]
+            >= race_weights[kept] * card.points.numerators[kept]
+        }
+      }
+    }
 }
 
 pub fn Total.beats(self, other: Total) -> Bool { @cost * other.divisor < other.cost * @divisor }
