@@ -22,6 +22,26 @@ pub fn rank_fleet(sheet: Scoresheet, rules: Rules) -> List<Standing> {
     every i, race in sheet.races { not (race.is_compulsory and standing.scores[i].is_discarded) }
   }
 
+  // Every boat is listed once, by rank, and all that's beside its name is its own.
+  claim if sheet.races.any(race => rules.shares.share(race.kind) > 0) {
+    is_permutation(result.map(it => it.boat), sheet.cards.map(it => it.boat))
+  } else {
+    result.is_empty()
+  }
+
+  claim is_in_order(result)
+  claim every standing in result {
+    any at in 0..sheet.cards.size {
+      is_standing_of(
+        standing,
+        sheet,
+        at,
+        standings.totals(sheet, rules),
+        standings.weights(sheet, rules),
+      )
+    }
+  }
+
   weights = standings.weights(sheet, rules)
   if weights.sum() == 0 { return [] }
   average_weight = F64(weights.sum()) / F64(weights.size)
@@ -35,6 +55,38 @@ pub fn rank_fleet(sheet: Scoresheet, rules: Rules) -> List<Standing> {
   })
 
   fleet.sorted_by(standing => standing.rank)
+}
+
+spec fn is_in_order(ranked: [Standing]) -> Bool {
+  every j in 0..ranked.size {
+    every i in 0..j { ranked[i].rank <= ranked[j].rank }
+  }
+}
+
+// The standing has the boat, the rank, the total and the results of the sheet's card `at`.
+spec fn is_standing_of(
+  standing: Standing,
+  sheet: Scoresheet,
+  at: Int,
+  totals: [Total],
+  weights: [Int],
+) -> Bool {
+  require 0 <= at < sheet.cards.size == totals.size
+  require weights.size == totals[at].discarded.size == sheet.races.size
+
+  (card, total) = (sheet.cards[at], totals[at])
+  average_weight = F64(weights.sum()) / F64(weights.size)
+  standing.boat == card.boat
+    and standing.rank == 1 + totals.count(other => standings.is_lower(other, total))
+    and identical(standing.points, F64(total.cost) / F64(total.divisor) / average_weight)
+    and standing.scores.size == sheet.races.size
+    and every i, score in standing.scores {
+      score.kind == sheet.races[i].kind
+        and score.outcome == card.marks[i].outcome
+        and identical(score.points, F64(card.points.numerators[i]) / F64(card.points.divisor))
+        and identical(score.weight, F64(weights[i]) / average_weight)
+        and score.is_discarded == total.discarded[i]
+    }
 }
 
 fn scores(sheet: Scoresheet, card: Card, total: Total, weights: [F64]) -> List<Score> {

@@ -14,6 +14,9 @@ pub type Scoresheet { pub readonly races: List<Race>, pub readonly cards: List<C
   claim every card in @cards {
     every numerator in card.points.numerators { numerator > 0 }
   }
+  claim every j in 0..@cards.size {
+    every i in 0..j { @cards[i].boat.id != @cards[j].boat.id }
+  }
 
 pub fn Scoresheet.new(season: Season) -> Scoresheet {
   // Each race that one of the fleet finished is scored once, and no other is. They go by date.

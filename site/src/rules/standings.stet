@@ -141,11 +141,19 @@ spec fn drops_the_costliest(
     }
 }
 
-pub fn Total.beats(self, other: Total) -> Bool { @cost * other.divisor < other.cost * @divisor }
+// Compares two totals as the fractions that they are.
+pub spec fn is_lower(a: Total, b: Total) -> Bool { a.cost * b.divisor < b.cost * a.divisor }
+
+pub fn Total.beats(self, other: Total) -> Bool {
+  claim result == is_lower(self, other)
+
+  @cost * other.divisor < other.cost * @divisor
+}
 
 // Boats with equal totals share a rank, as in 1, 2, 2, 4.
 pub fn Total.rank(self, fleet: [Total]) -> Int {
   claim (result == 1) == every other in fleet { @cost * other.divisor <= other.cost * @divisor }
+  claim result == 1 + fleet.count(other => is_lower(other, self))
 
   fleet.count(other => other.beats(self)) + 1
 }
