@@ -5,7 +5,9 @@ import ./race { Boat }
 import ./scoresheet { Card, Scoresheet }
 import ./season { Rules }
 import ./shares { Kind }
-import ./standings { Total }
+import ./standings { Total, exact_rank, is_lower, is_lowest, is_next_lowest }
+
+part proofs/report
 
 // One boat's result in one race. `weight` is scaled so that the average race has a weight of one,
 // which makes a total the familiar sum of places when all races weigh the same.
@@ -77,7 +79,7 @@ spec fn is_standing_of(
   (card, total) = (sheet.cards[at], totals[at])
   average_weight = F64(weights.sum()) / F64(weights.size)
   standing.boat == card.boat
-    and standing.rank == 1 + totals.count(other => standings.is_lower(other, total))
+    and standing.rank == exact_rank(total, totals)
     and identical(standing.points, F64(total.cost) / F64(total.divisor) / average_weight)
     and standing.scores.size == sheet.races.size
     and every i, score in standing.scores {
@@ -112,11 +114,72 @@ pub fn Standing.sailed(self) -> Size { @scores.count(score => score.outcome.is_s
 pub fn Standing.duties(self) -> Size { @scores.count(score => score.outcome is :on_duty) }
 
 pub fn verdict(ranked: [Standing]) -> Verdict? {
+  claim (result is none) == ranked.is_empty()
+  claim if result is some(found) and is_in_order(ranked) {
+    found.winners == ranked.filter(it => it.rank == 1).map(it => it.boat)
+      and found.runners_up
+        == ranked.filter(it => is_next_after_first(it, ranked)).map(it => it.boat)
+  }
+
+  claim if result is some(found) and is_in_order(ranked) and ranked[0].rank == 1 {
+    has_true_margin(found, ranked)
+  }
+
   leader = try ranked.first()
   second: read Standing? = ranked.first_where(standing => standing.rank > 1)
   Verdict {
     winners: ranked.filter(it => it.rank == 1).map(it => it.boat),
     runners_up: ranked.filter(it => it.rank == second?.rank).map(it => it.boat),
     margin: (second?.points else leader.points) - leader.points,
+  }
+}
+
+spec fn is_next_after_first(standing: Standing, ranked: [Standing]) -> Bool {
+  standing.rank > 1 and every other in ranked { not (1 < other.rank < standing.rank) }
+}
+
+// The margin is a runner-up's points less a winner's. With no runner-up, it isn't shown.
+spec fn has_true_margin(found: Verdict, ranked: [Standing]) -> Bool {
+  found.runners_up.is_empty() or any first in ranked {
+    any second in ranked {
+      found.winners.has(first.boat)
+        and found.runners_up.has(second.boat)
+        and identical(found.margin, second.points - first.points)
+    }
+  }
+}
+
+// This is what the committee votes on, in terms of the exact totals and not of ranks.
+pub proof fn the_lowest_total_takes_the_trophy(sheet: Scoresheet, rules: Rules) {
+  require not sheet.cards.is_empty() and sheet.races.any(race => rules.shares.share(race.kind) > 0)
+
+  spec totals = standings.totals(sheet, rules)
+  spec ranked = rank_fleet(sheet, rules)
+  claim verdict(ranked) is some(found)
+    and not found.winners.is_empty()
+    and has_true_margin(found, ranked)
+  claim verdict(ranked) is some(found) and every i, card in sheet.cards {
+    found.winners.has(card.boat) == is_lowest(totals[i], totals)
+  }
+
+  claim verdict(ranked) is some(found) and every i, card in sheet.cards {
+    found.runners_up.has(card.boat) == is_next_lowest(totals[i], totals)
+  }
+
+  some_total_is_lowest(totals)
+  prove every standing in ranked {
+    any at, card in sheet.cards {
+      standing.boat == card.boat and standing.rank == exact_rank(totals[at], totals)
+    }
+  }
+
+  every_card_is_ranked(ranked, sheet, totals)
+  prove every at, card in sheet.cards {
+    ranked.filter(it => it.rank == 1).map(it => it.boat).has(card.boat)
+        == is_lowest(totals[at], totals)
+      and ranked.filter(it => is_next_after_first(it, ranked)).map(it => it.boat).has(card.boat)
+        == is_next_lowest(totals[at], totals)
+  } by {
+    places_follow_totals(ranked, sheet, totals, at)
   }
 }

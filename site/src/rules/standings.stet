@@ -153,7 +153,7 @@ pub fn Total.beats(self, other: Total) -> Bool {
 // Boats with equal totals share a rank, as in 1, 2, 2, 4.
 pub fn Total.rank(self, fleet: [Total]) -> Int {
   claim (result == 1) == every other in fleet { @cost * other.divisor <= other.cost * @divisor }
-  claim result == 1 + fleet.count(other => is_lower(other, self))
+  claim result == exact_rank(self, fleet)
 
   fleet.count(other => other.beats(self)) + 1
 }
@@ -162,4 +162,18 @@ pub fn Total.rank(self, fleet: [Total]) -> Int {
 pub proof fn fewer_points_rank_higher(fleet: [Total], a: Total, b: Total) {
   require fleet.has(a) and a.cost * b.divisor < b.cost * a.divisor
   claim a.rank(fleet) < b.rank(fleet)
+}
+
+pub spec fn exact_rank(total: Total, fleet: [Total]) -> Int {
+  1 + fleet.count(other => is_lower(other, total))
+}
+
+pub spec fn is_lowest(total: Total, fleet: [Total]) -> Bool {
+  every other in fleet { not is_lower(other, total) }
+}
+
+pub spec fn is_next_lowest(total: Total, fleet: [Total]) -> Bool {
+  not is_lowest(total, fleet) and every other in fleet {
+    if is_lower(other, total) { is_lowest(other, fleet) }
+  }
 }

@@ -1,0 +1,90 @@
+// The lemmas that lead from the exact totals, through the ranks, to the verdict.
+part of report
+
+proof fn totals_are_ordered(a: Total, b: Total, c: Total) {
+  claim if is_lower(a, c) { is_lower(a, b) or is_lower(b, c) }
+}
+
+proof fn some_total_is_lowest(fleet: [Total]) {
+  require not fleet.is_empty()
+  claim any total in fleet { is_lowest(total, fleet) }
+
+  (first, rest) = (fleet[0], fleet[1..])
+  if rest.is_empty() {
+    prove is_lowest(first, fleet)
+    return
+  }
+
+  some_total_is_lowest(rest)
+  prove every best in rest {
+    if is_lowest(best, rest) { is_lowest(best, fleet) or is_lowest(first, fleet) }
+  } by {
+    prove every other in rest {
+      if is_lower(first, best) { not is_lower(other, first) }
+    } by {
+      totals_are_ordered(first, other, best)
+    }
+  }
+}
+
+proof fn ranks_follow_totals(fleet: [Total]) {
+  claim every total in fleet { is_lowest(total, fleet) == (exact_rank(total, fleet) == 1) }
+  claim every a in fleet {
+    every b in fleet {
+      is_lower(a, b) == (exact_rank(a, fleet) < exact_rank(b, fleet))
+    }
+  }
+}
+
+spec fn is_from_cards(ranked: [Standing], sheet: Scoresheet, totals: [Total]) -> Bool {
+  totals.size == sheet.cards.size and every standing in ranked {
+    any at, card in sheet.cards {
+      standing.boat == card.boat and standing.rank == exact_rank(totals[at], totals)
+    }
+  }
+}
+
+spec fn has_every_card(ranked: [Standing], sheet: Scoresheet, totals: [Total]) -> Bool {
+  totals.size == sheet.cards.size and every at, card in sheet.cards {
+    any standing in ranked {
+      standing.boat == card.boat and standing.rank == exact_rank(totals[at], totals)
+    }
+  }
+}
+
+proof fn every_card_is_ranked(ranked: [Standing], sheet: Scoresheet, totals: [Total]) {
+  require is_from_cards(ranked, sheet, totals)
+  require is_permutation(ranked.map(it => it.boat), sheet.cards.map(it => it.boat))
+  claim has_every_card(ranked, sheet, totals)
+
+  permutation_has_same_items(ranked.map(it => it.boat), sheet.cards.map(it => it.boat))
+  prove every at in 0..sheet.cards.size {
+    ranked.map(it => it.boat).has(sheet.cards.map(it => it.boat)[at])
+  }
+}
+
+proof fn places_follow_totals(ranked: [Standing], sheet: Scoresheet, totals: [Total], at: Int) {
+  require 0 <= at < sheet.cards.size
+  require is_from_cards(ranked, sheet, totals) and has_every_card(ranked, sheet, totals)
+
+  spec boat = sheet.cards[at].boat
+  claim ranked.filter(it => it.rank == 1).map(it => it.boat).has(boat)
+    == is_lowest(totals[at], totals)
+  claim ranked.filter(it => is_next_after_first(it, ranked)).map(it => it.boat).has(boat)
+    == is_next_lowest(totals[at], totals)
+
+  ranks_follow_totals(totals)
+  prove every standing in ranked {
+    if standing.boat == boat { standing.rank == exact_rank(totals[at], totals) }
+  }
+
+  prove every standing in ranked {
+    if standing.boat == boat { (standing.rank == 1) == is_lowest(totals[at], totals) }
+  }
+
+  prove every standing in ranked {
+    if standing.boat == boat {
+      is_next_after_first(standing, ranked) == is_next_lowest(totals[at], totals)
+    }
+  }
+}
