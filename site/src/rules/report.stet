@@ -166,6 +166,10 @@ pub proof fn the_lowest_total_takes_the_trophy(sheet: Scoresheet, rules: Rules) 
     found.runners_up.has(card.boat) == is_next_lowest(totals[i], totals)
   }
 
+  claim verdict(ranked) is some(found) and every boat in found.winners + found.runners_up {
+    any card in sheet.cards { card.boat == boat }
+  }
+
   some_total_is_lowest(totals)
   prove every standing in ranked {
     any at, card in sheet.cards {

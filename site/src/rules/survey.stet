@@ -1,9 +1,12 @@
 // Rescores a season under many rules at once, to find where each boat would win.
 import ./race { Boat }
+import ./report
 import ./scoresheet { Scoresheet }
 import ./season { Rules }
 import ./shares { Kind, Shares }
-import ./standings
+import ./standings { Total, is_lower, is_lowest }
+
+part proofs/survey
 
 // The survey tries every division whose shares are multiples of this.
 pub const step = 2
@@ -13,12 +16,33 @@ pub data Territory { winner: Boat?, divisions: List<Shares> }
 
 // The territories, with the largest first.
 pub fn territories(sheet: Scoresheet, discards: Size) -> List<Territory> {
-  var won = Map<Size?, List<Shares>>()
-  for evening in 0..=100 by step {
-    for weekend in 0..=100 - evening by step {
-      shares = Shares { evening, weekend, regatta: 100 - evening - weekend }
-      won.get_or_insert(winning_card(sheet, Rules { shares, discards }), []).push(shares)
+  claim every territory in result {
+    every shares in territory.divisions {
+      is_sole_winner(territory.winner, sheet, Rules { shares, discards })
     }
+  }
+
+  claim every territory in result { not territory.divisions.is_empty() }
+
+  // The map has no holes.
+  claim every shares in surveyed_divisions() {
+    any territory in result { territory.divisions.has(shares) }
+  }
+
+  var won = Map<Size?, List<Shares>>()
+  grid = surveyed_divisions()
+  for done, shares in grid {
+    invariant every card, divisions in won {
+      not divisions.is_empty() and every tried in divisions {
+        is_winning_card(card, sheet, Rules { shares: tried, discards })
+      }
+    }
+
+    invariant every i in 0..done {
+      any _, divisions in won { divisions.has(grid[i]) }
+    }
+
+    won.get_or_insert(winning_card(sheet, Rules { shares, discards }), []).push(shares)
   }
 
   found = won.map((card, divisions) => Territory {
@@ -29,8 +53,24 @@ pub fn territories(sheet: Scoresheet, discards: Size) -> List<Territory> {
   found.sorted_by(territory => -territory.divisions.size)
 }
 
+fn surveyed_divisions() -> List<Shares> {
+  var grid = List<Shares>()
+  for evening in 0..=100 by step {
+    for weekend in 0..=100 - evening by step {
+      grid.push(Shares { evening, weekend, regatta: 100 - evening - weekend })
+    }
+  }
+
+  grid
+}
+
 // The outright winner with no discards, with one, and so on up to `most`.
 pub fn winners_by_discards(sheet: Scoresheet, shares: Shares, most: Size) -> List<Boat?> {
+  claim result.size == most + 1
+  claim every discards, winner in result {
+    is_sole_winner(winner, sheet, Rules { shares, discards })
+  }
+
   List.filled_by(
     most + 1,
     discards => winning_card(sheet, Rules { shares, discards }).map(at => sheet.cards[at].boat),
@@ -38,14 +78,76 @@ pub fn winners_by_discards(sheet: Scoresheet, shares: Shares, most: Size) -> Lis
 }
 
 fn winning_card(sheet: Scoresheet, rules: Rules) -> Size? {
+  claim is_winning_card(result, sheet, rules)
+
   if sheet.races.all(race => rules.shares.share(race.kind) == 0) { return none }
   totals = standings.totals(sheet, rules)
   var best: Size = 0
   for at, total in totals {
+    invariant best < totals.size or at == 0
+    invariant every i in 0..at { not is_lower(totals[i], totals[best]) }
+
     if total.beats(totals[best]) { best = at }
   }
 
+  proof beating_all_the_others(totals, best)
   if totals.count(other => totals[best].beats(other)) == totals.size - 1 { best } else { none }
+}
+
+// Some race counts, and this card's total is lower than every other.
+spec fn wins_outright(at: Int, sheet: Scoresheet, rules: Rules) -> Bool {
+  totals = standings.totals(sheet, rules)
+  sheet.races.any(race => rules.shares.share(race.kind) > 0)
+    and 0 <= at < totals.size
+    and every i, other in totals { i == at or is_lower(totals[at], other) }
+}
+
+spec fn is_winning_card(card: Size?, sheet: Scoresheet, rules: Rules) -> Bool {
+  match card {
+    some(at) => wins_outright(at, sheet, rules)
+    none => every at in 0..sheet.cards.size { not wins_outright(at, sheet, rules) }
+  }
+}
+
+// `winner` is the boat that wins outright, or is none if no boat does.
+spec fn is_sole_winner(winner: Boat?, sheet: Scoresheet, rules: Rules) -> Bool {
+  match winner {
+    some(boat) => any at, card in sheet.cards {
+      card.boat == boat and wins_outright(at, sheet, rules)
+    }
+    none => every at in 0..sheet.cards.size { not wins_outright(at, sheet, rules) }
+  }
+}
+
+// The map and the strip find their winner by their own code. It's always the boat that the verdict
+// gives the trophy to, and they have none just when the verdict has no boat, or several.
+pub proof fn the_map_agrees_with_the_verdict(
+  winner: Boat?,
+  sheet: Scoresheet,
+  rules: Rules,
+  boat: Boat,
+) {
+  require is_sole_winner(winner, sheet, rules)
+
+  spec verdict = report.verdict(report.rank_fleet(sheet, rules))
+  claim (winner == some(boat)) == (verdict is some(found) and is_alone_in(boat, found.winners))
+
+  if sheet.cards.is_empty() or not sheet.races.any(race => rules.shares.share(race.kind) > 0) {
+    return
+  }
+
+  report.the_lowest_total_takes_the_trophy(sheet, rules)
+  found = verdict else return
+  totals = standings.totals(sheet, rules)
+  prove every at, card in sheet.cards {
+    wins_outright(at, sheet, rules) == is_alone_in(card.boat, found.winners)
+  } by {
+    the_only_lowest_beats_the_rest(sheet, totals, found.winners, at)
+  }
+}
+
+spec fn is_alone_in(boat: Boat, boats: [Boat]) -> Bool {
+  boats.has(boat) and every other in boats { other == boat }
 }
 
 // The territory's own division that's nearest to its middle.

@@ -1,10 +1,6 @@
 // The lemmas that lead from the exact totals, through the ranks, to the verdict.
 part of report
 
-proof fn totals_are_ordered(a: Total, b: Total, c: Total) {
-  claim if is_lower(a, c) { is_lower(a, b) or is_lower(b, c) }
-}
-
 proof fn some_total_is_lowest(fleet: [Total]) {
   require not fleet.is_empty()
   claim any total in fleet { is_lowest(total, fleet) }
@@ -22,7 +18,7 @@ proof fn some_total_is_lowest(fleet: [Total]) {
     prove every other in rest {
       if is_lower(first, best) { not is_lower(other, first) }
     } by {
-      totals_are_ordered(first, other, best)
+      standings.totals_are_ordered(first, other, best)
     }
   }
 }
