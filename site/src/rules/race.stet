@@ -57,13 +57,36 @@ pub fn Race.is_scored(self, fleet: [Boat]) -> Bool {
 // Correcting a start leaves each finish where it was on the clock, so the elapsed times change.
 // Going to or from a stopwatch leaves the elapsed times alone.
 pub fn Race.with_start(self, start: Start?) -> Race {
+  spec gained = if @start is some(before) and start is some(after) { before - after } else { 0 }
+  claim fails == any _, entry in @entries {
+    entry is :finished(elapsed) and not (1 <= elapsed + gained < 1000 * 3600)
+  }
+
+  claim if succeeds {
+    identical(result, Race { ..self, start, entries: result.entries })
+  }
+
+  claim if succeeds {
+    every id: Int { is_longer_by(gained, result.entry(id), @entry(id)) }
+  }
+
   var race = Race { ..self, start }
   (some(before), some(after)) = (@start, start) else return race
   for boat_id, entry in @entries {
+    invariant every id: Int {
+      is_longer_by(if _rest.has(id) { 0 } else { gained }, race.entry(id), @entry(id))
+    }
+
     :finished(elapsed) = entry else continue
     shifted = Elapsed.of(elapsed + before - after) else fail FinishBeforeStart {}
     race.entries[boat_id] = :finished(shifted)
   }
 
   race
+}
+
+// A finish takes this much longer, and any other entry is as it was.
+spec fn is_longer_by(seconds: Int, after: Entry, before: Entry) -> Bool {
+  :finished(elapsed) = before else return after == before
+  after is :finished(shifted) and shifted == elapsed + seconds
 }

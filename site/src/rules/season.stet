@@ -52,6 +52,10 @@ pub fn Season.calendar(self) -> List<Race> { @races.sorted_by(race => race.date)
 
 // Each `put` replaces the record that has the same id, or else adds one.
 pub fn Season.put_boat(edit self, boat: Boat) {
+  claim @boats.has(boat)
+  claim @boats.filter(it => it.id != boat.id) == (old @boats).filter(it => it.id != boat.id)
+  claim identical(self, Season { ..old self, boats: @boats })
+
   if @boats.find_where(it => it.id == boat.id) is some(at) {
     @boats[at] = boat
   } else {
@@ -60,6 +64,13 @@ pub fn Season.put_boat(edit self, boat: Boat) {
 }
 
 pub fn Season.put_race(edit self, race: Race) {
+  claim @races.has(race)
+  claim identical(
+    @races.filter(it => it.id != race.id),
+    (old @races).filter(it => it.id != race.id),
+  )
+  claim identical(self, Season { ..old self, races: @races })
+
   if @races.find_where(it => it.id == race.id) is some(at) {
     @races[at] = race
   } else {
@@ -68,6 +79,11 @@ pub fn Season.put_race(edit self, race: Race) {
 }
 
 pub fn Season.put_proposal(edit self, proposal: Proposal) {
+  claim @proposals.has(proposal)
+  claim @proposals.filter(it => it.id != proposal.id)
+    == (old @proposals).filter(it => it.id != proposal.id)
+  claim identical(self, Season { ..old self, proposals: @proposals })
+
   if @proposals.find_where(it => it.id == proposal.id) is some(at) {
     @proposals[at] = proposal
   } else {
@@ -77,25 +93,57 @@ pub fn Season.put_proposal(edit self, proposal: Proposal) {
 
 // The boat's results go too, so that a later boat with its id doesn't inherit them.
 pub fn Season.remove_boat(edit self, id: Int) {
+  claim @boats == (old @boats).filter(it => it.id != id)
+  claim @races.size == old @races.size
+    and every i, race in @races { differs_only_for(id, race, (old @races)[i]) }
+  claim if (old @boats).any(it => it.id == id) {
+    every race in @races { not race.entries.has(id) }
+  }
+
+  claim @name == old @name and @proposals == old @proposals
+
   @boats.remove(@boats.find_where(boat => boat.id == id) else return)
   for edit race in @races { race.entries.swap_remove(id) }
 }
 
 pub fn Season.remove_race(edit self, id: Int) {
+  claim identical(@races, (old @races).filter(it => it.id != id))
+  claim identical(self, Season { ..old self, races: @races })
+
   @races.remove(@races.find_where(race => race.id == id) else return)
 }
 
 pub fn Season.remove_proposal(edit self, id: Int) {
+  claim @proposals == (old @proposals).filter(it => it.id != id)
+  claim identical(self, Season { ..old self, proposals: @proposals })
+
   @proposals.remove(@proposals.find_where(proposal => proposal.id == id) else return)
 }
 
 // Does nothing if the race or the boat has gone, as it may have in another tab.
 pub fn Season.record(edit self, race_id: Int, boat_id: Int, entry: Entry) {
+  claim @races.size == old @races.size and every i, race in @races {
+    if race.id == race_id and @boats.any(boat => boat.id == boat_id) {
+      race.entry(boat_id) == entry and differs_only_for(boat_id, race, (old @races)[i])
+    } else {
+      identical(race, (old @races)[i])
+    }
+  }
+
+  claim identical(self, Season { ..old self, races: @races })
+
   at = @races.find_where(race => race.id == race_id) else return
   if not @boats.any(boat => boat.id == boat_id) { return }
   if entry is :absent {
     @races[at].entries.swap_remove(boat_id)
   } else {
     @races[at].entries[boat_id] = entry
+  }
+}
+
+// The race's details, and every other boat's entry, are the same in both.
+spec fn differs_only_for(boat_id: Int, after: Race, before: Race) -> Bool {
+  identical(after, Race { ..before, entries: after.entries }) and every other: Int {
+    other == boat_id or after.entries.get(other) == before.entries.get(other)
   }
 }
