@@ -13,6 +13,12 @@ pub view BoatForm(original: Boat?, on.close) {
   var problem: Text? = none
 
   fn save() {
+    // If the boat was removed, its id may be a new boat's by now.
+    if original is some(edited) and not club.season.boats.has(edited) {
+      @problem = "Not saved. Another tab has changed or removed this boat."
+      return
+    }
+
     others = club.season.boats.filter(boat => boat.id != original?.id)
     @problem = words.name_problem(@name, "boat", taken: others.map(boat => boat.name))
     if @problem is not none { return }

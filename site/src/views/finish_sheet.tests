@@ -1,4 +1,4 @@
-import test_tabs { BrowserTab, css }
+import test_tabs { BrowserTab, css, open_tab }
 import ../helpers { is_inside, ladder, open_race, open_sample, open_season, yacht_names }
 import ../rules/examples { four_races }
 
@@ -94,4 +94,17 @@ test "a tablet shows each boat's name and its points together" {
   panel = tab.bounding_box(css("#race"))
   expect tab.bounding_boxes(css("#race td :is(.boat-name, strong)"))
     .all(box => is_inside(box, panel))
+}
+
+test "a race's form keeps what another tab entered while it was open" {
+  (first, second) = (open_season(), open_tab("/"))
+  open_race(first, "Race 1")
+  open_race(second, "Race 1")
+  first.click("Edit this race")
+  first.type("Name", "Opener")
+  enter(second, "Coot", "20:00")
+  second.click("Compulsory race")
+  first.click("Save")
+  expect second.texts(css("#race h2")) == ["Opener"]
+  expect points(second) == ["2", "3", "1"] and second.is_checked("Compulsory race")
 }

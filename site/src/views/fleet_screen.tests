@@ -58,3 +58,15 @@ test "two tabs keep each other's boats, and can't undo them" {
   expect boats(second) == ["Auk", "Brant", "Coot", "Dunlin", "Eider"]
   expect second.is_disabled("Undo the last change")
 }
+
+test "a form that was left open doesn't overwrite the boat that another tab put in its place" {
+  (first, second) = (open_season(), open_tab("/"))
+  first.click("Fleet")
+  second.click("Fleet")
+  first.click("Edit Coot")
+  second.click("Remove Coot")
+  add_boat(second, "Dunlin", "0.9")
+  first.click("Save")
+  expect boats(second) == ["Auk", "Brant", "Dunlin"]
+  expect first.is_visible("Not saved. Another tab has changed or removed this boat.")
+}
