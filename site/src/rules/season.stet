@@ -34,9 +34,15 @@ pub Season is Json
 
 pub fn Season.new(name: Str) -> Season { Season { name, boats: [], races: [], proposals: [] } }
 
-// An id that no boat, race or proposal has.
+// An id that no boat, race or proposal has. No result has it either, since a file that was edited
+// by hand may have results for a boat that's gone.
 pub fn Season.unused_id(self) -> Int {
-  least_unused(@boats.map(it => it.id) + @races.map(it => it.id) + @proposals.map(it => it.id))
+  claim every boat in @boats { boat.id != result }
+  claim every race in @races { race.id != result and not race.entries.has(result) }
+  claim every proposal in @proposals { proposal.id != result }
+
+  listed = @boats.map(it => it.id) + @races.map(it => it.id) + @proposals.map(it => it.id)
+  least_unused(listed + @races.flat_map(race => race.entries.keys()))
 }
 
 pub fn Season.unused_color(self) -> Size { least_unused(@boats.map(boat => Int(boat.color))) }

@@ -20,3 +20,11 @@ test "a season reads back as it was saved, unless two boats have one id" {
   expect json.try_decode<Season>(saved) == four_races()
   expect json.try_decode<Season>(saved.replace(`"id":1,`, `"id":0,`)) is none
 }
+
+test "a new boat doesn't inherit the results of one that was cut out of the season's file" {
+  brant = `{"id":1,"name":"Brant","sailor":"Bo","handicap":1.000,"color":1},`
+  saved = json.encode(four_races()).replace(brant, "")
+  season = json.try_decode<Season>(saved) else panic("the file is still a season")
+  expect season.boats.map(boat => boat.name) == ["Auk", "Coot"]
+  expect season.races.all(race => race.entry(season.unused_id()) == :absent)
+}
