@@ -25,10 +25,14 @@ fn form_of(standing: Standing) -> Form? {
 }
 
 pub fn count_duels(fleet: [Form]) -> Duels {
+  claim result.for_speed == fleet.sum(a => fleet.count(b => is_duel(a, b) and a.rank < b.rank))
+  claim result.for_turnout == fleet.sum(a => fleet.count(b => is_duel(a, b) and a.rank > b.rank))
+  claim result.level == fleet.sum(a => fleet.count(b => is_duel(a, b) and a.rank == b.rank))
+
   var duels = Duels {}
   for faster in fleet {
     for keener in fleet {
-      if faster.pace >= keener.pace or keener.turnout <= faster.turnout { continue }
+      if not (faster.pace < keener.pace and keener.turnout > faster.turnout) { continue }
       if faster.rank < keener.rank {
         duels.for_speed += 1
       } else if keener.rank < faster.rank {
@@ -40,6 +44,10 @@ pub fn count_duels(fleet: [Form]) -> Duels {
   }
 
   duels
+}
+
+spec fn is_duel(faster: Form, keener: Form) -> Bool {
+  faster.pace < keener.pace and faster.turnout < keener.turnout
 }
 
 pub fn Duels.total(self) -> Int { @for_speed + @for_turnout + @level }

@@ -1,0 +1,20 @@
+import ./draw
+import ./pencil
+import ./scoresheet { Scoresheet }
+
+test "each boat's pace and turnout match the pencil's" {
+  for (season, rules) in draw.usual_trials() {
+    races = pencil.scored_races(season)
+    var expected = List<Form>()
+    for line in pencil.standings(season, rules) {
+      boat = line.boat
+      finished = races.filter(race => pencil.corrected(race, boat) is not none)
+      if finished.is_empty() { continue }
+      pace = finished.sum(race => pencil.points(season, race, boat)) / F64(finished.size)
+      turnout = races.count(race => race.entry(boat.id) is not :absent)
+      expected.push(Form { boat, rank: line.rank, pace, turnout })
+    }
+
+    expect forms(report.rank_fleet(Scoresheet(season), rules)) == expected
+  }
+}
