@@ -7,15 +7,23 @@ import ./race { Boat, Entry, Race }
 import ./season { Rules, Season }
 import ./shares { Kind, Shares }
 
-// Ids and dates are in no order, so that neither can pass for a position in a list.
 pub fn trial(seed: Int, most_boats: Int = 9, most_races: Int = 12) -> (Season, Rules) {
-  var rng = random.new(seed), season = Season("Drawn"), ids = List.filled_by(100, id => id)
+  var rng = random.new(seed)
+  (boats, races) = (rng.below(most_boats + 1), rng.below(most_races + 1))
+  most_discards = if rng.chance(0.5) { 2 } else { races + 1 }
+  rules = Rules { shares: shares(edit rng), discards: rng.below(most_discards + 1) }
+  (season_of_size(edit rng, boats, races), rules)
+}
+
+// Ids and dates are in no order, so that neither can pass for a position in a list.
+pub fn season_of_size(edit rng: Rng, boats: Int, races: Int) -> Season {
+  var season = Season("Drawn"), ids = List.filled_by(boats + races, id => id)
   rng.shuffle(edit ids)
-  for id in ids[..rng.below(most_boats + 1)] {
+  for id in ids[..boats] {
     season.put_boat(Boat { id, name: "Boat {id}", handicap: handicap(edit rng), color: id })
   }
 
-  for id in ids[most_boats..][..rng.below(most_races + 1)] {
+  for id in ids[boats..] {
     season.put_race(Race {
       id,
       name: "Race {id}",
@@ -26,8 +34,7 @@ pub fn trial(seed: Int, most_boats: Int = 9, most_races: Int = 12) -> (Season, R
     })
   }
 
-  most_discards = if rng.chance(0.5) { 2 } else { season.races.size + 1 }
-  (season, Rules { shares: shares(edit rng), discards: rng.below(most_discards + 1) })
+  season
 }
 
 // The last test in this file sees that these have all the awkward cases.

@@ -46,3 +46,9 @@ pub fn name_problem(name: Str, thing: Str, taken: [Text] = []) -> Text? {
 
 expect [10.0, 2.5, 7.0 / 3.0].map(short) == ["10", "2.5", "2.33"]
 expect [0.001, 1.0, 1.5].map(margin) == ["less than 0.01 points", "1 point", "1.5 points"]
+
+test "up to three boats are named, and more are counted" {
+  boats = ["Auk", "Brant", "Coot", "Dunlin"].map(name => Boat { id: 0, name, handicap: 1 })
+  expect List.filled_by(5, count => names(boats[..count]))
+    == ["Nobody", "Auk", "Auk and Brant", "Auk, Brant and Coot", "Auk and 3 others"]
+}
