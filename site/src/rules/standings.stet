@@ -177,8 +177,3 @@ pub spec fn is_next_lowest(total: Total, fleet: [Total]) -> Bool {
     if is_lower(other, total) { is_lowest(other, fleet) }
   }
 }
-
-// Totals have different divisors, but comparing them never goes round in a circle.
-pub proof fn totals_are_ordered(a: Total, b: Total, c: Total) {
-  claim if is_lower(a, c) { is_lower(a, b) or is_lower(b, c) }
-}

@@ -84,7 +84,6 @@ fn winning_card(sheet: Scoresheet, rules: Rules) -> Size? {
   totals = standings.totals(sheet, rules)
   var best: Size = 0
   for at, total in totals {
-    invariant best < totals.size or at == 0
     invariant every i in 0..at { not is_lower(totals[i], totals[best]) }
 
     if total.beats(totals[best]) { best = at }

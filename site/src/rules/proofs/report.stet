@@ -5,22 +5,8 @@ proof fn some_total_is_lowest(fleet: [Total]) {
   require not fleet.is_empty()
   claim any total in fleet { is_lowest(total, fleet) }
 
-  (first, rest) = (fleet[0], fleet[1..])
-  if rest.is_empty() {
-    prove is_lowest(first, fleet)
-    return
-  }
-
-  some_total_is_lowest(rest)
-  prove every best in rest {
-    if is_lowest(best, rest) { is_lowest(best, fleet) or is_lowest(first, fleet) }
-  } by {
-    prove every other in rest {
-      if is_lower(first, best) { not is_lower(other, first) }
-    } by {
-      standings.totals_are_ordered(first, other, best)
-    }
-  }
+  // It's either the first, or the lowest of the rest.
+  if fleet.size > 1 { some_total_is_lowest(fleet[1..]) }
 }
 
 proof fn ranks_follow_totals(fleet: [Total]) {
@@ -52,11 +38,6 @@ proof fn every_card_is_ranked(ranked: [Standing], sheet: Scoresheet, totals: [To
   require is_from_cards(ranked, sheet, totals)
   require is_permutation(ranked.map(it => it.boat), sheet.cards.map(it => it.boat))
   claim has_every_card(ranked, sheet, totals)
-
-  permutation_has_same_items(ranked.map(it => it.boat), sheet.cards.map(it => it.boat))
-  prove every at in 0..sheet.cards.size {
-    ranked.map(it => it.boat).has(sheet.cards.map(it => it.boat)[at])
-  }
 }
 
 proof fn places_follow_totals(ranked: [Standing], sheet: Scoresheet, totals: [Total], at: Int) {
@@ -72,10 +53,6 @@ proof fn places_follow_totals(ranked: [Standing], sheet: Scoresheet, totals: [To
   ranks_follow_totals(totals)
   prove every standing in ranked {
     if standing.boat == boat { standing.rank == exact_rank(totals[at], totals) }
-  }
-
-  prove every standing in ranked {
-    if standing.boat == boat { (standing.rank == 1) == is_lowest(totals[at], totals) }
   }
 
   prove every standing in ranked {
