@@ -18,7 +18,8 @@ opens on a made-up season, and has no server. It's written in Stet, whose pages 
 - **Races** is where finishes are typed, by the clock or the stopwatch, and races are made compulsory.
   Its list says how many races there are, and marks the open one. It scrolls to that race when it's
   opened or moves, or the list changes size.
-- **Fleet** has the boats and their handicaps.
+- **Fleet** has the boats and their handicaps. A boat's form won't save if another tab has changed or
+  removed that boat since it was opened.
 - **The Season menu** starts your own season, and downloads or opens one as a file. The browser keeps
   one season. Its last 100 changes can be undone, until the page is reloaded or another tab changes it.
 
@@ -57,31 +58,72 @@ Where it's silent, these were chosen. A club should check them against its own i
 
 ## What's proved
 
-The claims are in site/src/rules. They cover every calculation that finishes. One whose numbers
-overflowed would stop with an error.
+The claims are in site/src/rules, and lead from a season's entries to its winner. They cover every
+calculation that finishes. One whose numbers overflowed would stop with an error.
 
-- A corrected time is the nearest second.
-- Tied boats get equal points, which add up to what their places are worth. In any one race, a faster
-  boat scores less than a slower one, a finisher less than a boat that retired, and that less than an
-  absentee.
+**Points**
+
+- Each race that one of the fleet finished is scored once, and no other is. They're listed by date.
+- A corrected time is the boat's own time by its own handicap, to the nearest second.
+- Tied boats get equal points, which add up to what their places are worth. Retiring scores the
+  starters plus one, and an absence the fleet plus one. In any one race, a faster boat scores less than
+  a slower one, a finisher less than a boat that retired, and that less than an absentee.
 - A duty gets exactly the average of the boat's finishes and retirements, if it has any. No other
   result is changed by that, and none is zero.
 - Each boat's results are scored in those ways against the whole fleet.
-- No boat in the standings has a compulsory race marked as discarded. No boat's total has more
-  discards than the rules allow.
-- Given what each result costs and a number to drop, the costliest of those that may go are chosen.
-- Changing one share gives it the value that was asked for. Each kind's races together weigh in
-  proportion to its share.
-- A lower total always gets a better rank, and rank 1 goes to just those with the lowest.
+
+**Totals**
+
+- Changing one share gives it the value that was asked for. Each kind's races weigh the same, and
+  together weigh in proportion to its share.
+- A boat's total is exactly its weighted points from every compulsory race, and from each other race
+  that it keeps. No compulsory race is marked as discarded.
+- A boat discards just as many results as the rules allow, short of a compulsory race or its last race
+  that has weight. They're the costliest after weighting, of those that may go.
+- If any race has weight, no boat's total is zero.
+
+**The trophy**
+
+- The standings list each boat once, by rank, with its own rank, total, points, weights and discards.
+  They're empty if no race has weight.
+- A boat's rank is one more than the number of boats whose exact totals are lower.
+- If there are standings, there's a winner. The winners are just the boats with the lowest total, and
+  the runners-up just those with the next lowest. The margin is a runner-up's total in the standings,
+  less a winner's.
+- Each division that the trophy map tries is in a territory, whose boat is the sole winner under it. A
+  territory has no boat just where there's no sole winner. The same goes for the strip under the
+  discards.
+- Given each boat's pace, turnout and rank, the pairs for speed and for turning up are counted rightly.
+
+**Changes to a season**
+
+- Entering a result changes that boat's entry in that race, and nothing else. Adding, changing or
+  removing a boat, a race or a proposal leaves the others alone, but a boat's results go with it.
+- No two boats have one id, and nor do two races or two proposals. A new id has no old results.
+- Correcting a start keeps each finish where it was on the clock. It's refused just when a finish would
+  no longer follow the start, or would take 1,000 hours or more.
+
+The proofs stop at the floats. A total, a weight or a margin that's shown is proved to come from the
+right exact numbers by its formula, but how near that comes to the exact answer is only tested. No
+float decides a rank or the trophy.
+
+## What's checked as it runs
+
+The shares add up to 100, and each handicap and time is in its range. A season that's read from the
+browser or a file is refused if it breaks one of those, or repeats an id in one of its lists.
 
 ## What's only tested
 
-- Choosing which races are scored, keeping one race that counts, weighting and adding up the results
-  that are kept, scaling the totals, and listing each boat with its own total and rank. These are
-  compared with a slow, separate scorer on generated seasons.
-- Margins, the trophy map, the count of speed against turning up, and reading typed times.
-- All that the page draws and does, including saving, undo, files and two tabs at once. The page tests
-  read its figures back, mostly from a season that's worked by hand in site/src/rules/examples.tests.
+- That the figures which are shown are scaled rightly, and are within a billionth before they're
+  rounded. They're compared with a slow, separate scorer in site/src/rules/pencil.tests, and so are the
+  ranks, the winners and the map. The seasons are drawn with up to nine boats of mixed handicaps, and a
+  test sees that they have ties from rounding, two ties in one race, shared trophies and the like.
+- That the map tries each division once, and each boat's pace and turnout.
+- How the other two shares follow a slider, and reading typed times.
+- All that the page draws and does, including which season and rules it hands to the scoring, saving,
+  undo, files and two tabs at once. The page tests read its figures back, mostly from a season that's
+  worked by hand in site/src/rules/examples.tests. Some compare them with the slow scorer's, for up to
+  60 boats in 60 races.
 - That names are whole and tables fit. The tests measure them at both ends of each layout, from 360 to
   1920 pixels, so add any new breakpoint to `layout_widths` in site/src/helpers.tests.
 - That the figures in lists have their labels, at those same widths. A card's labels are drawn by the
@@ -102,7 +144,7 @@ The room that a name needs on the map is an estimate, so in a wide font two name
 ## The code
 
 In site/src, rules/ has the scoring and knows nothing of the page, state/ has what the page keeps, and
-views/ draws it.
+views/ draws it. The lemmas that only serve other proofs are in rules/proofs/.
 
 It uses Stet's look, data tables, tabs, menus, dialogs, toasts, tooltips, uploads, icons and undo.
 These parts were left:
