@@ -47,6 +47,14 @@ test "a slip is explained, and changes nothing" {
   expect tab.count(css("#race [role=alert]")) == 0 and tab.value("Finish of Auk") == "0:53:20"
 }
 
+test "a stopwatch's hundredths don't turn the winner's minutes into hours" {
+  tab = open_season()
+  open_race(tab, "Race 1")
+  enter(tab, "Auk", "50:00.45")
+  expect points(tab) == ["1", "2", "Absent, 4"]
+  expect tab.texts(css("#race [role=alert]")) == ["Not saved. Write a time such as 52:10."]
+}
+
 test "a duty earns the average of the sailed races, and a second press takes it back" {
   tab = open_season()
   open_race(tab, "Race 4")
