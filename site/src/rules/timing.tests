@@ -49,3 +49,21 @@ test "a start is a time of day" {
 test "what's written reads back" (entry: Entry, start: Start?) {
   expect read_entry(entry_text(entry, start), start) == entry
 }
+
+test "a time with a fraction of a second is refused, or else read to within a second" (
+  minutes: u8,
+  seconds: u8,
+  start: Start?,
+) {
+  elapsed = 60 * (1 + Int(minutes)) + seconds % 60
+  in_full = entry_text(:finished(elapsed), start)
+  written: Text = if start is none { in_full.strip_prefix("0:") else in_full } else { in_full }
+  for separator in [":", " ", ""] {
+    whole = written.replace(":", separator)
+    expect read_entry(whole, start) == :finished(elapsed)
+    for fraction in [".4", ".45", ".456", ",45"] {
+      entry = read_entry("{whole}{fraction}", start) catch _ { continue }
+      expect entry is :finished(taken) and elapsed <= taken <= elapsed + 1
+    }
+  }
+}
