@@ -24,6 +24,7 @@ table entry_for_code(code: Str) -> Entry? {
 }
 
 fn read_seconds(text: Str, is_clock: Bool) -> Int? {
+  if not is_clock and has_fraction(text) { return none }
   var numbers = List<Int>()
   for part in parts_of(text) {
     // Minutes and seconds need both their digits, so that a missed key isn't taken for a time.
@@ -39,6 +40,9 @@ fn read_seconds(text: Str, is_clock: Bool) -> Int? {
     else => none
   }
 }
+
+// The point in 52:10.45 or 5210.45 comes before a stopwatch's hundredths, and isn't a colon.
+fn has_fraction(text: Str) -> Bool { text.split('.').list() is [whole, _] and whole.size > 2 }
 
 // A number pad has no colon, so 19.42.07 and 194207 will do as well as 19:42:07.
 fn parts_of(text: Str) -> List<Text> {

@@ -8,8 +8,8 @@ test "a finish can be typed in several ways" {
 test "two numbers are hours and minutes on a clock, and minutes and seconds on a stopwatch" {
   expect read_entry("19:42", half_past_six) == :finished(4320)
   expect read_entry("19:42", none) == :finished(1182)
-  expect read_entry("75:00", none) == :finished(4500)
-  expect read_entry("10203", none) == :finished(3723)
+  expect read_entry(each("75:00", "75.00"), none) == :finished(4500)
+  expect read_entry(each("10203", "1.02.03"), none) == :finished(3723)
 }
 
 test "a finish has to follow the start, so one after midnight has 24 hours added" {
@@ -50,7 +50,7 @@ test "what's written reads back" (entry: Entry, start: Start?) {
   expect read_entry(entry_text(entry, start), start) == entry
 }
 
-test "a time with a fraction of a second is refused, or else read to within a second" (
+test "however a time is written, it's refused if it has a fraction of a second" (
   minutes: u8,
   seconds: u8,
   start: Start?,
@@ -62,8 +62,7 @@ test "a time with a fraction of a second is refused, or else read to within a se
     whole = written.replace(":", separator)
     expect read_entry(whole, start) == :finished(elapsed)
     for fraction in [".4", ".45", ".456", ",45"] {
-      entry = read_entry("{whole}{fraction}", start) catch _ { continue }
-      expect entry is :finished(taken) and elapsed <= taken <= elapsed + 1
+      expect read_entry("{whole}{fraction}", start) fails :not_a_time
     }
   }
 }
