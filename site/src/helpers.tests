@@ -101,3 +101,19 @@ pub fn open_race(tab: BrowserTab, name: Str) {
   tab.click("Races")
   tab.click(css("#calendar .title", text: name))
 }
+
+pub fn enter(tab: BrowserTab, boat: Str, finish: Str) {
+  tab.type("Finish of {boat}", finish)
+  tab.press("enter")
+}
+
+// Picks an item of the Season menu.
+pub fn pick(tab: BrowserTab, item: Str) {
+  tab.click("Season")
+  tab.click(item)
+}
+
+pub fn drop_file(tab: BrowserTab, text: Str) {
+  tab.add_file("season.json", "application/json", text.bytes)
+  tab.drop_files(css(".drop-zone"), ["season.json"])
+}

@@ -1,15 +1,10 @@
 import test_tabs { BrowserTab, css, open_tab }
-import ../helpers { is_inside, ladder, open_race, open_sample, open_season, yacht_names }
+import ../helpers { enter, is_inside, ladder, open_race, open_sample, open_season, yacht_names }
 import ../rules/examples { four_races }
 
 with test_tabs
 
 fn points(tab: BrowserTab) -> List<Text> { tab.texts(css("#race td strong")) }
-
-fn enter(tab: BrowserTab, boat: Str, finish: Str) {
-  tab.type("Finish of {boat}", finish)
-  tab.press("enter")
-}
 
 fn set_start(tab: BrowserTab, start: Str) {
   tab.click("Edit this race")

@@ -1,17 +1,7 @@
-import test_tabs { BrowserTab, css }
-import ../helpers { add_boat, ladder, open_season, save_proposal }
+import test_tabs { css }
+import ../helpers { add_boat, drop_file, ladder, open_season, pick, save_proposal }
 
 with test_tabs
-
-fn pick(tab: BrowserTab, item: Str) {
-  tab.click("Season")
-  tab.click(item)
-}
-
-fn drop_file(tab: BrowserTab, text: Str) {
-  tab.add_file("season.json", "application/json", text.bytes)
-  tab.drop_files(css(".drop-zone"), ["season.json"])
-}
 
 test "a secretary can go from an empty season to a winner" {
   tab = open_season()
@@ -44,6 +34,16 @@ test "a downloaded season opens again, with its name and its proposals" {
   drop_file(tab, tab.downloads()[0].text())
   expect ladder(tab) == ["1 Coot 7.00", "2 Auk 8.50", "2 Brant 8.50"]
   expect tab.is_visible("Summer") and tab.is_visible("Try Even")
+}
+
+test "opening the season that's already open doesn't offer to undo the work before it" {
+  tab = open_season()
+  save_proposal(tab, "Even")
+  pick(tab, "Download this season")
+  pick(tab, "Open a season's file…")
+  drop_file(tab, tab.downloads()[0].text())
+  expect tab.has_text(css(".toast"), "“Test season” is now on trial.")
+  expect not tab.is_visible(css(".toast button", text: "Undo"))
 }
 
 test "some other file is refused" {
