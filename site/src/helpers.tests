@@ -27,6 +27,10 @@ pub fn open_sample(names: [Text], has_touch_screen: Bool = false) -> BrowserTab 
   tab
 }
 
+pub fn saved_season(tab: BrowserTab) -> Season? {
+  json.try_decode<Season>(try tab.stored(:local, "season"))
+}
+
 // For Firecrest, Patience, Long Shot, Jackdaw and Marigold.
 pub const yacht_names: List<Text> = [
   "Morning Cloud",

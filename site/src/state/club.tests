@@ -1,5 +1,7 @@
-import test_tabs
-import ../helpers { open_race, open_season }
+import json
+import test_tabs { BrowserTab, css }
+import ../helpers { drop_file, open_race, open_season, pick, saved_season }
+import ../rules/examples { four_races }
 
 with test_tabs
 
@@ -21,4 +23,50 @@ test "the last 100 changes can be undone, until the page is reloaded" {
   tab.reload()
   open_race(tab, "Race 1")
   expect tab.value("Finish of Coot") == "0:02:00" and tab.is_disabled(undo_button)
+}
+
+// The changes that offer to be undone.
+type Sweep = load_sample | delete_proposal | open_file | remove_boat | delete_race | start_season
+
+fn sweep(tab: BrowserTab, chosen: Sweep) {
+  match chosen {
+    :load_sample => {
+      pick(tab, "Load the sample…")
+      tab.click("Load it")
+    }
+    :delete_proposal => tab.click("Delete This year's rules")
+    :open_file => {
+      pick(tab, "Open a season's file…")
+      drop_file(tab, json.encode(four_races()))
+    }
+    :remove_boat => {
+      tab.click("Fleet")
+      tab.click("Remove Coot")
+    }
+    :delete_race => {
+      tab.click("Races")
+      tab.click("Delete this race")
+    }
+    :start_season => {
+      pick(tab, "Start a new season…")
+      tab.type("Name", "Frostbite")
+      tab.click("Save")
+    }
+  }
+}
+
+test "each offer of Undo goes back to just before its own change, and is only made if there was one" {
+  set_time_limit(3m)
+  tab = open_season()
+  offer = css(".toast button", text: "Undo")
+  for chosen in Sweep.all {
+    before = saved_season(tab)
+    sweep(tab, chosen)
+    expect saved_season(tab) != before
+    tab.click(offer)
+    expect saved_season(tab) == before
+    tab.click("Redo the change")
+    if chosen is :load_sample | :open_file | :start_season { sweep(tab, chosen) }
+    expect not tab.is_visible(offer)
+  }
 }
