@@ -17,14 +17,17 @@ pub live is_unreadable = @saved.is_unreadable
 pub live can_undo = @history.can_undo()
 pub live can_redo = @history.can_redo()
 
-// Makes one change that can be undone.
-pub fn change(make_change: pure fn(edit Season)) {
+// Makes one change that can be undone. A `notice` says what was done, and offers to undo it.
+pub fn change(make_change: pure fn(edit Season), notice: Text? = none) {
   @saved.read_again()
   before = copy @season
   @saved.change(make_change)
-  if @season == before { return }
-  @history.record(before)
-  offer_undo.stop()
+  if @season != before {
+    @history.record(before)
+    if notice is some(message) { offer_undo(message) } else { offer_undo.stop() }
+  } else if notice is some(message) {
+    toasts.show(message)
+  }
 }
 
 pub fn undo_change() {
@@ -38,8 +41,8 @@ pub fn redo_change() {
   if @history.redo(edit restored) { @saved.set(restored) }
 }
 
-// Says what has just been done. The offer ends at the next change, which it would otherwise undo.
-pub action offer_undo(message: Text) {
+// The offer ends at the next change, which it would otherwise undo.
+action offer_undo(message: Text) {
   restart if running
 
   if await toasts.show_with_button(message, "Undo") { undo_change() }

@@ -80,6 +80,5 @@ view Actions(boat: Boat, on.open) {
 }
 
 fn remove(boat: Boat) {
-  club.change(season => season.remove_boat(boat.id))
-  club.offer_undo("Removed {boat.name} and its results.")
+  club.change(season => season.remove_boat(boat.id), notice: "Removed {boat.name} and its results.")
 }

@@ -115,6 +115,5 @@ fn try_out(proposal: Proposal) {
 }
 
 fn delete(proposal: Proposal) {
-  club.change(season => season.remove_proposal(proposal.id))
-  club.offer_undo("Deleted “{proposal.name}”.")
+  club.change(season => season.remove_proposal(proposal.id), notice: "Deleted “{proposal.name}”.")
 }

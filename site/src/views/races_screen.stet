@@ -134,6 +134,5 @@ fn set_compulsory(race: Race, is_compulsory: Bool) {
 }
 
 fn delete(race: Race) {
-  club.change(season => season.remove_race(race.id))
-  club.offer_undo("Deleted “{race.name}”.")
+  club.change(season => season.remove_race(race.id), notice: "Deleted “{race.name}”.")
 }

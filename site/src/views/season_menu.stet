@@ -45,8 +45,7 @@ fn warning() -> Text {
 }
 
 fn replace_season(next: Season) {
-  club.change(current => current = copy next)
-  club.offer_undo("“{next.name}” is now on trial.")
+  club.change(current => current = copy next, notice: "“{next.name}” is now on trial.")
   navigation.show(if next.boats.is_empty() { :fleet } else { :trial })
 }
 
