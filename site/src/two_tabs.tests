@@ -84,7 +84,8 @@ test "a tab that was asleep catches up and says so, and only then can it change 
     return
   }
 
-  // What was typed is still there, so the same press now works.
+  // A question has to be asked again, but what was typed is still there.
+  if change is :load_sample { begin(tab, change) }
   if change is :finish {
     tab.press_in("Finish of Auk", "enter")
   } else {

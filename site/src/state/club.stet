@@ -17,9 +17,10 @@ pub live is_unreadable = @saved.is_unreadable
 pub live can_undo = @history.can_undo()
 pub live can_redo = @history.can_redo()
 
-// Makes one change that can be undone. A `notice` says what was done, and offers to undo it.
-pub fn change(make_change: pure fn(edit Season), notice: Text? = none) {
-  @saved.read_again()
+// Makes one change that can be undone, or returns false if this tab was out of date. A `notice` says
+// what was done, and offers to undo it.
+pub fn change(make_change: pure fn(edit Season), notice: Text? = none) -> ignorable Bool {
+  if catch_up() { return false }
   before = copy @season
   @saved.change(make_change)
   if @season != before {
@@ -28,17 +29,35 @@ pub fn change(make_change: pure fn(edit Season), notice: Text? = none) {
   } else if notice is some(message) {
     toasts.show(message)
   }
+
+  true
 }
 
 pub fn undo_change() {
+  if catch_up() { return }
   var restored = copy @season
   if @history.undo(edit restored) { @saved.set(restored) }
   offer_undo.stop()
 }
 
 pub fn redo_change() {
+  if catch_up() { return }
   var restored = copy @season
   if @history.redo(edit restored) { @saved.set(restored) }
+}
+
+// A tab that the browser froze has missed the others' saves. Returns true if this one had, since
+// what the person asked for was then meant for a season that's no longer there.
+fn catch_up() -> Bool {
+  shown = copy @season
+  @saved.read_again()
+  if @season == shown { return false }
+  toasts.show(
+    "Not saved. Another tab had changed the season, and this one now shows that. Check it, and try again.",
+    kind: :warning,
+    duration: 15s,
+  )
+  true
 }
 
 // The offer ends at the next change, which it would otherwise undo.

@@ -27,8 +27,7 @@ pub view BoatForm(original: Boat?, on.close) {
       return
     }
 
-    put_boat(original, unicode.trim(@name), unicode.trim(@sailor), valid_factor)
-    on.close()
+    if put_boat(original, unicode.trim(@name), unicode.trim(@sailor), valid_factor) { on.close() }
   }
 
   <FormDialog
@@ -47,7 +46,7 @@ pub view BoatForm(original: Boat?, on.close) {
   </FormDialog>
 }
 
-fn put_boat(original: Boat?, name: Text, sailor: Text, factor: Handicap) {
+fn put_boat(original: Boat?, name: Text, sailor: Text, factor: Handicap) -> Bool {
   club.change(season => {
     id = original?.id else season.unused_id()
     color = original?.color else season.unused_color()

@@ -4,39 +4,42 @@ import ../rules/timing { Misreading }
 import ../state/club
 
 pub view EntryField(race: Race, boat: Boat, on.done) {
-  // Text that can't be read stays in the field to be mended, and isn't saved.
-  var refused: (Text, Misreading)? = none
+  // Text that couldn't be read or saved stays in the field, to be mended or entered again.
+  var unsaved: Text? = none
+  var misreading: Misreading? = none
   live entry = race.entry(boat.id)
   live saved_text = timing.entry_text(@entry, race.start)
 
-  task drop_refused_text {
+  fn show_saved_text() { (@unsaved, @misreading) = (none, none) }
+
+  task follow_saved_text {
     restart on @saved_text
 
-    @refused = none
+    show_saved_text()
   }
 
   fn record(next: Entry) {
-    @refused = none
     (race_id, boat_id) = (race.id, boat.id)
-    club.change(season => season.record(race_id, boat_id, next))
+    if club.change(season => season.record(race_id, boat_id, next)) { show_saved_text() }
   }
 
   fn enter(typed: Text) {
-    record(timing.read_entry(typed, race.start)) catch why { @refused = (typed, why) }
+    (@unsaved, @misreading) = (typed, none)
+    record(timing.read_entry(typed, race.start)) catch why { @misreading = why }
   }
 
   <div class="entry">
     <input
       id="finish-{boat.id}"
       aria-label="Finish of {boat.name}"
-      aria-invalid={@refused is not none}
+      aria-invalid={@misreading is not none}
       inputmode="decimal"
       autocomplete="off"
-      value={@refused?.0 else @saved_text}
+      value={@unsaved else @saved_text}
       on.change={enter(value)}
-      on.keydown.enter={
+      on.keydown.enter.prevent={
         enter(value)
-        if @refused is none { on.done() }
+        if @unsaved is none { on.done() }
       }
     />
     for (label, code) in [("Retired", Entry.retired), ("Duty", Entry.on_duty)] key label {
@@ -50,7 +53,7 @@ pub view EntryField(race: Race, boat: Boat, on.done) {
       </button>
     }
   </div>
-  if @refused is some((_, why)) {
+  if @misreading is some(why) {
     <small class="danger" role="alert">"Not saved. {explain(why, race.start is not none)}"</small>
   }
 }

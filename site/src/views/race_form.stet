@@ -23,7 +23,7 @@ pub view RaceForm(original: Race?, on.close) {
       return
     }
 
-    club.change(season => season.put_race(saved))
+    if not club.change(season => season.put_race(saved)) { return }
     navigation.show_race(saved.id)
     on.close()
   }

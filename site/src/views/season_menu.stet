@@ -45,8 +45,10 @@ fn warning() -> Text {
 }
 
 fn replace_season(next: Season) {
-  club.change(current => current = copy next, notice: "“{next.name}” is now on trial.")
+  notice = "“{next.name}” is now on trial."
+  if not club.change(current => current = copy next, notice: notice) { return }
   navigation.show(if next.boats.is_empty() { :fleet } else { :trial })
+  @errand = none
 }
 
 fn download() {
@@ -69,8 +71,11 @@ view NameForm(is_new: Bool) {
     title: Text = unicode.trim(@name)
     @problem = words.name_problem(title, "season")
     if @problem is not none { return }
-    if is_new { replace_season(Season(title)) } else { club.change(it => it.name = copy title) }
-    @errand = none
+    if is_new {
+      replace_season(Season(title))
+    } else if club.change(it => it.name = copy title) {
+      @errand = none
+    }
   }
 
   <FormDialog
@@ -97,7 +102,6 @@ view OpenDialog() {
     }
 
     replace_season(opened)
-    @errand = none
   }
 
   <dialog.Dialog aria-label="Open a season" on.close={@errand = none}>
