@@ -1,6 +1,6 @@
 // No tab overwrites work that it hasn't seen.
 import json
-import test_tabs { BrowserTab, css }
+import test_tabs { BrowserTab, css, open_tab }
 import ./helpers { enter, open_race, open_season, pick, save_proposal, saved_season }
 import ./rules/season { Season }
 
@@ -97,4 +97,18 @@ test "a tab that was asleep catches up and says so, and only then can it change 
   if change is not :delete_race | :start_season | :load_sample {
     expect both.races[0].entry(2) == :finished(1200)
   }
+}
+
+test "renaming a race doesn't take back the kind that another tab gave it meanwhile" {
+  (first, second) = (open_season(), open_tab("/"))
+  for tab in [first, second] {
+    open_race(tab, "Race 1")
+    tab.click("Edit this race")
+  }
+
+  second.type("Kind", "Regatta")
+  second.click("Save")
+  first.type("Name", "Opener")
+  first.click("Save")
+  expect second.texts(css("#race hgroup p")) == ["Regatta race on Jun 1, 2026, timed by stopwatch"]
 }
