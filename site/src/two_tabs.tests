@@ -2,6 +2,8 @@
 import json
 import test_tabs { BrowserTab, css, open_tab }
 import ./helpers { enter, open_race, open_season, pick, save_proposal, saved_season }
+import ./rules/examples { four_races, june }
+import ./rules/race { Boat, Race }
 import ./rules/season { Season }
 
 with test_tabs
@@ -111,4 +113,64 @@ test "renaming a race doesn't take back the kind that another tab gave it meanwh
   first.type("Name", "Opener")
   first.click("Save")
   expect second.texts(css("#race hgroup p")) == ["Regatta race on Jun 1, 2026, timed by stopwatch"]
+}
+
+// What another tab may do while a form is open, and the form whose subject that changes. The forms
+// are opened on the first race and the first boat.
+table Meddling | spoils: Change? {
+  race_name    | :edit_race
+  race_date    | :edit_race
+  race_kind    | :edit_race
+  race_start   | :edit_race
+  race_gone    | :edit_race
+  earlier_race | none
+  handicap     | :edit_boat
+  boat_gone    | :edit_boat
+  season_name  | :rename_season
+}
+
+fn meddled(meddling: Meddling) -> Season {
+  var season = four_races()
+  (race, boat) = (copy season.races[0], copy season.boats[0])
+  match meddling {
+    :race_name => season.put_race(Race { ..race, name: "Theirs" })
+    :race_date => season.put_race(Race { ..race, date: june(30) })
+    :race_kind => season.put_race(Race { ..race, kind: :regatta })
+    :race_start => season.put_race(Race { ..race, start: 36000 })
+    :race_gone => season.remove_race(race.id)
+    :earlier_race => {
+      date = race.date.plus_days(-1) else panic("there's a day before June")
+      season.put_race(Race { id: season.unused_id(), name: "Theirs", date, kind: :evening })
+    }
+    :handicap => season.put_boat(Boat { ..boat, handicap: 0.9 })
+    :boat_gone => season.remove_boat(boat.id)
+    :season_name => season.name = "Theirs"
+  }
+
+  season
+}
+
+test "an open form saves just its own change, or refuses if another tab has changed what it holds" {
+  set_time_limit(5m)
+  (tab, form) = (open_season(), each(Change.edit_race, Change.edit_boat, Change.rename_season))
+  for meddling in Meddling.all {
+    tab.store(:local, "season", json.encode(four_races()))
+    begin(tab, form)
+    var expected = meddled(meddling)
+    tab.store(:local, "season", json.encode(expected))
+    expect tab.value("Name") == "Mine"
+    tab.click("Save")
+    if meddling.spoils == form {
+      expect tab.has_text(css("dialog"), "Not saved. Another tab has")
+      tab.click("Cancel")
+    } else {
+      match form {
+        :edit_race => expected.put_race(Race { ..expected.races[0], name: "Mine" })
+        :edit_boat => expected.put_boat(Boat { ..expected.boats[0], name: "Mine" })
+        else => expected.name = "Mine"
+      }
+    }
+
+    expect saved_season(tab) == expected
+  }
 }
