@@ -50,12 +50,13 @@ pub view RaceForm(original: Race?, on.close) {
   </FormDialog>
 }
 
-fn first_details(original: Race?) -> Details {
-  if original is some(known) {
-    start = known.start.map(gun => timing.time_text(gun)) else ""
-    return Details { name: known.name, date: known.date, kind: known.kind, start }
-  }
+fn details_of(race: Race) -> Details {
+  start = race.start.map(gun => timing.time_text(gun)) else ""
+  Details { name: race.name, date: race.date, kind: race.kind, start }
+}
 
+fn first_details(original: Race?) -> Details {
+  if original is some(known) { return details_of(known) }
   name = "Race {club.season.races.size + 1}"
   Details { name, date: locale.local_date(Clock.now()), kind: :evening, start: "" }
 }
@@ -69,8 +70,12 @@ fn build_race(details: Details, original: Race?) -> Race {
     fail Problem { message: "Write the start on the 24-hour clock, as in 18:30." }
   }
 
-  before = original
+  opened = original
     else return Race { id: club.season.unused_id(), name, date, kind: details.kind, start }
+
+  // The race as it is now has any finishes that another tab has entered since the form was opened.
+  before = club.season.races.first_where(it => it.id == opened.id and details_of(it) == details_of(opened))
+    else fail Problem { message: "Not saved. Another tab has changed or removed this race." }
   Race { ..before, name, date, kind: details.kind }.with_start(start) catch _ {
     fail Problem { message: "That start doesn't fit the finishes that have been entered." }
   }

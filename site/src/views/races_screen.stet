@@ -12,6 +12,7 @@ import ./score_chip { CompulsoryMark }
 
 pub view RacesScreen() {
   var is_adding = false
+  var editing: Race? = none
   live races = club.season.calendar()
   live open_race = @races.first_where(it => it.id == navigation.race_id) else @races.first()
 
@@ -28,15 +29,19 @@ pub view RacesScreen() {
       <Calendar races={@races} open_id={@open_race?.id}/>
     </section>
     if @open_race is some(shown) {
-      <RacePanel key={shown.id} race={shown}/>
+      <RacePanel key={shown.id} race={shown} on.open={@editing = shown}/>
     } else {
       <section class="panel">
         <p class="empty">"No races yet. Add one to enter its times."</p>
       </section>
     }
   </div>
-  if @is_adding {
-    <RaceForm key="new" original={none} on.close={@is_adding = false}/>
+  if @is_adding or @editing is not none {
+    <RaceForm
+      key={@editing?.id}
+      original={@editing}
+      on.close={(@is_adding, @editing) = (false, none)}
+    />
   }
 }
 
@@ -88,9 +93,7 @@ view RaceLink(race: Race, is_open: Bool) {
   </button>
 }
 
-view RacePanel(race: Race) {
-  var is_editing = false
-
+view RacePanel(race: Race, on.open) {
   <section class="panel" id="race">
     <header>
       <hgroup><h2>{race.name}</h2><p>{describe(race)}</p></hgroup>
@@ -104,7 +107,7 @@ view RacePanel(race: Race) {
           />
           "Compulsory race"
         </label>
-        <button class="ghost icon" aria-label="Edit this race" on.click={@is_editing = true}>
+        <button class="ghost icon" aria-label="Edit this race" on.click={on.open()}>
           <Icon name={icons.pencil}/>
         </button>
         <button class="ghost icon" aria-label="Delete this race" on.click={delete(race)}>
@@ -114,9 +117,6 @@ view RacePanel(race: Race) {
     </header>
     <FinishSheet race={race}/>
   </section>
-  if @is_editing {
-    <RaceForm key={race.id} original={copy race} on.close={@is_editing = false}/>
-  }
 }
 
 fn describe(race: Race) -> Text {

@@ -13,7 +13,7 @@ import ../state/navigation
 import ./form_dialog { FormDialog }
 import ./words
 
-type Errand = start | rename | open
+type Errand = start | rename(old_name: Text) | open
 
 var errand: Errand? = none
 
@@ -23,7 +23,7 @@ pub view SeasonMenu() {
       <Icon name={icons.folder_open}/> <span class="wide-only">"Season"</span>
     }
     <MenuItem on.click={@errand = :start}>"Start a new season…"</MenuItem>
-    <MenuItem on.click={@errand = :rename}>"Rename this season…"</MenuItem>
+    <MenuItem on.click={@errand = :rename(club.season.name)}>"Rename this season…"</MenuItem>
     <MenuItem on.click={download()}>"Download this season"</MenuItem>
     <MenuItem on.click={@errand = :open}>"Open a season's file…"</MenuItem>
     <MenuItem on.click={load_sample()}>"Load the sample…"</MenuItem>
@@ -32,8 +32,8 @@ pub view SeasonMenu() {
 
 pub view SeasonDialogs() {
   match @errand {
-    some(:start) => <NameForm is_new={true}/>
-    some(:rename) => <NameForm is_new={false}/>
+    some(:start) => <NameForm old_name={none}/>
+    some(:rename(old_name)) => <NameForm key={old_name} old_name={old_name}/>
     some(:open) => <OpenDialog/>
     none => {}
   }
@@ -63,15 +63,21 @@ action load_sample() {
   }
 }
 
-view NameForm(is_new: Bool) {
-  var name: Text = if is_new { "" } else { club.season.name }
+view NameForm(old_name: Text?) {
+  var name: Text = old_name else ""
   var problem: Text? = none
+  live is_new = old_name is none
 
   fn save() {
+    if not @is_new and old_name != club.season.name {
+      @problem = "Not saved. Another tab has renamed or replaced this season."
+      return
+    }
+
     title: Text = unicode.trim(@name)
     @problem = words.name_problem(title, "season")
     if @problem is not none { return }
-    if is_new {
+    if @is_new {
       replace_season(Season(title))
     } else if club.change(it => it.name = copy title) {
       @errand = none
@@ -79,12 +85,12 @@ view NameForm(is_new: Bool) {
   }
 
   <FormDialog
-    title={if is_new { "New season" } else { "Rename season" }}
+    title={if @is_new { "New season" } else { "Rename season" }}
     problem={@problem}
     on.save={save()}
     on.close={@errand = none}
   >
-    if is_new { <p>{warning()}</p> }
+    if @is_new { <p>{warning()}</p> }
     <label>"Name" <input autofocus maxlength="60" value={edit @name}/></label>
   </FormDialog>
 }
