@@ -1,4 +1,5 @@
 // The season that's on trial, which is saved in the browser, and the history of changes to it.
+import router
 import storage
 import extra/undo { History }
 import widgets/toasts
@@ -16,6 +17,12 @@ pub live sheet = Scoresheet(@season)
 pub live is_unreadable = @saved.is_unreadable
 pub live can_undo = @history.can_undo()
 pub live can_redo = @history.can_redo()
+
+task guard_unsaved_season {
+  run while @saved.has_failed
+
+  await router.ask_before_leaving("Leave without downloading this season?")
+}
 
 // Makes one change that can be undone, or returns false if this tab was out of date. A `notice` says
 // what was done, and offers to undo it.

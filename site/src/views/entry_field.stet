@@ -1,4 +1,6 @@
 // The field for one boat's finish, with its buttons for a retirement and a duty.
+import router
+import widgets/toasts
 import ../rules/race { Boat, Entry, Race }
 import ../rules/timing { Misreading }
 import ../state/club
@@ -18,13 +20,25 @@ pub view EntryField(race: Race, boat: Boat, on.done) {
     show_saved_text()
   }
 
+  task guard_unsaved_text {
+    run while @unsaved is not none
+
+    on_exit(() => if @unsaved is some(typed) {
+      message = "{boat.name}'s finish in {race.name}, “{typed}”, wasn't saved."
+      toasts.show(message, kind: :warning, duration: 0s)
+    })
+
+    await router.ask_before_leaving("Leave without saving this finish?")
+  }
+
   fn record(next: Entry) {
     (race_id, boat_id) = (race.id, boat.id)
     if club.change(season => season.record(race_id, boat_id, next)) { show_saved_text() }
   }
 
-  fn enter(typed: Text) {
-    (@unsaved, @misreading) = (typed, none)
+  fn enter() {
+    typed = @unsaved else return
+    @misreading = none
     record(timing.read_entry(typed, race.start)) catch why { @misreading = why }
   }
 
@@ -36,9 +50,10 @@ pub view EntryField(race: Race, boat: Boat, on.done) {
       inputmode="decimal"
       autocomplete="off"
       value={@unsaved else @saved_text}
-      on.change={enter(value)}
-      on.keydown.enter.prevent={
-        enter(value)
+      on.input={@unsaved = value}
+      on.blur={enter()}
+      on.keydown.enter={
+        enter()
         if @unsaved is none { on.done() }
       }
     />

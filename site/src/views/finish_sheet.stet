@@ -50,7 +50,12 @@ pub view FinishSheet(race: Race) {
     view cell(row, field) {
       match field {
         "boat.name" => <BoatName boat={row.boat}/>
-        "finish" => <EntryField race={race} boat={row.boat} on.done={focus_after(row.boat)}/>
+        "finish" => <EntryField
+          key={(race.name, row.boat.name)}
+          race={race}
+          boat={row.boat}
+          on.done={focus_after(row.boat)}
+        />
         "points" => <strong>{row.points}</strong>
         else => <CellText text={@table.cell_text(row, field)}/>
       }
