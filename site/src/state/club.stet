@@ -24,8 +24,8 @@ task guard_unsaved_season {
   await router.ask_before_leaving("Leave without downloading this season?")
 }
 
-// Makes one change that can be undone, or returns false if this tab was out of date. A `notice` says
-// what was done, and offers to undo it.
+// Makes one change that can be undone, or returns false if this tab was out of date. A `notice`
+// says what was done, and offers to undo it.
 pub fn change(make_change: pure fn(edit Season), notice: Text? = none) -> ignorable Bool {
   if catch_up() { return false }
   before = copy @season

@@ -1,6 +1,6 @@
 import json
 import test_tabs { BrowserTab, css }
-import ../helpers { drop_file, open_race, open_season, pick, saved_season }
+import ../helpers { drop_file, open_race, open_season, pick, save_proposal, saved_season }
 import ../rules/examples { four_races }
 
 with test_tabs
@@ -69,4 +69,11 @@ test "each offer of Undo goes back to just before its own change, and is only ma
     if chosen is :load_sample | :open_file | :start_season { sweep(tab, chosen) }
     expect not tab.is_visible(offer)
   }
+}
+
+// Of the browser's areas, only :unsent outlasts a crash.
+test "a change is saved where a crash can't take it back" {
+  tab = open_season()
+  save_proposal(tab, "Even")
+  expect (tab.stored(:unsent, "season") else "").contains(`"Even"`)
 }
