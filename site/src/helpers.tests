@@ -10,7 +10,7 @@ import ./sample
 // shares, each of its four races counts once.
 pub fn open_season(season: Season = four_races()) -> BrowserTab {
   tab = open_tab("/")
-  tab.store(:local, "season", json.encode(season))
+  tab.store(:unsent, "season", json.encode(season))
   tab.store(:local, "rules", json.encode(rules(50, 25, 25)))
   tab
 }
@@ -23,12 +23,12 @@ pub fn open_sample(names: [Text], has_touch_screen: Bool = false) -> BrowserTab 
   tab = open_blank_tab()
   if has_touch_screen { tab.add_touch_screen() }
   tab.visit("/")
-  tab.store(:local, "season", json.encode(season))
+  tab.store(:unsent, "season", json.encode(season))
   tab
 }
 
 pub fn saved_season(tab: BrowserTab) -> Season? {
-  json.try_decode<Season>(try tab.stored(:local, "season"))
+  json.try_decode<Season>(try tab.stored(:unsent, "season"))
 }
 
 // For Firecrest, Patience, Long Shot, Jackdaw and Marigold.

@@ -12,7 +12,7 @@ with test_tabs
 fn miss_a_finish(tab: BrowserTab) -> Season {
   var season = saved_season(tab) else panic("a season is saved")
   season.record(season.races[0].id, 2, :finished(1200))
-  tab.store(:local, "season", json.encode(season), is_heard: false)
+  tab.store(:unsent, "season", json.encode(season), is_heard: false)
   season
 }
 
@@ -154,10 +154,10 @@ test "an open form saves just its own change, or refuses if another tab has chan
   set_time_limit(5m)
   (tab, form) = (open_season(), each(Change.edit_race, Change.edit_boat, Change.rename_season))
   for meddling in Meddling.all {
-    tab.store(:local, "season", json.encode(four_races()))
+    tab.store(:unsent, "season", json.encode(four_races()))
     begin(tab, form)
     var expected = meddled(meddling)
-    tab.store(:local, "season", json.encode(expected))
+    tab.store(:unsent, "season", json.encode(expected))
     expect tab.value("Name") == "Mine"
     tab.click("Save")
     if meddling.spoils == form {

@@ -81,7 +81,7 @@ test "however a finish's field goes, any text in it that wasn't saved is quoted 
     }
   }
 
-  if theirs != four_races() { tab.store(:local, "season", json.encode(theirs)) }
+  if theirs != four_races() { tab.store(:unsent, "season", json.encode(theirs)) }
   wait(20s)
   expect tab.count(css(".toast")) == if typed == "20:0" { 1 } else { 0 }
   expect tab.is_visible("Coot's finish in Race 1, “20:0”, wasn't saved.") == (typed == "20:0")

@@ -9,12 +9,16 @@ import ../sample
 
 var history = History<Season>.new(max_steps: 100)
 
-// Undoing past another tab's change would erase that tab's work.
-live saved = storage.slot("season", sample.gull_reach(), on.outside_change: forget_history())
+// Earlier versions of the page saved here. It's only read, until there's a season in `saved`.
+live earlier = storage.slot("season", sample.gull_reach())
+
+// Only :unsent outlasts a crash. Undoing past another tab's change would erase that tab's work.
+live saved =
+  storage.slot("season", @earlier.value, area: :unsent, on.outside_change: forget_history())
 
 pub live season = @saved.value
 pub live sheet = Scoresheet(@season)
-pub live is_unreadable = @saved.is_unreadable
+pub live is_unreadable = @saved.is_unreadable or (@saved.found is none and @earlier.is_unreadable)
 pub live can_undo = @history.can_undo()
 pub live can_redo = @history.can_redo()
 

@@ -1,5 +1,5 @@
 import json
-import test_tabs { BrowserTab, css }
+import test_tabs { BrowserTab, css, open_blank_tab }
 import ../helpers { drop_file, open_race, open_season, pick, save_proposal, saved_season }
 import ../rules/examples { four_races }
 
@@ -76,4 +76,14 @@ test "a change is saved where a crash can't take it back" {
   tab = open_season()
   save_proposal(tab, "Even")
   expect (tab.stored(:unsent, "season") else "").contains(`"Even"`)
+}
+
+test "a season that an earlier version saved is opened, and goes on from there" {
+  tab = open_blank_tab()
+  tab.store(:local, "season", json.encode(four_races()))
+  tab.visit("/")
+  expect tab.is_visible("Test season")
+  save_proposal(tab, "Even")
+  tab.reload()
+  expect tab.is_visible("Test season") and tab.is_visible("Try Even")
 }

@@ -57,7 +57,7 @@ test "some other file is refused" {
 
 test "the page says so if what was saved can't be read" {
   tab = open_season()
-  tab.store(:local, "season", "\{")
+  tab.store(:unsent, "season", "\{")
   tab.reload()
   expect tab.is_visible(
     "The season that was saved in this browser can't be read, so this is the sample."

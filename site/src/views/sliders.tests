@@ -45,9 +45,9 @@ test "the strip under the discards has the winner at each stop" {
 test "the discards' slider comes back to its place after a shorter season" {
   tab = open_season()
   tab.type("Discards per boat", "3")
-  tab.store(:local, "season", json.encode(three_boats()))
+  tab.store(:unsent, "season", json.encode(three_boats()))
   expect not tab.is_visible("The colors show who wins at each stop.")
-  tab.store(:local, "season", json.encode(four_races()))
+  tab.store(:unsent, "season", json.encode(four_races()))
   expect tab.is_visible("The colors show who wins at each stop.")
   expect tab.value("Discards per boat") == "3"
 }
@@ -60,7 +60,7 @@ fn open_larger_sample(idle_boats: Size) -> BrowserTab {
   }
 
   tab = open_tab("/")
-  tab.store(:local, "season", json.encode(season))
+  tab.store(:unsent, "season", json.encode(season))
   tab
 }
 
