@@ -1,5 +1,7 @@
-import test_tabs { css }
+import json
+import test_tabs { css, open_tab }
 import ../helpers { add_boat, drop_file, ladder, open_season, pick, save_proposal }
+import ../rules/examples { four_races }
 
 with test_tabs
 
@@ -62,4 +64,13 @@ test "the page says so if what was saved can't be read" {
   expect tab.is_visible(
     "The season that was saved in this browser can't be read, so this is the sample."
   )
+}
+
+test "what can't be read can be downloaded, to be mended" {
+  tab = open_tab("/")
+  damaged = json.encode(four_races()).replace("3000", "0")
+  tab.store(each(:unsent, :local), "season", damaged)
+  tab.reload()
+  tab.click("Download what was saved")
+  expect tab.downloads()[0].text() == damaged
 }
