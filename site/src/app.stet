@@ -8,18 +8,14 @@ import ./views/fleet_screen { FleetScreen }
 import ./views/masthead { Masthead }
 import ./views/races_screen { RacesScreen }
 import ./views/scorecard_screen { ScorecardScreen }
-import ./views/season_menu { SeasonDialogs }
+import ./views/season_menu { SeasonDialogs, UnreadableSeason }
 import ./views/trial_screen { TrialScreen }
 
 view Page() {
   <div>
     <Masthead/>
     <main class="gutters">
-      if club.is_unreadable {
-        <p class="alert danger" role="alert">
-          "The season that was saved in this browser can't be read, so this is the sample."
-        </p>
-      }
+      if club.is_unreadable { <UnreadableSeason/> }
       <tabs.Panel id="screens">
         match navigation.screen {
           :trial => <TrialScreen/>

@@ -22,6 +22,10 @@ pub live is_unreadable = @saved.is_unreadable or (@saved.found is none and @earl
 pub live can_undo = @history.can_undo()
 pub live can_redo = @history.can_redo()
 
+pub fn saved_text() -> Text {
+  Storage.get(:unsent, "season") else Storage.get(:local, "season") else ""
+}
+
 task guard_unsaved_season {
   run while @saved.has_failed
 
