@@ -40,3 +40,13 @@ test "after a reshuffle, the rows come to rest in the order of their ranks" {
     expect (rows[i].y - rows[i - 1].y - rows[i].height).abs() < 1.0
   }
 }
+
+test "a new proposal doesn't take over the arrows from one that was deleted" {
+  tab = open_season()
+  for name in ["Even", "Dropped"] { save_proposal(tab, name) }
+  tab.type("Compared with", "Dropped")
+  tab.click("Delete Dropped")
+  tab.type("Evening races", "80")
+  save_proposal(tab, "Midweek")
+  expect tab.texts(css(".movement")) == ["▲1", "", "▼2"]
+}
