@@ -1,5 +1,9 @@
-import test_tabs { css, wait }
+import json
+import test_tabs { css, open_tab, wait }
 import ../helpers { open_season, save_proposal }
+import ../rules/examples { four_races, rules }
+import ../rules/race { Boat }
+import ../rules/season { Proposal }
 
 with test_tabs
 
@@ -49,4 +53,27 @@ test "a new proposal doesn't take over the arrows from one that was deleted" {
   tab.type("Evening races", "80")
   save_proposal(tab, "Midweek")
   expect tab.texts(css(".movement")) == ["▲1", "", "▼2"]
+}
+
+test "once what was picked has gone, the standings are as they'd be in a new tab" {
+  var season = four_races()
+  for id in [7, 8] {
+    season.put_proposal(Proposal { id, name: "Plan {id}", rules: rules(100, 0, 0) })
+  }
+
+  tab = open_season(season: season)
+  if each(true, false) {
+    tab.click("Open Coot's season")
+  } else {
+    tab.type("Compared with", "Plan 8")
+  }
+
+  season.remove_boat(2)
+  season.remove_proposal(8)
+  tab.store(:unsent, "season", json.encode(season))
+  season.put_boat(Boat { id: 2, name: "Dunlin", handicap: 1 })
+  season.put_proposal(Proposal { id: 8, name: "Newcomer", rules: rules(0, 0, 100) })
+  tab.store(:unsent, "season", json.encode(season))
+  shown = css("dialog, #ladder li")
+  expect tab.texts(shown) == open_tab("/").texts(shown)
 }
