@@ -1,7 +1,7 @@
 // The rules that the sliders are set to, and the standings that follow from them.
 import storage
 import ../rules/report
-import ../rules/season { Rules }
+import ../rules/season { Proposal, Rules }
 import ../rules/shares { Kind, Percent }
 import ../sample
 import ./club
@@ -12,7 +12,8 @@ live saved = storage.slot("rules", sample.usual_rules)
 // step, means that sliding away and back leaves the other two as they were.
 var origin = sample.usual_rules.shares
 
-var baseline_id: Int? = none
+// This is the whole proposal, since the id of one that's deleted is used again.
+var chosen: Proposal? = none
 
 pub live rules = @saved.value
 pub live ranked = report.rank_fleet(club.sheet, @rules)
@@ -21,11 +22,13 @@ pub live verdict = report.verdict(@ranked)
 // The proposal that gains and losses of places are measured from. It's the first, until one is
 // chosen.
 pub live baseline =
-  club.season.proposals.first_where(it => it.id == @baseline_id) else club.season.proposals.first()
+  club.season.proposals.first_where(it => it == @chosen) else club.season.proposals.first()
 
 live baseline_ranked = @baseline.map(it => report.rank_fleet(club.sheet, it.rules)) else []
 
-pub fn compare_with(proposal_id: Int) { @baseline_id = proposal_id }
+pub fn compare_with(proposal_id: Int) {
+  @chosen = club.season.proposals.first_where(it => it.id == proposal_id)
+}
 
 pub fn places_gained(standing: report.Standing) -> Int {
   before = @baseline_ranked.first_where(it => it.boat.id == standing.boat.id) else return 0

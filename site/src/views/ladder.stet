@@ -10,6 +10,15 @@ import ./sails { BoatName }
 var open_boat_id: Int? = none
 
 pub view Ladder() {
+  live open_standing = trial.ranked.first_where(it => it.boat.id == @open_boat_id)
+
+  // Otherwise the logbook would open by itself for the next boat that gets this id.
+  task forget_removed_boat {
+    run while @open_standing is none
+
+    @open_boat_id = none
+  }
+
   <section class="panel" id="ladder">
     <header>
       <hgroup><h2>"Standings"</h2><p>"Lowest wins. Pick a boat for details."</p></hgroup>
@@ -26,7 +35,7 @@ pub view Ladder() {
       <p class="empty">"There's nothing to rank yet."</p>
     }
   </section>
-  if trial.ranked.first_where(it => it.boat.id == @open_boat_id) is some(standing) {
+  if @open_standing is some(standing) {
     <Logbook standing={standing} on.close={@open_boat_id = none}/>
   }
 }
