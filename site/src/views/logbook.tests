@@ -28,3 +28,9 @@ test "crediting a missed start can change the winner, and can be taken back" {
   tab.click("Ran Race 4")
   expect tab.texts(css(".logbook dd"))[..2] == ["2", "8.50"]
 }
+
+test "a boat's average place can be found with the keyboard" {
+  tab = open_season()
+  tab.press_in("Open Auk's season", "enter")
+  expect tab.has_text(css(".logbook"), "with an average place of 1.5")
+}
