@@ -151,3 +151,33 @@ test "the standings and the map's legend, which aren't tables, say what their fi
     }
   }
 }
+
+test "whatever a resting mouse is told, the keyboard can find too" {
+  set_time_limit(3m)
+  tab = open_season()
+  tab.type("Evening races", "80")
+  save_proposal(tab, "Midweek")
+
+  for at, name in tab.texts(css("#ladder .boat-name")).reversed() {
+    told = tab.name_of(css(".dot:nth-of-type({at + 1})"))
+    tab.press_in("Open {name}'s season", "enter")
+    expect tab.texts(css(".logbook .note")) == [told]
+    tab.press("escape")
+  }
+
+  for discards in 0..=3 {
+    told = tab.name_of(css(".winners g:nth-child({discards + 1}) rect"))
+    leader = tab.texts(css("#ladder .boat-name"))[0]
+    expect told == "{leader} wins with {discards}"
+    tab.press_in("Discards per boat", "right")
+  }
+
+  tab.type("Evening races", "0")
+  tab.press_in("Try Midweek", "enter")
+  expect tab.attribute(css(".shares"), "title") == "80% evenings, 10% weekends and 10% regatta"
+  expect tab.texts(css(".reading"))[..3] == ["80%", "10%", "10%"]
+
+  // Anything else that has a title needs its own lines above.
+  expect tab.count(css("main :is(:has(> title), [title])"))
+    == tab.count(css(".dot, .winners rect, .shares"))
+}
