@@ -13,7 +13,7 @@ pub data Duels { for_speed: Size = 0, for_turnout: Size = 0, level: Size = 0 }
 // A boat that never finished has no pace, and is left out.
 pub fn forms(ranked: [Standing]) -> List<Form> { ranked.filter_map(form_of) }
 
-fn form_of(standing: Standing) -> Form? {
+pub fn form_of(standing: Standing) -> Form? {
   finishes = standing.scores.filter(score => score.outcome is :finished(_))
   if finishes.is_empty() { return none }
   Form {

@@ -66,9 +66,7 @@ view Scatter(fleet: [Form]) {
       <Painted boat={form.boat} class="dot" transform="translate({x.round()} {y.round()})">
         <circle r="10"/>
         <text y="4" text-anchor="middle">"{form.rank}"</text>
-        <title>
-          "{form.boat.name}: turned up to {form.turnout}, with an average place of {words.short(form.pace)}"
-        </title>
+        <title>{words.form_text(form)}</title>
       </Painted>
     }
   </svg>

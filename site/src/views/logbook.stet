@@ -3,6 +3,7 @@ import fields
 import icons { Icon }
 import extra/data_table
 import widgets/dialog
+import ../rules/debate
 import ../rules/report { Score, Standing }
 import ../state/club
 import ./sails { BoatName }
@@ -57,6 +58,7 @@ pub view Logbook(standing: Standing, on.close) {
       <div><dt>"Total"</dt><dd>{standing.points.to_fixed(2)}</dd></div>
       <div><dt>"Handicap"</dt><dd>"{standing.boat.handicap}"</dd></div>
     </dl>
+    if debate.form_of(standing) is some(form) { <p class="note">{words.form_text(form)}</p> }
     <p class="credit">{explain_credit(standing)}</p>
     <Results standing={standing}/>
   </dialog.Sheet>

@@ -1,5 +1,6 @@
 // How the page writes points, places and names.
 import unicode
+import ../rules/debate { Form }
 import ../rules/race { Boat }
 import ../rules/season { Rules }
 import ../rules/shares { Shares }
@@ -35,6 +36,10 @@ pub fn division(shares: Shares) -> Text {
 
 pub fn rules_text(rules: Rules) -> Text {
   "{division(rules.shares)}, with {rules.discards.with_noun("discard", "discards")}"
+}
+
+pub fn form_text(form: Form) -> Text {
+  "{form.boat.name} turned up to {form.turnout.with_noun("race", "races")}, with an average place of {short(form.pace)}."
 }
 
 // Says what's wrong with the name of a new boat, race or the like, if anything is.
