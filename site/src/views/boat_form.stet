@@ -41,7 +41,9 @@ pub view BoatForm(original: Boat?, on.close) {
     <label>
       "Handicap factor"
       <input inputmode="decimal" aria-label="Handicap factor" value={edit @factor}/>
-      <small>"Such as 0.952. For a UK Portsmouth number, divide 1000 by it."</small>
+      <small>
+        "Such as 0.952, rounded to three decimal places. For a UK Portsmouth number, divide 1000 by it."
+      </small>
     </label>
   </FormDialog>
 }

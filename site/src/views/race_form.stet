@@ -74,8 +74,9 @@ fn build_race(details: Details, original: Race?) -> Race {
     else return Race { id: club.season.unused_id(), name, date, kind: details.kind, start }
 
   // The race as it is now has any finishes that another tab has entered since the form was opened.
-  before = club.season.races.first_where(it => it.id == opened.id and details_of(it) == details_of(opened))
-    else fail Problem { message: "Not saved. Another tab has changed or removed this race." }
+  before = club.season.races.first_where(
+    it => it.id == opened.id and details_of(it) == details_of(opened)
+  ) else fail Problem { message: "Not saved. Another tab has changed or removed this race." }
   Race { ..before, name, date, kind: details.kind }.with_start(start) catch _ {
     fail Problem { message: "That start doesn't fit the finishes that have been entered." }
   }
