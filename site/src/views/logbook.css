@@ -2,6 +2,7 @@
 header { display: flex; align-items: start; justify-content: space-between }
 hgroup { flex: 1; min-width: 0 }
 h2 { font-size: 1.6rem }
+.note { margin-bottom: 0.75rem; overflow-wrap: anywhere }
 .credit { padding: 0.6rem 0.8rem; border-radius: var(--radius); background: var(--success-soft) }
 .stats { display: grid; grid-template-columns: repeat(3, 1fr) }
 .logbook :global(table) { min-width: 0 }

@@ -42,13 +42,13 @@ pub view SeasonDialogs() {
 
 pub view UnreadableSeason() {
   <div class="alert danger" role="alert">
-    <p>"The season that was saved in this browser can't be read, so this is the sample."</p>
-    <p>"Your next change will take its place."</p>
-    <p>
+    <div>
+      <p>"The season that was saved in this browser can't be read, so this is the sample."</p>
+      <p>"Your next change will take its place."</p>
       <button on.click={Files.download(File([club.saved_text()], "Unreadable season.json"))}>
         "Download what was saved"
       </button>
-    </p>
+    </div>
   </div>
 }
 
