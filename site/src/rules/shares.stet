@@ -24,6 +24,15 @@ pub fn Shares.with_share(self, kind: Kind, share: Percent) -> Shares {
   claim result.share(kind) == share
   claim if share == @share(kind) { result == self }
 
+  // Each of the others gets its old part of the rest, to the nearest percent.
+  spec old_rest = 100 - @share(kind)
+  claim every other: Kind {
+    other == kind
+      or -old_rest
+        <= 2 * (result.share(other) * old_rest - @share(other) * (100 - share))
+        <= old_rest
+  }
+
   match kind {
     :evening => {
       (weekend, regatta) = divide(100 - share, @weekend, @regatta)

@@ -25,8 +25,10 @@ pub fn territories(sheet: Scoresheet, discards: Size) -> List<Territory> {
   claim every territory in result { not territory.divisions.is_empty() }
 
   // The map has no holes.
-  claim every shares in surveyed_divisions() {
-    any territory in result { territory.divisions.has(shares) }
+  claim every shares: Shares {
+    if is_on_grid(shares) {
+      any territory in result { territory.divisions.has(shares) }
+    }
   }
 
   var won = Map<Size?, List<Shares>>()
@@ -53,10 +55,29 @@ pub fn territories(sheet: Scoresheet, discards: Size) -> List<Territory> {
   found.sorted_by(territory => -territory.divisions.size)
 }
 
+spec fn is_on_grid(shares: Shares) -> Bool {
+  shares.evening % step == 0 and shares.weekend % step == 0
+}
+
 fn surveyed_divisions() -> List<Shares> {
+  claim every shares: Shares {
+    if is_on_grid(shares) { result.has(shares) }
+  }
+
   var grid = List<Shares>()
-  for evening in 0..=100 by step {
-    for weekend in 0..=100 - evening by step {
+  for row in 0..100 / step + 1 {
+    invariant every shares: Shares {
+      if is_on_grid(shares) and shares.evening < row * step { grid.has(shares) }
+    }
+
+    for column in 0..100 / step + 1 - row {
+      invariant every shares: Shares {
+        is_done = shares.evening < row * step
+          or (shares.evening == row * step and shares.weekend < column * step)
+        if is_on_grid(shares) and is_done { grid.has(shares) }
+      }
+
+      (evening, weekend) = (row * step, column * step)
       grid.push(Shares { evening, weekend, regatta: 100 - evening - weekend })
     }
   }
