@@ -9,17 +9,36 @@ opens on a made-up season, and has no server. It's written in Stet, whose pages 
     stet prove
     stet release        # writes the site to site/dist
 
+## Questions for the owner
+
+The brief doesn't settle these. The first can change who takes the trophy, so settle it before a vote.
+
+1. **Is a "bad result" the costliest after weighting, or the worst place?** Here it's the costliest. So
+   under the sample's "Long races first", Long Shot discards a second place, keeps an absence, and wins
+   by 5.51. If the worst places went, Firecrest would win by 14.8.
+2. **Should a compulsory race count when its kind has no share?** It's never discarded, but at 0% it
+   weighs nothing. Nor does it count if every starter retired.
+3. **Is a retirement a "sailed result"?** Here it is, and an absence isn't. So a sailor with several
+   duties can lose more by starting and retiring than by staying at home.
+4. **Should a boat that never sailed count in the fleet?** It does, so adding one makes every absence
+   cost a point more.
+5. **Should a very long time be questioned?** Any under 1,000 hours is taken. So a stopwatch's 52:10.45
+   that's typed as 52.10.45 or 52:10:45 is read as 52 hours.
+6. **What should giving a stopwatch race a start do?** Its times stay as elapsed times. If they were
+   really clock times, they have to be typed again.
+7. **Does a handicap need a fourth decimal place?** It has three, so a Portsmouth number is rounded.
+
 ## Using it
 
 - **Trial.** Slide the shares and the discards, or drag the ring over the trophy map, which is
   colored by who would win. Save the rules as a proposal, to compare its winner and margin with the
-  others'. Pick a boat to see how its total was reached, or to credit a missed start as a duty.
+  others'. Pick a boat to see its average place and how its total was reached, or to credit a missed
+  start as a duty.
 - **Scorecard** has every boat's points in every race, and downloads as CSV.
 - **Races** is where finishes are typed, by the clock or the stopwatch, and races are made compulsory.
   Its list says how many races there are, and marks the open one. It scrolls to that race when it's
-  opened or moves, or the list changes size.
-- **Fleet** has the boats and their handicaps. A boat's form won't save if another tab has changed or
-  removed that boat since it was opened.
+  opened or moves, or the list changes size. Times are whole seconds, so 52:10.45 is refused.
+- **Fleet** has the boats and their handicaps.
 - **The Season menu** starts your own season, and downloads or opens one as a file. The browser keeps
   one season. Its last 100 changes can be undone, until the page is reloaded or another tab changes it.
 
@@ -29,6 +48,17 @@ room on the trophy map is only in the map's legend.
 
 Each column of figures has its label at its head. Where rows become cards, each figure has that label
 beside or above it. In the scorecard, a boat's rank shares the column of its name.
+
+## Keeping people's work
+
+- The season is saved at each change, where it outlasts a crash of the browser. If what's saved can't be
+  read, it can be downloaded as it is, until the next change takes its place.
+- The form for a boat, a race or the season's name won't save if another tab has changed or removed what
+  it holds.
+- A tab that was asleep may show an old season. Asked for a change, it catches up and says so instead.
+- If a finish's field goes with text that wasn't saved, a notice quotes it.
+- The browser asks before the page is left with such text, an open form, or a season that it had no room
+  to save. A phone may not ask.
 
 ## The rules
 
@@ -74,8 +104,9 @@ calculation that finishes. One whose numbers overflowed would stop with an error
 
 **Totals**
 
-- Changing one share gives it the value that was asked for. Each kind's races weigh the same, and
-  together weigh in proportion to its share.
+- Changing one share gives it the value that was asked for. If the other two had anything, they divide
+  the rest as they did before, to the nearest percent.
+- Each kind's races weigh the same, and together weigh in proportion to its share.
 - A boat's total is exactly its weighted points from every compulsory race, and from each other race
   that it keeps. No compulsory race is marked as discarded.
 - A boat discards just as many results as the rules allow, short of a compulsory race or its last race
@@ -90,8 +121,8 @@ calculation that finishes. One whose numbers overflowed would stop with an error
 - If there are standings, there's a winner. The winners are just the boats with the lowest total, and
   the runners-up just those with the next lowest. The margin is a runner-up's total in the standings,
   less a winner's.
-- Each division that the trophy map tries is in a territory, whose boat is the sole winner under it. A
-  territory has no boat just where there's no sole winner. The same goes for the strip under the
+- Every division in steps of 2% is in a territory of the trophy map, whose boat is the sole winner under
+  it. A territory has no boat just where there's no sole winner. The same goes for the strip under the
   discards.
 - Given each boat's pace, turnout and rank, the pairs for speed and for turning up are counted rightly.
 
@@ -100,8 +131,10 @@ calculation that finishes. One whose numbers overflowed would stop with an error
 - Entering a result changes that boat's entry in that race, and nothing else. Adding, changing or
   removing a boat, a race or a proposal leaves the others alone, but a boat's results go with it.
 - No two boats have one id, and nor do two races or two proposals. A new id has no old results.
-- Correcting a start keeps each finish where it was on the clock. It's refused just when a finish would
-  no longer follow the start, or would take 1,000 hours or more.
+- Changing a start from one time to another keeps each finish where it was on the clock. It's refused
+  just when a finish would no longer follow the start, or would take 1,000 hours or more.
+
+That the page asks for the right change, and makes it to the newest season, is only tested.
 
 The proofs stop at the floats. A total, a weight or a margin that's shown is proved to come from the
 right exact numbers by its formula, but how near that comes to the exact answer is only tested. No
@@ -118,8 +151,8 @@ browser or a file is refused if it breaks one of those, or repeats an id in one 
   rounded. They're compared with a slow, separate scorer in site/src/rules/pencil.tests, and so are the
   ranks, the winners and the map. The seasons are drawn with up to nine boats of mixed handicaps, and a
   test sees that they have ties from rounding, two ties in one race, shared trophies and the like.
-- That the map tries each division once, and each boat's pace and turnout.
-- How the other two shares follow a slider, and reading typed times.
+- That the map tries no division twice, and each boat's pace and turnout.
+- How two shares that had nothing follow a slider, and reading typed times.
 - All that the page draws and does, including which season and rules it hands to the scoring, saving,
   undo, files and two tabs at once. The page tests read its figures back, mostly from a season that's
   worked by hand in site/src/rules/examples.tests. Some compare them with the slow scorer's, for up to
@@ -131,13 +164,15 @@ browser or a file is refused if it breaks one of those, or repeats an id in one 
   room.
 - That the open race is in sight in the list of races.
 
-The shares' type checks that they add up to 100.
-
 ## Limits
 
 The map tries the shares in steps of 2%, and the sliders move by 1%. So on a border, believe the
 standings. The map is redrawn when the discards change, which took about 30 ms for the sample, and
 half a second for 60 boats in 60 races. The page has only been tried in Chromium.
+
+That the season outlasts a crash was tried by hand. The tests only check where it's saved.
+
+A file that was edited by hand may give two boats one name, or leave a name blank, as no form would.
 
 The room that a name needs on the map is an estimate, so in a wide font two names there may touch.
 
