@@ -101,6 +101,17 @@ test "a tab that was asleep catches up and says so, and only then can it change 
   }
 }
 
+test "Enter in a tab that was asleep stays in its field, and a second Enter saves the finish" {
+  tab = open_season()
+  open_race(tab, "Race 1")
+  var season = miss_a_finish(tab)
+  enter(tab, "Auk", "49:00")
+  expect saved_season(tab) == season and tab.is_focused("Finish of Auk")
+  tab.press("enter")
+  season.record(season.races[0].id, 0, :finished(2940))
+  expect saved_season(tab) == season and tab.is_focused("Finish of Brant")
+}
+
 test "renaming a race doesn't take back the kind that another tab gave it meanwhile" {
   (first, second) = (open_season(), open_tab("/"))
   for tab in [first, second] {

@@ -4,6 +4,7 @@ import test_tabs { css, wait }
 import ./helpers { add_boat, enter, open_race, open_season, pick, save_proposal }
 import ./rules/examples { four_races }
 import ./rules/race { Boat }
+import ./rules/season { Season }
 
 with test_tabs
 
@@ -85,4 +86,15 @@ test "however a finish's field goes, any text in it that wasn't saved is quoted 
   wait(20s)
   expect tab.count(css(".toast")) == if typed == "20:0" { 1 } else { 0 }
   expect tab.is_visible("Coot's finish in Race 1, “20:0”, wasn't saved.") == (typed == "20:0")
+}
+
+test "a season that the browser has no room for can still be changed, undone and downloaded" {
+  tab = open_season()
+  tab.set_storage_full(true)
+  for name in ["First", "Second", "Third"] { save_proposal(tab, name) }
+  tab.click("Undo the last change")
+  pick(tab, "Download this season")
+  season = json.decode<Season>(tab.downloads()[0].text())
+  expect season.proposals.map(it => it.name) == ["First", "Second"]
+  expect tab.browser_messages().is_empty()
 }

@@ -6,7 +6,7 @@ import ../rules/timing { Misreading }
 import ../state/club
 
 pub view EntryField(race: Race, boat: Boat, on.done) {
-  // Text that couldn't be read or saved stays in the field, to be mended or entered again.
+  // What's typed stays in the field until it has been read and saved.
   var unsaved: Text? = none
   var misreading: Misreading? = none
   live entry = race.entry(boat.id)

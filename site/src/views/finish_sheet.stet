@@ -50,6 +50,7 @@ pub view FinishSheet(race: Race) {
     view cell(row, field) {
       match field {
         "boat.name" => <BoatName boat={row.boat}/>
+        // The key keeps typed text from passing to another race or boat that gets the same id.
         "finish" => <EntryField
           key={(race.name, row.boat.name)}
           race={race}
