@@ -111,6 +111,42 @@ pub fn enter(tab: BrowserTab, boat: Str, finish: Str) {
   tab.press("enter")
 }
 
+// Adds a race that has no start, and types each boat's finish.
+pub fn add_stopwatch_race(tab: BrowserTab, name: Str, finishes: [(Text, Text)]) {
+  tab.click("Races")
+  tab.click("Add a race")
+  tab.type("Name", name)
+  tab.click("Save")
+  for (boat, finish) in finishes { enter(tab, boat, finish) }
+}
+
+// Opens the sample, and adds a race whose clock times were typed before it had its start.
+pub fn open_frostbite() -> BrowserTab {
+  tab = open_tab("/")
+  add_stopwatch_race(tab, "Frostbite", [
+    ("Firecrest", "19:22:45"),
+    ("Patience", "19:34:28"),
+    ("Tern Again", "19:39:53"),
+    ("Long Shot", "RET"),
+    ("Marigold", "DUTY"),
+  ])
+  tab
+}
+
+// Saves the open race's form with this start, and with any answer to its question.
+pub fn set_start(tab: BrowserTab, start: Str, answer: Str? = none) {
+  tab.click("Edit this race")
+  tab.type("Start time", start)
+  if answer is some(label) { tab.click(label) }
+  tab.click("Save")
+}
+
+// A boat's finish on the open race's sheet, and then its elapsed and corrected times and points.
+pub fn sheet_row(tab: BrowserTab, boat: Str) -> List<Text> {
+  row = "#race tr:has([aria-label='Finish of {boat}'])"
+  [tab.value("Finish of {boat}")] + tab.texts(css("{row} td:nth-child(n + 3):not(:nth-child(4)) > *"))
+}
+
 // Picks an item of the Season menu.
 pub fn pick(tab: BrowserTab, item: Str) {
   tab.click("Season")

@@ -1,16 +1,10 @@
 import test_tabs { BrowserTab, css, open_tab }
-import ../helpers { enter, is_inside, ladder, open_race, open_sample, open_season, yacht_names }
+import ../helpers { enter, is_inside, ladder, open_race, open_sample, open_season, set_start, yacht_names }
 import ../rules/examples { four_races }
 
 with test_tabs
 
 fn points(tab: BrowserTab) -> List<Text> { tab.texts(css("#race td strong")) }
-
-fn set_start(tab: BrowserTab, start: Str) {
-  tab.click("Edit this race")
-  tab.type("Start time", start)
-  tab.click("Save")
-}
 
 test "a finish is corrected and scored at once, and Enter goes on to the next boat" {
   tab = open_season()
