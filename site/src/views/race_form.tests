@@ -1,6 +1,11 @@
 // Giving a race a start keeps every finish as it was meant, or changes nothing at all.
-import test_tabs { css }
-import ../helpers { open_frostbite, saved_season, set_start, sheet_row }
+import json
+import random
+import test_tabs { BrowserTab, css }
+import ../helpers { one_race, open_frostbite, open_season, saved_season, set_start, sheet_row }
+import ../rules/race { Entry, Race, Start }
+import ../rules/season { Season }
+import ../rules/timing
 
 with test_tabs
 
@@ -24,4 +29,80 @@ test "clock times that were typed before the start read as they did, and one Und
   expect saved_season(tab) == before and tab.has_text(css("#race hgroup"), "timed by stopwatch")
   expect ["Firecrest", "Patience", "Tern Again"].map(boat => sheet_row(tab, boat)[3])
     == ["3", "2", "1"]
+}
+
+const boats: List<Text> = ["Auk", "Brant", "Coot"]
+const evening: Start = 18 * 3600
+
+// Its finishes are on both sides of six in the evening, if they're taken for clock times.
+fn drawn_race(seed: Int, start: Start?) -> Season {
+  entries: List<Entry> = [
+    :retired,
+    :on_duty,
+    :absent,
+    :finished(3000),
+    :finished(evening),
+    :finished(evening + 1),
+    :finished(25 * 3600),
+  ]
+
+  var rng = random.new(seed)
+  var season = one_race(boats.map(name => (name, entries[rng.below(entries.size)])))
+  season.put_race(Race { ..season.races[0], start })
+  season
+}
+
+// Each boat's Finish or Elapsed. A boat that has no time gives its code.
+fn column(tab: BrowserTab, is_elapsed: Bool) -> List<Text> {
+  boats.map(boat => {
+    row = sheet_row(tab, boat)
+    row[if is_elapsed and row.size == 4 { 1 } else { 0 }]
+  })
+}
+
+test "whatever is done to a start, each finish is kept as it was meant, or nothing changes" {
+  set_time_limit(5m)
+  (old_start, new_start, answer) = each<(Start?, Start?, Text?)>(
+    (none, evening, "Clock times"),
+    (none, evening, "Elapsed times"),
+    (none, none, none),
+    (evening - 600, evening, none),
+    (evening, none, none),
+  )
+  tab = open_season()
+  tab.click("Races")
+  var outcomes = Set<(Bool, Bool)>()
+  for seed in 0..12 {
+    season = drawn_race(seed, old_start)
+    tab.store(:unsent, "season", json.encode(season))
+    finishes = season.races[0].entries.values().filter(entry => entry is :finished(_))
+    is_asked = answer is not none and not finishes.is_empty()
+    is_elapsed = new_start is none or answer == "Elapsed times"
+    meant = column(tab, is_elapsed)
+
+    set_start(tab, new_start.map(gun => timing.time_text(gun)) else "")
+    expect tab.is_visible("Clock times") == is_asked
+    if is_asked and answer is some(label) {
+      expect saved_season(tab) == season
+      tab.click(label)
+      tab.click("Save")
+    }
+
+    too_early = boats.filter(
+      boat => is_asked and not is_elapsed and sheet_row(tab, boat)[0] is "0:50:00" | "18:00:00"
+    )
+    if too_early.is_empty() {
+      expect tab.count(css("dialog")) == 0 and saved_season(tab)?.races[0].start == new_start
+    } else {
+      expect too_early.any(boat => tab.has_text(css("dialog [role=alert]"), boat))
+      expect saved_season(tab) == season
+      tab.click("Cancel")
+    }
+
+    expect column(tab, is_elapsed) == meant
+    outcomes.add((is_asked, too_early.is_empty()))
+  }
+
+  // The races that are drawn include one with no finish, one that fits and one that doesn't.
+  if answer == "Clock times" { expect outcomes.size == 3 }
 }
