@@ -24,9 +24,7 @@ The brief doesn't settle these. The first can change who takes the trophy, so se
    cost a point more.
 5. **Should a very long time be questioned?** Any under 1,000 hours is taken. So a stopwatch's 52:10.45
    that's typed as 52.10.45 or 52:10:45 is read as 52 hours.
-6. **What should giving a stopwatch race a start do?** Its times stay as elapsed times. If they were
-   really clock times, they have to be typed again.
-7. **Does a handicap need a fourth decimal place?** It has three, so a Portsmouth number is rounded.
+6. **Does a handicap need a fourth decimal place?** It has three, so a Portsmouth number is rounded.
 
 ## Using it
 
@@ -48,6 +46,16 @@ room on the trophy map is only in the map's legend.
 
 Each column of figures has its label at its head. Where rows become cards, each figure has that label
 beside or above it. In the scorecard, a boat's rank shares the column of its name.
+
+## Misread finishes
+
+- When a stopwatch race that has finishes is given a start, its form asks whether they're clock times or
+  elapsed times, and won't save until it's told. No other edit of a race asks this.
+- With clock times, each Finish reads as it did. With elapsed times, each Elapsed does. The answer goes
+  for all the race's finishes, even one that another tab enters while the form is open. Retirements,
+  duties and absences stay, and one Undo takes the whole edit back.
+- If a clock time wouldn't follow the start, the whole edit is refused, and the first such boat is named.
+  A stopwatch race reads 19:22 as 0:19:22, so a clock time that had no seconds has to be typed again.
 
 ## Keeping people's work
 
@@ -133,6 +141,10 @@ calculation that finishes. One whose numbers overflowed would stop with an error
 - No two boats have one id, and nor do two races or two proposals. A new id has no old results.
 - Changing a start from one time to another keeps each finish where it was on the clock. It's refused
   just when a finish would no longer follow the start, or would take 1,000 hours or more.
+- Giving a start to a stopwatch race that one of the fleet finished keeps each boat's time as it was
+  said to be meant, on the clock or as elapsed, and keeps every retirement, duty and absence. It's
+  refused just when that wasn't said, or a clock time wouldn't follow the start. A boat that the refusal
+  names has such a time.
 
 That the page asks for the right change, and makes it to the newest season, is only tested.
 

@@ -52,7 +52,7 @@ h2 { margin: 0; font-family: var(--font-heading); letter-spacing: 0 }
 }
 
 .actions { display: inline-flex; gap: 0.25rem }
-.toast { overflow-wrap: anywhere }
+.toast, .alert { overflow-wrap: anywhere }
 
 .panel > header {
   display: flex;

@@ -144,7 +144,8 @@ pub fn set_start(tab: BrowserTab, start: Str, answer: Str? = none) {
 // A boat's finish on the open race's sheet, and then its elapsed and corrected times and points.
 pub fn sheet_row(tab: BrowserTab, boat: Str) -> List<Text> {
   row = "#race tr:has([aria-label='Finish of {boat}'])"
-  [tab.value("Finish of {boat}")] + tab.texts(css("{row} td:nth-child(n + 3):not(:nth-child(4)) > *"))
+  [tab.value("Finish of {boat}")]
+    + tab.texts(css("{row} td:nth-child(n + 3):not(:nth-child(4)) > *"))
 }
 
 // Picks an item of the Season menu.

@@ -29,3 +29,19 @@ test "going to or from a stopwatch keeps the elapsed times" {
   expect race_with(:finished(1000), start: 36000).with_start(none) == race_with(:finished(1000))
   expect race_with(:finished(1000)).with_start(36000) == race_with(:finished(1000), start: 36000)
 }
+
+test "a stopwatch race that has a finish only takes a start once it's told what was meant" {
+  race = race_with(:finished(37000))
+  expect race.retimed(36000, none, [boat]) fails MeaningNeeded {}
+  expect race.retimed(36000, :clock_times, [boat]) == race_with(:finished(1000), start: 36000)
+  expect race.retimed(36000, :elapsed_times, [boat]) == race_with(:finished(37000), start: 36000)
+  expect race.retimed(each(37000, 37001), :clock_times, [boat]) fails EarlyClockTime { boat }
+}
+
+test "a finish for a boat that was cut out of the season's file neither asks nor refuses" {
+  var race = race_with(:on_duty)
+  race.entries[99] = :finished(1000)
+  expect race.retimed(36000, none, [boat]).start == 36000
+  race.entries[boat.id] = :finished(37000)
+  expect race.retimed(36000, :clock_times, [boat]).entry(boat.id) == :finished(1000)
+}

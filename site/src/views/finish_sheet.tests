@@ -1,5 +1,7 @@
 import test_tabs { BrowserTab, css, open_tab }
-import ../helpers { enter, is_inside, ladder, open_race, open_sample, open_season, set_start, yacht_names }
+import ../helpers {
+  enter, is_inside, ladder, open_race, open_sample, open_season, set_start, yacht_names,
+}
 import ../rules/examples { four_races }
 
 with test_tabs
@@ -59,7 +61,7 @@ test "a duty earns the average of the sailed races, and a second press takes it 
 test "a race with a start takes finishes by the clock, which stay put when the start is mended" {
   tab = open_season()
   open_race(tab, "Race 1")
-  set_start(tab, "18:00")
+  set_start(tab, "18:00", answer: "Elapsed times")
   enter(tab, "Coot", "18:30:00")
   expect points(tab) == ["1", "2", "3"]
   set_start(tab, "18:20")

@@ -1,8 +1,11 @@
 // Giving a race a start keeps every finish as it was meant, or changes nothing at all.
 import json
 import random
-import test_tabs { BrowserTab, css }
-import ../helpers { one_race, open_frostbite, open_season, saved_season, set_start, sheet_row }
+import test_tabs { BrowserTab, css, open_tab }
+import ../helpers {
+  add_stopwatch_race, enter, one_race, open_frostbite, open_race, open_season, saved_season,
+  set_start, sheet_row,
+}
 import ../rules/race { Entry, Race, Start }
 import ../rules/season { Season }
 import ../rules/timing
@@ -29,6 +32,61 @@ test "clock times that were typed before the start read as they did, and one Und
   expect saved_season(tab) == before and tab.has_text(css("#race hgroup"), "timed by stopwatch")
   expect ["Firecrest", "Patience", "Tern Again"].map(boat => sheet_row(tab, boat)[3])
     == ["3", "2", "1"]
+}
+
+test "a clock time that wouldn't follow the start refuses the whole edit, and its boat is named" {
+  set_time_limit(3m)
+  tab = open_frostbite()
+  before = saved_season(tab)
+  tab.click("Edit this race")
+  tab.type("Name", "Icicle")
+  tab.type("Start time", "19:22:45")
+  tab.click("Clock times")
+  tab.click("Save")
+  expect tab.texts(css("dialog [role=alert]"))
+    == ["Not saved. Firecrest's finish, 19:22:45, wouldn't follow that start."]
+  tab.click("Cancel")
+  expect saved_season(tab) == before and tab.texts(css("#race h2")) == ["Frostbite"]
+  expect tab.has_text(css("#race hgroup"), "timed by stopwatch")
+
+  // The answer went with the form.
+  set_start(tab, "18:30")
+  expect not tab.is_checked("Clock times") and saved_season(tab) == before
+}
+
+test "elapsed times are kept, and no later change of the start asks about them" {
+  set_time_limit(3m)
+  tab = open_tab("/")
+  add_stopwatch_race(tab, "Frostbite", [("Firecrest", "52:45"), ("Patience", "1:04:28")])
+  set_start(tab, "18:30", answer: "Elapsed times")
+  expect sheet_row(tab, "Firecrest") == ["19:22:45", "0:52:45", "0:54:58", "1"]
+  expect sheet_row(tab, "Patience") == ["19:34:28", "1:04:28", "0:56:21", "2"]
+  set_start(tab, "18:35")
+  expect sheet_row(tab, "Firecrest")[..2] == ["19:22:45", "0:47:45"]
+  expect sheet_row(tab, "Patience")[..2] == ["19:34:28", "0:59:28"]
+  set_start(tab, "")
+  expect sheet_row(tab, "Firecrest")[..2] == ["0:47:45", "0:47:45"]
+  expect sheet_row(tab, "Patience")[..2] == ["0:59:28", "0:59:28"]
+
+  add_stopwatch_race(tab, "Icicle", [("Marigold", "DUTY")])
+  set_start(tab, "18:30")
+  expect tab.has_text(css("#race hgroup"), "started at 18:30:00")
+}
+
+test "a form that's open asks about a race's first finish, when another tab enters it" {
+  set_time_limit(3m)
+  (first, second) = (open_season(), open_tab("/"))
+  add_stopwatch_race(first, "Frostbite", [])
+  first.click("Edit this race")
+  first.type("Start time", "18:30")
+  expect not first.is_visible("Clock times")
+  open_race(second, "Frostbite")
+  enter(second, "Auk", "19:22:45")
+  first.click("Save")
+  expect second.has_text(css("#race hgroup"), "timed by stopwatch")
+  first.click("Clock times")
+  first.click("Save")
+  expect sheet_row(second, "Auk") == ["19:22:45", "0:52:45", "0:52:45", "1"]
 }
 
 const boats: List<Text> = ["Auk", "Brant", "Coot"]
