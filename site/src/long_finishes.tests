@@ -1,6 +1,10 @@
 // No finish of 12 hours or more counts toward the trophy without the page saying so.
+import json
+import random
 import test_tabs { BrowserTab, css, open_tab }
-import ./helpers { enter, open_race, sheet_row }
+import ./helpers { drop_file, enter, open_race, open_season, pick, sheet_row }
+import ./rules/draw
+import ./rules/season { Season }
 
 with test_tabs
 
@@ -43,4 +47,50 @@ test "a stopwatch's time that's typed as a clock time is scored, but is marked u
   enter(tab, "Firecrest", "19:22:45")
   expect marked_boats(tab) == [] and noted_races(tab) == []
   expect tab.is_visible("4.86 points ahead of Marigold")
+}
+
+// Some of its finishes are moved to either side of 12 hours, whatever the boat's handicap.
+fn drawn_season(seed: Int) -> Season {
+  var rng = random.new(seed)
+  var season = draw.season_of_size(edit rng, 4, 4)
+  for seconds in [43_199, 43_200, 43_199, 43_201, 3_599_999] {
+    (race_id, boat_id) = (season.races[rng.below(4)].id, season.boats[rng.below(4)].id)
+    season.record(race_id, boat_id, :finished(seconds))
+  }
+
+  season
+}
+
+type Arrival = other_tab | reload | file
+
+test "however a season arrives, just its finishes of 12 hours or more are marked, and their races named" {
+  set_time_limit(5m)
+  (tab, arrival) = (open_season(), each(Arrival.all))
+  for seed in 0..3 {
+    season = drawn_season(3 * Int(arrival) + seed)
+    if arrival is :file {
+      pick(tab, "Open a season's file…")
+      drop_file(tab, json.encode(season))
+    } else {
+      tab.store(:unsent, "season", json.encode(season))
+      if arrival is :reload { tab.reload() }
+    }
+
+    var to_name = List<Text>()
+    for race in season.calendar() {
+      slow = season.boats.filter(
+        boat => race.entry(boat.id) is :finished(seconds) and seconds / 3600 >= 12
+      )
+      open_race(tab, race.name)
+      expect marked_boats(tab) == slow.map(boat => boat.name)
+      if not slow.is_empty() { to_name.push(race.name) }
+    }
+
+    expect noted_races(tab) == to_name
+    for at, name in to_name {
+      tab.click(if at % 2 == 0 { "Scorecard" } else { "Trial" })
+      tab.click(css(".long-finishes button", text: name))
+      expect tab.texts(css("#race h2")) == [name]
+    }
+  }
 }
