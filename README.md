@@ -22,9 +22,7 @@ The brief doesn't settle these. The first can change who takes the trophy, so se
    duties can lose more by starting and retiring than by staying at home.
 4. **Should a boat that never sailed count in the fleet?** It does, so adding one makes every absence
    cost a point more.
-5. **Should a very long time be questioned?** Any under 1,000 hours is taken. So a stopwatch's 52:10.45
-   that's typed as 52.10.45 or 52:10:45 is read as 52 hours.
-6. **Does a handicap need a fourth decimal place?** It has three, so a Portsmouth number is rounded.
+5. **Does a handicap need a fourth decimal place?** It has three, so a Portsmouth number is rounded.
 
 ## Using it
 
@@ -56,6 +54,11 @@ beside or above it. In the scorecard, a boat's rank shares the column of its nam
   duties and absences stay, and one Undo takes the whole edit back.
 - If a clock time wouldn't follow the start, the whole edit is refused, and the first such boat is named.
   A stopwatch race reads 19:22 as 0:19:22, so a clock time that had no seconds has to be typed again.
+- A finish whose elapsed time is 12 hours or more is saved and scored like any other, since some races
+  run overnight, but its row says "12 hours or more". Trial and Scorecard each have a note that names
+  those races and opens them, even if the result is discarded or has no weight. Times under 1,000 hours
+  are taken, so a stopwatch's 52.10.45 is saved as 52:10:45, and marked.
+- **Shorter slips aren't caught.** A finish that's wrong, but under 12 hours, gets no remark.
 
 ## Keeping people's work
 
@@ -133,6 +136,11 @@ calculation that finishes. One whose numbers overflowed would stop with an error
   it. A territory has no boat just where there's no sole winner. The same goes for the strip under the
   discards.
 - Given each boat's pace, turnout and rank, the pairs for speed and for turning up are counted rightly.
+
+**Long finishes**
+
+- The races that are found for the note are just those in which one of the fleet took 12 hours or more,
+  so no such finish is scored in a race that isn't found. Drawing the note and the marks is only tested.
 
 **Changes to a season**
 

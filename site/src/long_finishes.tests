@@ -2,7 +2,10 @@
 import json
 import random
 import test_tabs { BrowserTab, css, open_tab }
-import ./helpers { drop_file, enter, open_race, open_season, pick, sheet_row }
+import ./helpers {
+  drop_file, enter, is_inside, layout_widths, open_frostbite, open_race, open_season, pick,
+  set_start, sheet_row,
+}
 import ./rules/draw
 import ./rules/season { Season }
 
@@ -49,6 +52,63 @@ test "a stopwatch's time that's typed as a clock time is scored, but is marked u
   expect tab.is_visible("4.86 points ahead of Marigold")
 }
 
+test "the mark can be read in any layout, and outlasts a reload and a file" {
+  set_time_limit(3m)
+  tab = open_tab("/")
+  open_race(tab, "Wednesday 1")
+  enter(tab, "Firecrest", "52:45")
+  for width in layout_widths[..] + [820, 1360] {
+    tab.resize(width, 3000)
+    (words, cell) =
+      (tab.bounding_box(css(".badge", text: mark)), tab.bounding_box(css("td:has(.badge)")))
+    expect is_inside(words, cell)
+      and not words.overlaps(tab.bounding_box(css("td:has(.badge) .entry")))
+    expect not tab.overflows_horizontally(css("html, :has(> table), td, .badge"))
+  }
+
+  tab.reload()
+  expect noted_races(tab) == ["Wednesday 1"] and tab.is_visible("5.92 points ahead of Marigold")
+  pick(tab, "Download this season")
+  pick(tab, "Load the sample…")
+  tab.click("Load it")
+  expect noted_races(tab) == []
+  pick(tab, "Open a season's file…")
+  drop_file(tab, tab.downloads()[0].text())
+  expect noted_races(tab) == ["Wednesday 1"] and tab.is_visible("5.92 points ahead of Marigold")
+  tab.click("Wednesday 1")
+  expect marked_boats(tab) == ["Firecrest"]
+}
+
+test "the mark begins at 12 hours elapsed, by the clock or the stopwatch" {
+  set_time_limit(3m)
+  tab = open_tab("/")
+  expect noted_races(tab) == []
+  open_race(tab, "Wednesday 1")
+  enter(tab, "Firecrest", "30:29:59")
+  expect sheet_row(tab, "Firecrest")[1..3] == ["11:59:59", "12:30:13"] and marked_boats(tab) == []
+  enter(tab, "Firecrest", "30:30:00")
+  expect marked_boats(tab) == ["Firecrest"]
+  set_start(tab, "")
+  enter(tab, "Patience", "52.10.45")
+  expect sheet_row(tab, "Patience")[0] == "52:10:45"
+    and marked_boats(tab) == ["Firecrest", "Patience"]
+}
+
+test "clock times with no start are marked until it's given, and again if that's undone" {
+  set_time_limit(3m)
+  tab = open_frostbite()
+  finishers: List<Text> = ["Firecrest", "Patience", "Tern Again"]
+  expect finishers.map(boat => sheet_row(tab, boat)[3]) == ["3", "2", "1"]
+  expect marked_boats(tab) == finishers and noted_races(tab) == ["Frostbite"]
+  tab.click("Frostbite")
+  set_start(tab, "18:30", answer: "Clock times")
+  expect marked_boats(tab) == [] and noted_races(tab) == []
+  tab.click("Undo the last change")
+  expect noted_races(tab) == ["Frostbite"]
+  tab.click("Frostbite")
+  expect marked_boats(tab) == finishers
+}
+
 // Some of its finishes are moved to either side of 12 hours, whatever the boat's handicap.
 fn drawn_season(seed: Int) -> Season {
   var rng = random.new(seed)
@@ -93,4 +153,16 @@ test "however a season arrives, just its finishes of 12 hours or more are marked
       expect tab.texts(css("#race h2")) == [name]
     }
   }
+}
+
+test "a press on a lower row's button isn't lost when the mark moves it from under the pointer" {
+  set_time_limit(3m)
+  tab = open_tab("/")
+  tab.resize(1360, 900)
+  tab.click("Races")
+  tab.type("Finish of Firecrest", "31:00:00")
+  tab.point_at("Retired: Patience", 10.0, 10.0)
+  tab.pointer_down()
+  tab.pointer_up()
+  expect marked_boats(tab) == ["Firecrest"] and tab.value("Finish of Patience") == "RET"
 }

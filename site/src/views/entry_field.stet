@@ -1,9 +1,11 @@
 // The field for one boat's finish, with its buttons for a retirement and a duty.
 import router
 import widgets/toasts
+import ../rules/long_finishes
 import ../rules/race { Boat, Entry, Race }
 import ../rules/timing { Misreading }
 import ../state/club
+import ./long_finish { LongFinishMark }
 
 pub view EntryField(race: Race, boat: Boat, on.done) {
   // What's typed stays in the field until it has been read and saved.
@@ -57,17 +59,22 @@ pub view EntryField(race: Race, boat: Boat, on.done) {
         if @unsaved is none { on.done() }
       }
     />
+    // A press enters the finish that was being typed, whose mark may move this row from under the
+    // pointer. With both of the pointer's handlers, the button holds on to it and still gets the click.
     for (label, code) in [("Retired", Entry.retired), ("Duty", Entry.on_duty)] key label {
       <button
         class="ghost small"
         aria-label="{label}: {boat.name}"
         aria-pressed={@entry == code}
+        on.pointerdown={}
+        on.pointermove={}
         on.click={record(if @entry == code { :absent } else { code })}
       >
         {label}
       </button>
     }
   </div>
+  if long_finishes.is_long(@entry) { <LongFinishMark/> }
   if @misreading is some(why) {
     <small class="danger" role="alert">"Not saved. {explain(why, race.start is not none)}"</small>
   }

@@ -9,6 +9,7 @@ import ../rules/report { Standing }
 import ../state/club
 import ../state/navigation
 import ../state/trial
+import ./long_finish { LongFinishNote }
 import ./sails { BoatName }
 import ./score_chip { CompulsoryMark, ScoreChip, ScoreKey }
 import ./words
@@ -39,6 +40,7 @@ pub view ScorecardScreen() {
     is_paged: false,
   )
 
+  <LongFinishNote/>
   <section class="panel" id="scorecard">
     <header>
       <hgroup>

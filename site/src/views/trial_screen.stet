@@ -2,6 +2,7 @@
 import ./banner { Banner }
 import ./debate_panel { DebatePanel }
 import ./ladder { Ladder }
+import ./long_finish { LongFinishNote }
 import ./proposals { Proposals }
 import ./sliders { Sliders }
 import ./small_print { SmallPrint }
@@ -9,6 +10,7 @@ import ./trophy_map { TrophyMap }
 
 pub view TrialScreen() {
   <Banner/>
+  <LongFinishNote/>
   <div class="bench">
     <Sliders/>
     <Ladder/>
