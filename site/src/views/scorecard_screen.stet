@@ -79,7 +79,8 @@ view RaceHeader(race: Race) {
       on.click={navigation.show_race(race.id)}
     >
       if race.is_compulsory { <CompulsoryMark/> }
-      " {race.name}"
+      " "
+      <span>{race.name}</span>
     </button>
   </th>
 }
