@@ -1,10 +1,9 @@
 // Wherever boats are listed, each one's whole name can be read. `texts` gives a name even if it's
 // cut off, so these tests measure where it's drawn.
-import random
 import test_tabs { BrowserTab, css }
 import ./helpers {
-  is_inside, ladder, layout_widths, one_race, open_sample, open_season, readable_names,
-  save_proposal, yacht_names,
+  drawn_names, is_anything_cut, is_inside, ladder, layout_widths, one_race, open_sample,
+  open_season, readable_names, save_proposal, yacht_names,
 }
 
 with test_tabs
@@ -67,26 +66,6 @@ test "the scorecard's names stay in view while its races scroll" {
   last_race = tab.bounding_box(css("#scorecard th:last-child"))
   expect is_inside(last_race, tab.bounding_box(css("#scorecard")))
   expect tab.bounding_boxes(css(".boat-name")) == before
-}
-
-// Ten names of 40 characters, which is the most that the form allows. Each has one more space than
-// the one before.
-fn drawn_names(letters: Str) -> List<Text> {
-  var rng = random.new(1), names = List<Text>()
-  for spaces in 0..10 {
-    var bytes = List.filled_by(40, _ => letters[rng.below(letters.size)])
-    for gap in 1..=spaces { bytes[gap * 40 / (spaces + 1) - rng.below(3)] = ' ' }
-    names.push(bytes.utf8_lossy())
-  }
-
-  names
-}
-
-// Whether anything on the page holds more than it has room for, whichever view drew it.
-fn is_anything_cut(tab: BrowserTab) -> Bool {
-  tab.overflows_horizontally(
-    css("html, section, .toast, td, li, p, h2, button, small, span:not(.sr-only)")
-  )
 }
 
 test "no name is cut off or runs over anything, in any layout" {

@@ -1,9 +1,10 @@
 // What the page tests share.
 import json
+import random
 import test_tabs { BoundingBox, BrowserTab, css, open_blank_tab, open_tab }
 import ./rules/examples { add_race, four_races, rules }
-import ./rules/race { Boat, Entry }
-import ./rules/season { Season }
+import ./rules/race { Boat, Entry, Race }
+import ./rules/season { Proposal, Season }
 import ./sample
 
 // Opens the page on a small season, whose points are set out in rules/examples.tests. With these
@@ -40,6 +41,24 @@ pub const yacht_names: List<Text> = [
   "Mistress Quickly",
 ]
 
+// The sample, with the longest names for its boats, sailors and proposals, and for its first ten
+// races. One of those is compulsory, and the first three have a finish that's long enough to be
+// noted.
+pub fn with_longest_names(letters: Str) -> Season {
+  var season = sample.gull_reach()
+  (names, sailors) = (drawn_names(letters), drawn_names(letters, length: 60))
+  for at, name in names {
+    season.put_boat(Boat { ..season.boats[at], name, sailor: sailors[at] })
+    season.put_race(Race { ..season.races[at], name })
+    if at < 3 { season.record(season.races[at].id, at, :finished(3_599_999)) }
+    if at < season.proposals.size {
+      season.put_proposal(Proposal { ..season.proposals[at], name })
+    }
+  }
+
+  season
+}
+
 // A season of one evening race, between boats that have the same handicap.
 pub fn one_race(entries: [(Text, Entry)]) -> Season {
   var season = Season("One race")
@@ -58,6 +77,26 @@ pub fn is_inside(inner: BoundingBox, outer: BoundingBox) -> Bool {
     and inner.y >= outer.y - 0.5
     and inner.x + inner.width <= outer.x + outer.width + 0.5
     and inner.y + inner.height <= outer.y + outer.height + 0.5
+}
+
+// Ten names, each with one more space than the one before. The forms allow 40 characters, or 60 for
+// a sailor.
+pub fn drawn_names(letters: Str, length: Int = 40) -> List<Text> {
+  var rng = random.new(1), names = List<Text>()
+  for spaces in 0..10 {
+    var bytes = List.filled_by(length, _ => letters[rng.below(letters.size)])
+    for gap in 1..=spaces { bytes[gap * length / (spaces + 1) - rng.below(3)] = ' ' }
+    names.push(bytes.utf8_lossy())
+  }
+
+  names
+}
+
+// Whether anything on the page holds more than it has room for, whichever view drew it.
+pub fn is_anything_cut(tab: BrowserTab) -> Bool {
+  tab.overflows_horizontally(
+    css("html, section, .toast, td, li, p, h2, button, small, span:not(.sr-only)")
+  )
 }
 
 // The names in a list of boats. Each has to show whole, with its sail, and clear of all else.

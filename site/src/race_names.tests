@@ -2,7 +2,9 @@
 // off, so these tests measure where it's drawn.
 import json
 import test_tabs { BrowserTab, css, open_tab }
-import ./helpers { is_inside, open_race }
+import ./helpers {
+  is_anything_cut, is_inside, layout_widths, open_race, open_season, set_start, with_longest_names,
+}
 import ./rules/race { Boat, Race }
 import ./sample
 
@@ -76,4 +78,47 @@ test "races whose names begin alike can be told apart, and a sailor's long name 
   tab.click("Trial")
   tab.click("Open Firecrest's season")
   expect in_logbook(tab) == names and sailor_in_logbook(tab) == [sailor]
+}
+
+type Place = trial | scorecard | races | fleet | logbook
+
+test "no race's or sailor's name is cut off or covers anything, in any place or layout" {
+  set_time_limit(5m)
+  season = with_longest_names(each("W", "abcdefghijklmnopqrstuvwxyzAMQ"))
+  (names, sailors) = (season.races.map(it => it.name), season.boats.map(it => it.sailor))
+  (tab, place) = (open_season(season: season), each(Place.all))
+  tab.click(match place {
+    :trial => "Trial"
+    :scorecard => "Scorecard"
+    :races => "Races"
+    :fleet => "Fleet"
+    :logbook => "Open {season.boats[0].name}'s season"
+  })
+
+  for width in layout_widths {
+    tab.resize(width, 3000)
+    expect not is_anything_cut(tab)
+    match place {
+      :trial => expect whole_texts(tab, ".long-finishes ul", "li", "button") == names[..3]
+      :scorecard => expect in_scorecard(tab) == names
+      :races => expect in_calendar(tab) == names and over_sheet(tab) == [names[0]]
+      :fleet => expect sailors_in_fleet(tab) == sailors
+      :logbook => expect in_logbook(tab) == names and sailor_in_logbook(tab) == [sailors[0]]
+    }
+  }
+}
+
+test "nor is one in a form's refusal or a toast" {
+  set_time_limit(3m)
+  season = with_longest_names("W")
+  tab = open_season(season: season)
+  tab.resize(360, 900)
+  tab.click("Races")
+  set_start(tab, "")
+  tab.type("Finish of {season.boats[0].name}", "52:45")
+  set_start(tab, "18:30", answer: "Clock times")
+  expect tab.has_text(css("dialog [role=alert]"), season.boats[0].name) and not is_anything_cut(tab)
+  tab.click("Cancel")
+  tab.click("Delete this race")
+  expect tab.has_text(css(".toast"), season.races[0].name) and not is_anything_cut(tab)
 }

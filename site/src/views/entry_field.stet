@@ -60,7 +60,8 @@ pub view EntryField(race: Race, boat: Boat, on.done) {
       }
     />
     // A press enters the finish that was being typed, whose mark may move this row from under the
-    // pointer. With both of the pointer's handlers, the button holds on to it and still gets the click.
+    // pointer. With both of the pointer's handlers, the button holds on to it and still gets the
+    // click.
     for (label, code) in [("Retired", Entry.retired), ("Duty", Entry.on_duty)] key label {
       <button
         class="ghost small"

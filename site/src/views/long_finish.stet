@@ -18,7 +18,9 @@ pub view LongFinishNote() {
       <p>"Finishes of {how_long} are scored as they were typed. Check them in:"</p>
       <ul>
         for race in @races {
-          <li><button class="link" on.click={navigation.show_race(race.id)}>{race.name}</button></li>
+          <li>
+            <button class="link" on.click={navigation.show_race(race.id)}>{race.name}</button>
+          </li>
         }
       </ul>
     </div>
