@@ -38,9 +38,9 @@ The brief doesn't settle these. The first can change who takes the trophy, so se
 - **The Season menu** starts your own season, and downloads or opens one as a file. The browser keeps
   one season. Its last 100 changes can be undone, until the page is reloaded or another tab changes it.
 
-At any width from 360 pixels up, a list of boats shows each one's whole name, on as many lines as it
-needs. Only the scorecard's races scroll sideways, and its names stay in view. A name that has no
-room on the trophy map is only in the map's legend.
+At any width from 360 pixels up, the name of a boat, a sailor or a race is shown whole, on as many lines
+as it needs. Only the scorecard's races scroll sideways, and its boats' names stay in view. A name that
+has no room on the trophy map is only in the map's legend.
 
 Each column of figures has its label at its head. Where rows become cards, each figure has that label
 beside or above it. In the scorecard, a boat's rank shares the column of its name.

@@ -52,7 +52,9 @@ h2 { margin: 0; font-family: var(--font-heading); letter-spacing: 0 }
 }
 
 .actions { display: inline-flex; gap: 0.25rem }
-.toast, .alert { overflow-wrap: anywhere }
+
+/* These hold names, which have to be whole even if they have no space to break at. */
+.toast, .alert, hgroup, td.wrap { overflow-wrap: anywhere }
 
 .panel > header {
   display: flex;

@@ -1,9 +1,10 @@
 // Wherever a race's or a sailor's name is shown, it's whole. `texts` gives a name even if it's cut
 // off, so these tests measure where it's drawn.
 import json
-import test_tabs { BrowserTab, css, open_tab }
+import test_tabs { BrowserTab, css }
 import ./helpers {
-  is_anything_cut, is_inside, layout_widths, open_race, open_season, set_start, with_longest_names,
+  is_anything_cut, is_inside, layout_widths, open_race, open_sample, open_season, set_start,
+  with_longest_names,
 }
 import ./rules/race { Boat, Race }
 import ./sample
@@ -61,9 +62,12 @@ test "races whose names begin alike can be told apart, and a sailor's long name 
   season.put_race(Race { ..season.races[17], name: "{series} 10" })
   season.put_boat(Boat { ..season.boats[0], sailor })
   names = season.calendar().map(race => race.name)
-  tab = open_tab("/")
+
+  // The phone has a touch screen, which gets larger text and buttons.
+  width = each(1360, 820, 360)
+  tab = open_sample([], has_touch_screen: width == 360)
   tab.store(:unsent, "season", json.encode(season))
-  tab.resize(each(1360, 820, 360), 900)
+  tab.resize(width, 900)
 
   tab.click("Scorecard")
   expect in_scorecard(tab) == names

@@ -15,7 +15,7 @@ Row is fields.Fields
 
 const columns = [
   data_table.column("boat.name", "Boat"),
-  data_table.column("boat.sailor", "Sailed by"),
+  data_table.column("boat.sailor", "Sailed by", cell_class: "wrap"),
   data_table.column("boat.handicap", "Handicap", width: 120),
   data_table.column("corrected_hour", "An hour counts as", width: 180, numeric: true),
   data_table.actions_column("Actions", width: 96),

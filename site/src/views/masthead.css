@@ -11,7 +11,7 @@ header {
 
 hgroup { flex: 1 1 0; min-width: 0 }
 h1 { font-size: clamp(1rem, 2vw, 1.3rem); letter-spacing: 0; line-height: 1.2 }
-hgroup p { margin: 0; color: #b9cde2; font-size: 0.83rem; overflow-wrap: anywhere }
+hgroup p { margin: 0; color: #b9cde2; font-size: 0.83rem }
 .screens { margin: 0 1rem; border: 0; box-shadow: none }
 .screens :global([role="tab"]) { color: #b9cde2 }
 .screens :global([aria-selected="true"]) { color: white }

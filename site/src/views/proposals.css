@@ -13,7 +13,6 @@
 
 .shares span { background: var(--kind); color: #04111d }
 .shares [data-kind="evening"] { color: var(--panel) }
-.winners, .margin { overflow-wrap: anywhere }
 .margin { display: inline-grid; line-height: 1.25 }
 [aria-pressed] { width: 4.6rem }
 [aria-pressed="true"] { background: var(--highlight); color: var(--brass) }

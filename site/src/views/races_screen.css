@@ -9,14 +9,15 @@ nav button {
   width: 100%;
   padding: 0.3rem 0.5rem;
   border-radius: var(--radius);
-  white-space: nowrap;
+  text-align: start;
+  white-space: normal;
 }
 
 nav button:hover { background: var(--secondary) }
 nav button[aria-current] { background: var(--highlight); font-weight: 600 }
-nav small { margin-inline-start: auto; color: var(--muted-foreground); font-weight: 400 }
+nav small { flex: none; margin-inline-start: auto; color: var(--muted-foreground); font-weight: 400 }
 .swatch { flex: none }
-.title { overflow: hidden; text-overflow: ellipsis }
+.title { overflow-wrap: anywhere }
 
 @media (min-width: 68rem) {
   .desk { grid-template-columns: 18rem minmax(0, 1fr) }

@@ -5,15 +5,19 @@ th[data-kind] {
   text-align: center;
 }
 
+/* A column has room for three lines, and no name needs more if each may be half its length. A browser
+   that has no calc-size gives it one long line. */
 th button {
   display: inline-block;
-  overflow: hidden;
   width: auto;
-  max-height: 8.5rem;
+  height: max-content;
+  height: calc-size(max-content, min(size, max(8.5rem, size / 2 + 1em)));
   font-size: 0.8rem;
+  line-height: 1.15;
+  overflow-wrap: anywhere;
   rotate: 180deg;
-  text-overflow: ellipsis;
-  white-space: nowrap;
+  text-align: start;
+  white-space: normal;
   writing-mode: vertical-rl;
 }
 
