@@ -1,0 +1,64 @@
+// All that's printed fits upright A4, since the committee meets over paper.
+import test_tabs { BoundingBox, BrowserTab, css, open_tab }
+import ./helpers { is_inside }
+
+with test_tabs
+
+const paper = BoundingBox { x: 0.0, y: -1e9, width: 718.0, height: 2e9 }
+
+fn print(tab: BrowserTab) {
+  tab.resize(718, 1047)
+  tab.set_printing(true)
+}
+
+fn fits_paper(tab: BrowserTab, selector: Str) -> Bool {
+  tab.bounding_boxes(css(selector)).all(box => is_inside(box, paper))
+}
+
+// Each result on the printed scorecard, by the boat that's beside it and the heading that's over
+// it.
+fn printed_results(tab: BrowserTab) -> Map<(Text, Text), Text> {
+  (heading, boat, figure) = (
+    "#scorecard th[data-kind]",
+    "#scorecard td:has(.boat-name)",
+    "#scorecard td .score > :first-child",
+  )
+  expect fits_paper(tab, "#scorecard :is(th, td)")
+  (races, columns) = (tab.texts(css(heading)), tab.bounding_boxes(css(heading)))
+  (boats, rows) = (tab.texts(css("{boat} .boat-name")), tab.bounding_boxes(css(boat)))
+  points = tab.texts(css(figure))
+  var results = Map<(Text, Text), Text>()
+  for i, box in tab.bounding_boxes(css(figure)) {
+    // A line of points is 1.05 times as high as their size.
+    expect box.height >= 10.5
+    column = columns.find_last_where(
+      it => it.y < box.y and is_inside(box, BoundingBox { ..it, height: paper.height })
+    ) else panic("a result has no heading")
+    row = rows.find_where(it => is_inside(box, BoundingBox { ..it, width: paper.width }))
+      else panic("a result has no boat")
+    results[(boats[row], races[column])] = points[i]
+  }
+
+  expect results.size == points.size
+  results
+}
+
+test "the sample's printed scorecard has every result on the paper" {
+  set_time_limit(3m)
+  tab = open_tab("/")
+  tab.click("Scorecard")
+  print(tab)
+  results = printed_results(tab)
+  expect results.size == 200 and results.get(("Patience", "Commodore's Cup")) == "5"
+  expect tab.texts(css("#scorecard td :is(.boat-name, strong)"))[..2] == ["Patience", "64.42"]
+}
+
+test "the sample's printed proposals are on the paper, with their winners and margins" {
+  set_time_limit(3m)
+  tab = open_tab("/")
+  print(tab)
+  expect fits_paper(tab, "#proposals :is(th, td)")
+  expect tab.texts(css("#proposals .winners")) == ["Patience", "Firecrest", "Long Shot", "Jackdaw"]
+  expect tab.texts(css(".margin")).map(margin => "{margin.cut(' ').0}")
+    == ["4.86", "12.29", "5.51", "3.17"]
+}
