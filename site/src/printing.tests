@@ -1,6 +1,10 @@
 // All that's printed fits upright A4, since the committee meets over paper.
+import random
 import test_tabs { BoundingBox, BrowserTab, css, open_tab }
-import ./helpers { is_inside }
+import ./helpers { is_anything_cut, is_inside, open_season, with_longest_names }
+import ./rules/draw
+import ./rules/pencil
+import ./sample
 
 with test_tabs
 
@@ -61,4 +65,33 @@ test "the sample's printed proposals are on the paper, with their winners and ma
   expect tab.texts(css("#proposals .winners")) == ["Patience", "Firecrest", "Long Shot", "Jackdaw"]
   expect tab.texts(css(".margin")).map(margin => "{margin.cut(' ').0}")
     == ["4.86", "12.29", "5.51", "3.17"]
+}
+
+test "a season of any size has each result printed once, under its race and beside its boat" {
+  set_time_limit(5m)
+  (boats, races) = each((3, 1), (3, 10), (3, 11), (30, 40), (60, 12))
+  var rng = random.new(1)
+  season = draw.season_of_size(edit rng, boats, races)
+  tab = open_season(season: season)
+  tab.click("Scorecard")
+  print(tab)
+  (results, scored) = (printed_results(tab), pencil.scored_races(season))
+  expect results.size == boats * scored.size
+  for boat in season.boats {
+    for race in scored {
+      expect results.get((boat.name, race.name))?.to_float() is some(shown)
+        and (shown - pencil.points(season, race, boat)).abs() < 0.005 + pencil.tolerance
+    }
+  }
+}
+
+test "whatever is printed is whole and on the paper, with short names or the longest" {
+  set_time_limit(5m)
+  season = if each(false, true) { with_longest_names("W") } else { sample.gull_reach() }
+  tab = open_season(season: season)
+  screen = each("Trial", "Scorecard", "Races", "Fleet", "Open {season.boats[0].name}'s season")
+  tab.click(screen)
+  print(tab)
+  expect fits_paper(tab, ":is(.panel, .alert, th, td)") and not is_anything_cut(tab)
+  if screen == "Scorecard" { expect printed_results(tab).size == 200 }
 }
