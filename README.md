@@ -45,6 +45,10 @@ has no room on the trophy map is only in the map's legend.
 Each column of figures has its label at its head. Where rows become cards, each figure has that label
 beside or above it. In the scorecard, a boat's rank shares the column of its name.
 
+Each screen prints within 718 pixels, which is upright A4 inside its margins, with points at least 10
+pixels in size. The printed scorecard has the races in blocks of ten, each with its races' headings, and
+the boats' names and their totals for the whole season.
+
 ## Misread finishes
 
 - When a stopwatch race that has finishes is given a start, its form asks whether they're clock times or
@@ -183,12 +187,17 @@ browser or a file is refused if it breaks one of those, or repeats an id in one 
   data table's styles and can't be measured, so there the tests check that a figure leaves its label
   room.
 - That the open race is in sight in the list of races.
+- That what's printed fits the paper's width, with each result under its race and beside its boat.
 
 ## Limits
 
 The map tries the shares in steps of 2%, and the sliders move by 1%. So on a border, believe the
 standings. The map is redrawn when the discards change, which took about 30 ms for the sample, and
-half a second for 60 boats in 60 races. The page has only been tried in Chromium.
+half a second for 60 boats in 60 races. The scorecard, with the hidden copy that's printed, took
+about 0.8 seconds to open at that size. The page has only been tried in Chromium.
+
+The tests don't split a printout into sheets. That the scorecard's headings are repeated on each, and that
+no row is lost, was tried by hand in PDFs of up to 120 boats.
 
 That the season outlasts a crash was tried by hand. The tests only check where it's saved.
 

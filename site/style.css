@@ -76,3 +76,7 @@ h2 { margin: 0; font-family: var(--font-heading); letter-spacing: 0 }
 @media (prefers-reduced-motion: reduce) {
   * { transition: none !important }
 }
+
+@media print {
+  [role="tabpanel"] { padding-block: 0.5rem 0 }
+}

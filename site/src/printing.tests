@@ -1,7 +1,7 @@
 // All that's printed fits upright A4, since the committee meets over paper.
 import random
 import test_tabs { BoundingBox, BrowserTab, css, open_tab }
-import ./helpers { is_anything_cut, is_inside, open_season, with_longest_names }
+import ./helpers { is_inside, open_season, with_longest_names }
 import ./rules/draw
 import ./rules/pencil
 import ./sample
@@ -57,6 +57,17 @@ test "the sample's printed scorecard has every result on the paper" {
   expect tab.texts(css("#scorecard td :is(.boat-name, strong)"))[..2] == ["Patience", "64.42"]
 }
 
+test "each printed block has the boats in the order that they were sorted into" {
+  set_time_limit(3m)
+  tab = open_tab("/")
+  tab.click("Scorecard")
+  tab.click("Boat")
+  on_screen = tab.texts(css("#scorecard .boat-name"))
+  print(tab)
+  expect on_screen[0] == "Black Swan"
+    and tab.texts(css("#scorecard .boat-name")) == on_screen + on_screen
+}
+
 test "the sample's printed proposals are on the paper, with their winners and margins" {
   set_time_limit(3m)
   tab = open_tab("/")
@@ -69,7 +80,7 @@ test "the sample's printed proposals are on the paper, with their winners and ma
 
 test "a season of any size has each result printed once, under its race and beside its boat" {
   set_time_limit(5m)
-  (boats, races) = each((3, 1), (3, 10), (3, 11), (30, 40), (60, 12))
+  (boats, races) = each((3, 1), (3, 10), (3, 11), (30, 40), (120, 2))
   var rng = random.new(1)
   season = draw.season_of_size(edit rng, boats, races)
   tab = open_season(season: season)
@@ -92,6 +103,7 @@ test "whatever is printed is whole and on the paper, with short names or the lon
   screen = each("Trial", "Scorecard", "Races", "Fleet", "Open {season.boats[0].name}'s season")
   tab.click(screen)
   print(tab)
-  expect fits_paper(tab, ":is(.panel, .alert, th, td)") and not is_anything_cut(tab)
+  expect fits_paper(tab, ":is(.panel, .alert, th, td)")
+  expect not tab.overflows_horizontally(css("html, .panel, .alert, th, td, td > *"))
   if screen == "Scorecard" { expect printed_results(tab).size == 200 }
 }

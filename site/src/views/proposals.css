@@ -24,3 +24,9 @@
 @media print, (width > 48rem) {
   #proposals :global(:is(th, td)) { padding-inline-start: 0 }
 }
+
+/* On paper, a data table keeps more room for each column that wraps than A4 has for these three. */
+@media print {
+  #proposals :global(td.wrap) { min-width: 6.5rem }
+  #proposals { break-inside: avoid }
+}

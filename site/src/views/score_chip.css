@@ -26,3 +26,8 @@
 ul { display: flex; flex-wrap: wrap; gap: 0.4rem 1.2rem; padding: 0; list-style: none }
 li { margin: 0 }
 li .score { width: 1.2rem; height: 1rem; margin-inline-end: 0.4rem }
+
+@media print {
+  .score { height: 1.6rem }
+  .score small { font-size: 0.625rem }
+}

@@ -17,15 +17,19 @@ import ./words
 data Row { standing: Standing }
 Row is fields.Fields
 
+// This many fit across upright A4.
+const races_per_block = 10
+
 // A race's column is named by the race's position on the scoresheet.
-fn columns(races: [Race]) -> List<data_table.Column> {
+fn columns(from: Size, to: Size) -> List<data_table.Column> {
   var all: List<data_table.Column> = [
     data_table.column("standing.boat.name", "Boat", width: 180),
     data_table.column("standing.points", "Total", width: 88),
   ]
 
-  for at, each in races {
-    all.push(data_table.column("{at}", each.name, width: 48, cell_class: "tight", has_data: false))
+  for at in from..to {
+    name = club.sheet.races[at].name
+    all.push(data_table.column("{at}", name, width: 48, cell_class: "tight", has_data: false))
   }
 
   all
@@ -36,7 +40,7 @@ pub view ScorecardScreen() {
   live table = data_table.table(
     @rows,
     row => "{row.standing.boat.id}",
-    columns(club.sheet.races),
+    columns(0, club.sheet.races.size),
     is_paged: false,
   )
 
@@ -51,24 +55,48 @@ pub view ScorecardScreen() {
         <Icon name={icons.download}/>"Download as CSV"
       </button>
     </header>
-    <data_table.Table
-      table={@table}
-      label="Points by race"
-      empty="There's nothing to rank yet."
-      cards={false}
-      class="pin-first"
-    >
-      view header(index, column) {
-        if column.field.to_int() is some(at) and club.sheet.races.get(at) is some(held) {
-          <RaceHeader race={held}/>
-        } else {
-          <data_table.Header table={@table} index={index} column={column}/>
-        }
+    <div class="on-screen"><Results table={@table}/></div>
+    <div class="on-paper">
+      for from in 0..max(club.sheet.races.size, 1) by races_per_block {
+        <PrintedBlock rows={@table.matching_rows()} from={from}/>
       }
-      view cell(row, field) { <Cell standing={row.standing} field={field}/> }
-    </data_table.Table>
+    </div>
     <ScoreKey/>
   </section>
+}
+
+// Paper doesn't scroll, so it gets the races in blocks, each with the boats' names and totals.
+view PrintedBlock(rows: List<Row>, from: Size) {
+  live to = min(from + races_per_block, club.sheet.races.size)
+
+  // It's all on one page, since a long list that's hidden until it's printed leaves rows out.
+  live table = data_table.table(
+    rows,
+    row => "{row.standing.boat.id}",
+    columns(from, @to),
+    query: data_table.Query { page_size: max(rows.size, 1) },
+  )
+
+  <Results table={@table}/>
+}
+
+view Results(table: data_table.table<Row>) {
+  <data_table.Table
+    table={table}
+    label="Points by race"
+    empty="There's nothing to rank yet."
+    cards={false}
+    class="pin-first"
+  >
+    view header(index, column) {
+      if column.field.to_int() is some(at) and club.sheet.races.get(at) is some(held) {
+        <RaceHeader race={held}/>
+      } else {
+        <data_table.Header table={table} index={index} column={column}/>
+      }
+    }
+    view cell(row, field) { <Cell standing={row.standing} field={field}/> }
+  </data_table.Table>
 }
 
 view RaceHeader(race: Race) {
@@ -79,8 +107,7 @@ view RaceHeader(race: Race) {
       on.click={navigation.show_race(race.id)}
     >
       if race.is_compulsory { <CompulsoryMark/> }
-      " "
-      <span>{race.name}</span>
+      <span class="name">{race.name}</span>
     </button>
   </th>
 }
