@@ -9,21 +9,6 @@ opens on a made-up season, and has no server. It's written in Stet, whose pages 
     stet prove
     stet release        # writes the site to site/dist
 
-## Questions for the owner
-
-The brief doesn't settle these. The first can change who takes the trophy, so settle it before a vote.
-
-1. **Is a "bad result" the costliest after weighting, or the worst place?** Here it's the costliest. So
-   under the sample's "Long races first", Long Shot discards a second place, keeps an absence, and wins
-   by 5.51. If the worst places went, Firecrest would win by 14.8.
-2. **Should a compulsory race count when its kind has no share?** It's never discarded, but at 0% it
-   weighs nothing. Nor does it count if every starter retired.
-3. **Is a retirement a "sailed result"?** Here it is, and an absence isn't. So a sailor with several
-   duties can lose more by starting and retiring than by staying at home.
-4. **Should a boat that never sailed count in the fleet?** It does, so adding one makes every absence
-   cost a point more.
-5. **Does a handicap need a fourth decimal place?** It has three, so a Portsmouth number is rounded.
-
 ## Using it
 
 - **Trial.** Slide the shares and the discards, or drag the ring over the trophy map, which is
@@ -84,20 +69,28 @@ The brief gives three.
 3. A sailor who missed a race to run it gets the average of their sailed results, with other such
    credits left out.
 
-Where it's silent, these were chosen. A club should check them against its own instructions.
+The owner has settled these.
+
+- A discard takes the result that costs a boat most *after* weighting, since that gives each boat its
+  best total. That may be a good place in a heavy race, and not an absence from a light one.
+- A compulsory race whose kind has a 0% share counts for nothing, though it isn't discarded.
+- A retirement is a sailed result, so it goes into a duty's average.
+- A boat that never sailed counts in the fleet, so it adds a point to every absence.
+- A handicap keeps three decimal places.
+
+Where both are silent, these were chosen. A club should check them against its own instructions.
 
 - Corrected time is elapsed time times the handicap, to the nearest second. A handicap is a factor
   from 0.1 to 5, and a boat has one for the whole season.
 - First place scores 1, second 2, and so on. Retiring scores the starters plus one, and not starting
   scores the fleet plus one. A race that nobody finished isn't scored. There's no code for a
   disqualification, so enter one as a retirement.
-- "Sailed results" include retirements and discarded results, of every kind of race, but not absences.
-  A sailor who never sailed has no average, so their duty scores as an absence. A credit is weighted
-  and discarded like any other result.
+- "Sailed results" include discarded results, of every kind of race, but not absences. A sailor who
+  never sailed has no average, so their duty scores as an absence. A credit is weighted and discarded
+  like any other result.
 - A kind's share is spread evenly over its races, and scaled so that the average race counts once. The
   share of a kind that has no races is left out.
-- A boat discards the results that cost it most *after* weighting. One race that has weight always
-  stays, however many discards are allowed.
+- One race that has weight always stays, however many discards are allowed.
 - Totals are compared exactly, and only rounded to be shown. Boats with equal totals share a rank, or
   the trophy. There's no countback. The banner draws such boats in line, so that each is seen.
 

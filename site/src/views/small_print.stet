@@ -19,7 +19,7 @@ const clauses: List<(Text, Text)> = [
   ),
   (
     "Shares",
-    "Each share is spread evenly over the races of its kind, and scaled so that the average race counts once.",
+    "Each share is spread evenly over the races of its kind, and scaled so that the average race counts once. Even a compulsory race counts for nothing when its kind has no share.",
   ),
   (
     "Discards",
