@@ -1,4 +1,5 @@
 // All that's printed fits upright A4, since the committee meets over paper.
+import json
 import random
 import test_tabs { BoundingBox, BrowserTab, css, open_tab }
 import ./helpers { is_inside, open_season, with_longest_names }
@@ -92,6 +93,22 @@ test "a season of any size has each result printed once, under its race and besi
     for race in scored {
       expect results.get((boat.name, race.name))?.to_float() is some(shown)
         and (shown - pencil.points(season, race, boat)).abs() < 0.005 + pencil.tolerance
+    }
+  }
+}
+
+test "the printed blocks follow a season that shrinks and grows while its scorecard is open" {
+  set_time_limit(3m)
+  tab = open_tab("/")
+  tab.click("Scorecard")
+  print(tab)
+  var rng = random.new(1)
+  for (boats, races) in [(4, 3), (0, 0), (12, 25), (5, 11)] {
+    season = draw.season_of_size(edit rng, boats, races)
+    tab.store(:unsent, "season", json.encode(season))
+    expect tab.is_visible("There's nothing to rank yet.") == (boats == 0)
+    if boats > 0 {
+      expect printed_results(tab).size == boats * pencil.scored_races(season).size
     }
   }
 }
