@@ -12,9 +12,9 @@ opens on a made-up season, and has no server. It's written in Stet, whose pages 
 ## Using it
 
 - **Trial.** Slide the shares and the discards, or drag the ring over the trophy map, which is
-  colored by who would win. Save the rules as a proposal, to compare its winner and margin with the
-  others'. Pick a boat to see its average place and how its total was reached, or to credit a missed
-  start as a duty.
+  colored by who would win. Under the sliders are four settings that put turning up on trial. Save the
+  rules as a proposal, to compare its winner and margin with the others'. Pick a boat to see its average
+  place and how its total was reached, or to credit a missed start as a duty.
 - **Scorecard** has every boat's points in every race, and downloads as CSV.
 - **Races** is where finishes are typed, by the clock or the stopwatch, and races are made compulsory.
   Its list says how many races there are, and marks the open one. It scrolls to that race when it's
@@ -75,16 +75,46 @@ The owner has settled these.
   best total. That may be a good place in a heavy race, and not an absence from a light one.
 - A compulsory race whose kind has a 0% share counts for nothing, though it isn't discarded.
 - A retirement is a sailed result, so it goes into a duty's average.
-- A boat that never sailed counts in the fleet, so it adds a point to every absence.
+- A boat that never sailed counts in the fleet, so it adds a point to every absence that costs the fleet
+  plus one.
 - A handicap keeps three decimal places.
 
-Where both are silent, these were chosen. A club should check them against its own instructions.
+The rules on trial, and each proposal, have four settings about turning up. Whatever was saved without
+them gets the usual values, and a file with an impossible one is refused.
+
+- **Races to qualify,** from 0 (usual) up to the number of scored races. A boat qualifies if it turned up
+  to at least that many. A finish or a retirement in a scored race counts, even if it's discarded or has
+  no weight. If the season later has fewer races, the number stays as it was set, and is shown.
+- **Duties count toward qualifying,** yes (usual) or no. Either way, a duty gets its average.
+- **An absence costs** the fleet plus one (usual), or that race's starters plus two. Starters are the
+  boats that finished or retired. A duty with no average scores as an absence would. Any other duty gets
+  its average, even where an absence would cost less.
+- **Absences may be discarded,** yes (usual) or no. With no, a boat discards the costliest of its other
+  results, after weighting, and fewer if it runs out. Retirements and duties, with or without an average,
+  may go. A compulsory race, or one with no weight, is never marked as discarded.
+
+A boat that hasn't qualified is NQ.
+
+- It keeps its places in each race, its points and its total. Ranks, the trophy and the margin are
+  decided among the qualified boats alone. A sole qualifier wins, with no margin. If there's none, the
+  banner, the map and a proposal's row say "No boat qualifies", and the totals are still listed.
+- The standings, the scorecard and the CSV list it after the others, lowest total first, with "NQ" for a
+  rank. The standings and its logbook say how far short it is. The banner never draws it ahead of a
+  qualified boat.
+- It shows no gain or loss of places, and nor does a boat that's NQ under the proposal that's compared.
+- In "Speed, or turning up?", it's behind every qualified boat, and level with another NQ boat. Turnout
+  there always includes duties.
+
+A proposal's winner and margin come from its own settings, and it's only "On trial" when they all match.
+Its row, the form that saves it and the scorecard's heading say each setting that isn't usual.
+
+Where the brief and the owner are silent, these were chosen. A club should check them against its own
+instructions.
 
 - Corrected time is elapsed time times the handicap, to the nearest second. A handicap is a factor
   from 0.1 to 5, and a boat has one for the whole season.
-- First place scores 1, second 2, and so on. Retiring scores the starters plus one, and not starting
-  scores the fleet plus one. A race that nobody finished isn't scored. There's no code for a
-  disqualification, so enter one as a retirement.
+- First place scores 1, second 2, and so on. Retiring scores the starters plus one. A race that nobody
+  finished isn't scored. There's no code for a disqualification, so enter one as a retirement.
 - "Sailed results" include discarded results, of every kind of race, but not absences. A sailor who
   never sailed has no average, so their duty scores as an absence. A credit is weighted and discarded
   like any other result.
@@ -93,6 +123,10 @@ Where both are silent, these were chosen. A club should check them against its o
 - One race that has weight always stays, however many discards are allowed.
 - Totals are compared exactly, and only rounded to be shown. Boats with equal totals share a rank, or
   the trophy. There's no countback. The banner draws such boats in line, so that each is seen.
+- Until a race has been scored, the page doesn't say that no boat qualifies, and the banner says what to
+  enter.
+- A file may ask for more races to qualify than it has, since a season can shrink. While the number is
+  too high, moving its slider brings it back to the number of scored races, or fewer.
 
 ## What's proved
 
