@@ -127,6 +127,13 @@ pub fn ladder(tab: BrowserTab) -> List<Text> {
     .map(row => row.join(" "))
 }
 
+pub fn verdict(tab: BrowserTab) -> List<Text> { tab.texts(css("#verdict > *")) }
+
+// The points by which each proposal is won, as in "4.86".
+pub fn margins(tab: BrowserTab) -> List<Text> {
+  tab.texts(css(".margin")).map(margin => "{margin.cut(' ').0}")
+}
+
 pub fn save_proposal(tab: BrowserTab, name: Str) {
   tab.click("Save as a proposal")
   tab.type("Name", name)

@@ -1,7 +1,7 @@
 // The files in old_files/ were downloaded from the page before it had its settings about turning
 // up. Never write them again from newer code.
 import test_tabs { css, open_tab }
-import ./helpers { drop_file, ladder, open_season, pick }
+import ./helpers { drop_file, ladder, margins, open_season, pick }
 
 with test_tabs
 
@@ -26,8 +26,7 @@ test "an old season opens from a file or the browser, with the same margins and 
     tab.reload()
   }
 
-  expect tab.texts(css(".margin")).map(margin => "{margin.cut(' ').0}")
-    == ["4.86", "12.29", "5.51", "3.17"]
+  expect margins(tab) == ["4.86", "12.29", "5.51", "3.17"]
   for at, (name, file) in scorecards {
     tab.click("Try {name}")
     tab.click("Scorecard")

@@ -2,7 +2,7 @@
 import json
 import random
 import test_tabs { BoundingBox, BrowserTab, css, open_tab }
-import ./helpers { is_inside, open_season, with_longest_names }
+import ./helpers { is_inside, margins, open_season, with_longest_names }
 import ./rules/draw
 import ./rules/pencil
 import ./sample
@@ -75,8 +75,7 @@ test "the sample's printed proposals are on the paper, with their winners and ma
   print(tab)
   expect fits_paper(tab, "#proposals :is(th, td)")
   expect tab.texts(css("#proposals .winners")) == ["Patience", "Firecrest", "Long Shot", "Jackdaw"]
-  expect tab.texts(css(".margin")).map(margin => "{margin.cut(' ').0}")
-    == ["4.86", "12.29", "5.51", "3.17"]
+  expect margins(tab) == ["4.86", "12.29", "5.51", "3.17"]
 }
 
 test "a season of any size has each result printed once, under its race and beside its boat" {
@@ -92,7 +91,8 @@ test "a season of any size has each result printed once, under its race and besi
   for boat in season.boats {
     for race in scored {
       expect results.get((boat.name, race.name))?.to_float() is some(shown)
-        and (shown - pencil.points(season, race, boat)).abs() < 0.005 + pencil.tolerance
+        and (shown - pencil.points(season, sample.usual_rules, race, boat)).abs()
+          < 0.005 + pencil.tolerance
     }
   }
 }

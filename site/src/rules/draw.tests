@@ -3,6 +3,7 @@ import random { Rng }
 import ./examples { june }
 import ./handicap { Handicap }
 import ./pencil
+import ./places { AbsenceCost }
 import ./race { Boat, Entry, Race }
 import ./season { Rules, Season }
 import ./shares { Kind, Shares }
@@ -12,7 +13,12 @@ pub fn trial(seed: Int, most_boats: Int = 9, most_races: Int = 12) -> (Season, R
   (boats, races) = (rng.below(most_boats + 1), rng.below(most_races + 1))
   most_discards = if rng.chance(0.5) { 2 } else { races + 1 }
   rules = Rules { shares: shares(edit rng), discards: rng.below(most_discards + 1) }
-  (season_of_size(edit rng, boats, races), rules)
+  season = season_of_size(edit rng, boats, races)
+  (season, if rng.chance(0.5) { rules } else { with_settings(edit rng, rules) })
+}
+
+fn with_settings(edit rng: Rng, rules: Rules) -> Rules {
+  Rules { ..rules, absence_cost: AbsenceCost.all[rng.below(2)] }
 }
 
 // Ids and dates are in no order, so that neither can pass for a position in a list.
@@ -38,7 +44,7 @@ pub fn season_of_size(edit rng: Rng, boats: Int, races: Int) -> Season {
 }
 
 // The last test in this file sees that these have all the awkward cases.
-pub fn usual_trials() -> List<(Season, Rules)> { List.filled_by(500, seed => trial(seed)) }
+pub fn usual_trials() -> List<(Season, Rules)> { List.filled_by(1000, seed => trial(seed)) }
 
 fn handicap(edit rng: Rng) -> Handicap {
   Handicap.units(match rng.below(4) {
@@ -83,6 +89,7 @@ type Oddity =
   | abandoned_race
   | two_duties
   | duty_with_no_average
+  | duty_dearer_than_absence
   | shared_trophy
   | level_runners_up
   | nothing_counts
@@ -101,6 +108,13 @@ fn has_oddity(season: Season, rules: Rules, oddity: Oddity) -> Bool {
     :two_duties => logs.any(log => log.count(it => it is :on_duty) > 1 and log.has(:retired))
     :duty_with_no_average =>
       logs.any(log => log.has(:on_duty) and log.all(it => it is :on_duty | :absent))
+    :duty_dearer_than_absence => races.any(race => {
+      points_for =
+        season.boats.map(it => (race.entry(it.id), pencil.points(season, rules, race, it)))
+      points_for.any(
+        duty => duty.0 is :on_duty and points_for.any(it => it.0 is :absent and it.1 < duty.1)
+      )
+    })
     :shared_trophy => ranks is [1, 1, ..]
     :level_runners_up => ranks is [1, 2, 2, ..]
     :nothing_counts => ranks.is_empty() and not races.is_empty()

@@ -34,13 +34,15 @@ fn sailed_points(season: Season, race: Race, boat: Boat) -> F64? {
   places.sum() / F64(places.size)
 }
 
-pub fn points(season: Season, race: Race, boat: Boat) -> F64 {
+pub fn points(season: Season, rules: Rules, race: Race, boat: Boat) -> F64 {
   if race.entries.get(boat.id) is some(:on_duty) {
     sailed = scored_races(season).filter_map(other => sailed_points(season, other, boat))
     if not sailed.is_empty() { return sailed.sum() / F64(sailed.size) }
   }
 
-  sailed_points(season, race, boat) else F64(season.boats.size + 1)
+  if sailed_points(season, race, boat) is some(own) { return own }
+  if rules.absence_cost is :fleet_plus_one { return F64(season.boats.size + 1) }
+  F64(season.boats.count(other => race.entries.get(other.id) is some(:finished(_) | :retired)) + 2)
 }
 
 fn share_of(shares: Shares, kind: Kind) -> Int {
@@ -61,7 +63,7 @@ fn total(season: Season, rules: Rules, boat: Boat) -> F64 {
   var fixed = List<F64>(), optional = List<F64>()
   for race in races {
     if share_of(rules.shares, race.kind) == 0 { continue }
-    cost = points(season, race, boat) * weight(races, rules.shares, race)
+    cost = points(season, rules, race, boat) * weight(races, rules.shares, race)
     if race.is_compulsory { fixed.push(cost) } else { optional.push(cost) }
   }
 

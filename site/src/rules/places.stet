@@ -3,6 +3,9 @@
 
 pub type Outcome = finished(corrected_seconds: Int) | retired | absent | on_duty
 
+// The starters are the boats that finished or retired in that race.
+pub type AbsenceCost = fleet_plus_one | starters_plus_two
+
 // A boat that retired did sail, though it has no time.
 pub fn Outcome.is_sailed(self) -> Bool { self is :finished(_) | :retired }
 
@@ -15,11 +18,13 @@ pub fn place(fleet: [Outcome], seconds: Int) -> Int {
 
 // `fleet` has the outcome of every boat in the championship. A boat on duty is scored here as if it
 // were absent, and gets its credit once the rest of its season is known.
-pub fn half_points(fleet: [Outcome], outcome: Outcome) -> Int {
+pub fn half_points(fleet: [Outcome], outcome: Outcome, absence_cost: AbsenceCost) -> Int {
   spec starters = fleet.count(other => other is :finished(_) | :retired)
   claim result >= 1
   claim if outcome is :retired { result == 2 * (starters + 1) }
-  claim if outcome is :absent | :on_duty { result == 2 * (fleet.size + 1) }
+  claim if outcome is :absent | :on_duty {
+    result == 2 * if absence_cost is :fleet_plus_one { fleet.size + 1 } else { starters + 2 }
+  }
 
   match outcome {
     :finished(seconds) => {
@@ -28,7 +33,10 @@ pub fn half_points(fleet: [Outcome], outcome: Outcome) -> Int {
       first + last
     }
     :retired => 2 * (fleet.count(other => other.is_sailed()) + 1)
-    :absent | :on_duty => 2 * (fleet.size + 1)
+    :absent | :on_duty => match absence_cost {
+      :fleet_plus_one => 2 * (fleet.size + 1)
+      :starters_plus_two => 2 * (fleet.count(other => other.is_sailed()) + 2)
+    }
   }
 }
 
@@ -40,17 +48,22 @@ spec fn points_for_places(ahead: Int, count: Int) -> Int {
 }
 
 // Boats that tie each get the same, and together get exactly what their places are worth.
-pub proof fn tied_boats_share_their_places(fleet: [Outcome], seconds: Int) {
+pub proof fn tied_boats_share_their_places(fleet: [Outcome], seconds: Int, cost: AbsenceCost) {
   spec ahead = fleet.count(other => other is :finished(time) and time < seconds)
   spec tied = fleet.count(other => other == :finished(seconds))
-  claim tied * half_points(fleet, :finished(seconds)) == 2 * points_for_places(ahead, tied)
+  claim tied * half_points(fleet, :finished(seconds), cost) == 2 * points_for_places(ahead, tied)
 }
 
 // No boat is ever better off for being slower, for giving up, or for staying at home.
-pub proof fn doing_better_never_costs(fleet: [Outcome], better: Outcome, worse: Outcome) {
+pub proof fn doing_better_never_costs(
+  fleet: [Outcome],
+  better: Outcome,
+  worse: Outcome,
+  cost: AbsenceCost,
+) {
   require fleet.has(better) and fleet.has(worse)
 
-  spec saving = half_points(fleet, worse) - half_points(fleet, better)
+  spec saving = half_points(fleet, worse, cost) - half_points(fleet, better, cost)
   claim if better is :finished(fast) and worse is :finished(slow) and fast < slow { saving > 0 }
   claim if better is :finished(_) and worse is :retired | :absent { saving > 0 }
   claim if better is :retired and worse is :absent { saving > 0 }

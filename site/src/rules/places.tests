@@ -1,5 +1,5 @@
-fn points(fleet: [Outcome]) -> List<F64> {
-  fleet.map(outcome => F64(half_points(fleet, outcome)) / 2.0)
+fn points(fleet: [Outcome], cost: AbsenceCost = :fleet_plus_one) -> List<F64> {
+  fleet.map(outcome => F64(half_points(fleet, outcome, cost)) / 2.0)
 }
 
 test "boats are placed by corrected time, in whatever order they're listed" {
@@ -19,7 +19,12 @@ test "retiring scores one more than the starters, and absence one more than the 
   expect points([:finished(60), :retired, :absent, :absent]) == [1.0, 3.0, 5.0, 5.0]
 }
 
-test "ties never change the points that a race hands out" (times: List<u8>) {
+test "an absence can cost two more than the starters, among whom a duty isn't counted" {
+  fleet: List<Outcome> = [:finished(60), :retired, :absent, :on_duty, :absent]
+  expect points(fleet, cost: :starters_plus_two) == [1.0, 3.0, 4.0, 4.0, 4.0]
+}
+
+test "ties never change the points that a race hands out" (times: List<u8>, cost: AbsenceCost) {
   fleet = times.map(time => Outcome.finished(Int(time % 4)))
-  expect fleet.sum(outcome => half_points(fleet, outcome)) == fleet.size * (fleet.size + 1)
+  expect fleet.sum(outcome => half_points(fleet, outcome, cost)) == fleet.size * (fleet.size + 1)
 }

@@ -1,6 +1,6 @@
 // The standings as people read them. Ranks come from the exact totals, and the floats here are only
 // for showing.
-import ./places { Outcome }
+import ./places { AbsenceCost, Outcome }
 import ./race { Boat }
 import ./scoresheet { Card, Scoresheet }
 import ./season { Rules }
@@ -40,6 +40,7 @@ pub fn rank_fleet(sheet: Scoresheet, rules: Rules) -> List<Standing> {
         at,
         standings.totals(sheet, rules),
         standings.weights(sheet, rules),
+        rules.absence_cost,
       )
     }
   }
@@ -53,7 +54,7 @@ pub fn rank_fleet(sheet: Scoresheet, rules: Rules) -> List<Standing> {
     boat: sheet.cards[i].boat,
     rank: totals[i].rank(totals),
     points: F64(totals[i].cost) / F64(totals[i].divisor) / average_weight,
-    scores: scores(sheet, sheet.cards[i], totals[i], scaled),
+    scores: scores(sheet, sheet.cards[i], totals[i], scaled, rules.absence_cost),
   })
 
   fleet.sorted_by(standing => standing.rank)
@@ -72,11 +73,13 @@ spec fn is_standing_of(
   at: Int,
   totals: [Total],
   weights: [Int],
+  absence_cost: AbsenceCost,
 ) -> Bool {
   require 0 <= at < sheet.cards.size == totals.size
   require weights.size == totals[at].discarded.size == sheet.races.size
 
   (card, total) = (sheet.cards[at], totals[at])
+  points = card.points(absence_cost)
   average_weight = F64(weights.sum()) / F64(weights.size)
   standing.boat == card.boat
     and standing.rank == exact_rank(total, totals)
@@ -84,18 +87,24 @@ spec fn is_standing_of(
     and standing.scores.size == sheet.races.size
     and every i, score in standing.scores {
       score.kind == sheet.races[i].kind
-        and score.outcome == card.marks[i].outcome
-        and identical(score.points, F64(card.points.numerators[i]) / F64(card.points.divisor))
+        and score.outcome == card.outcomes[i]
+        and identical(score.points, F64(points.numerators[i]) / F64(points.divisor))
         and identical(score.weight, F64(weights[i]) / average_weight)
         and score.is_discarded == total.discarded[i]
     }
 }
 
-fn scores(sheet: Scoresheet, card: Card, total: Total, weights: [F64]) -> List<Score> {
+fn scores(
+  sheet: Scoresheet,
+  card: Card,
+  total: Total,
+  weights: [F64],
+  absence_cost: AbsenceCost,
+) -> List<Score> {
   List.filled_by(sheet.races.size, i => Score {
     kind: sheet.races[i].kind,
-    outcome: card.marks[i].outcome,
-    points: card.points.in_race(i),
+    outcome: card.outcomes[i],
+    points: card.points(absence_cost).in_race(i),
     weight: weights[i],
     is_discarded: total.discarded[i],
   })

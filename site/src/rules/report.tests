@@ -42,7 +42,7 @@ fn compare_with_pencil(season: Season, chosen: Rules) {
     expect is_near(Kind.all.sum(kind => standing.points_from(kind)), lines[at].total)
     expect standing.scores.map(it => it.kind) == races.map(it => it.kind)
     for i, score in standing.scores {
-      expect is_near(score.points, pencil.points(season, races[i], standing.boat))
+      expect is_near(score.points, pencil.points(season, chosen, races[i], standing.boat))
       expect is_near(score.weight, pencil.weight(races, chosen.shares, races[i]))
     }
   }
@@ -59,13 +59,14 @@ test "three boats' standings match those worked out with a pencil" (
   races: List<(Kind, Bool, [Few; 3])>,
   shares: Shares,
   discards: Few,
+  settings: Rules,
 ) {
   var season = three_boats()
   for (kind, is_compulsory, picks) in races[..min(races.size, 30)] {
     add_race(edit season, kind, picks.map(pick => entries[pick]), is_compulsory: is_compulsory)
   }
 
-  compare_with_pencil(season, Rules { shares, discards })
+  compare_with_pencil(season, Rules { ..settings, shares, discards })
 }
 
 test "the standings match the pencil's in every awkward case" {

@@ -1,18 +1,29 @@
-// Every boat's points in every race. None of this depends on the shares or the discards.
+// Every boat's points in every race. One sheet serves all rules, so it has the points for each cost
+// of an absence.
 import ./credits { Mark, Points }
-import ./places
+import ./places { AbsenceCost, Outcome }
 import ./race { Boat, Race }
 import ./season { Season }
 
-// One boat's season, with a mark and its points for each of the sheet's races.
-pub data Card { boat: Boat, marks: List<Mark>, points: Points }
+// One boat's season, with its outcome and its points for each of the sheet's races.
+pub data Card { boat: Boat, outcomes: List<Outcome>, by_fleet: Points, by_starters: Points }
+
+pub fn Card.points(self, absence_cost: AbsenceCost) -> read Points {
+  match absence_cost {
+    :fleet_plus_one => @by_fleet
+    :starters_plus_two => @by_starters
+  }
+}
 
 pub type Scoresheet { pub readonly races: List<Race>, pub readonly cards: List<Card> }
   claim every card in @cards {
-    card.marks.size == @races.size and card.points.numerators.size == @races.size
+    card.outcomes.size == @races.size
+      and every cost: AbsenceCost { card.points(cost).numerators.size == @races.size }
   }
   claim every card in @cards {
-    every numerator in card.points.numerators { numerator > 0 }
+    every cost: AbsenceCost {
+      every numerator in card.points(cost).numerators { numerator > 0 }
+    }
   }
   claim every j in 0..@cards.size {
     every i in 0..j { @cards[i].boat.id != @cards[j].boat.id }
@@ -25,34 +36,45 @@ pub fn Scoresheet.new(season: Season) -> Scoresheet {
 
   claim result.cards.size == season.boats.size
   claim every i, card in result.cards {
-    card.boat == season.boats[i] and is_marked_against(card, season.boats, result.races)
+    card.boat == season.boats[i]
+      and card.outcomes == result.races.map(race => race.outcome(card.boat))
   }
 
-  claim every card in result.cards { card.points == credits.with_credits(card.marks) }
+  claim every card in result.cards {
+    every cost: AbsenceCost { is_scored_against(card, season.boats, result.races, cost) }
+  }
 
   races = season.calendar().filter(race => race.is_scored(season.boats))
   outcomes = races.map(race => race.outcomes(season.boats))
   var cards = List<Card>()
   for index, boat in season.boats {
-    marks = outcomes.map(fleet => Mark {
-      outcome: fleet[index],
-      half_points: places.half_points(fleet, fleet[index]),
+    cards.push(Card {
+      boat,
+      outcomes: outcomes.map(fleet => fleet[index]),
+      by_fleet: points_of(index, outcomes, :fleet_plus_one),
+      by_starters: points_of(index, outcomes, :starters_plus_two),
     })
-
-    cards.push(Card { boat, marks, points: credits.with_credits(marks) })
   }
 
   Scoresheet { races, cards }
+}
+
+// `outcomes` has the whole fleet's for each race, and the boat's own are at `index`.
+fn points_of(index: Size, outcomes: [List<Outcome>], cost: AbsenceCost) -> Points {
+  credits.with_credits(outcomes.map(fleet => Mark {
+    outcome: fleet[index],
+    half_points: places.half_points(fleet, fleet[index], cost),
+  }))
 }
 
 spec fn was_finished(race: Race, fleet: [Boat]) -> Bool {
   any boat in fleet { race.entries.get(boat.id) is some(:finished(_)) }
 }
 
-// The card has its own boat's outcome in each race, scored against the whole fleet.
-spec fn is_marked_against(card: Card, fleet: [Boat], races: [Race]) -> Bool {
-  card.marks.size == races.size and every i, mark in card.marks {
-    mark.outcome == races[i].outcome(card.boat)
-      and mark.half_points == places.half_points(races[i].outcomes(fleet), mark.outcome)
-  }
+// The card has its own boat's outcome in each race, scored against the whole fleet and credited.
+spec fn is_scored_against(card: Card, fleet: [Boat], races: [Race], cost: AbsenceCost) -> Bool {
+  card.points(cost) == credits.with_credits(races.map(race => Mark {
+    outcome: race.outcome(card.boat),
+    half_points: places.half_points(race.outcomes(fleet), race.outcome(card.boat), cost),
+  }))
 }

@@ -1,10 +1,12 @@
 // All that's kept about a season: its boats, its races and the committee's proposals.
 import json { Json }
+import ./places { AbsenceCost }
 import ./race { Boat, Entry, Race }
 import ./shares { Shares }
 
-// One way of scoring a season.
-pub data Rules { shares: Shares, discards: Size }
+// One way of scoring a season. The defaults are the usual values, which rules that were saved
+// without these settings get.
+pub data Rules { shares: Shares, discards: Size, absence_cost: AbsenceCost = :fleet_plus_one }
 pub Rules is Json
 
 // A proposal holds no standings, so it's rescored whenever a time or a handicap is corrected.

@@ -1,6 +1,7 @@
 // Adds up a scoresheet under one set of rules, and ranks the boats. All of it is exact.
+import ./credits { Points }
 import ./discards { Result }
-import ./scoresheet { Card, Scoresheet }
+import ./scoresheet { Scoresheet }
 import ./season { Rules }
 import ./shares { one_percent }
 
@@ -60,7 +61,7 @@ pub fn totals(sheet: Scoresheet, rules: Rules) -> List<Total> {
 
   claim every total in result { total.discarded.count(it => it) <= rules.discards }
   claim every i, total in result {
-    is_sum_of_kept(total, sheet.cards[i], sheet, weights(sheet, rules))
+    is_sum_of_kept(total, sheet.cards[i].points(rules.absence_cost), sheet, weights(sheet, rules))
   }
 
   claim every total in result {
@@ -68,7 +69,12 @@ pub fn totals(sheet: Scoresheet, rules: Rules) -> List<Total> {
   }
 
   claim every i, total in result {
-    drops_the_costliest(total, sheet.cards[i], sheet, weights(sheet, rules))
+    drops_the_costliest(
+      total,
+      sheet.cards[i].points(rules.absence_cost),
+      sheet,
+      weights(sheet, rules),
+    )
   }
 
   // No boat discards its way to no points at all, which would win it the trophy from its mooring.
@@ -78,17 +84,17 @@ pub fn totals(sheet: Scoresheet, rules: Rules) -> List<Total> {
 
   race_weights = weights(sheet, rules)
   allowed = discards_used(sheet, rules)
-  sheet.cards.map(card => add_up(card, sheet, race_weights, allowed))
+  sheet.cards.map(card => add_up(card.points(rules.absence_cost), sheet, race_weights, allowed))
 }
 
-fn add_up(card: Card, sheet: Scoresheet, race_weights: [Int], allowed: Size) -> Total {
-  proved require race_weights.size == card.points.numerators.size == sheet.races.size
-  proved require every i, weight in race_weights { weight >= 0 and card.points.numerators[i] > 0 }
-  claim is_sum_of_kept(result, card, sheet, race_weights)
+fn add_up(points: Points, sheet: Scoresheet, race_weights: [Int], allowed: Size) -> Total {
+  proved require race_weights.size == points.numerators.size == sheet.races.size
+  proved require every i, weight in race_weights { weight >= 0 and points.numerators[i] > 0 }
+  claim is_sum_of_kept(result, points, sheet, race_weights)
   claim every i, race in sheet.races { not (race.is_compulsory and result.discarded[i]) }
   claim result.discarded.count(it => it)
     == min(allowed, sheet.races.count(race => not race.is_compulsory))
-  claim drops_the_costliest(result, card, sheet, race_weights)
+  claim drops_the_costliest(result, points, sheet, race_weights)
   claim every i, weight in race_weights {
     if weight > 0 and not result.discarded[i] { result.cost > 0 }
   }
@@ -96,7 +102,7 @@ fn add_up(card: Card, sheet: Scoresheet, race_weights: [Int], allowed: Size) -> 
   claim if allowed < race_weights.count(weight => weight > 0) { result.cost > 0 }
 
   results = List.filled_by(sheet.races.size, i => Result {
-    cost: race_weights[i] * card.points.numerators[i],
+    cost: race_weights[i] * points.numerators[i],
     is_compulsory: sheet.races[i].is_compulsory,
   })
 
@@ -106,18 +112,23 @@ fn add_up(card: Card, sheet: Scoresheet, race_weights: [Int], allowed: Size) -> 
     if not discarded[i] { cost += each.cost }
   }
 
-  Total { cost, divisor: card.points.divisor, discarded }
+  Total { cost, divisor: points.divisor, discarded }
 }
 
 // The total has the boat's weighted points from every compulsory race, and from each other race
 // that isn't marked as discarded. It has nothing else.
-spec fn is_sum_of_kept(total: Total, card: Card, sheet: Scoresheet, race_weights: [Int]) -> Bool {
-  total.divisor == card.points.divisor
-    and total.discarded.size == race_weights.size == card.points.numerators.size == sheet.races.size
+spec fn is_sum_of_kept(
+  total: Total,
+  points: Points,
+  sheet: Scoresheet,
+  race_weights: [Int],
+) -> Bool {
+  total.divisor == points.divisor
+    and total.discarded.size == race_weights.size == points.numerators.size == sheet.races.size
     and total.cost
       == range_list(0, sheet.races.size)
         .sum(i => if sheet.races[i].is_compulsory or not total.discarded[i] {
-          race_weights[i] * card.points.numerators[i]
+          race_weights[i] * points.numerators[i]
         } else {
           0
         })
@@ -126,16 +137,16 @@ spec fn is_sum_of_kept(total: Total, card: Card, sheet: Scoresheet, race_weights
 // No race is kept that could have gone in place of one that costs less, once both are weighted.
 spec fn drops_the_costliest(
   total: Total,
-  card: Card,
+  points: Points,
   sheet: Scoresheet,
   race_weights: [Int],
 ) -> Bool {
-  total.discarded.size == race_weights.size == card.points.numerators.size == sheet.races.size
+  total.discarded.size == race_weights.size == points.numerators.size == sheet.races.size
     and every gone in 0..sheet.races.size {
       every kept, race in sheet.races {
         if total.discarded[gone] and not total.discarded[kept] and not race.is_compulsory {
-          race_weights[gone] * card.points.numerators[gone]
-            >= race_weights[kept] * card.points.numerators[kept]
+          race_weights[gone] * points.numerators[gone]
+            >= race_weights[kept] * points.numerators[kept]
         }
       }
     }

@@ -14,11 +14,11 @@ pub const step = 2
 // The divisions under which one boat wins outright. Those where no boat does have no `winner`.
 pub data Territory { winner: Boat?, divisions: List<Shares> }
 
-// The territories, with the largest first.
-pub fn territories(sheet: Scoresheet, discards: Size) -> List<Territory> {
+// The territories under these rules, whatever their own shares, with the largest first.
+pub fn territories(sheet: Scoresheet, rules: Rules) -> List<Territory> {
   claim every territory in result {
     every shares in territory.divisions {
-      is_sole_winner(territory.winner, sheet, Rules { shares, discards })
+      is_sole_winner(territory.winner, sheet, Rules { ..rules, shares })
     }
   }
 
@@ -36,7 +36,7 @@ pub fn territories(sheet: Scoresheet, discards: Size) -> List<Territory> {
   for done, shares in grid {
     invariant every card, divisions in won {
       not divisions.is_empty() and every tried in divisions {
-        is_winning_card(card, sheet, Rules { shares: tried, discards })
+        is_winning_card(card, sheet, Rules { ..rules, shares: tried })
       }
     }
 
@@ -44,7 +44,7 @@ pub fn territories(sheet: Scoresheet, discards: Size) -> List<Territory> {
       any _, divisions in won { divisions.has(grid[i]) }
     }
 
-    won.get_or_insert(winning_card(sheet, Rules { shares, discards }), []).push(shares)
+    won.get_or_insert(winning_card(sheet, Rules { ..rules, shares }), []).push(shares)
   }
 
   found = won.map((card, divisions) => Territory {
@@ -86,15 +86,15 @@ fn surveyed_divisions() -> List<Shares> {
 }
 
 // The outright winner with no discards, with one, and so on up to `most`.
-pub fn winners_by_discards(sheet: Scoresheet, shares: Shares, most: Size) -> List<Boat?> {
+pub fn winners_by_discards(sheet: Scoresheet, rules: Rules, most: Size) -> List<Boat?> {
   claim result.size == most + 1
   claim every discards, winner in result {
-    is_sole_winner(winner, sheet, Rules { shares, discards })
+    is_sole_winner(winner, sheet, Rules { ..rules, discards })
   }
 
   List.filled_by(
     most + 1,
-    discards => winning_card(sheet, Rules { shares, discards }).map(at => sheet.cards[at].boat),
+    discards => winning_card(sheet, Rules { ..rules, discards }).map(at => sheet.cards[at].boat),
   )
 }
 

@@ -1,10 +1,8 @@
-import test_tabs { BrowserTab, css }
-import ../helpers { is_inside, one_race, open_season }
+import test_tabs { css }
+import ../helpers { is_inside, one_race, open_season, verdict }
 import ../rules/examples { add_race, three_boats }
 
 with test_tabs
-
-fn verdict(tab: BrowserTab) -> List<Text> { tab.texts(css("#verdict > *")) }
 
 test "the banner names the winner and the margin" {
   tab = open_season()

@@ -4,6 +4,7 @@ import extra/data_table
 import ../rules/race { Boat, Entry, Race }
 import ../rules/timing
 import ../state/club
+import ../state/trial
 import ./cell_text { CellText }
 import ./entry_field { EntryField }
 import ./sails { BoatName }
@@ -93,11 +94,10 @@ fn row_for(race: Race, boat: Boat) -> Row {
 fn describe_points(race: Race, boat: Boat) -> Text? {
   at = try club.sheet.races.find_where(it => it.id == race.id)
   card = try club.sheet.cards.first_where(it => it.boat.id == boat.id)
-  points = words.short(card.points.in_race(at))
-  outcome = card.marks[at].outcome
+  points = words.short(card.points(trial.rules.absence_cost).in_race(at))
+  outcome = card.outcomes[at]
   match outcome {
-    :finished(_) if club.sheet.cards.count(it => it.marks[at].outcome == outcome) > 1 =>
-      "Tied, {points}"
+    :finished(_) if club.sheet.cards.count(it => it.outcomes[at] == outcome) > 1 => "Tied, {points}"
     :finished(_) => points
     :retired => "Retired, {points}"
     :absent => "Absent, {points}"

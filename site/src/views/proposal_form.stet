@@ -36,7 +36,7 @@ view ProposalForm(on.close) {
   }
 
   <FormDialog title="New proposal" problem={@problem} on.save={save()} on.close={on.close()}>
-    <p>"{words.rules_text(trial.rules)}."</p>
+    <p>{words.rules_text(trial.rules)}</p>
     <label>"Name" <input autofocus maxlength="40" value={edit @name}/></label>
   </FormDialog>
 }

@@ -43,16 +43,23 @@ pub view Proposals() {
     >
       view cell(row, field) {
         match field {
+          "proposal.name" => <Title proposal={row.proposal}/>
           "shares" => <SharesBar rules={row.proposal.rules}/>
           "discards" => <CellText text="{row.proposal.rules.discards}"/>
           "trophy" => <Winners verdict={row.verdict}/>
           "verdict.margin" => if row.verdict is some(verdict) { <Margin verdict={verdict}/> }
-          "actions" => <Actions proposal={row.proposal}/>
-          else => <CellText text={@table.cell_text(row, field)}/>
+          else => <Actions proposal={row.proposal}/>
         }
       }
     </data_table.Table>
   </section>
+}
+
+view Title(proposal: Proposal) {
+  live settings = words.unusual_settings(proposal.rules)
+
+  <span>{proposal.name}</span>
+  if not @settings.is_empty() { <small class="unusual muted">{@settings.join(" ")}</small> }
 }
 
 view SharesBar(rules: Rules) {

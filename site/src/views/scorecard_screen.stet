@@ -49,7 +49,7 @@ pub view ScorecardScreen() {
     <header>
       <hgroup>
         <h2>"Scorecard"</h2>
-        <p>"Points before weighting. The totals use {words.rules_text(trial.rules)}."</p>
+        <p>"Points before weighting. The totals use {words.rules_text(trial.rules)}"</p>
       </hgroup>
       <button disabled={@rows.is_empty()} on.click={download()}>
         <Icon name={icons.download}/>"Download as CSV"

@@ -5,3 +5,6 @@
 .reading { font: 700 1.35rem var(--font-heading); font-variant-numeric: lining-nums tabular-nums }
 .discards { padding-top: 0.9rem; border-top: 1px solid var(--border) }
 .winners { width: 100%; height: 0.6rem; margin-bottom: 0.3rem }
+.settings { display: grid; gap: 0.3rem; padding-top: 0.5rem; border-top: 1px solid var(--border) }
+.settings label { display: flex; align-items: center; justify-content: space-between; gap: 0.4rem; font-size: 0.83rem; font-weight: 400 }
+.settings select { width: auto; height: auto; min-height: 0; padding-block: 0.15rem; padding-inline-start: 0.4rem; font-size: inherit }

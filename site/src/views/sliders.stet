@@ -1,4 +1,6 @@
 // The sliders that set the rules on trial.
+import ../rules/places { AbsenceCost }
+import ../rules/season { Rules }
 import ../rules/shares { Kind }
 import ../rules/standings
 import ../rules/survey
@@ -16,6 +18,7 @@ pub view Sliders() {
     </hgroup>
     for kind in Kind.all { <ShareSlider kind={kind}/> }
     <DiscardSlider/>
+    <TurningUp/>
     <SaveProposalButton/>
   </section>
 }
@@ -77,8 +80,7 @@ view DiscardWinners(most: Size) {
     role="img"
     aria-label="The winner with each number of discards"
   >
-    for discards, winner in survey.winners_by_discards(club.sheet, trial.rules.shares, most)
-        key discards {
+    for discards, winner in survey.winners_by_discards(club.sheet, trial.rules, most) key discards {
       boat = winner else continue
       <Painted boat={boat}>
         <rect x={F64(discards) + 0.06} width="0.88" height="1">
@@ -103,4 +105,20 @@ fn describe_discards() -> Text {
 
   has_compulsory = club.sheet.races.any(race => race.is_compulsory)
   if has_compulsory { "{allowance} Compulsory races always stay." } else { allowance }
+}
+
+view TurningUp() {
+  <div class="settings">
+    <label>
+      "An absence costs"
+      <select
+        value={trial.rules.absence_cost}
+        on.change={trial.set_rules(Rules { ..trial.rules, absence_cost: value })}
+      >
+        for cost in AbsenceCost.all {
+          <option value={cost.name}>{words.absence_cost(cost)}</option>
+        }
+      </select>
+    </label>
+  </div>
 }

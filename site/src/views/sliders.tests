@@ -74,12 +74,15 @@ test "with 30 boats, the sliders and the button that saves them are in view toge
   expect is_inside(tab.bounding_box("Save as a proposal"), window)
 }
 
-test "the button is just under the last slider, for any fleet and in any layout" {
+test "the settings are just under the sliders, and Save under them, for any fleet and in any layout" {
   set_time_limit(3m)
   tab = open_larger_sample(each(0, 5, 50))
   for width in layout_widths {
     tab.resize(width, 900)
-    slider = tab.bounding_box(css(".slider.discards"))
-    expect 0.0 <= tab.bounding_box("Save as a proposal").y - (slider.y + slider.height) <= 20.0
+    boxes = tab.bounding_boxes(css("#sliders > :is(.discards, .settings, button)"))
+    expect boxes.size == 3 and boxes[2] == tab.bounding_box("Save as a proposal")
+    for i in 1..3 {
+      expect 0.0 <= boxes[i].y - (boxes[i - 1].y + boxes[i - 1].height) <= 20.0
+    }
   }
 }

@@ -1,37 +1,47 @@
-// The scoring rules that no slider changes.
+// How the season is scored, under the settings on trial.
+import ../rules/places { AbsenceCost }
+import ../rules/season { Rules }
+import ../state/trial
 
-const clauses: List<(Text, Text)> = [
-  (
-    "Places",
-    "A boat's time is multiplied by its handicap, to the nearest second. First gets 1 point, second gets 2, and so on.",
-  ),
-  (
-    "Ties",
-    "Boats tied on corrected time share the points for their places equally. Boats with equal totals share a rank, or the trophy.",
-  ),
-  (
-    "Missed races",
-    "Retiring scores one more than the number of starters. Not starting scores one more than the size of the fleet.",
-  ),
-  (
-    "Duties",
-    "A sailor who ran a race gets the average of those that they sailed, even the discarded ones. Absences and other duties are left out.",
-  ),
-  (
-    "Shares",
-    "Each share is spread evenly over the races of its kind, and scaled so that the average race counts once. Even a compulsory race counts for nothing when its kind has no share.",
-  ),
-  (
-    "Discards",
-    "A boat drops the results that cost it most after weighting. A compulsory race is never dropped, and at least one race always counts.",
-  ),
-]
+table explain_absence(cost: AbsenceCost) -> Str {
+  :fleet_plus_one    => "Not starting scores one more than the size of the fleet. You can try the race's starters plus two instead."
+  :starters_plus_two => "Not starting scores two more than the number of starters in that race, in place of the usual fleet plus one."
+}
+
+fn clauses(rules: Rules) -> List<(Text, Text)> {
+  [
+    (
+      "Places",
+      "A boat's time is multiplied by its handicap, to the nearest second. First gets 1 point, second gets 2, and so on.",
+    ),
+    (
+      "Ties",
+      "Boats tied on corrected time share the points for their places equally. Boats with equal totals share a rank, or the trophy.",
+    ),
+    (
+      "Missed races",
+      "Retiring scores one more than the number of starters, which are the boats that finished or retired. {explain_absence(rules.absence_cost)}",
+    ),
+    (
+      "Duties",
+      "A sailor who ran a race gets the average of those that they sailed, even the discarded ones. Absences and other duties are left out. If they never sailed, the duty scores as an absence would.",
+    ),
+    (
+      "Shares",
+      "Each share is spread evenly over the races of its kind, and scaled so that the average race counts once. Even a compulsory race counts for nothing when its kind has no share.",
+    ),
+    (
+      "Discards",
+      "A boat drops the results that cost it most after weighting. A compulsory race is never dropped, and at least one race always counts.",
+    ),
+  ]
+}
 
 pub view SmallPrint() {
   <section>
     <h2>"How it's scored"</h2>
     <dl>
-      for (topic, clause) in clauses key topic {
+      for (topic, clause) in clauses(trial.rules) key topic {
         <div><dt>{topic}</dt><dd class="note">{clause}</dd></div>
       }
     </dl>

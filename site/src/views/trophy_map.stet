@@ -9,15 +9,15 @@ import ./sails { BoatName, Painted }
 import ./triangle { Point }
 
 pub view TrophyMap() {
-  // The survey is slow, so it follows only the discards, and not the shares.
-  live discards = trial.rules.discards
-  live territories = survey.territories(club.sheet, @discards)
+  // The survey is slow and tries its own shares, so it doesn't follow those on trial.
+  live rules = Rules { ..trial.rules, shares: Shares { evening: 100, weekend: 0, regatta: 0 } }
+  live territories = survey.territories(club.sheet, @rules)
 
   <section class="panel" id="map">
     <hgroup>
       <h2>"Trophy map"</h2>
       <p>
-        "Who wins under each division of the shares, with {@discards.with_noun("discard", "discards")}. Drag the ring to try one."
+        "Who wins under each division of the shares, with {@rules.discards.with_noun("discard", "discards")}. Drag the ring to try one."
       </p>
     </hgroup>
     <Chart territories={@territories}/>

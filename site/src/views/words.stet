@@ -1,6 +1,7 @@
 // How the page writes points, places and names.
 import unicode
 import ../rules/debate { Form }
+import ../rules/places { AbsenceCost }
 import ../rules/race { Boat }
 import ../rules/season { Rules }
 import ../rules/shares { Shares }
@@ -34,8 +35,24 @@ pub fn division(shares: Shares) -> Text {
   "{shares.evening}% evenings, {shares.weekend}% weekends and {shares.regatta}% regatta"
 }
 
+pub table absence_cost(cost: AbsenceCost) -> Str {
+  :fleet_plus_one    => "the fleet plus one"
+  :starters_plus_two => "the starters plus two"
+}
+
+// A sentence for each setting that isn't usual.
+pub fn unusual_settings(rules: Rules) -> List<Text> {
+  var said = List<Text>()
+  if rules.absence_cost is not :fleet_plus_one {
+    said.push("An absence costs {absence_cost(rules.absence_cost)}.")
+  }
+
+  said
+}
+
 pub fn rules_text(rules: Rules) -> Text {
-  "{division(rules.shares)}, with {rules.discards.with_noun("discard", "discards")}"
+  opening = "{division(rules.shares)}, with {rules.discards.with_noun("discard", "discards")}."
+  ([opening] + unusual_settings(rules)).join(" ")
 }
 
 pub fn form_text(form: Form) -> Text {
