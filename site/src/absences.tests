@@ -1,5 +1,5 @@
 // The settings for what an absence costs, and whether it may be discarded.
-import test_tabs { css, open_tab }
+import test_tabs { BrowserTab, css, open_tab }
 import ./helpers { add_boat, ladder, margins, open_race, sheet_row, verdict }
 
 with test_tabs
@@ -33,4 +33,40 @@ test "the small print gives the cost of an absence that's on trial" {
   expect costs.map(it => tab.has_text(css("main"), "Not starting scores {it}")) == [true, false]
   tab.type("An absence costs", "the starters plus two")
   expect costs.map(it => tab.has_text(css("main"), "Not starting scores {it}")) == [false, true]
+}
+
+// The races that are struck out in the open logbook.
+fn discarded_races(tab: BrowserTab) -> List<Text> {
+  tab.texts(css(".logbook tr:has(.discarded) [data-kind]"))
+}
+
+test "with absences kept, a boat discards its costliest other results, and fewer if it runs out" {
+  set_time_limit(3m)
+  tab = open_tab("/")
+  tab.click("Try Forgive the absences")
+  expect tab.has_text(css("main"), "Absences may go too")
+  tab.click("Absences may be discarded")
+  expect verdict(tab) == ["Patience takes the trophy", "14.01 points ahead of Marigold"]
+  expect (ladder(tab)[0], ladder(tab)[5]) == ("1 Patience 44.42", "6 Firecrest 72.00")
+  expect tab.is_visible(
+    "Each boat drops up to 6 results. Absences and compulsory races always stay."
+  )
+  expect tab.has_text(css("main"), "A boat keeps its absences.")
+  expect not tab.has_text(css("main"), "Absences may go too")
+  tab.click("Open Firecrest's season")
+  expect tab.count(css(".logbook [data-look=absent]:not(.discarded)")) == 5
+  expect tab.texts(css(".logbook .discarded > :first-child")).sorted()
+    == ["11", "2", "2", "3", "3", "4"]
+  tab.click("Close")
+
+  tab.type("Discards per boat", "18")
+  tab.click("Open Black Swan's season")
+  expect discarded_races(tab).size == 10 and tab.texts(css(".logbook dd"))[1] == "91.00"
+  tab.click("Close")
+
+  tab.type("Weekend races", "100")
+  tab.type("Discards per boat", "5")
+  tab.click("Open Black Swan's season")
+  expect discarded_races(tab) == ["Lightship Race", "Oyster Bank Race", "Commodore's Cup"]
+  expect tab.texts(css(".logbook dd"))[1] == "76.67"
 }

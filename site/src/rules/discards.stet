@@ -1,18 +1,19 @@
 // Chooses which of a boat's results to throw out.
 
-// One of a boat's results. Its cost is its points times the weight of its race.
-pub data Result { cost: Int, is_compulsory: Bool }
+// One of a boat's results. Its cost is its points times the weight of its race. One that
+// must stay, such as a compulsory race, is never discarded.
+pub data Result { cost: Int, must_stay: Bool }
 
 // Returns whether each result is discarded. Of two that cost the same, the earlier one goes.
 pub fn choose(results: [Result], allowed: Size) -> List<Bool> {
   claim result.size == results.size
-  claim every i, each in results { not (each.is_compulsory and result[i]) }
+  claim every i, each in results { not (each.must_stay and result[i]) }
   claim result.count(it => it) <= allowed
-  claim result.count(it => it) == min(allowed, results.count(each => not each.is_compulsory))
+  claim result.count(it => it) == min(allowed, results.count(each => not each.must_stay))
 
   // A discard is only left unused if there's nothing left that may be discarded.
   claim result.count(it => it) == allowed
-    or every i, each in results { each.is_compulsory or result[i] }
+    or every i, each in results { each.must_stay or result[i] }
   claim takes_the_worst(results, result)
 
   var discarded = List.filled(results.size, false)
@@ -26,16 +27,16 @@ pub fn choose(results: [Result], allowed: Size) -> List<Bool> {
 
 fn worst_left(results: [Result], discarded: [Bool]) -> Size? {
   claim if result is some(at) {
-    at < results.size and not (results[at].is_compulsory or discarded[at])
+    at < results.size and not (results[at].must_stay or discarded[at])
   }
 
   claim every i, each in results {
-    each.is_compulsory or discarded[i] or (result is some(at) and results[at].cost >= each.cost)
+    each.must_stay or discarded[i] or (result is some(at) and results[at].cost >= each.cost)
   }
 
   var worst: Size? = none
   for i, candidate in results {
-    if candidate.is_compulsory or discarded[i] { continue }
+    if candidate.must_stay or discarded[i] { continue }
     if worst is some(so_far) and results[so_far].cost >= candidate.cost { continue }
     worst = i
   }
@@ -47,7 +48,7 @@ fn worst_left(results: [Result], discarded: [Bool]) -> Size? {
 pub spec fn takes_the_worst(results: [Result], discarded: [Bool]) -> Bool {
   every i, gone in results {
     every j, kept in results {
-      if discarded[i] and not discarded[j] and not kept.is_compulsory { gone.cost >= kept.cost }
+      if discarded[i] and not discarded[j] and not kept.must_stay { gone.cost >= kept.cost }
     }
   }
 }

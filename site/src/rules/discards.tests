@@ -1,5 +1,5 @@
-fn optional(cost: Int) -> Result { Result { cost, is_compulsory: false } }
-fn compulsory(cost: Int) -> Result { Result { cost, is_compulsory: true } }
+fn optional(cost: Int) -> Result { Result { cost, must_stay: false } }
+fn compulsory(cost: Int) -> Result { Result { cost, must_stay: true } }
 
 test "the costliest results go, and the earlier of two equals" {
   expect choose([optional(4), optional(9), optional(4), optional(1)], 2)
@@ -17,8 +17,8 @@ test "there may be no discards, or no results" {
 }
 
 test "no other choice of discards saves more" (drawn: List<(u8, Bool, Bool)>) {
-  results = drawn.map(((cost, is_compulsory, _)) => Result { cost, is_compulsory })
-  others = drawn.filter(((_, is_compulsory, is_picked)) => is_picked and not is_compulsory)
+  results = drawn.map(((cost, must_stay, _)) => Result { cost, must_stay })
+  others = drawn.filter(((_, must_stay, is_picked)) => is_picked and not must_stay)
   var saved = 0
   for i, is_discarded in choose(results, others.size) {
     if is_discarded { saved += results[i].cost }

@@ -18,7 +18,11 @@ pub fn trial(seed: Int, most_boats: Int = 9, most_races: Int = 12) -> (Season, R
 }
 
 fn with_settings(edit rng: Rng, rules: Rules) -> Rules {
-  Rules { ..rules, absence_cost: AbsenceCost.all[rng.below(2)] }
+  Rules {
+    ..rules,
+    absence_cost: AbsenceCost.all[rng.below(2)],
+    may_discard_absences: rng.chance(0.5),
+  }
 }
 
 // Ids and dates are in no order, so that neither can pass for a position in a list.
@@ -90,6 +94,7 @@ type Oddity =
   | two_duties
   | duty_with_no_average
   | duty_dearer_than_absence
+  | only_absences_left
   | shared_trophy
   | level_runners_up
   | nothing_counts
@@ -115,6 +120,8 @@ fn has_oddity(season: Season, rules: Rules, oddity: Oddity) -> Bool {
         duty => duty.0 is :on_duty and points_for.any(it => it.0 is :absent and it.1 < duty.1)
       )
     })
+    :only_absences_left => not rules.may_discard_absences
+      and logs.any(log => 0 < log.count(it => it is not :absent) < rules.discards < log.size)
     :shared_trophy => ranks is [1, 1, ..]
     :level_runners_up => ranks is [1, 2, 2, ..]
     :nothing_counts => ranks.is_empty() and not races.is_empty()

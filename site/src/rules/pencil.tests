@@ -64,7 +64,9 @@ fn total(season: Season, rules: Rules, boat: Boat) -> F64 {
   for race in races {
     if share_of(rules.shares, race.kind) == 0 { continue }
     cost = points(season, rules, race, boat) * weight(races, rules.shares, race)
-    if race.is_compulsory { fixed.push(cost) } else { optional.push(cost) }
+    is_absent = race.entries.get(boat.id) is none | some(:absent)
+    is_fixed = race.is_compulsory or (is_absent and not rules.may_discard_absences)
+    if is_fixed { fixed.push(cost) } else { optional.push(cost) }
   }
 
   optional.sort()

@@ -44,6 +44,10 @@ fn compare_with_pencil(season: Season, chosen: Rules) {
     for i, score in standing.scores {
       expect is_near(score.points, pencil.points(season, chosen, races[i], standing.boat))
       expect is_near(score.weight, pencil.weight(races, chosen.shares, races[i]))
+      if score.is_discarded {
+        expect score.weight > 0.0 and not races[i].is_compulsory
+        expect chosen.may_discard_absences or score.outcome is not :absent
+      }
     }
   }
 }

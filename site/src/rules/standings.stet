@@ -1,7 +1,7 @@
 // Adds up a scoresheet under one set of rules, and ranks the boats. All of it is exact.
 import ./credits { Points }
 import ./discards { Result }
-import ./scoresheet { Scoresheet }
+import ./scoresheet { Card, Scoresheet }
 import ./season { Rules }
 import ./shares { one_percent }
 
@@ -41,6 +41,7 @@ pub fn most_discards(sheet: Scoresheet, rules: Rules) -> Size {
   max(0, counting - max(1, compulsory))
 }
 
+// A boat that has to keep its absences may run out of other results, and discard fewer than this.
 pub fn discards_used(sheet: Scoresheet, rules: Rules) -> Size {
   // A boat gets all of its discards, unless that would take a compulsory race or its last that
   // counts.
@@ -64,17 +65,18 @@ pub fn totals(sheet: Scoresheet, rules: Rules) -> List<Total> {
     is_sum_of_kept(total, sheet.cards[i].points(rules.absence_cost), sheet, weights(sheet, rules))
   }
 
-  claim every total in result {
-    total.discarded.count(it => it) == discards_used(sheet, rules)
+  claim if rules.may_discard_absences {
+    every total in result {
+      total.discarded.count(it => it) == discards_used(sheet, rules)
+    }
   }
 
   claim every i, total in result {
-    drops_the_costliest(
-      total,
-      sheet.cards[i].points(rules.absence_cost),
-      sheet,
-      weights(sheet, rules),
-    )
+    drops_what_it_may(total, sheet.cards[i], sheet, rules, discards_used(sheet, rules))
+  }
+
+  claim every i, total in result {
+    drops_the_costliest(total, sheet.cards[i], sheet, rules, weights(sheet, rules))
   }
 
   // No boat discards its way to no points at all, which would win it the trophy from its mooring.
@@ -84,26 +86,33 @@ pub fn totals(sheet: Scoresheet, rules: Rules) -> List<Total> {
 
   race_weights = weights(sheet, rules)
   allowed = discards_used(sheet, rules)
-  sheet.cards.map(card => add_up(card.points(rules.absence_cost), sheet, race_weights, allowed))
+  sheet.cards.map(card => add_up(card, sheet, rules, race_weights, allowed))
 }
 
-fn add_up(points: Points, sheet: Scoresheet, race_weights: [Int], allowed: Size) -> Total {
-  proved require race_weights.size == points.numerators.size == sheet.races.size
-  proved require every i, weight in race_weights { weight >= 0 and points.numerators[i] > 0 }
-  claim is_sum_of_kept(result, points, sheet, race_weights)
-  claim every i, race in sheet.races { not (race.is_compulsory and result.discarded[i]) }
-  claim result.discarded.count(it => it)
-    == min(allowed, sheet.races.count(race => not race.is_compulsory))
-  claim drops_the_costliest(result, points, sheet, race_weights)
+fn add_up(
+  card: Card,
+  sheet: Scoresheet,
+  rules: Rules,
+  race_weights: [Int],
+  allowed: Size,
+) -> Total {
+  proved require sheet.cards.has(card) and race_weights.size == sheet.races.size
+  proved require every weight in race_weights { weight >= 0 }
+  claim is_sum_of_kept(result, card.points(rules.absence_cost), sheet, race_weights)
+  claim drops_what_it_may(result, card, sheet, rules, allowed)
+  claim drops_the_costliest(result, card, sheet, rules, race_weights)
   claim every i, weight in race_weights {
     if weight > 0 and not result.discarded[i] { result.cost > 0 }
   }
 
   claim if allowed < race_weights.count(weight => weight > 0) { result.cost > 0 }
 
+  points = card.points(rules.absence_cost)
   results = List.filled_by(sheet.races.size, i => Result {
     cost: race_weights[i] * points.numerators[i],
-    is_compulsory: sheet.races[i].is_compulsory,
+    must_stay: sheet.races[i].is_compulsory
+      or rules.shares.share(sheet.races[i].kind) == 0
+      or (card.outcomes[i] is :absent and not rules.may_discard_absences),
   })
 
   discarded = discards.choose(results, allowed)
@@ -134,17 +143,50 @@ spec fn is_sum_of_kept(
         })
 }
 
+// Whether the boat may discard its result in the sheet's race `at`.
+spec fn may_go(card: Card, sheet: Scoresheet, rules: Rules, at: Int) -> Bool {
+  require 0 <= at < sheet.races.size == card.outcomes.size
+
+  not sheet.races[at].is_compulsory
+    and rules.shares.share(sheet.races[at].kind) > 0
+    and (rules.may_discard_absences or card.outcomes[at] is :finished(_) | :retired | :on_duty)
+}
+
+// Only results that may go are discarded, and as many as are allowed unless they run out.
+spec fn drops_what_it_may(
+  total: Total,
+  card: Card,
+  sheet: Scoresheet,
+  rules: Rules,
+  allowed: Int,
+) -> Bool {
+  total.discarded.size == card.outcomes.size == sheet.races.size
+    and total.discarded.count(it => it)
+      == min(allowed, range_list(0, sheet.races.size).count(at => may_go(card, sheet, rules, at)))
+    and every at, is_gone in total.discarded {
+      if is_gone { may_go(card, sheet, rules, at) }
+    }
+}
+
 // No race is kept that could have gone in place of one that costs less, once both are weighted.
 spec fn drops_the_costliest(
   total: Total,
-  points: Points,
+  card: Card,
   sheet: Scoresheet,
+  rules: Rules,
   race_weights: [Int],
 ) -> Bool {
-  total.discarded.size == race_weights.size == points.numerators.size == sheet.races.size
+  points = card.points(rules.absence_cost)
+  total.discarded.size
+      == race_weights.size
+      == points.numerators.size
+      == card.outcomes.size
+      == sheet.races.size
     and every gone in 0..sheet.races.size {
-      every kept, race in sheet.races {
-        if total.discarded[gone] and not total.discarded[kept] and not race.is_compulsory {
+      every kept in 0..sheet.races.size {
+        if total.discarded[gone]
+            and not total.discarded[kept]
+            and may_go(card, sheet, rules, kept) {
           race_weights[gone] * points.numerators[gone]
             >= race_weights[kept] * points.numerators[kept]
         }

@@ -1,4 +1,5 @@
 import ./examples { add_race, four_races, rules, three_boats }
+import ./race { Entry }
 import ./season { Season }
 
 fn ranks(season: Season, chosen: Rules) -> List<Int> {
@@ -39,4 +40,20 @@ test "a race that nobody finished is left out" {
   var season = four_races()
   add_race(edit season, :weekend, [:retired, :on_duty, :absent], is_compulsory: true)
   expect Scoresheet(season) == Scoresheet(four_races())
+}
+
+test "a boat that has to keep its absences discards its duty, but not a race that has no weight" {
+  chosen = Rules { ..rules(100, 0, 0, discards: each(1, 3)), may_discard_absences: false }
+  expect totals(Scoresheet(four_races()), chosen)[2].discarded == [false, true, false, false]
+}
+
+test "a duty with no average may go, where an absence may not" {
+  var season = three_boats()
+  for entry in [Entry.absent, :on_duty, :absent] {
+    add_race(edit season, :evening, [:finished(10), entry])
+  }
+
+  add_race(edit season, :weekend, [:finished(10), :on_duty])
+  chosen = Rules { ..rules(100, 0, 0, discards: 2), may_discard_absences: false }
+  expect totals(Scoresheet(season), chosen)[1].discarded == [false, true, false, false]
 }

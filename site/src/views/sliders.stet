@@ -97,6 +97,8 @@ fn describe_discards() -> Text {
     "These races leave room for {used.with_noun("discard", "discards")}."
   } else if used == 0 {
     "No result is discarded."
+  } else if not trial.rules.may_discard_absences {
+    "Each boat drops up to {used.with_noun("result", "results")}."
   } else if used == 1 {
     "Each boat drops its costliest result."
   } else {
@@ -104,7 +106,14 @@ fn describe_discards() -> Text {
   }
 
   has_compulsory = club.sheet.races.any(race => race.is_compulsory)
-  if has_compulsory { "{allowance} Compulsory races always stay." } else { allowance }
+  allowance + describe_what_stays(has_compulsory, trial.rules.may_discard_absences)
+}
+
+table describe_what_stays(has_compulsory: Bool, may_discard_absences: Bool) -> Str {
+  true  | true  => " Compulsory races always stay."
+  true  | false => " Absences and compulsory races always stay."
+  false | false => " Absences always stay."
+  false | true  => ""
 }
 
 view TurningUp() {
@@ -119,6 +128,15 @@ view TurningUp() {
           <option value={cost.name}>{words.absence_cost(cost)}</option>
         }
       </select>
+    </label>
+    <label>
+      "Absences may be discarded"
+      <input
+        type="checkbox"
+        role="switch"
+        checked={trial.rules.may_discard_absences}
+        on.change={trial.set_rules(Rules { ..trial.rules, may_discard_absences: checked })}
+      />
     </label>
   </div>
 }

@@ -8,6 +8,11 @@ table explain_absence(cost: AbsenceCost) -> Str {
   :starters_plus_two => "Not starting scores two more than the number of starters in that race, in place of the usual fleet plus one."
 }
 
+table explain_discards(may_discard_absences: Bool) -> Str {
+  true  => "A boat drops the results that cost it most after weighting. Absences may go too, unless you turn that off."
+  false => "A boat keeps its absences. It drops the other results that cost it most after weighting, even retirements and duties, and fewer if it runs out."
+}
+
 fn clauses(rules: Rules) -> List<(Text, Text)> {
   [
     (
@@ -32,7 +37,7 @@ fn clauses(rules: Rules) -> List<(Text, Text)> {
     ),
     (
       "Discards",
-      "A boat drops the results that cost it most after weighting. A compulsory race is never dropped, and at least one race always counts.",
+      "{explain_discards(rules.may_discard_absences)} A compulsory race is never dropped, nor one with no weight, and at least one race always counts.",
     ),
   ]
 }

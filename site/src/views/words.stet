@@ -47,6 +47,7 @@ pub fn unusual_settings(rules: Rules) -> List<Text> {
     said.push("An absence costs {absence_cost(rules.absence_cost)}.")
   }
 
+  if not rules.may_discard_absences { said.push("Absences can't be discarded.") }
   said
 }
 
