@@ -34,7 +34,7 @@ fn compare_with_pencil(take season: Season, rules: Rules) {
   expect tab.texts(css("#verdict > *"))
     == ["{words.names(winners)} {verb} the trophy", in_row.replace(" over ", " ahead of ")]
   expect tab.texts(css("#ladder .boat-name")) == lines.map(it => it.boat.name)
-  expect tab.texts(css("#ladder .rank")) == lines.map(it => "{it.rank}")
+  expect tab.texts(css("#ladder .rank")) == lines.map(it => words.rank(it.rank))
   totals = tab.texts(css("#ladder .points"))
   for at, line in lines { expect shows(totals[at], line.total) }
 }
@@ -43,7 +43,7 @@ test "a proposal, the banner and the standings show what the pencil gives" {
   set_time_limit(3m)
   top_ranks = each([1, 2, 3], [1, 2, 2], [1, 1, 3], [1, 1, 1])
   (season, rules) = draw.usual_trials().first_where(((drawn, tried)) => {
-    ranks = pencil.standings(drawn, tried).map(line => line.rank)
+    ranks = pencil.standings(drawn, tried).filter_map(line => line.rank)
     ranks.size > 3 and ranks[..3] == top_ranks and ranks[3] > 1
   }) else panic("some trial ends that way")
 

@@ -3,8 +3,8 @@ import ./race { Boat }
 import ./report { Standing }
 
 // `pace` is the boat's average place in the races that it finished, so less is faster. `turnout`
-// counts the races that it sailed or ran.
-pub data Form { boat: Boat, rank: Int, pace: F64, turnout: Size }
+// counts the races that it sailed or ran. A boat that hasn't qualified has no `rank`.
+pub data Form { boat: Boat, rank: Int?, pace: F64, turnout: Size }
 
 // A duel is a pair of boats in which one was faster, and the other turned up more often. These
 // count the duels by which of the two is ranked higher.
@@ -25,17 +25,19 @@ pub fn form_of(standing: Standing) -> Form? {
 }
 
 pub fn count_duels(fleet: [Form]) -> Duels {
-  claim result.for_speed == fleet.sum(a => fleet.count(b => is_duel(a, b) and a.rank < b.rank))
-  claim result.for_turnout == fleet.sum(a => fleet.count(b => is_duel(a, b) and a.rank > b.rank))
+  claim result.for_speed
+    == fleet.sum(a => fleet.count(b => is_duel(a, b) and is_ahead(a.rank, b.rank)))
+  claim result.for_turnout
+    == fleet.sum(a => fleet.count(b => is_duel(a, b) and is_ahead(b.rank, a.rank)))
   claim result.level == fleet.sum(a => fleet.count(b => is_duel(a, b) and a.rank == b.rank))
 
   var duels = Duels {}
   for faster in fleet {
     for keener in fleet {
       if not (faster.pace < keener.pace and keener.turnout > faster.turnout) { continue }
-      if faster.rank < keener.rank {
+      if faster.outranks(keener) {
         duels.for_speed += 1
-      } else if keener.rank < faster.rank {
+      } else if keener.outranks(faster) {
         duels.for_turnout += 1
       } else {
         duels.level += 1
@@ -44,6 +46,21 @@ pub fn count_duels(fleet: [Form]) -> Duels {
   }
 
   duels
+}
+
+fn Form.outranks(self, other: Form) -> Bool {
+  own = @rank else return false
+  theirs = other.rank else return true
+  own < theirs
+}
+
+// A boat that hasn't qualified is behind each that has, and ahead of none.
+spec fn is_ahead(rank: Int?, other: Int?) -> Bool {
+  match (rank, other) {
+    (some(own), some(theirs)) => own < theirs
+    (some(_), none) => true
+    (none, _) => false
+  }
 }
 
 spec fn is_duel(faster: Form, keener: Form) -> Bool {

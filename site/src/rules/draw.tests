@@ -13,16 +13,32 @@ pub fn trial(seed: Int, most_boats: Int = 9, most_races: Int = 12) -> (Season, R
   (boats, races) = (rng.below(most_boats + 1), rng.below(most_races + 1))
   most_discards = if rng.chance(0.5) { 2 } else { races + 1 }
   rules = Rules { shares: shares(edit rng), discards: rng.below(most_discards + 1) }
-  season = season_of_size(edit rng, boats, races)
-  (season, if rng.chance(0.5) { rules } else { with_settings(edit rng, rules) })
+  var season = season_of_size(edit rng, boats, races)
+  if rng.chance(0.5) { return (season, rules) }
+  thin_out_first_race(edit rng, edit season)
+  (season, with_settings(edit rng, rules, season))
 }
 
-fn with_settings(edit rng: Rng, rules: Rules) -> Rules {
-  Rules {
+// An absence from a race with few starters can cost less than a boat's average.
+fn thin_out_first_race(edit rng: Rng, edit season: Season) {
+  race_id = season.races.first()?.id else return
+  for boat in copy season.boats {
+    if rng.chance(0.5) { season.record(race_id, boat.id, :absent) }
+  }
+}
+
+// The races to qualify are usually just what one of the boats has, so that they divide the fleet.
+fn with_settings(edit rng: Rng, rules: Rules, season: Season) -> Rules {
+  drawn = Rules {
     ..rules,
+    duties_qualify: rng.chance(0.5),
     absence_cost: AbsenceCost.all[rng.below(2)],
     may_discard_absences: rng.chance(0.5),
   }
+
+  counts = season.boats.map(boat => pencil.races_counted(season, drawn, boat))
+  choices = counts + [season.races.size + 1]
+  Rules { ..drawn, races_to_qualify: choices[rng.below(choices.size)] }
 }
 
 // Ids and dates are in no order, so that neither can pass for a position in a list.
@@ -97,13 +113,18 @@ type Oddity =
   | only_absences_left
   | shared_trophy
   | level_runners_up
+  | lowest_total_unqualified
+  | level_but_unqualified
+  | sole_qualifier
+  | no_qualifier
   | nothing_counts
 
 fn has_oddity(season: Season, rules: Rules, oddity: Oddity) -> Bool {
   races = pencil.scored_races(season)
   all_ties = races.flat_map(race => ties(season, race))
   logs = season.boats.map(boat => races.map(race => race.entry(boat.id)))
-  ranks = pencil.standings(season, rules).map(line => line.rank)
+  lines = pencil.standings(season, rules)
+  (ranks, unranked) = (lines.filter_map(line => line.rank), lines.filter(it => it.rank is none))
   match oddity {
     :tie_from_rounding => all_ties.any(times => times[0] != times[1])
     :half_a_second => all_ties.any(times => times.any(time => time - time.floor() == 0.5))
@@ -124,7 +145,12 @@ fn has_oddity(season: Season, rules: Rules, oddity: Oddity) -> Bool {
       and logs.any(log => 0 < log.count(it => it is not :absent) < rules.discards < log.size)
     :shared_trophy => ranks is [1, 1, ..]
     :level_runners_up => ranks is [1, 2, 2, ..]
-    :nothing_counts => ranks.is_empty() and not races.is_empty()
+    :lowest_total_unqualified => ranks.size > 1 and unranked.any(it => it.total < lines[0].total)
+    :level_but_unqualified =>
+      ranks.size > 0 and unranked.any(it => (it.total - lines[0].total).abs() < pencil.tolerance)
+    :sole_qualifier => ranks.size == 1 and not unranked.is_empty()
+    :no_qualifier => ranks.is_empty() and not unranked.is_empty()
+    :nothing_counts => lines.is_empty() and not races.is_empty()
   }
 }
 

@@ -77,18 +77,32 @@ fn total(season: Season, rules: Rules, boat: Boat) -> F64 {
   fixed.sum() + optional.sum()
 }
 
-pub data Line { boat: Boat, rank: Int, total: F64 }
+pub fn races_counted(season: Season, rules: Rules, boat: Boat) -> Int {
+  scored_races(season).count(race => match race.entries.get(boat.id) {
+    none | some(:absent) => false
+    some(:on_duty) => rules.duties_qualify
+    else => true
+  })
+}
 
-// The boats from first to last, or none of them if no race counts.
+pub data Line { boat: Boat, rank: Int?, total: F64 }
+
+// The qualified boats from first to last and then the others, or none of them if no race counts.
 pub fn standings(season: Season, rules: Rules) -> List<Line> {
-  totals = season.boats.map(boat => total(season, rules, boat))
+  qualified = season.boats.filter(it => races_counted(season, rules, it) >= rules.races_to_qualify)
+  others = ranked_alone(season, rules, season.boats.filter(boat => not qualified.has(boat)))
+  ranked_alone(season, rules, qualified) + others.map(line => Line { ..line, rank: none })
+}
+
+fn ranked_alone(season: Season, rules: Rules, boats: [Boat]) -> List<Line> {
+  totals = boats.map(boat => total(season, rules, boat))
   var lines = List<Line>()
   for i, own in totals {
     rank = 1 + totals.count(other => other < own - tolerance)
-    if own > 0.0 { lines.push(Line { boat: season.boats[i], rank, total: own }) }
+    if own > 0.0 { lines.push(Line { boat: boats[i], rank, total: own }) }
   }
 
-  lines.sorted_by(line => line.rank)
+  lines.sorted_by(line => line.rank else 0)
 }
 
 pub fn sole_winner(season: Season, rules: Rules) -> Boat? {

@@ -1,6 +1,7 @@
 // The standings as people read them. Ranks come from the exact totals, and the floats here are only
 // for showing.
 import ./places { AbsenceCost, Outcome }
+import ./qualifying
 import ./race { Boat }
 import ./scoresheet { Card, Scoresheet }
 import ./season { Rules }
@@ -13,12 +14,20 @@ part proofs/report
 // which makes a total the familiar sum of places when all races weigh the same.
 pub data Score { kind: Kind, outcome: Outcome, points: F64, weight: F64, is_discarded: Bool }
 
-pub data Standing { boat: Boat, rank: Int, points: F64, scores: List<Score> }
+pub data Standing {
+  boat: Boat,
+  rank: Int?,           // It's none if the boat hasn't qualified.
+  open_rank: Int,       // The rank that it would have if every boat qualified.
+  races_counted: Size,  // Those that count toward qualifying.
+  points: F64,
+  scores: List<Score>,
+}
 
 // Who takes the trophy. `margin` is how many points behind the runners-up are, if there are any.
 pub data Verdict { winners: List<Boat>, runners_up: List<Boat>, margin: F64 }
 
-// The boats from first to last. It's empty if no race that was sailed has any weight.
+// The qualified boats from first to last, and then the others by their totals. It's empty if no
+// race that was sailed has any weight.
 pub fn rank_fleet(sheet: Scoresheet, rules: Rules) -> List<Standing> {
   claim every standing in result {
     every i, race in sheet.races { not (race.is_compulsory and standing.scores[i].is_discarded) }
@@ -40,7 +49,7 @@ pub fn rank_fleet(sheet: Scoresheet, rules: Rules) -> List<Standing> {
         at,
         standings.totals(sheet, rules),
         standings.weights(sheet, rules),
-        rules.absence_cost,
+        rules,
       )
     }
   }
@@ -53,16 +62,24 @@ pub fn rank_fleet(sheet: Scoresheet, rules: Rules) -> List<Standing> {
   fleet = List.filled_by(totals.size, i => Standing {
     boat: sheet.cards[i].boat,
     rank: totals[i].rank(totals),
+    open_rank: totals[i].open_rank(totals),
+    races_counted: qualifying.races_counted(sheet.cards[i], rules),
     points: F64(totals[i].cost) / F64(totals[i].divisor) / average_weight,
     scores: scores(sheet, sheet.cards[i], totals[i], scaled, rules.absence_cost),
   })
 
-  fleet.sorted_by(standing => standing.rank)
+  fleet.sorted_by(standing => (standing.rank is none, standing.rank else standing.open_rank))
 }
 
 spec fn is_in_order(ranked: [Standing]) -> Bool {
   every j in 0..ranked.size {
-    every i in 0..j { ranked[i].rank <= ranked[j].rank }
+    every i in 0..j {
+      match (ranked[i].rank, ranked[j].rank) {
+        (some(earlier), some(later)) => earlier <= later
+        (none, none) => ranked[i].open_rank <= ranked[j].open_rank
+        (earlier, _) => earlier is not none
+      }
+    }
   }
 }
 
@@ -73,16 +90,18 @@ spec fn is_standing_of(
   at: Int,
   totals: [Total],
   weights: [Int],
-  absence_cost: AbsenceCost,
+  rules: Rules,
 ) -> Bool {
   require 0 <= at < sheet.cards.size == totals.size
   require weights.size == totals[at].discarded.size == sheet.races.size
 
   (card, total) = (sheet.cards[at], totals[at])
-  points = card.points(absence_cost)
+  points = card.points(rules.absence_cost)
   average_weight = F64(weights.sum()) / F64(weights.size)
   standing.boat == card.boat
     and standing.rank == exact_rank(total, totals)
+    and standing.open_rank == 1 + totals.count(other => is_lower(other, total))
+    and standing.races_counted == qualifying.races_counted(card, rules)
     and identical(standing.points, F64(total.cost) / F64(total.divisor) / average_weight)
     and standing.scores.size == sheet.races.size
     and every i, score in standing.scores {
@@ -123,7 +142,7 @@ pub fn Standing.sailed(self) -> Size { @scores.count(score => score.outcome.is_s
 pub fn Standing.duties(self) -> Size { @scores.count(score => score.outcome is :on_duty) }
 
 pub fn verdict(ranked: [Standing]) -> Verdict? {
-  claim (result is none) == ranked.is_empty()
+  claim (result is none) == every standing in ranked { standing.rank is none }
   claim if result is some(found) and is_in_order(ranked) {
     found.winners == ranked.filter(it => it.rank == 1).map(it => it.boat)
       and found.runners_up
@@ -134,17 +153,21 @@ pub fn verdict(ranked: [Standing]) -> Verdict? {
     has_true_margin(found, ranked)
   }
 
-  leader = try ranked.first()
-  second: read Standing? = ranked.first_where(standing => standing.rank > 1)
+  leader = try ranked.first_where(standing => standing.rank is not none)
+  second: read Standing? = ranked.first_where(standing => standing.rank is some(rank) and rank > 1)
   Verdict {
     winners: ranked.filter(it => it.rank == 1).map(it => it.boat),
-    runners_up: ranked.filter(it => it.rank == second?.rank).map(it => it.boat),
+    runners_up: ranked
+      .filter(it => it.rank is not none and it.rank == second?.rank)
+      .map(it => it.boat),
     margin: (second?.points else leader.points) - leader.points,
   }
 }
 
 spec fn is_next_after_first(standing: Standing, ranked: [Standing]) -> Bool {
-  standing.rank > 1 and every other in ranked { not (1 < other.rank < standing.rank) }
+  standing.rank is some(own)
+    and own > 1
+    and every other in ranked { not (other.rank is some(rank) and 1 < rank < own) }
 }
 
 // The margin is a runner-up's points less a winner's. With no runner-up, it isn't shown.
@@ -160,7 +183,8 @@ spec fn has_true_margin(found: Verdict, ranked: [Standing]) -> Bool {
 
 // This is what the committee votes on, in terms of the exact totals and not of ranks.
 pub proof fn the_lowest_total_takes_the_trophy(sheet: Scoresheet, rules: Rules) {
-  require not sheet.cards.is_empty() and sheet.races.any(race => rules.shares.share(race.kind) > 0)
+  require sheet.cards.any(card => qualifying.qualifies(card, rules))
+  require sheet.races.any(race => rules.shares.share(race.kind) > 0)
 
   spec totals = standings.totals(sheet, rules)
   spec ranked = rank_fleet(sheet, rules)

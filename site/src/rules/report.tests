@@ -8,12 +8,21 @@ import ./shares { Shares }
 
 fn summary(chosen: Rules) -> List<Text> {
   rank_fleet(Scoresheet(four_races()), chosen)
-    .map(it => "{it.rank} {it.boat.name} {it.points.to_fixed(1)}")
+    .map(it => "{it.rank.map(rank => "{rank}") else "NQ"} {it.boat.name} {it.points.to_fixed(1)}")
 }
 
 test "when every race weighs the same, a total is the plain sum of points" {
   expect summary(rules(50, 25, 25)) == ["1 Coot 7.0", "2 Auk 8.5", "2 Brant 8.5"]
   expect summary(rules(50, 25, 25, discards: 1)) == ["1 Coot 3.0", "2 Brant 5.5", "3 Auk 6.5"]
+}
+
+test "a boat that hasn't qualified keeps its total, and is listed after those that have" {
+  three = Rules { ..rules(50, 25, 25, discards: 1), races_to_qualify: 3 }
+  expect summary(three) == ["1 Coot 3.0", "2 Brant 5.5", "3 Auk 6.5"]
+  expect summary(Rules { ..three, duties_qualify: false })
+    == ["1 Brant 5.5", "2 Auk 6.5", "NQ Coot 3.0"]
+  expect summary(Rules { ..three, races_to_qualify: 4 })
+    == ["1 Brant 5.5", "NQ Coot 3.0", "NQ Auk 6.5"]
 }
 
 test "the verdict has the margin over the next boats" {
@@ -40,6 +49,7 @@ fn compare_with_pencil(season: Season, chosen: Rules) {
   for at, standing in ranked {
     expect is_near(standing.points, lines[at].total)
     expect is_near(Kind.all.sum(kind => standing.points_from(kind)), lines[at].total)
+    expect standing.races_counted == pencil.races_counted(season, chosen, standing.boat)
     expect standing.scores.map(it => it.kind) == races.map(it => it.kind)
     for i, score in standing.scores {
       expect is_near(score.points, pencil.points(season, chosen, races[i], standing.boat))
@@ -63,6 +73,7 @@ test "three boats' standings match those worked out with a pencil" (
   races: List<(Kind, Bool, [Few; 3])>,
   shares: Shares,
   discards: Few,
+  races_to_qualify: Few,
   settings: Rules,
 ) {
   var season = three_boats()
@@ -70,7 +81,7 @@ test "three boats' standings match those worked out with a pencil" (
     add_race(edit season, kind, picks.map(pick => entries[pick]), is_compulsory: is_compulsory)
   }
 
-  compare_with_pencil(season, Rules { ..settings, shares, discards })
+  compare_with_pencil(season, Rules { ..settings, shares, discards, races_to_qualify })
 }
 
 test "the standings match the pencil's in every awkward case" {
@@ -86,7 +97,7 @@ test "the winners, the runners-up and the margin match the pencil's" {
   for (season, chosen) in draw.usual_trials() {
     lines = pencil.standings(season, chosen)
     found = verdict(rank_fleet(Scoresheet(season), chosen))
-    expect (found is none) == lines.is_empty()
+    expect (found is none) == lines.all(it => it.rank is none)
     Verdict { winners, runners_up, margin } = found else continue
     expect winners == lines.filter(it => it.rank == 1).map(it => it.boat)
     seconds = lines.filter(it => it.rank == winners.size + 1)

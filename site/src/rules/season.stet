@@ -6,7 +6,15 @@ import ./shares { Shares }
 
 // One way of scoring a season. The defaults are the usual values, which rules that were saved
 // without these settings get.
-pub data Rules { shares: Shares, discards: Size, absence_cost: AbsenceCost = :fleet_plus_one, may_discard_absences: Bool = true }
+pub data Rules {
+  shares: Shares,
+  discards: Size,
+  races_to_qualify: Size = 0,
+  duties_qualify: Bool = true,
+  absence_cost: AbsenceCost = :fleet_plus_one,
+  may_discard_absences: Bool = true,
+}
+
 pub Rules is Json
 
 // A proposal holds no standings, so it's rescored whenever a time or a handicap is corrected.

@@ -1,12 +1,14 @@
 // Adds up a scoresheet under one set of rules, and ranks the boats. All of it is exact.
 import ./credits { Points }
 import ./discards { Result }
+import ./qualifying
 import ./scoresheet { Card, Scoresheet }
 import ./season { Rules }
 import ./shares { one_percent }
 
 // A boat's total is `cost / divisor`, and `discarded` says which races that leaves out.
-pub data Total { cost: Int, divisor: Int, discarded: List<Bool> } where divisor >= 1
+pub data Total { cost: Int, divisor: Int, discarded: List<Bool>, is_qualified: Bool }
+  where divisor >= 1
 
 // The weight of each of the sheet's races.
 pub fn weights(sheet: Scoresheet, rules: Rules) -> List<Int> {
@@ -79,6 +81,10 @@ pub fn totals(sheet: Scoresheet, rules: Rules) -> List<Total> {
     drops_the_costliest(total, sheet.cards[i], sheet, rules, weights(sheet, rules))
   }
 
+  claim every i, total in result {
+    total.is_qualified == qualifying.qualifies(sheet.cards[i], rules)
+  }
+
   // No boat discards its way to no points at all, which would win it the trophy from its mooring.
   claim if sheet.races.any(race => rules.shares.share(race.kind) > 0) {
     every total in result { total.cost > 0 }
@@ -101,6 +107,7 @@ fn add_up(
   claim is_sum_of_kept(result, card.points(rules.absence_cost), sheet, race_weights)
   claim drops_what_it_may(result, card, sheet, rules, allowed)
   claim drops_the_costliest(result, card, sheet, rules, race_weights)
+  claim result.is_qualified == qualifying.qualifies(card, rules)
   claim every i, weight in race_weights {
     if weight > 0 and not result.discarded[i] { result.cost > 0 }
   }
@@ -121,7 +128,12 @@ fn add_up(
     if not discarded[i] { cost += each.cost }
   }
 
-  Total { cost, divisor: points.divisor, discarded }
+  Total {
+    cost,
+    divisor: points.divisor,
+    discarded,
+    is_qualified: qualifying.qualifies(card, rules),
+  }
 }
 
 // The total has the boat's weighted points from every compulsory race, and from each other race
@@ -203,30 +215,45 @@ pub fn Total.beats(self, other: Total) -> Bool {
   @cost * other.divisor < other.cost * @divisor
 }
 
-// Boats with equal totals share a rank, as in 1, 2, 2, 4.
-pub fn Total.rank(self, fleet: [Total]) -> Int {
-  claim (result == 1) == every other in fleet { @cost * other.divisor <= other.cost * @divisor }
+// The rank among the qualified boats, which only they have. Boats with equal totals share a rank,
+// as in 1, 2, 2, 4.
+pub fn Total.rank(self, fleet: [Total]) -> Int? {
+  claim (result == 1) == is_lowest(self, fleet)
   claim result == exact_rank(self, fleet)
+
+  if not @is_qualified { return none }
+  fleet.count(other => other.is_qualified and other.beats(self)) + 1
+}
+
+// The rank that it would have if every boat qualified.
+pub fn Total.open_rank(self, fleet: [Total]) -> Int {
+  claim result == 1 + fleet.count(other => is_lower(other, self))
 
   fleet.count(other => other.beats(self)) + 1
 }
 
-// A boat with fewer points is always ranked ahead, however small the gap.
+// A boat with fewer points is always ranked ahead if both qualify, however small the gap.
 pub proof fn fewer_points_rank_higher(fleet: [Total], a: Total, b: Total) {
   require fleet.has(a) and a.cost * b.divisor < b.cost * a.divisor
-  claim a.rank(fleet) < b.rank(fleet)
+  claim a.open_rank(fleet) < b.open_rank(fleet)
+  claim if a.is_qualified and b.is_qualified {
+    a.rank(fleet) is some(ahead) and b.rank(fleet) is some(behind) and ahead < behind
+  }
 }
 
-pub spec fn exact_rank(total: Total, fleet: [Total]) -> Int {
-  1 + fleet.count(other => is_lower(other, total))
+pub spec fn exact_rank(total: Total, fleet: [Total]) -> Int? {
+  if not total.is_qualified { return none }
+  1 + fleet.count(other => other.is_qualified and is_lower(other, total))
 }
 
+// This and the next are among the qualified boats alone.
 pub spec fn is_lowest(total: Total, fleet: [Total]) -> Bool {
-  every other in fleet { not is_lower(other, total) }
+  total.is_qualified
+    and every other in fleet { not (other.is_qualified and is_lower(other, total)) }
 }
 
 pub spec fn is_next_lowest(total: Total, fleet: [Total]) -> Bool {
-  not is_lowest(total, fleet) and every other in fleet {
-    if is_lower(other, total) { is_lowest(other, fleet) }
+  total.is_qualified and not is_lowest(total, fleet) and every other in fleet {
+    if other.is_qualified and is_lower(other, total) { is_lowest(other, fleet) }
   }
 }

@@ -4,7 +4,7 @@ import ./season { Season }
 
 fn ranks(season: Season, chosen: Rules) -> List<Int> {
   all = totals(Scoresheet(season), chosen)
-  all.map(total => total.rank(all))
+  all.map(total => total.rank(all) else panic("every boat qualifies"))
 }
 
 test "the shares decide who wins" {

@@ -1,4 +1,5 @@
 // Rescores a season under many rules at once, to find where each boat would win.
+import ./qualifying
 import ./race { Boat }
 import ./report
 import ./scoresheet { Scoresheet }
@@ -103,23 +104,32 @@ fn winning_card(sheet: Scoresheet, rules: Rules) -> Size? {
 
   if sheet.races.all(race => rules.shares.share(race.kind) == 0) { return none }
   totals = standings.totals(sheet, rules)
-  var best: Size = 0
+  var best = try totals.find_where(total => total.is_qualified)
   for at, total in totals {
-    invariant every i in 0..at { not is_lower(totals[i], totals[best]) }
+    invariant best < totals.size and totals[best].is_qualified
+    invariant every i in 0..at {
+      not (totals[i].is_qualified and is_lower(totals[i], totals[best]))
+    }
 
-    if total.beats(totals[best]) { best = at }
+    if total.is_qualified and total.beats(totals[best]) { best = at }
   }
 
   proof beating_all_the_others(totals, best)
-  if totals.count(other => totals[best].beats(other)) == totals.size - 1 { best } else { none }
+  unbeaten = totals.count(other => other.is_qualified and not totals[best].beats(other))
+  if unbeaten == 1 { best } else { none }
 }
 
-// Some race counts, and this card's total is lower than every other.
+// Some race counts, and this card beats the rest.
 spec fn wins_outright(at: Int, sheet: Scoresheet, rules: Rules) -> Bool {
-  totals = standings.totals(sheet, rules)
   sheet.races.any(race => rules.shares.share(race.kind) > 0)
-    and 0 <= at < totals.size
-    and every i, other in totals { i == at or is_lower(totals[at], other) }
+    and beats_the_rest(at, standings.totals(sheet, rules))
+}
+
+// This boat has qualified, and its total is lower than that of every other that has.
+spec fn beats_the_rest(at: Int, totals: [Total]) -> Bool {
+  0 <= at < totals.size and totals[at].is_qualified and every i, other in totals {
+    i == at or not other.is_qualified or is_lower(totals[at], other)
+  }
 }
 
 spec fn is_winning_card(card: Size?, sheet: Scoresheet, rules: Rules) -> Bool {
@@ -152,7 +162,8 @@ pub proof fn the_map_agrees_with_the_verdict(
   spec verdict = report.verdict(report.rank_fleet(sheet, rules))
   claim (winner == some(boat)) == (verdict is some(found) and is_alone_in(boat, found.winners))
 
-  if sheet.cards.is_empty() or not sheet.races.any(race => rules.shares.share(race.kind) > 0) {
+  if not sheet.cards.any(card => qualifying.qualifies(card, rules))
+      or not sheet.races.any(race => rules.shares.share(race.kind) > 0) {
     return
   }
 

@@ -30,9 +30,11 @@ pub fn compare_with(proposal_id: Int) {
   @chosen = club.season.proposals.first_where(it => it.id == proposal_id)
 }
 
+// A boat that hasn't qualified, under either of the rules, has no places to gain or lose.
 pub fn places_gained(standing: report.Standing) -> Int {
   before = @baseline_ranked.first_where(it => it.boat.id == standing.boat.id) else return 0
-  before.rank - standing.rank
+  (some(then), some(now)) = (before.rank, standing.rank) else return 0
+  then - now
 }
 
 pub fn set_rules(next: Rules) { @saved.set(next) }

@@ -49,7 +49,7 @@ view Seascape() {
         class="boat"
         class.leading={position.rank == 1}
         style.--behind={position.behind}
-        style.--lane={position.rank % 3}
+        style.--lane={position.lane}
       >
         <Sloop boat={position.boat}/>
       </g>
@@ -58,7 +58,7 @@ view Seascape() {
 }
 
 // `behind` is from 0 for the leader to 1 for the last boat.
-data Position { boat: Boat, rank: Int, behind: F64 }
+data Position { boat: Boat, rank: Int?, lane: Int, behind: F64 }
 
 // The most of the picture's length that goes on keeping tied boats apart.
 const room_for_ties = 0.7
@@ -71,6 +71,7 @@ fn positions(ranked: [Standing]) -> List<Position> {
   List.filled_by(ranked.size, at => Position {
     boat: ranked[at].boat,
     rank: ranked[at].rank,
+    lane: (ranked[at].rank else ranked[at].open_rank) % 3,
     behind: squeeze * gaps[..at + 1].sum() + room_for_points * points_behind(ranked, at),
   })
 }

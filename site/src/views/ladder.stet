@@ -5,6 +5,7 @@ import ../state/club
 import ../state/trial
 import ./logbook { Logbook }
 import ./sails { BoatName }
+import ./words
 
 // The boat whose logbook is open.
 var open_boat_id: Int? = none
@@ -24,7 +25,7 @@ pub view Ladder() {
       <hgroup><h2>"Standings"</h2><p>"Lowest wins. Pick a boat for details."</p></hgroup>
       <BaselinePicker/>
     </header>
-    if trial.ranked.last() is some(last) {
+    if trial.ranked.max_by(it => it.open_rank) is some(last) {
       <div class="headings"><span>"Rank"</span>" "<span>"Total points"</span></div>
       <ol>
         for position, standing in trial.ranked key standing.boat.id {
@@ -65,7 +66,7 @@ view Rung(standing: Standing, position: Int, most_points: F64) {
   }
 
   <li class.leader={standing.rank == 1} style.--position={position} style.--drawn-at={@drawn_at}>
-    <span class="rank">"{standing.rank}"</span>
+    <span class="rank">{words.rank(standing.rank)}</span>
     <Movement gained={trial.places_gained(standing)}/>
     <button
       class="plain who"

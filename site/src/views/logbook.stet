@@ -54,7 +54,7 @@ pub view Logbook(standing: Standing, on.close) {
       </button>
     </header>
     <dl class="stats">
-      <div><dt>"Rank"</dt><dd>"{standing.rank}"</dd></div>
+      <div><dt>"Rank"</dt><dd>{words.rank(standing.rank)}</dd></div>
       <div><dt>"Total"</dt><dd>{standing.points.to_fixed(2)}</dd></div>
       <div><dt>"Handicap"</dt><dd>"{standing.boat.handicap}"</dd></div>
     </dl>

@@ -115,7 +115,7 @@ view RaceHeader(race: Race) {
 view Cell(standing: Standing, field: Str) {
   if field == "standing.boat.name" {
     <div class="ranked">
-      <span class="rank">"{standing.rank}"</span>
+      <span class="rank">{words.rank(standing.rank)}</span>
       <BoatName boat={standing.boat}/>
     </div>
   } else if field == "standing.points" {
@@ -131,7 +131,12 @@ fn download() {
   for held in club.sheet.races { sheet.write_cell(held.name) }
   sheet.end_row()
   for line in trial.ranked {
-    cells: List<Text> = ["{line.rank}", line.boat.name, line.boat.sailor, line.points.to_fixed(2)]
+    cells: List<Text> = [
+      words.rank(line.rank),
+      line.boat.name,
+      line.boat.sailor,
+      line.points.to_fixed(2),
+    ]
     sheet.write_row(cells + line.scores.map(score_chip.written))
   }
 

@@ -21,6 +21,8 @@ pub fn margin(points: F64) -> Text {
   }
 }
 
+pub fn rank(number: Int?) -> Text { number.map(it => "{it}") else "NQ" }
+
 pub fn names(boats: [Boat]) -> Text {
   match boats {
     [] => "Nobody"

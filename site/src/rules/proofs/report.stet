@@ -2,18 +2,20 @@
 part of report
 
 proof fn some_total_is_lowest(fleet: [Total]) {
-  require not fleet.is_empty()
+  require fleet.any(total => total.is_qualified)
   claim any total in fleet { is_lowest(total, fleet) }
 
   // It's either the first, or the lowest of the rest.
-  if fleet.size > 1 { some_total_is_lowest(fleet[1..]) }
+  if fleet[1..].any(total => total.is_qualified) { some_total_is_lowest(fleet[1..]) }
 }
 
 proof fn ranks_follow_totals(fleet: [Total]) {
   claim every total in fleet { is_lowest(total, fleet) == (exact_rank(total, fleet) == 1) }
   claim every a in fleet {
     every b in fleet {
-      is_lower(a, b) == (exact_rank(a, fleet) < exact_rank(b, fleet))
+      if exact_rank(a, fleet) is some(rank_a) and exact_rank(b, fleet) is some(rank_b) {
+        is_lower(a, b) == (rank_a < rank_b)
+      }
     }
   }
 }

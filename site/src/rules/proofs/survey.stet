@@ -2,9 +2,9 @@
 part of survey
 
 proof fn beating_all_the_others(totals: [Total], at: Size) {
-  claim if at < totals.size {
-    (totals.count(other => is_lower(totals[at], other)) == totals.size - 1)
-      == every i, other in totals { i == at or is_lower(totals[at], other) }
+  claim if at < totals.size and totals[at].is_qualified {
+    (totals.count(other => other.is_qualified and not is_lower(totals[at], other)) == 1)
+      == beats_the_rest(at, totals)
   }
 }
 
@@ -20,6 +20,5 @@ proof fn the_only_lowest_beats_the_rest(
     any card in sheet.cards { card.boat == boat }
   }
 
-  claim is_alone_in(sheet.cards[at].boat, winners)
-    == every i, other in totals { i == at or is_lower(totals[at], other) }
+  claim is_alone_in(sheet.cards[at].boat, winners) == beats_the_rest(at, totals)
 }
