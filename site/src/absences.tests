@@ -7,7 +7,7 @@ with test_tabs
 test "an absence can cost the starters plus two, and the proposals keep their own cost" {
   set_time_limit(3m)
   tab = open_tab("/")
-  tab.type("An absence costs", "the starters plus two")
+  tab.type("An absence costs", "starters plus two")
   before = ladder(tab)
   expect before[..3] == ["1 Firecrest 63.00", "2 Marigold 64.29", "3 Patience 64.42"]
   expect verdict(tab) == ["Firecrest takes the trophy", "1.29 points ahead of Marigold"]
@@ -31,7 +31,7 @@ test "the small print gives the cost of an absence that's on trial" {
   tab = open_tab("/")
   costs = ["one more than the size of the fleet", "two more than the number of starters"]
   expect costs.map(it => tab.has_text(css("main"), "Not starting scores {it}")) == [true, false]
-  tab.type("An absence costs", "the starters plus two")
+  tab.type("An absence costs", "starters plus two")
   expect costs.map(it => tab.has_text(css("main"), "Not starting scores {it}")) == [false, true]
 }
 
@@ -48,9 +48,7 @@ test "with absences kept, a boat discards its costliest other results, and fewer
   tab.click("Absences may be discarded")
   expect verdict(tab) == ["Patience takes the trophy", "14.01 points ahead of Marigold"]
   expect (ladder(tab)[0], ladder(tab)[5]) == ("1 Patience 44.42", "6 Firecrest 72.00")
-  expect tab.is_visible(
-    "Each boat drops up to 6 results. Absences and compulsory races always stay."
-  )
+  expect tab.is_visible("Each boat drops up to 6 results. Absences and compulsory races stay.")
   expect tab.has_text(css("main"), "A boat keeps its absences.")
   expect not tab.has_text(css("main"), "Absences may go too")
   tab.click("Open Firecrest's season")

@@ -1,5 +1,6 @@
 // The rules that the sliders are set to, and the standings that follow from them.
 import storage
+import ../rules/qualifying
 import ../rules/report
 import ../rules/season { Proposal, Rules }
 import ../rules/shares { Kind, Percent }
@@ -18,6 +19,7 @@ var chosen: Proposal? = none
 pub live rules = @saved.value
 pub live ranked = report.rank_fleet(club.sheet, @rules)
 pub live verdict = report.verdict(@ranked)
+pub live no_boat_qualifies = qualifying.no_boat_qualifies(club.sheet, @rules)
 
 // The proposal that gains and losses of places are measured from. It's the first, until one is
 // chosen.

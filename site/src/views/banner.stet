@@ -11,7 +11,10 @@ pub view Banner() {
     <div id="verdict" role="status">
       if trial.verdict is some(verdict) {
         <h2>{headline(verdict)}</h2>
-        <p>{describe_margin(verdict)}</p>
+        <p>{describe_margin(verdict, trial.ranked)}</p>
+      } else if trial.no_boat_qualifies {
+        <h2>{words.no_qualifier}</h2>
+        <p>{words.requirement(trial.rules)}</p>
       } else if club.sheet.races.is_empty() {
         <h2>"The trophy is still on the shelf"</h2>
         <p>"Add boats under Fleet, and then their finish times under Races."</p>
@@ -29,8 +32,9 @@ fn headline(verdict: Verdict) -> Text {
   "{words.names(verdict.winners)} {verb} the trophy"
 }
 
-fn describe_margin(verdict: Verdict) -> Text {
-  if verdict.runners_up.is_empty() { return "with no boat behind" }
+fn describe_margin(verdict: Verdict, ranked: [Standing]) -> Text {
+  if verdict.winners.size == ranked.size { return "with no boat behind" }
+  if verdict.runners_up.is_empty() { return "as no other boat qualifies" }
   "{words.margin(verdict.margin)} ahead of {words.names(verdict.runners_up)}"
 }
 

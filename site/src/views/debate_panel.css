@@ -19,3 +19,4 @@ text { fill: var(--muted-foreground); font-size: 12px }
 .axes { fill: none; stroke: var(--input) }
 circle { stroke: var(--panel) }
 circle + text { fill: white; font-weight: 700; cursor: default }
+.unranked { font-size: 10px }

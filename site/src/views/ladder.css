@@ -30,9 +30,11 @@ li:not(.leader):hover { background: var(--secondary) }
 .leader { background: var(--highlight) }
 .leader .rank { color: var(--brass) }
 .rank { font: 700 1.15rem var(--font-heading); font-variant-numeric: lining-nums; text-align: center }
+.unranked { color: var(--muted-foreground); font-size: 0.85rem }
 .who { display: grid; grid-template-columns: minmax(0, 1fr); gap: 0; line-height: 1.2 }
 .who::after { position: absolute; inset: 0; content: "" }
 .who small { padding-inline-start: 1.5rem; color: var(--muted-foreground); font-size: 0.72rem; white-space: nowrap }
+.who .shortfall { color: inherit; font-weight: 600; overflow-wrap: anywhere; white-space: normal }
 .movement { font-size: 0.72rem; font-weight: 600; white-space: nowrap }
 .points { font-variant-numeric: tabular-nums; font-weight: 600; text-align: end }
 .bar { display: flex; gap: 1px; height: 0.7rem; print-color-adjust: exact }

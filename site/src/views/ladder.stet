@@ -22,7 +22,13 @@ pub view Ladder() {
 
   <section class="panel" id="ladder">
     <header>
-      <hgroup><h2>"Standings"</h2><p>"Lowest wins. Pick a boat for details."</p></hgroup>
+      <hgroup>
+        <h2>"Standings"</h2>
+        <p>
+          if trial.rules.races_to_qualify == 0 { "Lowest wins. " } else { "Lowest qualifier wins. " }
+          "Pick a boat for details."
+        </p>
+      </hgroup>
       <BaselinePicker/>
     </header>
     if trial.ranked.max_by(it => it.open_rank) is some(last) {
@@ -66,7 +72,7 @@ view Rung(standing: Standing, position: Int, most_points: F64) {
   }
 
   <li class.leader={standing.rank == 1} style.--position={position} style.--drawn-at={@drawn_at}>
-    <span class="rank">{words.rank(standing.rank)}</span>
+    <span class="rank" class.unranked={standing.rank is none}>{words.rank(standing.rank)}</span>
     <Movement gained={trial.places_gained(standing)}/>
     <button
       class="plain who"
@@ -75,6 +81,7 @@ view Rung(standing: Standing, position: Int, most_points: F64) {
     >
       <BoatName boat={standing.boat}/>
       <small>{describe_turnout(standing)}</small>
+      if standing.rank is none { <small class="shortfall">{words.shortfall(standing, trial.rules)}</small> }
     </button>
     <div class="bar" aria-hidden="true">
       for kind in Kind.all {

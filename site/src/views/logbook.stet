@@ -6,6 +6,7 @@ import widgets/dialog
 import ../rules/debate
 import ../rules/report { Score, Standing }
 import ../state/club
+import ../state/trial
 import ./sails { BoatName }
 import ./score_chip { CompulsoryMark, ScoreChip }
 import ./words
@@ -58,6 +59,12 @@ pub view Logbook(standing: Standing, on.close) {
       <div><dt>"Total"</dt><dd>{standing.points.to_fixed(2)}</dd></div>
       <div><dt>"Handicap"</dt><dd>"{standing.boat.handicap}"</dd></div>
     </dl>
+    if standing.rank is none {
+      <p class="alert warning">
+        "Not qualified, with {words.shortfall(standing, trial.rules)}."
+        if not trial.rules.duties_qualify { " Duties don't count toward that." }
+      </p>
+    }
     if debate.form_of(standing) is some(form) { <p class="note">{words.form_text(form)}</p> }
     <p class="credit">{explain_credit(standing)}</p>
     <Results standing={standing}/>

@@ -2,6 +2,7 @@
 import fields
 import icons { Icon }
 import extra/data_table
+import ../rules/qualifying
 import ../rules/report
 import ../rules/season { Proposal, Rules }
 import ../rules/shares { Kind }
@@ -46,7 +47,7 @@ pub view Proposals() {
           "proposal.name" => <Title proposal={row.proposal}/>
           "shares" => <SharesBar rules={row.proposal.rules}/>
           "discards" => <CellText text="{row.proposal.rules.discards}"/>
-          "trophy" => <Winners verdict={row.verdict}/>
+          "trophy" => <Winners verdict={row.verdict} rules={row.proposal.rules}/>
           "verdict.margin" => if row.verdict is some(verdict) { <Margin verdict={verdict}/> }
           else => <Actions proposal={row.proposal}/>
         }
@@ -78,11 +79,17 @@ view SharesBar(rules: Rules) {
   </span>
 }
 
-view Winners(verdict: report.Verdict?) {
+view Winners(verdict: report.Verdict?, rules: Rules) {
   winners = verdict?.winners else []
 
   <span class="winners">
-    if winners is [only] { <BoatName boat={only}/> } else { {words.names(winners)} }
+    if winners is [only] {
+      <BoatName boat={only}/>
+    } else if qualifying.no_boat_qualifies(club.sheet, rules) {
+      {words.no_qualifier}
+    } else {
+      {words.names(winners)}
+    }
   </span>
 }
 

@@ -32,7 +32,7 @@ th :global(svg) { rotate: 90deg }
 #scorecard :global(td.tight) { padding: 0.25rem 0; text-align: center }
 #scorecard :global(th) { vertical-align: bottom }
 .ranked { display: flex; align-items: center }
-.rank { flex: none; width: 1.5rem; color: var(--muted-foreground) }
+.rank { flex: none; width: 1.75rem; color: var(--muted-foreground) }
 .on-paper { display: none }
 
 @media print {

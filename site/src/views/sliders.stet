@@ -65,7 +65,13 @@ view DiscardSlider() {
     />
     if not club.sheet.races.is_empty() {
       <DiscardWinners most={@most}/>
-      <p class="note">"The colors show who wins at each stop."</p>
+      <p class="note">
+        if trial.no_boat_qualifies {
+          "No boat qualifies at any stop."
+        } else {
+          "The colors show who wins at each stop."
+        }
+      </p>
     }
     <p class="note">{describe_discards()}</p>
   </div>
@@ -111,13 +117,23 @@ fn describe_discards() -> Text {
 
 table describe_what_stays(has_compulsory: Bool, may_discard_absences: Bool) -> Str {
   true  | true  => " Compulsory races always stay."
-  true  | false => " Absences and compulsory races always stay."
+  true  | false => " Absences and compulsory races stay."
   false | false => " Absences always stay."
   false | true  => ""
 }
 
 view TurningUp() {
   <div class="settings">
+    <QualifyingSlider/>
+    <label>
+      "Duties count toward qualifying"
+      <input
+        type="checkbox"
+        role="switch"
+        checked={trial.rules.duties_qualify}
+        on.change={trial.set_rules(Rules { ..trial.rules, duties_qualify: checked })}
+      />
+    </label>
     <label>
       "An absence costs"
       <select
@@ -138,5 +154,28 @@ view TurningUp() {
         on.change={trial.set_rules(Rules { ..trial.rules, may_discard_absences: checked })}
       />
     </label>
+  </div>
+}
+
+// The number stays as it was set if the season shrinks, so the slider stretches to show it. Moving
+// it from there brings it back within the season.
+view QualifyingSlider() {
+  live needed = trial.rules.races_to_qualify
+  live scored = club.sheet.races.size
+
+  <div class="slider">
+    <strong>"Races to qualify"</strong>
+    <span class="reading">"{@needed}"</span>
+    <input
+      type="range"
+      aria-label="Races to qualify"
+      min="0"
+      max={max(@scored, @needed)}
+      value={@needed}
+      on.input={trial.set_rules(Rules { ..trial.rules, races_to_qualify: min(value, @scored) })}
+    />
+    if @needed > @scored {
+      <p class="note">"The season has {@scored.with_noun("scored race", "scored races")}."</p>
+    }
   </div>
 }

@@ -11,7 +11,7 @@ test "a share's slider moves the other two, and rescores the season" {
   tab = open_season()
   expect ladder(tab) == ["1 Coot 7.00", "2 Auk 8.50", "2 Brant 8.50"]
   tab.type("Evening races", "80")
-  expect tab.texts(css(".reading")) == ["80%", "10%", "10%", "0"]
+  expect tab.texts(css(".reading")) == ["80%", "10%", "10%", "0", "0"]
   expect tab.texts(css(".slider .note"))[..2]
     == ["2 sailed, each counting ×1.6", "1 sailed, each counting ×0.4"]
   expect ladder(tab) == ["1 Auk 6.40", "2 Brant 7.60", "3 Coot 8.80"]
@@ -20,7 +20,7 @@ test "a share's slider moves the other two, and rescores the season" {
 test "sliding to the end and back leaves the other shares as they were" {
   tab = open_season()
   for share in ["60", "99", "100", "25"] { tab.type("Regatta races", share) }
-  expect tab.texts(css(".reading")) == ["50%", "25%", "25%", "0"]
+  expect tab.texts(css(".reading")) == ["50%", "25%", "25%", "0", "0"]
 }
 
 test "discards rescore the season, keep the compulsory race and outlast a reload" {
@@ -70,7 +70,7 @@ test "with 30 boats, the sliders and the button that saves them are in view toge
   expect tab.texts(css("#verdict > *"))
     == ["Patience takes the trophy", "11.81 points ahead of Long Shot"]
   window = BoundingBox { x: 0.0, y: 0.0, width: 1360.0, height: 900.0 }
-  expect tab.bounding_boxes(css(".slider")).count(slider => is_inside(slider, window)) == 4
+  expect tab.bounding_boxes(css(".slider")).count(slider => is_inside(slider, window)) == 5
   expect is_inside(tab.bounding_box("Save as a proposal"), window)
 }
 

@@ -2,6 +2,7 @@
 import ../rules/places { AbsenceCost }
 import ../rules/season { Rules }
 import ../state/trial
+import ./words
 
 table explain_absence(cost: AbsenceCost) -> Str {
   :fleet_plus_one    => "Not starting scores one more than the size of the fleet. You can try the race's starters plus two instead."
@@ -13,6 +14,22 @@ table explain_discards(may_discard_absences: Bool) -> Str {
   false => "A boat keeps its absences. It drops the other results that cost it most after weighting, even retirements and duties, and fewer if it runs out."
 }
 
+fn explain_qualifying(rules: Rules) -> Text {
+  needed: Text = if rules.races_to_qualify == 0 {
+    "Every boat qualifies, until you set a number of races to qualify."
+  } else {
+    words.requirement(rules)
+  }
+
+  duties = if rules.duties_qualify {
+    "So does a duty, unless you turn that off."
+  } else {
+    "A duty doesn't, though it still gets its average."
+  }
+
+  "{needed} A finish or a retirement in a scored race counts, even if it's discarded or has no weight. {duties}"
+}
+
 fn clauses(rules: Rules) -> List<(Text, Text)> {
   [
     (
@@ -21,7 +38,7 @@ fn clauses(rules: Rules) -> List<(Text, Text)> {
     ),
     (
       "Ties",
-      "Boats tied on corrected time share the points for their places equally. Boats with equal totals share a rank, or the trophy.",
+      "Boats tied on corrected time share the points for their places equally. Qualified boats with equal totals share a rank, or the trophy.",
     ),
     (
       "Missed races",
@@ -38,6 +55,11 @@ fn clauses(rules: Rules) -> List<(Text, Text)> {
     (
       "Discards",
       "{explain_discards(rules.may_discard_absences)} A compulsory race is never dropped, nor one with no weight, and at least one race always counts.",
+    ),
+    ("Qualifying", explain_qualifying(rules)),
+    (
+      "NQ boats",
+      "A boat that hasn't qualified is marked NQ. It keeps its points and its total, and is listed last. Ranks, the trophy and the margin are decided among the qualified boats alone.",
     ),
   ]
 }

@@ -7,6 +7,7 @@ import ../state/trial
 import ./map_labels
 import ./sails { BoatName, Painted }
 import ./triangle { Point }
+import ./words
 
 pub view TrophyMap() {
   // The survey is slow and tries its own shares, so it doesn't follow those on trial.
@@ -72,6 +73,9 @@ view Labels(territories: [Territory]) {
   <text class="corner" x="200" y="18" text-anchor="middle">"All regatta"</text>
   <text class="corner" x="4" y="384">"All evenings"</text>
   <text class="corner" x="396" y="384" text-anchor="end">"All weekends"</text>
+  if trial.no_boat_qualifies {
+    <text class="corner" x="200" y="250" text-anchor="middle">{words.no_qualifier}</text>
+  }
   for i, label in map_labels.labels(territories) key i {
     at = label.middle
     <text class="owner" x={at.x} y={at.y + 4.0} text-anchor="middle">{label.name}</text>
@@ -88,6 +92,8 @@ view Legend(territories: [Territory]) {
         <button class="ghost small" on.click={try_shares(territory.heart())}>
           if territory.winner is some(winner) {
             <BoatName boat={winner}/>
+          } else if trial.no_boat_qualifies {
+            <span><span class="swatch"></span>{words.no_qualifier}</span>
           } else {
             <span><span class="swatch"></span>"No sole winner"</span>
           }

@@ -9,11 +9,11 @@ test "dragging on the map sets the shares, until the pointer is let go" {
   tab.resize(1400, 900)
   tab.point_at(css(".chart"), 200.0, 360.0)
   tab.pointer_down()
-  expect tab.texts(css(".reading")) == ["50%", "50%", "0%", "0"]
+  expect tab.texts(css(".reading")) == ["50%", "50%", "0%", "0", "0"]
   tab.point_at(css(".chart"), 3.0, 380.0)
   tab.pointer_up()
   tab.point_at(css(".chart"), 200.0, 100.0)
-  expect tab.texts(css(".reading")) == ["100%", "0%", "0%", "0"]
+  expect tab.texts(css(".reading")) == ["100%", "0%", "0%", "0", "0"]
   expect tab.attribute(css(".ring"), "transform") == "translate(12 360)"
 }
 

@@ -3,6 +3,7 @@ import unicode
 import ../rules/debate { Form }
 import ../rules/places { AbsenceCost }
 import ../rules/race { Boat }
+import ../rules/report { Standing }
 import ../rules/season { Rules }
 import ../rules/shares { Shares }
 
@@ -23,6 +24,12 @@ pub fn margin(points: F64) -> Text {
 
 pub fn rank(number: Int?) -> Text { number.map(it => "{it}") else "NQ" }
 
+pub const no_qualifier = "No boat qualifies"
+
+pub fn shortfall(standing: Standing, rules: Rules) -> Text {
+  "{standing.races_counted} of {rules.races_to_qualify} to qualify"
+}
+
 pub fn names(boats: [Boat]) -> Text {
   match boats {
     [] => "Nobody"
@@ -38,15 +45,21 @@ pub fn division(shares: Shares) -> Text {
 }
 
 pub table absence_cost(cost: AbsenceCost) -> Str {
-  :fleet_plus_one    => "the fleet plus one"
-  :starters_plus_two => "the starters plus two"
+  :fleet_plus_one    => "fleet plus one"
+  :starters_plus_two => "starters plus two"
+}
+
+pub fn requirement(rules: Rules) -> Text {
+  "A boat needs {rules.races_to_qualify.with_noun("race", "races")} to qualify."
 }
 
 // A sentence for each setting that isn't usual.
 pub fn unusual_settings(rules: Rules) -> List<Text> {
   var said = List<Text>()
+  if rules.races_to_qualify > 0 { said.push(requirement(rules)) }
+  if not rules.duties_qualify { said.push("Duties don't count toward qualifying.") }
   if rules.absence_cost is not :fleet_plus_one {
-    said.push("An absence costs {absence_cost(rules.absence_cost)}.")
+    said.push("An absence costs the {absence_cost(rules.absence_cost)}.")
   }
 
   if not rules.may_discard_absences { said.push("Absences can't be discarded.") }
