@@ -39,6 +39,7 @@ fn describe_margin(verdict: Verdict, ranked: [Standing]) -> Text {
 }
 
 // Each boat trails the leader by its points, on a scale where the last one is at the left edge.
+// Those that haven't qualified follow the rest, whatever their points.
 view Seascape() {
   <svg viewBox="0 0 760 120" preserveAspectRatio="xMaxYMax meet" aria-hidden="true">
     <path class="land" d="M250 89q60-22 120-13t130-16q50-12 110 8t150 10q30 4 40 11Z"/>
@@ -64,31 +65,40 @@ view Seascape() {
 // `behind` is from 0 for the leader to 1 for the last boat.
 data Position { boat: Boat, rank: Int?, lane: Int, behind: F64 }
 
-// The most of the picture's length that goes on keeping tied boats apart.
-const room_for_ties = 0.7
+// The most of the picture's length that goes on keeping boats apart.
+const room_for_gaps = 0.7
+
+// A boat that's this far behind is clear of a winner.
+const clear_water = 0.13
 
 // Tied boats sail in line, so that none hides another. The points get the room that's left.
 fn positions(ranked: [Standing]) -> List<Position> {
-  gaps = List.filled_by(ranked.size, at => gap_for_tie(ranked, at))
-  squeeze = room_for_ties / max(gaps.sum(), room_for_ties)
+  gaps = List.filled_by(ranked.size, at => gap_ahead(ranked, at))
+  squeeze = room_for_gaps / max(gaps.sum(), room_for_gaps)
   room_for_points = 1.0 - squeeze * gaps.sum()
+  behind =
+    points_behind(ranked.filter(it => it.rank is not none), ranked.filter(it => it.rank is none))
   List.filled_by(ranked.size, at => Position {
     boat: ranked[at].boat,
     rank: ranked[at].rank,
     lane: (ranked[at].rank else ranked[at].open_rank) % 3,
-    behind: squeeze * gaps[..at + 1].sum() + room_for_points * points_behind(ranked, at),
+    behind: squeeze * gaps[..at + 1].sum() + room_for_points * behind[at],
   })
 }
 
-// A winner is clear of the one ahead, and any other boat shows a quarter of its length.
-fn gap_for_tie(ranked: [Standing], at: Size) -> F64 {
-  if at == 0 or ranked[at].rank != ranked[at - 1].rank { return 0.0 }
-  if ranked[at].rank == 1 { 0.13 } else { 0.017 }
+// The first boat that hasn't qualified is clear of the one ahead, or of the trophy, and so is a
+// tied winner. Any other tied boat shows a quarter of its length.
+fn gap_ahead(ranked: [Standing], at: Size) -> F64 {
+  own = ranked[at]
+  if own.rank is none and (at == 0 or ranked[at - 1].rank is not none) { return clear_water }
+  if at == 0 or own.open_rank != ranked[at - 1].open_rank { return 0.0 }
+  if own.rank == 1 { clear_water } else { 0.017 }
 }
 
-// From 0 for the lowest total to 1 for the highest.
-fn points_behind(ranked: [Standing], at: Size) -> F64 {
-  [first, .., last] = ranked else return 0.0
-  if last.points <= first.points { return 0.0 }
-  (ranked[at].points - first.points) / (last.points - first.points)
+// From 0 for the first boat to 1 for the last. The others go on from the last that has qualified.
+fn points_behind(qualified: [Standing], others: [Standing]) -> List<F64> {
+  ahead = qualified.map(it => it.points - qualified[0].points)
+  all = ahead + others.map(it => (ahead.last() else 0.0) + (it.points - others[0].points))
+  longest = all.last() else return []
+  all.map(points => if longest > 0.0 { points / longest } else { 0.0 })
 }

@@ -1,6 +1,9 @@
-import test_tabs { css }
+import test_tabs { css, open_tab, wait }
 import ../helpers { is_inside, one_race, open_season, verdict }
+import ../rules/draw
 import ../rules/examples { add_race, three_boats }
+import ../rules/report
+import ../rules/scoresheet { Scoresheet }
 
 with test_tabs
 
@@ -63,5 +66,35 @@ test "however many boats tie, each has its own place in the picture, behind thos
 
     // At least a fifth of each boat shows behind the one ahead of it.
     for i in 1..boats.size { expect boats[i - 1].x - boats[i].x >= boats[i].width / 5.0 }
+  }
+}
+
+test "a boat that hasn't qualified is drawn behind all that have, though it has the lowest total" {
+  set_time_limit(3m)
+  tab = open_tab("/")
+  tab.click("Try Forgive the absences")
+  tab.type("Races to qualify", "16")
+  wait(1s)
+  (boats, picture) =
+    (tab.bounding_boxes(css(".banner .boat")), tab.bounding_box(css(".banner svg")))
+  expect boats.count(boat => is_inside(boat, picture)) == 10
+
+  // These are Firecrest, Jackdaw, Black Swan and Dabchick, and then the others.
+  for short in [0, 3, 8, 9] {
+    expect [1, 2, 4, 5, 6, 7].all(at => boats[short].x + boats[short].width < boats[at].x)
+  }
+}
+
+test "in any season, the boats are placed in the picture in the order of the standings" {
+  for (season, rules) in draw.usual_trials() {
+    placed = positions(report.rank_fleet(Scoresheet(season), rules))
+    for at, position in placed {
+      expect 0.0 <= position.behind <= 1.000001
+      expect if at == 0 {
+        (position.behind == 0.0) == (position.rank == 1)
+      } else {
+        position.behind > placed[at - 1].behind
+      }
+    }
   }
 }
