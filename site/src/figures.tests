@@ -50,11 +50,30 @@ test "a proposal, the banner and the standings show what the pencil gives" {
   compare_with_pencil(season, rules)
 }
 
+test "so they do when the lowest total hasn't qualified, and no setting is usual" {
+  set_time_limit(3m)
+  (season, rules) = draw.usual_trials().first_where(((drawn, tried)) => {
+    lines = pencil.standings(drawn, tried)
+    tried.absence_cost is :starters_plus_two
+      and not (tried.duties_qualify or tried.may_discard_absences)
+      and lines.any(it => it.rank == 2)
+      and lines.any(it => it.total < lines[0].total)
+  }) else panic("some trial ends that way")
+
+  compare_with_pencil(season, rules)
+}
+
 test "the page matches the pencil for 60 boats in 60 races, whose exact totals are large" {
   set_time_limit(3m)
   var rng = random.new(1)
-  compare_with_pencil(
-    draw.season_of_size(edit rng, 60, 60),
-    examples.rules(47, 31, 22, discards: 7),
-  )
+  usual = examples.rules(47, 31, 22, discards: 7)
+  unusual = Rules {
+    ..usual,
+    races_to_qualify: 45,
+    duties_qualify: false,
+    absence_cost: :starters_plus_two,
+    may_discard_absences: false,
+  }
+
+  compare_with_pencil(draw.season_of_size(edit rng, 60, 60), each(usual, unusual))
 }

@@ -29,6 +29,7 @@ test "an old season opens from a file or the browser, with the same margins and 
   expect margins(tab) == ["4.86", "12.29", "5.51", "3.17"]
   for at, (name, file) in scorecards {
     tab.click("Try {name}")
+    expect tab.count(css(".unusual")) == 0
     tab.click("Scorecard")
     tab.click("Download as CSV")
     expect old_files.any(((kept, bytes)) => kept == file and bytes == tab.downloads()[at].body)

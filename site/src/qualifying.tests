@@ -91,10 +91,10 @@ test "a duty counts toward qualifying until it's turned off, and gets its averag
   expect verdict(tab) == ["Firecrest takes the trophy", "13.49 points ahead of Marigold"]
 
   tab.click("Undo the last change")
-  expect tab.has_text(css("main"), "So does a duty")
+  expect tab.has_text(css("main"), "A duty counts too")
   tab.click("Duties count toward qualifying")
-  expect tab.has_text(css("main"), "A duty doesn't")
-    and not tab.has_text(css("main"), "So does a duty")
+  expect tab.has_text(css("main"), "A duty doesn't count")
+    and not tab.has_text(css("main"), "A duty counts too")
   expect verdict(tab) == ["Patience takes the trophy", "3.81 points ahead of Long Shot"]
   tab.click("Open Marigold's season")
   expect tab.texts(css(".logbook dd"))[..2] == ["NQ", "43.29"]

@@ -13,7 +13,7 @@
 
 .shares span { background: var(--kind); color: #04111d }
 .shares [data-kind="evening"] { color: var(--panel) }
-.unusual { display: block; font-weight: 400; line-height: 1.25 }
+.unusual { display: block; font-size: 0.76rem; font-weight: 400; line-height: 1.25 }
 .margin { display: inline-grid; line-height: 1.25 }
 [aria-pressed] { width: 4.6rem }
 [aria-pressed="true"] { background: var(--highlight); color: var(--brass) }

@@ -22,9 +22,9 @@ fn explain_qualifying(rules: Rules) -> Text {
   }
 
   duties = if rules.duties_qualify {
-    "So does a duty, unless you turn that off."
+    "A duty counts too, unless you turn that off."
   } else {
-    "A duty doesn't, though it still gets its average."
+    "A duty doesn't count, though it still gets its average."
   }
 
   "{needed} A finish or a retirement in a scored race counts, even if it's discarded or has no weight. {duties}"
