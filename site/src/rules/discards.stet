@@ -1,5 +1,7 @@
 // Chooses which of a boat's results to throw out.
 
+part proofs/discards
+
 // One of a boat's results. Its cost is its points times the weight of its race. One that
 // must stay, such as a compulsory race, is never discarded.
 pub data Result { cost: Int, must_stay: Bool }
@@ -26,6 +28,7 @@ pub fn choose(results: [Result], allowed: Size) -> List<Bool> {
 }
 
 fn worst_left(results: [Result], discarded: [Bool]) -> Size? {
+  proved require discarded.size == results.size
   claim if result is some(at) {
     at < results.size and not (results[at].must_stay or discarded[at])
   }
@@ -51,4 +54,23 @@ pub spec fn takes_the_worst(results: [Result], discarded: [Bool]) -> Bool {
       if discarded[i] and not discarded[j] and not kept.must_stay { gone.cost >= kept.cost }
     }
   }
+}
+
+// What's left of the first `count` results.
+pub spec fn cost_kept(results: [Result], discarded: [Bool], count: Int) -> Int {
+  require 0 <= count <= results.size == discarded.size
+
+  range_list(0, count).sum(i => if discarded[i] { 0 } else { results[i].cost })
+}
+
+pub proof fn no_other_choice_keeps_less(results: [Result], allowed: Size, other: [Bool]) {
+  require other.size == results.size and other.count(it => it) <= allowed
+  require every i, each in results { each.cost >= 0 and not (each.must_stay and other[i]) }
+
+  spec chosen = choose(results, allowed)
+  claim cost_kept(results, chosen, results.size) <= cost_kept(results, other, results.size)
+
+  // Each result that's chosen costs at least this, and any other that might go costs at most this.
+  bar = if worst_left(results, chosen) is some(at) { results[at].cost } else { 0 }
+  swapping_across_the_bar(results, chosen, other, bar, results.size)
 }

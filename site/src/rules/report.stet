@@ -220,3 +220,20 @@ pub proof fn the_lowest_total_takes_the_trophy(sheet: Scoresheet, rules: Rules) 
     places_follow_totals(ranked, sheet, totals, at)
   }
 }
+
+// This goes by the races that the boat turned up to, and not by its rank.
+pub proof fn a_boat_that_falls_short_takes_nothing(sheet: Scoresheet, rules: Rules, card: Card) {
+  require sheet.cards.has(card)
+  require card.outcomes.count(
+    it => it is not :absent and (rules.duties_qualify or it is not :on_duty)
+  ) < rules.races_to_qualify
+
+  claim if verdict(rank_fleet(sheet, rules)) is some(found) {
+    not found.winners.has(card.boat) and not found.runners_up.has(card.boat)
+  }
+
+  prove not qualifying.qualifies(card, rules)
+  prove every standing in rank_fleet(sheet, rules) {
+    if standing.boat == card.boat { standing.rank is none }
+  }
+}

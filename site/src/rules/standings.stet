@@ -82,6 +82,11 @@ pub fn totals(sheet: Scoresheet, rules: Rules) -> List<Total> {
   }
 
   claim every i, total in result {
+    results = results_of(sheet.cards[i], sheet, rules, weights(sheet, rules))
+    total.discarded == discards.choose(results, discards_used(sheet, rules))
+  }
+
+  claim every i, total in result {
     total.is_qualified == qualifying.qualifies(sheet.cards[i], rules)
   }
 
@@ -107,6 +112,7 @@ fn add_up(
   claim is_sum_of_kept(result, card.points(rules.absence_cost), sheet, race_weights)
   claim drops_what_it_may(result, card, sheet, rules, allowed)
   claim drops_the_costliest(result, card, sheet, rules, race_weights)
+  claim result.discarded == discards.choose(results_of(card, sheet, rules, race_weights), allowed)
   claim result.is_qualified == qualifying.qualifies(card, rules)
   claim every i, weight in race_weights {
     if weight > 0 and not result.discarded[i] { result.cost > 0 }
@@ -114,14 +120,7 @@ fn add_up(
 
   claim if allowed < race_weights.count(weight => weight > 0) { result.cost > 0 }
 
-  points = card.points(rules.absence_cost)
-  results = List.filled_by(sheet.races.size, i => Result {
-    cost: race_weights[i] * points.numerators[i],
-    must_stay: sheet.races[i].is_compulsory
-      or rules.shares.share(sheet.races[i].kind) == 0
-      or (card.outcomes[i] is :absent and not rules.may_discard_absences),
-  })
-
+  results = results_of(card, sheet, rules, race_weights)
   discarded = discards.choose(results, allowed)
   var cost = 0
   for i, each in results {
@@ -130,10 +129,22 @@ fn add_up(
 
   Total {
     cost,
-    divisor: points.divisor,
+    divisor: card.points(rules.absence_cost).divisor,
     discarded,
     is_qualified: qualifying.qualifies(card, rules),
   }
+}
+
+fn results_of(card: Card, sheet: Scoresheet, rules: Rules, race_weights: [Int]) -> List<Result> {
+  proved require sheet.cards.has(card) and race_weights.size == sheet.races.size
+
+  points = card.points(rules.absence_cost)
+  List.filled_by(sheet.races.size, i => Result {
+    cost: race_weights[i] * points.numerators[i],
+    must_stay: sheet.races[i].is_compulsory
+      or rules.shares.share(sheet.races[i].kind) == 0
+      or (card.outcomes[i] is :absent and not rules.may_discard_absences),
+  })
 }
 
 // The total has the boat's weighted points from every compulsory race, and from each other race
@@ -204,6 +215,57 @@ spec fn drops_the_costliest(
         }
       }
     }
+}
+
+// However a boat might choose its own discards, within the rules, its total would be no lower.
+pub proof fn no_other_discards_give_a_lower_total(
+  sheet: Scoresheet,
+  rules: Rules,
+  at: Size,
+  other: Total,
+) {
+  require at < sheet.cards.size
+  require is_sum_of_kept(
+    other,
+    sheet.cards[at].points(rules.absence_cost),
+    sheet,
+    weights(sheet, rules),
+  )
+  require other.discarded.count(it => it) <= discards_used(sheet, rules)
+  require every i, is_gone in other.discarded {
+    if is_gone { may_go(sheet.cards[at], sheet, rules, i) }
+  }
+
+  spec own = totals(sheet, rules)[at]
+  claim not is_lower(other, own)
+
+  results = results_of(sheet.cards[at], sheet, rules, weights(sheet, rules))
+  prove own.discarded == discards.choose(results, discards_used(sheet, rules))
+  prove own.cost == discards.cost_kept(results, own.discarded, results.size)
+  prove other.cost == discards.cost_kept(results, other.discarded, results.size)
+  discards.no_other_choice_keeps_less(results, discards_used(sheet, rules), other.discarded)
+}
+
+pub proof fn qualifying_changes_no_total(
+  sheet: Scoresheet,
+  rules: Rules,
+  needed: Size,
+  duties_qualify: Bool,
+) {
+  spec changed = Rules { ..rules, races_to_qualify: needed, duties_qualify }
+  spec before = totals(sheet, rules)
+  spec after = totals(sheet, changed)
+  claim every i, total in after {
+    total == Total { ..before[i], is_qualified: total.is_qualified }
+  }
+
+  race_weights = weights(sheet, rules)
+  prove weights(sheet, changed) == race_weights
+  prove discards_used(sheet, changed) == discards_used(sheet, rules)
+  prove every i, card in sheet.cards { after[i].discarded == before[i].discarded } by {
+    prove results_of(card, sheet, changed, race_weights)
+      == results_of(card, sheet, rules, race_weights)
+  }
 }
 
 // Compares two totals as the fractions that they are.

@@ -65,7 +65,9 @@ view Scatter(fleet: [Form]) {
       y = 14.0 + 160.0 * along(form.pace, fastest, slowest)
       <Painted boat={form.boat} class="dot" transform="translate({x.round()} {y.round()})">
         <circle r="10"/>
-        <text y="4" text-anchor="middle" class.unranked={form.rank is none}>{words.rank(form.rank)}</text>
+        <text y="4" text-anchor="middle" class.unranked={form.rank is none}>
+          {words.rank(form.rank)}
+        </text>
         <title>{words.form_text(form)}</title>
       </Painted>
     }

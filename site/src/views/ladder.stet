@@ -25,7 +25,11 @@ pub view Ladder() {
       <hgroup>
         <h2>"Standings"</h2>
         <p>
-          if trial.rules.races_to_qualify == 0 { "Lowest wins. " } else { "Lowest qualifier wins. " }
+          if trial.rules.races_to_qualify == 0 {
+            "Lowest wins. "
+          } else {
+            "Lowest qualifier wins. "
+          }
           "Pick a boat for details."
         </p>
       </hgroup>
@@ -81,7 +85,9 @@ view Rung(standing: Standing, position: Int, most_points: F64) {
     >
       <BoatName boat={standing.boat}/>
       <small>{describe_turnout(standing)}</small>
-      if standing.rank is none { <small class="shortfall">{words.shortfall(standing, trial.rules)}</small> }
+      if standing.rank is none {
+        <small class="shortfall">{words.shortfall(standing, trial.rules)}</small>
+      }
     </button>
     <div class="bar" aria-hidden="true">
       for kind in Kind.all {
