@@ -211,6 +211,9 @@ pub proof fn the_lowest_total_takes_the_trophy(sheet: Scoresheet, rules: Rules) 
   }
 
   every_card_is_ranked(ranked, sheet, totals)
+
+  // Some boat qualifies, so the list begins with a winner.
+  prove ranked[0].rank == 1
   prove every at, card in sheet.cards {
     ranked.filter(it => it.rank == 1).map(it => it.boat).has(card.boat)
         == is_lowest(totals[at], totals)

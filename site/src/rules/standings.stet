@@ -240,7 +240,6 @@ pub proof fn no_other_discards_give_a_lower_total(
   claim not is_lower(other, own)
 
   results = results_of(sheet.cards[at], sheet, rules, weights(sheet, rules))
-  prove own.discarded == discards.choose(results, discards_used(sheet, rules))
   prove own.cost == discards.cost_kept(results, own.discarded, results.size)
   prove other.cost == discards.cost_kept(results, other.discarded, results.size)
   discards.no_other_choice_keeps_less(results, discards_used(sheet, rules), other.discarded)
@@ -257,14 +256,6 @@ pub proof fn qualifying_changes_no_total(
   spec after = totals(sheet, changed)
   claim every i, total in after {
     total == Total { ..before[i], is_qualified: total.is_qualified }
-  }
-
-  race_weights = weights(sheet, rules)
-  prove weights(sheet, changed) == race_weights
-  prove discards_used(sheet, changed) == discards_used(sheet, rules)
-  prove every i, card in sheet.cards { after[i].discarded == before[i].discarded } by {
-    prove results_of(card, sheet, changed, race_weights)
-      == results_of(card, sheet, rules, race_weights)
   }
 }
 

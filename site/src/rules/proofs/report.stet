@@ -53,9 +53,6 @@ proof fn places_follow_totals(ranked: [Standing], sheet: Scoresheet, totals: [To
     == is_next_lowest(totals[at], totals)
 
   ranks_follow_totals(totals)
-  prove every standing in ranked {
-    if standing.boat == boat { standing.rank == exact_rank(totals[at], totals) }
-  }
 
   prove every standing in ranked {
     if standing.boat == boat {
