@@ -2,9 +2,9 @@
 import json
 import test_tabs { BrowserTab, css, open_tab }
 import ./helpers { ladder, margins, open_race, open_season, save_proposal, verdict }
-import ./rules/examples { add_race, four_races, three_boats }
+import ./rules/examples { add_race, four_races, rules, three_boats }
 import ./rules/race { Boat, Entry }
-import ./rules/season { Season }
+import ./rules/season { Rules, Season }
 
 with test_tabs
 
@@ -168,6 +168,8 @@ test "a number that's too high for the season is kept until its slider moves bac
   expect tab.value("Races to qualify") == "16" and verdict(tab)[0] == "No boat qualifies"
   tab.press_in("Races to qualify", "left")
   expect tab.value("Races to qualify") == "4" and ladder(tab)[0].starts_with("1 Brant ")
+  tab.store(:local, "rules", json.encode(Rules { ..rules(50, 25, 25), races_to_qualify: 9 }))
+  expect tab.value("Races to qualify") == "9"
 }
 
 test "races that have no weight still count toward qualifying" {
