@@ -138,11 +138,12 @@ calculation that finishes. One whose numbers overflowed would stop with an error
 - Each race that one of the fleet finished is scored once, and no other is. They're listed by date.
 - A corrected time is the boat's own time by its own handicap, to the nearest second.
 - Tied boats get equal points, which add up to what their places are worth. Retiring scores the
-  starters plus one, and an absence the fleet plus one. In any one race, a faster boat scores less than
-  a slower one, a finisher less than a boat that retired, and that less than an absentee.
+  starters plus one, and an absence the fleet plus one or the starters plus two, as it's set. Either way,
+  in any one race, a faster boat scores less than a slower one, a finisher less than a boat that retired,
+  and that less than an absentee.
 - A duty gets exactly the average of the boat's finishes and retirements, if it has any. No other
   result is changed by that, and none is zero.
-- Each boat's results are scored in those ways against the whole fleet.
+- Each boat's results are scored in those ways against the whole fleet, for both costs of an absence.
 
 **Totals**
 
@@ -150,23 +151,35 @@ calculation that finishes. One whose numbers overflowed would stop with an error
   the rest as they did before, to the nearest percent.
 - Each kind's races weigh the same, and together weigh in proportion to its share.
 - A boat's total is exactly its weighted points from every compulsory race, and from each other race
-  that it keeps. No compulsory race is marked as discarded.
-- A boat discards just as many results as the rules allow, short of a compulsory race or its last race
-  that has weight. They're the costliest after weighting, of those that may go.
+  that it keeps, with absences at the cost that those rules give.
+- No compulsory race is marked as discarded, nor one with no weight, nor an absence if they have to stay.
+- A boat discards just as many results as the rules allow, unless it runs out of those that may go, or is
+  down to its last race that has weight. They're the costliest after weighting, and no other choice of
+  that many or fewer would give it a lower total.
 - If any race has weight, no boat's total is zero.
+
+**Qualifying**
+
+- A boat qualifies just when its finishes and retirements in scored races, with its duties if they count,
+  come to the races to qualify or more.
+- Neither of those settings changes any boat's total or discards. Its points are worked out without them.
+- A boat that falls short is never a winner or a runner-up, so it sets no margin.
 
 **The trophy**
 
-- The standings list each boat once, by rank, with its own rank, total, points, weights and discards.
-  They're empty if no race has weight.
-- A boat's rank is one more than the number of boats whose exact totals are lower.
-- If there are standings, there's a winner. The winners are just the boats with the lowest total, and
-  the runners-up just those with the next lowest. The margin is a runner-up's total in the standings,
-  less a winner's.
+- The standings list each boat once, with its own rank, total, points, weights, discards and count of
+  races toward qualifying. The qualified boats come first, by rank, and then the others, lowest total
+  first. They're empty if no race has weight.
+- A qualified boat's rank is one more than the number of qualified boats whose exact totals are lower.
+  No other boat has a rank.
+- If there are standings and a boat qualifies, there's a winner. The winners are just the qualified boats
+  with the lowest total, and the runners-up just those with the next lowest. The margin is a runner-up's
+  total in the standings, less a winner's.
 - Every division in steps of 2% is in a territory of the trophy map, whose boat is the sole winner under
   it. A territory has no boat just where there's no sole winner. The same goes for the strip under the
   discards.
-- Given each boat's pace, turnout and rank, the pairs for speed and for turning up are counted rightly.
+- Given each boat's pace, turnout and rank, the pairs for speed and for turning up are counted rightly,
+  with an NQ boat behind each qualified one.
 
 **Long finishes**
 
@@ -194,14 +207,19 @@ float decides a rank or the trophy.
 ## What's checked as it runs
 
 The shares add up to 100, and each handicap and time is in its range. A season that's read from the
-browser or a file is refused if it breaks one of those, or repeats an id in one of its lists.
+browser or a file is refused if it breaks one of those, has a setting that isn't among its choices, needs
+races to qualify that aren't a whole number from 0 up, or repeats an id in one of its lists.
 
 ## What's only tested
 
 - That the figures which are shown are scaled rightly, and are within a billionth before they're
   rounded. They're compared with a slow, separate scorer in site/src/rules/pencil.tests, and so are the
   ranks, the winners and the map. The seasons are drawn with up to nine boats of mixed handicaps, and a
-  test sees that they have ties from rounding, two ties in one race, shared trophies and the like.
+  test sees that they have ties from rounding, two ties in one race, shared trophies, an NQ boat with the
+  lowest total and the like.
+- That what was saved before the four settings opens as it did. The sample and its four CSVs, as the page
+  wrote them then, are kept in site/src/old_files.
+- Where the banner draws each boat, and the places that a boat has gained or lost.
 - That the map tries no division twice, and each boat's pace and turnout.
 - How two shares that had nothing follow a slider, and reading typed times.
 - All that the page draws and does, including which season and rules it hands to the scoring, saving,
@@ -219,9 +237,11 @@ browser or a file is refused if it breaks one of those, or repeats an id in one 
 ## Limits
 
 The map tries the shares in steps of 2%, and the sliders move by 1%. So on a border, believe the
-standings. The map is redrawn when the discards change, which took about 30 ms for the sample, and
-half a second for 60 boats in 60 races. The scorecard, with the hidden copy that's printed, took
-about 0.8 seconds to open at that size. The page has only been tried in Chromium.
+standings. The map is redrawn when the discards or one of the four settings change, which took about 50 ms
+for the sample, and half a second for 60 boats in 60 races. The scorecard, with the hidden copy that's
+printed, took about 0.8 seconds to open at that size. The page has only been tried in Chromium.
+
+An older version of the page opens a newer file, but ignores its four settings, and drops them if it saves.
 
 The tests don't split a printout into sheets. That the scorecard's headings are repeated on each, and that
 no row is lost, was tried by hand in PDFs of up to 120 boats.
