@@ -12,9 +12,9 @@ opens on a made-up season, and has no server. It's written in Stet, whose pages 
 ## Using it
 
 - **Trial.** Slide the shares and the discards, or drag the ring over the trophy map, which is
-  colored by who would win. Under the sliders are four settings that put turning up on trial. Save the
-  rules as a proposal, to compare its winner and margin with the others'. Pick a boat to see its average
-  place and how its total was reached, or to credit a missed start as a duty.
+  colored by who would win. Under the sliders are four settings that put turning up on trial, and one for
+  what a win scores. Save the rules as a proposal, to compare its winner and margin with the others'. Pick
+  a boat to see its average place and how its total was reached, or to credit a missed start as a duty.
 - **Scorecard** has every boat's points in every race, and downloads as CSV.
 - **Races** is where finishes are typed, by the clock or the stopwatch, and races are made compulsory.
   Its list says how many races there are, and marks the open one. It scrolls to that race when it's
@@ -78,9 +78,13 @@ The owner has settled these.
 - A boat that never sailed counts in the fleet, so it adds a point to every absence that costs the fleet
   plus one.
 - A handicap keeps three decimal places.
+- Until a race has been scored, the page doesn't say that no boat qualifies, and the banner says what to
+  enter.
+- A file may ask for more races to qualify than it has, since a season can shrink. While the number is
+  too high, moving its slider brings it back to the number of scored races, or fewer.
 
-The rules on trial, and each proposal, have four settings about turning up. Whatever was saved without
-them gets the usual values, and a file with an impossible one is refused.
+The rules on trial, and each proposal, have four settings about turning up, and one about winning. Whatever
+was saved without them gets the usual values, and a file with an impossible one is refused.
 
 - **Races to qualify,** from 0 (usual) up to the number of scored races. A boat qualifies if it turned up
   to at least that many. A finish or a retirement in a scored race counts, even if it's discarded or has
@@ -92,6 +96,12 @@ them gets the usual values, and a file with an impossible one is refused.
 - **Absences may be discarded,** yes (usual) or no. With no, a boat discards the costliest of its other
   results, after weighting, and fewer if it runs out. Retirements and duties, with or without an average,
   may go. A compulsory race, or one with no weight, is never marked as discarded.
+- **A win scores** 1 point (usual) or 0.75, so that a first and a third beat two seconds. That holds even
+  for a race's only finisher. Second still scores 2, third 3 and so on, and retirements and absences score
+  the same either way. Weights, discards and a duty's average work from those points. A boat's average
+  place doesn't change, since a win is still a first place, and nor does who qualifies.
+  - Boats tied for first share the points for their places, by the brief's first rule. With 0.75, two get
+    1.375 each, and three get a third of 5.75. Those show as 1.38 and 1.92, but are added up exactly.
 
 A boat that hasn't qualified is NQ.
 
@@ -113,7 +123,7 @@ instructions.
 
 - Corrected time is elapsed time times the handicap, to the nearest second. A handicap is a factor
   from 0.1 to 5, and a boat has one for the whole season.
-- First place scores 1, second 2, and so on. Retiring scores the starters plus one. A race that nobody
+- Each place after the first scores its number. Retiring scores the starters plus one. A race that nobody
   finished isn't scored. There's no code for a disqualification, so enter one as a retirement.
 - "Sailed results" include discarded results, of every kind of race, but not absences. A sailor who
   never sailed has no average, so their duty scores as an absence. A credit is weighted and discarded
@@ -123,10 +133,6 @@ instructions.
 - One race that has weight always stays, however many discards are allowed.
 - Totals are compared exactly, and only rounded to be shown. Boats with equal totals share a rank, or
   the trophy. There's no countback. The banner draws such boats in line, so that each is seen.
-- Until a race has been scored, the page doesn't say that no boat qualifies, and the banner says what to
-  enter.
-- A file may ask for more races to qualify than it has, since a season can shrink. While the number is
-  too high, moving its slider brings it back to the number of scored races, or fewer.
 
 ## What's proved
 
