@@ -1,11 +1,13 @@
-// The files in old_files/ were downloaded from the page before it had its settings about turning
-// up. Never write them again from newer code.
-import test_tabs { css, open_tab }
+// The files in old_files/ were downloaded from earlier versions of the page, so never write them
+// again from newer code. sample_with_settings.json and sail_to_win.csv are from before a win could
+// score 0.75, and the others from before the settings about turning up.
+import test_tabs { BrowserTab, css, open_tab }
 import ./helpers { drop_file, ladder, margins, open_season, pick }
 
 with test_tabs
 
 const old_sample: Str = embed "old_files/sample.json"
+const sample_with_settings: Str = embed "old_files/sample_with_settings.json"
 const old_files = embed "old_files/"
 
 const scorecards: List<(Text, Text)> = [
@@ -15,25 +17,44 @@ const scorecards: List<(Text, Text)> = [
   ("Regatta showdown", "regatta_showdown.csv"),
 ]
 
-test "an old season opens from a file or the browser, with the same margins and scorecards" {
-  set_time_limit(3m)
+fn open_old_season(text: Str, is_from_file: Bool) -> BrowserTab {
   tab = open_season()
-  if each(true, false) {
+  if is_from_file {
     pick(tab, "Open a season's file…")
-    drop_file(tab, old_sample)
+    drop_file(tab, text)
   } else {
-    tab.store(:unsent, "season", old_sample)
+    tab.store(:unsent, "season", text)
     tab.reload()
   }
 
+  tab
+}
+
+fn expect_old_scorecard(tab: BrowserTab, proposal: Str, file: Str) {
+  tab.click("Try {proposal}")
+  tab.click("Scorecard")
+  tab.click("Download as CSV")
+  expect old_files.any(((kept, bytes)) => kept == file and bytes == tab.downloads().last()?.body)
+  tab.click("Trial")
+}
+
+test "an old season opens from a file or the browser, with the same margins and scorecards" {
+  set_time_limit(3m)
+  tab = open_old_season(old_sample, each(true, false))
   expect margins(tab) == ["4.86", "12.29", "5.51", "3.17"]
-  for at, (name, file) in scorecards {
-    tab.click("Try {name}")
+  for (name, file) in scorecards {
+    expect_old_scorecard(tab, name, file)
     expect tab.count(css(".unusual")) == 0
-    tab.click("Scorecard")
-    tab.click("Download as CSV")
-    expect old_files.any(((kept, bytes)) => kept == file and bytes == tab.downloads()[at].body)
-    tab.click("Trial")
+  }
+}
+
+test "so does one whose proposals have the settings about turning up" {
+  set_time_limit(3m)
+  tab = open_old_season(sample_with_settings, each(true, false))
+  expect margins(tab) == ["4.86", "12.29", "5.51", "3.17", "21.84"]
+  expect tab.count(css(".unusual")) == 1
+  for (name, file) in scorecards + [("Sail to win", "sail_to_win.csv")] {
+    expect_old_scorecard(tab, name, file)
   }
 }
 
@@ -43,4 +64,16 @@ test "old rules on trial keep their shares and discards" {
   tab.reload()
   expect tab.texts(css("#proposals [aria-pressed]")) == ["Try", "Try", "On trial", "Try"]
   expect ladder(tab)[0].starts_with("1 Long Shot ")
+}
+
+test "old rules on trial keep their settings about turning up" {
+  tab = open_old_season(sample_with_settings, false)
+  tab.store(
+    :local,
+    "rules",
+    `{"shares":{"evening":20,"weekend":20,"regatta":60},"discards":1,"races_to_qualify":15,"duties_qualify":false,"absence_cost":"starters_plus_two","may_discard_absences":false}`,
+  )
+  tab.reload()
+  expect tab.texts(css("#proposals [aria-pressed]")) == ["Try", "Try", "Try", "Try", "On trial"]
+  expect ladder(tab)[0] == "1 Firecrest 58.47"
 }
