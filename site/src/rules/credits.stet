@@ -1,42 +1,59 @@
 // Credits a sailor who missed a race in order to run it.
-import ./places { Outcome }
+import ./places { Fraction, Outcome }
 
 // One boat's result in one race, before any credit.
-pub data Mark { outcome: Outcome, half_points: Int } where half_points >= 1
+pub data Mark { outcome: Outcome, points: Fraction }
 
 // A boat's points for race `i` are `numerators[i] / divisor`. An average is never rounded, so
-// rounding can't decide a trophy.
-pub data Points { numerators: List<Int>, divisor: Int } where divisor >= 1
+// rounding can't decide a trophy. A divisor that suits many unlike fractions can outgrow an Int.
+pub data Points { numerators: List<i128>, divisor: i128 } where divisor >= 1
 
 pub fn Points.in_race(self, race: Size) -> F64 { F64(@numerators[race]) / F64(@divisor) }
 
 // Gives each duty the average of the races that the boat sailed. A boat that never sailed has no
 // average, and keeps the score for being absent.
 pub fn with_credits(marks: [Mark]) -> Points {
-  spec sailed = marks.filter(mark => mark.outcome is :finished(_) | :retired)
+  spec sailed = range_list(0, marks.size).filter(i => marks[i].outcome is :finished(_) | :retired)
   claim result.numerators.size == marks.size
   claim every i, mark in marks {
     if mark.outcome is :on_duty and sailed.size > 0 {
-      2 * result.numerators[i] * sailed.size == sailed.sum(it => it.half_points) * result.divisor
+      result.numerators[i] * sailed.size == sailed.sum(at => result.numerators[at])
     } else {
-      2 * result.numerators[i] == mark.half_points * result.divisor
+      result.numerators[i] * mark.points.divisor == mark.points.numerator * result.divisor
     }
   }
 
   // Nobody gets a race for nothing, even by running every one.
   claim every numerator in result.numerators { numerator > 0 }
 
+  divisor = common_divisor(marks)
   results = marks.filter(mark => mark.outcome.is_sailed())
   if results.is_empty() {
-    return Points { numerators: marks.map(mark => mark.half_points), divisor: 2 }
+    return Points { numerators: marks.map(mark => mark.over(divisor)), divisor }
   }
 
-  total = results.sum(mark => mark.half_points)
+  total = results.sum(mark => mark.over(divisor))
   numerators = marks.map(mark => if mark.outcome is :on_duty {
     total
   } else {
-    mark.half_points * results.size
+    mark.over(divisor) * results.size
   })
 
-  Points { numerators, divisor: 2 * results.size }
+  Points { numerators, divisor: divisor * results.size }
+}
+
+// The numerator of these points, when they're written over a multiple of their own divisor.
+fn Mark.over(self, divisor: i128) -> i128 { divisor / @points.divisor * @points.numerator }
+
+// The least common multiple of the marks' divisors.
+fn common_divisor(marks: [Mark]) -> i128 {
+  claim result >= 1 and every mark in marks { result % mark.points.divisor == 0 }
+
+  var common: i128 = 1
+  for mark in marks {
+    own = mark.points.divisor
+    common *= own / own.gcd(Int(common % own))
+  }
+
+  common
 }

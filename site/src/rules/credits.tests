@@ -1,4 +1,6 @@
-fn mark(outcome: Outcome, points: Int) -> Mark { Mark { outcome, half_points: 2 * points } }
+fn mark(outcome: Outcome, points: Int, over: Int = 1) -> Mark {
+  Mark { outcome, points: Fraction { numerator: points, divisor: over } }
+}
 
 fn credited(marks: [Mark]) -> List<F64> {
   points = with_credits(marks)
@@ -25,4 +27,9 @@ test "an average of a third is exact" {
   first = mark(:finished(60), 1)
   points = with_credits([first, first, mark(:finished(60), 2), mark(:on_duty, 9)])
   expect 3 * points.numerators[3] == 4 * points.divisor
+}
+
+test "unlike fractions are kept exactly, and so is their average" {
+  marks = [mark(:finished(60), 11, over: 8), mark(:finished(60), 23, over: 12), mark(:on_duty, 9)]
+  expect with_credits(marks) == Points { numerators: [66, 92, 79], divisor: 48 }
 }

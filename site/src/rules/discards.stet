@@ -4,7 +4,7 @@ part proofs/discards
 
 // One of a boat's results. Its cost is its points times the weight of its race. One that
 // must stay, such as a compulsory race, is never discarded.
-pub data Result { cost: Int, must_stay: Bool }
+pub data Result { cost: i128, must_stay: Bool }
 
 // Returns whether each result is discarded. Of two that cost the same, the earlier one goes.
 pub fn choose(results: [Result], allowed: Size) -> List<Bool> {

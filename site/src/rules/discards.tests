@@ -19,7 +19,7 @@ test "there may be no discards, or no results" {
 test "no other choice of discards saves more" (drawn: List<(u8, Bool, Bool)>) {
   results = drawn.map(((cost, must_stay, _)) => Result { cost, must_stay })
   others = drawn.filter(((_, must_stay, is_picked)) => is_picked and not must_stay)
-  var saved = 0
+  var saved: i128 = 0
   for i, is_discarded in choose(results, others.size) {
     if is_discarded { saved += results[i].cost }
   }

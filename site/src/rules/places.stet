@@ -6,6 +6,9 @@ pub type Outcome = finished(corrected_seconds: Int) | retired | absent | on_duty
 // The starters are the boats that finished or retired in that race.
 pub type AbsenceCost = fleet_plus_one | starters_plus_two
 
+// Points for one race, which are `numerator / divisor`.
+pub data Fraction { numerator: Int, divisor: Int } where numerator >= 1 and divisor >= 1
+
 // A boat that retired did sail, though it has no time.
 pub fn Outcome.is_sailed(self) -> Bool { self is :finished(_) | :retired }
 

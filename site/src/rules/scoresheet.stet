@@ -1,7 +1,7 @@
 // Every boat's points in every race. One sheet serves all rules, so it has the points for each cost
 // of an absence.
 import ./credits { Mark, Points }
-import ./places { AbsenceCost, Outcome }
+import ./places { AbsenceCost, Fraction, Outcome }
 import ./race { Boat, Race }
 import ./season { Season }
 
@@ -63,7 +63,7 @@ pub fn Scoresheet.new(season: Season) -> Scoresheet {
 fn points_of(index: Size, outcomes: [List<Outcome>], cost: AbsenceCost) -> Points {
   credits.with_credits(outcomes.map(fleet => Mark {
     outcome: fleet[index],
-    half_points: places.half_points(fleet, fleet[index], cost),
+    points: Fraction { numerator: places.half_points(fleet, fleet[index], cost), divisor: 2 },
   }))
 }
 
@@ -75,6 +75,9 @@ spec fn was_finished(race: Race, fleet: [Boat]) -> Bool {
 spec fn is_scored_against(card: Card, fleet: [Boat], races: [Race], cost: AbsenceCost) -> Bool {
   card.points(cost) == credits.with_credits(races.map(race => Mark {
     outcome: race.outcome(card.boat),
-    half_points: places.half_points(race.outcomes(fleet), race.outcome(card.boat), cost),
+    points: Fraction {
+      numerator: places.half_points(race.outcomes(fleet), race.outcome(card.boat), cost),
+      divisor: 2,
+    },
   }))
 }

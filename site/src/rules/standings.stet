@@ -1,4 +1,5 @@
 // Adds up a scoresheet under one set of rules, and ranks the boats. All of it is exact.
+import big { Integer }
 import ./credits { Points }
 import ./discards { Result }
 import ./qualifying
@@ -7,7 +8,7 @@ import ./season { Rules }
 import ./shares { one_percent }
 
 // A boat's total is `cost / divisor`, and `discarded` says which races that leaves out.
-pub data Total { cost: Int, divisor: Int, discarded: List<Bool>, is_qualified: Bool }
+pub data Total { cost: i128, divisor: i128, discarded: List<Bool>, is_qualified: Bool }
   where divisor >= 1
 
 // The weight of each of the sheet's races.
@@ -122,7 +123,7 @@ fn add_up(
 
   results = results_of(card, sheet, rules, race_weights)
   discarded = discards.choose(results, allowed)
-  var cost = 0
+  var cost: i128 = 0
   for i, each in results {
     if not discarded[i] { cost += each.cost }
   }
@@ -265,8 +266,16 @@ pub spec fn is_lower(a: Total, b: Total) -> Bool { a.cost * b.divisor < b.cost *
 pub fn Total.beats(self, other: Total) -> Bool {
   claim result == is_lower(self, other)
 
-  @cost * other.divisor < other.cost * @divisor
+  if @cost.checked_mul(other.divisor) is some(own)
+      and other.cost.checked_mul(@divisor) is some(theirs) {
+    return own < theirs
+  }
+
+  // This is far slower, but only divisors of many digits need it.
+  product(@cost, other.divisor).compare(product(other.cost, @divisor)) < 0
 }
+
+fn product(a: i128, b: i128) -> Integer { Integer.from_i128(a).mul(Integer.from_i128(b)) }
 
 // The rank among the qualified boats, which only they have. Boats with equal totals share a rank,
 // as in 1, 2, 2, 4.
