@@ -14,12 +14,12 @@ pub data Duels { for_speed: Size = 0, for_turnout: Size = 0, level: Size = 0 }
 pub fn forms(ranked: [Standing]) -> List<Form> { ranked.filter_map(form_of) }
 
 pub fn form_of(standing: Standing) -> Form? {
-  finishes = standing.scores.filter(score => score.outcome is :finished(_))
-  if finishes.is_empty() { return none }
+  places = standing.scores.filter_map(score => score.place)
+  if places.is_empty() { return none }
   Form {
     boat: standing.boat,
     rank: standing.rank,
-    pace: finishes.sum(score => score.points) / F64(finishes.size),
+    pace: places.sum() / F64(places.size),
     turnout: standing.sailed() + standing.duties(),
   }
 }

@@ -10,7 +10,8 @@ test "each boat's pace and turnout match the pencil's" {
       boat = line.boat
       finished = races.filter(race => pencil.corrected(race, boat) is not none)
       if finished.is_empty() { continue }
-      pace = finished.sum(race => pencil.points(season, rules, race, boat)) / F64(finished.size)
+      places = finished.map(race => pencil.places_shared(season, race, boat))
+      pace = places.sum(shared => shared.sum() / F64(shared.size)) / F64(finished.size)
       turnout = races.count(race => race.entry(boat.id) is not :absent)
       expected.push(Form { boat, rank: line.rank, pace, turnout })
     }

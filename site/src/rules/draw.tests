@@ -3,7 +3,7 @@ import random { Rng }
 import ./examples { june }
 import ./handicap { Handicap }
 import ./pencil
-import ./places { AbsenceCost }
+import ./places { AbsenceCost, WinScore }
 import ./race { Boat, Entry, Race }
 import ./season { Rules, Season }
 import ./shares { Kind, Shares }
@@ -14,9 +14,14 @@ pub fn trial(seed: Int, most_boats: Int = 9, most_races: Int = 12) -> (Season, R
   most_discards = if rng.chance(0.5) { 2 } else { races + 1 }
   rules = Rules { shares: shares(edit rng), discards: rng.below(most_discards + 1) }
   var season = season_of_size(edit rng, boats, races)
-  if rng.chance(0.5) { return (season, rules) }
+  if rng.chance(0.5) { return (season, with_win_score(edit rng, rules)) }
   thin_out_first_race(edit rng, edit season)
-  (season, with_settings(edit rng, rules, season))
+  unusual = with_settings(edit rng, rules, season)
+  (season, with_win_score(edit rng, unusual))
+}
+
+fn with_win_score(edit rng: Rng, rules: Rules) -> Rules {
+  Rules { ..rules, win_score: WinScore.all[rng.below(2)] }
 }
 
 // An absence from a race with few starters can cost less than a boat's average.
@@ -101,11 +106,21 @@ fn ties(season: Season, race: Race) -> List<List<F64>> {
   groups.values().filter(times => times.size > 1)
 }
 
+// For each race that the boat won, how many boats shared first place.
+fn sizes_of_wins(season: Season, races: [Race], boat: Boat) -> List<Int> {
+  races
+    .map(race => pencil.places_shared(season, race, boat))
+    .filter(it => it.has(1.0))
+    .map(it => Int(it.size))
+}
+
 type Oddity =
   | tie_from_rounding
   | half_a_second
   | two_ties_in_a_race
   | three_way_tie
+  | three_quarters_shared_by_three
+  | three_quarters_shared_unalike
   | abandoned_race
   | two_duties
   | duty_with_no_average
@@ -123,6 +138,11 @@ fn has_oddity(season: Season, rules: Rules, oddity: Oddity) -> Bool {
   races = pencil.scored_races(season)
   all_ties = races.flat_map(race => ties(season, race))
   logs = season.boats.map(boat => races.map(race => race.entry(boat.id)))
+  shared_wins = season.boats
+    .filter(
+      boat => rules.win_score is :three_quarters and races.any(it => it.entry(boat.id) is :on_duty)
+    )
+    .map(boat => sizes_of_wins(season, races, boat))
   lines = pencil.standings(season, rules)
   (ranks, unranked) = (lines.filter_map(line => line.rank), lines.filter(it => it.rank is none))
   match oddity {
@@ -130,6 +150,8 @@ fn has_oddity(season: Season, rules: Rules, oddity: Oddity) -> Bool {
     :half_a_second => all_ties.any(times => times.any(time => time - time.floor() == 0.5))
     :two_ties_in_a_race => races.any(race => ties(season, race).size > 1)
     :three_way_tie => all_ties.any(times => times.size > 2)
+    :three_quarters_shared_by_three => shared_wins.any(sizes => sizes.has(3))
+    :three_quarters_shared_unalike => shared_wins.any(sizes => Set.of(sizes).size > 2)
     :abandoned_race => 0 < races.size < season.races.size
     :two_duties => logs.any(log => log.count(it => it is :on_duty) > 1 and log.has(:retired))
     :duty_with_no_average =>

@@ -40,3 +40,26 @@ pub fn four_races() -> Season {
   add_race(edit season, :regatta, [:absent, :finished(5000), :finished(2400)], is_compulsory: true)
   season
 }
+
+// One boat is in dead heats for first of every size, from the whole fleet down, so the divisor of
+// its exact points is as large as can be. Most other boats are in some of them. The second has a
+// duty.
+pub fn dead_heats(boats: Size) -> Season {
+  var season = Season("Dead heats")
+  for id in 0..boats {
+    season.put_boat(Boat { id, name: "Boat {id}", handicap: 1, color: id })
+  }
+
+  for tied in 1..=boats {
+    id = boats + tied
+    var race = Race { id, name: "Race {tied}", date: june(1), kind: Kind.all[tied % 3] }
+    for boat in 0..boats {
+      race.entries[boat] = :finished(3000 + if boat < tied { 0 } else { boat })
+    }
+
+    if tied == 1 { race.entries[1] = :on_duty }
+    season.put_race(race)
+  }
+
+  season
+}

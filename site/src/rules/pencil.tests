@@ -21,28 +21,38 @@ pub fn scored_races(season: Season) -> List<Race> {
     .sorted_by(race => race.date)
 }
 
-fn sailed_points(season: Season, race: Race, boat: Boat) -> F64? {
-  order = season.boats.filter_map(other => corrected(race, other)).sorted()
-  retired = season.boats.count(other => race.entries.get(other.id) is some(:retired))
-  if race.entries.get(boat.id) is some(:retired) { return F64(order.size + retired + 1) }
-  own = try corrected(race, boat)
+// The places that go to the boats with this boat's corrected time.
+pub fn places_shared(season: Season, race: Race, boat: Boat) -> List<F64> {
+  own = corrected(race, boat) else return []
   var places = List<F64>()
-  for i, time in order {
+  for i, time in season.boats.filter_map(other => corrected(race, other)).sorted() {
     if time == own { places.push(F64(i + 1)) }
   }
 
-  places.sum() / F64(places.size)
+  places
+}
+
+fn starters(season: Season, race: Race) -> Int {
+  season.boats.count(boat => race.entries.get(boat.id) is some(:finished(_) | :retired))
+}
+
+fn sailed_points(season: Season, rules: Rules, race: Race, boat: Boat) -> F64? {
+  if race.entries.get(boat.id) is some(:retired) { return F64(starters(season, race) + 1) }
+  var worth = places_shared(season, race, boat)
+  if worth.is_empty() { return none }
+  if worth[0] == 1.0 and rules.win_score is :three_quarters { worth[0] = 0.75 }
+  worth.sum() / F64(worth.size)
 }
 
 pub fn points(season: Season, rules: Rules, race: Race, boat: Boat) -> F64 {
   if race.entries.get(boat.id) is some(:on_duty) {
-    sailed = scored_races(season).filter_map(other => sailed_points(season, other, boat))
+    sailed = scored_races(season).filter_map(other => sailed_points(season, rules, other, boat))
     if not sailed.is_empty() { return sailed.sum() / F64(sailed.size) }
   }
 
-  if sailed_points(season, race, boat) is some(own) { return own }
+  if sailed_points(season, rules, race, boat) is some(own) { return own }
   if rules.absence_cost is :fleet_plus_one { return F64(season.boats.size + 1) }
-  F64(season.boats.count(other => race.entries.get(other.id) is some(:finished(_) | :retired)) + 2)
+  F64(starters(season, race) + 2)
 }
 
 fn share_of(shares: Shares, kind: Kind) -> Int {

@@ -1,10 +1,15 @@
-// Scores one race. First place gets one point and second gets two, so fewer points are better.
-// Boats that share places can get a half, which is why points are counted in halves here.
+// Scores one race. First place usually gets one point and second gets two, so fewer points are
+// better. Boats that share places can get a fraction.
 
 pub type Outcome = finished(corrected_seconds: Int) | retired | absent | on_duty
 
 // The starters are the boats that finished or retired in that race.
 pub type AbsenceCost = fleet_plus_one | starters_plus_two
+
+pub type WinScore = one_point | three_quarters
+
+// The settings that change the points in a race. The defaults are the usual values.
+pub data Scoring { win_score: WinScore = :one_point, absence_cost: AbsenceCost = :fleet_plus_one }
 
 // Points for one race, which are `numerator / divisor`.
 pub data Fraction { numerator: Int, divisor: Int } where numerator >= 1 and divisor >= 1
@@ -21,14 +26,31 @@ pub fn place(fleet: [Outcome], seconds: Int) -> Int {
 
 // `fleet` has the outcome of every boat in the championship. A boat on duty is scored here as if it
 // were absent, and gets its credit once the rest of its season is known.
-pub fn half_points(fleet: [Outcome], outcome: Outcome, absence_cost: AbsenceCost) -> Int {
+pub fn points(fleet: [Outcome], outcome: Outcome, scoring: Scoring) -> Fraction {
   spec starters = fleet.count(other => other is :finished(_) | :retired)
-  claim result >= 1
-  claim if outcome is :retired { result == 2 * (starters + 1) }
+  claim if outcome is :retired { result.numerator == result.divisor * (starters + 1) }
   claim if outcome is :absent | :on_duty {
-    result == 2 * if absence_cost is :fleet_plus_one { fleet.size + 1 } else { starters + 2 }
+    result.numerator
+      == result.divisor
+        * if scoring.absence_cost is :fleet_plus_one { fleet.size + 1 } else { starters + 2 }
   }
 
+  halves = half_points(fleet, outcome, scoring.absence_cost)
+  winners = if scoring.win_score is :three_quarters { sharing_first(fleet, outcome) } else { 0 }
+  if winners == 0 { return Fraction { numerator: halves, divisor: 2 } }
+
+  // The quarter that comes off first place is divided among the boats that share it.
+  Fraction { numerator: 2 * winners * halves - 1, divisor: 4 * winners }
+}
+
+// How many boats have this outcome, if it's a first place, or else 0.
+fn sharing_first(fleet: [Outcome], outcome: Outcome) -> Size {
+  is_first = outcome is :finished(seconds) and place(fleet, seconds) == 1
+  if is_first { fleet.count(other => other == outcome) } else { 0 }
+}
+
+// Twice the points that the boat gets when a win scores one.
+fn half_points(fleet: [Outcome], outcome: Outcome, absence_cost: AbsenceCost) -> Int {
   match outcome {
     :finished(seconds) => {
       first = place(fleet, seconds)
@@ -43,18 +65,32 @@ pub fn half_points(fleet: [Outcome], outcome: Outcome, absence_cost: AbsenceCost
   }
 }
 
-// What `count` places in a row are worth, when `ahead` boats have taken the places before them.
-spec fn points_for_places(ahead: Int, count: Int) -> Int {
-  claim if count >= 0 { 2 * result == count * (2 * ahead + count + 1) }
+// What `count` places in a row are worth in quarters of a point, when `ahead` boats have taken the
+// places before them.
+spec fn quarters_for_places(ahead: Int, count: Int, win_score: WinScore) -> Int {
+  claim if count >= 0 and ahead >= 0 {
+    result
+      == 2 * count * (2 * ahead + count + 1)
+        - if win_score is :three_quarters and ahead == 0 and count > 0 { 1 } else { 0 }
+  }
 
-  if count <= 0 { 0 } else { points_for_places(ahead, count - 1) + ahead + count }
+  if count <= 0 { return 0 }
+  last = if ahead + count == 1 and win_score is :three_quarters { 3 } else { 4 * (ahead + count) }
+  quarters_for_places(ahead, count - 1, win_score) + last
 }
 
-// Boats that tie each get the same, and together get exactly what their places are worth.
-pub proof fn tied_boats_share_their_places(fleet: [Outcome], seconds: Int, cost: AbsenceCost) {
+// Boats that tie each get the same, and together get exactly what their places are worth. A boat
+// that ties with nobody gets what its own place is worth.
+pub proof fn tied_boats_share_their_places(fleet: [Outcome], seconds: Int, scoring: Scoring) {
   spec ahead = fleet.count(other => other is :finished(time) and time < seconds)
   spec tied = fleet.count(other => other == :finished(seconds))
-  claim tied * half_points(fleet, :finished(seconds), cost) == 2 * points_for_places(ahead, tied)
+  spec share = points(fleet, :finished(seconds), scoring)
+  claim 4 * tied * share.numerator
+    == share.divisor * quarters_for_places(ahead, tied, scoring.win_score)
+}
+
+spec fn is_less(a: Fraction, b: Fraction) -> Bool {
+  a.numerator * b.divisor < b.numerator * a.divisor
 }
 
 // No boat is ever better off for being slower, for giving up, or for staying at home.
@@ -62,12 +98,12 @@ pub proof fn doing_better_never_costs(
   fleet: [Outcome],
   better: Outcome,
   worse: Outcome,
-  cost: AbsenceCost,
+  scoring: Scoring,
 ) {
   require fleet.has(better) and fleet.has(worse)
 
-  spec saving = half_points(fleet, worse, cost) - half_points(fleet, better, cost)
-  claim if better is :finished(fast) and worse is :finished(slow) and fast < slow { saving > 0 }
-  claim if better is :finished(_) and worse is :retired | :absent { saving > 0 }
-  claim if better is :retired and worse is :absent { saving > 0 }
+  spec saves = is_less(points(fleet, better, scoring), points(fleet, worse, scoring))
+  claim if better is :finished(fast) and worse is :finished(slow) and fast < slow { saves }
+  claim if better is :finished(_) and worse is :retired | :absent { saves }
+  claim if better is :retired and worse is :absent { saves }
 }

@@ -1,6 +1,6 @@
 // The standings as people read them. Ranks come from the exact totals, and the floats here are only
 // for showing.
-import ./places { AbsenceCost, Outcome }
+import ./places { Outcome, Scoring }
 import ./qualifying
 import ./race { Boat }
 import ./scoresheet { Card, Scoresheet }
@@ -12,7 +12,14 @@ part proofs/report
 
 // One boat's result in one race. `weight` is scaled so that the average race has a weight of one,
 // which makes a total the familiar sum of places when all races weigh the same.
-pub data Score { kind: Kind, outcome: Outcome, points: F64, weight: F64, is_discarded: Bool }
+pub data Score {
+  kind: Kind,
+  outcome: Outcome,
+  place: F64?,  // Only a finish has one, and boats that tie have the average of theirs.
+  points: F64,
+  weight: F64,
+  is_discarded: Bool,
+}
 
 pub data Standing {
   boat: Boat,
@@ -65,7 +72,7 @@ pub fn rank_fleet(sheet: Scoresheet, rules: Rules) -> List<Standing> {
     open_rank: totals[i].open_rank(totals),
     races_counted: qualifying.races_counted(sheet.cards[i], rules),
     points: F64(totals[i].cost) / F64(totals[i].divisor) / average_weight,
-    scores: scores(sheet, sheet.cards[i], totals[i], scaled, rules.absence_cost),
+    scores: scores(sheet, sheet.cards[i], totals[i], scaled, rules.scoring()),
   })
 
   fleet.sorted_by(standing => (standing.rank is none, standing.rank else standing.open_rank))
@@ -96,7 +103,7 @@ spec fn is_standing_of(
   require weights.size == totals[at].discarded.size == sheet.races.size
 
   (card, total) = (sheet.cards[at], totals[at])
-  points = card.points(rules.absence_cost)
+  points = card.points(rules.scoring())
   average_weight = F64(weights.sum()) / F64(weights.size)
   standing.boat == card.boat
     and standing.rank == exact_rank(total, totals)
@@ -107,6 +114,7 @@ spec fn is_standing_of(
     and every i, score in standing.scores {
       score.kind == sheet.races[i].kind
         and score.outcome == card.outcomes[i]
+        and identical(score.place, card.place(i))
         and identical(score.points, F64(points.numerators[i]) / F64(points.divisor))
         and identical(score.weight, F64(weights[i]) / average_weight)
         and score.is_discarded == total.discarded[i]
@@ -118,12 +126,13 @@ fn scores(
   card: Card,
   total: Total,
   weights: [F64],
-  absence_cost: AbsenceCost,
+  scoring: Scoring,
 ) -> List<Score> {
   List.filled_by(sheet.races.size, i => Score {
     kind: sheet.races[i].kind,
     outcome: card.outcomes[i],
-    points: card.points(absence_cost).in_race(i),
+    place: card.place(i),
+    points: card.points(scoring).in_race(i),
     weight: weights[i],
     is_discarded: total.discarded[i],
   })

@@ -1,5 +1,5 @@
 import ./draw
-import ./examples { add_race, four_races, rules, three_boats }
+import ./examples { add_race, dead_heats, four_races, rules, three_boats }
 import ./handicap { Handicap }
 import ./pencil
 import ./race { Entry }
@@ -116,4 +116,36 @@ test "rounding can make two ties in one race, and part boats that are closer tha
   add_race(edit season, :evening, finishes + [:retired, :absent])
   expect rank_fleet(Scoresheet(season), rules(100, 0, 0)).map(it => (it.boat.id, it.points))
     == [(2, 1.5), (3, 1.5), (0, 3.5), (1, 3.5), (4, 5.0), (5, 7.0), (6, 8.0)]
+}
+
+const quarter_off = Rules { ..rules(100, 0, 0), win_score: :three_quarters }
+
+test "with three quarters for a win, a first and a third beat two seconds" {
+  var season = three_boats()
+  add_race(edit season, :evening, [:finished(10), :finished(20), :retired])
+  add_race(edit season, :evening, [:finished(30), :finished(20), :finished(5)])
+  sheet = Scoresheet(season)
+  expect rank_fleet(sheet, rules(100, 0, 0)).map(it => it.rank) == [some(1), some(1), some(3)]
+  expect rank_fleet(sheet, quarter_off).map(it => (it.boat.name, it.points))
+    == [("Auk", 3.75), ("Brant", 4.0), ("Coot", 4.75)]
+}
+
+test "three shares of a win add up exactly, so they can tie for the trophy" {
+  var season = three_boats()
+  season.put_boat(Boat { id: 3, name: "Dunlin", handicap: 1 })
+  for _ in 0..3 {
+    add_race(edit season, :evening, [:finished(10), :finished(10), :finished(5), :finished(20)])
+  }
+
+  // Auk has 5.75 so far, and Dunlin 12. These bring both to 16.125, and Brant to 16.5.
+  add_race(edit season, :evening, [:absent, :absent, :absent, :finished(10)])
+  add_race(edit season, :evening, [:retired, :finished(10), :absent, :finished(20)])
+  add_race(edit season, :evening, [:finished(10), :absent, :absent, :finished(10)])
+  found = verdict(rank_fleet(Scoresheet(season), quarter_off))
+  expect found?.winners.map(boat => boat.name) == ["Auk", "Dunlin"] and found?.margin == 0.375
+}
+
+test "60 boats in dead heats of every size match the pencil" {
+  chosen = Rules { ..rules(47, 31, 22, discards: each(0, 7)), win_score: :three_quarters }
+  compare_with_pencil(dead_heats(60), chosen)
 }

@@ -1,28 +1,39 @@
 // Every boat's points in every race. One sheet serves all rules, so it has the points for each cost
-// of an absence.
+// of an absence, and each score for a win.
 import ./credits { Mark, Points }
-import ./places { AbsenceCost, Fraction, Outcome }
+import ./places { AbsenceCost, Outcome, Scoring }
 import ./race { Boat, Race }
 import ./season { Season }
 
 // One boat's season, with its outcome and its points for each of the sheet's races.
-pub data Card { boat: Boat, outcomes: List<Outcome>, by_fleet: Points, by_starters: Points }
+pub data Card { boat: Boat, outcomes: List<Outcome>, by_fleet: ByWin, by_starters: ByWin }
 
-pub fn Card.points(self, absence_cost: AbsenceCost) -> read Points {
-  match absence_cost {
-    :fleet_plus_one => @by_fleet
-    :starters_plus_two => @by_starters
+// A boat's points for each score that a win may have.
+pub data ByWin { one_point: Points, three_quarters: Points }
+
+pub fn Card.points(self, scoring: Scoring) -> read Points {
+  match (scoring.absence_cost, scoring.win_score) {
+    (:fleet_plus_one, :one_point) => @by_fleet.one_point
+    (:fleet_plus_one, :three_quarters) => @by_fleet.three_quarters
+    (:starters_plus_two, :one_point) => @by_starters.one_point
+    (:starters_plus_two, :three_quarters) => @by_starters.three_quarters
   }
+}
+
+// A finish's place is the points that it gets when a win scores one.
+pub fn Card.place(self, race: Size) -> F64? {
+  if @outcomes[race] is not :finished(_) { return none }
+  @points(Scoring { win_score: :one_point }).in_race(race)
 }
 
 pub type Scoresheet { pub readonly races: List<Race>, pub readonly cards: List<Card> }
   claim every card in @cards {
     card.outcomes.size == @races.size
-      and every cost: AbsenceCost { card.points(cost).numerators.size == @races.size }
+      and every scoring: Scoring { card.points(scoring).numerators.size == @races.size }
   }
   claim every card in @cards {
-    every cost: AbsenceCost {
-      every numerator in card.points(cost).numerators { numerator > 0 }
+    every scoring: Scoring {
+      every numerator in card.points(scoring).numerators { numerator > 0 }
     }
   }
   claim every j in 0..@cards.size {
@@ -41,7 +52,7 @@ pub fn Scoresheet.new(season: Season) -> Scoresheet {
   }
 
   claim every card in result.cards {
-    every cost: AbsenceCost { is_scored_against(card, season.boats, result.races, cost) }
+    every scoring: Scoring { is_scored_against(card, season.boats, result.races, scoring) }
   }
 
   races = season.calendar().filter(race => race.is_scored(season.boats))
@@ -51,19 +62,29 @@ pub fn Scoresheet.new(season: Season) -> Scoresheet {
     cards.push(Card {
       boat,
       outcomes: outcomes.map(fleet => fleet[index]),
-      by_fleet: points_of(index, outcomes, :fleet_plus_one),
-      by_starters: points_of(index, outcomes, :starters_plus_two),
+      by_fleet: by_win(index, outcomes, :fleet_plus_one),
+      by_starters: by_win(index, outcomes, :starters_plus_two),
     })
   }
 
   Scoresheet { races, cards }
 }
 
+fn by_win(index: Size, outcomes: [List<Outcome>], absence_cost: AbsenceCost) -> ByWin {
+  ByWin {
+    one_point: points_of(index, outcomes, Scoring { win_score: :one_point, absence_cost }),
+    three_quarters: points_of(index, outcomes, Scoring {
+      win_score: :three_quarters,
+      absence_cost,
+    }),
+  }
+}
+
 // `outcomes` has the whole fleet's for each race, and the boat's own are at `index`.
-fn points_of(index: Size, outcomes: [List<Outcome>], cost: AbsenceCost) -> Points {
+fn points_of(index: Size, outcomes: [List<Outcome>], scoring: Scoring) -> Points {
   credits.with_credits(outcomes.map(fleet => Mark {
     outcome: fleet[index],
-    points: Fraction { numerator: places.half_points(fleet, fleet[index], cost), divisor: 2 },
+    points: places.points(fleet, fleet[index], scoring),
   }))
 }
 
@@ -72,12 +93,9 @@ spec fn was_finished(race: Race, fleet: [Boat]) -> Bool {
 }
 
 // The card has its own boat's outcome in each race, scored against the whole fleet and credited.
-spec fn is_scored_against(card: Card, fleet: [Boat], races: [Race], cost: AbsenceCost) -> Bool {
-  card.points(cost) == credits.with_credits(races.map(race => Mark {
+spec fn is_scored_against(card: Card, fleet: [Boat], races: [Race], scoring: Scoring) -> Bool {
+  card.points(scoring) == credits.with_credits(races.map(race => Mark {
     outcome: race.outcome(card.boat),
-    points: Fraction {
-      numerator: places.half_points(race.outcomes(fleet), race.outcome(card.boat), cost),
-      divisor: 2,
-    },
+    points: places.points(race.outcomes(fleet), race.outcome(card.boat), scoring),
   }))
 }

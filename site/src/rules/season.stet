@@ -1,6 +1,6 @@
 // All that's kept about a season: its boats, its races and the committee's proposals.
 import json { Json }
-import ./places { AbsenceCost }
+import ./places { AbsenceCost, Scoring, WinScore }
 import ./race { Boat, Entry, Race }
 import ./shares { Shares }
 
@@ -13,9 +13,14 @@ pub data Rules {
   duties_qualify: Bool = true,
   absence_cost: AbsenceCost = :fleet_plus_one,
   may_discard_absences: Bool = true,
+  win_score: WinScore = :one_point,
 }
 
 pub Rules is Json
+
+pub fn Rules.scoring(self) -> Scoring {
+  Scoring { win_score: @win_score, absence_cost: @absence_cost }
+}
 
 // A proposal holds no standings, so it's rescored whenever a time or a handicap is corrected.
 pub data Proposal { key id: Int, name: Text, rules: Rules }

@@ -65,7 +65,7 @@ pub fn totals(sheet: Scoresheet, rules: Rules) -> List<Total> {
 
   claim every total in result { total.discarded.count(it => it) <= rules.discards }
   claim every i, total in result {
-    is_sum_of_kept(total, sheet.cards[i].points(rules.absence_cost), sheet, weights(sheet, rules))
+    is_sum_of_kept(total, sheet.cards[i].points(rules.scoring()), sheet, weights(sheet, rules))
   }
 
   claim if rules.may_discard_absences {
@@ -110,7 +110,7 @@ fn add_up(
 ) -> Total {
   proved require sheet.cards.has(card) and race_weights.size == sheet.races.size
   proved require every weight in race_weights { weight >= 0 }
-  claim is_sum_of_kept(result, card.points(rules.absence_cost), sheet, race_weights)
+  claim is_sum_of_kept(result, card.points(rules.scoring()), sheet, race_weights)
   claim drops_what_it_may(result, card, sheet, rules, allowed)
   claim drops_the_costliest(result, card, sheet, rules, race_weights)
   claim result.discarded == discards.choose(results_of(card, sheet, rules, race_weights), allowed)
@@ -130,7 +130,7 @@ fn add_up(
 
   Total {
     cost,
-    divisor: card.points(rules.absence_cost).divisor,
+    divisor: card.points(rules.scoring()).divisor,
     discarded,
     is_qualified: qualifying.qualifies(card, rules),
   }
@@ -139,7 +139,7 @@ fn add_up(
 fn results_of(card: Card, sheet: Scoresheet, rules: Rules, race_weights: [Int]) -> List<Result> {
   proved require sheet.cards.has(card) and race_weights.size == sheet.races.size
 
-  points = card.points(rules.absence_cost)
+  points = card.points(rules.scoring())
   List.filled_by(sheet.races.size, i => Result {
     cost: race_weights[i] * points.numerators[i],
     must_stay: sheet.races[i].is_compulsory
@@ -200,7 +200,7 @@ spec fn drops_the_costliest(
   rules: Rules,
   race_weights: [Int],
 ) -> Bool {
-  points = card.points(rules.absence_cost)
+  points = card.points(rules.scoring())
   total.discarded.size
       == race_weights.size
       == points.numerators.size
@@ -228,7 +228,7 @@ pub proof fn no_other_discards_give_a_lower_total(
   require at < sheet.cards.size
   require is_sum_of_kept(
     other,
-    sheet.cards[at].points(rules.absence_cost),
+    sheet.cards[at].points(rules.scoring()),
     sheet,
     weights(sheet, rules),
   )

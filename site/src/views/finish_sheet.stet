@@ -94,7 +94,7 @@ fn row_for(race: Race, boat: Boat) -> Row {
 fn describe_points(race: Race, boat: Boat) -> Text? {
   at = try club.sheet.races.find_where(it => it.id == race.id)
   card = try club.sheet.cards.first_where(it => it.boat.id == boat.id)
-  points = words.short(card.points(trial.rules.absence_cost).in_race(at))
+  points = words.short(card.points(trial.rules.scoring()).in_race(at))
   outcome = card.outcomes[at]
   match outcome {
     :finished(_) if club.sheet.cards.count(it => it.outcomes[at] == outcome) > 1 => "Tied, {points}"
