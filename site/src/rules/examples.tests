@@ -41,6 +41,29 @@ pub fn four_races() -> Season {
   season
 }
 
+// The points when a win scores one:
+//
+//            evening  evening   weekend      weekend   regatta
+//   Avocet   1        5 (abs.)  1.67 (duty)  3         1
+//   Brent    4        1         3            1         3
+//   Curlew   3        3         1            2         2
+//   Dunlin   2        2         2            5 (ret.)  4
+pub fn five_races() -> Season {
+  var season = Season("Five races")
+  for id, name in ["Avocet", "Brent", "Curlew", "Dunlin"] {
+    season.put_boat(Boat { id, name, handicap: 1, color: id })
+  }
+
+  add_race(edit season, :evening, [minutes(50), minutes(53), minutes(52), minutes(51)])
+  add_race(edit season, :evening, [:absent, minutes(50), minutes(53), minutes(52)])
+  add_race(edit season, :weekend, [:on_duty, minutes(53), minutes(51), minutes(52)])
+  add_race(edit season, :weekend, [minutes(53), minutes(51), minutes(52), :retired])
+  add_race(edit season, :regatta, [minutes(50), minutes(52), minutes(51), minutes(53)])
+  season
+}
+
+fn minutes(count: Int) -> Entry { :finished(60 * count) }
+
 // One boat is in dead heats for first of every size, from the whole fleet down, so the divisor of
 // its exact points is as large as can be. Most other boats are in some of them. The second has a
 // duty.

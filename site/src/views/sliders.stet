@@ -1,5 +1,5 @@
 // The sliders that set the rules on trial.
-import ../rules/places { AbsenceCost }
+import ../rules/places { AbsenceCost, WinScore }
 import ../rules/season { Rules }
 import ../rules/shares { Kind }
 import ../rules/standings
@@ -18,7 +18,7 @@ pub view Sliders() {
     </hgroup>
     for kind in Kind.all { <ShareSlider kind={kind}/> }
     <DiscardSlider/>
-    <TurningUp/>
+    <Settings/>
     <SaveProposalButton/>
   </section>
 }
@@ -122,7 +122,7 @@ table describe_what_stays(has_compulsory: Bool, may_discard_absences: Bool) -> S
   false | true  => ""
 }
 
-view TurningUp() {
+view Settings() {
   <div class="settings">
     <QualifyingSlider/>
     <label>
@@ -153,6 +153,17 @@ view TurningUp() {
         checked={trial.rules.may_discard_absences}
         on.change={trial.set_rules(Rules { ..trial.rules, may_discard_absences: checked })}
       />
+    </label>
+    <label>
+      "A win scores"
+      <select
+        value={trial.rules.win_score}
+        on.change={trial.set_rules(Rules { ..trial.rules, win_score: value })}
+      >
+        for score in WinScore.all {
+          <option value={score.name}>{words.win_score(score)}</option>
+        }
+      </select>
     </label>
   </div>
 }

@@ -1,8 +1,18 @@
 // How the season is scored, under the settings on trial.
-import ../rules/places { AbsenceCost }
+import ../rules/places { AbsenceCost, WinScore }
 import ../rules/season { Rules }
 import ../state/trial
 import ./words
+
+table explain_places(win_score: WinScore) -> Str {
+  :one_point      => "First gets 1 point, second gets 2, and so on. You can try 0.75 for a win instead."
+  :three_quarters => "First gets 0.75 points in place of the usual 1, so a first and a third beat two seconds. Second still gets 2, and so on, and no boat's average place changes."
+}
+
+table explain_ties(win_score: WinScore) -> Str {
+  :one_point      => "Boats tied on corrected time share the points for their places equally."
+  :three_quarters => "Boats tied on corrected time share the points for their places equally, so two that tie for first share 0.75 and 2."
+}
 
 table explain_absence(cost: AbsenceCost) -> Str {
   :fleet_plus_one    => "Not starting scores one more than the size of the fleet. You can try the race's starters plus two instead."
@@ -34,11 +44,11 @@ fn clauses(rules: Rules) -> List<(Text, Text)> {
   [
     (
       "Places",
-      "A boat's time is multiplied by its handicap, to the nearest second. First gets 1 point, second gets 2, and so on.",
+      "A boat's time is multiplied by its handicap, to the nearest second. {explain_places(rules.win_score)}",
     ),
     (
       "Ties",
-      "Boats tied on corrected time share the points for their places equally. Qualified boats with equal totals share a rank, or the trophy.",
+      "{explain_ties(rules.win_score)} Qualified boats with equal totals share a rank, or the trophy.",
     ),
     (
       "Missed races",

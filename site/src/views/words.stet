@@ -1,7 +1,7 @@
 // How the page writes points, places and names.
 import unicode
 import ../rules/debate { Form }
-import ../rules/places { AbsenceCost }
+import ../rules/places { AbsenceCost, WinScore }
 import ../rules/race { Boat }
 import ../rules/report { Standing }
 import ../rules/season { Rules }
@@ -49,6 +49,11 @@ pub table absence_cost(cost: AbsenceCost) -> Str {
   :starters_plus_two => "starters plus two"
 }
 
+pub table win_score(score: WinScore) -> Str {
+  :one_point      => "1 point"
+  :three_quarters => "0.75 points"
+}
+
 pub fn requirement(rules: Rules) -> Text {
   "A boat needs {rules.races_to_qualify.with_noun("race", "races")} to qualify."
 }
@@ -63,6 +68,7 @@ pub fn unusual_settings(rules: Rules) -> List<Text> {
   }
 
   if not rules.may_discard_absences { said.push("Absences can't be discarded.") }
+  if rules.win_score is not :one_point { said.push("A win scores {win_score(rules.win_score)}.") }
   said
 }
 
