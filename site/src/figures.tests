@@ -55,6 +55,7 @@ test "so they do when the lowest total hasn't qualified, and no setting is usual
   (season, rules) = draw.usual_trials().first_where(((drawn, tried)) => {
     lines = pencil.standings(drawn, tried)
     tried.absence_cost is :starters_plus_two
+      and tried.win_score is :three_quarters
       and not (tried.duties_qualify or tried.may_discard_absences)
       and lines.any(it => it.rank == 2)
       and lines.any(it => it.total < lines[0].total)
@@ -73,7 +74,14 @@ test "the page matches the pencil for 60 boats in 60 races, whose exact totals a
     duties_qualify: false,
     absence_cost: :starters_plus_two,
     may_discard_absences: false,
+    win_score: :three_quarters,
   }
 
   compare_with_pencil(draw.season_of_size(edit rng, 60, 60), each(usual, unusual))
+}
+
+test "and for 60 boats in dead heats of every size, whose exact totals outgrow an Int" {
+  set_time_limit(3m)
+  rules = Rules { ..examples.rules(47, 31, 22, discards: 1), win_score: :three_quarters }
+  compare_with_pencil(examples.dead_heats(60), rules)
 }

@@ -32,6 +32,7 @@ fn open_old_season(text: Str, is_from_file: Bool) -> BrowserTab {
 
 fn expect_old_scorecard(tab: BrowserTab, proposal: Str, file: Str) {
   tab.click("Try {proposal}")
+  expect tab.value("A win scores") == "one_point"
   tab.click("Scorecard")
   tab.click("Download as CSV")
   expect old_files.any(((kept, bytes)) => kept == file and bytes == tab.downloads().last()?.body)
@@ -66,7 +67,8 @@ test "old rules on trial keep their shares and discards" {
   expect ladder(tab)[0].starts_with("1 Long Shot ")
 }
 
-test "old rules on trial keep their settings about turning up" {
+test "old rules on trial keep their settings about turning up, and get 1 point for a win" {
+  set_time_limit(3m)
   tab = open_old_season(sample_with_settings, false)
   tab.store(
     :local,
@@ -75,5 +77,5 @@ test "old rules on trial keep their settings about turning up" {
   )
   tab.reload()
   expect tab.texts(css("#proposals [aria-pressed]")) == ["Try", "Try", "Try", "Try", "On trial"]
-  expect ladder(tab)[0] == "1 Firecrest 58.47"
+  expect ladder(tab)[0] == "1 Firecrest 58.47" and tab.value("A win scores") == "one_point"
 }

@@ -1,4 +1,4 @@
-// A proposal keeps the four settings about turning up, and says those that aren't usual.
+// A proposal keeps its settings, and says those that aren't usual.
 import json
 import test_tabs { BrowserTab, css, open_tab }
 import ./helpers {
@@ -15,15 +15,17 @@ const sentences: List<Text> = [
   "Duties don't count toward qualifying.",
   "An absence costs the starters plus two.",
   "Absences can't be discarded.",
+  "A win scores 0.75 points.",
 ]
 
-// Moves one of the four settings off its usual value.
+// Moves one of the settings off its usual value.
 fn change_setting(tab: BrowserTab, at: Int) {
   match at {
     0 => tab.type("Races to qualify", "15")
     1 => tab.click("Duties count toward qualifying")
     2 => tab.type("An absence costs", "starters plus two")
-    else => tab.click("Absences may be discarded")
+    3 => tab.click("Absences may be discarded")
+    else => tab.type("A win scores", "0.75 points")
   }
 }
 
@@ -43,14 +45,14 @@ fn expect_sail_to_win(tab: BrowserTab) {
   expect tab.texts(css("#proposals [aria-pressed]")) == ["Try", "Try", "Try", "Try", "On trial"]
 }
 
-test "a proposal keeps all four settings, through other trials, a reload and a file" {
+test "a proposal keeps the settings about turning up, through other trials, a reload and a file" {
   set_time_limit(3m)
   tab = open_tab("/")
   tab.click("Try Regatta showdown")
   for at in 0..4 { change_setting(tab, at) }
   save_proposal(tab, "Sail to win")
   row = css("#proposals tr:has([aria-label='Try Sail to win']) :is(.unusual, .winners, .margin)")
-  saved = [sentences.join(" "), "Firecrest", "21.84 points over Patience"]
+  saved = [sentences[..4].join(" "), "Firecrest", "21.84 points over Patience"]
   expect tab.texts(row) == saved
   tab.reload()
   expect_sail_to_win(tab)
@@ -94,6 +96,18 @@ test "any one unusual setting takes a proposal off trial, and is the only one th
   expect tab.texts(css(".unusual")) == sentences
 }
 
+// Each setting's control is inside its own row, and no row is on another or on Save.
+fn expect_clear_settings(tab: BrowserTab) {
+  rows = tab.bounding_boxes(css("#sliders :is(label, button)"))
+  controls = tab.bounding_boxes(css("#sliders label > :is(input, select)"))
+  expect rows.size == 5 and controls.size == 4
+  for at, control in controls { expect is_inside(control, rows[at]) }
+  for row in rows {
+    expect is_inside(row, tab.bounding_box(css("#sliders")))
+    expect rows.count(other => other.overlaps(row)) == 1
+  }
+}
+
 test "the settings' words and the NQ boats are whole and clear, in any layout and on paper" {
   set_time_limit(5m)
   rules = Rules {
@@ -102,6 +116,7 @@ test "the settings' words and the NQ boats are whole and clear, in any layout an
     duties_qualify: false,
     absence_cost: :starters_plus_two,
     may_discard_absences: false,
+    win_score: :three_quarters,
   }
 
   is_hard = each(false, true)
@@ -131,6 +146,7 @@ test "the settings' words and the NQ boats are whole and clear, in any layout an
     // On paper, some of what this measures has no box.
     if width != 718 { expect not is_anything_cut(tab) }
     if screen == "Trial" { expect readable_names(tab, "#ladder").size == 10 }
+    if screen == "Trial" { expect_clear_settings(tab) }
   }
 }
 
@@ -145,6 +161,9 @@ test "a file with an impossible setting is refused, and nothing changes" {
     ("duties_qualify", "true", `"maybe"`),
     ("absence_cost", `"fleet_plus_one"`, `"free"`),
     ("may_discard_absences", "true", "2"),
+    ("win_score", `"one_point"`, "0.5"),
+    ("win_score", `"one_point"`, `"half"`),
+    ("win_score", `"one_point"`, "null"),
   ] {
     pick(tab, "Open a season's file…")
     drop_file(tab, file.replace("\"{setting}\":{usual}", "\"{setting}\":{impossible}"))

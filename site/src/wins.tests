@@ -1,7 +1,9 @@
 // The setting for what a win scores.
 import json
 import test_tabs { BrowserTab, css }
-import ./helpers { enter, ladder, open_race, open_season, sheet_row, verdict }
+import ./helpers {
+  drop_file, enter, ladder, open_race, open_season, pick, save_proposal, sheet_row, verdict,
+}
 import ./rules/examples { five_races, rules }
 import ./rules/season { Rules }
 
@@ -135,4 +137,51 @@ test "the small print gives the score for a win that's on trial" {
   expect said.map(it => tab.has_text(css("main"), it)) == [true, false, false]
   reward_wins(tab)
   expect said.map(it => tab.has_text(css("main"), it)) == [false, true, true]
+}
+
+// Each row has its own winner and margin, whichever of the two is on trial.
+fn expect_proposals(tab: BrowserTab, is_rewarding: Bool) {
+  expect tab.texts(css("#proposals :is(.unusual, .winners, .margin)")) == [
+    "Curlew",
+    "0.25 points over Avocet",
+    "A win scores 0.75 points.",
+    "Avocet",
+    "0.25 points over Curlew",
+  ]
+  (win, buttons, leader) = if is_rewarding {
+    ("three_quarters", "Try, On trial", "1 Avocet 11.31")
+  } else {
+    ("one_point", "On trial, Try", "1 Curlew 11.75")
+  }
+
+  expect tab.value("A win scores") == win and ladder(tab)[0] == leader
+  expect tab.texts(css("#proposals [aria-pressed]")).join(", ") == buttons
+}
+
+fn try_both_proposals(tab: BrowserTab) {
+  tab.click("Try Usual")
+  expect_proposals(tab, false)
+  tab.click("Try Reward the wins")
+  expect_proposals(tab, true)
+}
+
+test "a proposal keeps what a win scores, through other trials, a reload and a file" {
+  set_time_limit(3m)
+  tab = open_five_races()
+  save_proposal(tab, "Usual")
+  reward_wins(tab)
+  save_proposal(tab, "Reward the wins")
+  expect_proposals(tab, true)
+  try_both_proposals(tab)
+  tab.reload()
+  expect_proposals(tab, true)
+  try_both_proposals(tab)
+
+  pick(tab, "Download this season")
+  pick(tab, "Load the sample…")
+  tab.click("Load it")
+  expect tab.count(css(".unusual")) == 0
+  pick(tab, "Open a season's file…")
+  drop_file(tab, tab.downloads()[0].text())
+  try_both_proposals(tab)
 }
