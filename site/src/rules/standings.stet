@@ -1,5 +1,4 @@
 // Adds up a scoresheet under one set of rules, and ranks the boats. All of it is exact.
-import big { Integer }
 import ./credits { Points }
 import ./discards { Result }
 import ./qualifying
@@ -266,16 +265,21 @@ pub spec fn is_lower(a: Total, b: Total) -> Bool { a.cost * b.divisor < b.cost *
 pub fn Total.beats(self, other: Total) -> Bool {
   claim result == is_lower(self, other)
 
-  if @cost.checked_mul(other.divisor) is some(own)
-      and other.cost.checked_mul(@divisor) is some(theirs) {
-    return own < theirs
-  }
-
-  // This is far slower, but only divisors of many digits need it.
-  product(@cost, other.divisor).compare(product(other.cost, @divisor)) < 0
+  is_smaller(@cost, @divisor, other.cost, other.divisor)
 }
 
-fn product(a: i128, b: i128) -> Integer { Integer.from_i128(a).mul(Integer.from_i128(b)) }
+// Whether a / b < c / d. Multiplying across could overflow, so this compares the whole parts, and
+// then what's left of each, turned upside down.
+fn is_smaller(a: i128, b: i128, c: i128, d: i128) -> Bool {
+  proved require b > 0 and d > 0
+  claim result == (a * d < c * b)
+
+  (whole_a, whole_c) = (a.floor_div(b), c.floor_div(d))
+  if whole_a != whole_c { return whole_a < whole_c }
+  (rest_a, rest_c) = (a.floor_mod(b), c.floor_mod(d))
+  if rest_a == 0 or rest_c == 0 { return rest_a < rest_c }
+  is_smaller(d, rest_c, b, rest_a)
+}
 
 // The rank among the qualified boats, which only they have. Boats with equal totals share a rank,
 // as in 1, 2, 2, 4.
