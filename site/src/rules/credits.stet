@@ -26,7 +26,7 @@ pub fn with_credits(marks: [Mark]) -> Points {
   // Nobody gets a race for nothing, even by running every one.
   claim every numerator in result.numerators { numerator > 0 }
 
-  divisor = common_divisor(marks)
+  divisor = common_divisor(marks) else panic("these points can't be kept exactly")
   results = marks.filter(mark => mark.outcome.is_sailed())
   if results.is_empty() {
     return Points { numerators: marks.map(mark => mark.over(divisor)), divisor }
@@ -45,14 +45,20 @@ pub fn with_credits(marks: [Mark]) -> Points {
 // The numerator of these points, when they're written over a multiple of their own divisor.
 fn Mark.over(self, divisor: i128) -> i128 { divisor / @points.divisor * @points.numerator }
 
-// The least common multiple of the marks' divisors.
-fn common_divisor(marks: [Mark]) -> i128 {
-  claim result >= 1 and every mark in marks { result % mark.points.divisor == 0 }
+// This leaves room in an i128 to multiply by the number of boats, and by the number of races.
+const largest_divisor: i128 = 1 << 96
+
+// The least common multiple of the marks' divisors, unless it's too large to work with.
+pub fn common_divisor(marks: [Mark]) -> i128? {
+  claim if result is some(common) {
+    common >= 1 and every mark in marks { common % mark.points.divisor == 0 }
+  }
 
   var common: i128 = 1
   for mark in marks {
     own = mark.points.divisor
     common *= own / own.gcd(Int(common % own))
+    if common > largest_divisor { return none }
   }
 
   common

@@ -149,3 +149,7 @@ test "60 boats in dead heats of every size match the pencil" {
   chosen = Rules { ..rules(47, 31, 22, discards: each(0, 7)), win_score: :three_quarters }
   compare_with_pencil(dead_heats(60), chosen)
 }
+
+test "a season with too many dead heats to score exactly at 0.75 is still scored as usual" {
+  compare_with_pencil(dead_heats(85), rules(47, 31, 22))
+}

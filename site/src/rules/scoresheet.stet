@@ -1,22 +1,28 @@
 // Every boat's points in every race. One sheet serves all rules, so it has the points for each cost
 // of an absence, and each score for a win.
 import ./credits { Mark, Points }
-import ./places { AbsenceCost, Outcome, Scoring }
+import ./places { AbsenceCost, Outcome, Scoring, WinScore }
 import ./race { Boat, Race }
 import ./season { Season }
 
 // One boat's season, with its outcome and its points for each of the sheet's races.
 pub data Card { boat: Boat, outcomes: List<Outcome>, by_fleet: ByWin, by_starters: ByWin }
 
-// A boat's points for each score that a win may have.
-pub data ByWin { one_point: Points, three_quarters: Points }
+// A boat's points for each score that a win may have. Dead heats for first of dozens of sizes can
+// leave it with none for three quarters, and that mustn't stop the season being scored as usual.
+pub data ByWin { one_point: Points, three_quarters: Points? }
 
 pub fn Card.points(self, scoring: Scoring) -> read Points {
-  match (scoring.absence_cost, scoring.win_score) {
-    (:fleet_plus_one, :one_point) => @by_fleet.one_point
-    (:fleet_plus_one, :three_quarters) => @by_fleet.three_quarters
-    (:starters_plus_two, :one_point) => @by_starters.one_point
-    (:starters_plus_two, :three_quarters) => @by_starters.three_quarters
+  match scoring.absence_cost {
+    :fleet_plus_one => @by_fleet.points(scoring.win_score)
+    :starters_plus_two => @by_starters.points(scoring.win_score)
+  }
+}
+
+fn ByWin.points(self, win_score: WinScore) -> read Points {
+  match win_score {
+    :one_point => @one_point
+    :three_quarters => @three_quarters else panic("these dead heats can't be scored exactly")
   }
 }
 
@@ -71,21 +77,17 @@ pub fn Scoresheet.new(season: Season) -> Scoresheet {
 }
 
 fn by_win(index: Size, outcomes: [List<Outcome>], absence_cost: AbsenceCost) -> ByWin {
+  usual = marks_of(index, outcomes, Scoring { win_score: :one_point, absence_cost })
+  rewarded = marks_of(index, outcomes, Scoring { win_score: :three_quarters, absence_cost })
   ByWin {
-    one_point: points_of(index, outcomes, Scoring { win_score: :one_point, absence_cost }),
-    three_quarters: points_of(index, outcomes, Scoring {
-      win_score: :three_quarters,
-      absence_cost,
-    }),
+    one_point: credits.with_credits(usual),
+    three_quarters: if credits.common_divisor(rewarded) is none { none } else { credits.with_credits(rewarded) },
   }
 }
 
 // `outcomes` has the whole fleet's for each race, and the boat's own are at `index`.
-fn points_of(index: Size, outcomes: [List<Outcome>], scoring: Scoring) -> Points {
-  credits.with_credits(outcomes.map(fleet => Mark {
-    outcome: fleet[index],
-    points: places.points(fleet, fleet[index], scoring),
-  }))
+fn marks_of(index: Size, outcomes: [List<Outcome>], scoring: Scoring) -> List<Mark> {
+  outcomes.map(fleet => Mark { outcome: fleet[index], points: places.points(fleet, fleet[index], scoring) })
 }
 
 spec fn was_finished(race: Race, fleet: [Boat]) -> Bool {
