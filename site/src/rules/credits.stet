@@ -1,6 +1,8 @@
 // Credits a sailor who missed a race in order to run it.
 import ./places { Fraction, Outcome }
 
+part proofs/credits
+
 // One boat's result in one race, before any credit.
 pub data Mark { outcome: Outcome, points: Fraction }
 
@@ -33,17 +35,29 @@ pub fn with_credits(marks: [Mark]) -> Points {
   }
 
   total = results.sum(mark => mark.over(divisor))
+  prove every mark in results { mark.over(divisor) >= 1 }
+  prove total > 0
   numerators = marks.map(mark => if mark.outcome is :on_duty {
     total
   } else {
     mark.over(divisor) * results.size
   })
 
+  proof sailed_sum_is_scaled(marks, numerators, divisor, results.size, marks.size)
+  prove sailed.size == results.size
+  prove sailed.sum(at => numerators[at]) == total * results.size
+
   Points { numerators, divisor: divisor * results.size }
 }
 
 // The numerator of these points, when they're written over a multiple of their own divisor.
-fn Mark.over(self, divisor: i128) -> i128 { divisor / @points.divisor * @points.numerator }
+fn Mark.over(self, divisor: i128) -> i128 {
+  claim if divisor >= 1 and divisor % @points.divisor == 0 {
+    result > 0 and result * @points.divisor == @points.numerator * divisor
+  }
+
+  divisor / @points.divisor * @points.numerator
+}
 
 // This leaves room in an i128 to multiply by the number of boats, and by the number of races.
 const largest_divisor: i128 = 1 << 96

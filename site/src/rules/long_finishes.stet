@@ -22,6 +22,8 @@ pub fn races_in(season: Season) -> List<Race> {
 
 // Whatever the rules on trial, the totals come from the scoresheet alone.
 pub proof fn no_long_finish_is_scored_unnamed(season: Season) {
+  require Scoresheet(season) returns _
+
   spec sheet = Scoresheet(season)
   claim every race in sheet.races {
     every card in sheet.cards {
@@ -30,4 +32,7 @@ pub proof fn no_long_finish_is_scored_unnamed(season: Season) {
       }
     }
   }
+
+  prove every race in sheet.races { season.races.has(race) }
+  prove every card in sheet.cards { season.boats.has(card.boat) }
 }

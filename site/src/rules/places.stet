@@ -12,7 +12,7 @@ pub type WinScore = one_point | three_quarters
 pub data Scoring { win_score: WinScore = :one_point, absence_cost: AbsenceCost = :fleet_plus_one }
 
 // Points for one race, which are `numerator / divisor`.
-pub data Fraction { numerator: Int, divisor: Int } where numerator >= 1 and divisor >= 1
+pub data Fraction { numerator: i128, divisor: Int } where numerator >= 1 and divisor >= 1
 
 // A boat that retired did sail, though it has no time.
 pub fn Outcome.is_sailed(self) -> Bool { self is :finished(_) | :retired }
@@ -40,7 +40,7 @@ pub fn points(fleet: [Outcome], outcome: Outcome, scoring: Scoring) -> Fraction 
   if winners == 0 { return Fraction { numerator: halves, divisor: 2 } }
 
   // The quarter that comes off first place is divided among the boats that share it.
-  Fraction { numerator: 2 * winners * halves - 1, divisor: 4 * winners }
+  Fraction { numerator: 2 * i128(winners) * halves - 1, divisor: 4 * winners }
 }
 
 // How many boats have this outcome, if it's a first place, or else 0.
@@ -106,4 +106,15 @@ pub proof fn doing_better_never_costs(
   claim if better is :finished(fast) and worse is :finished(slow) and fast < slow { saves }
   claim if better is :finished(_) and worse is :retired | :absent { saves }
   claim if better is :retired and worse is :absent { saves }
+}
+
+// Three quarters for a win helps each boat that nobody beat, and changes nothing for any other.
+pub proof fn only_winners_gain(fleet: [Outcome], outcome: Outcome, absence_cost: AbsenceCost) {
+  require fleet.has(outcome)
+
+  spec usual = points(fleet, outcome, Scoring { win_score: :one_point, absence_cost })
+  spec rewarded = points(fleet, outcome, Scoring { win_score: :three_quarters, absence_cost })
+  spec is_winner = outcome is :finished(own)
+    and every other in fleet { not (other is :finished(time) and time < own) }
+  claim if is_winner { is_less(rewarded, usual) } else { rewarded == usual }
 }

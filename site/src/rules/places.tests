@@ -45,7 +45,7 @@ test "boats tied for first share the three quarters with the places after it" {
 
 test "ties never change the points that a race hands out" (times: List<u8>, scoring: Scoring) {
   fleet = times.map(time => Outcome.finished(Int(time % 4)))
-  var quarters = 0
+  var quarters: i128 = 0
   for outcome in Set.of(fleet) {
     share = points(fleet, outcome, scoring)
     together = 4 * fleet.count(other => other == outcome) * share.numerator

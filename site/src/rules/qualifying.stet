@@ -1,4 +1,5 @@
 // Decides which boats turned up often enough to be ranked.
+import ./places { WinScore }
 import ./scoresheet { Card, Scoresheet }
 import ./season { Rules }
 
@@ -23,4 +24,8 @@ pub fn no_boat_qualifies(sheet: Scoresheet, rules: Rules) -> Bool {
     == (sheet.races.size > 0 and every card in sheet.cards { not qualifies(card, rules) })
 
   not sheet.races.is_empty() and not sheet.cards.any(card => qualifies(card, rules))
+}
+
+pub proof fn a_wins_score_qualifies_nobody(card: Card, rules: Rules, win_score: WinScore) {
+  claim qualifies(card, Rules { ..rules, win_score }) == qualifies(card, rules)
 }

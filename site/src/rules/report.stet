@@ -192,6 +192,7 @@ spec fn has_true_margin(found: Verdict, ranked: [Standing]) -> Bool {
 
 // This is what the committee votes on, in terms of the exact totals and not of ranks.
 pub proof fn the_lowest_total_takes_the_trophy(sheet: Scoresheet, rules: Rules) {
+  require rank_fleet(sheet, rules) returns _
   require sheet.cards.any(card => qualifying.qualifies(card, rules))
   require sheet.races.any(race => rules.shares.share(race.kind) > 0)
 
@@ -231,6 +232,9 @@ pub proof fn the_lowest_total_takes_the_trophy(sheet: Scoresheet, rules: Rules) 
   } by {
     places_follow_totals(ranked, sheet, totals, at)
   }
+
+  prove verdict(ranked) is some(found)
+    and found.runners_up == ranked.filter(it => is_next_after_first(it, ranked)).map(it => it.boat)
 }
 
 // This goes by the races that the boat turned up to, and not by its rank.

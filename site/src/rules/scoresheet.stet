@@ -1,7 +1,7 @@
 // Every boat's points in every race. One sheet serves all rules, so it has the points for each cost
 // of an absence, and each score for a win.
 import ./credits { Mark, Points }
-import ./places { AbsenceCost, Outcome, Scoring, WinScore }
+import ./places { AbsenceCost, Outcome, Scoring }
 import ./race { Boat, Race }
 import ./season { Season }
 
@@ -13,16 +13,15 @@ pub data Card { boat: Boat, outcomes: List<Outcome>, by_fleet: ByWin, by_starter
 pub data ByWin { one_point: Points, three_quarters: Points? }
 
 pub fn Card.points(self, scoring: Scoring) -> read Points {
-  match scoring.absence_cost {
-    :fleet_plus_one => @by_fleet.points(scoring.win_score)
-    :starters_plus_two => @by_starters.points(scoring.win_score)
-  }
+  @kept(scoring) else panic("these dead heats can't be scored exactly")
 }
 
-fn ByWin.points(self, win_score: WinScore) -> read Points {
-  match win_score {
-    :one_point => @one_point
-    :three_quarters => @three_quarters else panic("these dead heats can't be scored exactly")
+fn Card.kept(self, scoring: Scoring) -> read Points? {
+  match (scoring.absence_cost, scoring.win_score) {
+    (:fleet_plus_one, :one_point) => @by_fleet.one_point
+    (:fleet_plus_one, :three_quarters) => @by_fleet.three_quarters
+    (:starters_plus_two, :one_point) => @by_starters.one_point
+    (:starters_plus_two, :three_quarters) => @by_starters.three_quarters
   }
 }
 
@@ -33,13 +32,13 @@ pub fn Card.place(self, race: Size) -> F64? {
 }
 
 pub type Scoresheet { pub readonly races: List<Race>, pub readonly cards: List<Card> }
-  claim every card in @cards {
-    card.outcomes.size == @races.size
-      and every scoring: Scoring { card.points(scoring).numerators.size == @races.size }
-  }
+  claim every card in @cards { card.outcomes.size == @races.size }
   claim every card in @cards {
     every scoring: Scoring {
-      every numerator in card.points(scoring).numerators { numerator > 0 }
+      if card.kept(scoring) is some(points) {
+        points.numerators.size == @races.size
+          and every numerator in points.numerators { numerator > 0 }
+      }
     }
   }
   claim every j in 0..@cards.size {
@@ -65,12 +64,23 @@ pub fn Scoresheet.new(season: Season) -> Scoresheet {
   outcomes = races.map(race => race.outcomes(season.boats))
   var cards = List<Card>()
   for index, boat in season.boats {
-    cards.push(Card {
+    card = Card {
       boat,
       outcomes: outcomes.map(fleet => fleet[index]),
       by_fleet: by_win(index, outcomes, :fleet_plus_one),
       by_starters: by_win(index, outcomes, :starters_plus_two),
-    })
+    }
+
+    prove every scoring: Scoring {
+      marks_of(index, outcomes, scoring) == marks_against(boat, season.boats, races, scoring)
+    }
+
+    prove every scoring: Scoring { is_scored_against(card, season.boats, races, scoring) } by {
+      cases scoring.win_score
+      cases scoring.absence_cost
+    }
+
+    cards.push(card)
   }
 
   Scoresheet { races, cards }
@@ -81,13 +91,20 @@ fn by_win(index: Size, outcomes: [List<Outcome>], absence_cost: AbsenceCost) -> 
   rewarded = marks_of(index, outcomes, Scoring { win_score: :three_quarters, absence_cost })
   ByWin {
     one_point: credits.with_credits(usual),
-    three_quarters: if credits.common_divisor(rewarded) is none { none } else { credits.with_credits(rewarded) },
+    three_quarters: if credits.common_divisor(rewarded) is none {
+      none
+    } else {
+      credits.with_credits(rewarded)
+    },
   }
 }
 
 // `outcomes` has the whole fleet's for each race, and the boat's own are at `index`.
 fn marks_of(index: Size, outcomes: [List<Outcome>], scoring: Scoring) -> List<Mark> {
-  outcomes.map(fleet => Mark { outcome: fleet[index], points: places.points(fleet, fleet[index], scoring) })
+  outcomes.map(fleet => Mark {
+    outcome: fleet[index],
+    points: places.points(fleet, fleet[index], scoring),
+  })
 }
 
 spec fn was_finished(race: Race, fleet: [Boat]) -> Bool {
@@ -96,8 +113,16 @@ spec fn was_finished(race: Race, fleet: [Boat]) -> Bool {
 
 // The card has its own boat's outcome in each race, scored against the whole fleet and credited.
 spec fn is_scored_against(card: Card, fleet: [Boat], races: [Race], scoring: Scoring) -> Bool {
-  card.points(scoring) == credits.with_credits(races.map(race => Mark {
-    outcome: race.outcome(card.boat),
-    points: places.points(race.outcomes(fleet), race.outcome(card.boat), scoring),
-  }))
+  marks = marks_against(card.boat, fleet, races, scoring)
+  match card.kept(scoring) {
+    some(points) => points == credits.with_credits(marks)
+    none => credits.common_divisor(marks) is none
+  }
+}
+
+spec fn marks_against(boat: Boat, fleet: [Boat], races: [Race], scoring: Scoring) -> [Mark] {
+  races.map(race => Mark {
+    outcome: race.outcome(boat),
+    points: places.points(race.outcomes(fleet), race.outcome(boat), scoring),
+  })
 }

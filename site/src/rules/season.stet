@@ -19,6 +19,8 @@ pub data Rules {
 pub Rules is Json
 
 pub fn Rules.scoring(self) -> Scoring {
+  claim result.win_score == @win_score and result.absence_cost == @absence_cost
+
   Scoring { win_score: @win_score, absence_cost: @absence_cost }
 }
 

@@ -124,6 +124,8 @@ fn add_up(
   discarded = discards.choose(results, allowed)
   var cost: i128 = 0
   for i, each in results {
+    invariant cost == discards.cost_kept(results, discarded, i)
+
     if not discarded[i] { cost += each.cost }
   }
 
@@ -224,7 +226,7 @@ pub proof fn no_other_discards_give_a_lower_total(
   at: Size,
   other: Total,
 ) {
-  require at < sheet.cards.size
+  require at < sheet.cards.size and totals(sheet, rules) returns _
   require is_sum_of_kept(
     other,
     sheet.cards[at].points(rules.scoring()),
@@ -252,11 +254,13 @@ pub proof fn qualifying_changes_no_total(
   duties_qualify: Bool,
 ) {
   spec changed = Rules { ..rules, races_to_qualify: needed, duties_qualify }
-  spec before = totals(sheet, rules)
-  spec after = totals(sheet, changed)
-  claim every i, total in after {
-    total == Total { ..before[i], is_qualified: total.is_qualified }
+  claim if totals(sheet, rules) returns before and totals(sheet, changed) returns after {
+    every i, total in after {
+      total == Total { ..before[i], is_qualified: total.is_qualified }
+    }
   }
+
+  prove changed.scoring() == rules.scoring()
 }
 
 // Compares two totals as the fractions that they are.
@@ -275,8 +279,12 @@ fn is_smaller(a: i128, b: i128, c: i128, d: i128) -> Bool {
   claim result == (a * d < c * b)
 
   (whole_a, whole_c) = (a.floor_div(b), c.floor_div(d))
-  if whole_a != whole_c { return whole_a < whole_c }
   (rest_a, rest_c) = (a.floor_mod(b), c.floor_mod(d))
+  prove a * d - c * b == (whole_a - whole_c) * b * d + rest_a * d - rest_c * b
+  prove 0 <= rest_a * d < b * d and 0 <= rest_c * b < b * d
+  prove if whole_a < whole_c { (whole_a - whole_c) * b * d <= -(b * d) }
+  prove if whole_a > whole_c { (whole_a - whole_c) * b * d >= b * d }
+  if whole_a != whole_c { return whole_a < whole_c }
   if rest_a == 0 or rest_c == 0 { return rest_a < rest_c }
   is_smaller(d, rest_c, b, rest_a)
 }

@@ -157,6 +157,7 @@ pub proof fn the_map_agrees_with_the_verdict(
   rules: Rules,
   boat: Boat,
 ) {
+  require report.rank_fleet(sheet, rules) returns _
   require is_sole_winner(winner, sheet, rules)
 
   spec verdict = report.verdict(report.rank_fleet(sheet, rules))
