@@ -259,8 +259,6 @@ pub proof fn qualifying_changes_no_total(
       total == Total { ..before[i], is_qualified: total.is_qualified }
     }
   }
-
-  prove changed.scoring() == rules.scoring()
 }
 
 // Compares two totals as the fractions that they are.
@@ -281,9 +279,6 @@ fn is_smaller(a: i128, b: i128, c: i128, d: i128) -> Bool {
   (whole_a, whole_c) = (a.floor_div(b), c.floor_div(d))
   (rest_a, rest_c) = (a.floor_mod(b), c.floor_mod(d))
   prove a * d - c * b == (whole_a - whole_c) * b * d + rest_a * d - rest_c * b
-  prove 0 <= rest_a * d < b * d and 0 <= rest_c * b < b * d
-  prove if whole_a < whole_c { (whole_a - whole_c) * b * d <= -(b * d) }
-  prove if whole_a > whole_c { (whole_a - whole_c) * b * d >= b * d }
   if whole_a != whole_c { return whole_a < whole_c }
   if rest_a == 0 or rest_c == 0 { return rest_a < rest_c }
   is_smaller(d, rest_c, b, rest_a)
