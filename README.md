@@ -143,13 +143,17 @@ calculation that finishes. One whose numbers overflowed would stop with an error
 
 - Each race that one of the fleet finished is scored once, and no other is. They're listed by date.
 - A corrected time is the boat's own time by its own handicap, to the nearest second.
-- Tied boats get equal points, which add up to what their places are worth. Retiring scores the
-  starters plus one, and an absence the fleet plus one or the starters plus two, as it's set. Either way,
-  in any one race, a faster boat scores less than a slower one, a finisher less than a boat that retired,
-  and that less than an absentee.
+- First place is worth 1 or 0.75, as it's set, and each other place its number. A finisher gets what its
+  place is worth, and tied boats get equal points, which add up to what their places are worth. Retiring
+  scores the starters plus one, and an absence the fleet plus one or the starters plus two, as it's set.
+- Under any of those settings, in any one race, a faster boat scores less than a slower one, a finisher
+  less than a boat that retired, and that less than an absentee.
+- With 0.75 for a win, each finisher that nobody beat scores less in that race, and every other boat the
+  same as before, until duties are credited.
 - A duty gets exactly the average of the boat's finishes and retirements, if it has any. No other
   result is changed by that, and none is zero.
-- Each boat's results are scored in those ways against the whole fleet, for both costs of an absence.
+- Each boat's results are scored in those ways against the whole fleet, for both costs of an absence and
+  both scores for a win. The one exception is for dozens of unlike dead heats, under Limits.
 
 **Totals**
 
@@ -157,7 +161,7 @@ calculation that finishes. One whose numbers overflowed would stop with an error
   the rest as they did before, to the nearest percent.
 - Each kind's races weigh the same, and together weigh in proportion to its share.
 - A boat's total is exactly its weighted points from every compulsory race, and from each other race
-  that it keeps, with absences at the cost that those rules give.
+  that it keeps, with wins and absences scored as those rules say.
 - No compulsory race is marked as discarded, nor one with no weight, nor an absence if they have to stay.
 - A boat discards just as many results as the rules allow, unless it runs out of those that may go, or is
   down to its last race that has weight. They're the costliest after weighting, and no other choice of
@@ -169,6 +173,7 @@ calculation that finishes. One whose numbers overflowed would stop with an error
 - A boat qualifies just when its finishes and retirements in scored races, with its duties if they count,
   come to the races to qualify or more.
 - Neither of those settings changes any boat's total or discards. Its points are worked out without them.
+- What a win scores doesn't change who qualifies.
 - A boat that falls short is never a winner or a runner-up, so it sets no margin.
 
 **The trophy**
@@ -222,11 +227,13 @@ races to qualify that aren't a whole number from 0 up, or repeats an id in one o
   rounded. They're compared with a slow, separate scorer in site/src/rules/pencil.tests, and so are the
   ranks, the winners and the map. The seasons are drawn with up to nine boats of mixed handicaps, and a
   test sees that they have ties from rounding, two ties in one race, shared trophies, an NQ boat with the
-  lowest total and the like.
-- That what was saved before the four settings opens as it did. The sample and its four CSVs, as the page
-  wrote them then, are kept in site/src/old_files.
+  lowest total, three boats sharing a win of 0.75 and the like.
+- That what was saved before the settings about turning up, or before the one for a win, opens as it did.
+  The sample and its CSVs, as the page wrote them then, are kept in site/src/old_files.
+- That 60 boats in dead heats of every size are scored with 0.75 for a win, and 85 with 1 point.
 - Where the banner draws each boat, and the places that a boat has gained or lost.
-- That the map tries no division twice, and each boat's pace and turnout.
+- That the map tries no division twice, and each boat's pace and turnout, including that what a win scores
+  doesn't change its average place.
 - How two shares that had nothing follow a slider, and reading typed times.
 - All that the page draws and does, including which season and rules it hands to the scoring, saving,
   undo, files and two tabs at once. The page tests read its figures back, mostly from a season that's
@@ -243,11 +250,16 @@ races to qualify that aren't a whole number from 0 up, or repeats an id in one o
 ## Limits
 
 The map tries the shares in steps of 2%, and the sliders move by 1%. So on a border, believe the
-standings. The map is redrawn when the discards or one of the four settings change, which took about 50 ms
+standings. The map is redrawn when the discards or one of the five settings change, which took about 50 ms
 for the sample, and half a second for 60 boats in 60 races. The scorecard, with the hidden copy that's
 printed, took about 0.8 seconds to open at that size. The page has only been tried in Chromium.
 
-An older version of the page opens a newer file, but ignores its four settings, and drops them if it saves.
+A win of 0.75 that's shared is kept as an exact fraction. There's room for that however 60 boats tie in 60
+races. If one boat is in dead heats for first of dozens of sizes, up to some 67 boats, scoring with 0.75
+stops with an error. The season still opens, and is scored as ever with 1 point for a win.
+
+An older version of the page opens a newer file, but ignores the settings that it doesn't have, and drops
+them if it saves.
 
 The tests don't split a printout into sheets. That the scorecard's headings are repeated on each, and that
 no row is lost, was tried by hand in PDFs of up to 120 boats.
