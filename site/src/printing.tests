@@ -124,3 +124,14 @@ test "whatever is printed is whole and on the paper, with short names or the lon
   expect not tab.overflows_horizontally(css("html, .panel, .alert, th, td, td > *"))
   if screen == "Scorecard" { expect printed_results(tab).size == 200 }
 }
+
+test "on paper the banner stays above the settings, wherever the page was scrolled to" {
+  set_time_limit(3m)
+  tab = open_tab("/")
+  tab.resize(718, 600)
+  tab.focus("A win scores")
+  (banner, sliders) = (css(".banner"), css("#sliders"))
+  expect tab.bounding_box(banner).overlaps(tab.bounding_box(sliders))
+  tab.set_printing(true)
+  expect not tab.bounding_box(banner).overlaps(tab.bounding_box(sliders))
+}

@@ -37,3 +37,7 @@ svg { width: 100%; height: 120px }
   svg { height: 56px; margin-block: -0.6rem 0.6rem }
   .land { display: none }
 }
+
+@media print {
+  .banner { position: static }
+}
