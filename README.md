@@ -153,7 +153,7 @@ calculation that finishes. One whose numbers overflowed would stop with an error
 - A duty gets exactly the average of the boat's finishes and retirements, if it has any. No other
   result is changed by that, and none is zero.
 - Each boat's results are scored in those ways against the whole fleet, for both costs of an absence and
-  both scores for a win. The one exception is for dozens of unlike dead heats, under Limits.
+  both scores for a win. Limits has the one exception, for many huge dead heats.
 
 **Totals**
 
@@ -255,8 +255,9 @@ for the sample, and half a second for 60 boats in 60 races. The scorecard, with 
 printed, took about 0.8 seconds to open at that size. The page has only been tried in Chromium.
 
 A win of 0.75 that's shared is kept as an exact fraction. There's room for that however 60 boats tie in 60
-races. If one boat is in dead heats for first of dozens of sizes, up to some 67 boats, scoring with 0.75
-stops with an error. The season still opens, and is scored as ever with 1 point for a win.
+races. A larger season could run out, if one boat were in many dead heats for first, of different sizes and
+dozens of boats each. Scoring with 0.75 then stops with an error, but the season still opens, and is scored
+as ever with 1 point for a win.
 
 An older version of the page opens a newer file, but ignores the settings that it doesn't have, and drops
 them if it saves.
