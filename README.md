@@ -136,8 +136,16 @@ instructions.
 
 ## What's proved
 
-The claims are in site/src/rules, and lead from a season's entries to its winner. They cover every
-calculation that finishes. One whose numbers overflowed would stop with an error.
+The claims are in site/src/rules, and lead from a season's entries to its winner. These gaps apply to all
+of them.
+
+- They say that an answer is right, and not that there always is one. Scoring stops with an error if its
+  numbers grow too large, as Limits describes. That an ordinary season never gets there is only tested.
+- They're about the scoring, and not the page. It's only tested that the page uses the newest season and
+  the right rules, asks for the right change, and shows what comes back.
+- Ranks and the trophy are decided on exact totals. The totals, weights and margins that are shown are
+  worked out from the right exact numbers, but in floating point, and how close they come is only tested.
+  An exact half may round either way, so 67.725 can show as 67.72.
 
 **Points**
 
@@ -146,22 +154,23 @@ calculation that finishes. One whose numbers overflowed would stop with an error
 - First place is worth 1 or 0.75, as it's set, and each other place its number. A finisher gets what its
   place is worth, and tied boats get equal points, which add up to what their places are worth. Retiring
   scores the starters plus one, and an absence the fleet plus one or the starters plus two, as it's set.
-- Under any of those settings, in any one race, a faster boat scores less than a slower one, a finisher
-  less than a boat that retired, and that less than an absentee.
-- With 0.75 for a win, each finisher that nobody beat scores less in that race, and every other boat the
-  same as before, until duties are credited.
-- A duty gets exactly the average of the boat's finishes and retirements, if it has any. No other
-  result is changed by that, and none is zero.
-- Each boat's results are scored in those ways against the whole fleet, for both costs of an absence and
-  both scores for a win. Limits has the one exception, for many huge dead heats.
+- In any one race, whatever the settings, a lower corrected time scores fewer points than a higher one. A
+  finish scores fewer than a retirement, and a retirement fewer than an absence.
+- Changing a win from 1 point to 0.75 lowers the points of each race's winner, or joint winners. No other
+  finish, retirement or absence changes.
+- A duty gets exactly the average of the boat's finishes and retirements, if it has any. Crediting it
+  changes no other result, and no result scores zero.
+- Every boat's results are scored in those ways, against the whole fleet.
 
 **Totals**
 
 - Changing one share gives it the value that was asked for. If the other two had anything, they divide
-  the rest as they did before, to the nearest percent.
+  the rest in the proportion that they had, to the nearest percent. A slider works from the shares as they
+  were before it began to move, which is only tested.
 - Each kind's races weigh the same, and together weigh in proportion to its share.
 - A boat's total is exactly its weighted points from every compulsory race, and from each other race
-  that it keeps, with wins and absences scored as those rules say.
+  that it keeps. Looking up the points that go with the chosen settings for a win and an absence
+  (`Card.points`) is only tested.
 - No compulsory race is marked as discarded, nor one with no weight, nor an absence if they have to stay.
 - A boat discards just as many results as the rules allow, unless it runs out of those that may go, or is
   down to its last race that has weight. They're the costliest after weighting, and no other choice of
@@ -172,7 +181,7 @@ calculation that finishes. One whose numbers overflowed would stop with an error
 
 - A boat qualifies just when its finishes and retirements in scored races, with its duties if they count,
   come to the races to qualify or more.
-- Neither of those settings changes any boat's total or discards. Its points are worked out without them.
+- The races to qualify, and whether duties count toward them, change no boat's points, total or discards.
 - What a win scores doesn't change who qualifies.
 - A boat that falls short is never a winner or a runner-up, so it sets no margin.
 
@@ -186,34 +195,25 @@ calculation that finishes. One whose numbers overflowed would stop with an error
 - If there are standings and a boat qualifies, there's a winner. The winners are just the qualified boats
   with the lowest total, and the runners-up just those with the next lowest. The margin is a runner-up's
   total in the standings, less a winner's.
-- Every division in steps of 2% is in a territory of the trophy map, whose boat is the sole winner under
-  it. A territory has no boat just where there's no sole winner. The same goes for the strip under the
-  discards.
-- Given each boat's pace, turnout and rank, the pairs for speed and for turning up are counted rightly,
-  with an NQ boat behind each qualified one.
+- The trophy map tries every division of the shares in steps of 2%. It gives each to the boat that would
+  win outright, or to nobody if no boat would. The strip does the same for each number of discards.
+- In "Speed, or turning up?", the pairs are counted rightly from each boat's average place, turnout and
+  rank, with an NQ boat behind each qualified one. Working out the average place and turnout is only tested.
 
 **Long finishes**
 
-- The races that are found for the note are just those in which one of the fleet took 12 hours or more,
-  so no such finish is scored in a race that isn't found. Drawing the note and the marks is only tested.
+- Every race in which one of the fleet took 12 hours or more is found for the note, and no other is.
 
 **Changes to a season**
 
 - Entering a result changes that boat's entry in that race, and nothing else. Adding, changing or
   removing a boat, a race or a proposal leaves the others alone, but a boat's results go with it.
-- No two boats have one id, and nor do two races or two proposals. A new id has no old results.
+- No two boats have one id, and nor do two races or two proposals. An id for a new boat has no old results.
 - Changing a start from one time to another keeps each finish where it was on the clock. It's refused
   just when a finish would no longer follow the start, or would take 1,000 hours or more.
-- Giving a start to a stopwatch race that one of the fleet finished keeps each boat's time as it was
-  said to be meant, on the clock or as elapsed, and keeps every retirement, duty and absence. It's
-  refused just when that wasn't said, or a clock time wouldn't follow the start. A boat that the refusal
-  names has such a time.
-
-That the page asks for the right change, and makes it to the newest season, is only tested.
-
-The proofs stop at the floats. A total, a weight or a margin that's shown is proved to come from the
-right exact numbers by its formula, but how near that comes to the exact answer is only tested. No
-float decides a rank or the trophy.
+- When a stopwatch race that has finishes is given a start, its times are kept as clock times or as elapsed
+  times, whichever was chosen. Retirements, duties and absences stay. It's refused just when neither was
+  chosen, or a clock time wouldn't follow the start. If the refusal names a boat, that boat has such a time.
 
 ## What's checked as it runs
 
@@ -232,8 +232,8 @@ races to qualify that aren't a whole number from 0 up, or repeats an id in one o
   The sample and its CSVs, as the page wrote them then, are kept in site/src/old_files.
 - That 60 boats in dead heats of every size are scored with 0.75 for a win, and 85 with 1 point.
 - Where the banner draws each boat, and the places that a boat has gained or lost.
-- That the map tries no division twice, and each boat's pace and turnout, including that what a win scores
-  doesn't change its average place.
+- That the map tries no division twice, and each boat's average place and turnout, including that what a
+  win scores doesn't change its average place.
 - How two shares that had nothing follow a slider, and reading typed times.
 - All that the page draws and does, including which season and rules it hands to the scoring, saving,
   undo, files and two tabs at once. The page tests read its figures back, mostly from a season that's
