@@ -40,3 +40,48 @@ None of these breaks a stated rule, but each could mislead or hinder someone.
 6. **Should the limit on shared wins be explained on the page?** With 85 boats in dead heats of every
    size, choosing 0.75 blanks the banner, the standings, the map and the shares' sliders, and says only
    "Something went wrong." Choosing 1 point recovers. README.md names this gap, and no real season is near it.
+
+## 2027-01-08, a second look at the same code
+
+**No bug was found.** This review looked where the one above didn't, on the released page in Chromium.
+
+- **Printing.** Every screen and a logbook went to A4 PDFs, for five seasons from 10 boats in 20 races to 130
+  in 12 and 12 in 120. No boat was missing from a screen, nor a race from the calendar or a logbook. The
+  sheets that were looked at were whole, in dark mode too.
+- **Stale figures.** After each of 569 drawn edits, deletions, changes of rules, Undos and Redos, at three
+  widths, the page and a second tab both matched a tab that had just been loaded.
+- **The browser.** Nothing was lost or changed by going away and Back, with or without the browser's cache,
+  or by typing ten finishes ahead of a slowed page. With storage blocked or full, several changes in a row
+  were kept, reported as unsaved, and downloaded. A finish outlasted scrolling away in a fleet of 130.
+- **Files and tables.** Files with an impossible setting, handicap, time, date or id were refused, and one
+  with a byte-order mark or Windows line ends opened. Names such as =1+1 were escaped in the CSV, and came
+  back whole from a season's file. The scorecard, the fleet and the proposals sorted rightly by their figures.
+- **Changing an entry.** A race's start was moved, removed and given again, and a double click or a held
+  Enter deleted only one thing.
+
+### For the owner to decide
+
+None of these breaks a stated rule. The likeliest to do harm are first, and each begins from the sample
+unless it says otherwise.
+
+1. **Should Undo say what it undid, or take back a slider?** Type 19:15:00 for Black Swan in Wednesday 1.
+   On Trial, move a share, and press "Undo the last change". The share stays, and the finish is erased, out
+   of sight and with no notice. Save a proposal next, and Redo can't bring it back.
+2. **Should Retired and Duty be harder to press by mistake?** Each replaces a finish with no notice, though
+   the row shows it and Undo takes it back.
+   - Type 192500 for Long Shot and press Tab, as in a spreadsheet. Type 192600 for the next boat, and press
+     Enter. Long Shot is now retired, and neither time is kept.
+   - Press the mouse on Patience's Retired, slide well away and let go. Patience is retired all the same,
+     though the same move cancels "Delete this race".
+3. **Should scrolling on a phone be able to change the rules?** With emulated touch at 390 wide, a swipe up
+   that began on the map didn't scroll, and set the shares to all regatta. One that began on the discards'
+   slider scrolled, and changed 2 discards to 12. Undo takes back neither.
+4. **Should a season's file hold the rules on trial?** Try "Regatta showdown", so that Jackdaw wins by 3.17,
+   and download the season to share it. In another browser it opens with Patience winning by 4.86. Only saved
+   proposals travel, and the page doesn't say so.
+5. **Should discards show in high-contrast mode?** With forced colors emulated, the scorecard and its key
+   lose the stroke through a discard, so nothing shows which results were dropped.
+6. **Should two races be able to have one name?** In a new season, add three races, delete Race 1 and add
+   another. The form offers "Race 3" again, and saves it.
+7. **Should a printed logbook end in blank sheets?** One boat's 20 races, in a drawn season, filled two
+   sheets and were followed by two blank ones.
