@@ -129,6 +129,11 @@ pub fn ladder(tab: BrowserTab) -> List<Text> {
 
 pub fn verdict(tab: BrowserTab) -> List<Text> { tab.texts(css("#verdict > *")) }
 
+// Each notice, oldest first, with the label of any button that it offers.
+pub fn notices(tab: BrowserTab) -> List<Text> {
+  tab.texts(css(".toast")).map(text => text.replace(" ×", ""))
+}
+
 // The points by which each proposal is won, as in "4.86".
 pub fn margins(tab: BrowserTab) -> List<Text> {
   tab.texts(css(".margin")).map(margin => "{margin.cut(' ').0}")
@@ -155,6 +160,11 @@ pub fn open_race(tab: BrowserTab, name: Str) {
 pub fn enter(tab: BrowserTab, boat: Str, finish: Str) {
   tab.type("Finish of {boat}", finish)
   tab.press("enter")
+}
+
+// Types wherever the cursor is.
+pub fn press_keys(tab: BrowserTab, text: Str) {
+  for key in text.chars { tab.press("{key}") }
 }
 
 // Adds a race that has no start, and types each boat's finish.
