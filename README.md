@@ -51,6 +51,13 @@ the boats' names and their totals for the whole season.
 
 ## Keeping people's work
 
+- **No button takes a finish away without a notice.** When Retired or Duty replaces one, the notice names
+  the boat, quotes the time and offers Undo. A double click on a finish's button counts once.
+- A press that slides off Retired or Duty does nothing. A click or a tap first enters any finish that was
+  being typed, and counts even if that finish gets a mark.
+- Tab saves a finish and goes to the next boat's, and Shift+Tab to the one before. From the last or the
+  first, they go on to the page's other controls. They skip Retired and Duty, so type RET or DUTY. A slip
+  stays in its field with its reason, and Tab goes on, though Enter doesn't.
 - The season is saved at each change, where it outlasts a crash of the browser. If what's saved can't be
   read, it can be downloaded as it is, until the next change takes its place.
 - The form for a boat, a race or the season's name won't save if another tab has changed or removed what

@@ -2,7 +2,7 @@
 import json
 import random
 import test_tabs { BrowserTab, css, wait }
-import ./helpers { open_season, press_keys, saved_season }
+import ./helpers { open_race, open_season, press_keys, saved_season }
 import ./rules/examples { four_races }
 import ./rules/race { Boat }
 import ./rules/season { Season }
@@ -72,9 +72,9 @@ fn count_finishes(season: Season) -> Int {
 }
 
 fn start_over(tab: BrowserTab, screen: Str) {
+  tab.press("escape")
   tab.store(:unsent, "season", json.encode(four_races()))
-  tab.reload()
-  tab.click(screen)
+  if screen == "Races" { open_race(tab, "Race 1") } else { tab.click(screen) }
 }
 
 type Press = click | double_click | tap

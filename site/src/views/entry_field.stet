@@ -1,4 +1,5 @@
 // The field for one boat's finish, with its buttons for a retirement and a duty.
+import browser
 import router
 import widgets/toasts
 import ../rules/long_finishes
@@ -11,6 +12,7 @@ pub view EntryField(race: Race, boat: Boat, on.done) {
   // What's typed stays in the field until it has been read and saved.
   var unsaved: Text? = none
   var misreading: Misreading? = none
+  var has_replaced_finish = false
   live entry = race.entry(boat.id)
   live saved_text = timing.entry_text(@entry, race.start)
 
@@ -33,15 +35,34 @@ pub view EntryField(race: Race, boat: Boat, on.done) {
     await router.ask_before_leaving("Leave without saving this finish?")
   }
 
-  fn record(next: Entry) {
+  fn record(next: Entry, notice: Text? = none) {
     (race_id, boat_id) = (race.id, boat.id)
-    if club.change(season => season.record(race_id, boat_id, next)) { show_saved_text() }
+    is_saved = club.change(season => season.record(race_id, boat_id, next), notice: notice)
+    if is_saved { show_saved_text() }
   }
 
   fn enter() {
     typed = @unsaved else return
     @misreading = none
     record(timing.read_entry(typed, race.start)) catch why { @misreading = why }
+  }
+
+  fn toggle(code: Entry, click_count: Int) {
+    // The second half of a double click would end the offer to bring the finish back.
+    if click_count > 1 and @has_replaced_finish { return }
+
+    // A finish that the click has just entered isn't in `race` yet.
+    before = club.season.races.first_where(it => it.id == race.id)?.entry(boat.id) else return
+    @has_replaced_finish = before is :finished(_)
+    if @has_replaced_finish {
+      (time, written) = (timing.entry_text(before, race.start), timing.entry_text(code, race.start))
+      record(
+        code,
+        notice: "{boat.name}'s finish in {race.name}, {time}, was replaced by {written}.",
+      )
+    } else {
+      record(if before == code { :absent } else { code })
+    }
   }
 
   <div class="entry">
@@ -59,17 +80,21 @@ pub view EntryField(race: Race, boat: Boat, on.done) {
         if @unsaved is none { on.done() }
       }
     />
-    // A press enters the finish that was being typed, whose mark may move this row from under the
-    // pointer. With both of the pointer's handlers, the button holds on to it and still gets the
+    // Tab skips these, and goes from finish to finish. Taking the focus enters any finish that's
+    // being typed, whose mark may move this row from under the pointer. So that waits for the
     // click.
     for (label, code) in [("Retired", Entry.retired), ("Duty", Entry.on_duty)] key label {
       <button
         class="ghost small"
+        tabindex="-1"
         aria-label="{label}: {boat.name}"
         aria-pressed={@entry == code}
-        on.pointerdown={}
-        on.pointermove={}
-        on.click={record(if @entry == code { :absent } else { code })}
+        on.mousedown.prevent={}
+        on.click={
+          take_focus(event)
+          await next_draw()
+          toggle(code, event.click_count)
+        }
       >
         {label}
       </button>
@@ -79,6 +104,11 @@ pub view EntryField(race: Race, boat: Boat, on.done) {
   if @misreading is some(why) {
     <small class="danger" role="alert">"Not saved. {explain(why, race.start is not none)}"</small>
   }
+}
+
+// Window.focus would wait for the next draw, and so enter a typed finish after the button's change.
+fn take_focus(click: PointerEvent) {
+  browser.event_of(click.handle)?.target?.as<HTMLElement>()?.focus()
 }
 
 table explain(why: Misreading, is_clock: Bool) -> Str {

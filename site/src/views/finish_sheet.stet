@@ -75,7 +75,7 @@ fn instructions(race: Race) -> Text {
     "by the clock, as 19:42:07 or just 194207"
   }
 
-  "Type each finish {example}, and press Enter for the next boat. Leave it blank if the boat didn't start."
+  "Type each finish {example}, and press Enter or Tab for the next boat. Type RET if the boat retired, or DUTY if its sailor ran the race. Leave it blank if the boat didn't start."
 }
 
 fn row_for(race: Race, boat: Boat) -> Row {
