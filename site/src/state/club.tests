@@ -1,6 +1,8 @@
 import json
-import test_tabs { BrowserTab, css, open_blank_tab }
-import ../helpers { drop_file, open_race, open_season, pick, save_proposal, saved_season }
+import test_tabs { BrowserTab, css, open_blank_tab, open_tab }
+import ../helpers {
+  drop_file, enter, notices, open_race, open_season, pick, save_proposal, saved_season, verdict,
+}
 import ../rules/examples { four_races }
 
 with test_tabs
@@ -23,6 +25,47 @@ test "the last 100 changes can be undone, until the page is reloaded" {
   tab.reload()
   open_race(tab, "Race 1")
   expect tab.value("Finish of Coot") == "0:02:00" and tab.is_disabled(undo_button)
+}
+
+test "Undo leaves the shares, names the finish that it takes back, and offers to redo it" {
+  set_time_limit(3m)
+  tab = open_tab("/")
+  open_race(tab, "Wednesday 1")
+  enter(tab, "Black Swan", "19:15:00")
+  tab.click("Trial")
+  tab.type("Evening races", "40")
+  expect verdict(tab) == ["Patience takes the trophy", "3.22 points ahead of Firecrest"]
+  tab.click(undo_button)
+  expect tab.texts(css(".reading"))[..3] == ["40%", "36%", "24%"]
+  expect verdict(tab)[1].starts_with("3.26 points")
+  expect notices(tab) == ["Undid entering 19:15:00 for Black Swan in Wednesday 1. Redo"]
+  tab.click(css(".toast button", text: "Redo"))
+  expect verdict(tab)[1] == "3.22 points ahead of Firecrest"
+  expect notices(tab) == ["Redid entering 19:15:00 for Black Swan in Wednesday 1."]
+  open_race(tab, "Wednesday 1")
+  expect tab.value("Finish of Black Swan") == "19:15:00"
+}
+
+test "three Undos in a row each have a notice, and the next finish ends the offer of Redo" {
+  set_time_limit(3m)
+  tab = open_tab("/")
+  tab.click("Fleet")
+  tab.click("Remove Dabchick")
+  open_race(tab, "Spring Cup")
+  tab.click("Delete this race")
+  tab.click("Trial")
+  tab.click("Delete Long races first")
+  tab.click("Scorecard")
+  for _ in 0..3 { tab.click(undo_button) }
+  expect notices(tab) == [
+    "Undid deleting the proposal “Long races first”.",
+    "Undid deleting the race “Spring Cup”.",
+    "Undid removing Dabchick and its results. Redo",
+  ]
+
+  open_race(tab, "Wednesday 1")
+  enter(tab, "Black Swan", "19:15:00")
+  expect not notices(tab).any(notice => notice.contains("Redo"))
 }
 
 // The changes that offer to be undone.
