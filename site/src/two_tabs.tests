@@ -26,7 +26,7 @@ test "Undo in a tab that was asleep doesn't erase a finish that another tab ente
 }
 
 // Each way to change a season, and the press that completes it.
-table Change      | last_press: Str {
+pub table Change  | last_press: Str {
   undo            | "Undo the last change"
   redo            | "Redo the change"
   finish          | "Finish of Brant"
@@ -46,7 +46,7 @@ table Change      | last_press: Str {
   load_sample     | "Load it"
 }
 
-fn begin(tab: BrowserTab, change: Change) {
+pub fn begin(tab: BrowserTab, change: Change) {
   match change {
     :undo | :redo | :delete_proposal => save_proposal(tab, "Even")
     :finish | :retirement | :compulsory | :add_race | :edit_race | :delete_race =>
