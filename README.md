@@ -58,6 +58,9 @@ the boats' names and their totals for the whole season.
 - Tab saves a finish and goes to the next boat's, and Shift+Tab to the one before. From the last or the
   first, they go on to the page's other controls. They skip Retired and Duty, so type RET or DUTY. A slip
   stays in its field with its reason, and Tab goes on, though Enter doesn't.
+- Undo and Redo change the season, and never the rules on trial. Each gives a notice, on any screen, that
+  names the boat, race, proposal or season, and for a result both the boat and the race. Undo's notice
+  offers Redo, and stays until it's dismissed or the season next changes.
 - The season is saved at each change, where it outlasts a crash of the browser. If what's saved can't be
   read, it can be downloaded as it is, until the next change takes its place.
 - The form for a boat, a race or the season's name won't save if another tab has changed or removed what

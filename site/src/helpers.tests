@@ -131,7 +131,7 @@ pub fn verdict(tab: BrowserTab) -> List<Text> { tab.texts(css("#verdict > *")) }
 
 // Each notice, oldest first, with the label of any button that it offers.
 pub fn notices(tab: BrowserTab) -> List<Text> {
-  tab.texts(css(".toast")).map(text => text.replace(" ×", ""))
+  tab.texts(css(".toast")).reversed().map(text => text.replace(" ×", ""))
 }
 
 // The points by which each proposal is won, as in "4.86".

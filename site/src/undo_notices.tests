@@ -58,6 +58,8 @@ test "Undo and Redo name all that they change, whatever the change and whichever
     (undo_button, before),
     ("Redo the change", after),
   ] {
+    // A notice stays while the pointer is on it.
+    tab.hover(css("h1"))
     wait(20s)
     tab.click(button)
     expect season_in(tab) == season

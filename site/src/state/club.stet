@@ -3,11 +3,18 @@ import router
 import storage
 import extra/undo { History }
 import widgets/toasts
+import ../rules/race { Boat, Entry, Race }
 import ../rules/scoresheet { Scoresheet }
 import ../rules/season { Season }
+import ../rules/timing
 import ../sample
 
-var history = History<Season>.new(max_steps: 100)
+// A season, and the deed that led to it.
+data Version { season: Season, deed: Text }
+
+var history = History<Version>.new(max_steps: 100)
+var latest_deed = ""
+var undo_notice = ""
 
 // Earlier versions of the page saved here. It's only read, until there's a season in `saved`.
 live earlier = storage.slot("season", sample.gull_reach())
@@ -32,15 +39,22 @@ task guard_unsaved_season {
   await router.ask_before_leaving("Leave without downloading this season?")
 }
 
-// Makes one change that can be undone, or returns false if this tab was out of date. A `notice`
-// says what was done, and offers to undo it.
-pub fn change(make_change: pure fn(edit Season), notice: Text? = none) -> ignorable Bool {
+// Makes one change that can be undone, or returns false if this tab was out of date. `deed` names
+// it after "Undid" or "Redid", as in "removing Auk". A `notice` says at once what was done, and
+// offers to undo it.
+pub fn change(
+  deed: Text,
+  make_change: pure fn(edit Season),
+  notice: Text? = none,
+) -> ignorable Bool {
   if catch_up() { return false }
-  before = copy @season
+  before = current_version()
   @saved.change(make_change)
-  if @season != before {
+  if @season != before.season {
     @history.record(before)
-    if notice is some(message) { offer_undo(message) } else { offer_undo.stop() }
+    @latest_deed = deed
+    end_offers()
+    if notice is some(message) { offer_undo(message) }
   } else if notice is some(message) {
     toasts.show(message)
   }
@@ -48,17 +62,52 @@ pub fn change(make_change: pure fn(edit Season), notice: Text? = none) -> ignora
   true
 }
 
+// Changes one boat's result in one race.
+pub fn record(race_id: Int, boat_id: Int, entry: Entry, notice: Text? = none) -> ignorable Bool {
+  race = @season.races.first_where(it => it.id == race_id) else return false
+  boat = @season.boats.first_where(it => it.id == boat_id) else return false
+  deed = describe_entry(race, boat, entry)
+  change(deed, it => it.record(race_id, boat_id, entry), notice: notice)
+}
+
+fn describe_entry(race: Race, boat: Boat, entry: Entry) -> Text {
+  (before, after) =
+    (timing.entry_text(race.entry(boat.id), race.start), timing.entry_text(entry, race.start))
+  whose = "for {boat.name} in {race.name}"
+  if before.is_empty() { return "entering {after} {whose}" }
+  if after.is_empty() {
+    "clearing {before} {whose}"
+  } else {
+    "replacing {before} with {after} {whose}"
+  }
+}
+
 pub fn undo_change() {
   if catch_up() { return }
-  var restored = copy @season
-  if @history.undo(edit restored) { @saved.set(restored) }
-  offer_undo.stop()
+  var version = current_version()
+  if not @history.undo(edit version) { return }
+
+  // The last Undo's notice stays without its button, or a quick second press would hide it.
+  if offer_redo.running { toasts.show(@undo_notice) }
+  @undo_notice = "Undid {@latest_deed}."
+  restore(version)
+  offer_redo()
 }
 
 pub fn redo_change() {
   if catch_up() { return }
-  var restored = copy @season
-  if @history.redo(edit restored) { @saved.set(restored) }
+  var version = current_version()
+  if not @history.redo(edit version) { return }
+  restore(version)
+  toasts.show("Redid {@latest_deed}.")
+}
+
+fn current_version() -> Version { Version { season: @season, deed: @latest_deed } }
+
+fn restore(version: Version) {
+  @saved.set(version.season)
+  @latest_deed = version.deed
+  end_offers()
 }
 
 // A tab that the browser froze has missed the others' saves. Returns true if this one had, since
@@ -75,14 +124,25 @@ fn catch_up() -> Bool {
   true
 }
 
-// The offer ends at the next change, which it would otherwise undo.
 action offer_undo(message: Text) {
   restart if running
 
   if await toasts.show_with_button(message, "Undo") { undo_change() }
 }
 
+action offer_redo() {
+  restart if running
+
+  if await toasts.show_with_button(@undo_notice, "Redo", duration: 0s) { redo_change() }
+}
+
+// An offer is about one step, so it ends when the season next changes.
+fn end_offers() {
+  offer_undo.stop()
+  offer_redo.stop()
+}
+
 fn forget_history() {
   @history.clear()
-  offer_undo.stop()
+  end_offers()
 }

@@ -49,7 +49,7 @@ pub view BoatForm(original: Boat?, on.close) {
 }
 
 fn put_boat(original: Boat?, name: Text, sailor: Text, factor: Handicap) -> Bool {
-  club.change(season => {
+  club.change(words.form_deed("boat", original?.name, name), season => {
     id = original?.id else season.unused_id()
     color = original?.color else season.unused_color()
     season.put_boat(Boat { id, name, sailor, handicap: factor, color })

@@ -36,9 +36,7 @@ pub view EntryField(race: Race, boat: Boat, on.done) {
   }
 
   fn record(next: Entry, notice: Text? = none) {
-    (race_id, boat_id) = (race.id, boat.id)
-    is_saved = club.change(season => season.record(race_id, boat_id, next), notice: notice)
-    if is_saved { show_saved_text() }
+    if club.record(race.id, boat.id, next, notice: notice) { show_saved_text() }
   }
 
   fn enter() {

@@ -116,5 +116,5 @@ view DutyBox(row: Row, boat_id: Int) {
 }
 
 fn credit(race_id: Int, boat_id: Int, ran_it: Bool) {
-  club.change(season => season.record(race_id, boat_id, if ran_it { :on_duty } else { :absent }))
+  club.record(race_id, boat_id, if ran_it { :on_duty } else { :absent })
 }

@@ -24,7 +24,7 @@ view ProposalForm(on.close) {
     @problem =
       words.name_problem(title, "proposal", taken: club.season.proposals.map(it => it.name))
     if @problem is not none { return }
-    is_saved = club.change(season => season.put_proposal(Proposal {
+    is_saved = club.change(words.form_deed("proposal", none, title), season => season.put_proposal(Proposal {
       id: season.unused_id(),
       name: title,
       rules,

@@ -129,5 +129,9 @@ fn try_out(proposal: Proposal) {
 }
 
 fn delete(proposal: Proposal) {
-  club.change(season => season.remove_proposal(proposal.id), notice: "Deleted “{proposal.name}”.")
+  club.change(
+    "deleting the proposal “{proposal.name}”",
+    season => season.remove_proposal(proposal.id),
+    notice: "Deleted “{proposal.name}”.",
+  )
 }

@@ -27,7 +27,8 @@ pub view RaceForm(original: Race?, on.close) {
       return
     }
 
-    if not club.change(season => season.put_race(saved)) { return }
+    deed = words.form_deed("race", original?.name, saved.name)
+    if not club.change(deed, season => season.put_race(saved)) { return }
     navigation.show_race(saved.id)
     on.close()
   }

@@ -130,9 +130,10 @@ fn describe(race: Race) -> Text {
 }
 
 fn set_compulsory(race: Race, is_compulsory: Bool) {
-  club.change(season => season.put_race(Race { ..race, is_compulsory }))
+  deed = "making “{race.name}” {if is_compulsory { "compulsory" } else { "no longer compulsory" }}"
+  club.change(deed, season => season.put_race(Race { ..race, is_compulsory }))
 }
 
 fn delete(race: Race) {
-  club.change(season => season.remove_race(race.id), notice: "Deleted “{race.name}”.")
+  club.change("deleting the race “{race.name}”", season => season.remove_race(race.id), notice: "Deleted “{race.name}”.")
 }

@@ -58,7 +58,8 @@ fn warning() -> Text {
 
 fn replace_season(next: Season) {
   notice = "“{next.name}” is now on trial."
-  if not club.change(current => current = copy next, notice: notice) { return }
+  deed = "replacing the season “{club.season.name}” with “{next.name}”"
+  if not club.change(deed, current => current = copy next, notice: notice) { return }
   navigation.show(if next.boats.is_empty() { :fleet } else { :trial })
   @errand = none
 }
@@ -91,7 +92,10 @@ view NameForm(old_name: Text?) {
     if @problem is not none { return }
     if @is_new {
       replace_season(Season(title))
-    } else if club.change(it => it.name = copy title) {
+    } else if club.change(
+      "renaming the season “{club.season.name}” to “{title}”",
+      it => it.name = copy title,
+    ) {
       @errand = none
     }
   }

@@ -88,6 +88,13 @@ pub fn name_problem(name: Str, thing: Str, taken: [Text] = []) -> Text? {
   if is_taken { "Another {thing} has that name." } else { none }
 }
 
+// What saving a form does, for Undo to say. A new boat, race or the like has no `old_name`.
+pub fn form_deed(thing: Str, old_name: Text?, name: Str) -> Text {
+  before = old_name else return "adding the {thing} “{name}”"
+  edited = "editing the {thing} “{before}”"
+  if before == name { edited } else { "{edited}, and naming it “{name}”" }
+}
+
 expect [10.0, 2.5, 7.0 / 3.0].map(short) == ["10", "2.5", "2.33"]
 expect [0.001, 1.0, 1.5].map(margin) == ["less than 0.01 points", "1 point", "1.5 points"]
 
