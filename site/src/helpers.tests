@@ -28,6 +28,15 @@ pub fn open_sample(names: [Text], has_touch_screen: Bool = false) -> BrowserTab 
   tab
 }
 
+// Opens the sample on a phone.
+pub fn open_phone() -> BrowserTab {
+  tab = open_blank_tab()
+  tab.add_touch_screen()
+  tab.resize(390, 800)
+  tab.visit("/")
+  tab
+}
+
 pub fn saved_season(tab: BrowserTab) -> Season? {
   json.try_decode<Season>(try tab.stored(:unsent, "season"))
 }
