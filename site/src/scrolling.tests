@@ -1,6 +1,9 @@
 // Scrolling never changes the rules on trial.
-import test_tabs { BrowserTab, css }
+import json
+import random
+import test_tabs { BrowserTab, css, open_tab }
 import ./helpers { open_phone, verdict }
+import ./rules/examples { rules }
 
 with test_tabs
 
@@ -68,4 +71,73 @@ test "a tap on the map or a slider sets the rules, and so does a sideways drag" 
   }
 
   expect readings(tab)[..3] == ["50%", "50%", "0%"]
+}
+
+// Besides a plain swipe, the finger may waver as it lands, or be joined by another.
+type Manner = plain | wavering | two_fingers
+
+test "wherever it begins, a swipe up or down scrolls, and the rules aren't changed even for a moment" {
+  set_time_limit(10m)
+  (tab, target) = (open_phone(), each(sliders + [css("#sliders"), css("#map"), css("#ladder")]))
+  var rng = random.new(target.size)
+  for n in 0..9 {
+    // This leaves room to scroll either way.
+    tab.scroll_by(css("html"), 0.0, tab.bounding_box(target).y - 250.0)
+    (box, manner) = (tab.bounding_box(target), Manner.all[n % 3])
+    (x, y) =
+      (box.width * (0.05 + 0.9 * rng.float()), min(box.height, 350.0) * (0.1 + 0.8 * rng.float()))
+    if target == css("#map") and (y - ring_in_panel(tab).1).abs() < 50.0 { continue }
+
+    (dx, dy) = (100.0 * rng.float() - 50.0, if n % 2 == 0 { -120.0 } else { 120.0 })
+    before = scrolled(tab)
+    tab.finger_down(target, x, y)
+    if manner is :wavering { tab.finger_move(target, x + 6.0, y) }
+    if manner is :two_fingers { tab.finger_down(target, box.width - x, y, finger: 2) }
+    expect tab.stored(:local, "rules") is none
+    tab.finger_move(target, x + dx, y + dy)
+    if manner is :two_fingers { tab.finger_up(finger: 2) }
+    tab.finger_up()
+    expect tab.stored(:local, "rules") is none and readings(tab) == usual
+    expect sliders.map(slider => tab.value(slider)) == ["50", "30", "20", "2", "0"]
+    if manner is not :two_fingers { expect (scrolled(tab) - before) * dy < 0.0 }
+  }
+
+  // Afterwards, the keyboard works as ever.
+  if sliders.has(target) {
+    tab.press_in(target, "right")
+    expect readings(tab) != usual
+  }
+}
+
+fn ring_in_panel(tab: BrowserTab) -> (F64, F64) {
+  (ring, panel) = (tab.bounding_box(css(".ring")), tab.bounding_box(css("#map")))
+  (ring.x + ring.width / 2.0 - panel.x, ring.y + ring.height / 2.0 - panel.y)
+}
+
+test "a drag from within a fingertip of the ring moves it any way, wherever the ring is" {
+  set_time_limit(5m)
+  tab = open_phone()
+  chosen = each(rules(50, 30, 20), rules(100, 0, 0), rules(0, 100, 0), rules(0, 0, 100))
+  for (dx, dy) in [(0.0, 0.0), (24.0, 0.0), (-24.0, 0.0), (0.0, 24.0), (0.0, -24.0)] {
+    tab.store(:local, "rules", json.encode(rules(20, 30, 50)))
+    (goal_x, goal_y) = ring_in_panel(tab)
+    tab.store(:local, "rules", json.encode(chosen))
+    expect not tab.overflows_horizontally(css("html"))
+    (x, y) = ring_in_panel(tab)
+    expect swipe(tab, css("#map"), x + dx, y + dy, goal_x - x - dx, goal_y - y - dy) == 0.0
+    expect readings(tab)[..3] == ["20%", "30%", "50%"]
+  }
+}
+
+test "the mouse sets a slider as soon as it's pressed, and drags it in any direction" {
+  set_time_limit(3m)
+  tab = open_tab("/")
+  box = tab.bounding_box("Evening races")
+  tab.point_at("Evening races", 2.0, box.height / 2.0)
+  tab.pointer_down()
+  expect readings(tab)[0] == "0%"
+  tab.point_at("Evening races", box.width / 2.0, 300.0)
+  tab.pointer_up()
+  tab.point_at("Evening races", 2.0, box.height / 2.0)
+  expect readings(tab) == usual
 }
