@@ -23,6 +23,10 @@ opens on a made-up season, and has no server. It's written in Stet, whose pages 
 - **The Season menu** starts your own season, and downloads or opens one as a file. The browser keeps
   one season. Its last 100 changes can be undone, until the page is reloaded or another tab changes it.
 
+**Scrolling never changes the rules on trial.** A swipe up or down scrolls wherever it begins, unless that's
+on the map's ring or within a fingertip of it, where a drag moves the ring in any direction. A tap or a
+sideways drag sets a slider or the map, but not a touch that stops a scroll, nor two fingers at once.
+
 At any width from 360 pixels up, the name of a boat, a sailor or a race is shown whole, on as many lines
 as it needs. Only the scorecard's races scroll sideways, and its boats' names stay in view. A name that
 has no room on the trophy map is only in the map's legend.

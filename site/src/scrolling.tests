@@ -17,9 +17,15 @@ fn readings(tab: BrowserTab) -> List<Text> { tab.texts(css(".reading")) }
 fn chart() -> Text { css(".chart") }
 fn scrolled(tab: BrowserTab) -> F64 { -tab.bounding_box(css("main")).y }
 
+// Scrolls the target clear of the banner, with room to swipe either way.
+fn bring_into_view(tab: BrowserTab, target: Str) {
+  tab.scroll_by(css("html"), 0.0, tab.bounding_box(target).y - 250.0)
+}
+
 // Moves a finger from a point of the target, and returns how far that scrolled the page. On the
 // map, distances are in its own units, of which 235 are 200 pixels.
 fn swipe(tab: BrowserTab, target: Str, x: F64, y: F64, dx: F64, dy: F64) -> F64 {
+  bring_into_view(tab, target)
   tab.finger_down(target, x, y)
   before = scrolled(tab)
   tab.finger_move(target, x + dx, y + dy)
@@ -78,19 +84,18 @@ type Manner = plain | wavering | two_fingers
 
 test "wherever it begins, a swipe up or down scrolls, and the rules aren't changed even for a moment" {
   set_time_limit(10m)
-  (tab, target) = (open_phone(), each(sliders + [css("#sliders"), css("#map"), css("#ladder")]))
+  (tab, target) = (open_phone(), each(sliders + [css(".settings"), css("#map"), css("#ladder")]))
   var rng = random.new(target.size)
   for n in 0..9 {
-    // This leaves room to scroll either way.
-    tab.scroll_by(css("html"), 0.0, tab.bounding_box(target).y - 250.0)
+    bring_into_view(tab, target)
     (box, manner) = (tab.bounding_box(target), Manner.all[n % 3])
     (x, y) =
       (box.width * (0.05 + 0.9 * rng.float()), min(box.height, 350.0) * (0.1 + 0.8 * rng.float()))
     if target == css("#map") and (y - ring_in_panel(tab).1).abs() < 50.0 { continue }
 
     (dx, dy) = (100.0 * rng.float() - 50.0, if n % 2 == 0 { -120.0 } else { 120.0 })
-    before = scrolled(tab)
     tab.finger_down(target, x, y)
+    before = scrolled(tab)
     if manner is :wavering { tab.finger_move(target, x + 6.0, y) }
     if manner is :two_fingers { tab.finger_down(target, box.width - x, y, finger: 2) }
     expect tab.stored(:local, "rules") is none

@@ -1,10 +1,12 @@
 // The sliders that set the rules on trial.
+import browser
 import ../rules/places { AbsenceCost, WinScore }
 import ../rules/season { Rules }
 import ../rules/shares { Kind }
 import ../rules/standings
 import ../rules/survey
 import ../state/club
+import ../state/finger
 import ../state/trial
 import ./proposal_form { SaveProposalButton }
 import ./sails { Painted }
@@ -23,20 +25,59 @@ pub view Sliders() {
   </section>
 }
 
+// The browser moves a slider as soon as it's touched. That's held back until the finger goes
+// sideways or lifts, and dropped if it scrolls.
+view Slider(label: Str, most: Size, setting: Size, on.slide: Size) {
+  var is_touched = false
+  var held_back: Size? = none
+
+  fn let_through() {
+    if @held_back.take() is some(touched) { on.slide(touched) }
+  }
+
+  <input
+    type="range"
+    aria-label={label}
+    min="0"
+    max={most}
+    value={setting}
+    on.input={
+      @held_back = value
+      if not @is_touched or finger.gesture is :sideways { let_through() }
+    }
+    on.touchstart={
+      @is_touched = true
+      if stops_a_scroll(event.handle) { finger.forget() }
+    }
+    on.touchend={@is_touched = has_fingers_left(event.handle)}
+    on.touchcancel={@is_touched = has_fingers_left(event.handle)}
+    on.pointerdown={
+      @held_back = none
+      finger.land(event)
+    }
+    on.pointermove={finger.follow(event)}
+    on.pointerup={
+      if finger.gesture is not :other { let_through() }
+      finger.forget()
+    }
+    on.pointercancel={finger.cancel()}
+  />
+}
+
+// A touch can't be canceled while the page is still gliding from the last swipe.
+fn stops_a_scroll(touch: EventHandle) -> Bool { browser.event_of(touch)?.cancelable == false }
+
+fn has_fingers_left(touch: EventHandle) -> Bool {
+  browser.event_of(touch)?.as<TouchEvent>()?.target_touches.is_empty() == false
+}
+
 view ShareSlider(kind: Kind) {
   live share = trial.rules.shares.share(kind)
 
   <div class="slider" data-kind={kind.name}>
     <strong><span class="swatch"></span>{kind.plural}</strong>
     <span class="reading">"{@share}%"</span>
-    <input
-      type="range"
-      aria-label={kind.plural}
-      min="0"
-      max="100"
-      value={@share}
-      on.input={trial.slide(kind, value)}
-    />
+    <Slider label={kind.plural} most={100} setting={@share} on.slide={trial.slide(kind, value)}/>
     <p class="note">{describe_weight(kind)}</p>
   </div>
 }
@@ -55,13 +96,11 @@ view DiscardSlider() {
   <div class="slider discards">
     <strong>"Discards per boat"</strong>
     <span class="reading">"{@discards}"</span>
-    <input
-      type="range"
-      aria-label="Discards per boat"
-      min="0"
-      max={@most}
-      value={@discards}
-      on.input={trial.set_discards(value)}
+    <Slider
+      label="Discards per boat"
+      most={@most}
+      setting={@discards}
+      on.slide={trial.set_discards(value)}
     />
     if not club.sheet.races.is_empty() {
       <DiscardWinners most={@most}/>
@@ -177,13 +216,11 @@ view QualifyingSlider() {
   <div class="slider">
     <strong>"Races to qualify"</strong>
     <span class="reading">"{@needed}"</span>
-    <input
-      type="range"
-      aria-label="Races to qualify"
-      min="0"
-      max={max(@scored, @needed)}
-      value={@needed}
-      on.input={trial.set_rules(Rules { ..trial.rules, races_to_qualify: min(value, @scored) })}
+    <Slider
+      label="Races to qualify"
+      most={max(@scored, @needed)}
+      setting={@needed}
+      on.slide={trial.set_rules(Rules { ..trial.rules, races_to_qualify: min(value, @scored) })}
     />
     if @needed > @scored {
       <p class="note">"The season has {@scored.with_noun("scored race", "scored races")}."</p>

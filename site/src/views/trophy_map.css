@@ -3,7 +3,8 @@
   max-width: 27rem;
   margin-inline: auto;
   cursor: crosshair;
-  touch-action: none;
+  overflow: visible;
+  touch-action: pan-y pinch-zoom;
   user-select: none;
 }
 
@@ -22,7 +23,11 @@
 }
 
 .ring { fill: transparent; stroke: var(--navy); stroke-width: 6; cursor: grab }
-.ring circle + circle { stroke: white; stroke-width: 3 }
+.ring circle:last-child { stroke: white; stroke-width: 3 }
+
+/* It reaches a fingertip past the ring, even over the chart's edge. */
+.grip { stroke: none; cursor: crosshair }
+
 #legend-title { margin-block: -0.4rem; text-align: center }
 ul { display: flex; flex-wrap: wrap; justify-content: center; margin: -0.4rem -0.6rem 0; padding: 0; list-style: none }
 li { max-width: 100%; margin: 0 }

@@ -3,6 +3,7 @@ import ../rules/season { Rules }
 import ../rules/shares { Shares }
 import ../rules/survey { Territory }
 import ../state/club
+import ../state/finger
 import ../state/trial
 import ./map_labels
 import ./sails { BoatName, Painted }
@@ -33,22 +34,39 @@ fn steer(event: PointerEvent) {
   try_shares(triangle.shares_at(Point { x: event.x * scale, y: event.y * scale }))
 }
 
+// A mouse takes the ring wherever it's pressed. A finger may be scrolling, so it has to tap, go
+// sideways or land on the ring's grip.
 view Chart(territories: [Territory]) {
   var is_dragging = false
+  var may_be_tap = false
   live ring = triangle.point_of(trial.rules.shares)
 
+  // allow(a11y): The sliders and the legend set the shares from the keyboard.
   <svg
     class="chart"
     viewBox="0 0 {triangle.width} {triangle.height}"
     role="img"
     aria-label="The winner under each division of the shares"
     on.pointerdown={
+      finger.land(event)
+      @may_be_tap = finger.can_scroll(event)
+      if @may_be_tap { return }
       @is_dragging = event.button == 0
       if @is_dragging { steer(event) }
     }
-    on.pointermove={if @is_dragging { steer(event) }}
-    on.pointerup={@is_dragging = false}
-    on.pointercancel={@is_dragging = false}
+    on.pointermove={
+      finger.follow(event)
+      if @is_dragging or finger.gesture is :sideways { steer(event) }
+    }
+    on.pointerup={
+      @is_dragging = false
+      finger.forget()
+    }
+    on.pointercancel={
+      @is_dragging = false
+      finger.cancel()
+    }
+    on.click={if @may_be_tap { steer(event) }}
   >
     <clipPath id="triangle"><path d={triangle.outline}/></clipPath>
     <g clip-path="url(#triangle)">
@@ -62,7 +80,9 @@ view Chart(territories: [Territory]) {
       <path class="graticule" d={triangle.graticule()}/>
     </g>
     <Labels territories={territories}/>
-    <g class="ring" transform="translate({@ring.x} {@ring.y})">
+    // The browser ignores `touch-action` on a part of a drawing, so this stops the scroll itself.
+    <g class="ring" transform="translate({@ring.x} {@ring.y})" on.pointerdown={@is_dragging = true} on.touchmove.prevent={}>
+      <circle class="grip" r="38"/>
       <circle r="9"/>
       <circle r="9"/>
     </g>
