@@ -13,7 +13,7 @@ with test_tabs
 
 // The page shows two decimal places.
 fn shows(text: Str, figure: F64) -> Bool {
-  text.to_float() is some(shown) and (shown - figure).abs() < 0.005 + pencil.tolerance
+  text.to_float()?.to_fixed(2) == pencil.written(figure)
 }
 
 // Saves the rules as a proposal, reads its row while other rules are on trial, and then tries it.

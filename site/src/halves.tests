@@ -1,9 +1,14 @@
 // An exact half rounds up, in every figure that's shown to two decimals.
 import json
+import random
 import test_tabs { BrowserTab, css, open_tab }
-import ./helpers { ladder, margins, save_proposal, verdict }
-import ./rules/examples { rules }
-import ./rules/season { Rules }
+import ./helpers { ladder, margins, open_race, open_season, save_proposal, verdict }
+import ./rules/examples { june, rules, three_boats }
+import ./rules/pencil
+import ./rules/race { Race }
+import ./rules/season { Rules, Season }
+import ./rules/shares { Kind }
+import ./sample
 
 with test_tabs
 
@@ -40,4 +45,66 @@ test "Black Swan's 67.725 and 75.325 both round up" {
   (chosen, total) =
     each((rules(20, 15, 65, discards: 2), "67.73"), (rules(15, 30, 55, discards: 2), "75.33"))
   expect ladder(open_sample_under(chosen)).any(line => line.ends_with(" Black Swan {total}"))
+}
+
+fn short(figure: F64) -> Text { pencil.written(figure).without_trailing_zeros() }
+
+test "in every division in steps of 5%, the sample's totals and margin are the pencil's" {
+  set_time_limit(5m)
+  (tab, season) = (open_tab("/"), sample.gull_reach())
+  for evening in 0..=100 by 5 {
+    for weekend in 0..=100 - evening by 5 {
+      chosen = rules(evening, weekend, 100 - evening - weekend, discards: 2)
+      tab.store(:local, "rules", json.encode(chosen))
+      lines = pencil.standings(season, chosen)
+      expect tab.texts(css("#ladder .points")) == lines.map(it => pencil.written(it.total))
+      second = lines.first_where(it => it.rank != 1) else panic("the sample has a runner-up")
+      expect verdict(tab)[1].starts_with("{short(second.total - lines[0].total)} point")
+    }
+  }
+}
+
+// Auk runs the first race and finishes the other 40, so that its averages are often halves. So are
+// the weights of the 10 evenings, if their share ends in 5.
+fn season_of_halves(seed: Int) -> Season {
+  var season = three_boats(), rng = random.new(seed)
+  for n in 0..41 {
+    kind: Kind = if n < 10 { :evening } else if n < 30 { :weekend } else { :regatta }
+    season.put_race(Race { id: 3 + n, name: "Race {n}", date: june(1), kind })
+    for boat in 0..3 {
+      season.record(3 + n, boat, :finished(1000 + rng.below(4000)))
+    }
+  }
+
+  season.record(3, 0, :on_duty)
+  season
+}
+
+test "points, credits, weights, costs and average places are the pencil's, wherever they're shown" {
+  set_time_limit(5m)
+  seed = each(0..6)
+  (season, chosen) = (season_of_halves(seed), rules(5 + 10 * seed, 30, 65 - 10 * seed))
+  (auk, races) = (season.boats[0], pencil.scored_races(season))
+  points = races.map(race => pencil.points(season, chosen, race, auk))
+  weights = races.map(race => pencil.weight(races, chosen.shares, race))
+  (average, tab) = (short(points[0]), open_season(season: season))
+  tab.resize(1280, 3000)
+  tab.store(:local, "rules", json.encode(chosen))
+  expect tab.is_visible("10 sailed, each counting ×{short(weights[0])}")
+
+  tab.click("Open Auk's season")
+  expect tab.has_text(css(".logbook"), "with an average place of {average}.")
+  expect tab.has_text(css(".logbook"), "A duty is credited with {average},")
+  expect tab.texts(css(".logbook .score > span")) == points.map(short)
+  expect tab.texts(css(".logbook .weight")) == weights.map(weight => "×{short(weight)}")
+  expect tab.texts(css(".logbook td strong"))
+    == List.filled_by(41, i => pencil.written(points[i] * weights[i]))
+  tab.click("Close")
+
+  open_race(tab, "Race 0")
+  expect tab.texts(css("#race td strong"))[0] == "Duty, {average}"
+  tab.click("Scorecard")
+  expect tab.texts(css(".on-screen td [data-look=duty]")) == ["{average} DUTY"]
+  tab.click("Download as CSV")
+  expect tab.downloads()[0].text().contains(",{average} DUTY,")
 }

@@ -90,9 +90,8 @@ test "a season of any size has each result printed once, under its race and besi
   expect results.size == boats * scored.size
   for boat in season.boats {
     for race in scored {
-      expect results.get((boat.name, race.name))?.to_float() is some(shown)
-        and (shown - pencil.points(season, sample.usual_rules, race, boat)).abs()
-          < 0.005 + pencil.tolerance
+      expect results.get((boat.name, race.name))?.to_float()?.to_fixed(2)
+        == pencil.written(pencil.points(season, sample.usual_rules, race, boat))
     }
   }
 }

@@ -7,6 +7,11 @@ import ./shares { Kind, Shares }
 // Totals that are closer than this differ only by the floats' rounding.
 pub const tolerance = 1e-9
 
+// A figure to two decimals. Within the tolerance, it's an exact half, and goes up.
+pub fn written(figure: F64) -> Text {
+  ((100.0 * (figure + tolerance) + 0.5).floor() / 100.0).to_fixed(2)
+}
+
 // The corrected time before it's rounded.
 pub fn exact_time(race: Race, boat: Boat) -> F64? {
   some(:finished(elapsed)) = race.entries.get(boat.id) else return none
