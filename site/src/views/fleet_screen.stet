@@ -80,5 +80,9 @@ view Actions(boat: Boat, on.open) {
 }
 
 fn remove(boat: Boat) {
-  club.change("removing {boat.name} and its results", season => season.remove_boat(boat.id), notice: "Removed {boat.name} and its results.")
+  club.change(
+    "removing {boat.name} and its results",
+    season => season.remove_boat(boat.id),
+    notice: "Removed {boat.name} and its results.",
+  )
 }

@@ -24,11 +24,10 @@ view ProposalForm(on.close) {
     @problem =
       words.name_problem(title, "proposal", taken: club.season.proposals.map(it => it.name))
     if @problem is not none { return }
-    is_saved = club.change(words.form_deed("proposal", none, title), season => season.put_proposal(Proposal {
-      id: season.unused_id(),
-      name: title,
-      rules,
-    }))
+    is_saved = club.change(
+      words.form_deed("proposal", none, title),
+      season => season.put_proposal(Proposal { id: season.unused_id(), name: title, rules }),
+    )
 
     if not is_saved { return }
     toasts.show("“{title}” is now among the proposals.", kind: :success)

@@ -135,5 +135,9 @@ fn set_compulsory(race: Race, is_compulsory: Bool) {
 }
 
 fn delete(race: Race) {
-  club.change("deleting the race “{race.name}”", season => season.remove_race(race.id), notice: "Deleted “{race.name}”.")
+  club.change(
+    "deleting the race “{race.name}”",
+    season => season.remove_race(race.id),
+    notice: "Deleted “{race.name}”.",
+  )
 }
