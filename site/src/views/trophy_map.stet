@@ -81,7 +81,12 @@ view Chart(territories: [Territory]) {
     </g>
     <Labels territories={territories}/>
     // The browser ignores `touch-action` on a part of a drawing, so this stops the scroll itself.
-    <g class="ring" transform="translate({@ring.x} {@ring.y})" on.pointerdown={@is_dragging = true} on.touchmove.prevent={}>
+    <g
+      class="ring"
+      transform="translate({@ring.x} {@ring.y})"
+      on.pointerdown={@is_dragging = true}
+      on.touchmove.prevent={}
+    >
       <circle class="grip" r="38"/>
       <circle r="9"/>
       <circle r="9"/>
