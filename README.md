@@ -92,6 +92,8 @@ The owner has settled these.
 - A boat that never sailed counts in the fleet, so it adds a point to every absence that costs the fleet
   plus one.
 - A handicap keeps three decimal places.
+- An exact half rounds up in every figure that's shown to two decimals, on screen, on paper and in the CSV.
+  A margin is rounded after the subtraction, so it may be 0.01 off the difference of the totals as shown.
 - Until a race has been scored, the page doesn't say that no boat qualifies, and the banner says what to
   enter.
 - A file may ask for more races to qualify than it has, since a season can shrink. While the number is
@@ -157,9 +159,6 @@ of them.
   numbers grow too large, as Limits describes. That an ordinary season never gets there is only tested.
 - They're about the scoring, and not the page. It's only tested that the page uses the newest season and
   the right rules, asks for the right change, and shows what comes back.
-- Ranks and the trophy are decided on exact totals. The totals, weights and margins that are shown are
-  worked out from the right exact numbers, but in floating point, and how close they come is only tested.
-  An exact half may round either way, so 67.725 can show as 67.72.
 
 **Points**
 
@@ -214,6 +213,12 @@ of them.
 - In "Speed, or turning up?", the pairs are counted rightly from each boat's average place, turnout and
   rank, with an NQ boat behind each qualified one. Working out the average place and turnout is only tested.
 
+**Rounding**
+
+- The totals, points, weights and margin in the standings and the verdict are exact. Rounding one gives the
+  nearest hundredth, and the higher one at a half. Multiplying a race's points by its weight for the
+  logbook, rounding an average place, and writing out the digits are only tested.
+
 **Long finishes**
 
 - Every race in which one of the fleet took 12 hours or more is found for the note, and no other is.
@@ -237,9 +242,9 @@ races to qualify that aren't a whole number from 0 up, or repeats an id in one o
 
 ## What's only tested
 
-- That the figures which are shown are scaled rightly, and are within a billionth before they're
-  rounded. They're compared with a slow, separate scorer in site/src/rules/pencil.tests, and so are the
-  ranks, the winners and the map. The seasons are drawn with up to nine boats of mixed handicaps, and a
+- That each figure is shown with the right digits, including the sample's totals and margin in all 231
+  divisions in steps of 5%. They're compared with a slow, separate scorer in site/src/rules/pencil.tests,
+  and so are the ranks, the winners and the map. The seasons are drawn with up to nine boats of mixed handicaps, and a
   test sees that they have ties from rounding, two ties in one race, shared trophies, an NQ boat with the
   lowest total, three boats sharing a win of 0.75 and the like.
 - That what was saved before the settings about turning up, or before the one for a win, opens as it did.

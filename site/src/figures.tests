@@ -12,9 +12,7 @@ import ./views/words
 with test_tabs
 
 // The page shows two decimal places.
-fn shows(text: Str, figure: F64) -> Bool {
-  text.to_float()?.to_fixed(2) == pencil.written(figure)
-}
+fn shows(text: Str, figure: F64) -> Bool { text.to_float()?.to_fixed(2) == pencil.written(figure) }
 
 // Saves the rules as a proposal, reads its row while other rules are on trial, and then tries it.
 fn compare_with_pencil(take season: Season, rules: Rules) {

@@ -33,7 +33,7 @@ test "a total of 57.025 is 57.03 wherever it's shown, and a margin of 4.525 is 4
 
   tab.click("Scorecard")
   tab.click("Download as CSV")
-  rows = tab.downloads()[0].text().lines()
+  rows = tab.downloads()[0].text().replace("\"", "").lines()
   expect rows[1].starts_with("1,Marigold,Priya Nair,52.50,")
   expect rows[2].starts_with("2,Jackdaw,Theo Brandt,57.03,")
   expect tab.texts(css(".on-screen td strong"))[..2] == ["52.50", "57.03"]
@@ -107,4 +107,15 @@ test "points, credits, weights, costs and average places are the pencil's, where
   expect tab.texts(css(".on-screen td [data-look=duty]")) == ["{average} DUTY"]
   tab.click("Download as CSV")
   expect tab.downloads()[0].text().contains(",{average} DUTY,")
+}
+
+test "totals and margins still sort by their size, and not as text" {
+  set_time_limit(3m)
+  tab = open_tab("/")
+  tab.click("Margin")
+  expect margins(tab) == ["3.17", "4.86", "5.51", "12.29"]
+  tab.click("Scorecard")
+  ranked = tab.texts(css(".on-screen td strong"))
+  for _ in 0..2 { tab.click("Total") }
+  expect tab.texts(css(".on-screen td strong")) == ranked.reversed()
 }

@@ -7,6 +7,6 @@ test "each of the sample's proposals has a different winner" {
   verdicts = season.proposals.filter_map(
     it => report.verdict(report.rank_fleet(Scoresheet(season), it.rules))
   )
-  expect verdicts.map(it => "{it.winners[0].name} {it.margin.to_fixed(2)}")
+  expect verdicts.map(it => "{it.winners[0].name} {it.margin.rounded()}")
     == ["Patience 4.86", "Firecrest 12.29", "Long Shot 5.51", "Jackdaw 3.17"]
 }

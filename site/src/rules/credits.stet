@@ -1,4 +1,5 @@
 // Credits a sailor who missed a race in order to run it.
+import ./figure { Figure }
 import ./places { Fraction, Outcome }
 
 part proofs/credits
@@ -10,7 +11,9 @@ pub data Mark { outcome: Outcome, points: Fraction }
 // rounding can't decide a trophy. A divisor that suits many unlike fractions can outgrow an Int.
 pub data Points { numerators: List<i128>, divisor: i128 } where divisor >= 1
 
-pub fn Points.in_race(self, race: Size) -> F64 { F64(@numerators[race]) / F64(@divisor) }
+pub fn Points.in_race(self, race: Size) -> Figure {
+  Figure { numerator: @numerators[race], divisor: @divisor }
+}
 
 // Gives each duty the average of the races that the boat sailed. A boat that never sailed has no
 // average, and keeps the score for being absent.

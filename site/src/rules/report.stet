@@ -1,5 +1,5 @@
-// The standings as people read them. Ranks come from the exact totals, and the floats here are only
-// for showing.
+// The standings as people read them.
+import ./figure { Figure, Gap, Scale }
 import ./places { Outcome, Scoring }
 import ./qualifying
 import ./race { Boat }
@@ -16,8 +16,8 @@ pub data Score {
   kind: Kind,
   outcome: Outcome,
   place: F64?,  // Only a finish has one, and boats that tie have the average of theirs.
-  points: F64,
-  weight: F64,
+  points: Figure,
+  weight: Figure,
   is_discarded: Bool,
 }
 
@@ -26,12 +26,12 @@ pub data Standing {
   rank: Int?,           // It's none if the boat hasn't qualified.
   open_rank: Int,       // The rank that it would have if every boat qualified.
   races_counted: Size,  // Those that count toward qualifying.
-  points: F64,
+  points: Figure,
   scores: List<Score>,
 }
 
 // Who takes the trophy. `margin` is how many points behind the runners-up are, if there are any.
-pub data Verdict { winners: List<Boat>, runners_up: List<Boat>, margin: F64 }
+pub data Verdict { winners: List<Boat>, runners_up: List<Boat>, margin: Gap }
 
 // The qualified boats from first to last, and then the others by their totals. It's empty if no
 // race that was sailed has any weight.
@@ -63,15 +63,15 @@ pub fn rank_fleet(sheet: Scoresheet, rules: Rules) -> List<Standing> {
 
   weights = standings.weights(sheet, rules)
   if weights.sum() == 0 { return [] }
-  average_weight = F64(weights.sum()) / F64(weights.size)
-  scaled = weights.map(weight => F64(weight) / average_weight)
+  scale = Scale { times: weights.size, over: weights.sum() }
+  scaled = weights.map(weight => Figure { numerator: weight, scale })
   totals = standings.totals(sheet, rules)
   fleet = List.filled_by(totals.size, i => Standing {
     boat: sheet.cards[i].boat,
     rank: totals[i].rank(totals),
     open_rank: totals[i].open_rank(totals),
     races_counted: qualifying.races_counted(sheet.cards[i], rules),
-    points: F64(totals[i].cost) / F64(totals[i].divisor) / average_weight,
+    points: Figure { numerator: totals[i].cost, divisor: totals[i].divisor, scale },
     scores: scores(sheet, sheet.cards[i], totals[i], scaled, rules.scoring()),
   })
 
@@ -104,19 +104,21 @@ spec fn is_standing_of(
 
   (card, total) = (sheet.cards[at], totals[at])
   points = card.points(rules.scoring())
-  average_weight = F64(weights.sum()) / F64(weights.size)
+  scale = standing.points.scale
   standing.boat == card.boat
     and standing.rank == exact_rank(total, totals)
     and standing.open_rank == 1 + totals.count(other => is_lower(other, total))
     and standing.races_counted == qualifying.races_counted(card, rules)
-    and identical(standing.points, F64(total.cost) / F64(total.divisor) / average_weight)
+    and scale.times == weights.size
+    and scale.over == weights.sum()
+    and standing.points == Figure { numerator: total.cost, divisor: total.divisor, scale }
     and standing.scores.size == sheet.races.size
     and every i, score in standing.scores {
       score.kind == sheet.races[i].kind
         and score.outcome == card.outcomes[i]
         and identical(score.place, card.place(i))
-        and identical(score.points, F64(points.numerators[i]) / F64(points.divisor))
-        and identical(score.weight, F64(weights[i]) / average_weight)
+        and score.points == Figure { numerator: points.numerators[i], divisor: points.divisor }
+        and score.weight == Figure { numerator: weights[i], scale }
         and score.is_discarded == total.discarded[i]
     }
 }
@@ -125,7 +127,7 @@ fn scores(
   sheet: Scoresheet,
   card: Card,
   total: Total,
-  weights: [F64],
+  weights: [Figure],
   scoring: Scoring,
 ) -> List<Score> {
   List.filled_by(sheet.races.size, i => Score {
@@ -139,12 +141,12 @@ fn scores(
 }
 
 // What this result adds to the boat's total.
-pub fn Score.cost(self) -> F64 {
-  if @is_discarded { 0.0 } else { @points * @weight }
+pub fn Score.cost(self) -> Figure {
+  if @is_discarded { Figure { numerator: 0 } } else { @points.times(@weight) }
 }
 
 pub fn Standing.points_from(self, kind: Kind) -> F64 {
-  @scores.filter(score => score.kind == kind).sum(score => score.cost())
+  @scores.filter(score => score.kind == kind).sum(score => score.cost().to_float())
 }
 
 pub fn Standing.sailed(self) -> Size { @scores.count(score => score.outcome.is_sailed()) }
@@ -169,7 +171,7 @@ pub fn verdict(ranked: [Standing]) -> Verdict? {
     runners_up: ranked
       .filter(it => it.rank is not none and it.rank == second?.rank)
       .map(it => it.boat),
-    margin: (second?.points else leader.points) - leader.points,
+    margin: Gap { high: second?.points else leader.points, low: leader.points },
   }
 }
 
@@ -185,7 +187,7 @@ spec fn has_true_margin(found: Verdict, ranked: [Standing]) -> Bool {
     any second in ranked {
       found.winners.has(first.boat)
         and found.runners_up.has(second.boat)
-        and identical(found.margin, second.points - first.points)
+        and found.margin == Gap { high: second.points, low: first.points }
     }
   }
 }
@@ -235,6 +237,9 @@ pub proof fn the_lowest_total_takes_the_trophy(sheet: Scoresheet, rules: Rules) 
 
   prove verdict(ranked) is some(found)
     and found.runners_up == ranked.filter(it => is_next_after_first(it, ranked)).map(it => it.boat)
+  prove verdict(ranked) is some(found) and every boat in found.winners + found.runners_up {
+    any standing in ranked { standing.boat == boat }
+  }
 }
 
 // This goes by the races that the boat turned up to, and not by its rank.

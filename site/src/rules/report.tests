@@ -7,8 +7,9 @@ import ./season { Season }
 import ./shares { Shares }
 
 fn summary(chosen: Rules) -> List<Text> {
-  rank_fleet(Scoresheet(four_races()), chosen)
-    .map(it => "{it.rank.map(rank => "{rank}") else "NQ"} {it.boat.name} {it.points.to_fixed(1)}")
+  rank_fleet(Scoresheet(four_races()), chosen).map(
+    it => "{it.rank.map(rank => "{rank}") else "NQ"} {it.boat.name} {it.points.to_float().to_fixed(1)}"
+  )
 }
 
 test "when every race weighs the same, a total is the plain sum of points" {
@@ -30,7 +31,7 @@ test "the verdict has the margin over the next boats" {
     verdict(rank_fleet(Scoresheet(four_races()), rules(50, 25, 25))) else panic("races were sailed")
   expect found.winners.map(boat => boat.name) == ["Coot"]
   expect found.runners_up.map(boat => boat.name) == ["Auk", "Brant"]
-  expect found.margin == 1.5
+  expect found.margin.to_float() == 1.5
 }
 
 test "nobody wins when no race has any weight" {
@@ -42,20 +43,26 @@ test "nobody wins when no race has any weight" {
 
 fn is_near(figure: F64, expected: F64) -> Bool { (figure - expected).abs() < pencil.tolerance }
 
+fn agrees(figure: Figure, expected: F64) -> Bool {
+  is_near(figure.to_float(), expected) and figure.rounded().text() == pencil.written(expected)
+}
+
 fn compare_with_pencil(season: Season, chosen: Rules) {
   (ranked, lines) = (rank_fleet(Scoresheet(season), chosen), pencil.standings(season, chosen))
   expect ranked.map(it => (it.boat, it.rank)) == lines.map(it => (it.boat, it.rank))
   races = pencil.scored_races(season)
   for at, standing in ranked {
-    expect is_near(standing.points, lines[at].total)
+    expect agrees(standing.points, lines[at].total)
     expect is_near(Kind.all.sum(kind => standing.points_from(kind)), lines[at].total)
     expect standing.races_counted == pencil.races_counted(season, chosen, standing.boat)
     expect standing.scores.map(it => it.kind) == races.map(it => it.kind)
     for i, score in standing.scores {
-      expect is_near(score.points, pencil.points(season, chosen, races[i], standing.boat))
-      expect is_near(score.weight, pencil.weight(races, chosen.shares, races[i]))
+      points = pencil.points(season, chosen, races[i], standing.boat)
+      weight = pencil.weight(races, chosen.shares, races[i])
+      expect agrees(score.points, points) and agrees(score.weight, weight)
+      expect agrees(score.cost(), if score.is_discarded { 0.0 } else { points * weight })
       if score.is_discarded {
-        expect score.weight > 0.0 and not races[i].is_compulsory
+        expect score.weight.to_float() > 0.0 and not races[i].is_compulsory
         expect chosen.may_discard_absences or score.outcome is not :absent
       }
     }
@@ -102,7 +109,9 @@ test "the winners, the runners-up and the margin match the pencil's" {
     expect winners == lines.filter(it => it.rank == 1).map(it => it.boat)
     seconds = lines.filter(it => it.rank == winners.size + 1)
     expect runners_up == seconds.map(it => it.boat)
-    expect is_near(margin, if seconds.is_empty() { 0.0 } else { seconds[0].total - lines[0].total })
+    expected = if seconds.is_empty() { 0.0 } else { seconds[0].total - lines[0].total }
+    expect is_near(margin.to_float(), expected)
+    expect margin.rounded().text() == pencil.written(expected)
   }
 }
 
@@ -114,7 +123,8 @@ test "rounding can make two ties in one race, and part boats that are closer tha
   // These correct to 3154, 3153.5, 3152.599, 3153 and 3154.5 seconds.
   finishes = [3154, 3500, 3499, 3000, 6309].map(elapsed => Entry.finished(elapsed))
   add_race(edit season, :evening, finishes + [:retired, :absent])
-  expect rank_fleet(Scoresheet(season), rules(100, 0, 0)).map(it => (it.boat.id, it.points))
+  expect rank_fleet(Scoresheet(season), rules(100, 0, 0))
+      .map(it => (it.boat.id, it.points.to_float()))
     == [(2, 1.5), (3, 1.5), (0, 3.5), (1, 3.5), (4, 5.0), (5, 7.0), (6, 8.0)]
 }
 
@@ -126,7 +136,7 @@ test "with three quarters for a win, a first and a third beat two seconds" {
   add_race(edit season, :evening, [:finished(30), :finished(20), :finished(5)])
   sheet = Scoresheet(season)
   expect rank_fleet(sheet, rules(100, 0, 0)).map(it => it.rank) == [some(1), some(1), some(3)]
-  expect rank_fleet(sheet, quarter_off).map(it => (it.boat.name, it.points))
+  expect rank_fleet(sheet, quarter_off).map(it => (it.boat.name, it.points.to_float()))
     == [("Auk", 3.75), ("Brant", 4.0), ("Coot", 4.75)]
 }
 
@@ -142,7 +152,8 @@ test "three shares of a win add up exactly, so they can tie for the trophy" {
   add_race(edit season, :evening, [:retired, :finished(10), :absent, :finished(20)])
   add_race(edit season, :evening, [:finished(10), :absent, :absent, :finished(10)])
   found = verdict(rank_fleet(Scoresheet(season), quarter_off))
-  expect found?.winners.map(boat => boat.name) == ["Auk", "Dunlin"] and found?.margin == 0.375
+  expect found?.winners.map(boat => boat.name) == ["Auk", "Dunlin"]
+    and found?.margin.to_float() == 0.375
 }
 
 test "60 boats in dead heats of every size match the pencil" {

@@ -28,7 +28,7 @@ fn Card.kept(self, scoring: Scoring) -> read Points? {
 // A finish's place is the points that it gets when a win scores one.
 pub fn Card.place(self, race: Size) -> F64? {
   if @outcomes[race] is not :finished(_) { return none }
-  @points(Scoring { win_score: :one_point }).in_race(race)
+  @points(Scoring { win_score: :one_point }).in_race(race).to_float()
 }
 
 pub type Scoresheet { pub readonly races: List<Race>, pub readonly cards: List<Card> }

@@ -1,6 +1,7 @@
 // Adds up a scoresheet under one set of rules, and ranks the boats. All of it is exact.
 import ./credits { Points }
 import ./discards { Result }
+import ./figure { is_smaller }
 import ./qualifying
 import ./scoresheet { Card, Scoresheet }
 import ./season { Rules }
@@ -268,20 +269,6 @@ pub fn Total.beats(self, other: Total) -> Bool {
   claim result == is_lower(self, other)
 
   is_smaller(@cost, @divisor, other.cost, other.divisor)
-}
-
-// Whether a / b < c / d. Multiplying across could overflow, so this compares the whole parts, and
-// then what's left of each, turned upside down.
-fn is_smaller(a: i128, b: i128, c: i128, d: i128) -> Bool {
-  proved require b > 0 and d > 0
-  claim result == (a * d < c * b)
-
-  (whole_a, whole_c) = (a.floor_div(b), c.floor_div(d))
-  (rest_a, rest_c) = (a.floor_mod(b), c.floor_mod(d))
-  prove a * d - c * b == (whole_a - whole_c) * b * d + rest_a * d - rest_c * b
-  if whole_a != whole_c { return whole_a < whole_c }
-  if rest_a == 0 or rest_c == 0 { return rest_a < rest_c }
-  is_smaller(d, rest_c, b, rest_a)
 }
 
 // The rank among the qualified boats, which only they have. Boats with equal totals share a rank,

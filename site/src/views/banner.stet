@@ -97,8 +97,12 @@ fn gap_ahead(ranked: [Standing], at: Size) -> F64 {
 
 // From 0 for the first boat to 1 for the last. The others go on from the last that has qualified.
 fn points_behind(qualified: [Standing], others: [Standing]) -> List<F64> {
-  ahead = qualified.map(it => it.points - qualified[0].points)
-  all = ahead + others.map(it => (ahead.last() else 0.0) + (it.points - others[0].points))
+  ahead = behind_first(qualified)
+  all = ahead + behind_first(others).map(points => (ahead.last() else 0.0) + points)
   longest = all.last() else return []
   all.map(points => if longest > 0.0 { points / longest } else { 0.0 })
+}
+
+fn behind_first(boats: [Standing]) -> List<F64> {
+  boats.map(it => it.points.to_float() - boats[0].points.to_float())
 }

@@ -44,6 +44,14 @@ fn along(value: F64, low: F64, high: F64) -> F64 {
   if high == low { 0.5 } else { (value - low) / (high - low) }
 }
 
+type Tenths = Decimal(1)
+
+fn axis_label(pace: F64) -> Text {
+  (Tenths.from_float(pace, :half_up) else panic("a place is a small number")).text()
+}
+
+expect [2.15, 2.25, 3.0].map(axis_label) == ["2.2", "2.3", "3.0"]
+
 view Scatter(fleet: [Form]) {
   [fewest, .., most] = fleet.map(form => F64(form.turnout)).sorted() else return
   [fastest, .., slowest] = fleet.map(form => form.pace).sorted() else return
@@ -54,11 +62,11 @@ view Scatter(fleet: [Form]) {
     aria-label="Each boat's average place, against the races that it sailed or ran"
   >
     <path class="axes" d="M42 2V188H388"/>
-    <text x="36" y="18" text-anchor="end">{fastest.to_fixed(1)}</text>
-    <text x="36" y="178" text-anchor="end">{slowest.to_fixed(1)}</text>
+    <text x="36" y="18" text-anchor="end">{axis_label(fastest)}</text>
+    <text x="36" y="178" text-anchor="end">{axis_label(slowest)}</text>
     <text transform="translate(26 95) rotate(-90)" text-anchor="middle">"Average place"</text>
-    <text x="62" y="206" text-anchor="middle">{words.short(fewest)}</text>
-    <text x="372" y="206" text-anchor="middle">{words.short(most)}</text>
+    <text x="62" y="206" text-anchor="middle">{fewest.to_fixed(0)}</text>
+    <text x="372" y="206" text-anchor="middle">{most.to_fixed(0)}</text>
     <text x="217" y="206" text-anchor="middle">"Races sailed or run"</text>
     for form in fleet.reversed() key form.boat.id {
       x = 62.0 + 310.0 * along(F64(form.turnout), fewest, most)

@@ -39,7 +39,7 @@ pub view Ladder() {
       <div class="headings"><span>"Rank"</span>" "<span>"Total points"</span></div>
       <ol>
         for position, standing in trial.ranked key standing.boat.id {
-          <Rung standing={standing} position={position} most_points={last.points}/>
+          <Rung standing={standing} position={position} most_points={last.points.to_float()}/>
         }
       </ol>
     } else {
@@ -97,7 +97,7 @@ view Rung(standing: Standing, position: Int, most_points: F64) {
         ></span>
       }
     </div>
-    <span class="points">{standing.points.to_fixed(2)}</span>
+    <span class="points">{words.fixed(standing.points)}</span>
   </li>
 }
 

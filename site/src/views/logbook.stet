@@ -56,7 +56,7 @@ pub view Logbook(standing: Standing, on.close) {
     </header>
     <dl class="stats">
       <div><dt>"Rank"</dt><dd>{words.rank(standing.rank)}</dd></div>
-      <div><dt>"Total"</dt><dd>{standing.points.to_fixed(2)}</dd></div>
+      <div><dt>"Total"</dt><dd>{words.fixed(standing.points)}</dd></div>
       <div><dt>"Handicap"</dt><dd>"{standing.boat.handicap}"</dd></div>
     </dl>
     if standing.rank is none {
@@ -96,7 +96,7 @@ view Results(standing: Standing) {
         "points" => <ScoreChip score={row.score}/>
         "weight" => <span class="weight">"×{words.short(row.score.weight)}"</span>
         "cost" => <strong>
-          if row.score.is_discarded { "–" } else { {row.score.cost().to_fixed(2)} }
+          if row.score.is_discarded { "–" } else { {words.fixed(row.score.cost())} }
         </strong>
         else => if not row.score.outcome.is_sailed() {
           <DutyBox row={row} boat_id={standing.boat.id}/>

@@ -12,7 +12,8 @@ import ./cell_text { CellText }
 import ./sails { BoatName }
 import ./words
 
-data Row { proposal: Proposal, verdict: report.Verdict? }
+// `margin` is for sorting.
+data Row { proposal: Proposal, verdict: report.Verdict?, margin: F64? }
 Row is fields.Fields
 
 const columns = [
@@ -20,12 +21,13 @@ const columns = [
   data_table.column("shares", "Shares", width: 132, has_data: false),
   data_table.column("discards", "Discards", width: 72, has_data: false),
   data_table.column("trophy", "Trophy", cell_class: "wrap", has_data: false),
-  data_table.column("verdict.margin", "Margin", width: 104, cell_class: "wrap"),
+  data_table.column("margin", "Margin", width: 104, cell_class: "wrap"),
   data_table.actions_column("Actions", width: 120),
 ]
 
 fn row_for(proposal: Proposal) -> Row {
-  Row { proposal, verdict: report.verdict(report.rank_fleet(club.sheet, proposal.rules)) }
+  verdict = report.verdict(report.rank_fleet(club.sheet, proposal.rules))
+  Row { proposal, verdict, margin: verdict?.margin.to_float() }
 }
 
 pub view Proposals() {
@@ -48,7 +50,7 @@ pub view Proposals() {
           "shares" => <SharesBar rules={row.proposal.rules}/>
           "discards" => <CellText text="{row.proposal.rules.discards}"/>
           "trophy" => <Winners verdict={row.verdict} rules={row.proposal.rules}/>
-          "verdict.margin" => if row.verdict is some(verdict) { <Margin verdict={verdict}/> }
+          "margin" => if row.verdict is some(verdict) { <Margin verdict={verdict}/> }
           else => <Actions proposal={row.proposal}/>
         }
       }

@@ -13,7 +13,7 @@ pub table Look | meaning: Str {
 
 fn look_of(score: Score) -> Look {
   match score.outcome {
-    :finished(_) => if score.points <= 3.0 { :podium } else { :finished }
+    :finished(_) => if score.points.to_float() <= 3.0 { :podium } else { :finished }
     :retired => :retired
     :absent => :absent
     :on_duty => :duty

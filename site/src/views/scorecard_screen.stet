@@ -14,7 +14,8 @@ import ./sails { BoatName }
 import ./score_chip { CompulsoryMark, ScoreChip, ScoreKey }
 import ./words
 
-data Row { standing: Standing }
+// `total` is for sorting.
+data Row { standing: Standing, total: F64 }
 Row is fields.Fields
 
 // This many fit across upright A4.
@@ -24,7 +25,7 @@ const races_per_block = 10
 fn columns(from: Size, to: Size) -> List<data_table.Column> {
   var all: List<data_table.Column> = [
     data_table.column("standing.boat.name", "Boat", width: 180),
-    data_table.column("standing.points", "Total", width: 88),
+    data_table.column("total", "Total", width: 88),
   ]
 
   for at in from..to {
@@ -36,7 +37,7 @@ fn columns(from: Size, to: Size) -> List<data_table.Column> {
 }
 
 pub view ScorecardScreen() {
-  live rows = trial.ranked.map(standing => Row { standing })
+  live rows = trial.ranked.map(standing => Row { standing, total: standing.points.to_float() })
   live table = data_table.table(
     @rows,
     row => "{row.standing.boat.id}",
@@ -118,8 +119,8 @@ view Cell(standing: Standing, field: Str) {
       <span class="rank">{words.rank(standing.rank)}</span>
       <BoatName boat={standing.boat}/>
     </div>
-  } else if field == "standing.points" {
-    <strong>{standing.points.to_fixed(2)}</strong>
+  } else if field == "total" {
+    <strong>{words.fixed(standing.points)}</strong>
   } else if field.to_int() is some(at) and standing.scores.get(at) is some(score) {
     <ScoreChip score={score}/>
   }
@@ -135,7 +136,7 @@ fn download() {
       words.rank(line.rank),
       line.boat.name,
       line.boat.sailor,
-      line.points.to_fixed(2),
+      words.fixed(line.points),
     ]
     sheet.write_row(cells + line.scores.map(score_chip.written))
   }

@@ -86,7 +86,7 @@ fn describe_weight(kind: Kind) -> Text {
   count = club.sheet.races.count(race => race.kind == kind)
   if count == 0 { return "None sailed, so this share is left out" }
   score = trial.ranked.first()?.scores.first_where(it => it.kind == kind)
-  "{count} sailed, each counting ×{words.short(score?.weight else 0.0)}"
+  "{count} sailed, each counting ×{score.map(it => words.short(it.weight)) else "0"}"
 }
 
 view DiscardSlider() {

@@ -1,24 +1,25 @@
 // How the page writes points, places and names.
 import unicode
 import ../rules/debate { Form }
+import ../rules/figure { Figure, Gap, Hundredths }
 import ../rules/places { AbsenceCost, WinScore }
 import ../rules/race { Boat }
 import ../rules/report { Standing }
 import ../rules/season { Rules }
 import ../rules/shares { Shares }
 
+pub fn fixed(number: Figure) -> Text { number.rounded().text() }
+
 // Leaves off the zeros after the point, as in 3, 2.5 and 2.33.
-pub fn short(number: F64) -> Text {
-  fixed = number.to_fixed(2)
-  fixed.strip_suffix(".00") else fixed.strip_suffix("0") else fixed
-}
+pub fn short(number: Figure) -> Text { fixed(number).without_trailing_zeros() }
 
 // A win is never shown as a margin of nothing.
-pub fn margin(points: F64) -> Text {
-  match short(points) {
+pub fn margin(points: Gap) -> Text {
+  written = points.rounded().text().without_trailing_zeros()
+  match written {
     "0" => "less than 0.01 points"
     "1" => "1 point"
-    else => "{short(points)} points"
+    else => "{written} points"
   }
 }
 
@@ -78,7 +79,9 @@ pub fn rules_text(rules: Rules) -> Text {
 }
 
 pub fn form_text(form: Form) -> Text {
-  "{form.boat.name} turned up to {form.turnout.with_noun("race", "races")}, with an average place of {short(form.pace)}."
+  // A pace is one division of exact numbers, so a half prints as one, and from_float goes by that.
+  place = Hundredths.from_float(form.pace, :half_up) else panic("a place is a small number")
+  "{form.boat.name} turned up to {form.turnout.with_noun("race", "races")}, with an average place of {place.text().without_trailing_zeros()}."
 }
 
 // Says what's wrong with the name of a new boat, race or the like, if anything is.
@@ -95,8 +98,13 @@ pub fn form_deed(thing: Str, old_name: Text?, name: Str) -> Text {
   if before == name { edited } else { "{edited}, and naming it “{name}”" }
 }
 
-expect [10.0, 2.5, 7.0 / 3.0].map(short) == ["10", "2.5", "2.33"]
-expect [0.001, 1.0, 1.5].map(margin) == ["less than 0.01 points", "1 point", "1.5 points"]
+expect [60, 15, 14].map(sixths => short(Figure { numerator: sixths, divisor: 6 }))
+  == ["10", "2.5", "2.33"]
+
+expect [1, 1000, 1500].map(numerator => margin(Gap {
+  high: Figure { numerator, divisor: 1000 },
+  low: Figure { numerator: 0 },
+})) == ["less than 0.01 points", "1 point", "1.5 points"]
 
 test "up to three boats are named, and more are counted" {
   boats = ["Auk", "Brant", "Coot", "Dunlin"].map(name => Boat { id: 0, name, handicap: 1 })
