@@ -1,4 +1,4 @@
-import test_tabs { BrowserTab, css, open_tab }
+import test_tabs { BrowserTab, css, open_blank_tab, open_tab }
 import ../helpers { add_boat, ladder, open_season, save_proposal }
 
 with test_tabs
@@ -34,6 +34,44 @@ test "a boat needs its own name and a sensible handicap" {
 
   add_boat(tab, " Dunlin ", "0.95")
   expect boats(tab) == ["Auk", "Brant", "Coot", "Dunlin"]
+}
+
+test "in any language, a handicap may have a point or a comma, and a refusal says what's wrong" {
+  set_time_limit(3m)
+  tab = open_blank_tab()
+  tab.set_language(each("en-US", "de-DE"))
+  tab.resize(1280, 1400)
+  tab.visit("/")
+  tab.click("Fleet")
+  for (typed, figures) in [
+    ("1.043", "1.043 1:02:35"),
+    ("1,043", "1.043 1:02:35"),
+    ("1.0430", "1.043 1:02:35"),
+    ("0.1", "0.100 0:06:00"),
+    ("5", "5.000 5:00:00"),
+  ] {
+    add_boat(tab, "Boat {typed}", typed)
+    expect tab.count(css("dialog")) == 0
+    expect tab.texts(css("#fleet tr:has([aria-label='Edit Boat {typed}']) td.numeric")).join(" ")
+      == figures
+  }
+
+  for (typed, reason) in [
+    ("1100", "That handicap is outside the range from 0.1 to 5."),
+    ("0.099", "That handicap is outside the range from 0.1 to 5."),
+    ("5.001", "That handicap is outside the range from 0.1 to 5."),
+    ("0.9524", "That handicap needs more than three decimal places. Round it to three."),
+    ("fast", "That handicap isn't a number. Write one such as 0.952."),
+    ("1,0.43", "That handicap isn't a number. Write one such as 0.952."),
+    (" ", "Give the boat a handicap."),
+  ] {
+    add_boat(tab, "Refused", typed)
+    expect tab.texts(css("dialog [role=alert]")) == [reason]
+    expect tab.value("Handicap factor") == typed and tab.value("Name") == "Refused"
+    tab.click("Cancel")
+  }
+
+  expect boats(tab).size == 15
 }
 
 test "removing a boat can be undone, with its results, and redone" {
