@@ -19,7 +19,9 @@ opens on a made-up season, and has no server. It's written in Stet, whose pages 
 - **Races** is where finishes are typed, by the clock or the stopwatch, and races are made compulsory.
   Its list says how many races there are, and marks the open one. It scrolls to that race when it's
   opened or moves, or the list changes size. Times are whole seconds, so 52:10.45 is refused.
-- **Fleet** has the boats and their handicaps.
+- **Fleet** has the boats and their handicaps. In any language, a point or a comma is a handicap's decimal
+  mark. The form says if one isn't a number, is outside 0.1 to 5, or needs more than three decimal places.
+  One with both of the last two faults is refused for its range.
 - **The Season menu** starts your own season, and downloads or opens one as a file. The browser keeps
   one season. Its last 100 changes can be undone, until the page is reloaded or another tab changes it.
 

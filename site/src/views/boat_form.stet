@@ -1,6 +1,6 @@
 // Adds a boat, or changes one.
 import unicode
-import ../rules/handicap { Handicap }
+import ../rules/handicap { Handicap, Refusal, read_handicap }
 import ../rules/race { Boat }
 import ../state/club
 import ./form_dialog { FormDialog }
@@ -9,7 +9,7 @@ import ./words
 pub view BoatForm(original: Boat?, on.close) {
   var name: Text = original?.name else ""
   var sailor: Text = original?.sailor else ""
-  var factor: Handicap? = original?.handicap else 1
+  var factor: Text = original?.handicap.text() else "1.000"
   var problem: Text? = none
 
   fn save() {
@@ -22,8 +22,8 @@ pub view BoatForm(original: Boat?, on.close) {
     others = club.season.boats.filter(boat => boat.id != original?.id)
     @problem = words.name_problem(@name, "boat", taken: others.map(boat => boat.name))
     if @problem is not none { return }
-    valid_factor = @factor else {
-      @problem = "Give the boat a handicap."
+    valid_factor = read_handicap(@factor) catch why {
+      @problem = explain(why)
       return
     }
 
@@ -46,6 +46,13 @@ pub view BoatForm(original: Boat?, on.close) {
       </small>
     </label>
   </FormDialog>
+}
+
+table explain(why: Refusal) -> Str {
+  :blank           => "Give the boat a handicap."
+  :not_a_number    => "That handicap isn't a number. Write one such as 0.952."
+  :out_of_range    => "That handicap is outside the range from 0.1 to 5."
+  :too_many_places => "That handicap needs more than three decimal places. Round it to three."
 }
 
 fn put_boat(original: Boat?, name: Text, sailor: Text, factor: Handicap) -> Bool {
