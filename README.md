@@ -255,7 +255,9 @@ races to qualify that aren't a whole number from 0 up, or repeats an id in one o
 - Where the banner draws each boat, and the places that a boat has gained or lost.
 - That the map tries no division twice, and each boat's average place and turnout, including that what a
   win scores doesn't change its average place.
-- How two shares that had nothing follow a slider, and reading typed times.
+- How two shares that had nothing follow a slider, and reading typed times and handicaps.
+- That no button on Races or Fleet takes a finish without a notice, that each kind of change is named when
+  it's undone or redone, and that drawn swipes leave the rules alone.
 - All that the page draws and does, including which season and rules it hands to the scoring, saving,
   undo, files and two tabs at once. The page tests read its figures back, mostly from a season that's
   worked by hand in site/src/rules/examples.tests. Some compare them with the slow scorer's, for up to
@@ -280,11 +282,23 @@ races. A larger season could run out, if one boat were in many dead heats for fi
 dozens of boats each. Scoring with 0.75 then stops with an error, but the season still opens, and is scored
 as ever with 1 point for a win.
 
-An older version of the page opens a newer file, but ignores the settings that it doesn't have, and drops
-them if it saves.
+A season's file holds its proposals, but not the rules on trial. So it may open elsewhere with another
+winner, unless those rules are saved as a proposal and tried there.
+
+A file's unknown fields are ignored, even one that's only misspelled. So an older version of the page opens
+a newer file, but ignores the settings that it doesn't have, and drops them if it saves.
+
+Two races may share a name.
+
+High-contrast mode hides the stroke through a discard.
+
+A printed logbook may end in blank sheets.
 
 The tests don't split a printout into sheets. That the scorecard's headings are repeated on each, and that
 no row is lost, was tried by hand in PDFs of up to 120 boats.
+
+The tests' swipes don't glide, so that a touch which stops a scroll changes nothing was tried by hand. Touch
+has only been emulated, and not tried on a phone.
 
 That the season outlasts a crash was tried by hand. The tests only check where it's saved.
 
