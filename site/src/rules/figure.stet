@@ -57,12 +57,11 @@ pub fn Gap.rounded(self) -> Hundredths {
   // Over their common divisor, the difference is at least `halves`, and less than one more.
   spec common = @high.divisor * @low.divisor
   spec exact = factor * (@high.numerator * @low.divisor - @low.numerator * @high.divisor)
-  prove exact
-    == (whole_high - whole_low) * common + rest_high * @low.divisor - rest_low * @high.divisor
-  prove 0 <= rest_high * @low.divisor < common and 0 <= rest_low * @high.divisor < common
   prove halves * common <= exact < (halves + 1) * common
+
+  // So it's no more than half a hundredth below the answer, and less than that above it.
   prove (2 * units - 1) * over * common <= halves * common
-  prove (halves + 1) * common <= (2 * units + 1) * over * common
+    and (halves + 1) * common <= (2 * units + 1) * over * common
   Hundredths.units(Int(units))
 }
 
