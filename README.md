@@ -246,9 +246,9 @@ races to qualify that aren't a whole number from 0 up, or repeats an id in one o
 
 - That each figure is shown with the right digits, including the sample's totals and margin in all 231
   divisions in steps of 5%. They're compared with a slow, separate scorer in site/src/rules/pencil.tests,
-  and so are the ranks, the winners and the map. The seasons are drawn with up to nine boats of mixed handicaps, and a
-  test sees that they have ties from rounding, two ties in one race, shared trophies, an NQ boat with the
-  lowest total, three boats sharing a win of 0.75 and the like.
+  and so are the ranks, the winners and the map. The seasons are drawn with up to nine boats of mixed
+  handicaps, and a test sees that they have ties from rounding, two ties in one race, shared trophies, an NQ
+  boat with the lowest total, three boats sharing a win of 0.75 and the like.
 - That what was saved before the settings about turning up, or before the one for a win, opens as it did.
   The sample and its CSVs, as the page wrote them then, are kept in site/src/old_files.
 - That 60 boats in dead heats of every size are scored with 0.75 for a win, and 85 with 1 point.
