@@ -263,7 +263,7 @@ races to qualify that aren't a whole number from 0 up, or repeats an id in one o
   worked by hand in site/src/rules/examples.tests. Some compare them with the slow scorer's, for up to
   60 boats in 60 races.
 - That names are whole and tables fit. The tests measure them at both ends of each layout, from 360 to
-  1920 pixels, so add any new breakpoint to `layout_widths` in site/src/helpers.tests.
+  1920 pixels, so add any new breakpoint to `layout_widths` in site/src/helpers/measuring.tests.
 - That the figures in lists have their labels, at those same widths. A card's labels are drawn by the
   data table's styles and can't be measured, so there the tests check that a figure leaves its label
   room.

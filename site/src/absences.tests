@@ -1,6 +1,7 @@
 // The settings for what an absence costs, and whether it may be discarded.
 import test_tabs { BrowserTab, css, open_tab }
-import ./helpers { add_boat, ladder, margins, open_race, sheet_row, verdict }
+import ./helpers/actions { add_boat, open_race }
+import ./helpers/readings { ladder, margins, sheet_row, verdict }
 
 with test_tabs
 

@@ -1,5 +1,7 @@
 import test_tabs { css, open_blank_tab, open_tab }
-import ./helpers { ladder, layout_widths, open_season }
+import ./helpers/measuring { layout_widths }
+import ./helpers/opening { open_season }
+import ./helpers/readings { ladder }
 
 with test_tabs
 

@@ -1,10 +1,11 @@
 // Wherever boats are listed, each one's whole name can be read. `texts` gives a name even if it's
 // cut off, so these tests measure where it's drawn.
 import test_tabs { BrowserTab, css }
-import ./helpers {
-  drawn_names, is_anything_cut, is_inside, ladder, layout_widths, one_race, open_sample,
-  open_season, readable_names, save_proposal, yacht_names,
-}
+import ./helpers/actions { save_proposal }
+import ./helpers/measuring { is_anything_cut, is_inside, layout_widths, readable_names }
+import ./helpers/opening { open_sample, open_season }
+import ./helpers/readings { ladder }
+import ./helpers/seasons { drawn_names, one_race, yacht_names }
 
 with test_tabs
 

@@ -2,7 +2,7 @@
 // only a page's test runs the rules as JavaScript.
 import random
 import test_tabs { css }
-import ./helpers { open_season }
+import ./helpers/opening { open_season }
 import ./rules/draw
 import ./rules/examples
 import ./rules/pencil

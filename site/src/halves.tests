@@ -2,7 +2,9 @@
 import json
 import random
 import test_tabs { BrowserTab, css, open_tab }
-import ./helpers { ladder, margins, open_race, open_season, save_proposal, verdict }
+import ./helpers/actions { open_race, save_proposal }
+import ./helpers/opening { open_season }
+import ./helpers/readings { ladder, margins, verdict }
 import ./rules/examples { june, rules, three_boats }
 import ./rules/pencil
 import ./rules/race { Race }

@@ -1,9 +1,10 @@
 // Each figure in a list has its label in sight: at the head of its column, or beside or above it
 // once the rows have become cards.
 import test_tabs { BoundingBox, BrowserTab, css, open_tab }
-import ./helpers {
-  is_inside, layout_widths, one_race, open_sample, open_season, readable_names, save_proposal,
-}
+import ./helpers/actions { save_proposal }
+import ./helpers/measuring { is_inside, layout_widths, readable_names }
+import ./helpers/opening { open_sample, open_season }
+import ./helpers/seasons { one_race }
 import ./rules/race { Boat }
 
 with test_tabs

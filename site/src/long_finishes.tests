@@ -2,10 +2,10 @@
 import json
 import random
 import test_tabs { BrowserTab, css, open_tab }
-import ./helpers {
-  drop_file, enter, is_inside, layout_widths, open_frostbite, open_race, open_season, pick,
-  set_start, sheet_row,
-}
+import ./helpers/actions { drop_file, enter, open_race, pick, set_start }
+import ./helpers/measuring { is_inside, layout_widths }
+import ./helpers/opening { open_frostbite, open_season }
+import ./helpers/readings { sheet_row }
 import ./rules/draw
 import ./rules/season { Season }
 

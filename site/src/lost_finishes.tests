@@ -2,7 +2,9 @@
 import json
 import random
 import test_tabs { BrowserTab, css, wait }
-import ./helpers { open_race, open_season, press_keys, saved_season }
+import ./helpers/actions { open_race, press_keys }
+import ./helpers/opening { open_season }
+import ./helpers/readings { saved_season }
 import ./rules/examples { four_races }
 import ./rules/race { Boat }
 import ./rules/season { Season }

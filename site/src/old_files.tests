@@ -2,7 +2,9 @@
 // again from newer code. sample_with_settings.json and sail_to_win.csv are from before a win could
 // score 0.75, and the others from before the settings about turning up.
 import test_tabs { BrowserTab, css, open_tab }
-import ./helpers { drop_file, ladder, margins, open_season, pick }
+import ./helpers/actions { drop_file, pick }
+import ./helpers/opening { open_season }
+import ./helpers/readings { ladder, margins }
 
 with test_tabs
 

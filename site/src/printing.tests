@@ -2,7 +2,10 @@
 import json
 import random
 import test_tabs { BoundingBox, BrowserTab, css, open_tab }
-import ./helpers { is_inside, margins, open_season, with_longest_names }
+import ./helpers/measuring { is_inside }
+import ./helpers/opening { open_season }
+import ./helpers/readings { margins }
+import ./helpers/seasons { with_longest_names }
 import ./rules/draw
 import ./rules/pencil
 import ./sample

@@ -1,7 +1,9 @@
 // The races to qualify, and what the page shows for the boats that fall short.
 import json
 import test_tabs { BrowserTab, css, open_tab }
-import ./helpers { ladder, margins, open_race, open_season, save_proposal, verdict }
+import ./helpers/actions { open_race, save_proposal }
+import ./helpers/opening { open_season }
+import ./helpers/readings { ladder, margins, verdict }
 import ./rules/examples { add_race, four_races, rules, three_boats }
 import ./rules/race { Boat, Entry }
 import ./rules/season { Rules, Season }

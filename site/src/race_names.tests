@@ -2,10 +2,10 @@
 // off, so these tests measure where it's drawn.
 import json
 import test_tabs { BrowserTab, css }
-import ./helpers {
-  is_anything_cut, is_inside, layout_widths, open_race, open_sample, open_season, set_start,
-  with_longest_names,
-}
+import ./helpers/actions { open_race, set_start }
+import ./helpers/measuring { is_anything_cut, is_inside, layout_widths }
+import ./helpers/opening { open_sample, open_season }
+import ./helpers/seasons { with_longest_names }
 import ./rules/race { Boat, Race }
 import ./sample
 

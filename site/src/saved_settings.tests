@@ -1,10 +1,11 @@
 // A proposal keeps its settings, and says those that aren't usual.
 import json
 import test_tabs { BrowserTab, css, open_tab }
-import ./helpers {
-  drop_file, is_anything_cut, is_inside, ladder, layout_widths, open_sample, open_season, pick,
-  readable_names, save_proposal, saved_season, verdict, with_longest_names,
-}
+import ./helpers/actions { drop_file, pick, save_proposal }
+import ./helpers/measuring { is_anything_cut, is_inside, layout_widths, readable_names }
+import ./helpers/opening { open_sample, open_season }
+import ./helpers/readings { ladder, saved_season, verdict }
+import ./helpers/seasons { with_longest_names }
 import ./rules/season { Proposal, Rules }
 import ./sample
 

@@ -2,7 +2,8 @@
 import json
 import random
 import test_tabs { BrowserTab, css, open_tab }
-import ./helpers { open_phone, verdict }
+import ./helpers/opening { open_phone }
+import ./helpers/readings { verdict }
 import ./rules/examples { rules }
 
 with test_tabs

@@ -1,7 +1,9 @@
 // No tab overwrites work that it hasn't seen.
 import json
 import test_tabs { BrowserTab, css, open_tab }
-import ./helpers { enter, open_race, open_season, pick, save_proposal, saved_season }
+import ./helpers/actions { enter, open_race, pick, save_proposal }
+import ./helpers/opening { open_season }
+import ./helpers/readings { saved_season }
 import ./rules/examples { four_races, june }
 import ./rules/race { Boat, Race }
 import ./rules/season { Season }

@@ -1,9 +1,11 @@
 // Nothing is undone or redone out of sight.
 import json
 import test_tabs { BrowserTab, css, wait }
-import ./helpers {
-  enter, is_anything_cut, notices, open_race, open_season, saved_season, with_longest_names,
-}
+import ./helpers/actions { enter, open_race }
+import ./helpers/measuring { is_anything_cut }
+import ./helpers/opening { open_season }
+import ./helpers/readings { notices, saved_season }
+import ./helpers/seasons { with_longest_names }
 import ./rules/examples { four_races }
 import ./rules/season { Season }
 import ./two_tabs { Change, begin }

@@ -1,7 +1,8 @@
 // Nothing that was typed is dropped without a word.
 import json
 import test_tabs { css, wait }
-import ./helpers { add_boat, enter, open_race, open_season, pick, save_proposal }
+import ./helpers/actions { add_boat, enter, open_race, pick, save_proposal }
+import ./helpers/opening { open_season }
 import ./rules/examples { four_races }
 import ./rules/race { Boat }
 import ./rules/season { Season }

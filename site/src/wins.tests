@@ -1,9 +1,9 @@
 // The setting for what a win scores.
 import json
 import test_tabs { BrowserTab, css }
-import ./helpers {
-  drop_file, enter, ladder, open_race, open_season, pick, save_proposal, sheet_row, verdict,
-}
+import ./helpers/actions { drop_file, enter, open_race, pick, save_proposal }
+import ./helpers/opening { open_season }
+import ./helpers/readings { ladder, sheet_row, verdict }
 import ./rules/examples { five_races, rules }
 import ./rules/season { Rules }
 

@@ -1,8 +1,8 @@
 import json
 import test_tabs { BrowserTab, css, open_blank_tab, open_tab }
-import ../helpers {
-  drop_file, enter, notices, open_race, open_season, pick, save_proposal, saved_season, verdict,
-}
+import ../helpers/actions { drop_file, enter, open_race, pick, save_proposal }
+import ../helpers/opening { open_season }
+import ../helpers/readings { notices, saved_season, verdict }
 import ../rules/examples { four_races }
 
 with test_tabs

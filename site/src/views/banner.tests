@@ -1,5 +1,8 @@
 import test_tabs { css, open_tab, wait }
-import ../helpers { is_inside, one_race, open_season, verdict }
+import ../helpers/measuring { is_inside }
+import ../helpers/opening { open_season }
+import ../helpers/readings { verdict }
+import ../helpers/seasons { one_race }
 import ../rules/draw
 import ../rules/examples { add_race, three_boats }
 import ../rules/report

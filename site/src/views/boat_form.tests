@@ -1,6 +1,6 @@
 import random
 import test_tabs { css, open_blank_tab }
-import ../helpers { saved_season }
+import ../helpers/readings { saved_season }
 
 with test_tabs
 

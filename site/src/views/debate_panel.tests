@@ -1,5 +1,6 @@
 import test_tabs { css }
-import ../helpers { open_race, open_season }
+import ../helpers/actions { open_race }
+import ../helpers/opening { open_season }
 
 with test_tabs
 

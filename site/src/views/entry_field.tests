@@ -1,5 +1,6 @@
 import test_tabs { BrowserTab, css, open_blank_tab, open_tab }
-import ../helpers { notices, open_race, press_keys, saved_season, sheet_row, verdict }
+import ../helpers/actions { open_race, press_keys }
+import ../helpers/readings { notices, saved_season, sheet_row, verdict }
 
 with test_tabs
 

@@ -1,7 +1,9 @@
 import test_tabs { BrowserTab, css, open_tab }
-import ../helpers {
-  enter, is_inside, ladder, open_race, open_sample, open_season, set_start, yacht_names,
-}
+import ../helpers/actions { enter, open_race, set_start }
+import ../helpers/measuring { is_inside }
+import ../helpers/opening { open_sample, open_season }
+import ../helpers/readings { ladder }
+import ../helpers/seasons { yacht_names }
 import ../rules/examples { four_races }
 
 with test_tabs

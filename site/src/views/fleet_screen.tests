@@ -1,5 +1,7 @@
 import test_tabs { BrowserTab, css, open_blank_tab, open_tab }
-import ../helpers { add_boat, ladder, open_season, save_proposal }
+import ../helpers/actions { add_boat, save_proposal }
+import ../helpers/opening { open_season }
+import ../helpers/readings { ladder }
 
 with test_tabs
 

@@ -1,6 +1,7 @@
 import json
 import test_tabs { css, open_tab, wait }
-import ../helpers { open_season, save_proposal }
+import ../helpers/actions { save_proposal }
+import ../helpers/opening { open_season }
 import ../rules/examples { four_races, rules }
 import ../rules/race { Boat }
 import ../rules/season { Proposal }

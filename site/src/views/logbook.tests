@@ -1,5 +1,6 @@
 import test_tabs { css }
-import ../helpers { ladder, open_season }
+import ../helpers/opening { open_season }
+import ../helpers/readings { ladder }
 
 with test_tabs
 

@@ -1,5 +1,7 @@
 import test_tabs { css }
-import ../helpers { ladder, open_season, save_proposal }
+import ../helpers/actions { save_proposal }
+import ../helpers/opening { open_season }
+import ../helpers/readings { ladder }
 
 with test_tabs
 

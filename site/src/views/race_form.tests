@@ -2,10 +2,10 @@
 import json
 import random
 import test_tabs { BrowserTab, css, open_tab }
-import ../helpers {
-  add_stopwatch_race, enter, one_race, open_frostbite, open_race, open_season, saved_season,
-  set_start, sheet_row,
-}
+import ../helpers/actions { add_stopwatch_race, enter, open_race, set_start }
+import ../helpers/opening { open_frostbite, open_season }
+import ../helpers/readings { saved_season, sheet_row }
+import ../helpers/seasons { one_race }
 import ../rules/race { Entry, Race, Start }
 import ../rules/season { Season }
 import ../rules/timing

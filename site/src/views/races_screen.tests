@@ -1,5 +1,8 @@
 import test_tabs { BoundingBox, BrowserTab, css, open_tab, wait }
-import ../helpers { is_inside, ladder, layout_widths, open_race, open_season }
+import ../helpers/actions { open_race }
+import ../helpers/measuring { is_inside, layout_widths }
+import ../helpers/opening { open_season }
+import ../helpers/readings { ladder }
 import ../rules/examples { add_race, four_races }
 
 with test_tabs

@@ -1,5 +1,5 @@
 import test_tabs { css }
-import ../helpers { open_season }
+import ../helpers/opening { open_season }
 
 with test_tabs
 

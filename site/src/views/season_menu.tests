@@ -1,6 +1,8 @@
 import json
 import test_tabs { css, open_tab }
-import ../helpers { add_boat, drop_file, ladder, open_season, pick, save_proposal }
+import ../helpers/actions { add_boat, drop_file, pick, save_proposal }
+import ../helpers/opening { open_season }
+import ../helpers/readings { ladder }
 import ../rules/examples { four_races }
 
 with test_tabs

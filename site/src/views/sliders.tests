@@ -1,6 +1,8 @@
 import json
 import test_tabs { BoundingBox, BrowserTab, css, open_tab }
-import ../helpers { is_inside, ladder, layout_widths, open_season }
+import ../helpers/measuring { is_inside, layout_widths }
+import ../helpers/opening { open_season }
+import ../helpers/readings { ladder }
 import ../rules/examples { four_races, three_boats }
 import ../rules/race { Boat }
 import ../sample

@@ -1,5 +1,7 @@
 import test_tabs { css, open_tab }
-import ../helpers { ladder, open_sample, open_season, yacht_names }
+import ../helpers/opening { open_sample, open_season }
+import ../helpers/readings { ladder }
+import ../helpers/seasons { yacht_names }
 import ../rules/examples { add_race, three_boats }
 
 with test_tabs

@@ -1,0 +1,58 @@
+// What people do on the page.
+import test_tabs { BrowserTab, css }
+
+pub fn save_proposal(tab: BrowserTab, name: Str) {
+  tab.click("Save as a proposal")
+  tab.type("Name", name)
+  tab.click("Save")
+}
+
+pub fn add_boat(tab: BrowserTab, name: Str, handicap: Str) {
+  tab.click("Add a boat")
+  tab.type("Name", name)
+  tab.type("Handicap factor", handicap)
+  tab.click("Save")
+}
+
+pub fn open_race(tab: BrowserTab, name: Str) {
+  tab.click("Races")
+  tab.click(css("#calendar .title", text: name))
+}
+
+pub fn enter(tab: BrowserTab, boat: Str, finish: Str) {
+  tab.type("Finish of {boat}", finish)
+  tab.press("enter")
+}
+
+// Types wherever the cursor is.
+pub fn press_keys(tab: BrowserTab, text: Str) {
+  for key in text.chars { tab.press("{key}") }
+}
+
+// Adds a race that has no start, and types each boat's finish.
+pub fn add_stopwatch_race(tab: BrowserTab, name: Str, finishes: [(Text, Text)]) {
+  tab.click("Races")
+  tab.click("Add a race")
+  tab.type("Name", name)
+  tab.click("Save")
+  for (boat, finish) in finishes { enter(tab, boat, finish) }
+}
+
+// Saves the open race's form with this start, and with any answer to its question.
+pub fn set_start(tab: BrowserTab, start: Str, answer: Str? = none) {
+  tab.click("Edit this race")
+  tab.type("Start time", start)
+  if answer is some(label) { tab.click(label) }
+  tab.click("Save")
+}
+
+// Picks an item of the Season menu.
+pub fn pick(tab: BrowserTab, item: Str) {
+  tab.click("Season")
+  tab.click(item)
+}
+
+pub fn drop_file(tab: BrowserTab, text: Str) {
+  tab.add_file("season.json", "application/json", text.bytes)
+  tab.drop_files(css(".drop-zone"), ["season.json"])
+}
