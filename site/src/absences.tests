@@ -1,13 +1,14 @@
 // The settings for what an absence costs, and whether it may be discarded.
-import test_tabs { BrowserTab, css, open_tab }
+import test_tabs { BrowserTab, css }
 import ./helpers/actions { add_boat, open_race }
+import ./helpers/opening { open_page }
 import ./helpers/readings { ladder, margins, sheet_row, verdict }
 
 with test_tabs
 
 test "an absence can cost the starters plus two, and the proposals keep their own cost" {
   set_time_limit(3m)
-  tab = open_tab("/")
+  tab = open_page()
   tab.type("An absence costs", "starters plus two")
   before = ladder(tab)
   expect before[..3] == ["1 Firecrest 63.00", "2 Marigold 64.29", "3 Patience 64.42"]
@@ -29,7 +30,7 @@ test "an absence can cost the starters plus two, and the proposals keep their ow
 }
 
 test "the small print gives the cost of an absence that's on trial" {
-  tab = open_tab("/")
+  tab = open_page()
   costs = ["one more than the size of the fleet", "two more than the number of starters"]
   expect costs.map(it => tab.has_text(css("main"), "Not starting scores {it}")) == [true, false]
   tab.type("An absence costs", "starters plus two")
@@ -43,7 +44,7 @@ fn discarded_races(tab: BrowserTab) -> List<Text> {
 
 test "with absences kept, a boat discards its costliest other results, and fewer if it runs out" {
   set_time_limit(3m)
-  tab = open_tab("/")
+  tab = open_page()
   tab.click("Try Forgive the absences")
   expect tab.has_text(css("main"), "Absences may go too")
   tab.click("Absences may be discarded")

@@ -3,9 +3,10 @@
 import test_tabs { BrowserTab, css }
 import ./helpers/actions { save_proposal }
 import ./helpers/measuring { is_anything_cut, is_inside, layout_widths, readable_names }
-import ./helpers/opening { open_sample, open_season }
+import ./helpers/opening { open_page }
 import ./helpers/readings { ladder }
-import ./helpers/seasons { drawn_names, one_race, yacht_names }
+import ./helpers/seasons { drawn_names, one_race, with_boat_names, yacht_names }
+import ./rules/examples { even_rules }
 
 with test_tabs
 
@@ -15,7 +16,7 @@ fn scorecard(tab: BrowserTab) -> List<Text> {
 
 test "the standings, the proposals and the scorecard give real yachts' names in full" {
   set_time_limit(3m)
-  tab = open_sample(yacht_names)
+  tab = open_page(season: with_boat_names(yacht_names))
   tab.resize(each(1360, 820, 390), 900)
   leaders: List<Text> = [
     "1 Spirit of Adventure 64.42",
@@ -39,11 +40,14 @@ test "names that begin alike can be told apart, and one with no space is whole t
   mark_2 = "Spirit of the Western Approaches Mark II"
   mark_4 = "Spirit of the Western Approaches Mark IV"
   third: Text = each("Midnight Rambler", "W".repeat(40))
-  tab = open_season(season: one_race([
-    (mark_2, :finished(3000)),
-    (mark_4, :finished(3000)),
-    (third, :finished(3300)),
-  ]))
+  tab = open_page(
+    season: one_race([
+      (mark_2, :finished(3000)),
+      (mark_4, :finished(3000)),
+      (third, :finished(3300)),
+    ]),
+    rules: even_rules,
+  )
   tab.resize(each(1360, 360), 900)
   names: List<Text> = [mark_2, mark_4, third]
   ranked: List<Text> = ["1 {mark_2} 1.50", "1 {mark_4} 1.50", "3 {third} 3.00"]
@@ -58,7 +62,7 @@ test "names that begin alike can be told apart, and one with no space is whole t
 }
 
 test "the scorecard's names stay in view while its races scroll" {
-  tab = open_sample(yacht_names)
+  tab = open_page(season: with_boat_names(yacht_names))
   tab.resize(360, 900)
   tab.click("Scorecard")
   expect readable_names(tab, "#scorecard").size == 10
@@ -72,7 +76,7 @@ test "the scorecard's names stay in view while its races scroll" {
 test "no name is cut off or runs over anything, in any layout" {
   set_time_limit(5m)
   names = drawn_names(each("W", "abcdefghijklmnopqrstuvwxyzAMQ"))
-  tab = open_sample(names)
+  tab = open_page(season: with_boat_names(names))
   (screen, list) =
     each(("Trial", "#ladder"), ("Scorecard", "#scorecard"), ("Races", "#race"), ("Fleet", "#fleet"))
   tab.click(screen)
@@ -90,11 +94,10 @@ test "no name is cut off or runs over anything, in any layout" {
 test "nor is one in a shared trophy, a margin, a logbook or a toast" {
   set_time_limit(3m)
   names = drawn_names("W")
-  tab = open_season(season: one_race([
-    (names[0], :finished(1)),
-    (names[1], :finished(1)),
-    (names[2], :retired),
-  ]))
+  tab = open_page(
+    season: one_race([(names[0], :finished(1)), (names[1], :finished(1)), (names[2], :retired)]),
+    rules: even_rules,
+  )
   save_proposal(tab, "Even")
   tab.resize(each(360, 1184), 900)
   expect tab.texts(css("#proposals .winners, .margin small"))
@@ -114,7 +117,7 @@ test "the names on the map are inside it and clear of each other, whatever their
   length = each(8, 16, 24, 40)
 
   // Marigold keeps her name, so there's always one to measure.
-  tab = open_sample(names[..4].map(name => "{name.first_bytes(length)}"))
+  tab = open_page(season: with_boat_names(names[..4].map(name => "{name.first_bytes(length)}")))
   (labels, chart) = (tab.bounding_boxes(css(".owner")), tab.bounding_box(css(".chart")))
   for label in labels {
     expect is_inside(label, chart) and labels.count(other => other.overlaps(label)) == 1
@@ -123,7 +126,7 @@ test "the names on the map are inside it and clear of each other, whatever their
 
 test "on paper, no table squeezes the sample's names onto more than two lines" {
   set_time_limit(3m)
-  tab = open_sample([])
+  tab = open_page()
   tab.click(each("Races", "Scorecard", "Trial", "Fleet"))
   line = tab.bounding_boxes(css("td .boat-name"))[0].height
   tab.set_printing(true)

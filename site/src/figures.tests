@@ -2,9 +2,9 @@
 // only a page's test runs the rules as JavaScript.
 import random
 import test_tabs { css }
-import ./helpers/opening { open_season }
+import ./helpers/opening { open_page }
 import ./rules/draw
-import ./rules/examples
+import ./rules/examples { even_rules }
 import ./rules/pencil
 import ./rules/season { Proposal, Rules, Season }
 import ./views/words
@@ -22,7 +22,7 @@ fn compare_with_pencil(take season: Season, rules: Rules) {
   margin = lines[winners.size].total - lines[0].total
 
   season.put_proposal(Proposal { id: season.unused_id(), name: "Drawn", rules })
-  tab = open_season(season: season)
+  tab = open_page(season: season, rules: even_rules)
   expect tab.texts(css("#proposals .winners")) == [words.names(winners)]
   in_row = tab.texts(css(".margin"))[0]
   expect shows(in_row.cut(' ').0, margin) and in_row.ends_with(" over {words.names(runners_up)}")

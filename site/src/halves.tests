@@ -1,28 +1,21 @@
 // An exact half rounds up, in every figure that's shown to two decimals.
-import json
 import random
-import test_tabs { BrowserTab, css, open_tab }
+import test_tabs { css }
 import ./helpers/actions { open_race, save_proposal }
-import ./helpers/opening { open_season }
+import ./helpers/opening { open_page, store_rules }
 import ./helpers/readings { ladder, margins, verdict }
 import ./rules/examples { june, rules, three_boats }
 import ./rules/pencil
 import ./rules/race { Race }
-import ./rules/season { Rules, Season }
+import ./rules/season { Season }
 import ./rules/shares { Kind }
 import ./sample
 
 with test_tabs
 
-fn open_sample_under(chosen: Rules) -> BrowserTab {
-  tab = open_tab("/")
-  tab.store(:local, "rules", json.encode(chosen))
-  tab
-}
-
 test "a total of 57.025 is 57.03 wherever it's shown, and a margin of 4.525 is 4.53" {
   set_time_limit(3m)
-  tab = open_sample_under(rules(35, 10, 55, discards: 2))
+  tab = open_page(rules: rules(35, 10, 55, discards: 2))
   expect ladder(tab)[..2] == ["1 Marigold 52.50", "2 Jackdaw 57.03"]
   expect verdict(tab) == ["Marigold takes the trophy", "4.53 points ahead of Jackdaw"]
   save_proposal(tab, "Halves")
@@ -46,18 +39,18 @@ test "a total of 57.025 is 57.03 wherever it's shown, and a margin of 4.525 is 4
 test "Black Swan's 67.725 and 75.325 both round up" {
   (chosen, total) =
     each((rules(20, 15, 65, discards: 2), "67.73"), (rules(15, 30, 55, discards: 2), "75.33"))
-  expect ladder(open_sample_under(chosen)).any(line => line.ends_with(" Black Swan {total}"))
+  expect ladder(open_page(rules: chosen)).any(line => line.ends_with(" Black Swan {total}"))
 }
 
 fn short(figure: F64) -> Text { pencil.written(figure).without_trailing_zeros() }
 
 test "in every division in steps of 5%, the sample's totals and margin are the pencil's" {
   set_time_limit(5m)
-  (tab, season) = (open_tab("/"), sample.gull_reach())
+  (tab, season) = (open_page(), sample.gull_reach())
   for evening in 0..=100 by 5 {
     for weekend in 0..=100 - evening by 5 {
       chosen = rules(evening, weekend, 100 - evening - weekend, discards: 2)
-      tab.store(:local, "rules", json.encode(chosen))
+      store_rules(tab, chosen)
       lines = pencil.standings(season, chosen)
       expect tab.texts(css("#ladder .points")) == lines.map(it => pencil.written(it.total))
       second = lines.first_where(it => it.rank != 1) else panic("the sample has a runner-up")
@@ -89,9 +82,8 @@ test "points, credits, weights, costs and average places are the pencil's, where
   (auk, races) = (season.boats[0], pencil.scored_races(season))
   points = races.map(race => pencil.points(season, chosen, race, auk))
   weights = races.map(race => pencil.weight(races, chosen.shares, race))
-  (average, tab) = (short(points[0]), open_season(season: season))
+  (average, tab) = (short(points[0]), open_page(season: season, rules: chosen))
   tab.resize(1280, 3000)
-  tab.store(:local, "rules", json.encode(chosen))
   expect tab.is_visible("10 sailed, each counting ×{short(weights[0])}")
 
   tab.click("Open Auk's season")
@@ -113,7 +105,7 @@ test "points, credits, weights, costs and average places are the pencil's, where
 
 test "totals and margins still sort by their size, and not as text" {
   set_time_limit(3m)
-  tab = open_tab("/")
+  tab = open_page()
   tab.click("Margin")
   expect margins(tab) == ["3.17", "4.86", "5.51", "12.29"]
   tab.click("Scorecard")

@@ -1,10 +1,11 @@
 // Each figure in a list has its label in sight: at the head of its column, or beside or above it
 // once the rows have become cards.
-import test_tabs { BoundingBox, BrowserTab, css, open_tab }
+import test_tabs { BoundingBox, BrowserTab, css }
 import ./helpers/actions { save_proposal }
 import ./helpers/measuring { is_inside, layout_widths, readable_names }
-import ./helpers/opening { open_sample, open_season }
-import ./helpers/seasons { one_race }
+import ./helpers/opening { Device, open_four_races, open_page, phone }
+import ./helpers/seasons { one_race, with_boat_names }
+import ./rules/examples { even_rules }
 import ./rules/race { Boat }
 
 with test_tabs
@@ -58,7 +59,7 @@ fn proposal(tab: BrowserTab, name: Str) -> List<Text> {
 
 test "a race's sheet labels a boat's times, handicap and points" {
   set_time_limit(3m)
-  tab = open_tab("/")
+  tab = open_page()
   tab.click("Races")
   for width in [360, 390, 768, 769, 1360] {
     tab.resize(width, 900)
@@ -68,7 +69,7 @@ test "a race's sheet labels a boat's times, handicap and points" {
 }
 
 test "a boat that has no time still has the right labels" {
-  tab = open_tab("/")
+  tab = open_page()
   tab.resize(390, 900)
   tab.click("Races")
   expect result_of(tab, "Marigold") == ["Handicap 0.921", "Points Duty, 3.43"]
@@ -76,7 +77,7 @@ test "a boat that has no time still has the right labels" {
 }
 
 test "a race that's opened from the scorecard shows its own figures" {
-  tab = open_tab("/")
+  tab = open_page()
   tab.resize(each(390, 820), 900)
   tab.click("Scorecard")
   tab.click("Commodore's Cup")
@@ -86,7 +87,7 @@ test "a race that's opened from the scorecard shows its own figures" {
 
 test "a proposal labels its shares, discards, trophy and margin" {
   set_time_limit(3m)
-  tab = open_tab("/")
+  tab = open_page()
   for width in [360, 390, 768, 769, 1360] {
     tab.resize(width, 900)
     expect proposal(tab, "Forgive the absences")
@@ -101,7 +102,7 @@ test "long names are whole on a phone, and cover no label" {
   var season = one_race([(mark_2, :finished(3600)), (mark_4, :finished(3000))])
   season.put_boat(Boat { ..season.boats[0], handicap: 0.9 })
   season.put_boat(Boat { ..season.boats[1], handicap: 1.1 })
-  tab = open_season(season: season)
+  tab = open_page(season: season, rules: even_rules)
   tab.resize(360, 900)
   tables = css("html, :has(> table), td, td *")
 
@@ -117,9 +118,9 @@ test "long names are whole on a phone, and cover no label" {
 
 test "every figure in every table has its label in sight, in any layout" {
   set_time_limit(10m)
-  tab = open_sample(
-    ["W".repeat(40), "Spirit of the Western Approaches Mark II"],
-    has_touch_screen: each(false, true),
+  tab = open_page(
+    season: with_boat_names(["W".repeat(40), "Spirit of the Western Approaches Mark II"]),
+    device: Device { has_touch_screen: each(false, true) },
   )
   (button, list) = each(
     ("Trial", "main"),
@@ -141,7 +142,7 @@ test "every figure in every table has its label in sight, in any layout" {
 
 test "the standings and the map's legend, which aren't tables, say what their figures are too" {
   set_time_limit(3m)
-  tab = open_tab("/")
+  tab = open_page()
   for width in layout_widths {
     tab.resize(width, 3000)
     expect tab.is_visible("Each boat's part of the map")
@@ -155,7 +156,7 @@ test "the standings and the map's legend, which aren't tables, say what their fi
 
 test "whatever a resting mouse is told, the keyboard can find too" {
   set_time_limit(3m)
-  tab = open_season()
+  tab = open_four_races()
   tab.type("Evening races", "80")
   save_proposal(tab, "Midweek")
 

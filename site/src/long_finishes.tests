@@ -1,10 +1,10 @@
 // No finish of 12 hours or more counts toward the trophy without the page saying so.
 import json
 import random
-import test_tabs { BrowserTab, css, open_tab }
-import ./helpers/actions { drop_file, enter, open_race, pick, set_start }
+import test_tabs { BrowserTab, css }
+import ./helpers/actions { add_frostbite, drop_file, enter, open_race, pick, set_start }
 import ./helpers/measuring { is_inside, layout_widths }
-import ./helpers/opening { open_frostbite, open_season }
+import ./helpers/opening { open_four_races, open_page, store_season }
 import ./helpers/readings { sheet_row }
 import ./rules/draw
 import ./rules/season { Season }
@@ -34,7 +34,7 @@ fn noted_races(tab: BrowserTab) -> List<Text> {
 
 test "a stopwatch's time that's typed as a clock time is scored, but is marked until it's mended" {
   set_time_limit(3m)
-  tab = open_tab("/")
+  tab = open_page()
   open_race(tab, "Wednesday 1")
   enter(tab, "Firecrest", "52:45")
   expect sheet_row(tab, "Firecrest") == ["52:45:00", "34:15:00", "35:41:19", "7"]
@@ -54,7 +54,7 @@ test "a stopwatch's time that's typed as a clock time is scored, but is marked u
 
 test "the mark can be read in any layout, and outlasts a reload and a file" {
   set_time_limit(3m)
-  tab = open_tab("/")
+  tab = open_page()
   open_race(tab, "Wednesday 1")
   enter(tab, "Firecrest", "52:45")
   for width in layout_widths[..] + [820, 1360] {
@@ -81,7 +81,7 @@ test "the mark can be read in any layout, and outlasts a reload and a file" {
 
 test "the mark begins at 12 hours elapsed, by the clock or the stopwatch" {
   set_time_limit(3m)
-  tab = open_tab("/")
+  tab = open_page()
   expect noted_races(tab) == []
   open_race(tab, "Wednesday 1")
   enter(tab, "Firecrest", "30:29:59")
@@ -96,7 +96,8 @@ test "the mark begins at 12 hours elapsed, by the clock or the stopwatch" {
 
 test "clock times with no start are marked until it's given, and again if that's undone" {
   set_time_limit(3m)
-  tab = open_frostbite()
+  tab = open_page()
+  add_frostbite(tab)
   finishers: List<Text> = ["Firecrest", "Patience", "Tern Again"]
   expect finishers.map(boat => sheet_row(tab, boat)[3]) == ["3", "2", "1"]
   expect marked_boats(tab) == finishers and noted_races(tab) == ["Frostbite"]
@@ -125,14 +126,14 @@ type Arrival = other_tab | reload | file
 
 test "however a season arrives, just its finishes of 12 hours or more are marked, and their races named" {
   set_time_limit(5m)
-  (tab, arrival) = (open_season(), each(Arrival.all))
+  (tab, arrival) = (open_four_races(), each(Arrival.all))
   for seed in 0..3 {
     season = drawn_season(3 * Int(arrival) + seed)
     if arrival is :file {
       pick(tab, "Open a season's file…")
       drop_file(tab, json.encode(season))
     } else {
-      tab.store(:unsent, "season", json.encode(season))
+      store_season(tab, season)
       if arrival is :reload { tab.reload() }
     }
 
@@ -157,7 +158,7 @@ test "however a season arrives, just its finishes of 12 hours or more are marked
 
 test "a press on a lower row's button isn't lost when the mark moves it from under the pointer" {
   set_time_limit(3m)
-  tab = open_tab("/")
+  tab = open_page()
   tab.resize(1360, 900)
   tab.click("Races")
   tab.type("Finish of Firecrest", "31:00:00")

@@ -1,11 +1,10 @@
 // No finish is lost to a slip of the hand, and no button takes one away without a notice.
-import json
 import random
 import test_tabs { BrowserTab, css, wait }
 import ./helpers/actions { open_race, press_keys }
-import ./helpers/opening { open_season }
+import ./helpers/opening { open_four_races, open_page, store_season }
 import ./helpers/readings { saved_season }
-import ./rules/examples { four_races }
+import ./rules/examples { even_rules, four_races }
 import ./rules/race { Boat }
 import ./rules/season { Season }
 
@@ -15,7 +14,7 @@ test "whatever keys move round the sheet, each time goes to its own boat, and no
   set_time_limit(5m)
   seed = each(0..4)
   var rng = random.new(seed), expected = four_races(), at = 0
-  tab = open_season()
+  tab = open_four_races()
   tab.resize([390, 1360][seed % 2], 900)
   tab.click("Races")
   tab.focus("Finish of Auk")
@@ -43,7 +42,7 @@ test "Tab goes through a long sheet in its order, and out at either end, and cha
     season.put_boat(Boat { id, name: "Boat {id}", handicap: 1, color: id })
   }
 
-  tab = open_season(season: season)
+  tab = open_page(season: season, rules: even_rules)
   tab.click("Races")
   tab.click("Boat")
   names = season.boats.map(boat => boat.name).sorted()
@@ -75,7 +74,7 @@ fn count_finishes(season: Season) -> Int {
 
 fn start_over(tab: BrowserTab, screen: Str) {
   tab.press("escape")
-  tab.store(:unsent, "season", json.encode(four_races()))
+  store_season(tab, four_races())
   if screen == "Races" { open_race(tab, "Race 1") } else { tab.click(screen) }
 }
 
@@ -83,7 +82,7 @@ type Press = click | double_click | tap
 
 test "any button that takes a finish away says so, and its notice's Undo brings it back" {
   set_time_limit(10m)
-  (tab, screen, press) = (open_season(), each("Races", "Fleet"), each(Press.all))
+  (tab, screen, press) = (open_four_races(), each("Races", "Fleet"), each(Press.all))
   tab.click(screen)
   var takers = 0
   for button in buttons(tab) {
@@ -107,7 +106,7 @@ test "any button that takes a finish away says so, and its notice's Undo brings 
 
 test "a press that slides off any button leaves the season as it was" {
   set_time_limit(5m)
-  (tab, screen) = (open_season(), each("Races", "Fleet"))
+  (tab, screen) = (open_four_races(), each("Races", "Fleet"))
   tab.click(screen)
   expect buttons(tab).size > 10
   for button in buttons(tab) {

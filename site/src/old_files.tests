@@ -1,9 +1,9 @@
 // The files in old_files/ were downloaded from earlier versions of the page, so never write them
 // again from newer code. sample_with_settings.json and sail_to_win.csv are from before a win could
 // score 0.75, and the others from before the settings about turning up.
-import test_tabs { BrowserTab, css, open_tab }
+import test_tabs { BrowserTab, css }
 import ./helpers/actions { drop_file, pick }
-import ./helpers/opening { open_season }
+import ./helpers/opening { open_four_races, open_page }
 import ./helpers/readings { ladder, margins }
 
 with test_tabs
@@ -19,8 +19,7 @@ const scorecards: List<(Text, Text)> = [
   ("Regatta showdown", "regatta_showdown.csv"),
 ]
 
-fn open_old_season(text: Str, is_from_file: Bool) -> BrowserTab {
-  tab = open_season()
+fn load_old_season(tab: BrowserTab, text: Str, is_from_file: Bool) {
   if is_from_file {
     pick(tab, "Open a season's file…")
     drop_file(tab, text)
@@ -28,8 +27,6 @@ fn open_old_season(text: Str, is_from_file: Bool) -> BrowserTab {
     tab.store(:unsent, "season", text)
     tab.reload()
   }
-
-  tab
 }
 
 fn expect_old_scorecard(tab: BrowserTab, proposal: Str, file: Str) {
@@ -43,7 +40,8 @@ fn expect_old_scorecard(tab: BrowserTab, proposal: Str, file: Str) {
 
 test "an old season opens from a file or the browser, with the same margins and scorecards" {
   set_time_limit(3m)
-  tab = open_old_season(old_sample, each(true, false))
+  tab = open_four_races()
+  load_old_season(tab, old_sample, each(true, false))
   expect margins(tab) == ["4.86", "12.29", "5.51", "3.17"]
   for (name, file) in scorecards {
     expect_old_scorecard(tab, name, file)
@@ -53,7 +51,8 @@ test "an old season opens from a file or the browser, with the same margins and 
 
 test "so does one whose proposals have the settings about turning up" {
   set_time_limit(3m)
-  tab = open_old_season(sample_with_settings, each(true, false))
+  tab = open_four_races()
+  load_old_season(tab, sample_with_settings, each(true, false))
   expect margins(tab) == ["4.86", "12.29", "5.51", "3.17", "21.84"]
   expect tab.count(css(".unusual")) == 1
   for (name, file) in scorecards + [("Sail to win", "sail_to_win.csv")] {
@@ -62,7 +61,7 @@ test "so does one whose proposals have the settings about turning up" {
 }
 
 test "old rules on trial keep their shares and discards" {
-  tab = open_tab("/")
+  tab = open_page()
   tab.store(:local, "rules", `{"shares":{"evening":15,"weekend":70,"regatta":15},"discards":2}`)
   tab.reload()
   expect tab.texts(css("#proposals [aria-pressed]")) == ["Try", "Try", "On trial", "Try"]
@@ -71,7 +70,8 @@ test "old rules on trial keep their shares and discards" {
 
 test "old rules on trial keep their settings about turning up, and get 1 point for a win" {
   set_time_limit(3m)
-  tab = open_old_season(sample_with_settings, false)
+  tab = open_four_races()
+  load_old_season(tab, sample_with_settings, false)
   tab.store(
     :local,
     "rules",

@@ -1,12 +1,12 @@
 // All that's printed fits upright A4, since the committee meets over paper.
-import json
 import random
-import test_tabs { BoundingBox, BrowserTab, css, open_tab }
+import test_tabs { BoundingBox, BrowserTab, css }
 import ./helpers/measuring { is_inside }
-import ./helpers/opening { open_season }
+import ./helpers/opening { open_page, store_season }
 import ./helpers/readings { margins }
 import ./helpers/seasons { with_longest_names }
 import ./rules/draw
+import ./rules/examples { even_rules }
 import ./rules/pencil
 import ./sample
 
@@ -53,7 +53,7 @@ fn printed_results(tab: BrowserTab) -> Map<(Text, Text), Text> {
 
 test "the sample's printed scorecard has every result on the paper" {
   set_time_limit(3m)
-  tab = open_tab("/")
+  tab = open_page()
   tab.click("Scorecard")
   print(tab)
   results = printed_results(tab)
@@ -63,7 +63,7 @@ test "the sample's printed scorecard has every result on the paper" {
 
 test "each printed block has the boats in the order that they were sorted into" {
   set_time_limit(3m)
-  tab = open_tab("/")
+  tab = open_page()
   tab.click("Scorecard")
   tab.click("Boat")
   on_screen = tab.texts(css("#scorecard .boat-name"))
@@ -74,7 +74,7 @@ test "each printed block has the boats in the order that they were sorted into" 
 
 test "the sample's printed proposals are on the paper, with their winners and margins" {
   set_time_limit(3m)
-  tab = open_tab("/")
+  tab = open_page()
   print(tab)
   expect fits_paper(tab, "#proposals :is(th, td)")
   expect tab.texts(css("#proposals .winners")) == ["Patience", "Firecrest", "Long Shot", "Jackdaw"]
@@ -86,7 +86,7 @@ test "a season of any size has each result printed once, under its race and besi
   (boats, races) = each((3, 1), (3, 10), (3, 11), (30, 40), (120, 2))
   var rng = random.new(1)
   season = draw.season_of_size(edit rng, boats, races)
-  tab = open_season(season: season)
+  tab = open_page(season: season, rules: even_rules)
   tab.click("Scorecard")
   print(tab)
   (results, scored) = (printed_results(tab), pencil.scored_races(season))
@@ -101,13 +101,13 @@ test "a season of any size has each result printed once, under its race and besi
 
 test "the printed blocks follow a season that shrinks and grows while its scorecard is open" {
   set_time_limit(3m)
-  tab = open_tab("/")
+  tab = open_page()
   tab.click("Scorecard")
   print(tab)
   var rng = random.new(1)
   for (boats, races) in [(4, 3), (0, 0), (12, 25), (5, 11)] {
     season = draw.season_of_size(edit rng, boats, races)
-    tab.store(:unsent, "season", json.encode(season))
+    store_season(tab, season)
     expect tab.is_visible("There's nothing to rank yet.") == (boats == 0)
     if boats > 0 {
       expect printed_results(tab).size == boats * pencil.scored_races(season).size
@@ -118,7 +118,7 @@ test "the printed blocks follow a season that shrinks and grows while its scorec
 test "whatever is printed is whole and on the paper, with short names or the longest" {
   set_time_limit(5m)
   season = if each(false, true) { with_longest_names("W") } else { sample.gull_reach() }
-  tab = open_season(season: season)
+  tab = open_page(season: season, rules: even_rules)
   screen = each("Trial", "Scorecard", "Races", "Fleet", "Open {season.boats[0].name}'s season")
   tab.click(screen)
   print(tab)
@@ -129,7 +129,7 @@ test "whatever is printed is whole and on the paper, with short names or the lon
 
 test "on paper the banner stays above the settings, wherever the page was scrolled to" {
   set_time_limit(3m)
-  tab = open_tab("/")
+  tab = open_page()
   tab.resize(718, 600)
   tab.focus("A win scores")
   (banner, sliders) = (css(".banner"), css("#sliders"))

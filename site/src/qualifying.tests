@@ -1,20 +1,17 @@
 // The races to qualify, and what the page shows for the boats that fall short.
-import json
-import test_tabs { BrowserTab, css, open_tab }
+import test_tabs { BrowserTab, css }
 import ./helpers/actions { open_race, save_proposal }
-import ./helpers/opening { open_season }
+import ./helpers/opening { open_page, store_rules, store_season }
 import ./helpers/readings { ladder, margins, verdict }
-import ./rules/examples { add_race, four_races, rules, three_boats }
+import ./rules/examples { add_race, even_rules, four_races, rules, three_boats }
 import ./rules/race { Boat, Entry }
 import ./rules/season { Rules, Season }
 
 with test_tabs
 
-fn forgive_but_need(races: Int) -> BrowserTab {
-  tab = open_tab("/")
+fn forgive_but_need(tab: BrowserTab, races: Int) {
   tab.click("Try Forgive the absences")
   tab.type("Races to qualify", "{races}")
-  tab
 }
 
 fn shortfalls(tab: BrowserTab) -> List<Text> { tab.texts(css("#ladder .shortfall")) }
@@ -27,7 +24,8 @@ const with_sixteen: List<Text> = [
 
 test "the standings, the scorecard and the CSV list the NQ boats last, by their totals" {
   set_time_limit(3m)
-  tab = forgive_but_need(16)
+  tab = open_page()
+  forgive_but_need(tab, 16)
   expect verdict(tab) == ["Marigold takes the trophy", "1.14 points ahead of Patience"]
   expect ladder(tab) == with_sixteen
   expect shortfalls(tab) == [15, 15, 12, 14].map(races => "{races} of 16 to qualify")
@@ -54,7 +52,8 @@ test "the standings, the scorecard and the CSV list the NQ boats last, by their 
 
 test "the arrows, the pairs, the map and the strip follow the races to qualify, but no proposal does" {
   set_time_limit(3m)
-  tab = forgive_but_need(16)
+  tab = open_page()
+  forgive_but_need(tab, 16)
   expect tab.texts(css(".movement")) == ["▲1", "▼1", "▲1", "▲2", "▲2", "▲2", "", "", "", ""]
   expect tab.texts(css(".tug > span")) == ["10 for speed", "1 level", "17 for turning up"]
   expect tab.texts(css(".dot text")) == ["NQ", "NQ", "NQ", "NQ", "6", "5", "4", "3", "2", "1"]
@@ -83,7 +82,8 @@ test "the arrows, the pairs, the map and the strip follow the races to qualify, 
 
 test "a duty counts toward qualifying until it's turned off, and gets its average either way" {
   set_time_limit(3m)
-  tab = forgive_but_need(16)
+  tab = open_page()
+  forgive_but_need(tab, 16)
   tab.click("Open Firecrest's season")
   expect tab.texts(css(".logbook .alert")) == ["Not qualified, with 15 of 16 to qualify."]
   tab.click("Ran Wednesday 2")
@@ -107,7 +107,8 @@ test "a duty counts toward qualifying until it's turned off, and gets its averag
 
 test "there may be no qualifier, or just one, which wins with no margin" {
   set_time_limit(3m)
-  tab = forgive_but_need(20)
+  tab = open_page()
+  forgive_but_need(tab, 20)
   tab.click("Duties count toward qualifying")
   save_proposal(tab, "Every race")
   expect verdict(tab) == ["No boat qualifies", "A boat needs 20 races to qualify."]
@@ -143,7 +144,7 @@ fn four_birds() -> Season {
 
 test "qualifiers can share the trophy, and the number stays as set when the season shrinks" {
   set_time_limit(3m)
-  tab = open_season(season: four_birds())
+  tab = open_page(season: four_birds(), rules: even_rules)
   expect tab.attribute("Races to qualify", "max") == "3"
   tab.type("Discards per boat", "1")
   tab.type("Races to qualify", "2")
@@ -163,20 +164,21 @@ test "qualifiers can share the trophy, and the number stays as set when the seas
 
 test "a number that's too high for the season is kept until its slider moves back within it" {
   set_time_limit(3m)
-  tab = forgive_but_need(16)
-  tab.store(:unsent, "season", json.encode(three_boats()))
+  tab = open_page()
+  forgive_but_need(tab, 16)
+  store_season(tab, three_boats())
   expect verdict(tab)[0] == "The trophy is still on the shelf"
-  tab.store(:unsent, "season", json.encode(four_races()))
+  store_season(tab, four_races())
   expect tab.value("Races to qualify") == "16" and verdict(tab)[0] == "No boat qualifies"
   tab.press_in("Races to qualify", "left")
   expect tab.value("Races to qualify") == "4" and ladder(tab)[0].starts_with("1 Brant ")
-  tab.store(:local, "rules", json.encode(Rules { ..rules(50, 25, 25), races_to_qualify: 9 }))
+  store_rules(tab, Rules { ..rules(50, 25, 25), races_to_qualify: 9 })
   expect tab.value("Races to qualify") == "9"
 }
 
 test "races that have no weight still count toward qualifying" {
   set_time_limit(3m)
-  tab = open_tab("/")
+  tab = open_page()
   tab.type("Evening races", "0")
   tab.type("Regatta races", "50")
   tab.type("Races to qualify", "16")

@@ -1,11 +1,11 @@
 // Wherever a race's or a sailor's name is shown, it's whole. `texts` gives a name even if it's cut
 // off, so these tests measure where it's drawn.
-import json
 import test_tabs { BrowserTab, css }
 import ./helpers/actions { open_race, set_start }
 import ./helpers/measuring { is_anything_cut, is_inside, layout_widths }
-import ./helpers/opening { open_sample, open_season }
+import ./helpers/opening { Device, open_page }
 import ./helpers/seasons { with_longest_names }
+import ./rules/examples { even_rules }
 import ./rules/race { Boat, Race }
 import ./sample
 
@@ -65,8 +65,7 @@ test "races whose names begin alike can be told apart, and a sailor's long name 
 
   // The phone has a touch screen, which gets larger text and buttons.
   width = each(1360, 820, 360)
-  tab = open_sample([], has_touch_screen: width == 360)
-  tab.store(:unsent, "season", json.encode(season))
+  tab = open_page(season: season, device: Device { has_touch_screen: width == 360 })
   tab.resize(width, 900)
 
   tab.click("Scorecard")
@@ -90,7 +89,7 @@ test "no race's or sailor's name is cut off or covers anything, in any place or 
   set_time_limit(5m)
   season = with_longest_names(each("W", "abcdefghijklmnopqrstuvwxyzAMQ"))
   (names, sailors) = (season.races.map(it => it.name), season.boats.map(it => it.sailor))
-  (tab, place) = (open_season(season: season), each(Place.all))
+  (tab, place) = (open_page(season: season, rules: even_rules), each(Place.all))
   tab.click(match place {
     :trial => "Trial"
     :scorecard => "Scorecard"
@@ -115,7 +114,7 @@ test "no race's or sailor's name is cut off or covers anything, in any place or 
 test "nor is one in a form's refusal or a toast" {
   set_time_limit(3m)
   season = with_longest_names("W")
-  tab = open_season(season: season)
+  tab = open_page(season: season, rules: even_rules)
   tab.resize(360, 900)
   tab.click("Races")
   set_start(tab, "")

@@ -1,9 +1,9 @@
 // A proposal keeps its settings, and says those that aren't usual.
 import json
-import test_tabs { BrowserTab, css, open_tab }
+import test_tabs { BrowserTab, css }
 import ./helpers/actions { drop_file, pick, save_proposal }
 import ./helpers/measuring { is_anything_cut, is_inside, layout_widths, readable_names }
-import ./helpers/opening { open_sample, open_season }
+import ./helpers/opening { Device, open_four_races, open_page }
 import ./helpers/readings { ladder, saved_season, verdict }
 import ./helpers/seasons { with_longest_names }
 import ./rules/season { Proposal, Rules }
@@ -48,7 +48,7 @@ fn expect_sail_to_win(tab: BrowserTab) {
 
 test "a proposal keeps the settings about turning up, through other trials, a reload and a file" {
   set_time_limit(3m)
-  tab = open_tab("/")
+  tab = open_page()
   tab.click("Try Regatta showdown")
   for at in 0..4 { change_setting(tab, at) }
   save_proposal(tab, "Sail to win")
@@ -78,7 +78,7 @@ test "a proposal keeps the settings about turning up, through other trials, a re
 
 test "any one unusual setting takes a proposal off trial, and is the only one that's put in words" {
   set_time_limit(3m)
-  tab = open_tab("/")
+  tab = open_page()
   usual = "50% evenings, 30% weekends and 20% regatta, with 2 discards."
   for at, sentence in sentences {
     tab.click("Try This year's rules")
@@ -128,9 +128,7 @@ test "the settings' words and the NQ boats are whole and clear, in any layout an
     rules: Rules { ..rules, races_to_qualify: 20 },
   })
 
-  tab = open_sample([], has_touch_screen: is_hard)
-  tab.store(:unsent, "season", json.encode(season))
-  tab.store(:local, "rules", json.encode(rules))
+  tab = open_page(season: season, rules: rules, device: Device { has_touch_screen: is_hard })
   (screen, words, frame) = each(
     ("Trial", "tr:has([aria-pressed=true]) .unusual", "tr:has([aria-pressed=true]) td:first-child"),
     ("Scorecard", "#scorecard hgroup p", "#scorecard header"),
@@ -153,7 +151,7 @@ test "the settings' words and the NQ boats are whole and clear, in any layout an
 
 test "a file with an impossible setting is refused, and nothing changes" {
   set_time_limit(3m)
-  tab = open_season()
+  tab = open_four_races()
   (before, file) = (saved_season(tab), json.encode(sample.gull_reach()))
   for (setting, usual, impossible) in [
     ("races_to_qualify", "0", "-1"),

@@ -1,8 +1,7 @@
 // Scrolling never changes the rules on trial.
-import json
 import random
-import test_tabs { BrowserTab, css, open_tab }
-import ./helpers/opening { open_phone }
+import test_tabs { BrowserTab, css }
+import ./helpers/opening { open_page, phone, store_rules }
 import ./helpers/readings { verdict }
 import ./rules/examples { rules }
 
@@ -36,7 +35,7 @@ fn swipe(tab: BrowserTab, target: Str, x: F64, y: F64, dx: F64, dy: F64) -> F64 
 
 test "a swipe up from the map or a slider scrolls, and only one from the ring changes the rules" {
   set_time_limit(3m)
-  tab = open_phone()
+  tab = open_page(device: phone)
   for slider in sliders {
     box = tab.bounding_box(slider)
     distance = swipe(tab, slider, box.width * 2.0 / 3.0, box.height / 2.0, 0.0, -200.0)
@@ -56,7 +55,7 @@ test "a swipe up from the map or a slider scrolls, and only one from the ring ch
 
 test "a tap on the map or a slider sets the rules, and so does a sideways drag" {
   set_time_limit(3m)
-  (tab, is_drag) = (open_phone(), each(false, true))
+  (tab, is_drag) = (open_page(device: phone), each(false, true))
   for at, slider in sliders {
     box = tab.bounding_box(slider)
     (middle, y) = (box.width / 2.0, box.height / 2.0)
@@ -85,7 +84,8 @@ type Manner = plain | wavering | two_fingers
 
 test "wherever it begins, a swipe up or down scrolls, and the rules aren't changed even for a moment" {
   set_time_limit(10m)
-  (tab, target) = (open_phone(), each(sliders + [css(".settings"), css("#map"), css("#ladder")]))
+  (tab, target) =
+    (open_page(device: phone), each(sliders + [css(".settings"), css("#map"), css("#ladder")]))
   var rng = random.new(target.size)
   for n in 0..9 {
     bring_into_view(tab, target)
@@ -122,12 +122,12 @@ fn ring_in_panel(tab: BrowserTab) -> (F64, F64) {
 
 test "a drag from within a fingertip of the ring moves it any way, wherever the ring is" {
   set_time_limit(5m)
-  tab = open_phone()
+  tab = open_page(device: phone)
   chosen = each(rules(50, 30, 20), rules(100, 0, 0), rules(0, 100, 0), rules(0, 0, 100))
   for (dx, dy) in [(0.0, 0.0), (24.0, 0.0), (-24.0, 0.0), (0.0, 24.0), (0.0, -24.0)] {
-    tab.store(:local, "rules", json.encode(rules(20, 30, 50)))
+    store_rules(tab, rules(20, 30, 50))
     (goal_x, goal_y) = ring_in_panel(tab)
-    tab.store(:local, "rules", json.encode(chosen))
+    store_rules(tab, chosen)
     expect not tab.overflows_horizontally(css("html"))
     (x, y) = ring_in_panel(tab)
     expect swipe(tab, css("#map"), x + dx, y + dy, goal_x - x - dx, goal_y - y - dy) == 0.0
@@ -137,7 +137,7 @@ test "a drag from within a fingertip of the ring moves it any way, wherever the 
 
 test "the mouse sets a slider as soon as it's pressed, and drags it in any direction" {
   set_time_limit(3m)
-  tab = open_tab("/")
+  tab = open_page()
   box = tab.bounding_box("Evening races")
   tab.point_at("Evening races", 2.0, box.height / 2.0)
   tab.pointer_down()

@@ -1,8 +1,7 @@
 // No tab overwrites work that it hasn't seen.
-import json
-import test_tabs { BrowserTab, css, open_tab }
+import test_tabs { BrowserTab, css }
 import ./helpers/actions { enter, open_race, pick, save_proposal }
-import ./helpers/opening { open_season }
+import ./helpers/opening { open_four_races, open_page, store_season }
 import ./helpers/readings { saved_season }
 import ./rules/examples { four_races, june }
 import ./rules/race { Boat, Race }
@@ -14,12 +13,12 @@ with test_tabs
 fn miss_a_finish(tab: BrowserTab) -> Season {
   var season = saved_season(tab) else panic("a season is saved")
   season.record(season.races[0].id, 2, :finished(1200))
-  tab.store(:unsent, "season", json.encode(season), is_heard: false)
+  store_season(tab, season, is_heard: false)
   season
 }
 
 test "Undo in a tab that was asleep doesn't erase a finish that another tab entered" {
-  tab = open_season()
+  tab = open_four_races()
   open_race(tab, "Race 1")
   enter(tab, "Auk", "49:00")
   theirs = miss_a_finish(tab)
@@ -77,7 +76,7 @@ pub fn begin(tab: BrowserTab, change: Change) {
 
 test "a tab that was asleep catches up and says so, and only then can it change anything" {
   set_time_limit(5m)
-  (tab, change) = (open_season(), each(Change.all))
+  (tab, change) = (open_four_races(), each(Change.all))
   begin(tab, change)
   theirs = miss_a_finish(tab)
   tab.click(change.last_press)
@@ -104,7 +103,7 @@ test "a tab that was asleep catches up and says so, and only then can it change 
 }
 
 test "Enter in a tab that was asleep stays in its field, and a second Enter saves the finish" {
-  tab = open_season()
+  tab = open_four_races()
   open_race(tab, "Race 1")
   var season = miss_a_finish(tab)
   enter(tab, "Auk", "49:00")
@@ -115,7 +114,7 @@ test "Enter in a tab that was asleep stays in its field, and a second Enter save
 }
 
 test "renaming a race doesn't take back the kind that another tab gave it meanwhile" {
-  (first, second) = (open_season(), open_tab("/"))
+  (first, second) = (open_four_races(), open_page())
   for tab in [first, second] {
     open_race(tab, "Race 1")
     tab.click("Edit this race")
@@ -165,12 +164,12 @@ fn meddled(meddling: Meddling) -> Season {
 
 test "an open form saves just its own change, or refuses if another tab has changed what it holds" {
   set_time_limit(5m)
-  (tab, form) = (open_season(), each(Change.edit_race, Change.edit_boat, Change.rename_season))
+  (tab, form) = (open_four_races(), each(Change.edit_race, Change.edit_boat, Change.rename_season))
   for meddling in Meddling.all {
-    tab.store(:unsent, "season", json.encode(four_races()))
+    store_season(tab, four_races())
     begin(tab, form)
     var expected = meddled(meddling)
-    tab.store(:unsent, "season", json.encode(expected))
+    store_season(tab, expected)
     expect tab.value("Name") == "Mine"
     tab.click("Save")
     if meddling.spoils == form {

@@ -1,12 +1,11 @@
 // Nothing is undone or redone out of sight.
-import json
 import test_tabs { BrowserTab, css, wait }
 import ./helpers/actions { enter, open_race }
 import ./helpers/measuring { is_anything_cut }
-import ./helpers/opening { open_season }
+import ./helpers/opening { open_four_races, open_page, phone, store_season }
 import ./helpers/readings { notices, saved_season }
 import ./helpers/seasons { with_longest_names }
-import ./rules/examples { four_races }
+import ./rules/examples { even_rules, four_races }
 import ./rules/season { Season }
 import ./two_tabs { Change, begin }
 
@@ -45,7 +44,7 @@ fn season_in(tab: BrowserTab) -> Season { saved_season(tab) else panic("a season
 
 test "Undo and Redo name all that they change, whatever the change and whichever the screen" {
   set_time_limit(5m)
-  (tab, change) = (open_season(), each(Change.all.filter(it => it is not :undo | :redo)))
+  (tab, change) = (open_four_races(), each(Change.all.filter(it => it is not :undo | :redo)))
   begin(tab, change)
   before = season_in(tab)
   tab.click(change.last_press)
@@ -73,7 +72,7 @@ test "Undo and Redo name all that they change, whatever the change and whichever
 
 test "each step of a longer history has its own notice, which quotes any time that comes or goes" {
   set_time_limit(3m)
-  tab = open_season()
+  tab = open_four_races()
   open_race(tab, "Race 1")
   for (boat, typed) in [("Coot", "20:00"), ("Auk", "RET"), ("Auk", "RET"), ("Brant", "")] {
     enter(tab, boat, typed)
@@ -99,7 +98,7 @@ type Sequel = time_passes | rules_change | same_finish | new_finish | other_tab
 
 test "the offer of Redo lasts just until the season changes" {
   set_time_limit(3m)
-  (tab, sequel) = (open_season(), each(Sequel.all))
+  (tab, sequel) = (open_four_races(), each(Sequel.all))
   open_race(tab, "Race 1")
   enter(tab, "Coot", "20:00")
   tab.click(undo_button)
@@ -111,7 +110,7 @@ test "the offer of Redo lasts just until the season changes" {
     }
     :same_finish => enter(tab, "Auk", "50:00")
     :new_finish => enter(tab, "Auk", "49:00")
-    :other_tab => tab.store(:unsent, "season", json.encode(Season("Theirs")))
+    :other_tab => store_season(tab, Season("Theirs"))
   }
 
   expect tab.is_visible(redo_offer()) == (season_in(tab) == four_races())
@@ -120,7 +119,7 @@ test "the offer of Redo lasts just until the season changes" {
 test "a notice with the longest names fits a phone" {
   set_time_limit(3m)
   season = with_longest_names("W")
-  tab = open_season(season: season)
+  tab = open_page(season: season, rules: even_rules)
   tab.resize(360, 740)
   tab.click("Races")
   enter(tab, season.boats[0].name, "RET")

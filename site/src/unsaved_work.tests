@@ -2,7 +2,7 @@
 import json
 import test_tabs { css, wait }
 import ./helpers/actions { add_boat, enter, open_race, pick, save_proposal }
-import ./helpers/opening { open_season }
+import ./helpers/opening { open_four_races, store_season }
 import ./rules/examples { four_races }
 import ./rules/race { Boat }
 import ./rules/season { Season }
@@ -10,7 +10,7 @@ import ./rules/season { Season }
 with test_tabs
 
 test "a slip in the last finish is reported, even if the secretary goes straight to the standings" {
-  tab = open_season()
+  tab = open_four_races()
   open_race(tab, "Race 1")
   tab.type("Finish of Coot", "20:0")
   tab.click("Trial")
@@ -18,7 +18,7 @@ test "a slip in the last finish is reported, even if the secretary goes straight
 }
 
 test "the browser asks before a reload takes a finish that hasn't been entered" {
-  tab = open_season()
+  tab = open_four_races()
   open_race(tab, "Race 1")
   tab.type("Finish of Coot", "20:00")
   tab.reload()
@@ -40,7 +40,7 @@ table Work       | is_saved: Bool {
 
 test "the browser asks before the page is left just when some work isn't saved" {
   set_time_limit(3m)
-  (tab, work) = (open_season(), each(Work.all))
+  (tab, work) = (open_four_races(), each(Work.all))
   if work is :typed_finish | :slip | :entered_finish | :new_race { tab.click("Races") }
   if work is :new_boat | :added_boat { tab.click("Fleet") }
   match work {
@@ -69,7 +69,7 @@ type Exit = other_screen | other_race | race_deleted | boat_replaced
 
 test "however a finish's field goes, any text in it that wasn't saved is quoted until it's dismissed" {
   set_time_limit(3m)
-  (tab, typed) = (open_season(), each("20:0", "20:00"))
+  (tab, typed) = (open_four_races(), each("20:0", "20:00"))
   open_race(tab, "Race 1")
   enter(tab, "Coot", typed)
   var theirs = four_races()
@@ -83,14 +83,14 @@ test "however a finish's field goes, any text in it that wasn't saved is quoted 
     }
   }
 
-  if theirs != four_races() { tab.store(:unsent, "season", json.encode(theirs)) }
+  if theirs != four_races() { store_season(tab, theirs) }
   wait(20s)
   expect tab.count(css(".toast")) == if typed == "20:0" { 1 } else { 0 }
   expect tab.is_visible("Coot's finish in Race 1, “20:0”, wasn't saved.") == (typed == "20:0")
 }
 
 test "a season that the browser has no room for can still be changed, undone and downloaded" {
-  tab = open_season()
+  tab = open_four_races()
   tab.set_storage_full(true)
   for name in ["First", "Second", "Third"] { save_proposal(tab, name) }
   tab.click("Undo the last change")

@@ -1,21 +1,15 @@
 // The setting for what a win scores.
-import json
 import test_tabs { BrowserTab, css }
 import ./helpers/actions { drop_file, enter, open_race, pick, save_proposal }
-import ./helpers/opening { open_season }
+import ./helpers/opening { open_page }
 import ./helpers/readings { ladder, sheet_row, verdict }
 import ./rules/examples { five_races, rules }
-import ./rules/season { Rules }
 
 with test_tabs
 
 const boats: List<Text> = ["Avocet", "Brent", "Curlew", "Dunlin"]
 
-fn open_five_races(chosen: Rules = rules(50, 30, 20)) -> BrowserTab {
-  tab = open_season(season: five_races())
-  tab.store(:local, "rules", json.encode(chosen))
-  tab
-}
+const no_discards = rules(50, 30, 20)
 
 fn reward_wins(tab: BrowserTab) { tab.type("A win scores", "0.75 points") }
 
@@ -26,7 +20,7 @@ fn sheet_points(tab: BrowserTab) -> List<Text> {
 
 test "a win can score 0.75, and the standings, the map, the strip and the pairs follow" {
   set_time_limit(3m)
-  tab = open_five_races()
+  tab = open_page(season: five_races(), rules: no_discards)
   expect ladder(tab) == ["1 Curlew 11.75", "2 Avocet 12.00", "3 Brent 12.25", "4 Dunlin 14.25"]
   reward_wins(tab)
   expect ladder(tab) == ["1 Avocet 11.31", "2 Curlew 11.56", "3 Brent 11.75", "4 Dunlin 14.25"]
@@ -40,7 +34,7 @@ test "a win can score 0.75, and the standings, the map, the strip and the pairs 
 
 test "the scorecard, the CSV and a race's sheet have the new points" {
   set_time_limit(3m)
-  tab = open_five_races()
+  tab = open_page(season: five_races(), rules: no_discards)
   reward_wins(tab)
   tab.click("Scorecard")
   expect tab.texts(css("#scorecard td :is(.boat-name, .score)"))[..6]
@@ -54,7 +48,7 @@ test "the scorecard, the CSV and a race's sheet have the new points" {
 
 test "a duty's credit follows what a win scores, and an average place doesn't" {
   set_time_limit(3m)
-  tab = open_five_races()
+  tab = open_page(season: five_races(), rules: no_discards)
   for (win, credit) in [("0.75 points", "1.5"), ("1 point", "1.67")] {
     tab.type("A win scores", win)
     expect tab.texts(css("#debate svg > text"))[..2] == ["1.7", "2.5"]
@@ -78,7 +72,7 @@ fn avocets_discards(tab: BrowserTab) -> List<Text> {
 
 test "a win that costs less is kept, and an absence is discarded in its place" {
   set_time_limit(3m)
-  tab = open_five_races(chosen: rules(20, 25, 55, discards: 1))
+  tab = open_page(season: five_races(), rules: rules(20, 25, 55, discards: 1))
   expect verdict(tab)[0] == "Curlew takes the trophy"
   expect avocets_discards(tab) == ["5.92", "Race 5"]
   reward_wins(tab)
@@ -89,7 +83,7 @@ test "a win that costs less is kept, and an absence is discarded in its place" {
 
 test "a race's only finisher scores 0.75" {
   set_time_limit(3m)
-  tab = open_five_races()
+  tab = open_page(season: five_races(), rules: no_discards)
   reward_wins(tab)
   open_race(tab, "Race 5")
   for (boat, finish) in [("Avocet", ""), ("Brent", ""), ("Curlew", "RET")] {
@@ -104,7 +98,7 @@ test "a race's only finisher scores 0.75" {
 
 test "boats tied for first share the 0.75 with the places after it, and keep their average place" {
   set_time_limit(3m)
-  tab = open_five_races()
+  tab = open_page(season: five_races(), rules: no_discards)
   reward_wins(tab)
   open_race(tab, "Race 5")
   enter(tab, "Curlew", "50:00")
@@ -122,7 +116,7 @@ test "boats tied for first share the 0.75 with the places after it, and keep the
 
 test "the same boats qualify whatever a win scores" {
   set_time_limit(3m)
-  tab = open_five_races()
+  tab = open_page(season: five_races(), rules: no_discards)
   tab.type("Races to qualify", "5")
   expect ladder(tab) == ["1 Curlew 11.75", "2 Brent 12.25", "3 Dunlin 14.25", "NQ Avocet 12.00"]
   reward_wins(tab)
@@ -132,7 +126,7 @@ test "the same boats qualify whatever a win scores" {
 
 test "the small print gives the score for a win that's on trial" {
   set_time_limit(3m)
-  tab = open_five_races()
+  tab = open_page(season: five_races(), rules: no_discards)
   said = ["First gets 1 point", "First gets 0.75 points", "tie for first share 0.75 and 2"]
   expect said.map(it => tab.has_text(css("main"), it)) == [true, false, false]
   reward_wins(tab)
@@ -167,7 +161,7 @@ fn try_both_proposals(tab: BrowserTab) {
 
 test "a proposal keeps what a win scores, through other trials, a reload and a file" {
   set_time_limit(3m)
-  tab = open_five_races()
+  tab = open_page(season: five_races(), rules: no_discards)
   save_proposal(tab, "Usual")
   reward_wins(tab)
   save_proposal(tab, "Reward the wins")

@@ -38,6 +38,17 @@ pub fn add_stopwatch_race(tab: BrowserTab, name: Str, finishes: [(Text, Text)]) 
   for (boat, finish) in finishes { enter(tab, boat, finish) }
 }
 
+// Adds a race to the sample, whose clock times are typed before it has its start.
+pub fn add_frostbite(tab: BrowserTab) {
+  add_stopwatch_race(tab, "Frostbite", [
+    ("Firecrest", "19:22:45"),
+    ("Patience", "19:34:28"),
+    ("Tern Again", "19:39:53"),
+    ("Long Shot", "RET"),
+    ("Marigold", "DUTY"),
+  ])
+}
+
 // Saves the open race's form with this start, and with any answer to its question.
 pub fn set_start(tab: BrowserTab, start: Str, answer: Str? = none) {
   tab.click("Edit this race")

@@ -1,51 +1,40 @@
-// Opens the page in a tab.
+// Opens the page in a tab, and hands it what another tab might have saved.
 import json
-import test_tabs { BrowserTab, open_blank_tab, open_tab }
-import ../rules/examples { four_races, rules }
-import ../rules/race { Boat }
-import ../rules/season { Season }
-import ../sample
-import ./actions { add_stopwatch_race }
+import test_tabs { BrowserTab, open_blank_tab }
+import ../rules/examples { even_rules, four_races }
+import ../rules/season { Rules, Season }
 
-// Opens the page on a small season, whose points are set out in rules/examples.tests. With these
-// shares, each of its four races counts once.
-pub fn open_season(season: Season = four_races()) -> BrowserTab {
-  tab = open_tab("/")
-  tab.store(:unsent, "season", json.encode(season))
-  tab.store(:local, "rules", json.encode(rules(50, 25, 25)))
-  tab
+// What has to be set before the page loads. A touch screen gets larger text and buttons.
+pub data Device {
+  has_touch_screen: Bool = false,
+  window: (Int, Int)? = none,
+  language: Text? = none,
 }
 
-// Opens the page on the sample and its usual rules, with these names for its first boats.
-// A touch screen gets larger text and buttons.
-pub fn open_sample(names: [Text], has_touch_screen: Bool = false) -> BrowserTab {
-  var season = sample.gull_reach()
-  for at, name in names { season.put_boat(Boat { ..season.boats[at], name }) }
+pub const phone = Device { has_touch_screen: true, window: (390, 800) }
+
+// Without a season or rules, the tab has those that an earlier tab saved, or else the sample's.
+pub fn open_page(
+  season: Season? = none,
+  rules: Rules? = none,
+  device: Device = Device {},
+) -> BrowserTab {
   tab = open_blank_tab()
-  if has_touch_screen { tab.add_touch_screen() }
+  if device.has_touch_screen { tab.add_touch_screen() }
+  if device.window is some((width, height)) { tab.resize(width, height) }
+  if device.language is some(language) { tab.set_language(language) }
   tab.visit("/")
-  tab.store(:unsent, "season", json.encode(season))
+  if season is some(given) { store_season(tab, given) }
+  if rules is some(given) { store_rules(tab, given) }
   tab
 }
 
-// Opens the sample on a phone.
-pub fn open_phone() -> BrowserTab {
-  tab = open_blank_tab()
-  tab.add_touch_screen()
-  tab.resize(390, 800)
-  tab.visit("/")
-  tab
+// Most tests use this season, whose points are set out in rules/examples.tests.
+pub fn open_four_races() -> BrowserTab { open_page(season: four_races(), rules: even_rules) }
+
+// A tab that doesn't hear of the season is like one that the browser has frozen.
+pub fn store_season(tab: BrowserTab, season: Season, is_heard: Bool = true) {
+  tab.store(:unsent, "season", json.encode(season), is_heard: is_heard)
 }
 
-// Opens the sample, and adds a race whose clock times were typed before it had its start.
-pub fn open_frostbite() -> BrowserTab {
-  tab = open_tab("/")
-  add_stopwatch_race(tab, "Frostbite", [
-    ("Firecrest", "19:22:45"),
-    ("Patience", "19:34:28"),
-    ("Tern Again", "19:39:53"),
-    ("Long Shot", "RET"),
-    ("Marigold", "DUTY"),
-  ])
-  tab
-}
+pub fn store_rules(tab: BrowserTab, rules: Rules) { tab.store(:local, "rules", json.encode(rules)) }

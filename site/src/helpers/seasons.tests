@@ -14,6 +14,13 @@ pub const yacht_names: List<Text> = [
   "Mistress Quickly",
 ]
 
+// The sample, with these names for its first boats.
+pub fn with_boat_names(names: [Text]) -> Season {
+  var season = sample.gull_reach()
+  for at, name in names { season.put_boat(Boat { ..season.boats[at], name }) }
+  season
+}
+
 // Ten names, each with one more space than the one before. The forms allow 40 characters, or 60 for
 // a sailor.
 pub fn drawn_names(letters: Str, length: Int = 40) -> List<Text> {

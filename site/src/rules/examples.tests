@@ -26,6 +26,9 @@ pub fn add_race(edit season: Season, kind: Kind, entries: [Entry], is_compulsory
   for boat_id, entry in entries { season.record(id, boat_id, entry) }
 }
 
+// With these shares, each race of `four_races` counts once.
+pub const even_rules = rules(50, 25, 25)
+
 // The points, worked out by hand:
 //
 //            evening  evening  weekend  regatta (compulsory)

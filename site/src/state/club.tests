@@ -1,7 +1,7 @@
 import json
-import test_tabs { BrowserTab, css, open_blank_tab, open_tab }
+import test_tabs { BrowserTab, css, open_blank_tab }
 import ../helpers/actions { drop_file, enter, open_race, pick, save_proposal }
-import ../helpers/opening { open_season }
+import ../helpers/opening { open_four_races, open_page }
 import ../helpers/readings { notices, saved_season, verdict }
 import ../rules/examples { four_races }
 
@@ -11,7 +11,7 @@ const undo_button = "Undo the last change"
 
 test "the last 100 changes can be undone, until the page is reloaded" {
   set_time_limit(3m)
-  tab = open_season()
+  tab = open_four_races()
   open_race(tab, "Race 1")
   for minutes in 1..=101 {
     tab.type("Finish of Coot", "{minutes}:00")
@@ -29,7 +29,7 @@ test "the last 100 changes can be undone, until the page is reloaded" {
 
 test "Undo leaves the shares, names the finish that it takes back, and offers to redo it" {
   set_time_limit(3m)
-  tab = open_tab("/")
+  tab = open_page()
   open_race(tab, "Wednesday 1")
   enter(tab, "Black Swan", "19:15:00")
   tab.click("Trial")
@@ -48,7 +48,7 @@ test "Undo leaves the shares, names the finish that it takes back, and offers to
 
 test "three Undos in a row each have a notice, and the next finish ends the offer of Redo" {
   set_time_limit(3m)
-  tab = open_tab("/")
+  tab = open_page()
   tab.click("Fleet")
   tab.click("Remove Dabchick")
   open_race(tab, "Spring Cup")
@@ -100,7 +100,7 @@ fn sweep(tab: BrowserTab, chosen: Sweep) {
 
 test "each offer of Undo goes back to just before its own change, and is only made if there was one" {
   set_time_limit(3m)
-  tab = open_season()
+  tab = open_four_races()
   offer = css(".toast button", text: "Undo")
   for chosen in Sweep.all {
     before = saved_season(tab)
@@ -116,12 +116,13 @@ test "each offer of Undo goes back to just before its own change, and is only ma
 
 // Of the browser's areas, only :unsent outlasts a crash.
 test "a change is saved where a crash can't take it back" {
-  tab = open_season()
+  tab = open_four_races()
   save_proposal(tab, "Even")
   expect (tab.stored(:unsent, "season") else "").contains(`"Even"`)
 }
 
 test "a season that an earlier version saved is opened, and goes on from there" {
+  // The season has to be there before the page first loads, which `open_page` can't arrange.
   tab = open_blank_tab()
   tab.store(:local, "season", json.encode(four_races()))
   tab.visit("/")

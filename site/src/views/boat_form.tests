@@ -1,5 +1,6 @@
 import random
-import test_tabs { css, open_blank_tab }
+import test_tabs { css }
+import ../helpers/opening { Device, open_page }
 import ../helpers/readings { saved_season }
 
 with test_tabs
@@ -28,9 +29,7 @@ test "however a number is written, it's saved exactly, or the form says what's w
     ("ja-JP", '０', "．"),
   )
   var rng = random.new(language.bytes.sum(byte => Int(byte)))
-  tab = open_blank_tab()
-  tab.set_language(language)
-  tab.visit("/")
+  tab = open_page(device: Device { language })
   tab.click("Fleet")
   drawn =
     List.filled_by(6, n => rng.below(7000) * 100 + if n % 3 == 0 { rng.below(100) } else { 0 })
@@ -53,9 +52,7 @@ test "however a number is written, it's saved exactly, or the form says what's w
 
 test "a boat's own handicap is saved back unchanged, in any language" {
   set_time_limit(3m)
-  tab = open_blank_tab()
-  tab.set_language(each("en-US", "de-DE"))
-  tab.visit("/")
+  tab = open_page(device: Device { language: each<Text>("en-US", "de-DE") })
   tab.click("Fleet")
   tab.click("Edit Firecrest")
   tab.type("Sailor", "Someone else")

@@ -1,12 +1,12 @@
 import test_tabs { css }
 import ../helpers/actions { open_race }
-import ../helpers/opening { open_season }
+import ../helpers/opening { open_four_races }
 
 with test_tabs
 
 // Brant is the slowest and the only one to turn up to all four, so she's in both duels.
 test "the duels go to whichever boat the rules put ahead" {
-  tab = open_season()
+  tab = open_four_races()
   expect tab.texts(css(".tug > span")) == ["1 for speed", "1 level", "0 for turning up"]
   tab.type("Discards per boat", "1")
   expect tab.texts(css(".tug > span")) == ["1 for speed", "1 for turning up"]
@@ -15,7 +15,7 @@ test "the duels go to whichever boat the rules put ahead" {
 }
 
 test "each dot is placed by its boat's turnout and average place" {
-  tab = open_season()
+  tab = open_four_races()
   places = [1, 2, 3].map(n => tab.attribute(css(".dot:nth-of-type({n})"), "transform") else "")
 
   // Brant averages 2.125, Auk 1.5 and Coot 1.
@@ -24,7 +24,7 @@ test "each dot is placed by its boat's turnout and average place" {
 }
 
 test "a retirement counts as turning up, and says nothing about speed" {
-  tab = open_season()
+  tab = open_four_races()
   open_race(tab, "Race 1")
   tab.click("Retired: Coot")
   tab.click("Trial")

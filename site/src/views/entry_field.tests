@@ -1,5 +1,6 @@
-import test_tabs { BrowserTab, css, open_blank_tab, open_tab }
+import test_tabs { BrowserTab, css }
 import ../helpers/actions { open_race, press_keys }
+import ../helpers/opening { Device, open_page }
 import ../helpers/readings { notices, saved_season, sheet_row, verdict }
 
 with test_tabs
@@ -11,7 +12,7 @@ fn margin(tab: BrowserTab) -> Text {
 
 test "Tab saves a finish and goes to the next boat's, and Shift+Tab to the one before" {
   set_time_limit(3m)
-  tab = open_tab("/")
+  tab = open_page()
   open_race(tab, "Wednesday 1")
   tab.type("Finish of Long Shot", "192500")
   tab.press("tab")
@@ -28,7 +29,7 @@ test "Tab saves a finish and goes to the next boat's, and Shift+Tab to the one b
 
 test "a press that slides off Retired or Duty does nothing" {
   set_time_limit(3m)
-  tab = open_tab("/")
+  tab = open_page()
   open_race(tab, "Wednesday 1")
   tab.point_at(each("Retired: Patience", "Duty: Patience"), 10.0, 10.0)
   tab.pointer_down()
@@ -39,7 +40,7 @@ test "a press that slides off Retired or Duty does nothing" {
 
 test "a click on Retired quotes the finish that it replaces, and offers it back" {
   set_time_limit(3m)
-  tab = open_tab("/")
+  tab = open_page()
   open_race(tab, "Wednesday 1")
   tab.click("Retired: Patience")
   expect sheet_row(tab, "Patience") == ["RET", "Retired, 8"]
@@ -53,7 +54,7 @@ test "a click on Retired quotes the finish that it replaces, and offers it back"
 
 test "a button quotes a finish that has only just been typed, and says nothing if there's none" {
   set_time_limit(3m)
-  tab = open_tab("/")
+  tab = open_page()
   open_race(tab, "Wednesday 1")
   for button in ["Retired: Marigold", "Duty: Dabchick", "Duty: Dabchick"] { tab.click(button) }
   expect notices(tab) == [] and tab.value("Finish of Dabchick") == ""
@@ -67,10 +68,7 @@ test "a button quotes a finish that has only just been typed, and says nothing i
 
 test "a tap counts, and keeps its notice, when the finish that it enters gets a mark" {
   set_time_limit(3m)
-  tab = open_blank_tab()
-  tab.add_touch_screen()
-  tab.resize(each(390, 1360), 900)
-  tab.visit("/")
+  tab = open_page(device: Device { has_touch_screen: true, window: (each(390, 1360), 900) })
   tab.click("Races")
   tab.type("Finish of Firecrest", "31:00:00")
   tab.tap("Retired: Patience")

@@ -1,17 +1,17 @@
-import test_tabs { BrowserTab, css, open_tab }
+import test_tabs { BrowserTab, css }
 import ../helpers/actions { enter, open_race, set_start }
 import ../helpers/measuring { is_inside }
-import ../helpers/opening { open_sample, open_season }
+import ../helpers/opening { open_four_races, open_page }
 import ../helpers/readings { ladder }
-import ../helpers/seasons { yacht_names }
-import ../rules/examples { four_races }
+import ../helpers/seasons { with_boat_names, yacht_names }
+import ../rules/examples { even_rules, four_races }
 
 with test_tabs
 
 fn points(tab: BrowserTab) -> List<Text> { tab.texts(css("#race td strong")) }
 
 test "a finish is corrected and scored at once, and Enter goes on to the next boat" {
-  tab = open_season()
+  tab = open_four_races()
   open_race(tab, "Race 3")
   enter(tab, "Brant", "22640")
   expect tab.value("Finish of Brant") == "2:26:40" and tab.is_focused("Finish of Coot")
@@ -22,7 +22,7 @@ test "a finish is corrected and scored at once, and Enter goes on to the next bo
 }
 
 test "a finish that's left by going to another screen is saved" {
-  tab = open_season()
+  tab = open_four_races()
   open_race(tab, "Race 4")
   tab.type("Finish of Auk", "1:00:00")
   tab.click("Trial")
@@ -30,7 +30,7 @@ test "a finish that's left by going to another screen is saved" {
 }
 
 test "a slip is explained, and changes nothing" {
-  tab = open_season()
+  tab = open_four_races()
   open_race(tab, "Race 1")
   enter(tab, "Auk", "59:7")
   expect tab.texts(css("#race [role=alert]")) == ["Not saved. Write a time such as 52:10."]
@@ -41,7 +41,7 @@ test "a slip is explained, and changes nothing" {
 }
 
 test "a stopwatch's hundredths don't turn the winner's minutes into hours" {
-  tab = open_season()
+  tab = open_four_races()
   open_race(tab, "Race 1")
   enter(tab, "Auk", "50:00.45")
   expect points(tab) == ["1", "2", "Absent, 4"]
@@ -49,7 +49,7 @@ test "a stopwatch's hundredths don't turn the winner's minutes into hours" {
 }
 
 test "a duty earns the average of the sailed races, and a second press takes it back" {
-  tab = open_season()
+  tab = open_four_races()
   open_race(tab, "Race 4")
   tab.click("Duty: Auk")
   tab.click("Retired: Coot")
@@ -61,7 +61,7 @@ test "a duty earns the average of the sailed races, and a second press takes it 
 }
 
 test "a race with a start takes finishes by the clock, which stay put when the start is mended" {
-  tab = open_season()
+  tab = open_four_races()
   open_race(tab, "Race 1")
   set_start(tab, "18:00", answer: "Elapsed times")
   enter(tab, "Coot", "18:30:00")
@@ -79,7 +79,7 @@ test "Enter goes all the way down a fleet that's longer than the window" {
     season.put_boat(Boat { id, name: "Boat {id}", handicap: 1, color: id })
   }
 
-  tab = open_season(season: season)
+  tab = open_page(season: season, rules: even_rules)
   open_race(tab, "Race 1")
   tab.focus("Finish of Auk")
   for _ in 1..season.boats.size { tab.press("enter") }
@@ -87,7 +87,7 @@ test "Enter goes all the way down a fleet that's longer than the window" {
 }
 
 test "a tablet shows each boat's name and its points together" {
-  tab = open_sample(yacht_names)
+  tab = open_page(season: with_boat_names(yacht_names))
   tab.resize(820, 1180)
   open_race(tab, "Wednesday 1")
   expect tab.texts(css("#race .boat-name"))[..5] == yacht_names
@@ -98,7 +98,7 @@ test "a tablet shows each boat's name and its points together" {
 }
 
 test "a race's form keeps what another tab entered while it was open" {
-  (first, second) = (open_season(), open_tab("/"))
+  (first, second) = (open_four_races(), open_page())
   open_race(first, "Race 1")
   open_race(second, "Race 1")
   first.click("Edit this race")

@@ -1,6 +1,6 @@
-import test_tabs { BrowserTab, css, open_blank_tab, open_tab }
+import test_tabs { BrowserTab, css }
 import ../helpers/actions { add_boat, save_proposal }
-import ../helpers/opening { open_season }
+import ../helpers/opening { Device, open_four_races, open_page }
 import ../helpers/readings { ladder }
 
 with test_tabs
@@ -8,7 +8,7 @@ with test_tabs
 fn boats(tab: BrowserTab) -> List<Text> { tab.texts(css("#fleet .boat-name")) }
 
 test "a corrected handicap rescores the standings and the proposals" {
-  tab = open_season()
+  tab = open_four_races()
   save_proposal(tab, "Even")
   tab.click("Fleet")
   tab.click("Edit Coot")
@@ -21,7 +21,7 @@ test "a corrected handicap rescores the standings and the proposals" {
 }
 
 test "a boat needs its own name and a sensible handicap" {
-  tab = open_season()
+  tab = open_four_races()
   tab.click("Fleet")
   for (name, factor) in [
     ("auk", "1"),
@@ -40,10 +40,7 @@ test "a boat needs its own name and a sensible handicap" {
 
 test "in any language, a handicap may have a point or a comma, and a refusal says what's wrong" {
   set_time_limit(3m)
-  tab = open_blank_tab()
-  tab.set_language(each("en-US", "de-DE"))
-  tab.resize(1280, 1400)
-  tab.visit("/")
+  tab = open_page(device: Device { window: (1280, 1400), language: each<Text>("en-US", "de-DE") })
   tab.click("Fleet")
   for (typed, figures) in [
     ("1.043", "1.043 1:02:35"),
@@ -77,7 +74,7 @@ test "in any language, a handicap may have a point or a comma, and a refusal say
 }
 
 test "removing a boat can be undone, with its results, and redone" {
-  tab = open_season()
+  tab = open_four_races()
   tab.click("Fleet")
   tab.click("Remove Coot")
   tab.click("Trial")
@@ -88,7 +85,7 @@ test "removing a boat can be undone, with its results, and redone" {
 }
 
 test "two tabs keep each other's boats, and can't undo them" {
-  (first, second) = (open_season(), open_tab("/"))
+  (first, second) = (open_four_races(), open_page())
   first.click("Fleet")
   second.click("Fleet")
   first.click("Add a boat")
@@ -100,7 +97,7 @@ test "two tabs keep each other's boats, and can't undo them" {
 }
 
 test "a form that was left open doesn't overwrite the boat that another tab put in its place" {
-  (first, second) = (open_season(), open_tab("/"))
+  (first, second) = (open_four_races(), open_page())
   first.click("Fleet")
   second.click("Fleet")
   first.click("Edit Coot")

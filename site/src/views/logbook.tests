@@ -1,11 +1,11 @@
 import test_tabs { css }
-import ../helpers/opening { open_season }
+import ../helpers/opening { open_four_races }
 import ../helpers/readings { ladder }
 
 with test_tabs
 
 test "a boat's logbook shows what each race counts" {
-  tab = open_season()
+  tab = open_four_races()
   tab.type("Evening races", "80")
   tab.type("Discards per boat", "1")
   tab.click("Open Coot's season")
@@ -16,7 +16,7 @@ test "a boat's logbook shows what each race counts" {
 }
 
 test "crediting a missed start can change the winner, and can be taken back" {
-  tab = open_season()
+  tab = open_four_races()
   tab.click("Open Auk's season")
   expect tab.count(css(".logbook input")) == 1
   tab.click("Ran Race 4")
@@ -31,7 +31,7 @@ test "crediting a missed start can change the winner, and can be taken back" {
 }
 
 test "a boat's average place can be found with the keyboard" {
-  tab = open_season()
+  tab = open_four_races()
   tab.press_in("Open Auk's season", "enter")
   expect tab.has_text(css(".logbook"), "with an average place of 1.5")
 }

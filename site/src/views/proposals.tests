@@ -1,12 +1,12 @@
 import test_tabs { css }
 import ../helpers/actions { save_proposal }
-import ../helpers/opening { open_season }
+import ../helpers/opening { open_four_races }
 import ../helpers/readings { ladder }
 
 with test_tabs
 
 test "each saved proposal shows its winner and margin, and can be tried again" {
-  tab = open_season()
+  tab = open_four_races()
   save_proposal(tab, "Even")
   tab.type("Evening races", "80")
   save_proposal(tab, "Midweek")
@@ -20,7 +20,7 @@ test "each saved proposal shows its winner and margin, and can be tried again" {
 }
 
 test "a proposal needs a name of its own" {
-  tab = open_season()
+  tab = open_four_races()
   save_proposal(tab, "Even")
   save_proposal(tab, " EVEN ")
   expect tab.is_visible("Another proposal has that name.")
@@ -32,7 +32,7 @@ test "a proposal needs a name of its own" {
 }
 
 test "a deleted proposal can be brought back, until something else has changed" {
-  tab = open_season()
+  tab = open_four_races()
   undo = css(".toast button", text: "Undo")
   save_proposal(tab, "Even")
   tab.click("Delete Even")
@@ -45,7 +45,7 @@ test "a deleted proposal can be brought back, until something else has changed" 
 }
 
 test "a proposal keeps its own discards when the slider moves on" {
-  tab = open_season()
+  tab = open_four_races()
   tab.type("Discards per boat", "1")
   save_proposal(tab, "One discard")
   tab.type("Discards per boat", "3")

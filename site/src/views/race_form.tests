@@ -1,9 +1,8 @@
 // Giving a race a start keeps every finish as it was meant, or changes nothing at all.
-import json
 import random
-import test_tabs { BrowserTab, css, open_tab }
-import ../helpers/actions { add_stopwatch_race, enter, open_race, set_start }
-import ../helpers/opening { open_frostbite, open_season }
+import test_tabs { BrowserTab, css }
+import ../helpers/actions { add_frostbite, add_stopwatch_race, enter, open_race, set_start }
+import ../helpers/opening { open_four_races, open_page, store_season }
 import ../helpers/readings { saved_season, sheet_row }
 import ../helpers/seasons { one_race }
 import ../rules/race { Entry, Race, Start }
@@ -14,7 +13,8 @@ with test_tabs
 
 test "clock times that were typed before the start read as they did, and one Undo takes it back" {
   set_time_limit(3m)
-  tab = open_frostbite()
+  tab = open_page()
+  add_frostbite(tab)
   before = saved_season(tab)
   set_start(tab, "18:30")
   expect tab.value("Finish of Firecrest") == "19:22:45" and saved_season(tab) == before
@@ -36,7 +36,8 @@ test "clock times that were typed before the start read as they did, and one Und
 
 test "a clock time that wouldn't follow the start refuses the whole edit, and its boat is named" {
   set_time_limit(3m)
-  tab = open_frostbite()
+  tab = open_page()
+  add_frostbite(tab)
   before = saved_season(tab)
   tab.click("Edit this race")
   tab.type("Name", "Icicle")
@@ -56,7 +57,7 @@ test "a clock time that wouldn't follow the start refuses the whole edit, and it
 
 test "elapsed times are kept, and no later change of the start asks about them" {
   set_time_limit(3m)
-  tab = open_tab("/")
+  tab = open_page()
   add_stopwatch_race(tab, "Frostbite", [("Firecrest", "52:45"), ("Patience", "1:04:28")])
   set_start(tab, "18:30", answer: "Elapsed times")
   expect sheet_row(tab, "Firecrest") == ["19:22:45", "0:52:45", "0:54:58", "1"]
@@ -75,7 +76,7 @@ test "elapsed times are kept, and no later change of the start asks about them" 
 
 test "a form that's open asks about a race's first finish, when another tab enters it" {
   set_time_limit(3m)
-  (first, second) = (open_season(), open_tab("/"))
+  (first, second) = (open_four_races(), open_page())
   add_stopwatch_race(first, "Frostbite", [])
   first.click("Edit this race")
   first.type("Start time", "18:30")
@@ -127,12 +128,12 @@ test "whatever is done to a start, each finish is kept as it was meant, or nothi
     (evening - 600, evening, none),
     (evening, none, none),
   )
-  tab = open_season()
+  tab = open_four_races()
   tab.click("Races")
   var outcomes = Set<(Bool, Bool)>()
   for seed in 0..12 {
     season = drawn_race(seed, old_start)
-    tab.store(:unsent, "season", json.encode(season))
+    store_season(tab, season)
     finishes = season.races[0].entries.values().filter(entry => entry is :finished(_))
     is_asked = answer is not none and not finishes.is_empty()
     is_elapsed = new_start is none or answer == "Elapsed times"

@@ -1,9 +1,10 @@
-import test_tabs { BoundingBox, BrowserTab, css, open_tab, wait }
+import test_tabs { BoundingBox, BrowserTab, css, wait }
 import ../helpers/actions { open_race }
 import ../helpers/measuring { is_inside, layout_widths }
-import ../helpers/opening { open_season }
+import ../helpers/opening { open_four_races, open_page }
 import ../helpers/readings { ladder }
-import ../rules/examples { add_race, four_races }
+import ../rules/examples { add_race, even_rules, four_races }
+import ../rules/season { Season }
 
 with test_tabs
 
@@ -22,7 +23,7 @@ fn marked_race(tab: BrowserTab) -> Text {
 }
 
 test "a new race opens, takes its place by date, and costs nobody until it's sailed" {
-  tab = open_season()
+  tab = open_four_races()
   tab.click("Races")
   tab.click("Add a race")
   tab.type("Date", "2026-05-01")
@@ -39,7 +40,7 @@ test "a new race opens, takes its place by date, and costs nobody until it's sai
 }
 
 test "once a race is marked compulsory, Coot can't discard her absence from it" {
-  tab = open_season()
+  tab = open_four_races()
   tab.type("Discards per boat", "1")
   expect ladder(tab)[0] == "1 Coot 3.00"
   open_race(tab, "Race 1")
@@ -49,7 +50,7 @@ test "once a race is marked compulsory, Coot can't discard her absence from it" 
 }
 
 test "a race keeps its times when it's renamed, and can be deleted" {
-  tab = open_season()
+  tab = open_four_races()
   open_race(tab, "Race 3")
   tab.click("Edit this race")
   tab.type("Name", "Long one")
@@ -62,7 +63,7 @@ test "a race keeps its times when it's renamed, and can be deleted" {
 }
 
 test "the season's last race is in sight in the calendar when it's opened from the scorecard" {
-  tab = open_tab("/")
+  tab = open_page()
   tab.resize(each(390, 820), window_height)
   tab.click("Scorecard")
   tab.click("Commodore's Cup")
@@ -70,7 +71,7 @@ test "the season's last race is in sight in the calendar when it's opened from t
 }
 
 test "a race that's added is counted and in sight, and the trophy stays where it was" {
-  tab = open_tab("/")
+  tab = open_page()
   tab.resize(390, window_height)
   tab.click("Races")
   tab.click("Add a race")
@@ -83,10 +84,10 @@ test "a race that's added is counted and in sight, and the trophy stays where it
 }
 
 // The calendar has to scroll in every layout to show these.
-fn open_thirty_races() -> BrowserTab {
+fn thirty_races() -> Season {
   var season = four_races()
   while season.races.size < 30 { add_race(edit season, :evening, [:finished(3000)]) }
-  open_season(season: season)
+  season
 }
 
 fn move_open_race(tab: BrowserTab, date: Str) {
@@ -97,7 +98,7 @@ fn move_open_race(tab: BrowserTab, date: Str) {
 
 test "however a race comes to be open, it's marked and in sight" {
   set_time_limit(5m)
-  tab = open_thirty_races()
+  tab = open_page(season: thirty_races(), rules: even_rules)
   tab.resize(each(360, 1087, 1088), window_height)
 
   // The page is scrolled as far as it can be with the races' headings still in the window.
@@ -125,7 +126,7 @@ test "however a race comes to be open, it's marked and in sight" {
 
 test "the open race stays in sight when the layout changes" {
   set_time_limit(3m)
-  tab = open_thirty_races()
+  tab = open_page(season: thirty_races(), rules: even_rules)
   tab.resize(1920, window_height)
   open_race(tab, "Race 25")
   for width in layout_widths.reversed() {
@@ -136,7 +137,7 @@ test "the open race stays in sight when the layout changes" {
 }
 
 test "the calendar can be scrolled away from the open race, and stays there while it's scored" {
-  tab = open_thirty_races()
+  tab = open_page(season: thirty_races(), rules: even_rules)
   tab.click("Races")
   tab.scroll_by(css("#calendar"), 0.0, 2000.0)
   tab.click("Retired: Auk")
@@ -146,7 +147,7 @@ test "the calendar can be scrolled away from the open race, and stays there whil
 
 test "a race that another tab moves is followed without scrolling the page from under a typist" {
   set_time_limit(3m)
-  (tab, other) = (open_tab("/"), open_tab("/"))
+  (tab, other) = (open_page(), open_page())
   tab.resize(390, window_height)
   open_race(tab, "Spring Cup")
   tab.click("Finish of Dabchick")

@@ -1,10 +1,10 @@
 import test_tabs { css }
-import ../helpers/opening { open_season }
+import ../helpers/opening { open_four_races }
 
 with test_tabs
 
 test "the scorecard has every result, with the discards struck out" {
-  tab = open_season()
+  tab = open_four_races()
   tab.type("Discards per boat", "1")
   tab.click("Scorecard")
   expect tab.texts(css("#scorecard td :is(.boat-name, strong, .score)"))
@@ -21,7 +21,7 @@ test "the scorecard has every result, with the discards struck out" {
 }
 
 test "the download has the same results" {
-  tab = open_season()
+  tab = open_four_races()
   tab.type("Discards per boat", "1")
   tab.click("Scorecard")
   tab.click("Download as CSV")

@@ -1,14 +1,14 @@
 import json
-import test_tabs { css, open_tab }
+import test_tabs { css }
 import ../helpers/actions { add_boat, drop_file, pick, save_proposal }
-import ../helpers/opening { open_season }
+import ../helpers/opening { open_four_races, open_page }
 import ../helpers/readings { ladder }
 import ../rules/examples { four_races }
 
 with test_tabs
 
 test "a secretary can go from an empty season to a winner" {
-  tab = open_season()
+  tab = open_four_races()
   pick(tab, "Start a new season…")
   tab.type("Name", "Frostbite")
   tab.click("Save")
@@ -25,7 +25,7 @@ test "a secretary can go from an empty season to a winner" {
 }
 
 test "a downloaded season opens again, with its name and its proposals" {
-  tab = open_season()
+  tab = open_four_races()
   save_proposal(tab, "Even")
   pick(tab, "Rename this season…")
   tab.type("Name", "Summer")
@@ -41,7 +41,7 @@ test "a downloaded season opens again, with its name and its proposals" {
 }
 
 test "opening the season that's already open doesn't offer to undo the work before it" {
-  tab = open_season()
+  tab = open_four_races()
   save_proposal(tab, "Even")
   pick(tab, "Download this season")
   pick(tab, "Open a season's file…")
@@ -51,7 +51,7 @@ test "opening the season that's already open doesn't offer to undo the work befo
 }
 
 test "some other file is refused" {
-  tab = open_season()
+  tab = open_four_races()
   pick(tab, "Open a season's file…")
   drop_file(tab, each("Rank,Boat", `{"name": "a package", "version": "1.0.0"}`))
   expect tab.is_visible("That isn't a season's file, so nothing has changed.")
@@ -60,7 +60,7 @@ test "some other file is refused" {
 }
 
 test "the page says so if what was saved can't be read" {
-  tab = open_season()
+  tab = open_four_races()
   tab.store(:unsent, "season", "\{")
   tab.reload()
   expect tab.is_visible(
@@ -69,7 +69,7 @@ test "the page says so if what was saved can't be read" {
 }
 
 test "what can't be read can be downloaded, to be mended" {
-  tab = open_tab("/")
+  tab = open_page()
   damaged = json.encode(four_races()).replace("3000", "0")
   tab.store(each(:unsent, :local), "season", damaged)
   tab.reload()

@@ -1,16 +1,16 @@
-import json
-import test_tabs { BoundingBox, BrowserTab, css, open_tab }
+import test_tabs { BoundingBox, css }
 import ../helpers/measuring { is_inside, layout_widths }
-import ../helpers/opening { open_season }
+import ../helpers/opening { open_four_races, open_page, store_season }
 import ../helpers/readings { ladder }
 import ../rules/examples { four_races, three_boats }
 import ../rules/race { Boat }
+import ../rules/season { Season }
 import ../sample
 
 with test_tabs
 
 test "a share's slider moves the other two, and rescores the season" {
-  tab = open_season()
+  tab = open_four_races()
   expect ladder(tab) == ["1 Coot 7.00", "2 Auk 8.50", "2 Brant 8.50"]
   tab.type("Evening races", "80")
   expect tab.texts(css(".reading")) == ["80%", "10%", "10%", "0", "0"]
@@ -20,13 +20,13 @@ test "a share's slider moves the other two, and rescores the season" {
 }
 
 test "sliding to the end and back leaves the other shares as they were" {
-  tab = open_season()
+  tab = open_four_races()
   for share in ["60", "99", "100", "25"] { tab.type("Regatta races", share) }
   expect tab.texts(css(".reading")) == ["50%", "25%", "25%", "0", "0"]
 }
 
 test "discards rescore the season, keep the compulsory race and outlast a reload" {
-  tab = open_season()
+  tab = open_four_races()
   tab.type("Discards per boat", "3")
   tab.reload()
   expect ladder(tab) == ["1 Coot 1.00", "2 Brant 2.00", "3 Auk 4.00"]
@@ -36,7 +36,7 @@ test "discards rescore the season, keep the compulsory race and outlast a reload
 }
 
 test "the strip under the discards has the winner at each stop" {
-  tab = open_season()
+  tab = open_four_races()
   tab.type("Evening races", "80")
 
   // Auk is red, and Coot is blue.
@@ -45,29 +45,27 @@ test "the strip under the discards has the winner at each stop" {
 }
 
 test "the discards' slider comes back to its place after a shorter season" {
-  tab = open_season()
+  tab = open_four_races()
   tab.type("Discards per boat", "3")
-  tab.store(:unsent, "season", json.encode(three_boats()))
+  store_season(tab, three_boats())
   expect not tab.is_visible("The colors show who wins at each stop.")
-  tab.store(:unsent, "season", json.encode(four_races()))
+  store_season(tab, four_races())
   expect tab.is_visible("The colors show who wins at each stop.")
   expect tab.value("Discards per boat") == "3"
 }
 
-// Opens the sample, with this many more boats that never sailed.
-fn open_larger_sample(idle_boats: Size) -> BrowserTab {
+// The sample, with this many more boats that never sailed.
+fn larger_sample(idle_boats: Size) -> Season {
   var season = sample.gull_reach()
   for n in 0..idle_boats {
     season.put_boat(Boat { id: season.unused_id(), name: "Idle {n}", handicap: 1, color: n })
   }
 
-  tab = open_tab("/")
-  tab.store(:unsent, "season", json.encode(season))
-  tab
+  season
 }
 
 test "with 30 boats, the sliders and the button that saves them are in view together" {
-  tab = open_larger_sample(20)
+  tab = open_page(season: larger_sample(20))
   tab.resize(1360, 900)
   expect tab.texts(css("#verdict > *"))
     == ["Patience takes the trophy", "11.81 points ahead of Long Shot"]
@@ -78,7 +76,7 @@ test "with 30 boats, the sliders and the button that saves them are in view toge
 
 test "the settings are just under the sliders, and Save under them, for any fleet and in any layout" {
   set_time_limit(3m)
-  tab = open_larger_sample(each(0, 5, 50))
+  tab = open_page(season: larger_sample(each(0, 5, 50)))
   for width in layout_widths {
     tab.resize(width, 900)
     boxes = tab.bounding_boxes(css("#sliders > :is(.discards, .settings, button)"))

@@ -1,10 +1,11 @@
-import test_tabs { css, open_tab }
+import test_tabs { css }
+import ../helpers/opening { open_page }
 
 with test_tabs
 
 test "a compulsory race whose kind has no share is kept but counts for nothing, as the page says" {
   set_time_limit(3m)
-  tab = open_tab("/")
+  tab = open_page()
   tab.type("Regatta races", "0")
   expect tab.has_text(
     css("main"),

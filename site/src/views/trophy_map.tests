@@ -1,13 +1,13 @@
-import test_tabs { css, open_tab }
-import ../helpers/opening { open_sample, open_season }
+import test_tabs { css }
+import ../helpers/opening { open_four_races, open_page }
 import ../helpers/readings { ladder }
-import ../helpers/seasons { yacht_names }
-import ../rules/examples { add_race, three_boats }
+import ../helpers/seasons { with_boat_names, yacht_names }
+import ../rules/examples { add_race, even_rules, three_boats }
 
 with test_tabs
 
 test "dragging on the map sets the shares, until the pointer is let go" {
-  tab = open_season()
+  tab = open_four_races()
   tab.resize(1400, 900)
   tab.point_at(css(".chart"), 200.0, 360.0)
   tab.pointer_down()
@@ -23,7 +23,7 @@ test "two boats that each won one kind of race divide the map down the middle" {
   var season = three_boats()
   add_race(edit season, :evening, [:finished(10), :finished(20)])
   add_race(edit season, :weekend, [:finished(20), :finished(10)])
-  tab = open_season(season: season)
+  tab = open_page(season: season, rules: even_rules)
   expect tab.texts(css("#map li")) == ["Brant 49%", "Auk 49%", "No sole winner 2%"]
 
   // Auk's color has the hue 6, and the evenings' corner is on the left.
@@ -32,7 +32,7 @@ test "two boats that each won one kind of race divide the map down the middle" {
 }
 
 test "a boat in the legend leads to rules under which it wins, whatever the discards" {
-  tab = open_tab("/")
+  tab = open_page()
   tab.type("Discards per boat", each("0", "3"))
   for i, name in tab.texts(css("#map li .boat-name"))[..3] {
     tab.click(css("#map li:nth-child({i + 1}) button"))
@@ -42,7 +42,7 @@ test "a boat in the legend leads to rules under which it wins, whatever the disc
 
 // The answers come from a separate scorer, which was written in Python.
 test "the legend has each boat's part of the sample's map, and follows the discards" {
-  tab = open_tab("/")
+  tab = open_page()
   expect tab.texts(css("#map li"))[..3] == ["Patience 26%", "Marigold 25%", "Firecrest 21%"]
   tab.type("Discards per boat", "6")
   expect tab.texts(css("#map li"))[..3] == ["Firecrest 63%", "Black Swan 14%", "Jackdaw 11%"]
@@ -50,9 +50,9 @@ test "the legend has each boat's part of the sample's map, and follows the disca
 
 test "a territory is named on the map, unless that would cover a larger one's name" {
   var names = copy yacht_names
-  expect open_sample(names).texts(css(".owner")).sorted() == names.sorted()
+  expect open_page(season: with_boat_names(names)).texts(css(".owner")).sorted() == names.sorted()
   names[0] = "Spirit of the Western Approaches"
-  tab = open_sample(names)
+  tab = open_page(season: with_boat_names(names))
   expect tab.texts(css(".owner")).sorted() == names[1..].sorted()
   expect tab.texts(css("#map li"))[2] == "Spirit of the Western Approaches 21%"
 }
