@@ -4,7 +4,7 @@ import test_tabs { BrowserTab, css }
 import ./helpers/actions { save_proposal }
 import ./helpers/measuring { is_anything_cut, is_inside, layout_widths, readable_names }
 import ./helpers/opening { open_page }
-import ./helpers/readings { ladder }
+import ./helpers/readings { ladder, margins }
 import ./helpers/seasons { drawn_names, one_race, with_boat_names, yacht_names }
 import ./rules/examples { even_rules }
 
@@ -31,8 +31,7 @@ test "the standings, the proposals and the scorecard give real yachts' names in 
   expect readable_names(tab, "#ladder").size == 10 and ladder(tab)[..4] == leaders
   expect readable_names(tab, "#proposals")
     == ["Spirit of Adventure", "Morning Cloud", "Midnight Rambler", "Wandering Star"]
-  expect tab.texts(css(".margin")).map(margin => "{margin.cut(' ').0}")
-    == ["4.86", "12.29", "5.51", "3.17"]
+  expect margins(tab) == ["4.86", "12.29", "5.51", "3.17"]
 }
 
 test "names that begin alike can be told apart, and one with no space is whole too" {

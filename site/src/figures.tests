@@ -3,6 +3,7 @@
 import random
 import test_tabs { css }
 import ./helpers/opening { open_page }
+import ./helpers/readings { verdict }
 import ./rules/draw
 import ./rules/examples { even_rules }
 import ./rules/pencil
@@ -29,7 +30,7 @@ fn compare_with_pencil(take season: Season, rules: Rules) {
 
   tab.click("Try Drawn")
   verb = if winners.size == 1 { "takes" } else { "share" }
-  expect tab.texts(css("#verdict > *"))
+  expect verdict(tab)
     == ["{words.names(winners)} {verb} the trophy", in_row.replace(" over ", " ahead of ")]
   expect tab.texts(css("#ladder .boat-name")) == lines.map(it => it.boat.name)
   expect tab.texts(css("#ladder .rank")) == lines.map(it => words.rank(it.rank))

@@ -3,7 +3,7 @@ import random
 import test_tabs { css }
 import ./helpers/actions { open_race, save_proposal }
 import ./helpers/opening { open_page, store_rules }
-import ./helpers/readings { ladder, margins, verdict }
+import ./helpers/readings { download_csv, ladder, margins, verdict }
 import ./rules/examples { june, rules, three_boats }
 import ./rules/pencil
 import ./rules/race { Race }
@@ -27,8 +27,7 @@ test "a total of 57.025 is 57.03 wherever it's shown, and a margin of 4.525 is 4
   }
 
   tab.click("Scorecard")
-  tab.click("Download as CSV")
-  rows = tab.downloads()[0].text().replace("\"", "").lines()
+  rows = download_csv(tab)
   expect rows[1].starts_with("1,Marigold,Priya Nair,52.50,")
   expect rows[2].starts_with("2,Jackdaw,Theo Brandt,57.03,")
   expect tab.texts(css(".on-screen td strong"))[..2] == ["52.50", "57.03"]
@@ -99,8 +98,7 @@ test "points, credits, weights, costs and average places are the pencil's, where
   expect tab.texts(css("#race td strong"))[0] == "Duty, {average}"
   tab.click("Scorecard")
   expect tab.texts(css(".on-screen td [data-look=duty]")) == ["{average} DUTY"]
-  tab.click("Download as CSV")
-  expect tab.downloads()[0].text().contains(",{average} DUTY,")
+  expect download_csv(tab).any(row => row.contains(",{average} DUTY,"))
 }
 
 test "totals and margins still sort by their size, and not as text" {

@@ -4,6 +4,7 @@ import test_tabs { BoundingBox, BrowserTab, css }
 import ./helpers/actions { save_proposal }
 import ./helpers/measuring { is_inside, layout_widths, readable_names }
 import ./helpers/opening { Device, open_four_races, open_page, phone }
+import ./helpers/readings { slider_readings }
 import ./helpers/seasons { one_race, with_boat_names }
 import ./rules/examples { even_rules }
 import ./rules/race { Boat }
@@ -177,7 +178,7 @@ test "whatever a resting mouse is told, the keyboard can find too" {
   tab.type("Evening races", "0")
   tab.press_in("Try Midweek", "enter")
   expect tab.attribute(css(".shares"), "title") == "80% evenings, 10% weekends and 10% regatta"
-  expect tab.texts(css(".reading"))[..3] == ["80%", "10%", "10%"]
+  expect slider_readings(tab)[..3] == ["80%", "10%", "10%"]
 
   // Anything else that has a title needs its own lines above.
   expect tab.count(css("main :is(:has(> title), [title])"))

@@ -2,10 +2,12 @@
 import json
 import random
 import test_tabs { BrowserTab, css }
-import ./helpers/actions { add_frostbite, drop_file, enter, open_race, pick, set_start }
+import ./helpers/actions {
+  add_frostbite, enter, load_sample, open_file, open_race, pick, set_start, undo_button,
+}
 import ./helpers/measuring { is_inside, layout_widths }
 import ./helpers/opening { open_four_races, open_page, store_season }
-import ./helpers/readings { sheet_row }
+import ./helpers/readings { sheet_row, verdict }
 import ./rules/draw
 import ./rules/season { Season }
 
@@ -42,8 +44,7 @@ test "a stopwatch's time that's typed as a clock time is scored, but is marked u
 
   open_race(tab, "Spring Cup")
   expect noted_races(tab) == ["Wednesday 1"]
-  expect tab.texts(css("#verdict > *"))
-    == ["Patience takes the trophy", "5.92 points ahead of Marigold"]
+  expect verdict(tab) == ["Patience takes the trophy", "5.92 points ahead of Marigold"]
   tab.click("Wednesday 1")
   expect tab.texts(css("#race h2")) == ["Wednesday 1"]
 
@@ -69,11 +70,9 @@ test "the mark can be read in any layout, and outlasts a reload and a file" {
   tab.reload()
   expect noted_races(tab) == ["Wednesday 1"] and tab.is_visible("5.92 points ahead of Marigold")
   pick(tab, "Download this season")
-  pick(tab, "Load the sample…")
-  tab.click("Load it")
+  load_sample(tab)
   expect noted_races(tab) == []
-  pick(tab, "Open a season's file…")
-  drop_file(tab, tab.downloads()[0].text())
+  open_file(tab, tab.downloads()[0].text())
   expect noted_races(tab) == ["Wednesday 1"] and tab.is_visible("5.92 points ahead of Marigold")
   tab.click("Wednesday 1")
   expect marked_boats(tab) == ["Firecrest"]
@@ -104,7 +103,7 @@ test "clock times with no start are marked until it's given, and again if that's
   tab.click("Frostbite")
   set_start(tab, "18:30", answer: "Clock times")
   expect marked_boats(tab) == [] and noted_races(tab) == []
-  tab.click("Undo the last change")
+  tab.click(undo_button)
   expect noted_races(tab) == ["Frostbite"]
   tab.click("Frostbite")
   expect marked_boats(tab) == finishers
@@ -130,8 +129,7 @@ test "however a season arrives, just its finishes of 12 hours or more are marked
   for seed in 0..3 {
     season = drawn_season(3 * Int(arrival) + seed)
     if arrival is :file {
-      pick(tab, "Open a season's file…")
-      drop_file(tab, json.encode(season))
+      open_file(tab, json.encode(season))
     } else {
       store_season(tab, season)
       if arrival is :reload { tab.reload() }

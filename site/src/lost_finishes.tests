@@ -1,7 +1,7 @@
 // No finish is lost to a slip of the hand, and no button takes one away without a notice.
 import random
 import test_tabs { BrowserTab, css, wait }
-import ./helpers/actions { open_race, press_keys }
+import ./helpers/actions { open_race, press_keys, undo_offer }
 import ./helpers/opening { open_four_races, open_page, store_season }
 import ./helpers/readings { saved_season }
 import ./rules/examples { even_rules, four_races }
@@ -96,7 +96,7 @@ test "any button that takes a finish away says so, and its notice's Undo brings 
     wait(2s)
     if saved_season(tab).map(count_finishes) == count_finishes(four_races()) { continue }
     takers += 1
-    tab.click(css(".toast button", text: "Undo"))
+    tab.click(undo_offer())
     expect saved_season(tab) == four_races()
   }
 

@@ -2,7 +2,7 @@
 // again from newer code. sample_with_settings.json and sail_to_win.csv are from before a win could
 // score 0.75, and the others from before the settings about turning up.
 import test_tabs { BrowserTab, css }
-import ./helpers/actions { drop_file, pick }
+import ./helpers/actions { open_file }
 import ./helpers/opening { open_four_races, open_page }
 import ./helpers/readings { ladder, margins }
 
@@ -21,8 +21,7 @@ const scorecards: List<(Text, Text)> = [
 
 fn load_old_season(tab: BrowserTab, text: Str, is_from_file: Bool) {
   if is_from_file {
-    pick(tab, "Open a season's file…")
-    drop_file(tab, text)
+    open_file(tab, text)
   } else {
     tab.store(:unsent, "season", text)
     tab.reload()

@@ -1,8 +1,8 @@
 // The races to qualify, and what the page shows for the boats that fall short.
 import test_tabs { BrowserTab, css }
-import ./helpers/actions { open_race, save_proposal }
+import ./helpers/actions { open_race, save_proposal, undo_button }
 import ./helpers/opening { open_page, store_rules, store_season }
-import ./helpers/readings { ladder, margins, verdict }
+import ./helpers/readings { download_csv, ladder, margins, slider_readings, verdict }
 import ./rules/examples { add_race, even_rules, four_races, rules, three_boats }
 import ./rules/race { Boat, Entry }
 import ./rules/season { Rules, Season }
@@ -36,12 +36,7 @@ test "the standings, the scorecard and the CSV list the NQ boats last, by their 
       .chunks(3)
       .map(row => row.join(" "))
     == with_sixteen
-  tab.click("Download as CSV")
-  rows = tab.downloads()[0]
-    .text()
-    .replace(`"`, "")
-    .lines()
-    .map(line => line.split(',').list().map(it => "{it}"))
+  rows = download_csv(tab).map(line => line.split(',').list().map(it => "{it}"))
   expect rows.all(row => row.size == 24)
   expect rows[1..].map(row => "{row[0]} {row[1]} {row[3]}") == with_sixteen
 
@@ -92,7 +87,7 @@ test "a duty counts toward qualifying until it's turned off, and gets its averag
   tab.click("Close")
   expect verdict(tab) == ["Firecrest takes the trophy", "13.49 points ahead of Marigold"]
 
-  tab.click("Undo the last change")
+  tab.click(undo_button)
   expect tab.has_text(css("main"), "A duty counts too")
   tab.click("Duties count toward qualifying")
   expect tab.has_text(css("main"), "A duty doesn't count")
@@ -158,7 +153,7 @@ test "qualifiers can share the trophy, and the number stays as set when the seas
   open_race(tab, "Race 1")
   tab.click("Delete this race")
   tab.click("Trial")
-  expect tab.value("Races to qualify") == "3" and tab.texts(css(".reading"))[4] == "3"
+  expect tab.value("Races to qualify") == "3" and slider_readings(tab)[4] == "3"
   expect verdict(tab)[0] == "No boat qualifies" and tab.is_visible("The season has 2 scored races.")
 }
 
@@ -182,7 +177,7 @@ test "races that have no weight still count toward qualifying" {
   tab.type("Evening races", "0")
   tab.type("Regatta races", "50")
   tab.type("Races to qualify", "16")
-  expect tab.texts(css(".reading")) == ["0%", "50%", "50%", "2", "16"]
+  expect slider_readings(tab) == ["0%", "50%", "50%", "2", "16"]
   expect verdict(tab) == ["Long Shot takes the trophy", "9.17 points ahead of Marigold"]
   expect ladder(tab)[0] == "1 Long Shot 54.17" and ladder(tab).has("NQ Firecrest 44.17")
 }

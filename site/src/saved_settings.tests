@@ -1,7 +1,7 @@
 // A proposal keeps its settings, and says those that aren't usual.
 import json
 import test_tabs { BrowserTab, css }
-import ./helpers/actions { drop_file, pick, save_proposal }
+import ./helpers/actions { load_sample, open_file, pick, save_proposal }
 import ./helpers/measuring { is_anything_cut, is_inside, layout_widths, readable_names }
 import ./helpers/opening { Device, open_four_races, open_page }
 import ./helpers/readings { ladder, saved_season, verdict }
@@ -67,11 +67,9 @@ test "a proposal keeps the settings about turning up, through other trials, a re
 
   tab.click("Try This year's rules")
   pick(tab, "Download this season")
-  pick(tab, "Load the sample…")
-  tab.click("Load it")
+  load_sample(tab)
   expect tab.count(row) == 0
-  pick(tab, "Open a season's file…")
-  drop_file(tab, tab.downloads()[0].text())
+  open_file(tab, tab.downloads()[0].text())
   tab.click("Try Sail to win")
   expect_sail_to_win(tab)
 }
@@ -164,8 +162,7 @@ test "a file with an impossible setting is refused, and nothing changes" {
     ("win_score", `"one_point"`, `"half"`),
     ("win_score", `"one_point"`, "null"),
   ] {
-    pick(tab, "Open a season's file…")
-    drop_file(tab, file.replace("\"{setting}\":{usual}", "\"{setting}\":{impossible}"))
+    open_file(tab, file.replace("\"{setting}\":{usual}", "\"{setting}\":{impossible}"))
     expect tab.is_visible("That isn't a season's file, so nothing has changed.")
     tab.click("Cancel")
     expect saved_season(tab) == before and ladder(tab)[0] == "1 Coot 7.00"

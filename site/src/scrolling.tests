@@ -2,7 +2,7 @@
 import random
 import test_tabs { BrowserTab, css }
 import ./helpers/opening { open_page, phone, store_rules }
-import ./helpers/readings { verdict }
+import ./helpers/readings { slider_readings, verdict }
 import ./rules/examples { rules }
 
 with test_tabs
@@ -13,7 +13,6 @@ const sliders: List<Text> = [
   "Evening races", "Weekend races", "Regatta races", "Discards per boat", "Races to qualify",
 ]
 
-fn readings(tab: BrowserTab) -> List<Text> { tab.texts(css(".reading")) }
 fn chart() -> Text { css(".chart") }
 fn scrolled(tab: BrowserTab) -> F64 { -tab.bounding_box(css("main")).y }
 
@@ -39,17 +38,17 @@ test "a swipe up from the map or a slider scrolls, and only one from the ring ch
   for slider in sliders {
     box = tab.bounding_box(slider)
     distance = swipe(tab, slider, box.width * 2.0 / 3.0, box.height / 2.0, 0.0, -200.0)
-    expect distance > 100.0 and readings(tab) == usual
+    expect distance > 100.0 and slider_readings(tab) == usual
   }
 
   for (x, y) in [(16.0, 357.0), (120.0, 40.0)] {
-    expect swipe(tab, chart(), x, y, 0.0, -235.0) > 100.0 and readings(tab) == usual
+    expect swipe(tab, chart(), x, y, 0.0, -235.0) > 100.0 and slider_readings(tab) == usual
   }
 
   tab.reload()
-  expect readings(tab) == usual
+  expect slider_readings(tab) == usual
   expect swipe(tab, chart(), 162.0, 295.0, 38.0, -290.0) == 0.0
-  expect readings(tab)[..3] == ["0%", "0%", "100%"]
+  expect slider_readings(tab)[..3] == ["0%", "0%", "100%"]
   expect verdict(tab) == ["Jackdaw takes the trophy", "10 points ahead of Marigold"]
 }
 
@@ -65,8 +64,8 @@ test "a tap on the map or a slider sets the rules, and so does a sideways drag" 
       tab.tap(slider)
     }
 
-    expect readings(tab)[at] == ["50%", "50%", "50%", "9", "10"][at]
-    expect tab.value(slider) == readings(tab)[at].replace("%", "")
+    expect slider_readings(tab)[at] == ["50%", "50%", "50%", "9", "10"][at]
+    expect tab.value(slider) == slider_readings(tab)[at].replace("%", "")
   }
 
   if is_drag {
@@ -76,7 +75,7 @@ test "a tap on the map or a slider sets the rules, and so does a sideways drag" 
     tab.finger_up()
   }
 
-  expect readings(tab)[..3] == ["50%", "50%", "0%"]
+  expect slider_readings(tab)[..3] == ["50%", "50%", "0%"]
 }
 
 // Besides a plain swipe, the finger may waver as it lands, or be joined by another.
@@ -103,7 +102,7 @@ test "wherever it begins, a swipe up or down scrolls, and the rules aren't chang
     tab.finger_move(target, x + dx, y + dy)
     if manner is :two_fingers { tab.finger_up(finger: 2) }
     tab.finger_up()
-    expect tab.stored(:local, "rules") is none and readings(tab) == usual
+    expect tab.stored(:local, "rules") is none and slider_readings(tab) == usual
     expect sliders.map(slider => tab.value(slider)) == ["50", "30", "20", "2", "0"]
     if manner is not :two_fingers { expect (scrolled(tab) - before) * dy < 0.0 }
   }
@@ -111,7 +110,7 @@ test "wherever it begins, a swipe up or down scrolls, and the rules aren't chang
   // Afterwards, the keyboard works as ever.
   if sliders.has(target) {
     tab.press_in(target, "right")
-    expect readings(tab) != usual
+    expect slider_readings(tab) != usual
   }
 }
 
@@ -131,7 +130,7 @@ test "a drag from within a fingertip of the ring moves it any way, wherever the 
     expect not tab.overflows_horizontally(css("html"))
     (x, y) = ring_in_panel(tab)
     expect swipe(tab, css("#map"), x + dx, y + dy, goal_x - x - dx, goal_y - y - dy) == 0.0
-    expect readings(tab)[..3] == ["20%", "30%", "50%"]
+    expect slider_readings(tab)[..3] == ["20%", "30%", "50%"]
   }
 }
 
@@ -141,9 +140,9 @@ test "the mouse sets a slider as soon as it's pressed, and drags it in any direc
   box = tab.bounding_box("Evening races")
   tab.point_at("Evening races", 2.0, box.height / 2.0)
   tab.pointer_down()
-  expect readings(tab)[0] == "0%"
+  expect slider_readings(tab)[0] == "0%"
   tab.point_at("Evening races", box.width / 2.0, 300.0)
   tab.pointer_up()
   tab.point_at("Evening races", 2.0, box.height / 2.0)
-  expect readings(tab) == usual
+  expect slider_readings(tab) == usual
 }

@@ -1,8 +1,8 @@
 // No tab overwrites work that it hasn't seen.
 import test_tabs { BrowserTab, css }
-import ./helpers/actions { enter, open_race, pick, save_proposal }
+import ./helpers/actions { enter, open_race, pick, redo_button, save_proposal, undo_button }
 import ./helpers/opening { open_four_races, open_page, store_season }
-import ./helpers/readings { saved_season }
+import ./helpers/readings { saved_season, season_in }
 import ./rules/examples { four_races, june }
 import ./rules/race { Boat, Race }
 import ./rules/season { Season }
@@ -11,7 +11,7 @@ with test_tabs
 
 // Another tab enters a finish. This one doesn't hear, as it wouldn't if it were frozen.
 fn miss_a_finish(tab: BrowserTab) -> Season {
-  var season = saved_season(tab) else panic("a season is saved")
+  var season = season_in(tab)
   season.record(season.races[0].id, 2, :finished(1200))
   store_season(tab, season, is_heard: false)
   season
@@ -22,14 +22,14 @@ test "Undo in a tab that was asleep doesn't erase a finish that another tab ente
   open_race(tab, "Race 1")
   enter(tab, "Auk", "49:00")
   theirs = miss_a_finish(tab)
-  tab.click("Undo the last change")
+  tab.click(undo_button)
   expect saved_season(tab) == theirs
 }
 
 // Each way to change a season, and the press that completes it.
 pub table Change  | last_press: Str {
-  undo            | "Undo the last change"
-  redo            | "Redo the change"
+  undo            | undo_button
+  redo            | redo_button
   finish          | "Finish of Brant"
   retirement      | "Retired: Auk"
   duty            | "Ran Race 4"
@@ -57,7 +57,7 @@ pub fn begin(tab: BrowserTab, change: Change) {
   }
 
   match change {
-    :redo => tab.click("Undo the last change")
+    :redo => tab.click(undo_button)
     :finish => tab.type("Finish of Auk", "49:00")
     :duty => tab.click("Open Auk's season")
     :add_race => tab.click("Add a race")
@@ -95,7 +95,7 @@ test "a tab that was asleep catches up and says so, and only then can it change 
     tab.click(change.last_press)
   }
 
-  both = saved_season(tab) else panic("a season is saved")
+  both = season_in(tab)
   expect both != theirs
   if change is not :delete_race | :start_season | :load_sample {
     expect both.races[0].entry(2) == :finished(1200)

@@ -1,19 +1,15 @@
 // Nothing is undone or redone out of sight.
-import test_tabs { BrowserTab, css, wait }
-import ./helpers/actions { enter, open_race }
+import test_tabs { css, wait }
+import ./helpers/actions { enter, open_race, redo_button, redo_offer, undo_button }
 import ./helpers/measuring { is_anything_cut }
 import ./helpers/opening { open_four_races, open_page, phone, store_season }
-import ./helpers/readings { notices, saved_season }
+import ./helpers/readings { notices, season_in }
 import ./helpers/seasons { with_longest_names }
 import ./rules/examples { even_rules, four_races }
 import ./rules/season { Season }
 import ./two_tabs { Change, begin }
 
 with test_tabs
-
-const undo_button = "Undo the last change"
-
-fn redo_offer() -> Text { css(".toast button", text: "Redo") }
 
 // The names of whatever differs between two seasons, as it's called in each. The results of a boat
 // that's gone, and all that's in a season that was replaced, go without saying.
@@ -40,8 +36,6 @@ fn changed_names(one: Season, other: Season) -> List<Text> {
   names
 }
 
-fn season_in(tab: BrowserTab) -> Season { saved_season(tab) else panic("a season is saved") }
-
 test "Undo and Redo name all that they change, whatever the change and whichever the screen" {
   set_time_limit(5m)
   (tab, change) = (open_four_races(), each(Change.all.filter(it => it is not :undo | :redo)))
@@ -57,7 +51,7 @@ test "Undo and Redo name all that they change, whatever the change and whichever
     (undo_button, before),
     (redo_offer(), after),
     (undo_button, before),
-    ("Redo the change", after),
+    (redo_button, after),
   ] {
     // A notice stays while the pointer is on it.
     tab.hover(css("h1"))
@@ -89,7 +83,7 @@ test "each step of a longer history has its own notice, which quotes any time th
   }
 
   for step in steps {
-    tab.click("Redo the change")
+    tab.click(redo_button)
     expect notices(tab).last() == "Redid {step}."
   }
 }

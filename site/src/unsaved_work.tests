@@ -1,7 +1,7 @@
 // Nothing that was typed is dropped without a word.
 import json
 import test_tabs { css, wait }
-import ./helpers/actions { add_boat, enter, open_race, pick, save_proposal }
+import ./helpers/actions { add_boat, enter, open_race, pick, save_proposal, undo_button }
 import ./helpers/opening { open_four_races, store_season }
 import ./rules/examples { four_races }
 import ./rules/race { Boat }
@@ -93,7 +93,7 @@ test "a season that the browser has no room for can still be changed, undone and
   tab = open_four_races()
   tab.set_storage_full(true)
   for name in ["First", "Second", "Third"] { save_proposal(tab, name) }
-  tab.click("Undo the last change")
+  tab.click(undo_button)
   pick(tab, "Download this season")
   season = json.decode<Season>(tab.downloads()[0].text())
   expect season.proposals.map(it => it.name) == ["First", "Second"]

@@ -1,8 +1,8 @@
 // The setting for what a win scores.
 import test_tabs { BrowserTab, css }
-import ./helpers/actions { drop_file, enter, open_race, pick, save_proposal }
+import ./helpers/actions { enter, load_sample, open_file, open_race, pick, save_proposal }
 import ./helpers/opening { open_page }
-import ./helpers/readings { ladder, sheet_row, verdict }
+import ./helpers/readings { download_csv, ladder, sheet_row, verdict }
 import ./rules/examples { five_races, rules }
 
 with test_tabs
@@ -39,9 +39,7 @@ test "the scorecard, the CSV and a race's sheet have the new points" {
   tab.click("Scorecard")
   expect tab.texts(css("#scorecard td :is(.boat-name, .score)"))[..6]
     == ["Avocet", "0.75", "5 DNC", "1.5 DUTY", "3", "0.75"]
-  tab.click("Download as CSV")
-  expect tab.downloads()[0].text().replace(`"`, "").lines()[1]
-    == "1,Avocet,,11.31,0.75,5 DNC,1.5 DUTY,3,0.75"
+  expect download_csv(tab)[1] == "1,Avocet,,11.31,0.75,5 DNC,1.5 DUTY,3,0.75"
   open_race(tab, "Race 4")
   expect sheet_points(tab) == ["3", "0.75", "2", "Retired, 5"]
 }
@@ -172,10 +170,8 @@ test "a proposal keeps what a win scores, through other trials, a reload and a f
   try_both_proposals(tab)
 
   pick(tab, "Download this season")
-  pick(tab, "Load the sample…")
-  tab.click("Load it")
+  load_sample(tab)
   expect tab.count(css(".unusual")) == 0
-  pick(tab, "Open a season's file…")
-  drop_file(tab, tab.downloads()[0].text())
+  open_file(tab, tab.downloads()[0].text())
   try_both_proposals(tab)
 }

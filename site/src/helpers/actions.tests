@@ -1,6 +1,13 @@
 // What people do on the page.
 import test_tabs { BrowserTab, css }
 
+pub const undo_button = "Undo the last change"
+pub const redo_button = "Redo the change"
+
+// These two are the buttons in a notice.
+pub fn undo_offer() -> Text { css(".toast button", text: "Undo") }
+pub fn redo_offer() -> Text { css(".toast button", text: "Redo") }
+
 pub fn save_proposal(tab: BrowserTab, name: Str) {
   tab.click("Save as a proposal")
   tab.type("Name", name)
@@ -61,6 +68,16 @@ pub fn set_start(tab: BrowserTab, start: Str, answer: Str? = none) {
 pub fn pick(tab: BrowserTab, item: Str) {
   tab.click("Season")
   tab.click(item)
+}
+
+pub fn load_sample(tab: BrowserTab) {
+  pick(tab, "Load the sample…")
+  tab.click("Load it")
+}
+
+pub fn open_file(tab: BrowserTab, text: Str) {
+  pick(tab, "Open a season's file…")
+  drop_file(tab, text)
 }
 
 pub fn drop_file(tab: BrowserTab, text: Str) {

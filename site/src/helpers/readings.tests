@@ -22,6 +22,9 @@ pub fn notices(tab: BrowserTab) -> List<Text> {
   tab.texts(css(".toast")).reversed().map(text => text.replace(" ×", ""))
 }
 
+// What each slider is set to, as in "50%" or "2".
+pub fn slider_readings(tab: BrowserTab) -> List<Text> { tab.texts(css(".reading")) }
+
 // A boat's finish on the open race's sheet, and then its elapsed and corrected times and points.
 pub fn sheet_row(tab: BrowserTab, boat: Str) -> List<Text> {
   row = "#race tr:has([aria-label='Finish of {boat}'])"
@@ -29,6 +32,16 @@ pub fn sheet_row(tab: BrowserTab, boat: Str) -> List<Text> {
     + tab.texts(css("{row} td:nth-child(n + 3):not(:nth-child(4)) > *"))
 }
 
+// Downloads the open scorecard, and gives the file's lines without their quotation marks.
+pub fn download_csv(tab: BrowserTab) -> List<Text> {
+  tab.click("Download as CSV")
+  file = tab.downloads().last() else panic("the button downloads a file")
+  file.text().replace(`"`, "").lines().map(line => "{line}")
+}
+
 pub fn saved_season(tab: BrowserTab) -> Season? {
   json.try_decode<Season>(try tab.stored(:unsent, "season"))
 }
+
+// For a tab that has to have saved a season by now.
+pub fn season_in(tab: BrowserTab) -> Season { saved_season(tab) else panic("a season is saved") }

@@ -1,13 +1,14 @@
 import json
-import test_tabs { BrowserTab, css, open_blank_tab }
-import ../helpers/actions { drop_file, enter, open_race, pick, save_proposal }
+import test_tabs { BrowserTab, open_blank_tab }
+import ../helpers/actions {
+  drop_file, enter, load_sample, open_race, pick, redo_button, redo_offer, save_proposal,
+  undo_button, undo_offer,
+}
 import ../helpers/opening { open_four_races, open_page }
-import ../helpers/readings { notices, saved_season, verdict }
+import ../helpers/readings { notices, saved_season, slider_readings, verdict }
 import ../rules/examples { four_races }
 
 with test_tabs
-
-const undo_button = "Undo the last change"
 
 test "the last 100 changes can be undone, until the page is reloaded" {
   set_time_limit(3m)
@@ -20,7 +21,7 @@ test "the last 100 changes can be undone, until the page is reloaded" {
 
   for _ in 0..100 { tab.click(undo_button) }
   expect tab.value("Finish of Coot") == "0:01:00" and tab.is_disabled(undo_button)
-  tab.click("Redo the change")
+  tab.click(redo_button)
   expect not tab.is_disabled(undo_button)
   tab.reload()
   open_race(tab, "Race 1")
@@ -36,10 +37,10 @@ test "Undo leaves the shares, names the finish that it takes back, and offers to
   tab.type("Evening races", "40")
   expect verdict(tab) == ["Patience takes the trophy", "3.22 points ahead of Firecrest"]
   tab.click(undo_button)
-  expect tab.texts(css(".reading"))[..3] == ["40%", "36%", "24%"]
+  expect slider_readings(tab)[..3] == ["40%", "36%", "24%"]
   expect verdict(tab)[1].starts_with("3.26 points")
   expect notices(tab) == ["Undid entering 19:15:00 for Black Swan in Wednesday 1. Redo"]
-  tab.click(css(".toast button", text: "Redo"))
+  tab.click(redo_offer())
   expect verdict(tab)[1] == "3.22 points ahead of Firecrest"
   expect notices(tab) == ["Redid entering 19:15:00 for Black Swan in Wednesday 1."]
   open_race(tab, "Wednesday 1")
@@ -73,10 +74,7 @@ type Sweep = load_sample | delete_proposal | open_file | remove_boat | delete_ra
 
 fn sweep(tab: BrowserTab, chosen: Sweep) {
   match chosen {
-    :load_sample => {
-      pick(tab, "Load the sample…")
-      tab.click("Load it")
-    }
+    :load_sample => { load_sample(tab) }
     :delete_proposal => tab.click("Delete This year's rules")
     :open_file => {
       pick(tab, "Open a season's file…")
@@ -101,16 +99,15 @@ fn sweep(tab: BrowserTab, chosen: Sweep) {
 test "each offer of Undo goes back to just before its own change, and is only made if there was one" {
   set_time_limit(3m)
   tab = open_four_races()
-  offer = css(".toast button", text: "Undo")
   for chosen in Sweep.all {
     before = saved_season(tab)
     sweep(tab, chosen)
     expect saved_season(tab) != before
-    tab.click(offer)
+    tab.click(undo_offer())
     expect saved_season(tab) == before
-    tab.click("Redo the change")
+    tab.click(redo_button)
     if chosen is :load_sample | :open_file | :start_season { sweep(tab, chosen) }
-    expect not tab.is_visible(offer)
+    expect not tab.is_visible(undo_offer())
   }
 }
 

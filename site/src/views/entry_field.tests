@@ -1,5 +1,5 @@
 import test_tabs { BrowserTab, css }
-import ../helpers/actions { open_race, press_keys }
+import ../helpers/actions { open_race, press_keys, undo_offer }
 import ../helpers/opening { Device, open_page }
 import ../helpers/readings { notices, saved_season, sheet_row, verdict }
 
@@ -46,7 +46,7 @@ test "a click on Retired quotes the finish that it replaces, and offers it back"
   expect sheet_row(tab, "Patience") == ["RET", "Retired, 8"]
   expect notices(tab) == ["Patience's finish in Wednesday 1, 19:34:28, was replaced by RET. Undo"]
   expect margin(tab) == "0.55 points ahead of Marigold"
-  tab.click(css(".toast button", text: "Undo"))
+  tab.click(undo_offer())
   expect margin(tab) == "4.86 points ahead of Marigold"
   open_race(tab, "Wednesday 1")
   expect tab.value("Finish of Patience") == "19:34:28"
@@ -62,7 +62,7 @@ test "a button quotes a finish that has only just been typed, and says nothing i
   tab.click("Duty: Black Swan")
   expect notices(tab)
     == ["Black Swan's finish in Wednesday 1, 19:15:00, was replaced by DUTY. Undo"]
-  tab.click(css(".toast button", text: "Undo"))
+  tab.click(undo_offer())
   expect tab.value("Finish of Black Swan") == "19:15:00"
 }
 
@@ -73,6 +73,6 @@ test "a tap counts, and keeps its notice, when the finish that it enters gets a 
   tab.type("Finish of Firecrest", "31:00:00")
   tab.tap("Retired: Patience")
   expect tab.is_visible("12 hours or more") and tab.value("Finish of Patience") == "RET"
-  tab.tap(css(".toast button", text: "Undo"))
+  tab.tap(undo_offer())
   expect tab.is_visible("12 hours or more") and tab.value("Finish of Patience") == "19:34:28"
 }

@@ -1,5 +1,5 @@
 import test_tabs { BrowserTab, css }
-import ../helpers/actions { enter, open_race, set_start }
+import ../helpers/actions { enter, open_race, set_start, undo_button }
 import ../helpers/measuring { is_inside }
 import ../helpers/opening { open_four_races, open_page }
 import ../helpers/readings { ladder }
@@ -17,7 +17,7 @@ test "a finish is corrected and scored at once, and Enter goes on to the next bo
   expect tab.value("Finish of Brant") == "2:26:40" and tab.is_focused("Finish of Coot")
   expect points(tab) == ["3", "Tied, 1.5", "Tied, 1.5"]
   expect tab.texts(css("#race td.numeric"))[8..11] == ["1:13:20", "2.000", "2:26:40"]
-  tab.click("Undo the last change")
+  tab.click(undo_button)
   expect tab.value("Finish of Brant") == "2:31:40" and points(tab) == ["2", "3", "1"]
 }
 

@@ -1,5 +1,5 @@
 import test_tabs { BrowserTab, css }
-import ../helpers/actions { add_boat, save_proposal }
+import ../helpers/actions { add_boat, redo_button, save_proposal, undo_button }
 import ../helpers/opening { Device, open_four_races, open_page }
 import ../helpers/readings { ladder }
 
@@ -78,9 +78,9 @@ test "removing a boat can be undone, with its results, and redone" {
   tab.click("Fleet")
   tab.click("Remove Coot")
   tab.click("Trial")
-  tab.click("Undo the last change")
+  tab.click(undo_button)
   expect ladder(tab)[0] == "1 Coot 7.00"
-  tab.click("Redo the change")
+  tab.click(redo_button)
   expect ladder(tab) == ["1 Auk 6.50", "1 Brant 6.50"]
 }
 
@@ -93,7 +93,7 @@ test "two tabs keep each other's boats, and can't undo them" {
   add_boat(second, "Dunlin", "1")
   first.click("Save")
   expect boats(second) == ["Auk", "Brant", "Coot", "Dunlin", "Eider"]
-  expect second.is_disabled("Undo the last change")
+  expect second.is_disabled(undo_button)
 }
 
 test "a form that was left open doesn't overwrite the boat that another tab put in its place" {

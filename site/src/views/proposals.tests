@@ -1,5 +1,5 @@
 import test_tabs { css }
-import ../helpers/actions { save_proposal }
+import ../helpers/actions { save_proposal, undo_offer }
 import ../helpers/opening { open_four_races }
 import ../helpers/readings { ladder }
 
@@ -33,15 +33,14 @@ test "a proposal needs a name of its own" {
 
 test "a deleted proposal can be brought back, until something else has changed" {
   tab = open_four_races()
-  undo = css(".toast button", text: "Undo")
   save_proposal(tab, "Even")
   tab.click("Delete Even")
   expect tab.count(css(".margin")) == 0
-  tab.click(undo)
+  tab.click(undo_offer())
   expect tab.count(css(".margin")) == 1
   tab.click("Delete Even")
   save_proposal(tab, "Other")
-  expect not tab.is_visible(undo)
+  expect not tab.is_visible(undo_offer())
 }
 
 test "a proposal keeps its own discards when the slider moves on" {

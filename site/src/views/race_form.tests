@@ -1,7 +1,9 @@
 // Giving a race a start keeps every finish as it was meant, or changes nothing at all.
 import random
 import test_tabs { BrowserTab, css }
-import ../helpers/actions { add_frostbite, add_stopwatch_race, enter, open_race, set_start }
+import ../helpers/actions {
+  add_frostbite, add_stopwatch_race, enter, open_race, set_start, undo_button,
+}
 import ../helpers/opening { open_four_races, open_page, store_season }
 import ../helpers/readings { saved_season, sheet_row }
 import ../helpers/seasons { one_race }
@@ -28,7 +30,7 @@ test "clock times that were typed before the start read as they did, and one Und
   expect sheet_row(tab, "Long Shot") == ["RET", "Retired, 5"]
   expect sheet_row(tab, "Marigold") == ["DUTY", "Duty, 3.43"]
 
-  tab.click("Undo the last change")
+  tab.click(undo_button)
   expect saved_season(tab) == before and tab.has_text(css("#race hgroup"), "timed by stopwatch")
   expect ["Firecrest", "Patience", "Tern Again"].map(boat => sheet_row(tab, boat)[3])
     == ["3", "2", "1"]

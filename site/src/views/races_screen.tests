@@ -1,5 +1,5 @@
 import test_tabs { BoundingBox, BrowserTab, css, wait }
-import ../helpers/actions { open_race }
+import ../helpers/actions { open_race, undo_button }
 import ../helpers/measuring { is_inside, layout_widths }
 import ../helpers/opening { open_four_races, open_page }
 import ../helpers/readings { ladder }
@@ -113,14 +113,14 @@ test "however a race comes to be open, it's marked and in sight" {
   expect marked_race(tab) == "Race 25"
   tab.click("Delete this race")
   expect marked_race(tab) == "Race 1" and tab.is_visible("29 races")
-  tab.click("Undo the last change")
+  tab.click(undo_button)
   expect marked_race(tab) == "Race 25" and tab.is_visible("30 races")
   for date in ["2020-01-01", "2099-01-01"] {
     move_open_race(tab, date)
     expect marked_race(tab) == "Race 25"
   }
 
-  tab.click("Undo the last change")
+  tab.click(undo_button)
   expect marked_race(tab) == "Race 25" and calendar(tab)[0] == "Race 25"
 }
 

@@ -1,5 +1,6 @@
 import test_tabs { css }
 import ../helpers/opening { open_four_races }
+import ../helpers/readings { download_csv }
 
 with test_tabs
 
@@ -24,13 +25,11 @@ test "the download has the same results" {
   tab = open_four_races()
   tab.type("Discards per boat", "1")
   tab.click("Scorecard")
-  tab.click("Download as CSV")
-  file = tab.downloads()[0]
-  expect file.body.starts_with("\u{feff}")
-  expect file.text().replace(`"`, "").lines() == [
+  expect download_csv(tab) == [
     "Rank,Boat,Sailor,Total,Race 1,Race 2,Race 3,Race 4",
     "1,Coot,Cy,3.00,[4 DNC],1 DUTY,1,1",
     "2,Brant,Bo,5.50,2,1.5,[3],2",
     "3,Auk,Ann,6.50,1,1.5,[2],4 DNC",
   ]
+  expect tab.downloads()[0].body.starts_with("\u{feff}")
 }

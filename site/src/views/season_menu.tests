@@ -1,6 +1,6 @@
 import json
 import test_tabs { css }
-import ../helpers/actions { add_boat, drop_file, pick, save_proposal }
+import ../helpers/actions { add_boat, load_sample, open_file, pick, save_proposal, undo_offer }
 import ../helpers/opening { open_four_races, open_page }
 import ../helpers/readings { ladder }
 import ../rules/examples { four_races }
@@ -31,11 +31,9 @@ test "a downloaded season opens again, with its name and its proposals" {
   tab.type("Name", "Summer")
   tab.click("Save")
   pick(tab, "Download this season")
-  pick(tab, "Load the sample…")
-  tab.click("Load it")
+  load_sample(tab)
   expect ladder(tab).size == 10
-  pick(tab, "Open a season's file…")
-  drop_file(tab, tab.downloads()[0].text())
+  open_file(tab, tab.downloads()[0].text())
   expect ladder(tab) == ["1 Coot 7.00", "2 Auk 8.50", "2 Brant 8.50"]
   expect tab.is_visible("Summer") and tab.is_visible("Try Even")
 }
@@ -44,16 +42,14 @@ test "opening the season that's already open doesn't offer to undo the work befo
   tab = open_four_races()
   save_proposal(tab, "Even")
   pick(tab, "Download this season")
-  pick(tab, "Open a season's file…")
-  drop_file(tab, tab.downloads()[0].text())
+  open_file(tab, tab.downloads()[0].text())
   expect tab.has_text(css(".toast"), "“Test season” is now on trial.")
-  expect not tab.is_visible(css(".toast button", text: "Undo"))
+  expect not tab.is_visible(undo_offer())
 }
 
 test "some other file is refused" {
   tab = open_four_races()
-  pick(tab, "Open a season's file…")
-  drop_file(tab, each("Rank,Boat", `{"name": "a package", "version": "1.0.0"}`))
+  open_file(tab, each("Rank,Boat", `{"name": "a package", "version": "1.0.0"}`))
   expect tab.is_visible("That isn't a season's file, so nothing has changed.")
   tab.click("Cancel")
   expect ladder(tab).size == 3

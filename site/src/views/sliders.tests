@@ -1,7 +1,7 @@
 import test_tabs { BoundingBox, css }
 import ../helpers/measuring { is_inside, layout_widths }
 import ../helpers/opening { open_four_races, open_page, store_season }
-import ../helpers/readings { ladder }
+import ../helpers/readings { ladder, slider_readings, verdict }
 import ../rules/examples { four_races, three_boats }
 import ../rules/race { Boat }
 import ../rules/season { Season }
@@ -13,7 +13,7 @@ test "a share's slider moves the other two, and rescores the season" {
   tab = open_four_races()
   expect ladder(tab) == ["1 Coot 7.00", "2 Auk 8.50", "2 Brant 8.50"]
   tab.type("Evening races", "80")
-  expect tab.texts(css(".reading")) == ["80%", "10%", "10%", "0", "0"]
+  expect slider_readings(tab) == ["80%", "10%", "10%", "0", "0"]
   expect tab.texts(css(".slider .note"))[..2]
     == ["2 sailed, each counting ×1.6", "1 sailed, each counting ×0.4"]
   expect ladder(tab) == ["1 Auk 6.40", "2 Brant 7.60", "3 Coot 8.80"]
@@ -22,7 +22,7 @@ test "a share's slider moves the other two, and rescores the season" {
 test "sliding to the end and back leaves the other shares as they were" {
   tab = open_four_races()
   for share in ["60", "99", "100", "25"] { tab.type("Regatta races", share) }
-  expect tab.texts(css(".reading")) == ["50%", "25%", "25%", "0", "0"]
+  expect slider_readings(tab) == ["50%", "25%", "25%", "0", "0"]
 }
 
 test "discards rescore the season, keep the compulsory race and outlast a reload" {
@@ -67,8 +67,7 @@ fn larger_sample(idle_boats: Size) -> Season {
 test "with 30 boats, the sliders and the button that saves them are in view together" {
   tab = open_page(season: larger_sample(20))
   tab.resize(1360, 900)
-  expect tab.texts(css("#verdict > *"))
-    == ["Patience takes the trophy", "11.81 points ahead of Long Shot"]
+  expect verdict(tab) == ["Patience takes the trophy", "11.81 points ahead of Long Shot"]
   window = BoundingBox { x: 0.0, y: 0.0, width: 1360.0, height: 900.0 }
   expect tab.bounding_boxes(css(".slider")).count(slider => is_inside(slider, window)) == 5
   expect is_inside(tab.bounding_box("Save as a proposal"), window)

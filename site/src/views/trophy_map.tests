@@ -1,6 +1,6 @@
 import test_tabs { css }
 import ../helpers/opening { open_four_races, open_page }
-import ../helpers/readings { ladder }
+import ../helpers/readings { ladder, slider_readings }
 import ../helpers/seasons { with_boat_names, yacht_names }
 import ../rules/examples { add_race, even_rules, three_boats }
 
@@ -11,11 +11,11 @@ test "dragging on the map sets the shares, until the pointer is let go" {
   tab.resize(1400, 900)
   tab.point_at(css(".chart"), 200.0, 360.0)
   tab.pointer_down()
-  expect tab.texts(css(".reading")) == ["50%", "50%", "0%", "0", "0"]
+  expect slider_readings(tab) == ["50%", "50%", "0%", "0", "0"]
   tab.point_at(css(".chart"), 3.0, 380.0)
   tab.pointer_up()
   tab.point_at(css(".chart"), 200.0, 100.0)
-  expect tab.texts(css(".reading")) == ["100%", "0%", "0%", "0", "0"]
+  expect slider_readings(tab) == ["100%", "0%", "0%", "0", "0"]
   expect tab.attribute(css(".ring"), "transform") == "translate(12 360)"
 }
 
