@@ -1,6 +1,7 @@
 // No tab overwrites work that it hasn't seen.
 import test_tabs { BrowserTab, css }
-import ./helpers/actions { enter, open_race, pick, redo_button, save_proposal, undo_button }
+import ./helpers/actions { enter, open_race, redo_button, undo_button }
+import ./helpers/changes { Change, begin, complete }
 import ./helpers/opening { open_four_races, open_page, store_season }
 import ./helpers/readings { saved_season, season_in }
 import ./rules/examples { four_races, june }
@@ -26,78 +27,26 @@ test "Undo in a tab that was asleep doesn't erase a finish that another tab ente
   expect saved_season(tab) == theirs
 }
 
-// Each way to change a season, and the press that completes it.
-pub table Change  | last_press: Str {
-  undo            | undo_button
-  redo            | redo_button
-  finish          | "Finish of Brant"
-  retirement      | "Retired: Auk"
-  duty            | "Ran Race 4"
-  compulsory      | "Compulsory race"
-  add_race        | "Save"
-  edit_race       | "Save"
-  delete_race     | "Delete this race"
-  add_boat        | "Save"
-  edit_boat       | "Save"
-  remove_boat     | "Remove Auk"
-  add_proposal    | "Save"
-  delete_proposal | "Delete Even"
-  rename_season   | "Save"
-  start_season    | "Save"
-  load_sample     | "Load it"
-}
-
-pub fn begin(tab: BrowserTab, change: Change) {
-  match change {
-    :undo | :redo | :delete_proposal => save_proposal(tab, "Even")
-    :finish | :retirement | :compulsory | :add_race | :edit_race | :delete_race =>
-      tab.click("Races")
-    :add_boat | :edit_boat | :remove_boat => tab.click("Fleet")
-    else => {}
-  }
-
-  match change {
-    :redo => tab.click(undo_button)
-    :finish => tab.type("Finish of Auk", "49:00")
-    :duty => tab.click("Open Auk's season")
-    :add_race => tab.click("Add a race")
-    :edit_race => tab.click("Edit this race")
-    :add_boat => tab.click("Add a boat")
-    :edit_boat => tab.click("Edit Auk")
-    :add_proposal => tab.click("Save as a proposal")
-    :rename_season => pick(tab, "Rename this season…")
-    :start_season => pick(tab, "Start a new season…")
-    :load_sample => pick(tab, "Load the sample…")
-    else => {}
-  }
-
-  if change.last_press == "Save" { tab.type("Name", "Mine") }
-}
-
 test "a tab that was asleep catches up and says so, and only then can it change anything" {
   set_time_limit(5m)
   (tab, change) = (open_four_races(), each(Change.all))
   begin(tab, change)
   theirs = miss_a_finish(tab)
-  tab.click(change.last_press)
+  complete(tab, change)
   expect saved_season(tab) == theirs
   expect tab.has_text(css(".toast"), "Another tab had changed the season")
   if change is :undo | :redo {
-    expect tab.is_disabled(change.last_press)
+    expect tab.is_disabled(undo_button) and tab.is_disabled(redo_button)
     return
   }
 
   // A question has to be asked again, but what was typed is still there.
   if change is :load_sample { begin(tab, change) }
-  if change is :finish {
-    tab.press_in("Finish of Auk", "enter")
-  } else {
-    tab.click(change.last_press)
-  }
+  if change is :finish { tab.press_in("Finish of Auk", "enter") } else { complete(tab, change) }
 
   both = season_in(tab)
   expect both != theirs
-  if change is not :delete_race | :start_season | :load_sample {
+  if change is not :delete_race and not change.replaces_season() {
     expect both.races[0].entry(2) == :finished(1200)
   }
 }

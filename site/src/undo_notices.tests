@@ -1,13 +1,13 @@
 // Nothing is undone or redone out of sight.
 import test_tabs { css, wait }
 import ./helpers/actions { enter, open_race, redo_button, redo_offer, undo_button }
+import ./helpers/changes { Change, begin, complete }
 import ./helpers/measuring { is_anything_cut }
 import ./helpers/opening { open_four_races, open_page, phone, store_season }
 import ./helpers/readings { notices, season_in }
 import ./helpers/seasons { with_longest_names }
 import ./rules/examples { even_rules, four_races }
 import ./rules/season { Season }
-import ./two_tabs { Change, begin }
 
 with test_tabs
 
@@ -41,7 +41,7 @@ test "Undo and Redo name all that they change, whatever the change and whichever
   (tab, change) = (open_four_races(), each(Change.all.filter(it => it is not :undo | :redo)))
   begin(tab, change)
   before = season_in(tab)
-  tab.click(change.last_press)
+  complete(tab, change)
   after = season_in(tab)
   names = changed_names(before, after)
   expect not names.is_empty()

@@ -1,9 +1,9 @@
 import json
-import test_tabs { BrowserTab, open_blank_tab }
+import test_tabs { open_blank_tab }
 import ../helpers/actions {
-  drop_file, enter, load_sample, open_race, pick, redo_button, redo_offer, save_proposal,
-  undo_button, undo_offer,
+  enter, open_race, redo_button, redo_offer, save_proposal, undo_button, undo_offer,
 }
+import ../helpers/changes { Change, begin, complete }
 import ../helpers/opening { open_four_races, open_page }
 import ../helpers/readings { notices, saved_season, slider_readings, verdict }
 import ../rules/examples { four_races }
@@ -69,44 +69,29 @@ test "three Undos in a row each have a notice, and the next finish ends the offe
   expect not notices(tab).any(notice => notice.contains("Redo"))
 }
 
-// The changes that offer to be undone.
-type Sweep = load_sample | delete_proposal | open_file | remove_boat | delete_race | start_season
-
-fn sweep(tab: BrowserTab, chosen: Sweep) {
-  match chosen {
-    :load_sample => { load_sample(tab) }
-    :delete_proposal => tab.click("Delete This year's rules")
-    :open_file => {
-      pick(tab, "Open a season's file…")
-      drop_file(tab, json.encode(four_races()))
-    }
-    :remove_boat => {
-      tab.click("Fleet")
-      tab.click("Remove Coot")
-    }
-    :delete_race => {
-      tab.click("Races")
-      tab.click("Delete this race")
-    }
-    :start_season => {
-      pick(tab, "Start a new season…")
-      tab.type("Name", "Frostbite")
-      tab.click("Save")
-    }
-  }
-}
+// In this order, each can follow the one before.
+const offering_undo: List<Change> = [
+  :load_sample, :delete_proposal, :open_file, :remove_boat, :delete_race, :start_season,
+]
 
 test "each offer of Undo goes back to just before its own change, and is only made if there was one" {
   set_time_limit(3m)
   tab = open_four_races()
-  for chosen in Sweep.all {
+  for change in offering_undo {
+    begin(tab, change)
     before = saved_season(tab)
-    sweep(tab, chosen)
+    complete(tab, change)
     expect saved_season(tab) != before
     tab.click(undo_offer())
     expect saved_season(tab) == before
     tab.click(redo_button)
-    if chosen is :load_sample | :open_file | :start_season { sweep(tab, chosen) }
+
+    // The same season again is no change.
+    if change.replaces_season() {
+      begin(tab, change)
+      complete(tab, change)
+    }
+
     expect not tab.is_visible(undo_offer())
   }
 }

@@ -1,9 +1,7 @@
 // Giving a race a start keeps every finish as it was meant, or changes nothing at all.
 import random
 import test_tabs { BrowserTab, css }
-import ../helpers/actions {
-  add_frostbite, add_stopwatch_race, enter, open_race, set_start, undo_button,
-}
+import ../helpers/actions { add_frostbite, add_stopwatch_race, enter, open_race, set_start, undo_button }
 import ../helpers/opening { open_four_races, open_page, store_season }
 import ../helpers/readings { saved_season, sheet_row }
 import ../helpers/seasons { one_race }
