@@ -78,6 +78,42 @@ test "a tap on the map or a slider sets the rules, and so does a sideways drag" 
   expect slider_readings(tab)[..3] == ["50%", "50%", "0%"]
 }
 
+fn rest_two_fingers(tab: BrowserTab, target: Str, y: F64) {
+  bring_into_view(tab, target)
+  tab.finger_down(target, 120.0, y)
+  tab.finger_down(target, 240.0, y, finger: 2)
+  tab.finger_up(finger: 2)
+  tab.finger_up()
+}
+
+test "two resting fingers change nothing, and the next tap still counts" {
+  set_time_limit(3m)
+  (tab, discards) = (open_page(device: phone), "Discards per boat")
+  expect swipe(tab, chart(), 370.0, 360.0, -170.0, 0.0) == 0.0
+  dragged: List<Text> = ["50%", "50%", "0%", "2", "0"]
+  expect slider_readings(tab) == dragged
+  expect verdict(tab) == ["Patience takes the trophy", "9.81 points ahead of Long Shot"]
+  rest_two_fingers(tab, chart(), 200.0)
+  expect slider_readings(tab) == dragged
+  rest_two_fingers(tab, discards, tab.bounding_box(discards).height / 2.0)
+  expect slider_readings(tab) == dragged
+  tab.tap(discards)
+  expect slider_readings(tab)[3] == "9"
+  expect verdict(tab) == ["Firecrest takes the trophy", "5 points ahead of Long Shot"]
+}
+
+test "a drag that the browser takes over puts the rules back as they were" {
+  set_time_limit(3m)
+  (tab, (target, y)) =
+    (open_page(device: phone), each<(Text, F64)>(("Evening races", 10.0), (chart(), 360.0)))
+  bring_into_view(tab, target)
+  tab.finger_down(target, 320.0, y)
+  tab.finger_move(target, 250.0, y)
+  expect slider_readings(tab) != usual
+  tab.cancel_touch()
+  expect slider_readings(tab) == usual
+}
+
 // Besides a plain swipe, the finger may waver as it lands, or be joined by another.
 type Manner = plain | wavering | two_fingers
 

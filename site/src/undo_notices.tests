@@ -1,6 +1,6 @@
 // Nothing is undone or redone out of sight.
 import test_tabs { css, wait }
-import ./helpers/actions { enter, open_race, redo_button, redo_offer, undo_button }
+import ./helpers/actions { enter, open_race, pick, redo_button, redo_offer, undo_button }
 import ./helpers/changes { Change, begin, complete }
 import ./helpers/measuring { is_anything_cut }
 import ./helpers/opening { open_four_races, open_page, phone, store_season }
@@ -86,6 +86,26 @@ test "each step of a longer history has its own notice, which quotes any time th
     tab.click(redo_button)
     expect notices(tab).last() == "Redid {step}."
   }
+}
+
+test "Undo gives the old name and the new of whatever was renamed" {
+  set_time_limit(3m)
+  tab = open_page()
+  open_race(tab, "Wednesday 1")
+  tab.click("Compulsory race")
+  tab.click("Fleet")
+  tab.click("Edit Dabchick")
+  tab.type("Name", "Grebe")
+  tab.click("Save")
+  pick(tab, "Rename this season…")
+  tab.type("Name", "Winter 2026")
+  tab.click("Save")
+  for _ in 0..3 { tab.click(undo_button) }
+  expect notices(tab) == [
+    "Undid renaming the season “Gull Reach Yacht Club, 2026 (a sample)” to “Winter 2026”.",
+    "Undid editing the boat “Dabchick”, and naming it “Grebe”.",
+    "Undid making “Wednesday 1” compulsory. Redo",
+  ]
 }
 
 type Sequel = time_passes | rules_change | same_finish | new_finish | other_tab

@@ -175,3 +175,26 @@ test "a proposal keeps what a win scores, through other trials, a reload and a f
   open_file(tab, tab.downloads()[0].text())
   try_both_proposals(tab)
 }
+
+fn expect_samples_average_places(tab: BrowserTab) {
+  expect tab.texts(css("#debate svg > text"))[..2] == ["2.2", "7.6"]
+  tab.click("Open Long Shot's season")
+
+  // It's exactly 3.875.
+  expect tab.has_text(css(".logbook"), "with an average place of 3.88.")
+  tab.click("Close")
+}
+
+test "the scores for a win and an absence work together, and neither changes an average place" {
+  set_time_limit(3m)
+  tab = open_page()
+  expect_samples_average_places(tab)
+  reward_wins(tab)
+  expect ladder(tab)[0] == "1 Patience 64.03"
+  expect verdict(tab) == ["Patience takes the trophy", "4.35 points ahead of Marigold"]
+  expect_samples_average_places(tab)
+  tab.type("An absence costs", "starters plus two")
+  expect ladder(tab)[..3] == ["1 Firecrest 61.75", "2 Marigold 63.38", "3 Patience 64.03"]
+  expect verdict(tab) == ["Firecrest takes the trophy", "1.63 points ahead of Marigold"]
+  expect_samples_average_places(tab)
+}

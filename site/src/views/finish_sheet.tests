@@ -2,7 +2,7 @@ import test_tabs { BrowserTab, css }
 import ../helpers/actions { enter, open_race, set_start, undo_button }
 import ../helpers/measuring { is_inside }
 import ../helpers/opening { open_four_races, open_page }
-import ../helpers/readings { ladder }
+import ../helpers/readings { ladder, sheet_row, verdict }
 import ../helpers/seasons { with_boat_names, yacht_names }
 import ../rules/examples { even_rules, four_races }
 
@@ -108,4 +108,24 @@ test "a race's form keeps what another tab entered while it was open" {
   first.click("Save")
   expect second.texts(css("#race h2")) == ["Opener"]
   expect points(second) == ["2", "3", "1"] and second.is_checked("Compulsory race")
+}
+
+test "other clubs' codes are understood, and a finish after midnight has 24 hours added" {
+  set_time_limit(3m)
+  tab = open_page()
+  open_race(tab, "Wednesday 1")
+  for (boat, typed) in [
+    ("Firecrest", "dnf"), ("Patience", "OOD"), ("Long Shot", "DNS"), ("Dabchick", "1:10"),
+  ] {
+    enter(tab, boat, typed)
+  }
+
+  expect tab.has_text(css("#race [role=alert]"), "Not saved. A finish has to follow the start.")
+  enter(tab, "Dabchick", "25.10.00")
+  expect sheet_row(tab, "Firecrest") == ["RET", "Retired, 7"]
+  expect sheet_row(tab, "Patience") == ["DUTY", "Duty, 4.03"]
+  expect sheet_row(tab, "Long Shot") == ["", "Absent, 11"]
+  expect sheet_row(tab, "Dabchick") == ["25:10:00", "6:40:00", "5:24:48", "5"]
+  tab.click("Trial")
+  expect verdict(tab) == ["Patience takes the trophy", "2.73 points ahead of Marigold"]
 }

@@ -1,9 +1,11 @@
 // Giving a race a start keeps every finish as it was meant, or changes nothing at all.
 import random
 import test_tabs { BrowserTab, css }
-import ../helpers/actions { add_frostbite, add_stopwatch_race, enter, open_race, set_start, undo_button }
+import ../helpers/actions {
+  add_frostbite, add_stopwatch_race, enter, open_race, set_start, undo_button,
+}
 import ../helpers/opening { open_four_races, open_page, store_season }
-import ../helpers/readings { saved_season, sheet_row }
+import ../helpers/readings { notices, saved_season, sheet_row, verdict }
 import ../helpers/seasons { one_race }
 import ../rules/race { Entry, Race, Start }
 import ../rules/season { Season }
@@ -88,6 +90,24 @@ test "a form that's open asks about a race's first finish, when another tab ente
   first.click("Clock times")
   first.click("Save")
   expect sheet_row(second, "Auk") == ["19:22:45", "0:52:45", "0:52:45", "1"]
+}
+
+test "a corrected start can't reach a finish, and otherwise rescores the race until it's undone" {
+  set_time_limit(3m)
+  tab = open_page()
+  open_race(tab, "Wednesday 1")
+  set_start(tab, "19:22:45")
+  expect tab.texts(css("dialog [role=alert]"))
+    == ["That start doesn't fit the finishes that have been entered."]
+  tab.type("Start time", "18:50")
+  tab.click("Save")
+  expect sheet_row(tab, "Patience") == ["19:34:28", "0:44:28", "0:38:52", "5"]
+  tab.click("Trial")
+  expect verdict(tab)[0] == "Patience takes the trophy"
+    and verdict(tab)[1].starts_with("1.71 points")
+  tab.click(undo_button)
+  expect verdict(tab) == ["Patience takes the trophy", "4.86 points ahead of Marigold"]
+  expect notices(tab) == ["Undid editing the race “Wednesday 1”. Redo"]
 }
 
 const boats: List<Text> = ["Auk", "Brant", "Coot"]

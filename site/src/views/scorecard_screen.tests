@@ -1,5 +1,5 @@
 import test_tabs { css }
-import ../helpers/opening { open_four_races }
+import ../helpers/opening { open_four_races, open_page }
 import ../helpers/readings { download_csv }
 
 with test_tabs
@@ -32,4 +32,30 @@ test "the download has the same results" {
     "3,Auk,Ann,6.50,1,1.5,[2],4 DNC",
   ]
   expect tab.downloads()[0].body.starts_with("\u{feff}")
+}
+
+test "the download is in the order of rank however the table is sorted, and no name is a formula" {
+  set_time_limit(3m)
+  tab = open_page()
+  tab.click("Fleet")
+  tab.click("Edit Patience")
+  tab.type("Name", "=1+1")
+  tab.type("Sailor", `Okafor, "Walt"`)
+  tab.click("Save")
+  tab.click("Scorecard")
+  for _ in 0..2 { tab.click("Total") }
+  expect tab.texts(css("#scorecard .boat-name"))[0] == "Dabchick"
+  expect download_csv(tab)[1..].map(line => line.cut(',').0.to_int())
+    == List.filled_by(10, n => some(n + 1))
+
+  [headings, first, ..] = tab.downloads()[0].text().lines() else panic("the file has the boats")
+  results = first.strip_prefix(`"1","'=1+1","Okafor, ""Walt""","64.42",`) else panic("{first}")
+  races = headings.split(',').list()[4..]
+  for (race, points) in [
+    ("Regatta 2", `"[8]"`),
+    ("Regatta Final", `"8"`),
+    ("Wednesday 10", `"[6]"`),
+  ] {
+    expect races.find(race).map(at => "{results.split(',').list()[at]}") == points
+  }
 }

@@ -1,4 +1,5 @@
 import test_tabs { BoundingBox, css }
+import ../helpers/actions { open_race }
 import ../helpers/measuring { is_inside, layout_widths }
 import ../helpers/opening { open_four_races, open_page, store_season }
 import ../helpers/readings { ladder, slider_readings, verdict }
@@ -33,6 +34,35 @@ test "discards rescore the season, keep the compulsory race and outlast a reload
   expect tab.is_visible("Each boat drops its 3 costliest results. Compulsory races always stay.")
   tab.type("Evening races", "100")
   expect tab.is_visible("These races leave room for 1 discard. Compulsory races always stay.")
+}
+
+test "the share of a kind that has no races is left out, and by itself counts for nothing" {
+  set_time_limit(3m)
+  tab = open_page()
+  for race in ["Regatta 1", "Regatta 2", "Regatta 3", "Regatta Final"] {
+    open_race(tab, race)
+    tab.click("Delete this race")
+  }
+
+  tab.click("Trial")
+  expect tab.texts(css(".slider .note"))[..3] == [
+    "10 sailed, each counting ×1",
+    "6 sailed, each counting ×1",
+    "None sailed, so this share is left out",
+  ]
+  expect verdict(tab) == ["Patience takes the trophy", "12.04 points ahead of Long Shot"]
+  tab.type("Regatta races", "100")
+  expect verdict(tab)[0] == "Nothing counts yet" and tab.is_visible("There's nothing to rank yet.")
+}
+
+test "the regatta alone leaves room for three discards, since its final is compulsory" {
+  set_time_limit(3m)
+  tab = open_page()
+  tab.type("Regatta races", "100")
+  tab.type("Discards per boat", "6")
+  expect tab.is_visible("These races leave room for 3 discards. Compulsory races always stay.")
+  expect ladder(tab)[0] == "1 Jackdaw 5.00"
+  expect verdict(tab) == ["Jackdaw takes the trophy", "5 points ahead of Black Swan"]
 }
 
 test "the strip under the discards has the winner at each stop" {
