@@ -2,7 +2,9 @@
 import json
 import random
 import test_tabs { BrowserTab, css }
-import ./helpers/actions { add_frostbite, enter, load_sample, open_file, open_race, pick, set_start, undo_button }
+import ./helpers/actions {
+  add_frostbite, enter, load_sample, open_file, open_race, pick, set_start, undo_button,
+}
 import ./helpers/measuring { is_inside, layout_widths }
 import ./helpers/opening { open_four_races, open_page, store_season }
 import ./helpers/readings { sheet_row, verdict }

@@ -1,6 +1,8 @@
 import json
 import test_tabs { open_blank_tab }
-import ../helpers/actions { enter, open_race, redo_button, redo_offer, save_proposal, undo_button, undo_offer }
+import ../helpers/actions {
+  enter, open_race, redo_button, redo_offer, save_proposal, undo_button, undo_offer,
+}
 import ../helpers/changes { Change, begin, complete }
 import ../helpers/opening { open_four_races, open_page }
 import ../helpers/readings { notices, saved_season, slider_readings, verdict }

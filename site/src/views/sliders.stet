@@ -1,5 +1,4 @@
 // The sliders that set the rules on trial.
-import browser
 import ../rules/places { AbsenceCost, WinScore }
 import ../rules/season { Rules }
 import ../rules/shares { Kind }
@@ -25,15 +24,8 @@ pub view Sliders() {
   </section>
 }
 
-// The browser moves a slider as soon as it's touched. That's held back until the finger goes
-// sideways or lifts, and dropped if it scrolls.
 view Slider(label: Str, most: Size, setting: Size, on.slide: Size) {
-  var is_touched = false
-  var held_back: Size? = none
-
-  fn let_through() {
-    if @held_back.take() is some(touched) { on.slide(touched) }
-  }
+  live gate = finger.slider_gate(on.slide: on.slide(value))
 
   <input
     type="range"
@@ -41,34 +33,15 @@ view Slider(label: Str, most: Size, setting: Size, on.slide: Size) {
     min="0"
     max={most}
     value={setting}
-    on.input={
-      @held_back = value
-      if not @is_touched or finger.gesture is :sideways { let_through() }
-    }
-    on.touchstart={
-      @is_touched = true
-      if stops_a_scroll(event.handle) { finger.forget() }
-    }
-    on.touchend={@is_touched = has_fingers_left(event.handle)}
-    on.touchcancel={@is_touched = has_fingers_left(event.handle)}
-    on.pointerdown={
-      @held_back = none
-      finger.land(event)
-    }
-    on.pointermove={finger.follow(event)}
-    on.pointerup={
-      if finger.gesture is not :other { let_through() }
-      finger.forget()
-    }
-    on.pointercancel={finger.cancel()}
+    on.pointerdown={@gate.pointer_down(event)}
+    on.touchstart={@gate.touch_start(event.handle)}
+    on.input={@gate.input(value)}
+    on.pointermove={@gate.pointer_move(event)}
+    on.pointerup={@gate.pointer_up()}
+    on.pointercancel={@gate.pointer_cancel()}
+    on.touchend={@gate.touch_end(event.handle)}
+    on.touchcancel={@gate.touch_end(event.handle)}
   />
-}
-
-// A touch can't be canceled while the page is still gliding from the last swipe.
-fn stops_a_scroll(touch: EventHandle) -> Bool { browser.event_of(touch)?.cancelable == false }
-
-fn has_fingers_left(touch: EventHandle) -> Bool {
-  browser.event_of(touch)?.as<TouchEvent>()?.target_touches.is_empty() == false
 }
 
 view ShareSlider(kind: Kind) {

@@ -34,11 +34,8 @@ fn steer(event: PointerEvent) {
   try_shares(triangle.shares_at(Point { x: event.x * scale, y: event.y * scale }))
 }
 
-// A mouse takes the ring wherever it's pressed. A finger may be scrolling, so it has to tap, go
-// sideways or land on the ring's grip.
 view Chart(territories: [Territory]) {
-  var is_dragging = false
-  var may_be_tap = false
+  live gate = finger.map_gate(on.steer: steer(value))
   live ring = triangle.point_of(trial.rules.shares)
 
   // allow(a11y): The sliders and the legend set the shares from the keyboard.
@@ -47,26 +44,11 @@ view Chart(territories: [Territory]) {
     viewBox="0 0 {triangle.width} {triangle.height}"
     role="img"
     aria-label="The winner under each division of the shares"
-    on.pointerdown={
-      finger.land(event)
-      @may_be_tap = finger.can_scroll(event)
-      if @may_be_tap { return }
-      @is_dragging = event.button == 0
-      if @is_dragging { steer(event) }
-    }
-    on.pointermove={
-      finger.follow(event)
-      if @is_dragging or finger.gesture is :sideways { steer(event) }
-    }
-    on.pointerup={
-      @is_dragging = false
-      finger.forget()
-    }
-    on.pointercancel={
-      @is_dragging = false
-      finger.cancel()
-    }
-    on.click={if @may_be_tap { steer(event) }}
+    on.pointerdown={@gate.pointer_down(event)}
+    on.pointermove={@gate.pointer_move(event)}
+    on.pointerup={@gate.pointer_up()}
+    on.pointercancel={@gate.pointer_cancel()}
+    on.click={@gate.click(event)}
   >
     <clipPath id="triangle"><path d={triangle.outline}/></clipPath>
     <g clip-path="url(#triangle)">
@@ -84,7 +66,7 @@ view Chart(territories: [Territory]) {
     <g
       class="ring"
       transform="translate({@ring.x} {@ring.y})"
-      on.pointerdown={@is_dragging = true}
+      on.pointerdown={@gate.pointer_down_on_ring()}
       on.touchmove.prevent={}
     >
       <circle class="grip" r="38"/>
