@@ -132,7 +132,7 @@ test "on paper the banner stays above the settings, wherever the page was scroll
   tab = open_page()
   tab.resize(718, 600)
   tab.focus("A win scores")
-  (banner, sliders) = (css(".banner"), css("#sliders"))
+  (banner, sliders) = (css(".banner"), css("#rules"))
   expect tab.bounding_box(banner).overlaps(tab.bounding_box(sliders))
   tab.set_printing(true)
   expect not tab.bounding_box(banner).overlaps(tab.bounding_box(sliders))

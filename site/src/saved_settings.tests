@@ -97,12 +97,12 @@ test "any one unusual setting takes a proposal off trial, and is the only one th
 
 // Each setting's control is inside its own row, and no row is on another or on Save.
 fn expect_clear_settings(tab: BrowserTab) {
-  rows = tab.bounding_boxes(css("#sliders :is(label, button)"))
-  controls = tab.bounding_boxes(css("#sliders label > :is(input, select)"))
+  rows = tab.bounding_boxes(css("#rules :is(label, button)"))
+  controls = tab.bounding_boxes(css("#rules label > :is(input, select)"))
   expect rows.size == 5 and controls.size == 4
   for at, control in controls { expect is_inside(control, rows[at]) }
   for row in rows {
-    expect is_inside(row, tab.bounding_box(css("#sliders")))
+    expect is_inside(row, tab.bounding_box(css("#rules")))
     expect rows.count(other => other.overlaps(row)) == 1
   }
 }

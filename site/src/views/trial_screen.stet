@@ -4,7 +4,7 @@ import ./debate_panel { DebatePanel }
 import ./ladder { Ladder }
 import ./long_finish { LongFinishNote }
 import ./proposals { Proposals }
-import ./sliders { Sliders }
+import ./rules_panel { RulesPanel }
 import ./small_print { SmallPrint }
 import ./trophy_map { TrophyMap }
 
@@ -12,7 +12,7 @@ pub view TrialScreen() {
   <Banner/>
   <LongFinishNote/>
   <div class="bench">
-    <Sliders/>
+    <RulesPanel/>
     <Ladder/>
     <TrophyMap/>
     <Proposals/>

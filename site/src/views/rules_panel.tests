@@ -108,7 +108,7 @@ test "the settings are just under the sliders, and Save under them, for any flee
   tab = open_page(season: larger_sample(each(0, 5, 50)))
   for width in layout_widths {
     tab.resize(width, 900)
-    boxes = tab.bounding_boxes(css("#sliders > :is(.discards, .settings, button)"))
+    boxes = tab.bounding_boxes(css("#rules > :is(.discards, .settings, button)"))
     expect boxes.size == 3 and boxes[2] == tab.bounding_box("Save as a proposal")
     for i in 1..3 {
       expect 0.0 <= boxes[i].y - (boxes[i - 1].y + boxes[i - 1].height) <= 20.0
