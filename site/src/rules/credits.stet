@@ -16,22 +16,27 @@ pub fn Points.in_race(self, race: Size) -> Figure {
 }
 
 // Gives each duty the average of the races that the boat sailed. A boat that never sailed has no
-// average, and keeps the score for being absent.
-pub fn with_credits(marks: [Mark]) -> Points {
+// average, and keeps the score for being absent. It's none if the points are too unlike to be
+// written over one divisor.
+pub fn with_credits(marks: [Mark]) -> Points? {
   spec sailed = range_list(0, marks.size).filter(i => marks[i].outcome is :finished(_) | :retired)
-  claim result.numerators.size == marks.size
-  claim every i, mark in marks {
-    if mark.outcome is :on_duty and sailed.size > 0 {
-      result.numerators[i] * sailed.size == sailed.sum(at => result.numerators[at])
-    } else {
-      result.numerators[i] * mark.points.divisor == mark.points.numerator * result.divisor
+  claim (result is none) == (common_divisor(marks) is none)
+  claim if result is some(points) {
+    points.numerators.size == marks.size and every i, mark in marks {
+      if mark.outcome is :on_duty and sailed.size > 0 {
+        points.numerators[i] * sailed.size == sailed.sum(at => points.numerators[at])
+      } else {
+        points.numerators[i] * mark.points.divisor == mark.points.numerator * points.divisor
+      }
     }
   }
 
   // Nobody gets a race for nothing, even by running every one.
-  claim every numerator in result.numerators { numerator > 0 }
+  claim if result is some(points) {
+    every numerator in points.numerators { numerator > 0 }
+  }
 
-  divisor = common_divisor(marks) else panic("these points can't be kept exactly")
+  divisor = try common_divisor(marks)
   results = marks.filter(mark => mark.outcome.is_sailed())
   if results.is_empty() {
     return Points { numerators: marks.map(mark => mark.over(divisor)), divisor }
@@ -66,10 +71,12 @@ fn Mark.over(self, divisor: i128) -> i128 {
 const largest_divisor: i128 = 1 << 96
 
 // The least common multiple of the marks' divisors, unless it's too large to work with.
-pub fn common_divisor(marks: [Mark]) -> i128? {
+fn common_divisor(marks: [Mark]) -> i128? {
   claim if result is some(common) {
     common >= 1 and every mark in marks { common % mark.points.divisor == 0 }
   }
+
+  claim if marks.all(mark => mark.points.divisor == 2) { result is not none }
 
   var common: i128 = 1
   for mark in marks {

@@ -3,7 +3,7 @@ fn mark(outcome: Outcome, points: Int, over: Int = 1) -> Mark {
 }
 
 fn credited(marks: [Mark]) -> List<F64> {
-  points = with_credits(marks)
+  points = with_credits(marks) else panic("the divisors are small")
   points.numerators.map(numerator => F64(numerator) / F64(points.divisor))
 }
 
@@ -26,6 +26,7 @@ test "a sailor who only ran races is scored as absent" {
 test "an average of a third is exact" {
   first = mark(:finished(60), 1)
   points = with_credits([first, first, mark(:finished(60), 2), mark(:on_duty, 9)])
+    else panic("the divisors are small")
   expect 3 * points.numerators[3] == 4 * points.divisor
 }
 

@@ -11,6 +11,16 @@ pub type WinScore = one_point | three_quarters
 // The settings that change the points in a race. The defaults are the usual values.
 pub data Scoring { win_score: WinScore = :one_point, absence_cost: AbsenceCost = :fleet_plus_one }
 
+// Every way to combine those settings.
+pub fn scorings() -> List<Scoring> {
+  claim every scoring: Scoring { result.has(scoring) }
+
+  WinScore.all.flat_map(win_score => AbsenceCost.all.map(absence_cost => Scoring {
+    win_score,
+    absence_cost,
+  }))
+}
+
 // Points for one race, which are `numerator / divisor`.
 pub data Fraction { numerator: i128, divisor: Int } where numerator >= 1 and divisor >= 1
 

@@ -130,11 +130,12 @@ fn scores(
   weights: [Figure],
   scoring: Scoring,
 ) -> List<Score> {
+  points = card.points(scoring)
   List.filled_by(sheet.races.size, i => Score {
     kind: sheet.races[i].kind,
     outcome: card.outcomes[i],
     place: card.place(i),
-    points: card.points(scoring).in_race(i),
+    points: points.in_race(i),
     weight: weights[i],
     is_discarded: total.discarded[i],
   })

@@ -1,28 +1,24 @@
-// Every boat's points in every race. One sheet serves all rules, so it has the points for each cost
-// of an absence, and each score for a win.
+// Every boat's points in every race. One sheet serves all rules, so it has them under each Scoring.
 import ./credits { Mark, Points }
-import ./places { AbsenceCost, Outcome, Scoring }
+import ./places { Outcome, Scoring }
 import ./race { Boat, Race }
 import ./season { Season }
 
-// One boat's season, with its outcome and its points for each of the sheet's races.
-pub data Card { boat: Boat, outcomes: List<Outcome>, by_fleet: ByWin, by_starters: ByWin }
+// One boat's season, with its outcome and its points for each of the sheet's races. A Map of the
+// tallies would slow the trophy map, which looks one up for each boat under each division.
+pub data Card { boat: Boat, outcomes: List<Outcome>, tallies: List<Tally> }
 
-// A boat's points for each score that a win may have. Dead heats for first of dozens of sizes can
-// leave it with none for three quarters, and that mustn't stop the season being scored as usual.
-pub data ByWin { one_point: Points, three_quarters: Points? }
+// A boat's points under one Scoring. Dead heats for first of dozens of sizes can leave it with none
+// when a win scores three quarters, and that mustn't stop the season being scored as usual.
+pub data Tally { scoring: Scoring, points: Points? }
 
 pub fn Card.points(self, scoring: Scoring) -> read Points {
-  @kept(scoring) else panic("these dead heats can't be scored exactly")
+  @points_if_any(scoring) else panic("these dead heats can't be scored exactly")
 }
 
-fn Card.kept(self, scoring: Scoring) -> read Points? {
-  match (scoring.absence_cost, scoring.win_score) {
-    (:fleet_plus_one, :one_point) => @by_fleet.one_point
-    (:fleet_plus_one, :three_quarters) => @by_fleet.three_quarters
-    (:starters_plus_two, :one_point) => @by_starters.one_point
-    (:starters_plus_two, :three_quarters) => @by_starters.three_quarters
-  }
+fn Card.points_if_any(self, scoring: Scoring) -> read Points? {
+  at = try @tallies.find_where(tally => tally.scoring == scoring)
+  @tallies[at].points
 }
 
 // A finish's place is the points that it gets when a win scores one.
@@ -35,7 +31,7 @@ pub type Scoresheet { pub readonly races: List<Race>, pub readonly cards: List<C
   claim every card in @cards { card.outcomes.size == @races.size }
   claim every card in @cards {
     every scoring: Scoring {
-      if card.kept(scoring) is some(points) {
+      if card.points_if_any(scoring) is some(points) {
         points.numerators.size == @races.size
           and every numerator in points.numerators { numerator > 0 }
       }
@@ -60,6 +56,13 @@ pub fn Scoresheet.new(season: Season) -> Scoresheet {
     every scoring: Scoring { is_scored_against(card, season.boats, result.races, scoring) }
   }
 
+  // With 1 point for a win, no dead heats can leave a boat without points.
+  claim every card in result.cards {
+    every scoring: Scoring {
+      card.points_if_any(scoring) is not none or scoring.win_score is not :one_point
+    }
+  }
+
   races = season.calendar().filter(race => race.is_scored(season.boats))
   outcomes = races.map(race => race.outcomes(season.boats))
   var cards = List<Card>()
@@ -67,36 +70,22 @@ pub fn Scoresheet.new(season: Season) -> Scoresheet {
     card = Card {
       boat,
       outcomes: outcomes.map(fleet => fleet[index]),
-      by_fleet: by_win(index, outcomes, :fleet_plus_one),
-      by_starters: by_win(index, outcomes, :starters_plus_two),
+      tallies: places.scorings().map(scoring => Tally {
+        scoring,
+        points: credits.with_credits(marks_of(index, outcomes, scoring)),
+      }),
     }
 
     prove every scoring: Scoring {
       marks_of(index, outcomes, scoring) == marks_against(boat, season.boats, races, scoring)
     }
 
-    prove every scoring: Scoring { is_scored_against(card, season.boats, races, scoring) } by {
-      cases scoring.win_score
-      cases scoring.absence_cost
-    }
+    prove every scoring: Scoring { is_scored_against(card, season.boats, races, scoring) }
 
     cards.push(card)
   }
 
   Scoresheet { races, cards }
-}
-
-fn by_win(index: Size, outcomes: [List<Outcome>], absence_cost: AbsenceCost) -> ByWin {
-  usual = marks_of(index, outcomes, Scoring { win_score: :one_point, absence_cost })
-  rewarded = marks_of(index, outcomes, Scoring { win_score: :three_quarters, absence_cost })
-  ByWin {
-    one_point: credits.with_credits(usual),
-    three_quarters: if credits.common_divisor(rewarded) is none {
-      none
-    } else {
-      credits.with_credits(rewarded)
-    },
-  }
 }
 
 // `outcomes` has the whole fleet's for each race, and the boat's own are at `index`.
@@ -113,11 +102,8 @@ spec fn was_finished(race: Race, fleet: [Boat]) -> Bool {
 
 // The card has its own boat's outcome in each race, scored against the whole fleet and credited.
 spec fn is_scored_against(card: Card, fleet: [Boat], races: [Race], scoring: Scoring) -> Bool {
-  marks = marks_against(card.boat, fleet, races, scoring)
-  match card.kept(scoring) {
-    some(points) => points == credits.with_credits(marks)
-    none => credits.common_divisor(marks) is none
-  }
+  card.points_if_any(scoring)
+    == credits.with_credits(marks_against(card.boat, fleet, races, scoring))
 }
 
 spec fn marks_against(boat: Boat, fleet: [Boat], races: [Race], scoring: Scoring) -> [Mark] {
