@@ -1,18 +1,17 @@
 // Credits a sailor who missed a race in order to run it.
-import ./figure { Figure }
-import ./places { Fraction, Outcome }
+import ./fraction { Fraction }
+import ./places { Outcome }
 
 part proofs/credits
 
 // One boat's result in one race, before any credit.
-pub data Mark { outcome: Outcome, points: Fraction }
+pub data Mark { outcome: Outcome, points: Fraction } where points.numerator >= 1
 
-// A boat's points for race `i` are `numerators[i] / divisor`. An average is never rounded, so
-// rounding can't decide a trophy. A divisor that suits many unlike fractions can outgrow an Int.
+// A boat's points for race `i` are `numerators[i] / divisor`.
 pub data Points { numerators: List<i128>, divisor: i128 } where divisor >= 1
 
-pub fn Points.in_race(self, race: Size) -> Figure {
-  Figure { numerator: @numerators[race], divisor: @divisor }
+pub fn Points.in_race(self, race: Size) -> Fraction {
+  Fraction { numerator: @numerators[race], divisor: @divisor }
 }
 
 // Gives each duty the average of the races that the boat sailed. A boat that never sailed has no
@@ -80,7 +79,7 @@ fn common_divisor(marks: [Mark]) -> i128? {
 
   var common: i128 = 1
   for mark in marks {
-    own = mark.points.divisor
+    own = Int(mark.points.divisor)
     common *= own / own.gcd(Int(common % own))
     if common > largest_divisor { return none }
   }

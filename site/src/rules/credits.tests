@@ -4,7 +4,7 @@ fn mark(outcome: Outcome, points: Int, over: Int = 1) -> Mark {
 
 fn credited(marks: [Mark]) -> List<F64> {
   points = with_credits(marks) else panic("the divisors are small")
-  points.numerators.map(numerator => F64(numerator) / F64(points.divisor))
+  List.filled_by(marks.size, race => points.in_race(race).to_float())
 }
 
 test "a duty gets the average of the sailed races, without absences or other duties" {

@@ -1,23 +1,24 @@
 // A number that people read. It's kept exact, and rounded just once, to be shown.
+import ./fraction { Fraction }
 
 pub type Hundredths = Decimal(2)
 
 // A factor of `times / over`.
 pub data Scale { times: Int = 1, over: Int = 1 } where over >= 1
 
-// This is `numerator / divisor`, scaled. The scale is kept apart, since multiplying it in could
-// overflow.
-pub data Figure { numerator: i128, divisor: i128 = 1, scale: Scale = Scale {} } where divisor >= 1
+// The scale is kept apart, since multiplying it in could overflow.
+pub data Figure { unscaled: Fraction, scale: Scale = Scale {} }
 
 // For drawing and sorting. An exact half may come out on either side, so don't round this.
-pub fn Figure.to_float(self) -> F64 {
-  F64(@numerator) / F64(@divisor) * F64(@scale.times) / F64(@scale.over)
-}
+pub fn Figure.to_float(self) -> F64 { @unscaled.to_float() * F64(@scale.times) / F64(@scale.over) }
 
 pub fn Figure.times(self, other: Figure) -> Figure {
+  (own, theirs) = (@unscaled, other.unscaled)
   Figure {
-    numerator: @numerator * other.numerator,
-    divisor: @divisor * other.divisor,
+    unscaled: Fraction {
+      numerator: own.numerator * theirs.numerator,
+      divisor: own.divisor * theirs.divisor,
+    },
     scale: Scale { times: @scale.times * other.scale.times, over: @scale.over * other.scale.over },
   }
 }
@@ -28,9 +29,9 @@ spec fn is_nearest(shown: Hundredths, numerator: Int, divisor: Int) -> Bool {
 }
 
 pub fn Figure.rounded(self) -> Hundredths {
-  claim is_nearest(result, @numerator * @scale.times, @divisor * @scale.over)
+  claim is_nearest(result, @unscaled.numerator * @scale.times, @unscaled.divisor * @scale.over)
 
-  Gap { high: self, low: Figure { numerator: 0, scale: @scale } }.rounded()
+  Gap { high: self, low: Figure { unscaled: Fraction { numerator: 0 }, scale: @scale } }.rounded()
 }
 
 // One figure less another, which is only rounded after the subtraction.
@@ -40,23 +41,27 @@ pub fn Gap.to_float(self) -> F64 { @high.to_float() - @low.to_float() }
 
 pub fn Gap.rounded(self) -> Hundredths {
   require @high.scale == @low.scale
-  claim is_nearest(
-    result,
-    (@high.numerator * @low.divisor - @low.numerator * @high.divisor) * @high.scale.times,
-    @high.divisor * @low.divisor * @high.scale.over,
-  )
+  claim {
+    (high, low, scale) = (@high.unscaled, @low.unscaled, @high.scale)
+    is_nearest(
+      result,
+      (high.numerator * low.divisor - low.numerator * high.divisor) * scale.times,
+      high.divisor * low.divisor * scale.over,
+    )
+  }
 
   // These count in halves of a hundredth, and have yet to be divided by the scale's `over`.
+  (high, low) = (@high.unscaled, @low.unscaled)
   (factor, over) = (200 * i128(@high.scale.times), i128(@high.scale.over))
-  (whole_high, rest_high) = @high.multiplied(factor)
-  (whole_low, rest_low) = @low.multiplied(factor)
-  borrow = if is_smaller(rest_high, @high.divisor, rest_low, @low.divisor) { 1 } else { 0 }
+  (whole_high, rest_high) = multiplied(high, factor)
+  (whole_low, rest_low) = multiplied(low, factor)
+  borrow = if rest_high.is_under(rest_low) { 1 } else { 0 }
   halves = whole_high - whole_low - borrow
   units = (halves + over).floor_div(2 * over)
 
   // Over their common divisor, the difference is at least `halves`, and less than one more.
-  spec common = @high.divisor * @low.divisor
-  spec exact = factor * (@high.numerator * @low.divisor - @low.numerator * @high.divisor)
+  spec common = high.divisor * low.divisor
+  spec exact = factor * (high.numerator * low.divisor - low.numerator * high.divisor)
   prove halves * common <= exact < (halves + 1) * common
 
   // So it's no more than half a hundredth below the answer, and less than that above it.
@@ -65,25 +70,14 @@ pub fn Gap.rounded(self) -> Hundredths {
   Hundredths.units(Int(units))
 }
 
-// The whole part of `factor * numerator / divisor`, and the remainder. The numerator may be too
-// large to multiply, so it's divided first.
-fn Figure.multiplied(self, factor: i128) -> (i128, i128) {
-  claim result.0 * @divisor + result.1 == factor * @numerator and 0 <= result.1 < @divisor
+// The whole part of `factor * number`, and the fraction that's left. The numerator may be too large
+// to multiply, so it's divided first.
+fn multiplied(number: Fraction, factor: i128) -> (i128, Fraction) {
+  claim result.0 * number.divisor + result.1.numerator == factor * number.numerator
+  claim 0 <= result.1.numerator < result.1.divisor == number.divisor
 
-  rest = factor * @numerator.floor_mod(@divisor)
-  (factor * @numerator.floor_div(@divisor) + rest.floor_div(@divisor), rest.floor_mod(@divisor))
-}
-
-// Whether a / b < c / d. Multiplying across could overflow, so this compares the whole parts, and
-// then what's left of each, turned upside down.
-pub fn is_smaller(a: i128, b: i128, c: i128, d: i128) -> Bool {
-  proved require b > 0 and d > 0
-  claim result == (a * d < c * b)
-
-  (whole_a, whole_c) = (a.floor_div(b), c.floor_div(d))
-  (rest_a, rest_c) = (a.floor_mod(b), c.floor_mod(d))
-  prove a * d - c * b == (whole_a - whole_c) * b * d + rest_a * d - rest_c * b
-  if whole_a != whole_c { return whole_a < whole_c }
-  if rest_a == 0 or rest_c == 0 { return rest_a < rest_c }
-  is_smaller(d, rest_c, b, rest_a)
+  Fraction { numerator, divisor } = number
+  rest = factor * numerator.floor_mod(divisor)
+  whole = factor * numerator.floor_div(divisor) + rest.floor_div(divisor)
+  (whole, Fraction { numerator: rest.floor_mod(divisor), divisor })
 }

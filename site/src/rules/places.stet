@@ -1,5 +1,6 @@
 // Scores one race. First place usually gets one point and second gets two, so fewer points are
 // better. Boats that share places can get a fraction.
+import ./fraction { Fraction, is_less }
 
 pub type Outcome = finished(corrected_seconds: Int) | retired | absent | on_duty
 
@@ -21,9 +22,6 @@ pub fn scorings() -> List<Scoring> {
   }))
 }
 
-// Points for one race, which are `numerator / divisor`.
-pub data Fraction { numerator: i128, divisor: Int } where numerator >= 1 and divisor >= 1
-
 // A boat that retired did sail, though it has no time.
 pub fn Outcome.is_sailed(self) -> Bool { self is :finished(_) | :retired }
 
@@ -38,6 +36,7 @@ pub fn place(fleet: [Outcome], seconds: Int) -> Int {
 // were absent, and gets its credit once the rest of its season is known.
 pub fn points(fleet: [Outcome], outcome: Outcome, scoring: Scoring) -> Fraction {
   spec starters = fleet.count(other => other is :finished(_) | :retired)
+  claim result.numerator >= 1
   claim if outcome is :retired { result.numerator == result.divisor * (starters + 1) }
   claim if outcome is :absent | :on_duty {
     result.numerator
@@ -97,10 +96,6 @@ pub proof fn tied_boats_share_their_places(fleet: [Outcome], seconds: Int, scori
   spec share = points(fleet, :finished(seconds), scoring)
   claim 4 * tied * share.numerator
     == share.divisor * quarters_for_places(ahead, tied, scoring.win_score)
-}
-
-spec fn is_less(a: Fraction, b: Fraction) -> Bool {
-  a.numerator * b.divisor < b.numerator * a.divisor
 }
 
 // No boat is ever better off for being slower, for giving up, or for staying at home.

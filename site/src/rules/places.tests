@@ -3,9 +3,9 @@ fn scored(
   cost: AbsenceCost = :fleet_plus_one,
   win: WinScore = :one_point,
 ) -> List<F64> {
-  fleet
-    .map(outcome => points(fleet, outcome, Scoring { win_score: win, absence_cost: cost }))
-    .map(it => F64(it.numerator) / F64(it.divisor))
+  fleet.map(
+    outcome => points(fleet, outcome, Scoring { win_score: win, absence_cost: cost }).to_float()
+  )
 }
 
 test "boats are placed by corrected time, in whatever order they're listed" {

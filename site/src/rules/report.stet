@@ -1,5 +1,6 @@
 // The standings as people read them.
 import ./figure { Figure, Gap, Scale }
+import ./fraction { Fraction }
 import ./places { Outcome, Scoring }
 import ./qualifying
 import ./race { Boat }
@@ -64,14 +65,14 @@ pub fn rank_fleet(sheet: Scoresheet, rules: Rules) -> List<Standing> {
   weights = standings.weights(sheet, rules)
   if weights.sum() == 0 { return [] }
   scale = Scale { times: weights.size, over: weights.sum() }
-  scaled = weights.map(weight => Figure { numerator: weight, scale })
+  scaled = weights.map(weight => Figure { unscaled: Fraction { numerator: weight }, scale })
   totals = standings.totals(sheet, rules)
   fleet = List.filled_by(totals.size, i => Standing {
     boat: sheet.cards[i].boat,
     rank: totals[i].rank(totals),
     open_rank: totals[i].open_rank(totals),
     races_counted: qualifying.races_counted(sheet.cards[i], rules),
-    points: Figure { numerator: totals[i].cost, divisor: totals[i].divisor, scale },
+    points: Figure { unscaled: totals[i].cost, scale },
     scores: scores(sheet, sheet.cards[i], totals[i], scaled, rules.scoring()),
   })
 
@@ -111,14 +112,16 @@ spec fn is_standing_of(
     and standing.races_counted == qualifying.races_counted(card, rules)
     and scale.times == weights.size
     and scale.over == weights.sum()
-    and standing.points == Figure { numerator: total.cost, divisor: total.divisor, scale }
+    and standing.points == Figure { unscaled: total.cost, scale }
     and standing.scores.size == sheet.races.size
     and every i, score in standing.scores {
       score.kind == sheet.races[i].kind
         and score.outcome == card.outcomes[i]
         and identical(score.place, card.place(i))
-        and score.points == Figure { numerator: points.numerators[i], divisor: points.divisor }
-        and score.weight == Figure { numerator: weights[i], scale }
+        and score.points == Figure {
+          unscaled: Fraction { numerator: points.numerators[i], divisor: points.divisor },
+        }
+        and score.weight == Figure { unscaled: Fraction { numerator: weights[i] }, scale }
         and score.is_discarded == total.discarded[i]
     }
 }
@@ -135,7 +138,7 @@ fn scores(
     kind: sheet.races[i].kind,
     outcome: card.outcomes[i],
     place: card.place(i),
-    points: points.in_race(i),
+    points: Figure { unscaled: points.in_race(i) },
     weight: weights[i],
     is_discarded: total.discarded[i],
   })
@@ -143,7 +146,11 @@ fn scores(
 
 // What this result adds to the boat's total.
 pub fn Score.cost(self) -> Figure {
-  if @is_discarded { Figure { numerator: 0 } } else { @points.times(@weight) }
+  if @is_discarded {
+    Figure { unscaled: Fraction { numerator: 0 } }
+  } else {
+    @points.times(@weight)
+  }
 }
 
 pub fn Standing.points_from(self, kind: Kind) -> F64 {

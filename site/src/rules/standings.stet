@@ -1,15 +1,14 @@
 // Adds up a scoresheet under one set of rules, and ranks the boats. All of it is exact.
 import ./credits { Points }
 import ./discards { Result }
-import ./figure { is_smaller }
+import ./fraction { Fraction, is_less }
 import ./qualifying
 import ./scoresheet { Card, Scoresheet }
 import ./season { Rules }
 import ./shares { one_percent }
 
-// A boat's total is `cost / divisor`, and `discarded` says which races that leaves out.
-pub data Total { cost: i128, divisor: i128, discarded: List<Bool>, is_qualified: Bool }
-  where divisor >= 1
+// `cost` is the sum of a boat's weighted points, and `discarded` says which races that leaves out.
+pub data Total { cost: Fraction, discarded: List<Bool>, is_qualified: Bool }
 
 // The weight of each of the sheet's races.
 pub fn weights(sheet: Scoresheet, rules: Rules) -> List<Int> {
@@ -93,7 +92,7 @@ pub fn totals(sheet: Scoresheet, rules: Rules) -> List<Total> {
 
   // No boat discards its way to no points at all, which would win it the trophy from its mooring.
   claim if sheet.races.any(race => rules.shares.share(race.kind) > 0) {
-    every total in result { total.cost > 0 }
+    every total in result { total.cost.numerator > 0 }
   }
 
   race_weights = weights(sheet, rules)
@@ -116,10 +115,10 @@ fn add_up(
   claim result.discarded == discards.choose(results_of(card, sheet, rules, race_weights), allowed)
   claim result.is_qualified == qualifying.qualifies(card, rules)
   claim every i, weight in race_weights {
-    if weight > 0 and not result.discarded[i] { result.cost > 0 }
+    if weight > 0 and not result.discarded[i] { result.cost.numerator > 0 }
   }
 
-  claim if allowed < race_weights.count(weight => weight > 0) { result.cost > 0 }
+  claim if allowed < race_weights.count(weight => weight > 0) { result.cost.numerator > 0 }
 
   results = results_of(card, sheet, rules, race_weights)
   discarded = discards.choose(results, allowed)
@@ -131,8 +130,7 @@ fn add_up(
   }
 
   Total {
-    cost,
-    divisor: card.points(rules.scoring()).divisor,
+    cost: Fraction { numerator: cost, divisor: card.points(rules.scoring()).divisor },
     discarded,
     is_qualified: qualifying.qualifies(card, rules),
   }
@@ -158,9 +156,9 @@ spec fn is_sum_of_kept(
   sheet: Scoresheet,
   race_weights: [Int],
 ) -> Bool {
-  total.divisor == points.divisor
+  total.cost.divisor == points.divisor
     and total.discarded.size == race_weights.size == points.numerators.size == sheet.races.size
-    and total.cost
+    and total.cost.numerator
       == range_list(0, sheet.races.size)
         .sum(i => if sheet.races[i].is_compulsory or not total.discarded[i] {
           race_weights[i] * points.numerators[i]
@@ -243,8 +241,8 @@ pub proof fn no_other_discards_give_a_lower_total(
   claim not is_lower(other, own)
 
   results = results_of(sheet.cards[at], sheet, rules, weights(sheet, rules))
-  prove own.cost == discards.cost_kept(results, own.discarded, results.size)
-  prove other.cost == discards.cost_kept(results, other.discarded, results.size)
+  prove own.cost.numerator == discards.cost_kept(results, own.discarded, results.size)
+  prove other.cost.numerator == discards.cost_kept(results, other.discarded, results.size)
   discards.no_other_choice_keeps_less(results, discards_used(sheet, rules), other.discarded)
 }
 
@@ -263,12 +261,12 @@ pub proof fn qualifying_changes_no_total(
 }
 
 // Compares two totals as the fractions that they are.
-pub spec fn is_lower(a: Total, b: Total) -> Bool { a.cost * b.divisor < b.cost * a.divisor }
+pub spec fn is_lower(a: Total, b: Total) -> Bool { is_less(a.cost, b.cost) }
 
 pub fn Total.beats(self, other: Total) -> Bool {
   claim result == is_lower(self, other)
 
-  is_smaller(@cost, @divisor, other.cost, other.divisor)
+  @cost.is_under(other.cost)
 }
 
 // The rank among the qualified boats, which only they have. Boats with equal totals share a rank,
@@ -290,7 +288,7 @@ pub fn Total.open_rank(self, fleet: [Total]) -> Int {
 
 // A boat with fewer points is always ranked ahead if both qualify, however small the gap.
 pub proof fn fewer_points_rank_higher(fleet: [Total], a: Total, b: Total) {
-  require fleet.has(a) and a.cost * b.divisor < b.cost * a.divisor
+  require fleet.has(a) and is_less(a.cost, b.cost)
   claim a.open_rank(fleet) < b.open_rank(fleet)
   claim if a.is_qualified and b.is_qualified {
     a.rank(fleet) is some(ahead) and b.rank(fleet) is some(behind) and ahead < behind

@@ -58,11 +58,15 @@ test "a duty with no average may go, where an absence may not" {
   expect totals(Scoresheet(season), chosen)[1].discarded == [false, true, false, false]
 }
 
+fn total_of(numerator: i128, divisor: i128) -> Total {
+  Total { cost: Fraction { numerator, divisor }, discarded: [], is_qualified: true }
+}
+
 test "totals are compared exactly, however many digits they have" {
   divisor = each<i128>(7, 1 << 60, 1 << 120)
-  three = Total { cost: 3 * divisor, divisor, discarded: [], is_qualified: true }
-  also_three = Total { ..three, cost: 3 * (divisor + 1), divisor: divisor + 1 }
-  just_under = Total { ..also_three, cost: also_three.cost - 1 }
+  three = total_of(3 * divisor, divisor)
+  also_three = total_of(3 * (divisor + 1), divisor + 1)
+  just_under = total_of(3 * (divisor + 1) - 1, divisor + 1)
   expect just_under.beats(three) and not three.beats(just_under)
   expect not three.beats(also_three) and not also_three.beats(three)
 }

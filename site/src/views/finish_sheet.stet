@@ -1,6 +1,7 @@
 // One race's sheet, where the secretary enters each boat's finish and sees it scored.
 import fields
 import extra/data_table
+import ../rules/figure { Figure }
 import ../rules/race { Boat, Entry, Race }
 import ../rules/timing
 import ../state/club
@@ -94,7 +95,7 @@ fn row_for(race: Race, boat: Boat) -> Row {
 fn describe_points(race: Race, boat: Boat) -> Text? {
   at = try club.sheet.races.find_where(it => it.id == race.id)
   card = try club.sheet.cards.first_where(it => it.boat.id == boat.id)
-  points = words.short(card.points(trial.rules.scoring()).in_race(at))
+  points = words.short(Figure { unscaled: card.points(trial.rules.scoring()).in_race(at) })
   outcome = card.outcomes[at]
   match outcome {
     :finished(_) if club.sheet.cards.count(it => it.outcomes[at] == outcome) > 1 => "Tied, {points}"

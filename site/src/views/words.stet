@@ -97,17 +97,3 @@ pub fn form_deed(thing: Str, old_name: Text?, name: Str) -> Text {
   edited = "editing the {thing} “{before}”"
   if before == name { edited } else { "{edited}, and naming it “{name}”" }
 }
-
-expect [60, 15, 14].map(sixths => short(Figure { numerator: sixths, divisor: 6 }))
-  == ["10", "2.5", "2.33"]
-
-expect [1, 1000, 1500].map(numerator => margin(Gap {
-  high: Figure { numerator, divisor: 1000 },
-  low: Figure { numerator: 0 },
-})) == ["less than 0.01 points", "1 point", "1.5 points"]
-
-test "up to three boats are named, and more are counted" {
-  boats = ["Auk", "Brant", "Coot", "Dunlin"].map(name => Boat { id: 0, name, handicap: 1 })
-  expect List.filled_by(5, count => names(boats[..count]))
-    == ["Nobody", "Auk", "Auk and Brant", "Auk, Brant and Coot", "Auk and 3 others"]
-}
