@@ -4,19 +4,19 @@ import ./report { Standing }
 
 // `pace` is the boat's average place in the races that it finished, so less is faster. `turnout`
 // counts the races that it sailed or ran. A boat that hasn't qualified has no `rank`.
-pub data Form { boat: Boat, rank: Int?, pace: F64, turnout: Size }
+pub data Performance { boat: Boat, rank: Int?, pace: F64, turnout: Size }
 
 // A duel is a pair of boats in which one was faster, and the other turned up more often. These
 // count the duels by which of the two is ranked higher.
 pub data Duels { for_speed: Size = 0, for_turnout: Size = 0, level: Size = 0 }
 
 // A boat that never finished has no pace, and is left out.
-pub fn forms(ranked: [Standing]) -> List<Form> { ranked.filter_map(form_of) }
+pub fn performances(ranked: [Standing]) -> List<Performance> { ranked.filter_map(performance_of) }
 
-pub fn form_of(standing: Standing) -> Form? {
+pub fn performance_of(standing: Standing) -> Performance? {
   places = standing.scores.filter_map(score => score.place)
   if places.is_empty() { return none }
-  Form {
+  Performance {
     boat: standing.boat,
     rank: standing.rank,
     pace: places.sum() / F64(places.size),
@@ -24,7 +24,7 @@ pub fn form_of(standing: Standing) -> Form? {
   }
 }
 
-pub fn count_duels(fleet: [Form]) -> Duels {
+pub fn count_duels(fleet: [Performance]) -> Duels {
   claim result.for_speed
     == fleet.sum(a => fleet.count(b => is_duel(a, b) and is_ahead(a.rank, b.rank)))
   claim result.for_turnout
@@ -48,7 +48,7 @@ pub fn count_duels(fleet: [Form]) -> Duels {
   duels
 }
 
-fn Form.outranks(self, other: Form) -> Bool {
+fn Performance.outranks(self, other: Performance) -> Bool {
   own = @rank else return false
   theirs = other.rank else return true
   own < theirs
@@ -63,7 +63,7 @@ spec fn is_ahead(rank: Int?, other: Int?) -> Bool {
   }
 }
 
-spec fn is_duel(faster: Form, keener: Form) -> Bool {
+spec fn is_duel(faster: Performance, keener: Performance) -> Bool {
   faster.pace < keener.pace and faster.turnout < keener.turnout
 }
 

@@ -30,7 +30,9 @@ pub type Meaning = clock_times | elapsed_times
 
 pub data MeaningNeeded {}
 pub data EarlyClockTime { boat: Boat }
-pub data FinishBeforeStart {}
+
+// A corrected start would leave a finish at or before it, or 1,000 hours or more after it.
+pub data ElapsedOutOfRange {}
 
 pub fn Race.entry(self, boat_id: Int) -> Entry { @entries.get(boat_id) else :absent }
 
@@ -163,7 +165,7 @@ fn Race.with_start(self, start: Start?) -> Race {
     }
 
     :finished(elapsed) = entry else continue
-    shifted = Elapsed.of(elapsed + before - after) else fail FinishBeforeStart {}
+    shifted = Elapsed.of(elapsed + before - after) else fail ElapsedOutOfRange {}
     race.entries[boat_id] = :finished(shifted)
   }
 

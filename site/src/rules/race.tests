@@ -22,7 +22,13 @@ test "a race is only scored once somebody has finished" {
 test "a corrected start moves the elapsed times, and can't pass a finish" {
   race = race_with(:finished(1000), start: 36000)
   expect race.with_start(36300).entry(boat.id) == :finished(700)
-  expect race.with_start(37000) fails FinishBeforeStart {}
+  expect race.with_start(37000) fails ElapsedOutOfRange {}
+}
+
+test "nor can it stretch a finish to 1,000 hours" {
+  race = race_with(:finished(3_599_998), start: 36000)
+  expect race.with_start(35999).entry(boat.id) == :finished(3_599_999)
+  expect race.with_start(35998) fails ElapsedOutOfRange {}
 }
 
 test "going to or from a stopwatch keeps the elapsed times" {

@@ -37,7 +37,7 @@ pub fn weights(sheet: Scoresheet, rules: Rules) -> List<Int> {
 
 // The most results that a boat can discard. One race that has weight always stays, since otherwise
 // a boat that never left its mooring would tie for the trophy on no points.
-pub fn most_discards(sheet: Scoresheet, rules: Rules) -> Size {
+fn most_discards(sheet: Scoresheet, rules: Rules) -> Size {
   counting = sheet.races.count(race => rules.shares.share(race.kind) > 0)
   compulsory = sheet.races.count(race => rules.shares.share(race.kind) > 0 and race.is_compulsory)
   max(0, counting - max(1, compulsory))

@@ -1,11 +1,11 @@
 // Answers the winter's question for the rules on trial.
-import ../rules/debate { Duels, Form }
+import ../rules/debate { Duels, Performance }
 import ../state/trial
 import ./sails { Painted }
 import ./words
 
 pub view DebatePanel() {
-  live fleet = debate.forms(trial.ranked)
+  live fleet = debate.performances(trial.ranked)
   live duels = debate.count_duels(@fleet)
 
   <section class="panel" id="debate">
@@ -52,9 +52,9 @@ fn axis_label(pace: F64) -> Text {
 
 expect [2.15, 2.25, 3.0].map(axis_label) == ["2.2", "2.3", "3.0"]
 
-view Scatter(fleet: [Form]) {
-  [fewest, .., most] = fleet.map(form => F64(form.turnout)).sorted() else return
-  [fastest, .., slowest] = fleet.map(form => form.pace).sorted() else return
+view Scatter(fleet: [Performance]) {
+  [fewest, .., most] = fleet.map(it => F64(it.turnout)).sorted() else return
+  [fastest, .., slowest] = fleet.map(it => it.pace).sorted() else return
 
   <svg
     viewBox="0 0 390 215"
@@ -68,20 +68,20 @@ view Scatter(fleet: [Form]) {
     <text x="62" y="206" text-anchor="middle">{fewest.to_fixed(0)}</text>
     <text x="372" y="206" text-anchor="middle">{most.to_fixed(0)}</text>
     <text x="217" y="206" text-anchor="middle">"Races sailed or run"</text>
-    for form in fleet.reversed() key form.boat.id {
-      x = 62.0 + 310.0 * along(F64(form.turnout), fewest, most)
-      y = 14.0 + 160.0 * along(form.pace, fastest, slowest)
-      <Painted boat={form.boat} class="dot" transform="translate({x.round()} {y.round()})">
+    for dot in fleet.reversed() key dot.boat.id {
+      x = 62.0 + 310.0 * along(F64(dot.turnout), fewest, most)
+      y = 14.0 + 160.0 * along(dot.pace, fastest, slowest)
+      <Painted boat={dot.boat} class="dot" transform="translate({x.round()} {y.round()})">
         <circle r="10"/>
-        <text y="4" text-anchor="middle" class.unranked={form.rank is none}>
-          {words.rank(form.rank)}
+        <text y="4" text-anchor="middle" class.unranked={dot.rank is none}>
+          {words.rank(dot.rank)}
         </text>
-        <title>{words.form_text(form)}</title>
+        <title>{words.performance(dot)}</title>
       </Painted>
     }
   </svg>
   <p class="note">
     "Each dot has a boat's rank, and faster boats are higher up."
-    if fleet.any(form => form.rank is none) { " An NQ boat is behind every qualified one." }
+    if fleet.any(it => it.rank is none) { " An NQ boat is behind every qualified one." }
   </p>
 }

@@ -65,7 +65,9 @@ pub view Logbook(standing: Standing, on.close) {
         if not trial.rules.duties_qualify { " Duties don't count toward that." }
       </p>
     }
-    if debate.form_of(standing) is some(form) { <p class="note">{words.form_text(form)}</p> }
+    if debate.performance_of(standing) is some(performance) {
+      <p class="note">{words.performance(performance)}</p>
+    }
     <p class="credit">{explain_credit(standing)}</p>
     <Results standing={standing}/>
   </dialog.Sheet>

@@ -2,7 +2,7 @@
 import locale
 import time
 import unicode
-import ../rules/race { EarlyClockTime, FinishBeforeStart, Meaning, MeaningNeeded, Race }
+import ../rules/race { EarlyClockTime, ElapsedOutOfRange, Meaning, MeaningNeeded, Race }
 import ../rules/shares { Kind }
 import ../rules/timing
 import ../state/club
@@ -119,7 +119,7 @@ fn build_race(details: Details, meaning: Meaning?, original: Race?) -> Race {
     message: Text = match refusal {
       MeaningNeeded(_) => "Choose whether the finishes are clock times or elapsed times."
       EarlyClockTime(early) => "Not saved. {early.boat.name}'s finish, {timing.entry_text(before.entry(early.boat.id), none)}, wouldn't follow that start."
-      FinishBeforeStart(_) => "That start doesn't fit the finishes that have been entered."
+      ElapsedOutOfRange(_) => "That start doesn't fit the finishes that have been entered."
     }
 
     fail Problem { message }

@@ -1,6 +1,6 @@
 // How the page writes points, places and names.
 import unicode
-import ../rules/debate { Form }
+import ../rules/debate { Performance }
 import ../rules/figure { Figure, Gap, Hundredths }
 import ../rules/places { AbsenceCost, WinScore }
 import ../rules/race { Boat }
@@ -78,10 +78,10 @@ pub fn rules_text(rules: Rules) -> Text {
   ([opening] + unusual_settings(rules)).join(" ")
 }
 
-pub fn form_text(form: Form) -> Text {
+pub fn performance(of: Performance) -> Text {
   // A pace is one division of exact numbers, so a half prints as one, and from_float goes by that.
-  place = Hundredths.from_float(form.pace, :half_up) else panic("a place is a small number")
-  "{form.boat.name} turned up to {form.turnout.with_noun("race", "races")}, with an average place of {place.text().without_trailing_zeros()}."
+  place = Hundredths.from_float(of.pace, :half_up) else panic("a place is a small number")
+  "{of.boat.name} turned up to {of.turnout.with_noun("race", "races")}, with an average place of {place.text().without_trailing_zeros()}."
 }
 
 // Says what's wrong with the name of a new boat, race or the like, if anything is.
