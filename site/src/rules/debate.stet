@@ -1,10 +1,11 @@
 // Measures whether the standings reward speed or turning up.
+import ./fraction { Fraction, is_less }
 import ./race { Boat }
 import ./report { Standing }
 
 // `pace` is the boat's average place in the races that it finished, so less is faster. `turnout`
 // counts the races that it sailed or ran. A boat that hasn't qualified has no `rank`.
-pub data Performance { boat: Boat, rank: Int?, pace: F64, turnout: Size }
+pub data Performance { boat: Boat, rank: Int?, pace: Fraction, turnout: Size }
 
 // A duel is a pair of boats in which one was faster, and the other turned up more often. These
 // count the duels by which of the two is ranked higher.
@@ -14,12 +15,10 @@ pub data Duels { for_speed: Size = 0, for_turnout: Size = 0, level: Size = 0 }
 pub fn performances(ranked: [Standing]) -> List<Performance> { ranked.filter_map(performance_of) }
 
 pub fn performance_of(standing: Standing) -> Performance? {
-  places = standing.scores.filter_map(score => score.place)
-  if places.is_empty() { return none }
   Performance {
     boat: standing.boat,
     rank: standing.rank,
-    pace: places.sum() / F64(places.size),
+    pace: try standing.average_place,
     turnout: standing.sailed() + standing.duties(),
   }
 }
@@ -34,7 +33,7 @@ pub fn count_duels(fleet: [Performance]) -> Duels {
   var duels = Duels {}
   for faster in fleet {
     for keener in fleet {
-      if not (faster.pace < keener.pace and keener.turnout > faster.turnout) { continue }
+      if not (keener.turnout > faster.turnout and faster.pace.is_under(keener.pace)) { continue }
       if faster.outranks(keener) {
         duels.for_speed += 1
       } else if keener.outranks(faster) {
@@ -64,7 +63,7 @@ spec fn is_ahead(rank: Int?, other: Int?) -> Bool {
 }
 
 spec fn is_duel(faster: Performance, keener: Performance) -> Bool {
-  faster.pace < keener.pace and faster.turnout < keener.turnout
+  is_less(faster.pace, keener.pace) and faster.turnout < keener.turnout
 }
 
 pub fn Duels.total(self) -> Int { @for_speed + @for_turnout + @level }

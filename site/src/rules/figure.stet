@@ -1,6 +1,7 @@
 // A number that people read. It's kept exact, and rounded just once, to be shown.
 import ./fraction { Fraction }
 
+pub type Tenths = Decimal(1)
 pub type Hundredths = Decimal(2)
 
 // A factor of `times / over`.
@@ -23,15 +24,36 @@ pub fn Figure.times(self, other: Figure) -> Figure {
   }
 }
 
-// `shown` is the hundredth that's nearest to `numerator / divisor`, or the higher if two are.
-spec fn is_nearest(shown: Hundredths, numerator: Int, divisor: Int) -> Bool {
-  -divisor < 2 * (shown.units * divisor - 100 * numerator) <= divisor
+// Counting in `parts` of one, `units` is the nearest to `numerator / divisor`, or the higher if two
+// are.
+spec fn is_nearest(units: Int, parts: Int, numerator: Int, divisor: Int) -> Bool {
+  -divisor < 2 * (units * divisor - parts * numerator) <= divisor
 }
 
 pub fn Figure.rounded(self) -> Hundredths {
-  claim is_nearest(result, @unscaled.numerator * @scale.times, @unscaled.divisor * @scale.over)
+  claim is_nearest(
+    result.units,
+    100,
+    @unscaled.numerator * @scale.times,
+    @unscaled.divisor * @scale.over,
+  )
 
-  Gap { high: self, low: Figure { unscaled: Fraction { numerator: 0 }, scale: @scale } }.rounded()
+  @above_zero().rounded()
+}
+
+pub fn Figure.rounded_to_tenths(self) -> Tenths {
+  claim is_nearest(
+    result.units,
+    10,
+    @unscaled.numerator * @scale.times,
+    @unscaled.divisor * @scale.over,
+  )
+
+  Tenths.units(@above_zero().nearest(10))
+}
+
+fn Figure.above_zero(self) -> Gap {
+  Gap { high: self, low: Figure { unscaled: Fraction { numerator: 0 }, scale: @scale } }
 }
 
 // One figure less another, which is only rounded after the subtraction.
@@ -39,20 +61,30 @@ pub data Gap { high: Figure, low: Figure }
 
 pub fn Gap.to_float(self) -> F64 { @high.to_float() - @low.to_float() }
 
-pub fn Gap.rounded(self) -> Hundredths {
-  require @high.scale == @low.scale
-  claim {
-    (high, low, scale) = (@high.unscaled, @low.unscaled, @high.scale)
-    is_nearest(
-      result,
-      (high.numerator * low.divisor - low.numerator * high.divisor) * scale.times,
-      high.divisor * low.divisor * scale.over,
-    )
-  }
+spec fn is_nearest_to_gap(units: Int, parts: Int, gap: Gap) -> Bool {
+  (high, low, scale) = (gap.high.unscaled, gap.low.unscaled, gap.high.scale)
+  is_nearest(
+    units,
+    parts,
+    (high.numerator * low.divisor - low.numerator * high.divisor) * scale.times,
+    high.divisor * low.divisor * scale.over,
+  )
+}
 
-  // These count in halves of a hundredth, and have yet to be divided by the scale's `over`.
+pub fn Gap.rounded(self) -> Hundredths {
+  claim is_nearest_to_gap(result.units, 100, self)
+
+  Hundredths.units(@nearest(100))
+}
+
+// Every figure is rounded here, to a whole number of these `parts` of one.
+fn Gap.nearest(self, parts: Int) -> Int {
+  require @high.scale == @low.scale
+  claim is_nearest_to_gap(result, parts, self)
+
+  // These count in halves of a part, and have yet to be divided by the scale's `over`.
   (high, low) = (@high.unscaled, @low.unscaled)
-  (factor, over) = (200 * i128(@high.scale.times), i128(@high.scale.over))
+  (factor, over) = (2 * i128(parts) * @high.scale.times, i128(@high.scale.over))
   (whole_high, rest_high) = multiplied(high, factor)
   (whole_low, rest_low) = multiplied(low, factor)
   borrow = if rest_high.is_under(rest_low) { 1 } else { 0 }
@@ -64,10 +96,10 @@ pub fn Gap.rounded(self) -> Hundredths {
   spec exact = factor * (high.numerator * low.divisor - low.numerator * high.divisor)
   prove halves * common <= exact < (halves + 1) * common
 
-  // So it's no more than half a hundredth below the answer, and less than that above it.
+  // So it's no more than half a part below the answer, and less than that above it.
   prove (2 * units - 1) * over * common <= halves * common
     and (halves + 1) * common <= (2 * units + 1) * over * common
-  Hundredths.units(Int(units))
+  Int(units)
 }
 
 // The whole part of `factor * number`, and the fraction that's left. The numerator may be too large

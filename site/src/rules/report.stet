@@ -13,20 +13,14 @@ part proofs/report
 
 // One boat's result in one race. `weight` is scaled so that the average race has a weight of one,
 // which makes a total the familiar sum of places when all races weigh the same.
-pub data Score {
-  kind: Kind,
-  outcome: Outcome,
-  place: F64?,  // Only a finish has one, and boats that tie have the average of theirs.
-  points: Figure,
-  weight: Figure,
-  is_discarded: Bool,
-}
+pub data Score { kind: Kind, outcome: Outcome, points: Figure, weight: Figure, is_discarded: Bool }
 
 pub data Standing {
   boat: Boat,
-  rank: Int?,           // It's none if the boat hasn't qualified.
-  open_rank: Int,       // The rank that it would have if every boat qualified.
-  races_counted: Size,  // Those that count toward qualifying.
+  rank: Int?,                // It's none if the boat hasn't qualified.
+  open_rank: Int,            // The rank that it would have if every boat qualified.
+  races_counted: Size,       // Those that count toward qualifying.
+  average_place: Fraction?,  // It's none if the boat never finished.
   points: Figure,
   scores: List<Score>,
 }
@@ -72,6 +66,7 @@ pub fn rank_fleet(sheet: Scoresheet, rules: Rules) -> List<Standing> {
     rank: totals[i].rank(totals),
     open_rank: totals[i].open_rank(totals),
     races_counted: qualifying.races_counted(sheet.cards[i], rules),
+    average_place: sheet.cards[i].average_place(),
     points: Figure { unscaled: totals[i].cost, scale },
     scores: scores(sheet, sheet.cards[i], totals[i], scaled, rules.scoring()),
   })
@@ -110,6 +105,7 @@ spec fn is_standing_of(
     and standing.rank == exact_rank(total, totals)
     and standing.open_rank == 1 + totals.count(other => is_lower(other, total))
     and standing.races_counted == qualifying.races_counted(card, rules)
+    and standing.average_place == card.average_place()
     and scale.times == weights.size
     and scale.over == weights.sum()
     and standing.points == Figure { unscaled: total.cost, scale }
@@ -117,7 +113,6 @@ spec fn is_standing_of(
     and every i, score in standing.scores {
       score.kind == sheet.races[i].kind
         and score.outcome == card.outcomes[i]
-        and identical(score.place, card.place(i))
         and score.points == Figure {
           unscaled: Fraction { numerator: points.numerators[i], divisor: points.divisor },
         }
@@ -137,7 +132,6 @@ fn scores(
   List.filled_by(sheet.races.size, i => Score {
     kind: sheet.races[i].kind,
     outcome: card.outcomes[i],
-    place: card.place(i),
     points: Figure { unscaled: points.in_race(i) },
     weight: weights[i],
     is_discarded: total.discarded[i],

@@ -1,5 +1,6 @@
 // Every boat's points in every race. One sheet serves all rules, so it has them under each Scoring.
 import ./credits { Mark, Points }
+import ./fraction { Fraction }
 import ./places { Outcome, Scoring }
 import ./race { Boat, Race }
 import ./season { Season }
@@ -21,10 +22,19 @@ fn Card.points_if_any(self, scoring: Scoring) -> read Points? {
   @tallies[at].points
 }
 
-// A finish's place is the points that it gets when a win scores one.
-pub fn Card.place(self, race: Size) -> F64? {
-  if @outcomes[race] is not :finished(_) { return none }
-  @points(Scoring { win_score: :one_point }).in_race(race).to_float()
+// The average of the boat's places in the races that it finished, if there are any. A finish's
+// place is the points that it gets when a win scores one.
+pub fn Card.average_place(self) -> Fraction? {
+  places_taken = @points(Scoring { win_score: :one_point })
+  var sum: i128 = 0, finishes = 0
+  for race, outcome in @outcomes {
+    if outcome is not :finished(_) { continue }
+    sum += places_taken.numerators[race]
+    finishes += 1
+  }
+
+  if finishes == 0 { return none }
+  Fraction { numerator: sum, divisor: places_taken.divisor * finishes }
 }
 
 pub type Scoresheet { pub readonly races: List<Race>, pub readonly cards: List<Card> }

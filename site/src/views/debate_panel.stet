@@ -1,5 +1,7 @@
 // Answers the winter's question for the rules on trial.
 import ../rules/debate { Duels, Performance }
+import ../rules/figure { Figure }
+import ../rules/fraction { Fraction }
 import ../state/trial
 import ./sails { Painted }
 import ./words
@@ -44,17 +46,14 @@ fn along(value: F64, low: F64, high: F64) -> F64 {
   if high == low { 0.5 } else { (value - low) / (high - low) }
 }
 
-type Tenths = Decimal(1)
+fn axis_label(pace: Fraction) -> Text { Figure { unscaled: pace }.rounded_to_tenths().text() }
 
-fn axis_label(pace: F64) -> Text {
-  (Tenths.from_float(pace, :half_up) else panic("a place is a small number")).text()
-}
-
-expect [2.15, 2.25, 3.0].map(axis_label) == ["2.2", "2.3", "3.0"]
+expect [43, 45, 60].map(numerator => axis_label(Fraction { numerator, divisor: 20 }))
+  == ["2.2", "2.3", "3.0"]
 
 view Scatter(fleet: [Performance]) {
   [fewest, .., most] = fleet.map(it => F64(it.turnout)).sorted() else return
-  [fastest, .., slowest] = fleet.map(it => it.pace).sorted() else return
+  [fastest, .., slowest] = fleet.map(it => it.pace).sorted_by(pace => pace.to_float()) else return
 
   <svg
     viewBox="0 0 390 215"
@@ -70,7 +69,7 @@ view Scatter(fleet: [Performance]) {
     <text x="217" y="206" text-anchor="middle">"Races sailed or run"</text>
     for dot in fleet.reversed() key dot.boat.id {
       x = 62.0 + 310.0 * along(F64(dot.turnout), fewest, most)
-      y = 14.0 + 160.0 * along(dot.pace, fastest, slowest)
+      y = 14.0 + 160.0 * along(dot.pace.to_float(), fastest.to_float(), slowest.to_float())
       <Painted boat={dot.boat} class="dot" transform="translate({x.round()} {y.round()})">
         <circle r="10"/>
         <text y="4" text-anchor="middle" class.unranked={dot.rank is none}>

@@ -1,7 +1,7 @@
 // How the page writes points, places and names.
 import unicode
 import ../rules/debate { Performance }
-import ../rules/figure { Figure, Gap, Hundredths }
+import ../rules/figure { Figure, Gap }
 import ../rules/places { AbsenceCost, WinScore }
 import ../rules/race { Boat }
 import ../rules/report { Standing }
@@ -79,9 +79,8 @@ pub fn rules_text(rules: Rules) -> Text {
 }
 
 pub fn performance(of: Performance) -> Text {
-  // A pace is one division of exact numbers, so a half prints as one, and from_float goes by that.
-  place = Hundredths.from_float(of.pace, :half_up) else panic("a place is a small number")
-  "{of.boat.name} turned up to {of.turnout.with_noun("race", "races")}, with an average place of {place.text().without_trailing_zeros()}."
+  place = short(Figure { unscaled: of.pace })
+  "{of.boat.name} turned up to {of.turnout.with_noun("race", "races")}, with an average place of {place}."
 }
 
 // Says what's wrong with the name of a new boat, race or the like, if anything is.
