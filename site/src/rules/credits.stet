@@ -18,8 +18,10 @@ pub fn Points.in_race(self, race: Size) -> Fraction {
 // average, and keeps the score for being absent. It's none if the points are too unlike to be
 // written over one divisor.
 pub fn with_credits(marks: [Mark]) -> Points? {
-  spec sailed = range_list(0, marks.size).filter(i => marks[i].outcome is :finished(_) | :retired)
   claim (result is none) == (common_divisor(marks) is none)
+
+  // The brief's third rule: a duty gets the average of the sailed results. No other result changes.
+  spec sailed = range_list(0, marks.size).filter(i => marks[i].outcome is :finished(_) | :retired)
   claim if result is some(points) {
     points.numerators.size == marks.size and every i, mark in marks {
       if mark.outcome is :on_duty and sailed.size > 0 {

@@ -10,12 +10,7 @@ pub data Result { cost: i128, must_stay: Bool }
 pub fn choose(results: [Result], allowed: Size) -> List<Bool> {
   claim result.size == results.size
   claim every i, each in results { not (each.must_stay and result[i]) }
-  claim result.count(it => it) <= allowed
   claim result.count(it => it) == min(allowed, results.count(each => not each.must_stay))
-
-  // A discard is only left unused if there's nothing left that may be discarded.
-  claim result.count(it => it) == allowed
-    or every i, each in results { each.must_stay or result[i] }
   claim takes_the_worst(results, result)
 
   var discarded = List.filled(results.size, false)

@@ -88,8 +88,8 @@ spec fn quarters_for_places(ahead: Int, count: Int, win_score: WinScore) -> Int 
   quarters_for_places(ahead, count - 1, win_score) + last
 }
 
-// Boats that tie each get the same, and together get exactly what their places are worth. A boat
-// that ties with nobody gets what its own place is worth.
+// The brief's first rule: boats that tie each get the same, and together get exactly what their
+// places are worth. A boat that ties with nobody gets what its own place is worth.
 pub proof fn tied_boats_share_their_places(fleet: [Outcome], seconds: Int, scoring: Scoring) {
   spec ahead = fleet.count(other => other is :finished(time) and time < seconds)
   spec tied = fleet.count(other => other == :finished(seconds))

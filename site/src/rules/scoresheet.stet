@@ -1,7 +1,7 @@
 // Every boat's points in every race. One sheet serves all rules, so it has them under each Scoring.
 import ./credits { Mark, Points }
 import ./fraction { Fraction }
-import ./places { Outcome, Scoring }
+import ./places { AbsenceCost, Outcome, Scoring }
 import ./race { Boat, Race }
 import ./season { Season }
 
@@ -67,11 +67,7 @@ pub fn Scoresheet.new(season: Season) -> Scoresheet {
   }
 
   // With 1 point for a win, no dead heats can leave a boat without points.
-  claim every card in result.cards {
-    every scoring: Scoring {
-      card.points_if_any(scoring) is not none or scoring.win_score is not :one_point
-    }
-  }
+  claim every card in result.cards { has_usual_points(card) }
 
   races = season.calendar().filter(race => race.is_scored(season.boats))
   outcomes = races.map(race => race.outcomes(season.boats))
@@ -92,6 +88,7 @@ pub fn Scoresheet.new(season: Season) -> Scoresheet {
 
     prove every scoring: Scoring { is_scored_against(card, season.boats, races, scoring) }
 
+    prove has_usual_points(card)
     cards.push(card)
   }
 
@@ -104,6 +101,12 @@ fn marks_of(index: Size, outcomes: [List<Outcome>], scoring: Scoring) -> List<Ma
     outcome: fleet[index],
     points: places.points(fleet, fleet[index], scoring),
   })
+}
+
+spec fn has_usual_points(card: Card) -> Bool {
+  every absence_cost: AbsenceCost {
+    card.points_if_any(Scoring { win_score: :one_point, absence_cost }) is not none
+  }
 }
 
 spec fn was_finished(race: Race, fleet: [Boat]) -> Bool {

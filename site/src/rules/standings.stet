@@ -57,20 +57,15 @@ pub fn discards_used(sheet: Scoresheet, rules: Rules) -> Size {
 // Each boat's total, in the order of the sheet's cards.
 pub fn totals(sheet: Scoresheet, rules: Rules) -> List<Total> {
   claim result.size == sheet.cards.size
+
+  // The brief's second rule: a compulsory race is never discarded.
   claim every total in result {
     total.discarded.size == sheet.races.size
       and every i, race in sheet.races { not (race.is_compulsory and total.discarded[i]) }
   }
 
-  claim every total in result { total.discarded.count(it => it) <= rules.discards }
   claim every i, total in result {
     is_sum_of_kept(total, sheet.cards[i].points(rules.scoring()), sheet, weights(sheet, rules))
-  }
-
-  claim if rules.may_discard_absences {
-    every total in result {
-      total.discarded.count(it => it) == discards_used(sheet, rules)
-    }
   }
 
   claim every i, total in result {
