@@ -3,11 +3,11 @@ import router
 import storage
 import extra/undo { History }
 import widgets/toasts
-import ../rules/race { Boat, Entry, Race }
+import ../rules/race { Entry, Race }
 import ../rules/scoresheet { Scoresheet }
 import ../rules/season { Season }
-import ../rules/timing
 import ../sample
+import ./deeds { Deed }
 
 // A season, and the deed that led to it.
 data Version { season: Season, deed: Text }
@@ -39,23 +39,17 @@ task guard_unsaved_season {
   await router.ask_before_leaving("Leave without downloading this season?")
 }
 
-// Makes one change that can be undone, or returns false if this tab was out of date. `deed` names
-// it after "Undid" or "Redid", as in "removing Auk". A `notice` says at once what was done, and
-// offers to undo it.
-pub fn change(
-  deed: Text,
-  make_change: pure fn(edit Season),
-  notice: Text? = none,
-) -> ignorable Bool {
+// Makes one change that can be undone, or returns false if this tab was out of date.
+pub fn change(deed: Deed, make_change: pure fn(edit Season)) -> ignorable Bool {
   if catch_up() { return false }
   before = current_version()
   @saved.change(make_change)
   if @season != before.season {
     @history.record(before)
-    @latest_deed = deed
+    @latest_deed = deed.name
     end_offers()
-    if notice is some(message) { offer_undo(message) }
-  } else if notice is some(message) {
+    if deed.notice is some(message) { offer_undo(message) }
+  } else if deed.notice is some(message) {
     toasts.show(message)
   }
 
@@ -63,23 +57,15 @@ pub fn change(
 }
 
 // Changes one boat's result in one race.
-pub fn record(race_id: Int, boat_id: Int, entry: Entry, notice: Text? = none) -> ignorable Bool {
+pub fn record(
+  race_id: Int,
+  boat_id: Int,
+  entry: Entry,
+  is_by_button: Bool = false,
+) -> ignorable Bool {
   race = @season.races.first_where(it => it.id == race_id) else return false
   boat = @season.boats.first_where(it => it.id == boat_id) else return false
-  deed = describe_entry(race, boat, entry)
-  change(deed, it => it.record(race_id, boat_id, entry), notice: notice)
-}
-
-fn describe_entry(race: Race, boat: Boat, entry: Entry) -> Text {
-  (before, after) =
-    (timing.entry_text(race.entry(boat.id), race.start), timing.entry_text(entry, race.start))
-  whose = "for {boat.name} in {race.name}"
-  if before.is_empty() { return "entering {after} {whose}" }
-  if after.is_empty() {
-    "clearing {before} {whose}"
-  } else {
-    "replacing {before} with {after} {whose}"
-  }
+  change(deeds.entering(race, boat, entry, is_by_button), it => it.record(race_id, boat_id, entry))
 }
 
 pub fn undo_change() {

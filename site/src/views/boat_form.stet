@@ -3,6 +3,7 @@ import unicode
 import ../rules/handicap { Handicap, Refusal, read_handicap }
 import ../rules/race { Boat }
 import ../state/club
+import ../state/deeds
 import ./form_dialog { FormDialog }
 import ./words
 
@@ -56,7 +57,7 @@ table explain(why: Refusal) -> Str {
 }
 
 fn put_boat(original: Boat?, name: Text, sailor: Text, factor: Handicap) -> Bool {
-  club.change(words.form_deed("boat", original?.name, name), season => {
+  club.change(deeds.saving_form("boat", original?.name, name), season => {
     id = original?.id else season.unused_id()
     color = original?.color else season.unused_color()
     season.put_boat(Boat { id, name, sailor, handicap: factor, color })

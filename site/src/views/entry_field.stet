@@ -35,8 +35,8 @@ pub view EntryField(race: Race, boat: Boat, on.done) {
     await router.ask_before_leaving("Leave without saving this finish?")
   }
 
-  fn record(next: Entry, notice: Text? = none) {
-    if club.record(race.id, boat.id, next, notice: notice) { show_saved_text() }
+  fn record(next: Entry, is_by_button: Bool = false) {
+    if club.record(race.id, boat.id, next, is_by_button: is_by_button) { show_saved_text() }
   }
 
   fn enter() {
@@ -52,15 +52,7 @@ pub view EntryField(race: Race, boat: Boat, on.done) {
     // A finish that the click has just entered isn't in `race` yet.
     before = club.season.races.first_where(it => it.id == race.id)?.entry(boat.id) else return
     @has_replaced_finish = before is :finished(_)
-    if @has_replaced_finish {
-      (time, written) = (timing.entry_text(before, race.start), timing.entry_text(code, race.start))
-      record(
-        code,
-        notice: "{boat.name}'s finish in {race.name}, {time}, was replaced by {written}.",
-      )
-    } else {
-      record(if before == code { :absent } else { code })
-    }
+    record(if before == code { :absent } else { code }, is_by_button: true)
   }
 
   <div class="entry">

@@ -6,6 +6,7 @@ import ../rules/handicap { corrected_seconds }
 import ../rules/race { Boat }
 import ../rules/timing
 import ../state/club
+import ../state/deeds
 import ./boat_form { BoatForm }
 import ./cell_text { CellText }
 import ./sails { BoatName }
@@ -80,9 +81,5 @@ view Actions(boat: Boat, on.open) {
 }
 
 fn remove(boat: Boat) {
-  club.change(
-    "removing {boat.name} and its results",
-    season => season.remove_boat(boat.id),
-    notice: "Removed {boat.name} and its results.",
-  )
+  club.change(deeds.removing_boat(boat), season => season.remove_boat(boat.id))
 }

@@ -3,6 +3,7 @@ import unicode
 import widgets/toasts
 import ../rules/season { Proposal }
 import ../state/club
+import ../state/deeds
 import ../state/trial
 import ./form_dialog { FormDialog }
 import ./words
@@ -25,7 +26,7 @@ view ProposalForm(on.close) {
       words.name_problem(title, "proposal", taken: club.season.proposals.map(it => it.name))
     if @problem is not none { return }
     is_saved = club.change(
-      words.form_deed("proposal", none, title),
+      deeds.saving_form("proposal", none, title),
       season => season.put_proposal(Proposal { id: season.unused_id(), name: title, rules }),
     )
 

@@ -7,6 +7,7 @@ import ../rules/report
 import ../rules/season { Proposal, Rules }
 import ../rules/shares { Kind }
 import ../state/club
+import ../state/deeds
 import ../state/trial
 import ./cell_text { CellText }
 import ./sails { BoatName }
@@ -131,9 +132,5 @@ fn try_out(proposal: Proposal) {
 }
 
 fn delete(proposal: Proposal) {
-  club.change(
-    "deleting the proposal “{proposal.name}”",
-    season => season.remove_proposal(proposal.id),
-    notice: "Deleted “{proposal.name}”.",
-  )
+  club.change(deeds.deleting_proposal(proposal), season => season.remove_proposal(proposal.id))
 }

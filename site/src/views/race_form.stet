@@ -6,6 +6,7 @@ import ../rules/race { EarlyClockTime, ElapsedOutOfRange, Meaning, MeaningNeeded
 import ../rules/shares { Kind }
 import ../rules/timing
 import ../state/club
+import ../state/deeds
 import ../state/navigation
 import ./form_dialog { FormDialog }
 import ./words
@@ -27,7 +28,7 @@ pub view RaceForm(original: Race?, on.close) {
       return
     }
 
-    deed = words.form_deed("race", original?.name, saved.name)
+    deed = deeds.saving_form("race", original?.name, saved.name)
     if not club.change(deed, season => season.put_race(saved)) { return }
     navigation.show_race(saved.id)
     on.close()

@@ -5,6 +5,7 @@ import locale
 import ../rules/race { Race }
 import ../rules/timing
 import ../state/club
+import ../state/deeds
 import ../state/navigation
 import ./finish_sheet { FinishSheet }
 import ./race_form { RaceForm }
@@ -130,14 +131,10 @@ fn describe(race: Race) -> Text {
 }
 
 fn set_compulsory(race: Race, is_compulsory: Bool) {
-  deed = "making “{race.name}” {if is_compulsory { "compulsory" } else { "no longer compulsory" }}"
+  deed = deeds.setting_compulsory(race, is_compulsory)
   club.change(deed, season => season.put_race(Race { ..race, is_compulsory }))
 }
 
 fn delete(race: Race) {
-  club.change(
-    "deleting the race “{race.name}”",
-    season => season.remove_race(race.id),
-    notice: "Deleted “{race.name}”.",
-  )
+  club.change(deeds.deleting_race(race), season => season.remove_race(race.id))
 }

@@ -9,6 +9,7 @@ import widgets/menus { Menu, MenuItem }
 import ../rules/season { Season }
 import ../sample
 import ../state/club
+import ../state/deeds
 import ../state/navigation
 import ./form_dialog { FormDialog }
 import ./words
@@ -57,9 +58,8 @@ fn warning() -> Text {
 }
 
 fn replace_season(next: Season) {
-  notice = "“{next.name}” is now on trial."
-  deed = "replacing the season “{club.season.name}” with “{next.name}”"
-  if not club.change(deed, current => current = copy next, notice: notice) { return }
+  deed = deeds.replacing_season(club.season, next)
+  if not club.change(deed, current => current = copy next) { return }
   navigation.show(if next.boats.is_empty() { :fleet } else { :trial })
   @errand = none
 }
@@ -92,10 +92,7 @@ view NameForm(old_name: Text?) {
     if @problem is not none { return }
     if @is_new {
       replace_season(Season(title))
-    } else if club.change(
-      "renaming the season “{club.season.name}” to “{title}”",
-      it => it.name = copy title,
-    ) {
+    } else if club.change(deeds.renaming_season(club.season, title), it => it.name = copy title) {
       @errand = none
     }
   }

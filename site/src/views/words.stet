@@ -89,10 +89,3 @@ pub fn name_problem(name: Str, thing: Str, taken: [Text] = []) -> Text? {
   is_taken = taken.any(other => unicode.name_key(other) == unicode.name_key(name))
   if is_taken { "Another {thing} has that name." } else { none }
 }
-
-// What saving a form does, for Undo to say. A new boat, race or the like has no `old_name`.
-pub fn form_deed(thing: Str, old_name: Text?, name: Str) -> Text {
-  before = old_name else return "adding the {thing} “{name}”"
-  edited = "editing the {thing} “{before}”"
-  if before == name { edited } else { "{edited}, and naming it “{name}”" }
-}
