@@ -11,6 +11,7 @@ import ../sample
 import ../state/club
 import ../state/deeds
 import ../state/navigation
+import ../state/saving
 import ./form_dialog { FormDialog }
 import ./words
 
@@ -46,7 +47,7 @@ pub view UnreadableSeason() {
     <div>
       <p>"The season that was saved in this browser can't be read, so this is the sample."</p>
       <p>"Your next change will take its place."</p>
-      <button on.click={Files.download(File([club.saved_text()], "Unreadable season.json"))}>
+      <button on.click={Files.download(File([saving.saved_text()], "Unreadable season.json"))}>
         "Download what was saved"
       </button>
     </div>
